@@ -1,0 +1,77 @@
+fn canonical(text: Str) -> Text {
+  var input = scan.new(text)
+  spelling = parse(edit input)
+  input.expect_end()
+  spelling
+}
+
+test "spacing, comments and the order of names don't matter" {
+  expect canonical("( b:2,,, # why\r a : RED )") == "(a: RED, b: 2)"
+  expect canonical(`(by: {z: [1 2], a: {y: null x: true}})`)
+    == `(by: {a: {x: true, y: null}, z: [1, 2]})`
+  expect canonical("()") == "" and canonical("") == ""
+}
+
+test "a string is compared by what it stands for" {
+  spelling = each(`"é😀/"`, `"\u00e9\ud83d\ude00\/"`, `"\u{E9}\u{1F600}/"`, `"""é😀/"""`)
+  expect canonical("(a: {spelling})") == `(a: "é😀/")`
+}
+
+test "a block string loses its margin, and has only one escape" {
+  quote = `"""`
+  expect canonical("(a: {quote}\n    one\r\n\n      two\\n \\{quote}\n  {quote})")
+    == `(a: "one\n\n  two\\n \"\"\"")`
+  expect canonical("(a: {quote} one\n  two{quote})") == `(a: " one\ntwo")`
+  expect canonical("(a: {quote} \n {quote})") == `(a: "")`
+}
+
+test "values that a server could tell apart stay apart" {
+  values = [
+    "1",
+    "1.0",
+    "1.00",
+    `"1"`,
+    "[1]",
+    "[1, 2]",
+    "[2, 1]",
+    "[12]",
+    `["1, 2"]`,
+    "A",
+    `"A"`,
+    `"a"`,
+    "null",
+    `"null"`,
+    "[]",
+    `{}`,
+    `{a: null}`,
+    "9007199254740992",
+    "9007199254740993",
+  ]
+  for value in values { expect canonical("(a: {value})") == "(a: {value})" }
+}
+
+test "any text that json.quote wrote is one argument, and is unchanged" (text: Text) {
+  written = "(a: {json.quote(text)})"
+  expect canonical(written) == written
+}
+
+test "bad arguments are refused" {
+  (text, message) = each(
+    ("(a: 1, a: 1)", "`a` is given twice"),
+    ("(a: 01)", "this number isn't valid"),
+    ("(a: [1x])", "this number isn't valid"),
+    ("(a: $id)", "variables aren't supported"),
+    ("(a: )", "expected a value"),
+    ("(a 1)", "expected `:`"),
+    ("(a: 1", "expected a name"),
+    (`(a: "x)`, "this string isn't closed"),
+    (`(a: """x")`, "this string isn't closed"),
+    (`(a: "\q")`, "this escape isn't valid"),
+    (`(a: "\ud83d")`, "this escape isn't valid"),
+    (`(a: "\u{110000}")`, "this escape isn't valid"),
+  )
+
+  expect (canonical(text) catch scan.ParseError(e) { e.message }) == message
+}
+
+expect canonical("(a: " + "[".repeat(100_000)) fails TooDeep {}
