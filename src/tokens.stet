@@ -46,6 +46,10 @@ pub fn eat_keyword(edit input: Scanner, keyword: Str) -> Bool {
   input.eat_keyword(keyword, name_bytes)
 }
 
+pub fn need_keyword(edit input: Scanner, keyword: Str) {
+  if not eat_keyword(edit input, keyword) { fail input.error("expected `{keyword}`") }
+}
+
 pub fn is_at_name(edit input: Scanner) -> Bool {
   peek(edit input) is some(byte) and name_bytes.has(byte) and not byte.is_digit()
 }

@@ -1,0 +1,145 @@
+// Reads GraphQL's schema language, keeping only what merging needs. Descriptions, directives,
+// declared arguments and the contents of enums and inputs are skipped.
+import scan { Scanner }
+import ./arguments
+import ./tokens { max_nesting }
+
+// A kind is an object type, so every record has exactly one. A leaf has no fields to ask for.
+pub type Category = kind | interface | union | leaf
+
+// `[User!]` has the name `User` and the wrapping `[_!]`.
+pub data FieldType { name: Text, wrapping: Text }
+
+pub data Declaration {
+  name: Text,
+  category: Category,
+  is_extension: Bool = false,
+  interfaces: List<Text> = [],
+  members: List<Text> = [],
+  fields: List<(Text, FieldType)> = [],
+}
+
+pub data Declarations { root: Text = "Query", types: List<Declaration> = [] }
+
+pub fn parse(text: Str) -> Declarations {
+  var input = scan.new(text), all = Declarations {}
+  while tokens.peek(edit input) is not none {
+    skip_description(edit input)
+    is_extension = tokens.eat_keyword(edit input, "extend")
+    start = tokens.start(edit input)
+    match tokens.name(edit input) {
+      "schema" => if parse_query_root(edit input) is some(root) { all.root = root }
+      "directive" => skip_directive_declaration(edit input)
+      keyword => {
+        category = category_of(keyword) else fail input.error_at(start, "expected a declaration")
+        all.types.push(parse_type(edit input, category, is_extension))
+      }
+    }
+  }
+
+  all
+}
+
+table category_of(keyword: Str) -> Category? {
+  "type"                        => :kind
+  "interface"                   => :interface
+  "union"                       => :union
+  "scalar" or "enum" or "input" => :leaf
+  else                          => none
+}
+
+fn parse_query_root(edit input: Scanner) -> Text? {
+  skip_directives(edit input)
+  if not tokens.eat(edit input, "\{") { return none }
+
+  var root: Text? = none
+  while not tokens.eat(edit input, "}") {
+    operation = tokens.name(edit input)
+    tokens.need(edit input, ":")
+    type_name = tokens.name(edit input)
+    if operation == "query" { root = type_name }
+  }
+
+  root
+}
+
+fn parse_type(edit input: Scanner, category: Category, is_extension: Bool) -> Declaration {
+  var declared = Declaration { name: tokens.name(edit input), category, is_extension }
+  if category is :kind | :interface and tokens.eat_keyword(edit input, "implements") {
+    declared.interfaces = parse_names(edit input, "&")
+  }
+
+  skip_directives(edit input)
+  match category {
+    :union => if tokens.eat(edit input, "=") { declared.members = parse_names(edit input, "|") }
+    :leaf => if tokens.eat(edit input, "\{") { skip_entries(edit input, "}") }
+    :kind | :interface => if tokens.eat(edit input, "\{") {
+      while not tokens.eat(edit input, "}") { declared.fields.push(parse_field(edit input)) }
+    }
+  }
+
+  declared
+}
+
+fn parse_names(edit input: Scanner, separator: Str) -> List<Text> {
+  _ = tokens.eat(edit input, separator)
+  var names: List<Text> = [tokens.name(edit input)]
+  while tokens.eat(edit input, separator) { names.push(tokens.name(edit input)) }
+  names
+}
+
+fn parse_field(edit input: Scanner) -> (Text, FieldType) {
+  skip_description(edit input)
+  name = tokens.name(edit input)
+  if tokens.eat(edit input, "(") { skip_entries(edit input, ")") }
+  tokens.need(edit input, ":")
+  field_type = parse_field_type(edit input)
+  skip_directives(edit input)
+  (name, field_type)
+}
+
+fn parse_field_type(edit input: Scanner) -> FieldType {
+  max_depth max_nesting
+
+  var parsed = if tokens.eat(edit input, "[") {
+    item = parse_field_type(edit input)
+    tokens.need(edit input, "]")
+    FieldType { name: item.name, wrapping: "[{item.wrapping}]" }
+  } else {
+    FieldType { name: tokens.name(edit input), wrapping: "_" }
+  }
+
+  if tokens.eat(edit input, "!") { parsed.wrapping.add("!") }
+  parsed
+}
+
+// Skips declared arguments, an input's fields or an enum's values.
+fn skip_entries(edit input: Scanner, closer: Str) {
+  while not tokens.eat(edit input, closer) {
+    skip_description(edit input)
+    _ = tokens.name(edit input)
+    if tokens.eat(edit input, ":") { _ = parse_field_type(edit input) }
+    if tokens.eat(edit input, "=") { _ = arguments.parse_value(edit input) }
+    skip_directives(edit input)
+  }
+}
+
+fn skip_directive_declaration(edit input: Scanner) {
+  tokens.need(edit input, "@")
+  _ = tokens.name(edit input)
+  if tokens.eat(edit input, "(") { skip_entries(edit input, ")") }
+  _ = tokens.eat_keyword(edit input, "repeatable")
+  tokens.need_keyword(edit input, "on")
+  _ = parse_names(edit input, "|")
+}
+
+fn skip_directives(edit input: Scanner) {
+  while tokens.eat(edit input, "@") {
+    _ = tokens.name(edit input)
+    _ = arguments.parse(edit input)
+  }
+}
+
+fn skip_description(edit input: Scanner) {
+  if tokens.peek(edit input) == '"' { _ = tokens.string(edit input) }
+}
