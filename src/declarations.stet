@@ -10,6 +10,8 @@ pub type Category = kind | interface | union | leaf
 // `[User!]` has the name `User` and the wrapping `[_!]`.
 pub data FieldType { name: Text, wrapping: Text }
 
+pub fn FieldType.list_depth(self) -> Size { @wrapping.count("[") }
+
 pub data Declaration {
   name: Text,
   category: Category,

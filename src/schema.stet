@@ -1,0 +1,144 @@
+// Knows which fields each type of record has, and which kinds of record each type stands for.
+import scan
+import ./declarations { Category, Declaration, FieldType }
+import ./tokens { max_nesting }
+
+// The field that every record has, whose value is the record's kind.
+pub const kind_field = "__typename"
+
+const built_in_leaves = ["Int", "Float", "String", "Boolean", "ID"]
+
+pub type SchemaError =
+  | syntax(scan.ParseError)
+  | too_deep
+  | declared_twice(name: Text)
+  | undeclared(name: Text, needed_as: Text)
+  | breaks_interface(type_name: Text, interface: Text, lacks: Text)
+
+pub SchemaError is Shown {
+  fn text(self) -> Text {
+    match self {
+      :syntax(error) => "{error}"
+      :too_deep => "the schema is nested more than {max_nesting} levels deep"
+      :declared_twice(name) => "`{name}` is declared twice"
+      :undeclared(name, needed_as) => "`{name}` isn't declared as {needed_as}"
+      :breaks_interface(type_name, interface, lacks) =>
+        "`{type_name}` implements `{interface}`, but doesn't match its `{lacks}`"
+    }
+  }
+}
+
+type NamedType {
+  category: Category,
+  fields: Map<Text, FieldType> = Map(),
+  // The interfaces that it implements and the unions that it belongs to.
+  supertypes: Set<Text> = Set(),
+  kinds: Frozen<Set<Text>> = Frozen.of(Set<Text>()),
+}
+
+pub type Schema { pub readonly root: Text, types: Map<Text, NamedType> }
+
+pub fn Schema.parse(text: Str) -> Schema fails SchemaError {
+  all = declarations.parse(text) catch error {
+    match error {
+      scan.ParseError(cause) => fail :syntax(cause)
+      TooDeep(_) => fail :too_deep
+    }
+  }
+
+  var schema = Schema { root: all.root, types: Map() }
+  for declared in all.types {
+    if declared.is_extension { continue }
+    if schema.types.has(declared.name) { fail :declared_twice(declared.name) }
+    schema.types[declared.name] = NamedType { category: declared.category }
+  }
+
+  for name in built_in_leaves {
+    _ = schema.types.get_or_insert(name, NamedType { category: :leaf })
+  }
+
+  for declared in all.types { schema.fill_in(declared) }
+  for name, named in schema.types {
+    for supertype in named.supertypes { schema.check_implements(name, supertype) }
+  }
+
+  schema.need(schema.root, :kind)
+  schema
+}
+
+pub fn Schema.is_record(self, type_name: Str) -> Bool {
+  @types.get(type_name) is some(named) and named.category != :leaf
+}
+
+// A type is a subtype of itself. A subtype has all the fields of its supertypes.
+pub fn Schema.is_subtype(self, type_name: Str, supertype: Str) -> Bool {
+  type_name == supertype or @named(type_name).supertypes.has(supertype)
+}
+
+// Returns the kinds that a record of this type can have.
+pub fn Schema.kinds(self, type_name: Str) -> Frozen<Set<Text>> { @named(type_name).kinds }
+
+pub fn Schema.field(self, type_name: Str, field: Str) -> FieldType? {
+  if field == kind_field { return FieldType { name: "String", wrapping: "_!" } }
+  @named(type_name).fields.get(field)
+}
+
+fn Schema.named(self, type_name: Str) -> edit NamedType {
+  from self
+
+  @types.get(type_name) else panic("a type's name is checked before it's looked up")
+}
+
+fn Schema.fill_in(edit self, declared: Declaration) fails SchemaError {
+  name = declared.name
+  @need(name, declared.category)
+  if declared.category == :kind { @add_kind(name, to: name) }
+
+  for interface in declared.interfaces {
+    @need(interface, :interface)
+    @named(name).supertypes.add(interface)
+    if declared.category == :kind { @add_kind(name, to: interface) }
+  }
+
+  for member in declared.members {
+    @need(member, :kind)
+    @named(member).supertypes.add(name)
+    @add_kind(member, to: name)
+  }
+
+  for (field, field_type) in declared.fields {
+    if not @types.has(field_type.name) { fail :undeclared(field_type.name, "a type") }
+    if @field(name, field) is not none { fail :declared_twice("{name}.{field}") }
+    @named(name).fields[field] = field_type
+  }
+}
+
+fn Schema.add_kind(edit self, kind: Str, to: Str) {
+  _ = @named(to).kinds.edit_value(kinds => kinds.add(kind))
+}
+
+fn Schema.need(self, name: Str, category: Category) fails SchemaError {
+  if @types.get(name)?.category != category { fail :undeclared(name, describe(category)) }
+}
+
+table describe(category: Category) -> Str {
+  :kind      => "an object type"
+  :interface => "an interface"
+  :union     => "a union"
+  :leaf      => "a scalar, an enum or an input"
+}
+
+// Expanding relies on this, when it asks a subtype for a field that was written on its supertype.
+fn Schema.check_implements(self, name: Str, supertype: Str) fails SchemaError {
+  promised = @named(supertype)
+  for inherited in promised.supertypes {
+    if not @is_subtype(name, inherited) { fail :breaks_interface(name, supertype, inherited) }
+  }
+
+  for field, wide in promised.fields {
+    matches = @field(name, field) is some(narrow)
+      and @is_subtype(narrow.name, wide.name)
+      and narrow.list_depth() == wide.list_depth()
+    if not matches { fail :breaks_interface(name, supertype, field) }
+  }
+}

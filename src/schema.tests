@@ -1,0 +1,42 @@
+import ./samples { pets }
+
+test "a type stands for the kinds that implement it or belong to it" {
+  schema = Schema.parse(pets)
+  expect schema.kinds("Pet").value.keys() == ["Dog", "Horse", "Cat"]
+  expect schema.kinds("Found").value.keys() == ["Person", "Cat"]
+  expect schema.kinds("Dog").value.keys() == ["Dog"]
+  expect schema.is_subtype("Pet", "Named") and not schema.is_subtype("Named", "Pet")
+  expect schema.is_record("Found") and not schema.is_record("Json") and not schema.is_record("X")
+}
+
+test "a union has no field but its kind" {
+  schema = Schema.parse(pets)
+  expect schema.field("Found", "__typename") is not none and schema.field("Found", "name") is none
+}
+
+test "an extension adds to its type, wherever it stands" {
+  schema = Schema.parse(`extend type Query { b: [ID] } type Query { a: Int }`)
+  expect schema.field("Query", "a") == FieldType { name: "Int", wrapping: "_" }
+  expect schema.field("Query", "b") == FieldType { name: "ID", wrapping: "[_]" }
+}
+
+test "names have to be declared, and only once" {
+  expect Schema.parse("") fails :undeclared("Query", _)
+  expect Schema.parse(`type Query { a: Usr }`) fails :undeclared("Usr", _)
+  expect Schema.parse("type Query implements A type A") fails :undeclared("A", "an interface")
+  expect Schema.parse("type Query union U = Int") fails :undeclared("Int", "an object type")
+  expect Schema.parse("type Query extend union Query") fails :undeclared("Query", "a union")
+  expect Schema.parse("type Query scalar Query") fails :declared_twice("Query")
+  expect Schema.parse(`type Query { a: Int, a: Int }`) fails :declared_twice("Query.a")
+  expect Schema.parse("type") fails :syntax(_)
+}
+
+test "a type has to match its interface" {
+  field = each("b: Int", "a: String", "a: [Int]")
+  expect Schema.parse(
+    "interface I \{ a: Int } type Query implements I \{ {field} }"
+  ) fails :breaks_interface("Query", "I", "a")
+  expect Schema.parse(
+    "interface I interface J implements I type Query implements J"
+  ) fails :breaks_interface("Query", "J", "I")
+}
