@@ -1,17 +1,17 @@
-const exported = `"""A block description with a } in it"""` + """
-
-  schema @link(url: "x") \{ mutation: Change, query: Root }
+const exported = `
+  """A block description with a } in it"""
+  schema @link(url: "x") { mutation: Change, query: Root }
   directive @cost("why" weight: Int! = 1) repeatable on | FIELD_DEFINITION | OBJECT
   scalar Date @specifiedBy(url: "x")
-  enum Order \{ "Newest first" NEW @deprecated(reason: "}") OLD }
-  input Filter \{ tags: [String!] = ["a"], near: Point = \{x: 1.5} }
+  enum Order { "Newest first" NEW @deprecated(reason: "}") OLD }
+  input Filter { tags: [String!] = ["a"], near: Point = {x: 1.5} }
   union Found @cost = | Dog | Cat
   # A comment.
-  extend type Dog implements & Pet & Node @key(fields: "id") \{
+  extend type Dog implements & Pet & Node @key(fields: "id") {
     "Its walks" walks(order: Order = NEW @cost, filter: Filter): [[Date!]]! @cost(weight: 2)
     type: String
   }
-  """
+  `
 
 test "a schema is read as a server exports it" {
   all = parse(exported)

@@ -1,0 +1,43 @@
+fn leaf(name: Str) -> Item {
+  :field(Field { name, field: name, arguments: "", items: [] })
+}
+
+test "every sort of item is read, in order" {
+  document = parse(`
+    query Page { big: photo(w: 2, h: 1) { url } ...online ... on Dog { a } ... { b } }
+    fragment online on Query { on query }
+    `)
+
+  expect document.queries == [
+    [
+      :field(Field {
+        name: "big",
+        field: "photo",
+        arguments: "(h: 1, w: 2)",
+        items: [leaf("url")],
+      }),
+      :spread("online"),
+      :branch(Fragment { on: "Dog", items: [leaf("a")] }),
+      :group([leaf("b")]),
+    ],
+  ]
+  expect document.fragments
+    == [("online", Fragment { on: "Query", items: [leaf("on"), leaf("query")] })]
+}
+
+test "what isn't supported or isn't valid is refused, with its place" {
+  (text, message, column) = each(
+    (`{ a @skip(if: true) }`, "directives aren't supported", 5),
+    (`{ ... @defer { a } }`, "directives aren't supported", 7),
+    (`query Q($id: ID) { a }`, "variables aren't supported", 8),
+    (`mutation { a }`, "expected a query or a fragment", 1),
+    (`{ a { } }`, "expected a name", 7),
+    (`{ a { b }`, "expected `}`", 10),
+    (`fragment F { a }`, "expected `on`", 12),
+  )
+
+  expect parse(text) fails scan.ParseError(error)
+    and (error.message, error.column) == (message, column)
+}
+
+expect parse(`{ a `.repeat(100_000)) fails TooDeep {}
