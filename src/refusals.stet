@@ -1,0 +1,35 @@
+// The reasons for which a request or a fragment is refused.
+import scan
+import ./tokens { max_nesting }
+
+pub type RequestError =
+  | syntax(scan.ParseError)
+  | query_count(expected: Size, found: Size)
+  | unknown_type(name: Text)
+  | unknown_field(type_name: Text, field: Text)
+  | needs_subfields(type_name: Text, field: Text)
+  | has_no_subfields(type_name: Text, field: Text)
+  | unknown_fragment(name: Text)
+  | duplicate_fragment(name: Text)
+  // Each fragment of the chain includes the next, and the last is the first again.
+  | cycle(chain: List<Text>)
+  | too_deep
+
+pub RequestError is Shown {
+  fn text(self) -> Text {
+    match self {
+      :syntax(error) => "{error}"
+      :query_count(expected, found) =>
+        "expected {expected.with_noun("query", "queries")}, but found {found}"
+      :unknown_type(name) => "`{name}` isn't a type of record"
+      :unknown_field(type_name, field) => "`{type_name}` has no field `{field}`"
+      :needs_subfields(type_name, field) =>
+        "`{type_name}.{field}` is a record, so it needs subfields"
+      :has_no_subfields(type_name, field) => "`{type_name}.{field}` has no subfields"
+      :unknown_fragment(name) => "there's no fragment `{name}`"
+      :duplicate_fragment(name) => "there's already a fragment `{name}`"
+      :cycle(chain) => "a fragment includes itself: {chain.join(" -> ")}"
+      :too_deep => "the request is nested more than {max_nesting} levels deep"
+    }
+  }
+}
