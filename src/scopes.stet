@@ -1,0 +1,50 @@
+// Works out which records a branch applies to, and the conditions that say so to a server.
+import ./schema { Schema }
+
+// The records at one place in a request that some fields are asked of.
+pub type Scope {
+  // The type of the field that holds these records.
+  place: Text,
+  // The types of the nested branches that pick them out, outermost first.
+  pub readonly conditions: List<Text>,
+  pub readonly kinds: Frozen<Set<Text>>,
+}
+
+// Returns the scope of every record at a place.
+pub fn Scope.whole(schema: Schema, place: Str) -> Scope {
+  Scope { place, conditions: [], kinds: schema.kinds(place) }
+}
+
+// Returns the type in which a server looks up this scope's fields.
+pub fn Scope.type_name(self) -> Str { @conditions.last() else @place }
+
+// Returns the scope inside a branch on this type, or none if the branch is impossible.
+pub fn Scope.narrow(self, schema: Schema, on: Str) -> Scope? {
+  claim if result is none { not @kinds.has_any(schema.kinds(on)) }
+  claim if not @kinds.is_empty() and not @kinds.has_any(schema.kinds(on)) { result is none }
+  claim if result is some(inner) {
+    every kind: Text {
+      inner.kinds.has(kind) == (@kinds.has(kind) and schema.kinds(on).has(kind))
+    }
+  }
+
+  // A branch needs no condition if it rules out no kind, and brings no new fields into reach.
+  allowed = schema.kinds(on)
+  if allowed.has_all(@kinds) and schema.is_subtype(@type_name(), on) { return self }
+
+  kinds = @kinds.intersection(allowed)
+  if kinds.is_empty() { return none }
+
+  // Naming each of several kinds would be simpler, but would repeat the branch's fields for every
+  // one of them, and again at every level below.
+  type_name: Text = if kinds.size == 1 { kinds.key_at(0) } else { on }
+  is_enough_alone = schema.kinds(@place).intersection(schema.kinds(type_name)) == kinds
+  outer = if is_enough_alone { Scope.whole(schema, @place) } else { self }
+  Scope { ..outer.seen_as(type_name), kinds: Frozen.of(kinds) }
+}
+
+// Returns a scope of the same records, whose fields are looked up in a type that they all have.
+pub fn Scope.seen_as(self, type_name: Str) -> Scope {
+  if type_name == @type_name() { return self }
+  Scope { ..self, conditions: @conditions.filter(other => other != type_name) + [type_name] }
+}
