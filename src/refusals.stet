@@ -14,6 +14,7 @@ pub type RequestError =
   // Each fragment of the chain includes the next, and the last is the first again.
   | cycle(chain: List<Text>)
   | too_deep
+  | too_large(max_size: Size)
 
 pub RequestError is Shown {
   fn text(self) -> Text {
@@ -30,6 +31,7 @@ pub RequestError is Shown {
       :duplicate_fragment(name) => "there's already a fragment `{name}`"
       :cycle(chain) => "a fragment includes itself: {chain.join(" -> ")}"
       :too_deep => "the request is nested more than {max_nesting} levels deep"
+      :too_large(max_size) => "the request expands to more than max_size, which is {max_size}"
     }
   }
 }

@@ -1,0 +1,38 @@
+// Turns requesters' texts into checked, expanded requests.
+import ./documents { Document }
+import ./refusals { RequestError }
+import ./schema { Schema, SchemaError }
+import ./syntax { Fragment }
+import ./wants { Wants }
+
+// What requests can be made of: a schema, and the fragments that all requesters share.
+pub type Catalog { schema: Schema, fragments: Map<Text, Fragment> = Map() }
+
+// One requester's wants. It can be kept, and added to any number of batches.
+pub type Request { internal wants: Wants }
+
+// Reads a schema in GraphQL's schema language.
+pub fn Catalog.new(schema_text: Str) -> Catalog fails SchemaError {
+  Catalog { schema: Schema.parse(schema_text) }
+}
+
+// Adds fragments that any later request can include. They may include each other, and those that
+// were added before.
+pub fn Catalog.add_fragments(edit self, text: Str) fails RequestError {
+  claim if fails { identical(self, old self) }
+
+  document = Document.parse(text, @schema, @fragments)
+  if not document.queries.is_empty() { fail :query_count(0, document.queries.size) }
+  for name, fragment in document.fragments { @fragments[name] = fragment }
+}
+
+// Reads one query, and any fragments of its own, and expands it.
+//
+// A few lines of fragments can expand to billions of fields. So if the text isn't trusted, pass
+// `max_size`, which limits how many fields, branches and fragments are expanded.
+pub fn Catalog.request(self, text: Str, max_size: Size? = none) -> Request fails RequestError {
+  document = Document.parse(text, @schema, @fragments)
+  [query] = document.queries else fail :query_count(1, document.queries.size)
+  expanded = wants.expand(query, @schema, @fragments, document.fragments, max_size)
+  Request { wants: expanded }
+}

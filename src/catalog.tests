@@ -1,0 +1,76 @@
+import ./samples { pets }
+
+// Writes each want as `Condition/name(inner wants)`.
+fn outline(tree: Wants) -> Text {
+  tree.fields
+    .map((_, want) => {
+      inner = if want.inner is some(below) { "({outline(below)})" } else { "" }
+      (want.scope.conditions + [want.name]).join("/") + inner
+    })
+    .join(" ")
+}
+
+fn expanded(text: Str) -> Text { outline(Catalog(pets).request(text).wants) }
+
+test expanded {
+  `{ me { age ...A job } } fragment A on Named { n: name }`               => "me(age n job)"
+  `{ me { age } ... { me { job age } } }`                                 => "me(age job)"
+  `{ pet { ...A ... on Cat { ...A lives } } } fragment A on Pet { name }` => "pet(name Cat/name Cat/lives)"
+  `{ pet { name ... on Person { age } ... on Dog { ... on Cat { lives } } } }` => "pet(name)"
+  `{ me { ... on Pet { name } } }`                                        => "me()"
+}
+
+test "a field that a subtype narrows rules out more branches" {
+  expect expanded(`{ pet { ... on Dog { friend { name ... on Cat { lives } } } } }`)
+    == "pet(Dog/friend(name))"
+}
+
+test "shared fragments build on earlier ones, and a request's own stay its own" {
+  var catalog = Catalog(pets)
+  catalog.add_fragments(`fragment Name on Named { name }`)
+  catalog.add_fragments(`fragment Card on Person { ...Name age }`)
+  request = catalog.request(`{ ...Mine } fragment Mine on Query { me { ...Card } }`)
+
+  expect outline(request.wants) == "me(name age)"
+  expect catalog.request(`{ ...Mine }`) fails :unknown_fragment("Mine")
+  expect catalog.request(`{ me { age } } fragment Name on Pet { name }`) fails :duplicate_fragment(
+    "Name"
+  )
+}
+
+test "fragments that are refused aren't added" {
+  var catalog = Catalog(pets)
+  expect catalog.add_fragments(
+    `fragment A on Pet { name } fragment B on Pet { ...B }`
+  ) fails :cycle(["B", "B"])
+  expect catalog.add_fragments(`fragment A on Pet { name } { me { age } }`) fails :query_count(0, 1)
+  expect catalog.request(`{ pet { ...A } }`) fails :unknown_fragment("A")
+}
+
+expect expanded("") fails :query_count(1, 0)
+expect expanded(`{ me { age } } { me { job } }`) fails :query_count(1, 2)
+
+// Returns a request whose fragments each have this body, in which NEXT is the following fragment.
+fn chain_of(count: Size, body: Str) -> Text {
+  var text: Text = `{ me { ...F0 } }`
+  for n in 0..count {
+    text.add("fragment F{n} on Person \{ {body.replace("NEXT", "F{n + 1}")} }")
+  }
+
+  text + "fragment F{count} on Person \{ age }"
+}
+
+test "fragments that each repeat the next don't multiply" {
+  expect expanded(chain_of(60, "...NEXT ...NEXT")) == "me(age)"
+  expect expanded(chain_of(60, `boss { ...NEXT } boss { ...NEXT }`)).count("boss") == 60
+}
+
+test "max_size stops a request that does multiply" {
+  catalog = Catalog(pets)
+  doubling = chain_of(60, `a: boss { ...NEXT } b: boss { ...NEXT }`)
+  expect catalog.request(doubling, max_size: 500) fails :too_large(500)
+  expect catalog.request(`{ me { age job } }`, max_size: 3) succeeds
+  expect catalog.request(`{ me { age job } }`, max_size: 2) fails :too_large(2)
+}
+
+expect expanded(chain_of(2000, "...NEXT")) fails RequestError.too_deep

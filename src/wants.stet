@@ -1,0 +1,121 @@
+// Expands one requester's fragments and branches into a tree that has only fields.
+import ./declarations { FieldType }
+import ./refusals { RequestError }
+import ./schema { Schema }
+import ./scopes { Scope }
+import ./syntax { Field, Fragment, Item }
+import ./tokens { max_nesting }
+
+// What a server is asked for, whatever name it goes under. The arguments are in canonical spelling.
+pub data Call { field: Text, arguments: Text }
+
+pub Call is Shown {
+  fn text(self) -> Text { @field + @arguments }
+}
+
+pub data Want {
+  // The name that the requester reads it by.
+  name: Text,
+  call: Call,
+  returns: FieldType,
+  scope: Scope,
+  // Where the request first mentions it, counted through the whole request as it's expanded.
+  position: Size,
+  // A leaf has none.
+  inner: Wants?,
+}
+
+// What's wanted of the records in one field. A repeated mention joins the first, and a repeated
+// fragment is skipped, so fragments that each include the next one twice stay cheap.
+pub type Wants {
+  pub readonly whole: Scope,
+  pub readonly fields: Map<Mention, Want> = Map(),
+  // Each fragment that has been expanded here, with the conditions that it was under.
+  spreads: Set<(Text, List<Text>)> = Set(),
+}
+
+pub data Mention { name: Text, call: Call, conditions: List<Text> }
+
+// The query and the fragments have to come from Documents, which have checked them.
+pub fn expand(
+  query: [Item],
+  schema: Schema,
+  shared: Map<Text, Fragment>,
+  own: Map<Text, Fragment>,
+  max_size: Size?,
+) -> Wants fails RequestError {
+  root = Scope.whole(schema, schema.root)
+  var expander = Expander { schema, shared, own, max_size }, wants = Wants { whole: root }
+  expander.add_items(edit wants, root, schema.root, query) catch TooDeep(_) {
+    fail RequestError.too_deep
+  }
+
+  wants
+}
+
+type Expander {
+  schema: read Schema,
+  shared: read Map<Text, Fragment>,
+  own: read Map<Text, Fragment>,
+  max_size: Size?,
+  size: Size = 0,
+}
+
+// `written_on` is the type that the items were checked against. The scope's type is a subtype of
+// it.
+fn Expander.add_items(edit self, edit wants: Wants, scope: Scope, written_on: Str, items: [Item])
+    fails RequestError | TooDeep {
+  max_depth max_nesting
+
+  for item in items {
+    if @max_size == @size { fail RequestError.too_large(@size) }
+    @size += 1
+
+    match item {
+      :field(field) => @add_field(edit wants, scope, written_on, field)
+      :branch(branch) => @add_fragment(edit wants, scope, branch)
+      :group(inner) => @add_items(edit wants, scope, written_on, inner)
+      :spread(name) => if wants.spreads.add((name, scope.conditions)) {
+        fragment = @own.get(name) else @shared.get(name) else panic("a Document's fragments exist")
+        @add_fragment(edit wants, scope, fragment)
+      }
+    }
+  }
+}
+
+fn Expander.add_fragment(edit self, edit wants: Wants, scope: Scope, fragment: Fragment) {
+  narrowed = scope.narrow(@schema, fragment.on) else return
+  @add_items(edit wants, narrowed, fragment.on, fragment.items)
+}
+
+fn Expander.add_field(edit self, edit wants: Wants, outer: Scope, written_on: Str, asked: Field) {
+  written = @field_type(written_on, asked.field)
+  is_record = @schema.is_record(written.name)
+
+  // A server won't put a `Pet` and a `Pet!` under one key. So if the subtype wraps a record
+  // differently, it's asked for as written, or one record could come back in two halves.
+  is_rewrapped =
+    is_record and @field_type(outer.type_name(), asked.field).wrapping != written.wrapping
+  scope = if is_rewrapped { outer.seen_as(written_on) } else { outer }
+
+  call = Call { field: asked.field, arguments: asked.arguments }
+  mention = Mention { name: asked.name, call, conditions: scope.conditions }
+  edit want = wants.fields.get_or_insert_by(mention, () => {
+    returns = @field_type(scope.type_name(), asked.field)
+    inner: Wants? = if is_record {
+      Wants { whole: Scope.whole(@schema, returns.name) }
+    } else {
+      none
+    }
+
+    Want { name: asked.name, call, returns, scope, position: @size, inner }
+  })
+
+  if edit want.inner is some(inner) {
+    @add_items(edit inner, inner.whole, written.name, asked.items)
+  }
+}
+
+fn Expander.field_type(self, type_name: Str, field: Str) -> FieldType {
+  @schema.field(type_name, field) else panic("a Document's fields exist, in subtypes too")
+}
