@@ -1,4 +1,5 @@
 // Turns requesters' texts into checked, expanded requests.
+import ./clashes
 import ./documents { Document }
 import ./refusals { RequestError }
 import ./schema { Schema, SchemaError }
@@ -34,5 +35,6 @@ pub fn Catalog.request(self, text: Str, max_size: Size? = none) -> Request fails
   document = Document.parse(text, @schema, @fragments)
   [query] = document.queries else fail :query_count(1, document.queries.size)
   expanded = wants.expand(query, @schema, @fragments, document.fragments, max_size)
+  clashes.check(expanded)
   Request { wants: expanded }
 }

@@ -10,6 +10,10 @@ pub type Category = kind | interface | union | leaf
 // `[User!]` has the name `User` and the wrapping `[_!]`.
 pub data FieldType { name: Text, wrapping: Text }
 
+pub FieldType is Shown {
+  fn text(self) -> Text { @wrapping.replace("_", @name) }
+}
+
 pub fn FieldType.list_depth(self) -> Size { @wrapping.count("[") }
 
 pub data Declaration {

@@ -13,6 +13,8 @@ pub type RequestError =
   | duplicate_fragment(name: Text)
   // Each fragment of the chain includes the next, and the last is the first again.
   | cycle(chain: List<Text>)
+  // One requester gave the last name of this path to two different fields of the same record.
+  | clash(path: Text, first: Text, second: Text)
   | too_deep
   | too_large(max_size: Size)
 
@@ -30,6 +32,8 @@ pub RequestError is Shown {
       :unknown_fragment(name) => "there's no fragment `{name}`"
       :duplicate_fragment(name) => "there's already a fragment `{name}`"
       :cycle(chain) => "a fragment includes itself: {chain.join(" -> ")}"
+      :clash(path, first, second) =>
+        "`{path}` names both `{first}` and `{second}`, so one needs another alias"
       :too_deep => "the request is nested more than {max_nesting} levels deep"
       :too_large(max_size) => "the request expands to more than max_size, which is {max_size}"
     }

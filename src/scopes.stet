@@ -18,6 +18,10 @@ pub fn Scope.whole(schema: Schema, place: Str) -> Scope {
 // Returns the type in which a server looks up this scope's fields.
 pub fn Scope.type_name(self) -> Str { @conditions.last() else @place }
 
+// Whether one record could be in both scopes. An interface that nothing implements has no kinds,
+// but still overlaps itself.
+pub fn Scope.overlaps(self, other: Scope) -> Bool { @kinds.has_any(other.kinds) or self == other }
+
 // Returns the scope inside a branch on this type, or none if the branch is impossible.
 pub fn Scope.narrow(self, schema: Schema, on: Str) -> Scope? {
   claim if result is none { not @kinds.has_any(schema.kinds(on)) }
