@@ -3,12 +3,14 @@
 
 pub module
 
+import ./src/batch
 import ./src/catalog
 import ./src/refusals
 import ./src/schema
 
 pub type Catalog = catalog.Catalog
 pub type Request = catalog.Request
+pub type Batch = batch.Batch
 
 pub type SchemaError = schema.SchemaError
 pub type RequestError = refusals.RequestError

@@ -8,6 +8,8 @@ pub fn check(tree: Wants, prefix: Str = "") fails RequestError {
     path = prefix + name
     for at, want in namesakes {
       for earlier in namesakes[..at] { check_pair(earlier, want, path) }
+
+      // allow(may-not-terminate): It goes down a tree, whose depth `wants.expand` has limited.
       if want.inner is some(inner) { check(inner, "{path}.") }
     }
   }

@@ -12,6 +12,8 @@ pub type Keys {
 }
   claim every signature, key in @keys { @owners.get(key) == signature }
 
+pub fn Keys.new() -> Keys { Keys {} }
+
 pub spec fn Keys.key_of(self, signature: Signature) -> Text? { @keys.get(signature) }
 
 // Returns the signature's key. The first for a field is the field's name, and then come `name_2`,

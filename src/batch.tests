@@ -1,0 +1,42 @@
+import ./catalog { Catalog }
+import ./samples { pets }
+
+fn merged(texts: [Str]) -> Text {
+  catalog = Catalog(pets)
+  var batch = Batch()
+  for text in texts { batch.add(catalog.request(text)) }
+  batch.query()
+}
+
+test "equal fields merge, whatever their aliases and however their arguments are spelled" {
+  expect merged([
+    `{ me { name a: photo(size: 1, as: "A") } }`,
+    `{ you: me { age photo(as: "\u0041" size: 1) name } }`,
+  ]) == `{ me { name photo(as: "A", size: 1) age } }`
+}
+
+test "fields whose arguments clash are renamed, and keep their own subfields" {
+  expect merged([`{ pet(id: 1) { name } }`, `{ pet(id: 2) { owner { age } } }`, `{ pet { name } }`])
+    == `{ pet(id: 1) { name } pet_2: pet(id: 2) { owner { age } } pet_3: pet { name } }`
+}
+
+test "fields at different places don't clash" {
+  expect merged([`{ me { photo(size: 1) } }`, `{ me { boss { photo(size: 2) } } }`])
+    == `{ me { photo(size: 1) boss { photo(size: 2) } } }`
+}
+
+test "two requesters may use one alias for different fields" {
+  expect merged([`{ me { name: job } }`, `{ me { name: age } }`]) == `{ me { job age } }`
+}
+
+test "branches on the same type merge" {
+  expect merged([
+    `{ search { ... on Named { name } } }`,
+    `{ search { ... on Named { __typename } } }`,
+  ]) == `{ search { ... on Named { name __typename } } }`
+}
+
+test "braces are never left empty" {
+  expect merged([]) == `{ __typename }`
+  expect merged([`{ me { ... on Cat { lives } } }`]) == `{ me { __typename } }`
+}
