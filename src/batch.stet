@@ -1,8 +1,15 @@
 // Merges requests into one.
 import ./catalog { Request }
 import ./keys { Keys, Signature }
+import ./reader { KindSource, Pick, Picks, Reader }
+import ./schema { kind_field, kind_type }
 import ./selections { Selection }
-import ./wants { Want, Wants }
+import ./wants { Call, Want, Wants }
+
+const kind_signature = Signature {
+  call: Call { field: kind_field, arguments: "" },
+  shape: "{kind_type}",
+}
 
 // Requests that go to a server together. They should all come from Catalogs of its schema.
 pub type Batch { merged: Selection, root: Place }
@@ -13,7 +20,11 @@ type Place { keys: Keys = Keys(), inner: Map<Text, Place> = Map() }
 
 pub fn Batch.new() -> Batch { Batch { merged: Selection(), root: Place {} } }
 
-pub fn Batch.add(edit self, request: Request) { merge(request.wants, edit @merged, edit @root) }
+// Merges a request in, and returns the Reader for its part of the answer. The Reader works on the
+// answer to any query that this batch gives from now on, whatever else is added.
+pub fn Batch.add(edit self, request: Request) -> Reader {
+  Reader { root: merge(request.wants, edit @merged, edit @root) }
+}
 
 // Returns the merged request, as a GraphQL query on one line.
 pub fn Batch.query(self) -> Text {
@@ -22,16 +33,36 @@ pub fn Batch.query(self) -> Text {
   out
 }
 
-fn merge(tree: Wants, edit selection: Selection, edit place: Place) {
+fn merge(tree: Wants, edit selection: Selection, edit place: Place) -> Picks {
+  possible = tree.whole.kinds
+  var picks = Picks { fields: [], kind_source: none }
+  if tree.fields.any((_, want) => tree.depends_on_kind(want)) {
+    key = place.keys.assign(kind_signature)
+    selection.add_leaf([], key, kind_signature.call)
+    picks.kind_source = KindSource { key, possible }
+  }
+
   for _, want in tree.fields {
     key = place.keys.assign(signature_of(want))
+    var inner: Picks? = none
     if want.inner is some(below) {
       edit subfields = selection.add_record(want.scope.conditions, key, want.call)
-      merge(below, edit subfields, edit place.inner.get_or_insert(key, Place {}))
+      inner = merge(below, edit subfields, edit place.inner.get_or_insert(key, Place {}))
     } else {
       selection.add_leaf(want.scope.conditions, key, want.call)
     }
+
+    picks.fields.push(Pick {
+      name: want.name,
+      key,
+      position: want.position,
+      only_for: if tree.depends_on_kind(want) { want.scope.kinds } else { none },
+      list_depth: want.returns.list_depth(),
+      inner,
+    })
   }
+
+  picks
 }
 
 // Records of any two types have the same shape, since their own fields get keys in turn.

@@ -4,7 +4,7 @@ import ./samples { pets }
 fn merged(texts: [Str]) -> Text {
   catalog = Catalog(pets)
   var batch = Batch()
-  for text in texts { batch.add(catalog.request(text)) }
+  for text in texts { _ = batch.add(catalog.request(text)) }
   batch.query()
 }
 
@@ -39,4 +39,16 @@ test "branches on the same type merge" {
 test "braces are never left empty" {
   expect merged([]) == `{ __typename }`
   expect merged([`{ me { ... on Cat { lives } } }`]) == `{ me { __typename } }`
+}
+
+test "a record's kind is asked for once, and only where a view depends on it" {
+  expect merged([
+    `{ pet { ... on Cat { lives } } me { ... on Named { name } } }`,
+    `{ pet { __typename } }`,
+  ]) == `{ pet { __typename ... on Cat { lives } } me { name } }`
+}
+
+test "fields of different types are kept apart, even in branches that exclude each other" {
+  expect merged([`{ pet { ... on Dog { size } } }`, `{ pet { ... on Cat { size } } }`])
+    == `{ pet { __typename ... on Dog { size } ... on Cat { size_2: size } } }`
 }

@@ -5,6 +5,7 @@ import ./tokens { max_nesting }
 
 // The field that every record has, whose value is the record's kind.
 pub const kind_field = "__typename"
+pub const kind_type = FieldType { name: "String", wrapping: "_!" }
 
 const built_in_leaves = ["Int", "Float", "String", "Boolean", "ID"]
 
@@ -79,7 +80,7 @@ pub fn Schema.is_subtype(self, type_name: Str, supertype: Str) -> Bool {
 pub fn Schema.kinds(self, type_name: Str) -> Frozen<Set<Text>> { @named(type_name).kinds }
 
 pub fn Schema.field(self, type_name: Str, field: Str) -> FieldType? {
-  if field == kind_field { return FieldType { name: "String", wrapping: "_!" } }
+  if field == kind_field { return kind_type }
   @named(type_name).fields.get(field)
 }
 

@@ -36,6 +36,9 @@ pub type Wants {
 
 pub data Mention { name: Text, call: Call, conditions: List<Text> }
 
+// Whether one of these wants is for only some of the kinds that can be here.
+pub fn Wants.depends_on_kind(self, want: Want) -> Bool { want.scope.kinds.size < @whole.kinds.size }
+
 // The query and the fragments have to come from Documents, which have checked them.
 pub fn expand(
   query: [Item],

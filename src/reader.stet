@@ -1,0 +1,109 @@
+// Cuts one requester's view out of the answer to a merged request.
+import json { Tree }
+
+// Knows where one requester's fields are in its batch's answer.
+pub type Reader { internal root: Picks }
+
+// The fields to take from the records in one field.
+internal data Picks { fields: List<Pick>, kind_source: KindSource? }
+
+// Where a record states its kind, and what that may be. It's there if any Pick depends on the kind.
+internal data KindSource { key: Text, possible: Frozen<Set<Text>> }
+
+internal data Pick {
+  // Its name in the view, and its key in the answer.
+  name: Text,
+  key: Text,
+  position: Size,
+  // None if it's for every record.
+  only_for: Frozen<Set<Text>>?,
+  list_depth: Size,
+  inner: Picks?,
+}
+
+// The path is in the answer's own keys, as in `data.pets[2].photo_2`.
+pub data AnswerError { path: Text, problem: AnswerProblem }
+pub type AnswerProblem = missing | not_a_record | not_a_list | unknown_kind
+
+pub AnswerError is Shown {
+  fn text(self) -> Text {
+    match @problem {
+      :missing => "`{@path}` is missing from the answer"
+      :not_a_record => "`{@path}` should be an object"
+      :not_a_list => "`{@path}` should be a list"
+      :unknown_kind => "`{@path}` isn't a kind that the schema allows there"
+    }
+  }
+}
+
+// Returns what this requester asked for, under its names and in its order. `answer` is the member
+// `data` of the server's response.
+pub fn Reader.view(self, answer: Tree) -> Tree fails AnswerError {
+  cut_record([@root], answer) catch error { fail error.under("data") }
+}
+
+// There's more than one source if the requester asked for this record in several branches.
+fn cut_record(sources: [read Picks], record: Tree) -> Tree fails AnswerError {
+  if record is not :object(_) { fail AnswerError { path: "", problem: :not_a_record } }
+
+  var picks = List<read Pick>()
+  for source in sources {
+    kind = source.kind_of(record)
+    for pick in source.fields {
+      if pick.applies_to(kind) { picks.push(pick) }
+    }
+  }
+
+  picks.sort_by(pick => pick.position)
+  var view = json.from_members([])
+  for name, namesakes in picks.group_by(pick => pick.name[..]) {
+    _ = view.put(name, cut_field(namesakes, record))
+  }
+
+  view
+}
+
+// Picks with the same name are for the same field, since a request with a clash is refused.
+fn cut_field(namesakes: [read Pick], record: Tree) -> Tree fails AnswerError {
+  first = namesakes[0]
+  value = member(record, first.key)
+  if first.inner is none { return value }
+
+  var sources = List<read Picks>()
+  for pick in namesakes {
+    if pick.inner is some(inner) { sources.push(inner) }
+  }
+
+  cut_value(sources, value, first.list_depth) catch error { fail error.under(".{first.key}") }
+}
+
+fn cut_value(sources: [read Picks], value: Tree, list_depth: Size) -> Tree fails AnswerError {
+  if value is :null { return :null }
+  if list_depth == 0 { return cut_record(sources, value) }
+
+  :list(items) = value else fail AnswerError { path: "", problem: :not_a_list }
+  :list(List.filled_by(items.size, at => {
+    cut_value(sources, items[at], list_depth - 1) catch error { fail error.under("[{at}]") }
+  }))
+}
+
+// Returns none if the kind doesn't matter. An unknown kind is refused, since there's no telling
+// which branches it belongs in.
+fn Picks.kind_of(self, record: Tree) -> Str? fails AnswerError {
+  source = try @kind_source
+  if member(record, source.key) is :text(kind) and source.possible.has(kind) { return kind }
+  fail AnswerError { path: ".{source.key}", problem: :unknown_kind }
+}
+
+fn Pick.applies_to(self, kind: Str?) -> Bool {
+  kinds = @only_for else return true
+  kinds.has(kind else panic("Picks that depend on the kind have a KindSource"))
+}
+
+fn member(record: Tree, key: Str) -> read Tree fails AnswerError {
+  from record
+
+  record.get(key) else fail AnswerError { path: ".{key}", problem: :missing }
+}
+
+fn AnswerError.under(self, step: Str) -> AnswerError { AnswerError { ..self, path: step + @path } }
