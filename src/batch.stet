@@ -27,11 +27,7 @@ pub fn Batch.add(edit self, request: Request) -> Reader {
 }
 
 // Returns the merged request, as a GraphQL query on one line.
-pub fn Batch.query(self) -> Text {
-  var out = ""
-  @merged.write(edit out)
-  out
-}
+pub fn Batch.query(self) -> Text { @merged.query() }
 
 fn merge(tree: Wants, edit selection: Selection, edit place: Place) -> Picks {
   possible = tree.whole.kinds

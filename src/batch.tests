@@ -52,3 +52,11 @@ test "fields of different types are kept apart, even in branches that exclude ea
   expect merged([`{ pet { ... on Dog { size } } }`, `{ pet { ... on Cat { size } } }`])
     == `{ pet { __typename ... on Dog { size } ... on Cat { size_2: size } } }`
 }
+
+test "a branch doesn't repeat what's asked for outside it" {
+  for_cats = `{ pet { ... on Cat { name owner { age job } friend { name } } } }`
+  for_horses = `{ pet { ... on Horse { name } } }`
+  for_all = `{ pet { name owner { age } friend { name } } }`
+  expect merged([for_cats, for_horses, for_all])
+    == `{ pet { __typename name owner { age } friend { name } ... on Cat { owner { job } } } }`
+}

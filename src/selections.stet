@@ -22,7 +22,63 @@ pub fn Selection.add_record(edit self, conditions: [Text], key: Str, call: Call)
   field.inner else panic("a leaf and a record never share a key")
 }
 
-pub fn Selection.write(self, edit out: Text) {
+pub fn Selection.query(self) -> Text {
+  var out = ""
+  @without_repeats([]).write(edit out)
+  out
+}
+
+// Leaves out of each branch what's already asked for outside it. `wider` has other selections that
+// apply to every record that this one does.
+fn Selection.without_repeats(self, wider: [read Selection]) -> Selection {
+  var rest = Selection()
+  for conditions, fields in @branches {
+    for key, field in fields {
+      covers = @covers(wider, conditions, key)
+      var wider_below = List<read Selection>()
+      for cover in covers {
+        if cover.inner is some(below) { wider_below.push(below) }
+      }
+
+      inner = field.inner.map(below => below.without_repeats(wider_below))
+      if covers.is_empty() or (inner is some(left) and not left.branches.is_empty()) {
+        rest.branches.get_or_insert(conditions, Map())[key] = Selected { call: field.call, inner }
+      }
+    }
+  }
+
+  rest
+}
+
+// Returns other fields with this key, which are fetched whenever the one under these conditions is.
+fn Selection.covers(
+  self,
+  wider: [read Selection],
+  conditions: [Text],
+  key: Str,
+) -> List<read Selected> {
+  var found = List<read Selected>()
+  for other in wider {
+    if other.find(conditions, key) is some(field) { found.push(field) }
+  }
+
+  if conditions.is_empty() { return found }
+
+  if @find([], key) is some(field) { found.push(field) }
+  for other in wider {
+    if other.find([], key) is some(field) { found.push(field) }
+  }
+
+  found
+}
+
+fn Selection.find(self, conditions: [Text], key: Str) -> read Selected? {
+  from self
+
+  (try @branches.get(conditions)).get(key)
+}
+
+fn Selection.write(self, edit out: Text) {
   out.add("\{")
   for conditions, fields in @branches {
     for type_name in conditions { out.add(" ... on {type_name} \{") }
