@@ -1,0 +1,44 @@
+// Requests and answers that are far larger or deeper than the other tests'.
+import fieldmerge { Batch, Catalog, RequestError }
+import json
+
+fn linked() -> Catalog {
+  Catalog(`type Query { next: Query, rows: [Query], id(n: Int): Int }`)
+}
+
+fn nested(levels: Size) -> Text {
+  `{ next `.repeat(levels - 1) + `{ id }` + " }".repeat(levels - 1)
+}
+
+test "the deepest request goes all the way through, and a deeper one is refused" {
+  var batch = Batch()
+  reader = batch.add(linked().request(nested(1000)))
+  expect batch.query() == nested(1000)
+
+  answer = `{"next":`.repeat(999) + `{"id":1}` + "}".repeat(999)
+  tree = json.parse_with(answer, json.Options { max_depth: 1001 }).tree()
+  expect reader.view(tree).json() == answer
+  expect linked().request(nested(1001)) fails RequestError.too_deep
+}
+
+test "thousands of requesters whose arguments all clash get their own values" {
+  catalog = linked()
+  var batch = Batch(), answer = json.from_members([("id", json.from_int(1))])
+  readers = List.filled_by(2000, at => batch.add(catalog.request("\{ id(n: {at + 1}) }")))
+  expect batch.query().ends_with(" id_2000: id(n: 2000) }")
+
+  for n in 2..=2000 { _ = answer.put("id_{n}", json.from_int(n)) }
+  for at, reader in readers { expect reader.view(answer).json() == "\{\"id\":{at + 1}}" }
+}
+
+test "nested branches on interfaces aren't repeated for each of their kinds" {
+  var schema: Text = `type Query { next: A } interface A { next: A } interface B { next: A }`
+  for n in 0..200 {
+    schema.add("type K{n} implements A {if n % 2 == 0 { "& B" } else { "" }} \{ next: A }")
+  }
+
+  text = `{ next { ... on B `.repeat(50) + `{ __typename }` + " } }".repeat(50)
+  var batch = Batch()
+  _ = batch.add(Catalog(schema).request(text))
+  expect batch.query().count("next") == 50
+}
