@@ -1,7 +1,7 @@
 // Merges requests into one.
 import ./catalog { Request }
 import ./keys { Keys, Signature }
-import ./reader { KindSource, Pick, Picks, Reader }
+import ./reader { Branches, Pick, Picks, Reader }
 import ./schema { kind_field, kind_type }
 import ./selections { Selection }
 import ./wants { Call, Want, Wants }
@@ -30,35 +30,43 @@ pub fn Batch.add(edit self, request: Request) -> Reader {
 pub fn Batch.query(self) -> Text { @merged.query() }
 
 fn merge(tree: Wants, edit selection: Selection, edit place: Place) -> Picks {
-  possible = tree.whole.kinds
-  var picks = Picks { fields: [], kind_source: none }
+  var picks = Picks {}
   if tree.fields.any((_, want) => tree.depends_on_kind(want)) {
-    key = place.keys.assign(kind_signature)
-    selection.add_leaf([], key, kind_signature.call)
-    picks.kind_source = KindSource { key, possible }
+    kind_key = place.keys.assign(kind_signature)
+    selection.add_leaf([], kind_key, kind_signature.call)
+    picks.branches = Branches { kind_key, possible: tree.whole.kinds }
   }
 
   for _, want in tree.fields {
-    key = place.keys.assign(signature_of(want))
-    var inner: Picks? = none
-    if want.inner is some(below) {
-      edit subfields = selection.add_record(want.scope.conditions, key, want.call)
-      inner = merge(below, edit subfields, edit place.inner.get_or_insert(key, Place {}))
+    pick = merge_field(want, edit selection, edit place)
+    if tree.depends_on_kind(want) and edit picks.branches is some(branches) {
+      shared = Frozen.of(pick)
+      for kind in want.scope.kinds.value { branches.by_kind.get_or_insert(kind, []).push(shared) }
     } else {
-      selection.add_leaf(want.scope.conditions, key, want.call)
+      picks.common.push(pick)
     }
-
-    picks.fields.push(Pick {
-      name: want.name,
-      key,
-      position: want.position,
-      only_for: if tree.depends_on_kind(want) { want.scope.kinds } else { none },
-      list_depth: want.returns.list_depth(),
-      inner,
-    })
   }
 
   picks
+}
+
+fn merge_field(want: Want, edit selection: Selection, edit place: Place) -> Pick {
+  key = place.keys.assign(signature_of(want))
+  var inner: Picks? = none
+  if want.inner is some(below) {
+    edit subfields = selection.add_record(want.scope.conditions, key, want.call)
+    inner = merge(below, edit subfields, edit place.inner.get_or_insert(key, Place {}))
+  } else {
+    selection.add_leaf(want.scope.conditions, key, want.call)
+  }
+
+  Pick {
+    name: want.name,
+    key,
+    position: want.position,
+    list_depth: want.returns.list_depth(),
+    inner,
+  }
 }
 
 // Records of any two types have the same shape, since their own fields get keys in turn.

@@ -4,19 +4,21 @@ import json { Tree }
 // Knows where one requester's fields are in its batch's answer.
 pub type Reader { internal root: Picks }
 
-// The fields to take from the records in one field.
-internal data Picks { fields: List<Pick>, kind_source: KindSource? }
+// The fields to take from the records in one field. The common ones are for every record.
+internal data Picks { common: List<Pick> = [], branches: Branches? = none }
 
-// Where a record states its kind, and what that may be. It's there if any Pick depends on the kind.
-internal data KindSource { key: Text, possible: Frozen<Set<Text>> }
+// The fields that depend on a record's kind, which the answer has under `kind_key`.
+internal data Branches {
+  kind_key: Text,
+  possible: Frozen<Set<Text>>,
+  by_kind: Map<Text, List<Frozen<Pick>>> = Map(),
+}
 
 internal data Pick {
   // Its name in the view, and its key in the answer.
   name: Text,
   key: Text,
   position: Size,
-  // None if it's for every record.
-  only_for: Frozen<Set<Text>>?,
   list_depth: Size,
   inner: Picks?,
 }
@@ -48,15 +50,16 @@ fn cut_record(sources: [read Picks], record: Tree) -> Tree fails AnswerError {
 
   var picks = List<read Pick>()
   for source in sources {
-    kind = source.kind_of(record)
-    for pick in source.fields {
-      if pick.applies_to(kind) { picks.push(pick) }
+    for pick in source.common { picks.push(pick) }
+    if source.branches is some(branches) {
+      for pick in branches.picks_for(record) { picks.push(pick.value) }
     }
   }
 
   picks.sort_by(pick => pick.position)
   var view = json.from_members([])
   for name, namesakes in picks.group_by(pick => pick.name[..]) {
+    // allow(may-not-terminate): It goes down the Picks, whose depth `wants.expand` has limited.
     _ = view.put(name, cut_field(namesakes, record))
   }
 
@@ -87,17 +90,15 @@ fn cut_value(sources: [read Picks], value: Tree, list_depth: Size) -> Tree fails
   }))
 }
 
-// Returns none if the kind doesn't matter. An unknown kind is refused, since there's no telling
-// which branches it belongs in.
-fn Picks.kind_of(self, record: Tree) -> Str? fails AnswerError {
-  source = try @kind_source
-  if member(record, source.key) is :text(kind) and source.possible.has(kind) { return kind }
-  fail AnswerError { path: ".{source.key}", problem: :unknown_kind }
-}
+// An unknown kind is refused, since there's no telling which branches it belongs in.
+fn Branches.picks_for(self, record: Tree) -> [Frozen<Pick>] fails AnswerError {
+  from self
 
-fn Pick.applies_to(self, kind: Str?) -> Bool {
-  kinds = @only_for else return true
-  kinds.has(kind else panic("Picks that depend on the kind have a KindSource"))
+  if member(record, @kind_key) is :text(kind) and @possible.has(kind) {
+    return @by_kind.get(kind) else []
+  }
+
+  fail AnswerError { path: ".{@kind_key}", problem: :unknown_kind }
 }
 
 fn member(record: Tree, key: Str) -> read Tree fails AnswerError {
