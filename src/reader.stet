@@ -57,6 +57,17 @@ fn cut_record(sources: [read Picks], record: Tree) -> Tree fails AnswerError {
   }
 
   picks.sort_by(pick => pick.position)
+  cut_fields(picks, record)
+}
+
+fn cut_fields(picks: [read Pick], record: Tree) -> Tree fails AnswerError {
+  // Whatever else the record holds, the view has each name that was picked, and no other.
+  claim if succeeds {
+    every name: Text {
+      (result.member_named(name) is not none) == picks.any(pick => pick.name == name)
+    }
+  }
+
   var view = json.from_members([])
   for name, namesakes in picks.group_by(pick => pick.name[..]) {
     // allow(may-not-terminate): It goes down the Picks, whose depth `wants.expand` has limited.
