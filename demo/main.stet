@@ -1,0 +1,49 @@
+// Three parts of a pet sitter's page share one trip to the server.
+import fieldmerge { Batch, Catalog }
+import json
+
+const schema = `
+  type Query { person(login: String!): Person }
+  type Person { name: String, photo(size: Int): String, pets: [Pet] }
+  interface Pet { name: String }
+  type Dog implements Pet { name: String, walks: Int }
+  type Cat implements Pet { name: String, indoor: Boolean }
+  `
+
+const shared_fragments = `
+  fragment Badge on Person { name photo(size: 32) }
+  fragment Care on Pet { ... on Dog { walks } ... on Cat { indoor } }
+  `
+
+// A real program would post the query to its server.
+fn send(query: Str) -> Text {
+  Console.print("sent: {query}")
+  `
+    {"data": {"person": {"name": "Ann", "photo": "32.png", "photo_2": "512.png", "pets": [
+      {"__typename": "Dog", "name": "Rex", "walks": 2},
+      {"__typename": "Cat", "name": "Tom", "indoor": true}
+    ]}}}
+    `
+}
+
+// Outside text goes into a request through json.quote, so that it can only ever be one string.
+fn about(login: Str, fields: Str) -> Text { "\{ person(login: {json.quote(login)}) {fields} }" }
+
+fn main() {
+  var catalog = Catalog(schema)
+  catalog.add_fragments(shared_fragments)
+
+  var batch = Batch()
+  header = batch.add(catalog.request(about("ann", `{ ...Badge }`)))
+  profile = batch.add(catalog.request(about("ann", `{ photo(size: 512) title: name }`)))
+  chores = batch.add(catalog.request(about("ann", `{ pets { ...Care name } }`)))
+
+  answer = json.parse(send(batch.query())).at("data").tree()
+  Console.print("header: {header.view(answer).json()}")
+  Console.print("profile: {profile.view(answer).json()}")
+  Console.print("chores: {chores.view(answer).json()}")
+
+  catalog.add_fragments(`fragment A on Pet { ...B } fragment B on Pet { ...A }`) catch error {
+    Console.print("refused: {error}")
+  }
+}
