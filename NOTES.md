@@ -11,3 +11,15 @@
 4. A fragment that includes itself is refused, with the chain that shows it.
 5. If the server would accept each request, it accepts the merged one, which asks for nothing that nobody wanted, apart from records' kinds.
 6. An answer that lacks something I asked for is refused, and never filled in.
+
+## Other rules
+- Arguments are equal whatever their order, spacing or string escapes. Numbers are compared as written, so `1` isn't `1.0`, and an argument that's left out isn't equal to its default.
+- The merged query drops requesters' aliases. The first of some clashing fields keeps the field's name, and later ones get `_2`, `_3` and so on.
+- Fields with equal names and arguments are still kept apart if their types differ in shape, as `Int` and `String` or `Pet` and `Pet!` do, since GraphQL refuses one key for both. One request can't use one name for both such forms of a record.
+- One request may use a name for different fields in branches that no record is in together.
+- A name that's asked for more than once appears once, where it's first mentioned for that record's kind, with all its subfields.
+- `__typename` is added where a view depends on a record's kind, or braces would be empty. It's in a view only if that requester asked for it.
+- Where a view depends on a record's kind, a kind that the schema doesn't allow there is refused.
+- A record to which no branch applies has the view `{}`. Nulls and the values of leaves are passed on unchecked.
+- Mistakes and cycles are refused even in unused fragments and impossible branches.
+- A fragment can't take the name of a shared one. Two requests may each have their own of the same name.
