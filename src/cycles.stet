@@ -25,21 +25,18 @@ pub fn find(includes: [List<Size>]) -> List<Size>? {
   var path = List<Size>()
   for root in 0..includes.size {
     invariant path.is_empty() and marks.size == includes.size and followed.size == includes.size
-    invariant every n in 0..root { marks[n] is :cleared(_) }
-    invariant is_open_along(marks, path)
     invariant has_cleared_followed(includes, marks, followed)
-    invariant is_ranked(includes, marks, cleared_count)
 
     if marks[root] is :cleared(_) { continue }
     marks[root] = :open(0)
     path.push(root)
     while path.last() is some(current) {
-      invariant marks.size == includes.size and followed.size == includes.size
       invariant every n in 0..root { marks[n] is :cleared(_) }
       invariant marks[root] is not :unseen
       invariant is_chain(includes, path)
       invariant is_open_along(marks, path)
-      invariant has_cleared_followed(includes, marks, followed)
+
+      // Once every fragment is cleared, this is what rules out a cycle.
       invariant is_ranked(includes, marks, cleared_count)
 
       target = includes[current].get(followed[current]) else {
