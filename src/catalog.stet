@@ -30,7 +30,8 @@ pub fn Catalog.add_fragments(edit self, text: Str) fails RequestError {
 // Reads one query, and any fragments of its own, and expands it.
 //
 // A few lines of fragments can expand to billions of fields. So if the text isn't trusted, pass
-// `max_size`, which limits how many fields, branches and fragments are expanded.
+// `max_size`, which limits how many fields, branches and fragments are expanded. Those with long
+// names, long arguments or many kinds count as several.
 pub fn Catalog.request(self, text: Str, max_size: Size? = none) -> Request fails RequestError {
   document = Document.parse(text, @schema, @fragments)
   [query] = document.queries else fail :query_count(1, document.queries.size)

@@ -73,4 +73,35 @@ test "max_size stops a request that does multiply" {
   expect catalog.request(`{ me { age job } }`, max_size: 2) fails :too_large(2)
 }
 
+test "max_size stops long arguments, aliases and fragment names from multiplying" {
+  last = each(`photo(as: "LONG") }`, "LONG: photo }", `...LONG } fragment LONG on Person { age }`)
+  doubling = chain_of(10, `a: boss { ...NEXT } b: boss(n: 1) { ...NEXT }`).replace("age }", last)
+  catalog = Catalog(pets)
+  expect catalog.request(doubling, max_size: 10_000) succeeds
+
+  long = doubling.replace("LONG", "x".repeat(100_000))
+  expect catalog.request(long, max_size: 10_000) fails :too_large(10_000)
+}
+
+fn expect_size(catalog: Catalog, text: Str, size: Size) {
+  expect catalog.request(text, max_size: size) succeeds
+  for limit in 0..size {
+    expect catalog.request(text, max_size: limit) fails :too_large(limit)
+  }
+}
+
+test "a field counts once more for each 100 bytes of its name, field and arguments" {
+  // The name, the field and `(as: "")` take 14 bytes.
+  (length, size) = each((85, 2), (86, 3), (986, 12))
+  expect_size(Catalog(pets), "\{ me \{ p: photo(as: \"{"x".repeat(length)}\") } }", size)
+}
+
+test "a branch that narrows its scope counts once more for each 10 of its kinds" {
+  var schema: Text = `type Query { it: A } interface A interface B type Other implements A`
+  for n in 0..30 { schema.add(" type K{n} implements A & B") }
+
+  expect_size(Catalog(schema), `{ it { ... on A { __typename } } }`, 3)
+  expect_size(Catalog(schema), `{ it { ... on B { __typename } } }`, 6)
+}
+
 expect expanded(chain_of(2000, "...NEXT")) fails RequestError.too_deep

@@ -6,6 +6,11 @@ import ./scopes { Scope }
 import ./syntax { Field, Fragment, Item }
 import ./tokens { max_nesting }
 
+// `max_size` counts a field, which takes about 2 KB by the time that it's merged, as 1. This much
+// text, or this many kinds in a branch, takes no more than that, and counts as another 1.
+const bytes_per_unit = 100
+const kinds_per_unit = 10
+
 // What a server is asked for, whatever name it goes under. The arguments are in canonical spelling.
 pub data Call { field: Text, arguments: Text }
 
@@ -71,9 +76,7 @@ fn Expander.add_items(edit self, edit wants: Wants, scope: Scope, written_on: St
   max_depth max_nesting
 
   for item in items {
-    if @max_size == @size { fail RequestError.too_large(@size) }
-    @size += 1
-
+    @grow(1 + text_size(item) / bytes_per_unit)
     match item {
       :field(field) => @add_field(edit wants, scope, written_on, field)
       :branch(branch) => @add_fragment(edit wants, scope, branch)
@@ -88,6 +91,7 @@ fn Expander.add_items(edit self, edit wants: Wants, scope: Scope, written_on: St
 
 fn Expander.add_fragment(edit self, edit wants: Wants, scope: Scope, fragment: Fragment) {
   narrowed = scope.narrow(@schema, fragment.on) else return
+  if narrowed.conditions != scope.conditions { @grow(narrowed.kinds.size / kinds_per_unit) }
   @add_items(edit wants, narrowed, fragment.on, fragment.items)
 }
 
@@ -116,6 +120,20 @@ fn Expander.add_field(edit self, edit wants: Wants, outer: Scope, written_on: St
 
   if edit want.inner is some(inner) {
     @add_items(edit inner, inner.whole, written.name, asked.items)
+  }
+}
+
+fn Expander.grow(edit self, amount: Size) fails RequestError {
+  if @max_size is some(limit) and amount > limit - @size { fail :too_large(limit) }
+  @size += amount
+}
+
+// Returns how many bytes of the requester's text are copied each time that this item is expanded.
+fn text_size(item: Item) -> Size {
+  match item {
+    :field(asked) => asked.name.size + asked.field.size + asked.arguments.size
+    :spread(name) => name.size
+    :branch(_) | :group(_) => 0
   }
 }
 
