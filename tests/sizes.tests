@@ -42,3 +42,10 @@ test "nested branches on interfaces aren't repeated for each of their kinds" {
   _ = batch.add(Catalog(schema).request(text))
   expect batch.query().count("next") == 50
 }
+
+test "a clash at the bottom of a deep request with long aliases has its whole path" {
+  alias = "x".repeat(800)
+  text = "\{ {alias}: next ".repeat(990) + `{ id id(n: 1) }` + " }".repeat(990)
+  expect linked().request(text, max_size: 10_000) fails :clash(path, "id", "id(n: 1)")
+    and path == "{alias}.".repeat(990) + "id"
+}
