@@ -1,4 +1,6 @@
 // Cuts one requester's view out of the answer to a merged request.
+part view_rules
+
 import json { Tree }
 
 // Knows where one requester's fields are in its batch's answer.
@@ -41,23 +43,67 @@ pub AnswerError is Shown {
 // Returns what this requester asked for, under its names and in its order. `answer` is the member
 // `data` of the server's response.
 pub fn Reader.view(self, answer: Tree) -> Tree fails AnswerError {
+  // An answer is refused exactly when it lacks something, and otherwise there's one right view.
+  claim succeeds == (answer is :object(_) and is_complete(answer, [@root], 0))
+  claim if succeeds { is_view(result, answer, [@root], 0) }
+
   cut_record([@root], answer) catch error { fail error.under("data") }
 }
 
 // There's more than one source if the requester asked for this record in several branches.
 fn cut_record(sources: [read Picks], record: Tree) -> Tree fails AnswerError {
+  claim succeeds == (record is :object(_) and is_complete(record, sources, 0))
+  claim if succeeds { is_view(result, record, sources, 0) }
+
   if record is not :object(_) { fail AnswerError { path: "", problem: :not_a_record } }
+  cut_fields(gather(sources, record), record)
+}
+
+// Returns the picks that apply to this record, in the order that they were asked for.
+fn gather(sources: [read Picks], record: Tree) -> List<read Pick> fails AnswerError {
+  from sources
+  claim succeeds == sources.all(source => has_known_kind(record, source))
+  claim if succeeds { identical(result, picks_in_order(sources, record)) }
 
   var picks = List<read Pick>()
-  for source in sources {
-    for pick in source.common { picks.push(pick) }
-    if source.branches is some(branches) {
-      for pick in branches.picks_for(record) { picks.push(pick.value) }
-    }
+  for at, source in sources {
+    invariant identical(picks, sources[..at].flat_map(each => picks_that_apply(each, record)))
+
+    source.add_applicable(record, edit picks)
   }
 
+  spec unsorted = picks
+  prove identical(unsorted, sources.flat_map(source => picks_that_apply(source, record)))
   picks.sort_by(pick => pick.position)
-  cut_fields(picks, record)
+  proof stable_sorts_agree(
+    picks,
+    unsorted.sorted_by(pick => pick.position),
+    unsorted,
+    (a, b) => a.position < b.position,
+  )
+  prove identical(picks, unsorted.sorted_by(pick => pick.position))
+  picks
+}
+
+fn Picks.add_applicable(self, record: Tree, edit picks: List<read Pick>) fails AnswerError {
+  from self
+
+  claim succeeds == has_known_kind(record, self)
+  claim if succeeds { identical(picks, old picks + picks_that_apply(self, record)) }
+
+  for at, pick in @common {
+    invariant identical(picks, old picks + @common[..at])
+
+    picks.push(pick)
+  }
+
+  branches = @branches else return
+  for_kind = branches.picks_for(record)
+  for at, pick in for_kind {
+    invariant identical(picks, old picks + @common + for_kind[..at].map(each => each.value))
+
+    picks.push(pick.value)
+  }
 }
 
 fn cut_fields(picks: [read Pick], record: Tree) -> Tree fails AnswerError {
@@ -68,8 +114,28 @@ fn cut_fields(picks: [read Pick], record: Tree) -> Tree fails AnswerError {
     }
   }
 
+  // Nothing is filled in: for each name, the record has a key that was picked under it.
+  claim if succeeds {
+    every pick in picks {
+      named(picks, pick.name).any(namesake => record.member_named(namesake.key) is not none)
+    }
+  }
+
+  claim succeeds == has_fields(record, picks)
+  claim if succeeds { is_record_view(result, record, picks) }
+
   var view = json.from_members([])
-  for name, namesakes in picks.group_by(pick => pick.name[..]) {
+  groups = by_name(picks)
+  for at in 0..groups.size {
+    invariant view is :object(members) and members.names == groups.keys()[..at]
+    invariant view is :object(members)
+      and every i in 0..at { is_field_view(members.values[i], record, groups.value_at(i)) }
+    invariant every i in 0..at { has_field(record, groups.value_at(i)) }
+
+    name = groups.key_at(at)
+    namesakes = groups.value_at(at)
+    prove view.has_no_member(name)
+
     // allow(may-not-terminate): It goes down the Picks, whose depth `wants.expand` has limited.
     _ = view.put(name, cut_field(namesakes, record))
   }
@@ -77,8 +143,32 @@ fn cut_fields(picks: [read Pick], record: Tree) -> Tree fails AnswerError {
   view
 }
 
+fn by_name(picks: [read Pick]) -> Map<Str, List<read Pick>> {
+  claim result.keys() == names_in_order(picks)
+  claim every pick in picks { result.has(pick.name) }
+  claim every name, _ in result { picks.any(pick => pick.name == name) }
+  claim every name, group in result { identical(group, named(picks, name)) }
+
+  // `group_by` does the same, but doesn't claim the order of its groups.
+  var groups = Map<Str, List<read Pick>>()
+  for at, pick in picks {
+    invariant groups.keys() == names_in_order(picks[..at])
+    invariant every name, group in groups { identical(group, named(picks[..at], name)) }
+    invariant every earlier in picks[..at] { groups.has(earlier.name) }
+
+    prove if not groups.has(pick.name) { named(picks[..at], pick.name).size == 0 }
+    prove groups.has(pick.name) == groups.keys().has(pick.name)
+    groups.get_or_insert(pick.name, []).push(pick)
+  }
+
+  groups
+}
+
 // Picks with the same name are for the same field, since a request with a clash is refused.
 fn cut_field(namesakes: [read Pick], record: Tree) -> Tree fails AnswerError {
+  claim succeeds == has_field(record, namesakes)
+  claim if succeeds { is_field_view(result, record, namesakes) }
+
   first = namesakes[0]
   value = member(record, first.key)
   if first.inner is none { return value }
@@ -92,6 +182,9 @@ fn cut_field(namesakes: [read Pick], record: Tree) -> Tree fails AnswerError {
 }
 
 fn cut_value(sources: [read Picks], value: Tree, list_depth: Size) -> Tree fails AnswerError {
+  claim succeeds == is_complete(value, sources, list_depth)
+  claim if succeeds { is_view(result, value, sources, list_depth) }
+
   if value is :null { return :null }
   if list_depth == 0 { return cut_record(sources, value) }
 
