@@ -21,6 +21,10 @@ pub fn Catalog.new(schema_text: Str) -> Catalog fails SchemaError {
 // were added before.
 pub fn Catalog.add_fragments(edit self, text: Str) fails RequestError {
   claim if fails { identical(self, old self) }
+  claim if succeeds and syntax.parse(text) returns written { documents.has_no_cycle(written) }
+  claim if fails :cycle(chain) and syntax.parse(text) returns written {
+    documents.is_cycle(written, chain)
+  }
 
   document = Document.parse(text, @schema, @fragments)
   if not document.queries.is_empty() { fail :query_count(0, document.queries.size) }
@@ -33,6 +37,11 @@ pub fn Catalog.add_fragments(edit self, text: Str) fails RequestError {
 // `max_size`, which limits how many fields, branches and fragments are expanded. Those with long
 // names, long arguments or many kinds count as several.
 pub fn Catalog.request(self, text: Str, max_size: Size? = none) -> Request fails RequestError {
+  claim if succeeds and syntax.parse(text) returns written { documents.has_no_cycle(written) }
+  claim if fails :cycle(chain) and syntax.parse(text) returns written {
+    documents.is_cycle(written, chain)
+  }
+
   document = Document.parse(text, @schema, @fragments)
   [query] = document.queries else fail :query_count(1, document.queries.size)
   expanded = wants.expand(query, @schema, @fragments, document.fragments, max_size)

@@ -11,9 +11,39 @@ pub type Document {
   pub readonly fragments: Map<Text, Fragment>,
 }
 
+// Whether each fragment of the chain includes the next, and the last is the first again.
+pub spec fn is_cycle(written: syntax.Document, chain: [Text]) -> Bool {
+  chain.size >= 2
+    and chain[0] == chain[chain.size - 1]
+    and every i in 1..chain.size { includes(written, chain[i - 1], chain[i]) }
+}
+
+pub spec fn has_no_cycle(written: syntax.Document) -> Bool {
+  every chain: List<Text> { not is_cycle(written, chain) }
+}
+
+spec fn includes(written: syntax.Document, outer: Str, inner: Str) -> Bool {
+  any entry in written.fragments { entry.0 == outer and has_spread(entry.1.items, inner) }
+}
+
+// Whether `...name` is among the items, at any depth.
+spec fn has_spread(items: [Item], name: Str) -> Bool {
+  any item in items {
+    match item {
+      :field(field) => has_spread(field.items, name)
+      :branch(branch) => has_spread(branch.items, name)
+      :group(inner) => has_spread(inner, name)
+      :spread(other) => other == name
+    }
+  }
+}
+
 // The document may include the `shared` fragments, which come from earlier Documents.
 pub fn Document.parse(text: Str, schema: Schema, shared: Map<Text, Fragment>) -> Document
     fails RequestError {
+  claim if succeeds and syntax.parse(text) returns written { has_no_cycle(written) }
+  claim if fails :cycle(chain) and syntax.parse(text) returns written { is_cycle(written, chain) }
+
   written = syntax.parse(text) catch error {
     match error {
       scan.ParseError(cause) => fail :syntax(cause)
@@ -21,15 +51,48 @@ pub fn Document.parse(text: Str, schema: Schema, shared: Map<Text, Fragment>) ->
     }
   }
 
+  Document.check(written, schema, shared)
+}
+
+fn Document.check(
+  take written: syntax.Document,
+  schema: Schema,
+  shared: Map<Text, Fragment>,
+) -> Document fails RequestError {
+  claim if succeeds { has_no_cycle(old written) }
+  claim if fails :cycle(chain) { is_cycle(old written, chain) }
+
+  spec original = written
   var fragments = Map<Text, Fragment>()
-  for (name, fragment) in take written.fragments {
+  for at, (name, fragment) in take written.fragments {
+    invariant has_entries(fragments, original.fragments[..at])
+    invariant every own, _ in fragments { not shared.has(own) }
+
     if shared.has(name) or fragments.has(name) { fail :duplicate_fragment(name) }
     fragments[name] = fragment
   }
 
   checker = Checker { schema, shared, own: fragments }
-  includes = fragments.map((_, fragment) => checker.check(fragment.on, fragment.items))
-  if cycles.find(includes) is some(chain) { fail :cycle(chain.map(n => copy fragments.key_at(n))) }
+  var numbered = List<List<Size>>()
+  for at in 0..fragments.size {
+    invariant numbered.size == at and every n in 0..at {
+      are_positions(numbered[n], fragments.value_at(n).items, fragments)
+    }
+
+    fragment = fragments.value_at(at)
+    numbered.push(checker.check(fragment.on, fragment.items))
+  }
+
+  if cycles.find(numbered) is some(chain) {
+    names = chain.map(n => copy fragments.key_at(n))
+    proof same_cycles(original, fragments, numbered, chain, names)
+    fail :cycle(names)
+  }
+
+  prove every names: List<Text> { not is_cycle(original, names) } by {
+    no_named_cycle(original, fragments, numbered, names)
+  }
+
   for query in written.queries { _ = checker.check(schema.root, query) }
 
   Document { queries: written.queries, fragments }
@@ -44,10 +107,16 @@ type Checker {
 // Returns the positions of the document's own fragments that the items include, at any depth. A
 // shared fragment can't lead back to those, so it can't be part of a cycle.
 fn Checker.check(self, type_name: Str, items: [Item]) -> List<Size> fails RequestError {
+  proved require every name, _ in @own { not @shared.has(name) }
+  claim if succeeds { are_positions(result, items, @own) }
+  claim never fails :cycle(_)
+
   if not @schema.is_record(type_name) { fail :unknown_type(type_name) }
 
   var included = List<Size>()
-  for item in items {
+  for at, item in items {
+    invariant are_positions(included, items[..at], @own)
+
     match item {
       :field(field) => included.append(@check_field(type_name, field))
       :branch(branch) => included.append(@check(branch.on, branch.items))
@@ -62,11 +131,67 @@ fn Checker.check(self, type_name: Str, items: [Item]) -> List<Size> fails Reques
 }
 
 fn Checker.check_field(self, type_name: Str, asked: Field) -> List<Size> fails RequestError {
+  proved require every name, _ in @own { not @shared.has(name) }
+  claim if succeeds { are_positions(result, asked.items, @own) }
+  claim never fails :cycle(_)
+
   declared = @schema.field(type_name, asked.field) else fail :unknown_field(type_name, asked.field)
   match (@schema.is_record(declared.name), asked.items) {
     (true, []) => fail :needs_subfields(type_name, asked.field)
     (true, items) => @check(declared.name, items)
     (false, []) => []
     (false, _) => fail :has_no_subfields(type_name, asked.field)
+  }
+}
+
+spec fn has_entries(own: Map<Text, Fragment>, entries: [(Text, Fragment)]) -> Bool {
+  own.size == entries.size and every n, entry in entries {
+    own.key_at(n) == entry.0 and identical(own.value_at(n), entry.1)
+  }
+}
+
+// Whether these are the positions in `own` of just the fragments that the items include.
+spec fn are_positions(positions: [Size], items: [Item], own: Map<Text, Fragment>) -> Bool {
+  (every n in positions { n < own.size })
+    and every n in 0..own.size { positions.has(n) == has_spread(items, own.key_at(n)) }
+}
+
+// A chain of positions is a cycle exactly when the chain of their names is.
+proof fn same_cycles(
+  written: syntax.Document,
+  own: Map<Text, Fragment>,
+  numbered: [List<Size>],
+  chain: [Size],
+  names: [Text],
+) {
+  require has_entries(own, written.fragments), numbered.size == own.size
+  require every n in 0..own.size { are_positions(numbered[n], own.value_at(n).items, own) }
+  require names.size == chain.size,
+    every i, n in chain { n < own.size and names[i] == own.key_at(n) }
+  claim is_cycle(written, names) == cycles.is_cycle(numbered, chain)
+
+  prove every a in 0..own.size {
+    every b in 0..own.size {
+      includes(written, own.key_at(a), own.key_at(b)) == numbered[a].has(b)
+    }
+  }
+}
+
+proof fn no_named_cycle(
+  written: syntax.Document,
+  own: Map<Text, Fragment>,
+  numbered: [List<Size>],
+  names: [Text],
+) {
+  require has_entries(own, written.fragments), numbered.size == own.size
+  require every n in 0..own.size { are_positions(numbered[n], own.value_at(n).items, own) }
+  require every chain: List<Size> { not cycles.is_cycle(numbered, chain) }
+  require names.size <= Size.max_items()
+  claim not is_cycle(written, names)
+
+  if is_cycle(written, names) {
+    prove every i in 1..names.size { own.has(names[i - 1]) }
+    prove every name in names { own.has(name) }
+    same_cycles(written, own, numbered, names.map(name => Size(own.position(name) else 0)), names)
   }
 }

@@ -74,6 +74,7 @@ type Expander {
 fn Expander.add_items(edit self, edit wants: Wants, scope: Scope, written_on: Str, items: [Item])
     fails RequestError | TooDeep {
   max_depth max_nesting
+  claim never fails RequestError.cycle(_)
 
   for item in items {
     @grow(1 + text_size(item) / bytes_per_unit)
