@@ -37,6 +37,10 @@ pub fn Catalog.add_fragments(edit self, text: Str) fails RequestError {
 // `max_size`, which limits how many fields, branches and fragments are expanded. Those with long
 // names, long arguments or many kinds count as several.
 pub fn Catalog.request(self, text: Str, max_size: Size? = none) -> Request fails RequestError {
+  claim if succeeds and max_size is some(limit) {
+    every depth: Size { result.wants.weight(depth) <= limit }
+  }
+
   claim if succeeds and syntax.parse(text) returns written { documents.has_no_cycle(written) }
   claim if fails :cycle(chain) and syntax.parse(text) returns written {
     documents.is_cycle(written, chain)

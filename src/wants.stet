@@ -44,6 +44,28 @@ pub data Mention { name: Text, call: Call, conditions: List<Text> }
 // Whether one of these wants is for only some of the kinds that can be here.
 pub fn Wants.depends_on_kind(self, want: Want) -> Bool { want.scope.kinds.size < @whole.kinds.size }
 
+// Counts the fields down to this depth, and 1 more for each 100 bytes of a field's text.
+pub spec fn Wants.weight(self, depth: Int) -> Int {
+  decreases (depth, 1)
+
+  @fields.values().sum(want => want.weight(depth))
+}
+
+spec fn Want.weight(self, depth: Int) -> Int {
+  decreases (depth, 0)
+
+  own = field_weight(@name, @call.field, @call.arguments)
+  if depth > 0 and @inner is some(inner) { own + inner.weight(depth - 1) } else { own }
+}
+
+spec fn field_weight(name: Str, field: Str, arguments: Str) -> Int {
+  1 + (name.size + field.size + arguments.size) / 100
+}
+
+spec fn grows_by_at_most(before: Wants, after: Wants, amount: Int) -> Bool {
+  every depth: Size { after.weight(depth) <= before.weight(depth) + amount }
+}
+
 // The query and the fragments have to come from Documents, which have checked them.
 pub fn expand(
   query: [Item],
@@ -52,6 +74,10 @@ pub fn expand(
   own: Map<Text, Fragment>,
   max_size: Size?,
 ) -> Wants fails RequestError {
+  claim if succeeds and max_size is some(limit) {
+    every depth: Size { result.weight(depth) <= limit }
+  }
+
   root = Scope.whole(schema, schema.root)
   var expander = Expander { schema, shared, own, max_size }, wants = Wants { whole: root }
   expander.add_items(edit wants, root, schema.root, query) catch TooDeep(_) {
@@ -68,6 +94,7 @@ type Expander {
   max_size: Size?,
   size: Size = 0,
 }
+  claim if @max_size is some(limit) { @size <= limit }
 
 // `written_on` is the type that the items were checked against. The scope's type is a subtype of
 // it.
@@ -75,8 +102,12 @@ fn Expander.add_items(edit self, edit wants: Wants, scope: Scope, written_on: St
     fails RequestError | TooDeep {
   max_depth max_nesting
   claim never fails RequestError.cycle(_)
+  claim @max_size == old @max_size and @size >= old @size
+  claim if succeeds { grows_by_at_most(old wants, wants, @size - old @size) }
 
   for item in items {
+    invariant grows_by_at_most(old wants, wants, @size - old @size)
+
     @grow(1 + text_size(item) / bytes_per_unit)
     match item {
       :field(field) => @add_field(edit wants, scope, written_on, field)
@@ -97,6 +128,15 @@ fn Expander.add_fragment(edit self, edit wants: Wants, scope: Scope, fragment: F
 }
 
 fn Expander.add_field(edit self, edit wants: Wants, outer: Scope, written_on: Str, asked: Field) {
+  claim never fails RequestError.cycle(_)
+  claim @size >= old @size
+
+  // `add_items` has already counted the field itself.
+  spec counted = field_weight(asked.name, asked.field, asked.arguments)
+  claim if succeeds {
+    grows_by_at_most(old wants, wants, counted + @size - old @size)
+  }
+
   written = @field_type(written_on, asked.field)
   is_record = @schema.is_record(written.name)
 
