@@ -55,6 +55,11 @@ test "any text that json.quote wrote is one argument, and is unchanged" (text: T
   expect canonical(written) == written
 }
 
+test "any text is the same when it's written as code points" (text: Text) {
+  escapes = text.char_list().map(char => "\\u\{{Int(char).hex(1)}}").join("")
+  expect canonical("(a: \"{escapes}\")") == "(a: {json.quote(text)})"
+}
+
 test "bad arguments are refused" {
   (text, message) = each(
     ("(a: 1, a: 1)", "`a` is given twice"),
