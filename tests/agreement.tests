@@ -1,19 +1,36 @@
 // Sends random batches through the package, and compares them with asking the model one by one.
-import fieldmerge { Batch, Catalog, Reader }
+import fieldmerge { Batch, Catalog, Reader, Request }
 import json
 import random { Rng }
 import ./model { Node }
+import ./values { pick }
+
+// These are all different, and most are a small slip away from another.
+const argument_lists = [
+  "(n: 0)",
+  "(n: 1)",
+  `(n: "1")`,
+  "(n: 0, m: 1)",
+  "(n: 1, m: 0)",
+  "(n: [0, 1])",
+  "(n: [1, 0])",
+  `(n: {a: ["} x"], b: 1})`,
+]
 
 // Writes random braces for a type. There are few aliases and arguments, so that fields often meet.
 fn braces(edit rng: Rng, type_name: Str, depth: Int, fragment_count: Size) -> Text {
   var items = List<Text>()
   for _ in 0..=rng.below(3) {
-    roll = if depth <= 0 or type_name == "Query" { 9 } else { rng.below(10) }
+    // Most branches are impossible at the root, so it has more fields.
+    is_field = depth <= 0 or (type_name == "Query" and rng.below(4) > 0)
+    roll = if is_field { 9 } else { rng.below(11) }
     if roll < 3 {
-      on = pick(edit rng, model.branch_types)
+      on = if type_name == "Query" { "Query" } else { pick(edit rng, model.branch_types) }
       items.push("... on {on} {braces(edit rng, on, depth - 1, fragment_count)}")
     } else if roll < 5 and fragment_count > 0 {
       items.push("...F{rng.below(fragment_count)}")
+    } else if roll == 5 {
+      items.push("... {braces(edit rng, type_name, depth - 1, fragment_count)}")
     } else {
       items.push(field(edit rng, type_name, depth, fragment_count))
     }
@@ -32,41 +49,84 @@ fn field(edit rng: Rng, type_name: Str, depth: Int, fragment_count: Size) -> Tex
     ""
   }
 
-  arguments = if name != "__typename" and rng.below(5) == 0 { "(n: {rng.below(2)})" } else { "" }
+  arguments = if name != "__typename" and rng.below(5) == 0 {
+    random_arguments(edit rng)
+  } else {
+    ""
+  }
+
   head = "{alias}{name}{arguments}"
   below = model.record_type(fields[name]) else return head
   "{head} {braces(edit rng, below, depth - 1, fragment_count)}"
 }
 
-fn pick(edit rng: Rng, choices: [Str]) -> Text { choices[rng.below(choices.size)] }
+// Half are one of the first two, so that fields with arguments often merge too.
+fn random_arguments(edit rng: Rng) -> Text {
+  count = if rng.below(2) == 0 { 2 } else { argument_lists.size }
+  var tokens = values.tokenize(argument_lists[rng.below(count)])
+  values.spell(edit rng, values.read_arguments(edit tokens))
+}
 
-// Returns how many of the batch's five requests were accepted.
-fn try_batch(seed: u64) -> Size {
-  var rng = random.new(seed), catalog = Catalog(model.schema), fragments = Map<Text, Node>()
-  for n in 0..3 {
-    on = pick(edit rng, model.branch_types)
-    body = braces(edit rng, on, 2, n)
-    catalog.add_fragments("fragment F{n} on {on} {body}")
-    fragments["F{n}"] = :branch(on, model.parse(body, on, fragments))
-  }
+// Writes fragments that may include those before them, and adds the model's reading of each.
+fn more_fragments(edit rng: Rng, count: Size, edit fragments: Map<Text, Node>) -> List<Text> {
+  List.filled_by(count, _ => {
+    name = "F{fragments.size}"
+    on = if rng.below(8) == 0 { "Query" } else { pick(edit rng, model.branch_types) }
+    body = braces(edit rng, on, 2, fragments.size)
+    fragments[name] = :branch(on, model.parse(body, on, fragments))
+    "fragment {name} on {on} {body}"
+  })
+}
 
-  var batch = Batch(), requesters = List<(List<Node>, Reader)>()
+// Writes five requests, and returns those that are accepted. Their own fragments have the same
+// names as each other's.
+fn random_requests(edit rng: Rng) -> List<(List<Node>, Request)> {
+  var catalog = Catalog(model.schema), shared = Map<Text, Node>()
+  for text in more_fragments(edit rng, 3, edit shared) { catalog.add_fragments(text) }
+
+  var accepted = List<(List<Node>, Request)>()
   for _ in 0..5 {
-    text = braces(edit rng, "Query", 2 + rng.below(4), fragments.size)
-    nodes = model.parse(text, "Query", fragments)
-    request = catalog.request(text) catch :clash(..) {
+    var fragments = copy shared
+    var parts = more_fragments(edit rng, rng.below(3), edit fragments)
+    query = braces(edit rng, "Query", 2 + rng.below(4), fragments.size)
+    parts.push(pick(edit rng, ["", "query ", "query Page "]) + query)
+    rng.shuffle(edit parts)
+
+    nodes = model.parse(query, "Query", fragments)
+    request = catalog.request(parts.join("\n")) catch :clash(..) {
       expect not model.can_merge(nodes, nodes)
       continue
     }
 
     expect not model.is_ambiguous(nodes, "Query")
-    requesters.push((nodes, batch.add(request)))
+    accepted.push((nodes, request))
   }
 
-  merged = model.parse(batch.query(), "Query", Map())
+  accepted
+}
+
+// Returns how many of the batch's five requests were accepted.
+fn try_batch(seed: u64) -> Size {
+  var rng = random.new(seed)
+  var requests = random_requests(edit rng), batch = Batch()
+  requesters = requests.map(((nodes, request)) => (copy nodes, batch.add(request)))
+  check_query(batch.query(), requesters, seed, 4)
+
+  // The same Requests get other keys in another order. This batch is also sent as it grows.
+  rng.shuffle(edit requests)
+  var second = Batch(), so_far = List<(List<Node>, Reader)>()
+  for (nodes, request) in requests {
+    so_far.push((nodes, second.add(request)))
+    check_query(second.query(), so_far, seed, 1)
+  }
+
+  requests.size
+}
+
+fn check_query(query: Str, requesters: [(List<Node>, Reader)], seed: u64, world_count: Size) {
+  merged = model.parse(query, "Query", Map())
   expect model.can_merge(merged, merged) and model.are_branches_possible(merged, ["Query"])
-  for world in 0..4 { compare_answers(merged, requesters, "{seed}.{world}") }
-  requesters.size
+  for world in 0..world_count { compare_answers(merged, requesters, "{seed}.{world}") }
 }
 
 fn compare_answers(merged: [Node], requesters: [(List<Node>, Reader)], world: Str) {

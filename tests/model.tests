@@ -2,6 +2,7 @@
 // package's.
 import json
 import xxh
+import ./values { eat, next }
 
 // Subtypes narrow and rewrap their interfaces' fields, `size` and `friend` differ among kinds, and
 // `name_2` looks like a made-up key. The model reads this a line at a time.
@@ -49,45 +50,45 @@ pub fn record_type(returns: Str) -> Str? {
 pub type Node = field(Asked) | branch(Text, List<Node>)
 pub data Asked { key: Text, call: Text, parent: Text, returns: Text, inner: List<Node> }
 
-// Reads braces whose tokens have spaces between them. It panics at a field that its type lacks.
+// Reads a pair of braces. It panics at a field that its type lacks.
 pub fn parse(text: Str, type_name: Str, fragments: Map<Text, Node>) -> List<Node> {
-  joined = text.replace("(n: ", "(n:")
-  var words = joined.words().map(word => copy word).reversed()
-  parse_braces(edit words, type_name, fragments)
+  var tokens = values.tokenize(text)
+  nodes = parse_braces(edit tokens, type_name, fragments)
+  if not tokens.is_empty() { panic("the query goes on after its end") }
+  nodes
 }
 
-fn next(edit words: List<Text>) -> Text { words.pop() else panic("the query ends early") }
-
-fn parse_braces(edit words: List<Text>, parent: Str, fragments: Map<Text, Node>) -> List<Node> {
-  if next(edit words) != "\{" or words.last() == "}" { panic("expected some fields") }
+fn parse_braces(edit tokens: List<Text>, parent: Str, fragments: Map<Text, Node>) -> List<Node> {
+  if next(edit tokens) != "\{" or tokens.last() == "}" { panic("expected some fields") }
 
   var nodes = List<Node>()
   loop {
-    word = next(edit words)
-    if word == "}" { return nodes }
-    if word == "..." {
-      _ = next(edit words)
-      on = next(edit words)
-      nodes.push(:branch(on, parse_braces(edit words, on, fragments)))
-    } else if word.strip_prefix("...") is some(name) {
+    token = next(edit tokens)
+    if token == "}" { return nodes }
+    if token == "..." and eat(edit tokens, "on") {
+      on = next(edit tokens)
+      nodes.push(:branch(on, parse_braces(edit tokens, on, fragments)))
+    } else if token == "..." {
+      nodes.append(parse_braces(edit tokens, parent, fragments))
+    } else if token.strip_prefix("...") is some(name) {
       nodes.push(fragments[name])
     } else {
-      call = if word.ends_with(":") { next(edit words) } else { word }
-      field = call.cut('(').0
+      field = if eat(edit tokens, ":") { next(edit tokens) } else { token }
+      arguments = values.read_arguments(edit tokens)
+      call = if arguments.is_empty() {
+        field
+      } else {
+        "{field}({values.identity(:object(arguments))})"
+      }
+
       returns = fields_of(parent)[field]
       inner = if record_type(returns) is some(below) {
-        parse_braces(edit words, below, fragments)
+        parse_braces(edit tokens, below, fragments)
       } else {
         List<Node>()
       }
 
-      nodes.push(:field(Asked {
-        key: word.strip_suffix(":") else field,
-        call,
-        parent,
-        returns,
-        inner,
-      }))
+      nodes.push(:field(Asked { key: token, call, parent, returns, inner }))
     }
   }
 }

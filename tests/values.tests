@@ -100,3 +100,15 @@ fn read_value(edit tokens: List<Text>) -> Value {
   while not eat(edit tokens, "]") { items.push(read_value(edit tokens)) }
   :list(items)
 }
+
+// Returns a text that's the same for just those values that are equal, since every part has its
+// size.
+pub fn identity(value: Value) -> Text {
+  match value {
+    :word(word) => "w{word.size}:{word}"
+    :string(text) => "s{text.size}:{text}"
+    :list(items) => "l{items.size}:" + items.map(identity).join("")
+    :object(members) => "o{members.size}:"
+      + members.map((name, member) => identity(:word(name)) + identity(member)).sorted().join("")
+  }
+}
