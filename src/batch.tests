@@ -60,3 +60,17 @@ test "a branch doesn't repeat what's asked for outside it" {
   expect merged([for_cats, for_horses, for_all])
     == `{ pet { __typename name owner { age } friend { name } ... on Cat { owner { job } } } }`
 }
+
+test "no branch is written in an interface that nothing implements, since a server refuses it" {
+  catalog = Catalog(`
+    interface Owner { pet: Pet }
+    interface Pet { friend: Pet }
+    interface Rare implements Pet { friend: Pet! }
+    type Dog implements Pet { friend: Pet }
+    type Query implements Owner { pet: Rare }
+    `)
+
+  var batch = Batch()
+  _ = batch.add(catalog.request(`{ ... on Owner { pet { friend { __typename } } } }`))
+  expect batch.query() == `{ pet { friend { __typename } } }`
+}

@@ -141,9 +141,11 @@ fn Expander.add_field(edit self, edit wants: Wants, outer: Scope, written_on: St
   is_record = @schema.is_record(written.name)
 
   // A server won't put a `Pet` and a `Pet!` under one key. So if the subtype wraps a record
-  // differently, it's asked for as written, or one record could come back in two halves.
-  is_rewrapped =
-    is_record and @field_type(outer.type_name(), asked.field).wrapping != written.wrapping
+  // differently, it's asked for as written, or one record could come back in two halves. But
+  // an interface that nothing implements has no records, and a server refuses a branch in it.
+  is_rewrapped = is_record
+    and not outer.kinds.is_empty()
+    and @field_type(outer.type_name(), asked.field).wrapping != written.wrapping
   scope = if is_rewrapped { outer.seen_as(written_on) } else { outer }
 
   call = Call { field: asked.field, arguments: asked.arguments }

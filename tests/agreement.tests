@@ -3,6 +3,7 @@ import fieldmerge { Batch, Catalog, Reader, Request }
 import json
 import random { Rng }
 import ./model { Node }
+import ./schemas { Schema, record_type }
 import ./values { pick }
 
 // These are all different, and most are a small slip away from another.
@@ -18,30 +19,30 @@ const argument_lists = [
 ]
 
 // Writes random braces for a type. There are few aliases and arguments, so that fields often meet.
-fn braces(edit rng: Rng, type_name: Str, depth: Int, fragment_count: Size) -> Text {
+fn braces(schema: Schema, edit rng: Rng, type_name: Str, depth: Int, fragment_count: Size) -> Text {
   var items = List<Text>()
   for _ in 0..=rng.below(3) {
     // Most branches are impossible at the root, so it has more fields.
     is_field = depth <= 0 or (type_name == "Query" and rng.below(4) > 0)
     roll = if is_field { 9 } else { rng.below(11) }
     if roll < 3 {
-      on = if type_name == "Query" { "Query" } else { pick(edit rng, model.branch_types) }
-      items.push("... on {on} {braces(edit rng, on, depth - 1, fragment_count)}")
+      on = random_type(schema, edit rng)
+      items.push("... on {on} {braces(schema, edit rng, on, depth - 1, fragment_count)}")
     } else if roll < 5 and fragment_count > 0 {
       items.push("...F{rng.below(fragment_count)}")
     } else if roll == 5 {
-      items.push("... {braces(edit rng, type_name, depth - 1, fragment_count)}")
+      items.push("... {braces(schema, edit rng, type_name, depth - 1, fragment_count)}")
     } else {
-      items.push(field(edit rng, type_name, depth, fragment_count))
+      items.push(field(schema, edit rng, type_name, depth, fragment_count))
     }
   }
 
   "\{ {items.join(" ")} }"
 }
 
-fn field(edit rng: Rng, type_name: Str, depth: Int, fragment_count: Size) -> Text {
-  fields = model.fields_of(type_name)
-    .filter((_, returns) => depth > 0 or model.record_type(returns) is none)
+fn field(schema: Schema, edit rng: Rng, type_name: Str, depth: Int, fragment_count: Size) -> Text {
+  fields =
+    schema.fields[type_name].filter((_, returns) => depth > 0 or record_type(returns) is none)
   name = fields.key_at(rng.below(fields.size))
   alias = if rng.below(5) == 0 {
     pick(edit rng, ["a: ", "b: ", "name: ", "name_2: ", "__typename: "])
@@ -56,8 +57,12 @@ fn field(edit rng: Rng, type_name: Str, depth: Int, fragment_count: Size) -> Tex
   }
 
   head = "{alias}{name}{arguments}"
-  below = model.record_type(fields[name]) else return head
-  "{head} {braces(edit rng, below, depth - 1, fragment_count)}"
+  below = record_type(fields[name]) else return head
+  "{head} {braces(schema, edit rng, below, depth - 1, fragment_count)}"
+}
+
+fn random_type(schema: Schema, edit rng: Rng) -> Text {
+  schema.fields.key_at(rng.below(schema.fields.size))
 }
 
 // Half are one of the first two, so that fields with arguments often merge too.
@@ -68,37 +73,42 @@ fn random_arguments(edit rng: Rng) -> Text {
 }
 
 // Writes fragments that may include those before them, and adds the model's reading of each.
-fn more_fragments(edit rng: Rng, count: Size, edit fragments: Map<Text, Node>) -> List<Text> {
+fn more_fragments(
+  schema: Schema,
+  edit rng: Rng,
+  count: Size,
+  edit fragments: Map<Text, Node>,
+) -> List<Text> {
   List.filled_by(count, _ => {
     name = "F{fragments.size}"
-    on = if rng.below(8) == 0 { "Query" } else { pick(edit rng, model.branch_types) }
-    body = braces(edit rng, on, 2, fragments.size)
-    fragments[name] = :branch(on, model.parse(body, on, fragments))
+    on = random_type(schema, edit rng)
+    body = braces(schema, edit rng, on, 2, fragments.size)
+    fragments[name] = :branch(on, model.parse(schema, body, on, fragments))
     "fragment {name} on {on} {body}"
   })
 }
 
 // Writes five requests, and returns those that are accepted. Their own fragments have the same
 // names as each other's.
-fn random_requests(edit rng: Rng) -> List<(List<Node>, Request)> {
-  var catalog = Catalog(model.schema), shared = Map<Text, Node>()
-  for text in more_fragments(edit rng, 3, edit shared) { catalog.add_fragments(text) }
+fn random_requests(schema: Schema, edit rng: Rng) -> List<(List<Node>, Request)> {
+  var catalog = Catalog(schema.text), shared = Map<Text, Node>()
+  for text in more_fragments(schema, edit rng, 3, edit shared) { catalog.add_fragments(text) }
 
   var accepted = List<(List<Node>, Request)>()
   for _ in 0..5 {
     var fragments = copy shared
-    var parts = more_fragments(edit rng, rng.below(3), edit fragments)
-    query = braces(edit rng, "Query", 2 + rng.below(4), fragments.size)
+    var parts = more_fragments(schema, edit rng, rng.below(3), edit fragments)
+    query = braces(schema, edit rng, "Query", 2 + rng.below(4), fragments.size)
     parts.push(pick(edit rng, ["", "query ", "query Page "]) + query)
     rng.shuffle(edit parts)
 
-    nodes = model.parse(query, "Query", fragments)
+    nodes = model.parse(schema, query, "Query", fragments)
     request = catalog.request(parts.join("\n")) catch :clash(..) {
-      expect not model.can_merge(nodes, nodes)
+      expect not model.can_merge(schema, nodes, nodes)
       continue
     }
 
-    expect not model.is_ambiguous(nodes, "Query")
+    expect not model.is_ambiguous(schema, nodes, "Query")
     accepted.push((nodes, request))
   }
 
@@ -106,46 +116,69 @@ fn random_requests(edit rng: Rng) -> List<(List<Node>, Request)> {
 }
 
 // Returns how many of the batch's five requests were accepted.
-fn try_batch(seed: u64) -> Size {
+fn try_batch(schema: Schema, seed: u64) -> Size {
   var rng = random.new(seed)
-  var requests = random_requests(edit rng), batch = Batch()
+  var requests = random_requests(schema, edit rng), batch = Batch()
   requesters = requests.map(((nodes, request)) => (copy nodes, batch.add(request)))
-  check_query(batch.query(), requesters, seed, 4)
+  check_query(schema, batch.query(), requesters, seed, 4)
 
   // The same Requests get other keys in another order. This batch is also sent as it grows.
   rng.shuffle(edit requests)
   var second = Batch(), so_far = List<(List<Node>, Reader)>()
   for (nodes, request) in requests {
     so_far.push((nodes, second.add(request)))
-    check_query(second.query(), so_far, seed, 1)
+    check_query(schema, second.query(), so_far, seed, 1)
   }
 
   requests.size
 }
 
-fn check_query(query: Str, requesters: [(List<Node>, Reader)], seed: u64, world_count: Size) {
-  merged = model.parse(query, "Query", Map())
-  expect model.can_merge(merged, merged) and model.are_branches_possible(merged, ["Query"])
-  for world in 0..world_count { compare_answers(merged, requesters, "{seed}.{world}") }
+fn check_query(
+  schema: Schema,
+  query: Str,
+  requesters: [(List<Node>, Reader)],
+  seed: u64,
+  world_count: Size,
+) {
+  merged = model.parse(schema, query, "Query", Map())
+  expect model.can_merge(schema, merged, merged)
+    and model.are_branches_possible(schema, merged, ["Query"])
+  for world in 0..world_count {
+    compare_answers(schema, merged, requesters, "{seed}.{world}")
+  }
 }
 
-fn compare_answers(merged: [Node], requesters: [(List<Node>, Reader)], world: Str) {
+fn compare_answers(schema: Schema, merged: [Node], requesters: [(List<Node>, Reader)], world: Str) {
   var fetched_together = Set<Text>(), fetched_alone = Set<Text>()
-  answer = json.parse(model.answer(merged, "Query", world, edit fetched_together)).tree()
+  answer = json.parse(model.answer(schema, merged, "Query", world, edit fetched_together)).tree()
   for (nodes, reader) in requesters {
-    expect reader.view(answer).json() == model.answer(nodes, "Query", world, edit fetched_alone)
+    expect reader.view(answer).json()
+      == model.answer(schema, nodes, "Query", world, edit fetched_alone)
   }
 
   expect fetched_together == fetched_alone
 }
 
 test "each view is the answer that its requester would have got alone" (seed: u64) {
-  _ = try_batch(seed)
+  var rng = random.new(seed)
+  _ = try_batch(Schema(schemas.pets), seed)
+  _ = try_batch(schemas.random_schema(edit rng), seed)
 }
 
 test "the same holds for fixed seeds, whose requests are mostly but not all accepted" {
   set_time_limit(120s)
+  schema = Schema(schemas.pets)
   var accepted = 0
-  for seed in 0..1000 { accepted += try_batch(u64(seed)) }
+  for seed in 0..1000 { accepted += try_batch(schema, u64(seed)) }
+  expect 2500 < accepted < 4750
+}
+
+test "the same holds for a thousand random schemas" {
+  set_time_limit(120s)
+  var rng = random.new(0), accepted = 0
+  for seed in 0..1000 {
+    accepted += try_batch(schemas.random_schema(edit rng), u64(seed))
+  }
+
   expect 2500 < accepted < 4750
 }
