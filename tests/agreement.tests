@@ -2,7 +2,7 @@
 import fieldmerge { Batch, Catalog, Reader, Request }
 import json
 import random { Rng }
-import ./model { Node }
+import ./model { Node, Run }
 import ./schemas { Schema, record_type }
 import ./values { pick }
 
@@ -90,7 +90,7 @@ fn more_fragments(
 
 // Writes five requests, and returns those that are accepted. Their own fragments have the same
 // names as each other's.
-fn random_requests(schema: Schema, edit rng: Rng) -> List<(List<Node>, Request)> {
+pub fn random_requests(schema: Schema, edit rng: Rng) -> List<(List<Node>, Request)> {
   var catalog = Catalog(schema.text), shared = Map<Text, Node>()
   for text in more_fragments(schema, edit rng, 3, edit shared) { catalog.add_fragments(text) }
 
@@ -149,14 +149,13 @@ fn check_query(
 }
 
 fn compare_answers(schema: Schema, merged: [Node], requesters: [(List<Node>, Reader)], world: Str) {
-  var fetched_together = Set<Text>(), fetched_alone = Set<Text>()
-  answer = json.parse(model.answer(schema, merged, "Query", world, edit fetched_together)).tree()
+  var together = Run {}, alone = Run {}
+  answer = json.parse(model.answer(schema, merged, "Query", world, edit together)).tree()
   for (nodes, reader) in requesters {
-    expect reader.view(answer).json()
-      == model.answer(schema, nodes, "Query", world, edit fetched_alone)
+    expect reader.view(answer).json() == model.answer(schema, nodes, "Query", world, edit alone)
   }
 
-  expect fetched_together == fetched_alone
+  expect together.fetched == alone.fetched
 }
 
 test "each view is the answer that its requester would have got alone" (seed: u64) {

@@ -71,36 +71,57 @@ fn collect(schema: Schema, nodes: [Node], kind: Str?) -> List<Asked> {
   all
 }
 
-// Answers a query as JSON, and notes each value that it fetches. A value's id is the path of calls
+// What the model has fetched, and what it's told to get wrong. A value's id is the path of calls
 // that leads to it. That's also what a leaf holds, so no two values can be mistaken for each other.
-pub fn answer(schema: Schema, nodes: [Node], kind: Str, id: Str, edit fetched: Set<Text>) -> Text {
+pub data Run {
+  // The ids of the fields that were fetched, apart from records' kinds.
+  fetched: Set<Text> = Set(),
+  records: Set<Text> = Set(),
+  // A list counts as a leaf unless it has records in it.
+  lists: Set<Text> = Set(),
+  leaves: Set<Text> = Set(),
+  // The JSON to send in place of a value, or none to leave its field out.
+  damage: Map<Text, Text?> = Map(),
+}
+
+// Answers a query as JSON.
+pub fn answer(schema: Schema, nodes: [Node], kind: Str, id: Str, edit run: Run) -> Text {
+  run.records.add(id)
   var members = List<Text>()
   for key, group in collect(schema, nodes, kind).group_by(asked => asked.key) {
     call = group[0].call
-    if call == "__typename" {
+    if run.damage.get("{id}/{call}") is some(damage) {
+      if damage is some(wrong) { members.push("\"{key}\":{wrong}") }
+    } else if call == "__typename" {
       members.push("\"{key}\":\"{kind}\"")
     } else {
-      fetched.add("{id}/{call}")
+      run.fetched.add("{id}/{call}")
       returns = schema.fields[kind][call.cut('(').0]
       inner = group.flat_map(asked => asked.inner)
-      members.push("\"{key}\":{value(schema, inner, returns, "{id}/{call}", edit fetched)}")
+      members.push("\"{key}\":{value(schema, inner, returns, "{id}/{call}", edit run)}")
     }
   }
 
   "\{{members.join(",")}}"
 }
 
-fn value(schema: Schema, nodes: [Node], returns: Str, id: Str, edit fetched: Set<Text>) -> Text {
+fn value(schema: Schema, nodes: [Node], returns: Str, id: Str, edit run: Run) -> Text {
+  if run.damage.get(id) is some(some(wrong)) { return wrong }
+
   dice = Int(xxh.xxh64(id) % 660)
   if dice % 11 == 0 and not returns.ends_with("!") { return "null" }
+  is_leaf = record_type(returns) is none
+  if is_leaf { run.leaves.add(id) }
   if returns.starts_with("[") {
+    if not is_leaf { run.lists.add(id) }
     item = returns[1..].trim_suffix("!").trim_suffix("]")
-    return "[{List.filled_by(dice % 4, n => value(schema, nodes, item, "{id}/{n}", edit fetched)).join(",")}]"
+    items = List.filled_by(dice % 4, n => value(schema, nodes, item, "{id}/{n}", edit run))
+    return "[{items.join(",")}]"
   }
 
   kinds = schema.kinds_of(record_type(returns) else return json.quote(id))
   if kinds.is_empty() { return "null" }
-  answer(schema, nodes, kinds[dice % kinds.size], id, edit fetched)
+  answer(schema, nodes, kinds[dice % kinds.size], id, edit run)
 }
 
 // Whether some record could have two different fields under one name.
