@@ -1,4 +1,6 @@
 // Merges requests into one.
+part merge_rules
+
 import ./catalog { Request }
 import ./keys { Keys, Signature }
 import ./reader { Branches, Pick, Picks, Reader }
@@ -30,6 +32,20 @@ pub fn Batch.add(edit self, request: Request) -> Reader {
 pub fn Batch.query(self) -> Text { @merged.query() }
 
 fn merge(tree: Wants, edit selection: Selection, edit place: Place) -> Picks {
+  claim keeps_keys(old place.keys, place.keys)
+  claim reads_kind(result, tree, place.keys)
+
+  // Each want becomes one pick, for every record or for just its own kinds, and there are no
+  // others.
+  claim are_picks_of(result.common, common_wants(tree, tree.fields.values()), place.keys)
+  claim every kind: Text {
+    are_picks_of(
+      picks_of_kind(result, kind),
+      wants_of_kind(tree, tree.fields.values(), kind),
+      place.keys,
+    )
+  }
+
   var picks = Picks {}
   if tree.fields.any((_, want) => tree.depends_on_kind(want)) {
     kind_key = place.keys.assign(kind_signature)
@@ -37,11 +53,25 @@ fn merge(tree: Wants, edit selection: Selection, edit place: Place) -> Picks {
     picks.branches = Branches { kind_key, possible: tree.whole.kinds }
   }
 
-  for _, want in tree.fields {
+  spec all = tree.fields.values()
+  spec has_branches = picks.branches is not none
+  prove every want in all {
+    if tree.depends_on_kind(want) { has_branches }
+  }
+
+  for at in 0..tree.fields.size {
+    invariant keeps_keys(old place.keys, place.keys)
+    invariant reads_kind(picks, tree, place.keys)
+    invariant has_branches == (picks.branches is not none)
+    invariant are_picks_of(picks.common, common_wants(tree, all[..at]), place.keys)
+    invariant every kind: Text {
+      are_picks_of(picks_of_kind(picks, kind), wants_of_kind(tree, all[..at], kind), place.keys)
+    }
+
+    want = tree.fields.value_at(at)
     pick = merge_field(want, edit selection, edit place)
     if tree.depends_on_kind(want) and edit picks.branches is some(branches) {
-      shared = Frozen.of(pick)
-      for kind in want.scope.kinds.value { branches.by_kind.get_or_insert(kind, []).push(shared) }
+      add_for_kinds(edit branches.by_kind, want.scope.kinds.value, Frozen.of(pick))
     } else {
       picks.common.push(pick)
     }
@@ -51,6 +81,9 @@ fn merge(tree: Wants, edit selection: Selection, edit place: Place) -> Picks {
 }
 
 fn merge_field(want: Want, edit selection: Selection, edit place: Place) -> Pick {
+  claim is_pick_of(result, want, place.keys)
+  claim keeps_keys(old place.keys, place.keys)
+
   key = place.keys.assign(signature_of(want))
   var inner: Picks? = none
   if want.inner is some(below) {
@@ -73,4 +106,29 @@ fn merge_field(want: Want, edit selection: Selection, edit place: Place) -> Pick
 fn signature_of(want: Want) -> Signature {
   shape = if want.inner is none { "{want.returns}" } else { want.returns.wrapping }
   Signature { call: want.call, shape }
+}
+
+fn add_for_kinds(
+  edit by_kind: Map<Text, List<Frozen<Pick>>>,
+  kinds: Set<Text>,
+  pick: Frozen<Pick>,
+) {
+  claim every kind: Text {
+    identical(
+      listed(by_kind, kind),
+      listed(old by_kind, kind) + if kinds.has(kind) { [pick.value] } else { [] },
+    )
+  }
+
+  for kind in kinds {
+    invariant every other: Text {
+      identical(
+        listed(by_kind, other),
+        listed(old by_kind, other)
+          + if kinds.has(other) and not _rest.has(other) { [pick.value] } else { [] },
+      )
+    }
+
+    by_kind.get_or_insert(kind, []).push(pick)
+  }
 }

@@ -16,10 +16,16 @@ pub fn Keys.new() -> Keys { Keys {} }
 
 pub spec fn Keys.key_of(self, signature: Signature) -> Text? { @keys.get(signature) }
 
+pub spec fn Keys.call_of(self, key: Str) -> Call? { @owners.get(key)?.call }
+
 // Returns the signature's key. The first for a field is the field's name, and then come `name_2`,
 // `name_3` and so on. A key never changes, so those that were handed out earlier stay good.
 pub fn Keys.assign(edit self, signature: Signature) -> Text {
-  claim @key_of(signature) == result
+  claim @key_of(signature) == result and @call_of(result) == signature.call
+  claim every key: Text {
+    if (old self).call_of(key) is some(call) { @call_of(key) == call }
+  }
+
   claim every other: Signature {
     if (old self).key_of(other) is some(key) {
       @key_of(other) == key and (key == result) == (other == signature)

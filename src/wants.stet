@@ -42,7 +42,17 @@ pub type Wants {
 pub data Mention { name: Text, call: Call, conditions: List<Text> }
 
 // Whether one of these wants is for only some of the kinds that can be here.
-pub fn Wants.depends_on_kind(self, want: Want) -> Bool { want.scope.kinds.size < @whole.kinds.size }
+pub fn Wants.depends_on_kind(self, want: Want) -> Bool {
+  claim if @whole.kinds.has_all(want.scope.kinds) {
+    result == not want.scope.kinds.has_all(@whole.kinds)
+  }
+
+  proof if @whole.kinds.has_all(want.scope.kinds) {
+    pigeonhole(want.scope.kinds.value.keys(), kind => kind, @whole.kinds.value.keys())
+  }
+
+  want.scope.kinds.size < @whole.kinds.size
+}
 
 // Counts the fields down to this depth, and 1 more for each 100 bytes of a field's text.
 pub spec fn Wants.weight(self, depth: Int) -> Int {
