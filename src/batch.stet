@@ -55,14 +55,11 @@ fn merge(tree: Wants, edit selection: Selection, edit place: Place) -> Picks {
 
   spec all = tree.fields.values()
   spec has_branches = picks.branches is not none
-  prove every want in all {
-    if tree.depends_on_kind(want) { has_branches }
-  }
 
   for at in 0..tree.fields.size {
-    invariant keeps_keys(old place.keys, place.keys)
-    invariant reads_kind(picks, tree, place.keys)
     invariant has_branches == (picks.branches is not none)
+
+    // The picks so far match the wants so far.
     invariant are_picks_of(picks.common, common_wants(tree, all[..at]), place.keys)
     invariant every kind: Text {
       are_picks_of(picks_of_kind(picks, kind), wants_of_kind(tree, all[..at], kind), place.keys)

@@ -64,10 +64,7 @@ fn Document.check(
 
   spec original = written
   var fragments = Map<Text, Fragment>()
-  for at, (name, fragment) in take written.fragments {
-    invariant has_entries(fragments, original.fragments[..at])
-    invariant every own, _ in fragments { not shared.has(own) }
-
+  for (name, fragment) in take written.fragments {
     if shared.has(name) or fragments.has(name) { fail :duplicate_fragment(name) }
     fragments[name] = fragment
   }
@@ -75,6 +72,7 @@ fn Document.check(
   checker = Checker { schema, shared, own: fragments }
   var numbered = List<List<Size>>()
   for at in 0..fragments.size {
+    // This ties the numbers that `cycles.find` sees to the fragments as they're written.
     invariant numbered.size == at and every n in 0..at {
       are_positions(numbered[n], fragments.value_at(n).items, fragments)
     }
@@ -114,9 +112,7 @@ fn Checker.check(self, type_name: Str, items: [Item]) -> List<Size> fails Reques
   if not @schema.is_record(type_name) { fail :unknown_type(type_name) }
 
   var included = List<Size>()
-  for at, item in items {
-    invariant are_positions(included, items[..at], @own)
-
+  for item in items {
     match item {
       :field(field) => included.append(@check_field(type_name, field))
       :branch(branch) => included.append(@check(branch.on, branch.items))
@@ -190,8 +186,6 @@ proof fn no_named_cycle(
   claim not is_cycle(written, names)
 
   if is_cycle(written, names) {
-    prove every i in 1..names.size { own.has(names[i - 1]) }
-    prove every name in names { own.has(name) }
     same_cycles(written, own, numbered, names.map(name => Size(own.position(name) else 0)), names)
   }
 }

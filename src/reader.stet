@@ -66,14 +66,9 @@ fn gather(sources: [read Picks], record: Tree) -> List<read Pick> fails AnswerEr
   claim if succeeds { identical(result, picks_in_order(sources, record)) }
 
   var picks = List<read Pick>()
-  for at, source in sources {
-    invariant identical(picks, sources[..at].flat_map(each => picks_that_apply(each, record)))
-
-    source.add_applicable(record, edit picks)
-  }
+  for source in sources { source.add_applicable(record, edit picks) }
 
   spec unsorted = picks
-  prove identical(unsorted, sources.flat_map(source => picks_that_apply(source, record)))
   picks.sort_by(pick => pick.position)
   proof stable_sorts_agree(
     picks,
@@ -81,7 +76,6 @@ fn gather(sources: [read Picks], record: Tree) -> List<read Pick> fails AnswerEr
     unsorted,
     (a, b) => a.position < b.position,
   )
-  prove identical(picks, unsorted.sorted_by(pick => pick.position))
   picks
 }
 
@@ -91,19 +85,10 @@ fn Picks.add_applicable(self, record: Tree, edit picks: List<read Pick>) fails A
   claim succeeds == has_known_kind(record, self)
   claim if succeeds { identical(picks, old picks + picks_that_apply(self, record)) }
 
-  for at, pick in @common {
-    invariant identical(picks, old picks + @common[..at])
-
-    picks.push(pick)
-  }
+  for pick in @common { picks.push(pick) }
 
   branches = @branches else return
-  for_kind = branches.picks_for(record)
-  for at, pick in for_kind {
-    invariant identical(picks, old picks + @common + for_kind[..at].map(each => each.value))
-
-    picks.push(pick.value)
-  }
+  for pick in branches.picks_for(record) { picks.push(pick.value) }
 }
 
 fn cut_fields(picks: [read Pick], record: Tree) -> Tree fails AnswerError {
@@ -127,6 +112,7 @@ fn cut_fields(picks: [read Pick], record: Tree) -> Tree fails AnswerError {
   var view = json.from_members([])
   groups = by_name(picks)
   for at in 0..groups.size {
+    // The view so far has the right names, and the right value under each.
     invariant view is :object(members) and members.names == groups.keys()[..at]
     invariant view is :object(members)
       and every i in 0..at { is_field_view(members.values[i], record, groups.value_at(i)) }

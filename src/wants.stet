@@ -116,8 +116,6 @@ fn Expander.add_items(edit self, edit wants: Wants, scope: Scope, written_on: St
   claim if succeeds { grows_by_at_most(old wants, wants, @size - old @size) }
 
   for item in items {
-    invariant grows_by_at_most(old wants, wants, @size - old @size)
-
     @grow(1 + text_size(item) / bytes_per_unit)
     match item {
       :field(field) => @add_field(edit wants, scope, written_on, field)
