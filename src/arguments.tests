@@ -25,6 +25,12 @@ test "a block string loses its margin, and has only one escape" {
   expect canonical("(a: {quote} \n {quote})") == `(a: "")`
 }
 
+test "a block string's margin may have tabs, and its lines may end in any way" {
+  quote = `"""`
+  end = each("\n", "\r", "\r\n")
+  expect canonical("(a: {quote}{end}\t one{end} \t\ttwo{end}\t{quote})") == `(a: "one\n\ttwo")`
+}
+
 test "values that a server could tell apart stay apart" {
   values = [
     "1",

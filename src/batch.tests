@@ -23,6 +23,8 @@ test "fields whose arguments clash are renamed, and keep their own subfields" {
 test "fields at different places don't clash" {
   expect merged([`{ me { photo(size: 1) } }`, `{ me { boss { photo(size: 2) } } }`])
     == `{ me { photo(size: 1) boss { photo(size: 2) } } }`
+  expect merged([`{ me(id: 1) { photo(size: 1) } }`, `{ me(id: 2) { photo(size: 2) } }`])
+    == `{ me(id: 1) { photo(size: 1) } me_2: me(id: 2) { photo(size: 2) } }`
 }
 
 test "two requesters may use one alias for different fields" {
@@ -59,6 +61,13 @@ test "a branch doesn't repeat what's asked for outside it" {
   for_all = `{ pet { name owner { age } friend { name } } }`
   expect merged([for_cats, for_horses, for_all])
     == `{ pet { __typename name owner { age } friend { name } ... on Cat { owner { job } } } }`
+}
+
+test "nor do the branches below a branch's fields" {
+  below = each(`... on Cat { name }`, `... on Worker { ... on Pet { owner { age } } }`)
+  for_all = `{ pet { __typename friend { __typename name ... on Worker { ... on Pet { owner { age } } } } } }`
+  for_cats = "\{ pet \{ ... on Cat \{ friend \{ {below} } } } }"
+  expect merged([for_all, for_cats]) == for_all
 }
 
 test "no branch is written in an interface that nothing implements, since a server refuses it" {

@@ -23,8 +23,16 @@ test "a clash is found below fields that meet only for some kinds" {
   ) fails :clash("pet.owner.boss.x", "age", "job")
 }
 
+test "a subfield is compared with each of its namesakes below the other field" {
+  for_all = `owner { pet { ... on Cat { x: name } } }`
+  for_horses = `owner { pet { ... on Dog { x: job } ... on Cat { x: lives } } }`
+  text = "\{ pet \{ {for_all} ... on Horse \{ {for_horses} } } }"
+  expect ask(text) fails :clash("pet.owner.pet.x", "name", "lives")
+}
+
 test "branches that exclude each other may share a name, at any depth" {
   ask(`{ pet { ... on Dog { x: job } ... on Cat { x: lives } } }`)
+  ask(`{ pet { ... on Worker { x: job } ... on Cat { x: lives } } }`)
   ask(`{ pet { ... on Dog { owner { x: age } } ... on Cat { owner { x: job } } } }`)
 }
 
