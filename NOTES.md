@@ -11,6 +11,7 @@
 4. A fragment that includes itself is refused, with the chain that shows it.
 5. If the server would accept each request, it accepts the merged one, which asks for nothing that nobody wanted, apart from records' kinds.
 6. An answer that lacks something I asked for is refused, and never filled in.
+7. Under `max_size`, fragments can't multiply my fields, names or arguments beyond that limit.
 
 ## Other rules
 - Arguments are equal whatever their order, spacing or string escapes. Numbers are compared as written, so `1` isn't `1.0`, and an argument that's left out isn't equal to its default.
@@ -20,6 +21,6 @@
 - A name that's asked for more than once appears once, where it's first mentioned for that record's kind, with all its subfields.
 - `__typename` is added where a view depends on a record's kind, or braces would be empty. It's in a view only if that requester asked for it.
 - Where a view depends on a record's kind, a kind that the schema doesn't allow there is refused.
-- A record to which no branch applies has the view `{}`. Nulls and the values of leaves are passed on unchecked.
+- A record to which no branch applies has the view `{}`. Nulls and the values of leaves, including lists such as `[ID]`, are passed on unchecked.
 - Mistakes and cycles are refused even in unused fragments and impossible branches.
 - A fragment can't take the name of a shared one. Two requests may each have their own of the same name.

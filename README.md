@@ -45,11 +45,20 @@ Each failure prints as a sentence, such as `a fragment includes itself: A -> B -
 - A few lines of fragments can expand to billions of fields, at about 2 KB each. If the text isn't trusted, set a limit, as in `catalog.request(text, max_size: 10_000)`. A field, branch or fragment counts 1 each time that it's expanded, and 1 more for each 100 bytes of its names and arguments. A branch that narrows the kinds of record counts 1 more for each 10 that are left. The text is read whole before it's expanded, so limit its length yourself.
 
 ## What's proved, and what's tested
-These are proved, for calls that return:
-- At one place, two fields get the same key exactly when their names, arguments and shapes of value are equal, and a key never changes. Spelling equal arguments alike, and finding a field's place, are only tested.
-- Given which fragments include which, a cycle is found whenever there is one, and the chain that's reported is real. Collecting that list from the text is only tested.
-- A branch is given exactly the kinds of record that fit both it and what surrounds it, and it's discarded only if there are none. Reading the kinds from the schema, and writing the branch back out, are only tested.
-- A record's view has every name that was picked for it and no other, whatever else the answer holds. Which names are picked, their order and their values are only tested.
-- Fragments that are refused leave the catalog as it was.
+A request is parsed, expanded into wanted fields and merged. Merging gives its Reader a *pick* for each field, which says what key to read and what to call it. These steps are proved separately, for calls that return, and no proof runs all the way from the text to the view.
 
-The rest is tested, by examples and by over a thousand random batches that go to a plain model of a GraphQL server. Each view has to equal, byte for byte, the answer that its requester would have got alone. The merged query has to pass GraphQL's rules for fields and branches, and fetch no value that nobody asked for. It hasn't been tried against a real server.
+- **Views.** Given a Reader's picks, each record of its view, at every depth, has just the names that were picked for its kind, in the order of their first positions. Each has the value under the key of its first pick, and lists keep their items and order. That positions follow the request's text, and that picks with one name are for one field, are only tested.
+- **Gaps in an answer.** An answer is refused exactly when it lacks one of those values, lacks a known kind where a pick depends on it, or has something else where a record or a list belongs. A null will do for any record or list but `data` itself. The error's path and reason are only tested.
+- **Merging.** At one place, two fields get the same key exactly when their names, spelled arguments and shapes of value are equal, and a key never changes. Each wanted field there gets one pick, with its name and position, and a key that stands for its field and arguments. A field that's wanted of only some kinds is picked for just those. Spelling arguments alike just when they're equal, finding a field's place and shape, nesting the picks and writing the query are only tested.
+- **Cycles.** Once a text is parsed, it's never accepted if its fragments include each other in a circle, and any chain of names that's reported is a real one. Parsing, that such a text is refused as a `:cycle` and not for another reason, and that no cycle can be built up over several calls, are only tested.
+- **Branches.** A branch is given exactly the kinds of record that fit both it and what surrounds it, and it's discarded only if there are none. Reading the kinds from the schema, passing them on to the branch's fields, and writing the branch back out, are only tested.
+- **Size.** The expanded fields of an accepted request, with 1 more for each 100 bytes of a field's names and arguments, come to no more than `max_size`. Counting branches and fragments, and accepting a request that fits, are only tested. Memory was only measured by hand, where the worst request that was tried took 24 MB under `max_size: 10_000`.
+- **The catalog.** Fragments that are refused leave it as it was.
+
+Besides examples, the tests have:
+- 2,000 random batches, half of them on random schemas, that go to a plain model of a GraphQL server. Each view has to equal, byte for byte, the answer that its requester would have got alone. The merged query has to pass GraphQL's rules for fields and branches, and fetch no value that nobody asked for. Each Request also goes in a second batch, in another order.
+- 3,500 more, in which the model is told to get one value wrong. Just those who need that value have to be refused, with its path.
+- Over 5,000 small lists and objects as arguments, and random deeper ones, in random spellings.
+- Every way that three fragments can include each other.
+
+It hasn't been tried against a real server.
