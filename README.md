@@ -52,7 +52,7 @@ A request is parsed, expanded into wanted fields and merged. Merging gives its R
 - **Merging.** At one place, two fields get the same key exactly when their names, spelled arguments and shapes of value are equal, and a key never changes. Each wanted field there gets one pick, with its name and position, and a key that stands for its field and arguments. A field that's wanted of only some kinds is picked for just those. Spelling arguments alike just when they're equal, finding a field's place and shape, nesting the picks and writing the query are only tested.
 - **Cycles.** Once a text is parsed, it's never accepted if its fragments include each other in a circle, and any chain of names that's reported is a real one. Parsing, that such a text is refused as a `:cycle` and not for another reason, and that no cycle can be built up over several calls, are only tested.
 - **Branches.** A branch is given exactly the kinds of record that fit both it and what surrounds it, and it's discarded only if there are none. Reading the kinds from the schema, passing them on to the branch's fields, and writing the branch back out, are only tested.
-- **Size.** The expanded fields of an accepted request, with 1 more for each 100 bytes of a field's names and arguments, come to no more than `max_size`. Counting branches and fragments, and accepting a request that fits, are only tested. Memory was only measured by hand, where the worst request that was tried took 24 MB under `max_size: 10_000`.
+- **Size.** The expanded fields of an accepted request, with 1 more for each 100 bytes of a field's names and arguments, come to no more than `max_size`. Counting branches and fragments, and accepting a request that fits, are only tested. Memory was only measured by hand. Under `max_size: 10_000`, the worst request that was tried took 44 MB, with all its fields in a branch of 199 kinds, and a schema with more kinds can take more. The others took up to 24 MB.
 - **The catalog.** Fragments that are refused leave it as it was.
 
 Besides examples, the tests have:
