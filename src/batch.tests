@@ -83,3 +83,11 @@ test "no branch is written in an interface that nothing implements, since a serv
   _ = batch.add(catalog.request(`{ ... on Owner { pet { friend { __typename } } } }`))
   expect batch.query() == `{ pet { friend { __typename } } }`
 }
+
+test "a leaf and a record are kept apart, whatever the leaf's type is called" {
+  catalog = Catalog(`scalar _ union U = A | B type A { x: _ } type B { x: A } type Query { it: U }`)
+  var batch = Batch()
+  _ = batch.add(catalog.request(`{ it { ... on A { x } } }`))
+  _ = batch.add(catalog.request(`{ it { ... on B { x { x } } } }`))
+  expect batch.query() == `{ it { __typename ... on A { x } ... on B { x_2: x { x } } } }`
+}
