@@ -81,6 +81,14 @@ fn merge_field(want: Want, edit selection: Selection, edit place: Place) -> Pick
   claim is_pick_of(result, want, place.keys)
   claim keeps_keys(old place.keys, place.keys)
 
+  // It shares its key with just those fields that it can be merged with, earlier or later.
+  claim place.keys.key_of(signature_of(want)) == result.key
+  claim every other: Want {
+    if (old place).keys.key_of(signature_of(other)) is some(taken) {
+      (taken == result.key) == can_merge(want, other)
+    }
+  }
+
   key = place.keys.assign(signature_of(want))
   var inner: Picks? = none
   if want.inner is some(below) {

@@ -14,6 +14,16 @@ spec fn is_pick_of(pick: Pick, want: Want, assigned: Keys) -> Bool {
     and (pick.inner is none) == (want.inner is none)
 }
 
+// GraphQL allows one key for two leaves of the same type, or for two records that are wrapped in
+// the same lists and non-nulls.
+spec fn can_merge(a: Want, b: Want) -> Bool {
+  a.call == b.call and match (a.inner is none, b.inner is none) {
+    (true, true) => a.returns == b.returns
+    (false, false) => a.returns.wrapping == b.returns.wrapping
+    else => false
+  }
+}
+
 // A record's kind is read from `__typename`, and may be any kind that can be at this place.
 spec fn reads_kind(picks: Picks, tree: Wants, assigned: Keys) -> Bool {
   branches = picks.branches else return true
