@@ -2,7 +2,7 @@
 part merge_rules
 
 import ./catalog { Request }
-import ./keys { Keys, Signature }
+import ./keys { Keys, Shape, Signature }
 import ./reader { Branches, Pick, Picks, Reader }
 import ./schema { kind_field, kind_type }
 import ./selections { Selection }
@@ -10,7 +10,7 @@ import ./wants { Call, Want, Wants }
 
 const kind_signature = Signature {
   call: Call { field: kind_field, arguments: "" },
-  shape: "{kind_type}",
+  shape: :leaf(kind_type),
 }
 
 // Requests that go to a server together. They should all come from Catalogs of its schema.
@@ -107,9 +107,13 @@ fn merge_field(want: Want, edit selection: Selection, edit place: Place) -> Pick
   }
 }
 
-// Records of any two types have the same shape, since their own fields get keys in turn.
 fn signature_of(want: Want) -> Signature {
-  shape = if want.inner is none { "{want.returns}" } else { want.returns.wrapping }
+  shape: Shape = if want.inner is none {
+    :leaf(want.returns)
+  } else {
+    :record(want.returns.wrapping)
+  }
+
   Signature { call: want.call, shape }
 }
 

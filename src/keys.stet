@@ -1,9 +1,13 @@
 // Decides which fields at one place merge, by choosing their keys in the merged request.
+import ./declarations { FieldType }
 import ./wants { Call }
 
 // Fields merge if these are equal. A server refuses one key for two shapes of value, even in
 // branches that exclude each other, so `size: Int` of a dog is kept from `size: String` of a cat.
-pub data Signature { call: Call, shape: Text }
+pub data Signature { call: Call, shape: Shape }
+
+// Records of any two types can have the same shape, since their own fields get keys in turn.
+pub type Shape = leaf(FieldType) | record(wrapping: Text)
 
 pub type Keys {
   keys: Map<Signature, Text> = Map(),

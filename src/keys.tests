@@ -1,5 +1,6 @@
 fn text_field(field: Str, arguments: Str = "") -> Signature {
-  Signature { call: Call { field, arguments }, shape: "String" }
+  text = FieldType { name: "String", wrapping: "_" }
+  Signature { call: Call { field, arguments }, shape: :leaf(text) }
 }
 
 test "a made-up key steps around real names, whichever comes first" {
