@@ -91,3 +91,23 @@ test "a leaf and a record are kept apart, whatever the leaf's type is called" {
   _ = batch.add(catalog.request(`{ it { ... on B { x { x } } } }`))
   expect batch.query() == `{ it { __typename ... on A { x } ... on B { x_2: x { x } } } }`
 }
+
+// Only Pet gives `size` a default, and nothing implements Rare.
+const defaults = `
+  type Query implements Owner { dog: Dog, pet: Rare }
+  interface Owner { pet: Pet }
+  interface Pet { id: ID, photo(size: Int! = 32): String }
+  interface Rare implements Pet { id: ID, photo(size: Int!): String }
+  type Dog implements Pet { id: ID, photo(size: Int!): String }
+  `
+
+test "a field isn't moved to a subtype that requires an argument which it leaves out" {
+  (text, query) = each(
+    (`{ dog { ... on Pet { id photo } } }`, `{ dog { id ... on Pet { photo } } }`),
+    (`{ ... on Owner { pet { id photo } } }`, `{ pet { id } }`),
+  )
+
+  var batch = Batch()
+  _ = batch.add(Catalog(defaults).request(text))
+  expect batch.query() == query
+}
