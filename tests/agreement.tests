@@ -52,6 +52,8 @@ fn field(schema: Schema, edit rng: Rng, type_name: Str, depth: Int, fragment_cou
 
   arguments = if name != "__typename" and rng.below(5) == 0 {
     random_arguments(edit rng)
+  } else if schema.needs_argument.has((type_name, name)) {
+    argument_lists[0]
   } else {
     ""
   }

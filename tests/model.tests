@@ -8,7 +8,7 @@ import ./values { eat, next }
 pub type Node = field(Asked) | branch(Text, List<Node>)
 pub data Asked { key: Text, call: Text, parent: Text, returns: Text, inner: List<Node> }
 
-// Reads a pair of braces. It panics at a field that its type lacks.
+// Reads a pair of braces. It panics at a field that its type lacks, or that lacks an argument.
 pub fn parse(schema: Schema, text: Str, type_name: Str, fragments: Map<Text, Node>) -> List<Node> {
   var tokens = values.tokenize(text)
   nodes = parse_braces(schema, edit tokens, type_name, fragments)
@@ -38,6 +38,10 @@ fn parse_braces(
     } else {
       field = if eat(edit tokens, ":") { next(edit tokens) } else { token }
       arguments = values.read_arguments(edit tokens)
+      if schema.needs_argument.has((parent, field)) and not arguments.has("n") {
+        panic("a required argument is left out")
+      }
+
       call = if arguments.is_empty() {
         field
       } else {

@@ -21,6 +21,8 @@ pub type Schema {
   // Each type of record, with its fields' types as they're written.
   pub readonly fields: Map<Text, Map<Text, Text>> = Map(),
   pub readonly kinds: Set<Text> = Set(),
+  // Each pair is a type, and a field of it whose argument `n` can't be left out.
+  pub readonly needs_argument: Set<(Text, Text)> = Set(),
   // Each pair is a type, and an interface or a union that it belongs to.
   memberships: Set<(Text, Text)> = Set(),
 }
@@ -36,8 +38,10 @@ pub fn Schema.new(text: Str) -> Schema {
     edit fields = schema.fields.get_or_insert(name, Map())
     fields["__typename"] = "String!"
     for word in words[2..] {
-      if word.cut(':') is (field, some(returns)) {
+      if word.cut_last(':') is (head, some(returns)) {
+        field = head.cut('(').0
         fields[field] = returns
+        if head.ends_with("!)") { schema.needs_argument.add((name, field)) }
       } else if word[0] is 'A'..='Z' {
         schema.memberships.add(if keyword == "union" { (word, name) } else { (name, word) })
       }
@@ -61,7 +65,8 @@ pub fn record_type(returns: Str) -> Str? {
 }
 
 // Its declarations are in any order, and each field is in an extension of its own. An interface may
-// have no kinds, and the root may be in interfaces and unions.
+// have no kinds, the root may be in interfaces and unions, and an argument may have a default in
+// only some of the types that declare it.
 pub fn random_schema(edit rng: Rng) -> Schema {
   loop {
     var lines = random_hierarchy(edit rng)
@@ -111,7 +116,8 @@ fn random_fields(edit rng: Rng, hierarchy: Schema) -> List<Text>? {
       allowed = choices.filter(narrow => promised.all(wide => hierarchy.can_narrow(wide, narrow)))
       declared[owner] = try rng.choice(allowed)
       keyword = if hierarchy.kinds.has(owner) { "type" } else { "interface" }
-      lines.push("extend {keyword} {owner} \{ {field}:{declared[owner]} }")
+      argument = if rng.below(5) == 0 { "(n:ID!)" } else { "(n:ID!=0)" }
+      lines.push("extend {keyword} {owner} \{ {field}{argument}:{declared[owner]} }")
     }
   }
 
