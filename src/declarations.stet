@@ -1,5 +1,5 @@
 // Reads GraphQL's schema language, keeping only what merging needs. Descriptions, directives,
-// declared arguments and the contents of enums and inputs are skipped.
+// the types of arguments and the contents of enums and inputs are skipped.
 import scan { Scanner }
 import ./arguments
 import ./tokens { max_nesting }
@@ -16,13 +16,16 @@ pub FieldType is Shown {
 
 pub fn FieldType.list_depth(self) -> Size { @wrapping.count("[") }
 
+// The required arguments are those that are non-null and have no default.
+pub data DeclaredField { returns: FieldType, required: Set<Text> = Set() }
+
 pub data Declaration {
   name: Text,
   category: Category,
   is_extension: Bool = false,
   interfaces: List<Text> = [],
   members: List<Text> = [],
-  fields: List<(Text, FieldType)> = [],
+  fields: List<(Text, DeclaredField)> = [],
 }
 
 pub data Declarations { root: Text = "Query", types: List<Declaration> = [] }
@@ -78,7 +81,7 @@ fn parse_type(edit input: Scanner, category: Category, is_extension: Bool) -> De
   skip_directives(edit input)
   match category {
     :union => if tokens.eat(edit input, "=") { declared.members = parse_names(edit input, "|") }
-    :leaf => if tokens.eat(edit input, "\{") { skip_entries(edit input, "}") }
+    :leaf => if tokens.eat(edit input, "\{") { _ = parse_entries(edit input, "}") }
     :kind | :interface => if tokens.eat(edit input, "\{") {
       while not tokens.eat(edit input, "}") { declared.fields.push(parse_field(edit input)) }
     }
@@ -94,14 +97,14 @@ fn parse_names(edit input: Scanner, separator: Str) -> List<Text> {
   names
 }
 
-fn parse_field(edit input: Scanner) -> (Text, FieldType) {
+fn parse_field(edit input: Scanner) -> (Text, DeclaredField) {
   skip_description(edit input)
   name = tokens.name(edit input)
-  if tokens.eat(edit input, "(") { skip_entries(edit input, ")") }
+  required = if tokens.eat(edit input, "(") { parse_entries(edit input, ")") } else { Set<Text>() }
   tokens.need(edit input, ":")
-  field_type = parse_field_type(edit input)
+  returns = parse_field_type(edit input)
   skip_directives(edit input)
-  (name, field_type)
+  (name, DeclaredField { returns, required })
 }
 
 fn parse_field_type(edit input: Scanner) -> FieldType {
@@ -119,21 +122,30 @@ fn parse_field_type(edit input: Scanner) -> FieldType {
   parsed
 }
 
-// Skips declared arguments, an input's fields or an enum's values.
-fn skip_entries(edit input: Scanner, closer: Str) {
+// Reads declared arguments, an input's fields or an enum's values, and returns the required ones.
+fn parse_entries(edit input: Scanner, closer: Str) -> Set<Text> {
+  var required = Set<Text>()
   while not tokens.eat(edit input, closer) {
     skip_description(edit input)
-    _ = tokens.name(edit input)
-    if tokens.eat(edit input, ":") { _ = parse_field_type(edit input) }
-    if tokens.eat(edit input, "=") { _ = arguments.parse_value(edit input) }
+    name = tokens.name(edit input)
+    is_non_null =
+      tokens.eat(edit input, ":") and parse_field_type(edit input).wrapping.ends_with("!")
+    if tokens.eat(edit input, "=") {
+      _ = arguments.parse_value(edit input)
+    } else if is_non_null {
+      required.add(name)
+    }
+
     skip_directives(edit input)
   }
+
+  required
 }
 
 fn skip_directive_declaration(edit input: Scanner) {
   tokens.need(edit input, "@")
   _ = tokens.name(edit input)
-  if tokens.eat(edit input, "(") { skip_entries(edit input, ")") }
+  if tokens.eat(edit input, "(") { _ = parse_entries(edit input, ")") }
   _ = tokens.eat_keyword(edit input, "repeatable")
   tokens.need_keyword(edit input, "on")
   _ = parse_names(edit input, "|")

@@ -8,7 +8,7 @@ const exported = `
   union Found @cost = | Dog | Cat
   # A comment.
   extend type Dog implements & Pet & Node @key(fields: "id") {
-    "Its walks" walks(order: Order = NEW @cost, filter: Filter): [[Date!]]! @cost(weight: 2)
+    "Its walks" walks(order: Order = NEW @cost, filter: Filter, from: Date!, limit: Int! = 9): [[Date!]]! @cost(weight: 2)
     type: String
   }
   `
@@ -27,8 +27,14 @@ test "a schema is read as a server exports it" {
       is_extension: true,
       interfaces: ["Pet", "Node"],
       fields: [
-        ("walks", FieldType { name: "Date", wrapping: "[[_!]]!" }),
-        ("type", FieldType { name: "String", wrapping: "_" }),
+        (
+          "walks",
+          DeclaredField {
+            returns: FieldType { name: "Date", wrapping: "[[_!]]!" },
+            required: Set.of([copy "from"]),
+          },
+        ),
+        ("type", DeclaredField { returns: FieldType { name: "String", wrapping: "_" } }),
       ],
     },
   ]

@@ -1,6 +1,6 @@
 // Knows which fields each type of record has, and which kinds of record each type stands for.
 import scan
-import ./declarations { Category, Declaration, FieldType }
+import ./declarations { Category, Declaration, DeclaredField, FieldType }
 import ./tokens { max_nesting }
 
 // The field that every record has, whose value is the record's kind.
@@ -31,7 +31,7 @@ pub SchemaError is Shown {
 
 type NamedType {
   category: Category,
-  fields: Map<Text, FieldType> = Map(),
+  fields: Map<Text, DeclaredField> = Map(),
   // The interfaces that it implements and the unions that it belongs to.
   supertypes: Set<Text> = Set(),
   kinds: Frozen<Set<Text>> = Frozen.of(Set<Text>()),
@@ -81,7 +81,14 @@ pub fn Schema.kinds(self, type_name: Str) -> Frozen<Set<Text>> { @named(type_nam
 
 pub fn Schema.field(self, type_name: Str, field: Str) -> FieldType? {
   if field == kind_field { return kind_type }
-  @named(type_name).fields.get(field)
+  @named(type_name).fields.get(field)?.returns
+}
+
+// Whether a subtype's field requires an argument that its supertype's doesn't. GraphQL allows that
+// if only the supertype gives it a default.
+pub fn Schema.requires_more(self, subtype: Str, supertype: Str, field: Str) -> Bool {
+  field != kind_field
+    and not @named(supertype).fields[field].required.has_all(@named(subtype).fields[field].required)
 }
 
 fn Schema.named(self, type_name: Str) -> edit NamedType {
@@ -107,10 +114,10 @@ fn Schema.fill_in(edit self, declared: Declaration) fails SchemaError {
     @add_kind(member, to: name)
   }
 
-  for (field, field_type) in declared.fields {
-    if not @types.has(field_type.name) { fail :undeclared(field_type.name, "a type") }
+  for (field, details) in declared.fields {
+    if not @types.has(details.returns.name) { fail :undeclared(details.returns.name, "a type") }
     if @field(name, field) is not none { fail :declared_twice("{name}.{field}") }
-    @named(name).fields[field] = field_type
+    @named(name).fields[field] = details
   }
 }
 
@@ -138,8 +145,8 @@ fn Schema.check_implements(self, name: Str, supertype: Str) fails SchemaError {
 
   for field, wide in promised.fields {
     matches = @field(name, field) is some(narrow)
-      and @is_subtype(narrow.name, wide.name)
-      and narrow.list_depth() == wide.list_depth()
+      and @is_subtype(narrow.name, wide.returns.name)
+      and narrow.list_depth() == wide.returns.list_depth()
     if not matches { fail :breaks_interface(name, supertype, field) }
   }
 }

@@ -147,14 +147,7 @@ fn Expander.add_field(edit self, edit wants: Wants, outer: Scope, written_on: St
 
   written = @field_type(written_on, asked.field)
   is_record = @schema.is_record(written.name)
-
-  // A server won't put a `Pet` and a `Pet!` under one key. So if the subtype wraps a record
-  // differently, it's asked for as written, or one record could come back in two halves. But
-  // an interface that nothing implements has no records, and a server refuses a branch in it.
-  is_rewrapped = is_record
-    and not outer.kinds.is_empty()
-    and @field_type(outer.type_name(), asked.field).wrapping != written.wrapping
-  scope = if is_rewrapped { outer.seen_as(written_on) } else { outer }
+  scope = @field_scope(outer, written_on, asked.field) else return
 
   call = Call { field: asked.field, arguments: asked.arguments }
   mention = Mention { name: asked.name, call, conditions: scope.conditions }
@@ -172,6 +165,23 @@ fn Expander.add_field(edit self, edit wants: Wants, outer: Scope, written_on: St
   if edit want.inner is some(inner) {
     @add_items(edit inner, inner.whole, written.name, asked.items)
   }
+}
+
+// Returns the scope in which to ask for a field. That's `outer`, unless its type differs from the
+// one that the field was written on in a way that a server would notice. A server refuses a branch
+// in an interface that nothing implements, so a field there may have to be left out.
+fn Expander.field_scope(self, outer: Scope, written_on: Str, field: Str) -> Scope? {
+  requires_more = @schema.requires_more(outer.type_name(), written_on, field)
+  if outer.kinds.is_empty() {
+    return if requires_more { none } else { outer }
+  }
+
+  // A server won't put a `Pet` and a `Pet!` under one key, so one record could come back in two
+  // halves.
+  written = @field_type(written_on, field)
+  is_rewrapped = @schema.is_record(written.name)
+    and @field_type(outer.type_name(), field).wrapping != written.wrapping
+  if requires_more or is_rewrapped { outer.seen_as(written_on) } else { outer }
 }
 
 fn Expander.grow(edit self, amount: Size) fails RequestError {
