@@ -104,4 +104,32 @@ test "a branch that narrows its scope counts once more for each 10 of its kinds"
   expect_size(Catalog(schema), `{ it { ... on B { __typename } } }`, 6)
 }
 
+// Returns a catalog in which `it` has this many kinds that are in all of I0, I1 and so on. Each of
+// those interfaces rules out one other kind.
+fn with_interfaces(kind_count: Size, interface_count: Size) -> Catalog {
+  names = List.filled_by(interface_count, n => "I{n}")
+  var schema: Text = `type Query { it: A } interface A`
+  for n in 0..kind_count { schema.add(" type K{n} implements A & {names.join(" & ")}") }
+  for name in names {
+    others = names.filter(other => other != name).map(other => " & {other}")
+    schema.add(" interface {name} implements A type Not{name} implements A{others.join("")}")
+  }
+
+  Catalog(schema)
+}
+
+// Returns a request with these items inside nested branches on I0, I1 and so on.
+fn in_branches(count: Size, items: Str) -> Text {
+  branches = List.filled_by(count, n => "... on I{n} \{ ").join("")
+  "\{ it \{ {branches}{items}{" }".repeat(count)} } }"
+}
+
+test "max_size stops a branch's kinds and conditions from multiplying by its fields" {
+  (kinds, branches) = each((1000, 1), (2, 30))
+  fields = List.filled_by(700, n => "a{n}: __typename").join(" ")
+  catalog = with_interfaces(kinds, branches)
+  expect catalog.request(in_branches(0, fields), max_size: 1000) succeeds
+  expect catalog.request(in_branches(branches, fields), max_size: 1000) fails :too_large(1000)
+}
+
 expect expanded(chain_of(2000, "...NEXT")) fails RequestError.too_deep
