@@ -54,7 +54,7 @@ pub fn Wants.depends_on_kind(self, want: Want) -> Bool {
   want.scope.kinds.size < @whole.kinds.size
 }
 
-// Counts the fields down to this depth, and 1 more for each 100 bytes of a field's text.
+// Counts the fields down to this depth, with more for those that take more memory.
 pub spec fn Wants.weight(self, depth: Int) -> Int {
   decreases (depth, 1)
 
@@ -64,12 +64,17 @@ pub spec fn Wants.weight(self, depth: Int) -> Int {
 spec fn Want.weight(self, depth: Int) -> Int {
   decreases (depth, 0)
 
-  own = field_weight(@name, @call.field, @call.arguments)
+  own = field_weight(@name, @call.field, @call.arguments) + scope_weight(@scope)
   if depth > 0 and @inner is some(inner) { own + inner.weight(depth - 1) } else { own }
 }
 
 spec fn field_weight(name: Str, field: Str, arguments: Str) -> Int {
   1 + (name.size + field.size + arguments.size) / 100
+}
+
+// A field in a branch keeps the branch's conditions, and is picked once for each of its kinds.
+spec fn scope_weight(scope: Scope) -> Int {
+  if scope.conditions.size == 0 { 0 } else { scope.conditions.size / 10 + scope.kinds.size / 100 }
 }
 
 spec fn grows_by_at_most(before: Wants, after: Wants, amount: Int) -> Bool {
