@@ -11,7 +11,7 @@
 4. A fragment that includes itself is refused, with the chain that shows it.
 5. If the server would accept each request, it accepts the merged one, which asks for nothing that nobody wanted, apart from records' kinds.
 6. An answer that lacks something I asked for is refused, and never filled in.
-7. Under `max_size`, fragments can't multiply my fields, names or arguments beyond that limit.
+7. Under `max_size`, neither fragments nor branches can multiply my fields, names or arguments beyond that limit.
 
 ## Other rules
 - Arguments are equal whatever their order, spacing or string escapes. Numbers are compared as written, so `1` isn't `1.0`, and an argument that's left out isn't equal to its default.

@@ -42,7 +42,10 @@ Each failure prints as a sentence, such as `a fragment includes itself: A -> B -
 - Variables, directives, mutations and subscriptions are refused in requests. Put outside text in an argument with `json.quote`, as the demo does.
 - Fields are checked against the schema, but arguments are left to the server, where a bad one fails the whole batch. Read the response's `errors` yourself: one requester's failed field can make a shared record null for everyone.
 - Text can nest 1,000 levels deep, counting the fragments that it includes, which protects the stack.
-- A few lines of fragments can expand to billions of fields, at about 2 KB each. If the text isn't trusted, set a limit, as in `catalog.request(text, max_size: 10_000)`. A field, branch or fragment counts 1 each time that it's expanded, and 1 more for each 100 bytes of its names and arguments. A branch that narrows the kinds of record counts 1 more for each 10 that are left. The text is read whole before it's expanded, so limit its length yourself.
+- A few lines of fragments can expand to billions of fields, at about 2 KB each. If the text isn't trusted, set a limit, as in `catalog.request(text, max_size: 10_000)`. The text is read whole before it's expanded, so limit its length yourself. Each time that it's expanded:
+  - A field, branch or fragment counts 1.
+  - A field or fragment counts 1 more for each 100 bytes of its names and arguments, and for each 10 nested branches that it takes to pick out its records.
+  - Such a branch counts 1 more for each 10 kinds of record that it leaves, and each of its fields counts 1 more for each 100.
 
 ## What's proved, and what's tested
 A request is parsed, expanded into wanted fields and merged. Merging gives its Reader a *pick* for each field, which says what key to read and what to call it. These steps are proved separately, for calls that return, and no proof runs all the way from the text to the view.

@@ -132,4 +132,17 @@ test "max_size stops a branch's kinds and conditions from multiplying by its fie
   expect catalog.request(in_branches(branches, fields), max_size: 1000) fails :too_large(1000)
 }
 
+test "a field in a branch counts once more for each 100 of the branch's kinds" {
+  // `it` and the branch count 1 each, and the branch's own kinds count 9 or 10.
+  (kinds, size) = each((99, 11 + 1), (100, 12 + 2))
+  expect_size(with_interfaces(kinds, 1), in_branches(1, "__typename"), size)
+}
+
+test "a field or a fragment counts once more for each 10 branches that narrow it" {
+  // `it` and the branches count 1 each, and the two outermost count again for their 10 or 11 kinds.
+  (branches, size) = each((9, 12 + 1 + 1), (10, 13 + 2 + 2))
+  text = in_branches(branches, "...F") + `fragment F on A { __typename }`
+  expect_size(with_interfaces(2, 10), text, size)
+}
+
 expect expanded(chain_of(2000, "...NEXT")) fails RequestError.too_deep

@@ -11,6 +11,10 @@ import ./tokens { max_nesting }
 const bytes_per_unit = 100
 const kinds_per_unit = 10
 
+// So do this many copies of a branch's conditions, or this many kinds that a field is picked for.
+const conditions_per_unit = 10
+const picks_per_unit = 100
+
 // What a server is asked for, whatever name it goes under. The arguments are in canonical spelling.
 pub data Call { field: Text, arguments: Text }
 
@@ -127,6 +131,7 @@ fn Expander.add_items(edit self, edit wants: Wants, scope: Scope, written_on: St
       :branch(branch) => @add_fragment(edit wants, scope, branch)
       :group(inner) => @add_items(edit wants, scope, written_on, inner)
       :spread(name) => if wants.spreads.add((name, scope.conditions)) {
+        @grow(scope.conditions.size / conditions_per_unit)
         fragment = @own.get(name) else @shared.get(name) else panic("a Document's fragments exist")
         @add_fragment(edit wants, scope, fragment)
       }
@@ -153,6 +158,9 @@ fn Expander.add_field(edit self, edit wants: Wants, outer: Scope, written_on: St
   written = @field_type(written_on, asked.field)
   is_record = @schema.is_record(written.name)
   scope = @field_scope(outer, written_on, asked.field) else return
+  if not scope.conditions.is_empty() {
+    @grow(scope.conditions.size / conditions_per_unit + scope.kinds.size / picks_per_unit)
+  }
 
   call = Call { field: asked.field, arguments: asked.arguments }
   mention = Mention { name: asked.name, call, conditions: scope.conditions }
