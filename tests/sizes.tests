@@ -49,3 +49,28 @@ test "a clash at the bottom of a deep request with long aliases has its whole pa
   expect linked().request(text, max_size: 10_000) fails :clash(path, "id", "id(n: 1)")
     and path == "{alias}.".repeat(990) + "id"
 }
+
+const pets = `
+  type Query { pet: Pet }
+  interface Pet { friend: Pet, name: ID, age: ID }
+  interface Worker { friend: Pet }
+  type Dog implements Pet & Worker { friend: Pet, name: ID, age: ID }
+  type Horse implements Pet & Worker { friend: Pet, name: ID, age: ID }
+  type Cat implements Pet { friend: Pet, name: ID, age: ID }
+  `
+
+// Returns fragments that each ask for the next one's fields of `friend`, in a branch on each type.
+fn multiplying(count: Size, types: Str) -> Text {
+  var text: Text = "fragment F{count} on Pet \{ name }"
+  for n in 0..count {
+    branches = types.words().map(on => "... on {on} \{ friend \{ ...F{n + 1} } }")
+    text.add("fragment F{n} on Pet \{ {branches.join(" ")} }")
+  }
+
+  text
+}
+
+// Comparing every two of them would take minutes.
+test "a field that's asked for by 30,000 routes is checked in time" {
+  expect Catalog(pets).request(`{ pet { ...F0 } }` + multiplying(15, "Pet Dog")) succeeds
+}
