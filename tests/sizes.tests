@@ -74,3 +74,27 @@ fn multiplying(count: Size, types: Str) -> Text {
 test "a field that's asked for by 30,000 routes is checked in time" {
   expect Catalog(pets).request(`{ pet { ...F0 } }` + multiplying(15, "Pet Dog")) succeeds
 }
+
+const reused_name = `... on Dog { x: name } ... on Cat { x: age }`
+
+test "so are routes that overlap in other ways, whatever names are reused beside them" {
+  (count, types) = each((15, "Worker Dog"), (10, "Pet Dog Cat"), (10, "Pet Worker Horse"))
+  text = "\{ pet \{ ...F0 {reused_name} friend \{ {reused_name} } } }" + multiplying(count, types)
+  expect Catalog(pets).request(text) succeeds
+}
+
+test "so are many routes that meet one wide record" {
+  fields = List.filled_by(60_000, n => "a{n}: name").join(" ")
+  wide = `... on Dog { friend { `.repeat(13) + reused_name + fields + " } }".repeat(13)
+  expect Catalog(pets).request("\{ pet \{ ...F0 {wide} } }" + multiplying(13, "Pet Dog")) succeeds
+}
+
+test "so are many routes within one pair of braces" {
+  var schema: Text = `type Query { it: Any } interface Any { id: ID }`, branches = ""
+  for n in 0..100_000 {
+    schema.add(" type K{n} implements Any \{ id: ID }")
+    branches.add(" ... on K{n} \{ id }")
+  }
+
+  expect Catalog(schema).request("\{ it \{{branches} } }") succeeds
+}
