@@ -1,5 +1,8 @@
 // Refuses a request that gives one name to two different fields of the same record, since its view
 // could hold only one of them. Branches that no record is in together may share a name.
+//
+// Telling whether two fields can meet means comparing them pair by pair. So that's done only for a
+// *disputed* name, which is one that stands for different fields at the same path of names.
 import ./refusals { RequestError }
 import ./wants { Want, Wants }
 
@@ -7,53 +10,103 @@ import ./wants { Want, Wants }
 // which is gigabytes for a deep request with long aliases.
 type Clash { path: Text, first: Text, second: Text }
 
+// The names at one path that are disputed, or have a disputed name below them.
+type Disputes { names: Map<Text, Disputes> = Map() }
+
+// A want with such a name, and the suspects among its subfields.
+type Suspect { want: read Want, inner: Suspects }
+type Suspects = Map<Text, List<Suspect>>
+
 pub fn check(tree: Wants) fails RequestError {
-  check_tree(tree) catch clash { fail :clash(clash.path, clash.first, clash.second) }
+  check_all(find_suspects(tree, find_disputes([tree]))) catch clash {
+    fail :clash(clash.path, clash.first, clash.second)
+  }
 }
 
-fn check_tree(tree: Wants) fails Clash {
-  for name, namesakes in by_name(tree) {
-    for at, want in namesakes {
-      for earlier in namesakes[..at] { check_pair(earlier, want) }
-      inner = want.inner else continue
+fn find_disputes(trees: [read Wants]) -> Disputes {
+  var by_name = Map<Text, List<read Want>>()
+  for tree in trees {
+    for _, want in tree.fields { by_name.get_or_insert(want.name, []).push(want) }
+  }
 
-      // allow(may-not-terminate): It goes down a tree, whose depth `wants.expand` has limited.
-      check_tree(inner) catch clash { fail clash.under(name) }
+  var disputes = Disputes {}
+  for name, namesakes in by_name {
+    var subtrees = List<read Wants>()
+    for want in namesakes {
+      if want.inner is some(inner) { subtrees.push(inner) }
+    }
+
+    below = find_disputes(subtrees)
+    if not below.names.is_empty() or namesakes.any(want => differ(namesakes[0], want)) {
+      disputes.names[name] = below
+    }
+  }
+
+  disputes
+}
+
+fn find_suspects(tree: Wants, disputes: Disputes) -> Suspects {
+  from tree
+
+  var suspects: Suspects = Map()
+  for _, want in tree.fields {
+    below = disputes.names.get(want.name) else continue
+    inner: Suspects = if want.inner is some(subtree) {
+      find_suspects(subtree, below)
+    } else {
+      Map()
+    }
+
+    suspects.get_or_insert(want.name, []).push(Suspect { want, inner })
+  }
+
+  suspects
+}
+
+fn check_all(suspects: Suspects) fails Clash {
+  for name, namesakes in suspects {
+    for at, suspect in namesakes {
+      for earlier in namesakes[..at] { check_pair(earlier, suspect) }
+      check_all(suspect.inner) catch clash { fail clash.under(name) }
     }
   }
 }
 
-fn check_pair(first: Want, second: Want) fails Clash {
-  if not first.scope.overlaps(second.scope) { return }
-  if first.call != second.call {
-    fail Clash { path: first.name, first: "{first.call}", second: "{second.call}" }
-  }
-
-  first_inner = first.inner else return
-  second_inner = second.inner else return
-  if first.returns.wrapping != second.returns.wrapping {
-    // GraphQL refuses this too. They'd be fetched apart, and the two answers needn't line up.
-    fail Clash {
-      path: first.name,
-      first: "{first.call}: {first.returns}",
-      second: "{second.call}: {second.returns}",
-    }
-  }
+fn check_pair(first: Suspect, second: Suspect) fails Clash {
+  if not first.want.scope.overlaps(second.want.scope) { return }
+  if differ(first.want, second.want) { fail Clash.between(first.want, second.want) }
 
   // The two become one record in the view, so their subfields meet as well.
-  others = by_name(second_inner)
-  for _, want in first_inner.fields {
-    namesakes = others.get(want.name) else continue
-    for other in namesakes {
-      check_pair(want, other) catch clash { fail clash.under(first.name) }
+  for name, namesakes in first.inner {
+    others = second.inner.get(name) else continue
+    for suspect in namesakes {
+      for other in others {
+        check_pair(suspect, other) catch clash { fail clash.under(first.want.name) }
+      }
     }
+  }
+}
+
+// Records that are wrapped differently would be fetched apart, and the two answers needn't line up.
+// GraphQL refuses one name for those too.
+fn differ(first: Want, second: Want) -> Bool {
+  first.call != second.call or record_wrapping(first) != record_wrapping(second)
+}
+
+fn record_wrapping(want: Want) -> Str? {
+  if want.inner is none { none } else { want.returns.wrapping }
+}
+
+fn Clash.between(first: Want, second: Want) -> Clash {
+  if first.call != second.call {
+    return Clash { path: first.name, first: "{first.call}", second: "{second.call}" }
+  }
+
+  Clash {
+    path: first.name,
+    first: "{first.call}: {first.returns}",
+    second: "{second.call}: {second.returns}",
   }
 }
 
 fn Clash.under(self, name: Str) -> Clash { Clash { ..self, path: "{name}.{@path}" } }
-
-fn by_name(tree: Wants) -> Map<Text, List<read Want>> {
-  var groups = Map<Text, List<read Want>>()
-  for _, want in tree.fields { groups.get_or_insert(want.name, []).push(want) }
-  groups
-}

@@ -50,3 +50,12 @@ test "a clash is found in an interface that nothing implements" {
   catalog = Catalog(`type Query { it: I } interface I { a: Int, b: Int }`)
   expect catalog.request(`{ it { x: a x: b } }`) fails :clash("it.x", "a", "b")
 }
+
+test "a leaf in another branch doesn't hide a clash between two records of its name" {
+  catalog = Catalog(`
+    type Query { it: U } union U = A | B | C interface I { x: I }
+    type A { x: ID } type B implements I { x: I! } type C implements I { x: I }
+    `)
+  text = `{ it { ... on A { x } ... on I { x { __typename } } ... on B { x { __typename } } } }`
+  expect catalog.request(text) fails :clash("it.x", "x: I", "x: I!")
+}
