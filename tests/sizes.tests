@@ -98,3 +98,16 @@ test "so are many routes within one pair of braces" {
 
   expect Catalog(schema).request("\{ it \{{branches} } }") succeeds
 }
+
+// Looking for each of the fields along each of the routes would take minutes.
+test "a query is written in time when many routes cover one wide record" {
+  fields = List.filled_by(60_000, n => "a{n}: name(n: {n})").join(" ")
+  wide = `... on Dog { friend { `.repeat(15) + fields + " } }".repeat(15)
+  catalog = Catalog(pets)
+  var batch = Batch()
+  _ = batch.add(catalog.request(`{ pet { ...F0 } }` + multiplying(15, "Pet Dog")))
+  _ = batch.add(catalog.request("\{ pet \{ {wide} } }"))
+
+  query = batch.query()
+  expect query.count("friend") == 30 and query.count("name(") == 60_000
+}
