@@ -3,8 +3,9 @@ import ./schema { kind_field }
 import ./wants { Call }
 
 // The fields between one pair of braces, by their conditions and then by their keys.
-pub type Selection { branches: Map<List<Text>, Map<Text, Selected>> = Map() }
+pub type Selection { branches: Map<List<Text>, Fields> = Map() }
 
+type Fields = Map<Text, Selected>
 type Selected { call: Call, inner: Selection? }
 
 pub fn Selection.new() -> Selection { Selection {} }
@@ -29,53 +30,56 @@ pub fn Selection.query(self) -> Text {
 }
 
 // Leaves out of each branch what's already asked for outside it. `wider` has other selections that
-// apply to every record that this one does.
+// apply to every record that this one does. They've lost their own repeats, which keeps them few.
 fn Selection.without_repeats(self, wider: [read Selection]) -> Selection {
+  var outside = branches_under([], wider), common: Fields = Map()
+  if @branches.get([]) is some(fields) { common = not_covered(fields, outside) }
+  outside.push(common)
+
   var rest = Selection()
   for conditions, fields in @branches {
-    for key, field in fields {
-      covers = @covers(wider, conditions, key)
-      var wider_below = List<read Selection>()
-      for cover in covers {
-        if cover.inner is some(below) { wider_below.push(below) }
-      }
-
-      inner = field.inner.map(below => below.without_repeats(wider_below))
-      if covers.is_empty() or (inner is some(left) and not left.branches.is_empty()) {
-        rest.branches.get_or_insert(conditions, Map())[key] = Selected { call: field.call, inner }
-      }
+    // The common fields keep their place in the order, and are moved in below.
+    rest.branches[conditions] = if conditions.is_empty() {
+      Map()
+    } else {
+      not_covered(fields, outside + branches_under(conditions, wider))
     }
   }
 
+  rest.branches[[]] = common
+  rest.branches.retain((_, fields) => not fields.is_empty())
   rest
 }
 
-// Returns other fields with this key, which are fetched whenever the one under these conditions is.
-fn Selection.covers(
-  self,
-  wider: [read Selection],
-  conditions: [Text],
-  key: Str,
-) -> List<read Selected> {
-  var found = List<read Selected>()
-  for other in wider {
-    if other.find(conditions, key) is some(field) { found.push(field) }
-  }
+fn branches_under(conditions: [Text], selections: [read Selection]) -> List<read Fields> {
+  from selections
 
-  if conditions.is_empty() { return found }
-
-  if @find([], key) is some(field) { found.push(field) }
-  for other in wider {
-    if other.find([], key) is some(field) { found.push(field) }
+  var found = List<read Fields>()
+  for selection in selections {
+    if selection.branches.get(conditions) is some(fields) { found.push(fields) }
   }
 
   found
 }
 
-fn Selection.find(self, conditions: [Text], key: Str) -> read Selected? {
-  from self
+// Returns what the fields add to the `covers`, which are fetched whenever they are.
+fn not_covered(fields: Fields, covers: [read Fields]) -> Fields {
+  var rest: Fields = Map()
+  for key, field in fields {
+    var is_covered = false, wider = List<read Selection>()
+    for others in covers {
+      cover = others.get(key) else continue
+      is_covered = true
+      if cover.inner is some(below) { wider.push(below) }
+    }
 
-  (try @branches.get(conditions)).get(key)
+    inner = field.inner.map(below => below.without_repeats(wider))
+    if not is_covered or (inner is some(left) and not left.branches.is_empty()) {
+      rest[key] = Selected { call: field.call, inner }
+    }
+  }
+
+  rest
 }
 
 fn Selection.write(self, edit out: Text) {
