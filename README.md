@@ -39,29 +39,33 @@ fn main() {
 Each failure prints as a sentence, such as `a fragment includes itself: A -> B -> A`, and can be matched, as in `:cycle(chain)`.
 
 ## Limits
-- Variables, directives, mutations and subscriptions are refused in requests. Put outside text in an argument with `json.quote`, as the demo does.
+- Variables, directives, mutations, subscriptions, `__schema` and `__type` are refused in requests. Put outside text in an argument with `json.quote`, as the demo does.
 - Fields are checked against the schema, but arguments are left to the server, where a bad one fails the whole batch. Read the response's `errors` yourself: one requester's failed field can make a shared record null for everyone.
+- Give a Reader only the answer to its own batch's query. Another batch may use the same key for other arguments, and the Reader can't tell.
+- The members of an object in an argument are sent sorted by name. If your server gives their order a meaning, as some do for sorting, pass a list of objects.
 - Text can nest 1,000 levels deep, counting the fragments that it includes, which protects the stack.
 - A few lines of fragments can expand to billions of fields, at about 2 KB each. If the text isn't trusted, set a limit, as in `catalog.request(text, max_size: 10_000)`. The text is read whole before it's expanded, so limit its length yourself. Each time that it's expanded:
   - A field, branch or fragment counts 1.
   - A field or fragment counts 1 more for each 100 bytes of its names and arguments, and for each 10 nested branches that it takes to pick out its records.
   - Such a branch counts 1 more for each 10 kinds of record that it leaves, and each of its fields counts 1 more for each 100.
+- Time can grow with the square of that size, mainly when one name stands for different fields in many branches. So keep `max_size` near 10,000 for text that isn't trusted. The slowest request that was tried at that limit took 2.5 s, on a schema of 4,000 kinds. At 100,000, one took 27 s.
 
 ## What's proved, and what's tested
 A request is parsed, expanded into wanted fields and merged. Merging gives its Reader a *pick* for each field, which says what key to read and what to call it. These steps are proved separately, for calls that return, and no proof runs all the way from the text to the view.
 
 - **Views.** Given a Reader's picks, each record of its view, at every depth, has just the names that were picked for its kind, in the order of their first positions. Each has the value under the key of its first pick, and lists keep their items and order. That positions follow the request's text, and that picks with one name are for one field, are only tested.
 - **Gaps in an answer.** An answer is refused exactly when it lacks one of those values, lacks a known kind where a pick depends on it, or has something else where a record or a list belongs. A null will do for any record or list but `data` itself. The error's path and reason are only tested.
-- **Merging.** At one place, two fields get the same key exactly when their names, spelled arguments and shapes of value are equal, and a key never changes. Each wanted field there gets one pick, with its name and position, and a key that stands for its field and arguments. A field that's wanted of only some kinds is picked for just those. Spelling arguments alike just when they're equal, finding a field's place and shape, nesting the picks and writing the query are only tested.
+- **Merging.** At one place, two fields get the same key exactly when their names and spelled arguments are equal, and they're either leaves of one type or records in the same lists and non-nulls. A key never changes. Each wanted field there gets one pick, with its name and position, and a key that stands for its field and arguments. A field that's wanted of only some kinds is picked for just those, provided that they're among the kinds of its place. That they are, spelling arguments alike just when they're equal, finding a field's place and type, counting its lists, nesting the picks and writing the query are only tested.
 - **Cycles.** Once a text is parsed, it's never accepted if its fragments include each other in a circle, and any chain of names that's reported is a real one. Parsing, that such a text is refused as a `:cycle` and not for another reason, and that no cycle can be built up over several calls, are only tested.
 - **Branches.** A branch is given exactly the kinds of record that fit both it and what surrounds it, and it's discarded only if there are none. Reading the kinds from the schema, passing them on to the branch's fields, and writing the branch back out, are only tested.
-- **Size.** The expanded fields of an accepted request, with 1 more for each 100 bytes of a field's names and arguments, come to no more than `max_size`. Counting branches and fragments, and accepting a request that fits, are only tested. Memory was only measured by hand. Under `max_size: 10_000`, the worst request that was tried took 44 MB, with all its fields in a branch of 199 kinds, and a schema with more kinds can take more. The others took up to 24 MB.
-- **The catalog.** Fragments that are refused leave it as it was.
+- **Size.** The expanded fields of an accepted request, each counted as above for its text, branches and kinds, come to no more than `max_size`. Counting branches and fragments themselves, and accepting a request that fits, are only tested. Memory was only measured by hand. Under `max_size: 10_000`, the worst request that was tried took under 40 MB, with up to 20,000 kinds in the schema. The length of the schema's own names isn't counted.
+- **The catalog.** Fragments that are refused leave it as it was. That the others are added is only tested.
 
 Besides examples, the tests have:
-- 2,000 random batches, half of them on random schemas, that go to a plain model of a GraphQL server. Each view has to equal, byte for byte, the answer that its requester would have got alone. The merged query has to pass GraphQL's rules for fields and branches, and fetch no value that nobody asked for. Each Request also goes in a second batch, in another order.
+- 2,000 random batches, half of them on random schemas, that go to a plain model of a GraphQL server. Each view has to equal, byte for byte, the answer that its requester would have got alone. The merged query has to pass GraphQL's rules for fields, branches and required arguments, and fetch no value that nobody asked for. Each Request also goes in a second batch, in another order.
 - 3,500 more, in which the model is told to get one value wrong. Just those who need that value have to be refused, with its path.
 - Over 5,000 small lists and objects as arguments, and random deeper ones, in random spellings.
 - Every way that three fragments can include each other.
+- Requests that reach one field by tens of thousands of routes, which have to finish in time.
 
 It hasn't been tried against a real server.
