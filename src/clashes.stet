@@ -36,6 +36,7 @@ fn find_disputes(trees: [read Wants]) -> Disputes {
       if want.inner is some(inner) { subtrees.push(inner) }
     }
 
+    // allow(may-not-terminate): It goes down a tree, whose depth `wants.expand` has limited.
     below = find_disputes(subtrees)
     if not below.names.is_empty() or namesakes.any(want => differ(namesakes[0], want)) {
       disputes.names[name] = below

@@ -38,11 +38,12 @@ fn Selection.without_repeats(self, wider: [read Selection]) -> Selection {
 
   var rest = Selection()
   for conditions, fields in @branches {
-    // The common fields keep their place in the order, and are moved in below.
-    rest.branches[conditions] = if conditions.is_empty() {
-      Map()
+    if conditions.is_empty() {
+      rest.branches[[]] = Map()  // This keeps the common fields' place in the order.
     } else {
-      not_covered(fields, outside + branches_under(conditions, wider))
+      var covers = branches_under(conditions, wider)
+      covers.extend(outside)
+      rest.branches[conditions] = not_covered(fields, covers)
     }
   }
 
