@@ -1,12 +1,7 @@
 # Notes
 
 ## Open questions
-- SPEC.md names no notation. Its words describe GraphQL, so schemas and requests are GraphQL text, and answers are JSON. Variables, directives, mutations, introspection and a response's `errors` aren't in SPEC.md, so they aren't supported. Are they wanted?
-- SPEC.md has clashing fields renamed. That can't help when *one* requester uses one name for two different fields of a record, since its view has room for only one. Such a request is refused.
-- One requester can spoil the answer for the others: a bad argument makes the server refuse the whole query, and a failed non-null field makes a shared record null. Should arguments be checked against the schema? That would stop most of the first. Only reading `errors` and asking again would stop the second.
-- A Reader that's given another batch's answer can return another field's value, since both batches may have a key such as `photo`. Should keys be made from their arguments instead? Such an answer would then be refused, but queries would be harder to read.
-- A request may use one name for different fields in branches that exclude each other, and checking that can take time that grows with the square of its size. Should those comparisons count against `max_size`? That would bound the time more tightly, but refuse some valid requests with a branch for each of many kinds.
-- Nested branches on interfaces are kept in each order in which they're reached. So 1 KB of fragments over seven overlapping interfaces can make a query of 1.4 MB for one field, and only `max_size` stops it. Should `max_size` have a default? It has none, since SPEC.md gives no limit.
+None.
 
 ## Rules that must always hold
 1. I get exactly the fields that I asked for, under my names and in my order, whoever else is in the batch.
@@ -16,6 +11,8 @@
 5. If the server would accept each request, it accepts the merged one, which asks for nothing that nobody wanted, apart from records' kinds.
 6. An answer that lacks something I asked for is refused, and never filled in.
 7. Under `max_size`, neither fragments nor branches can multiply my fields, names or arguments beyond that limit.
+8. If the schema rules out my arguments, I'm refused before I can join a batch.
+9. If my arguments fit, I'm never refused for them, and checking changes no value and fills in no default.
 
 ## Other rules
 - Arguments are equal whatever their order, spacing or string escapes. Numbers are compared as written, so `1` isn't `1.0`, and an argument that's left out isn't equal to its default.
@@ -27,5 +24,10 @@
 - Where a view depends on a record's kind, a kind that the schema doesn't allow there is refused. A branch that fits every kind that's allowed there is applied without looking, so the Catalog's schema has to be the server's current one.
 - A field stays in a branch on the interface that it was written on if the subtype requires an argument for which the interface has a default. If that subtype is an interface that nothing implements, the field is left out.
 - A record to which no branch applies has the view `{}`. Nulls and the values of leaves, including lists such as `[ID]`, are passed on unchecked.
-- Unknown names, missing or needless subfields and cycles are refused even in unused fragments and impossible branches. A clash is refused only in what a request expands to, so `add_fragments` doesn't find one.
+- Unknown names, bad arguments, missing or needless subfields and cycles are refused even in unused fragments and impossible branches. A clash is refused only in what a request expands to, so `add_fragments` doesn't find one.
 - A fragment can't take the name of a shared one. Two requests may each have their own of the same name.
+- A list in brackets is always read as the items of a list type, so `[null]` doesn't fit `[Json!]`, though it fits `Json!`.
+- An `ID`'s whole number is written as an `Int`'s is, so `1.0` and `1e2` don't fit it.
+- Where a single item without brackets doesn't fit, the refusal names the list's type, and its path has no index.
+- A schema that declares `scalar Int`, or another built-in scalar, keeps that scalar's rule. One that declares the name as anything else gets the rule for what it declared.
+- Slips in a schema's arguments, enums and inputs don't stop it from loading. An argument or a member with no type takes any value. One that's declared twice has its last type, counting extensions last, and is required if either declaration requires it. An `extend` of the wrong sort, such as `extend enum` of an input type, adds nothing.

@@ -38,17 +38,39 @@ fn main() {
 
 Each failure prints as a sentence, such as `a fragment includes itself: A -> B -> A`, and can be matched, as in `:cycle(chain)`.
 
+## Arguments
+A request or a shared fragment with a bad argument is refused when it's given, so it can't spoil a batch. Each field is judged by its declaration in the type that it's written on.
+
+- Each argument has to be declared. `__typename` has none.
+- One that's non-null and has no default has to be given.
+- Its value has to fit its type, at every depth:
+
+| Type | What it takes |
+|-|-|
+| Any but a non-null one | `null`. A default makes no difference. |
+| `Int` | A whole number from -2147483648 to 2147483647, with no point or exponent. |
+| `Float` | Any number. |
+| `String`, `Boolean` | A string, and `true` or `false`. |
+| `ID` | A string, or a whole number of any size. |
+| An enum | One of its values, without quotes. |
+| A list | Items that fit, or a single item without brackets, at any of its levels. |
+| An input type | An object, whose members follow the same three rules as arguments. |
+| A custom scalar, a record or a type that isn't declared | Any value, apart from the rule for `null`. |
+
+Values and members that an `extend` adds count.
+
 ## Limits
-- Variables, directives, mutations, subscriptions, `__schema` and `__type` are refused in requests. Put outside text in an argument with `json.quote`, as the demo does.
-- Fields are checked against the schema, but arguments are left to the server, where a bad one fails the whole batch. Read the response's `errors` yourself: one requester's failed field can make a shared record null for everyone.
+- Schemas and requests are GraphQL text, and answers are JSON. Variables, directives, mutations, subscriptions, `__schema` and `__type` are refused in requests. Put outside text in an argument with `json.quote`, as the demo does.
+- Fields are checked against the schema, but arguments are left to the server, where a bad one fails the whole batch. Read the response's `errors` yourself: one requester's failed field can make a shared record null for everyone, and the package never asks again.
+- One request can't use one name for two different fields of a record, since its view has room for only one. It's refused as a `:clash`.
 - Give a Reader only the answer to its own batch's query. Another batch may use the same key for other arguments, and the Reader can't tell.
 - The members of an object in an argument are sent sorted by name. If your server gives their order a meaning, as some do for sorting, pass a list of objects.
 - Text can nest 1,000 levels deep, counting the fragments that it includes, which protects the stack.
-- A few lines of fragments can expand to billions of fields, at about 2 KB each. If the text isn't trusted, set a limit, as in `catalog.request(text, max_size: 10_000)`. The text is read whole before it's expanded, so limit its length yourself. Each time that it's expanded:
+- A few lines of fragments can expand to billions of fields, at about 2 KB each, and 1 KB of fragments over seven overlapping interfaces can make a query of 1.4 MB for one field. `max_size` has no default, so if the text isn't trusted, set a limit, as in `catalog.request(text, max_size: 10_000)`. The text is read whole before it's expanded, so limit its length yourself. Each time that it's expanded:
   - A field, branch or fragment counts 1.
   - A field or fragment counts 1 more for each 100 bytes of its names and arguments, and for each 10 nested branches that it takes to pick out its records.
   - Such a branch counts 1 more for each 10 kinds of record that it leaves, and each of its fields counts 1 more for each 100.
-- Time can grow with the square of that size, mainly when one name stands for different fields in many branches. So keep `max_size` near 10,000 for text that isn't trusted. The slowest request that was tried at that limit took 2.5 s, on a schema of 4,000 kinds. At 100,000, one took 27 s.
+- Time can grow with the square of that size, mainly when one name stands for different fields in many branches, since comparing those doesn't count against `max_size`. So keep `max_size` near 10,000 for text that isn't trusted. The slowest request that was tried at that limit took 2.5 s, on a schema of 4,000 kinds. At 100,000, one took 27 s.
 
 ## What's proved, and what's tested
 A request is parsed, expanded into wanted fields and merged. Merging gives its Reader a *pick* for each field, which says what key to read and what to call it. These steps are proved separately, for calls that return, and no proof runs all the way from the text to the view.
