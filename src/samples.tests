@@ -1,6 +1,9 @@
 // The schema that the modules' tests share. Dog narrows two of Pet's fields.
 pub const pets = `
-  type Query { me: Person, pet: Pet, pets: [Pet!], pens: [[Pet]], search: [Found] }
+  type Query {
+    me(id: ID): Person, pet(id: ID): Pet, pets: [Pet!], pens: [[Pet]], search: [Found]
+  }
+
   interface Named { name: String }
   interface Pet implements Named { name: String, friend: Pet, owner: Person }
   interface Worker { job: String }
@@ -8,8 +11,8 @@ pub const pets = `
   scalar Json
 
   type Person implements Named & Worker {
-    name: String, job: String, age: Int, photo(size: Int): String, photo_2: String
-    pet: Pet, boss: Person, settings: Json
+    name: String, job: String, age: Int, photo(size: Int, as: String): String, photo_2: String
+    pet: Pet, boss(n: Int): Person, settings: Json
   }
 
   type Dog implements Pet & Named & Worker {

@@ -7,7 +7,10 @@ import ./values { Members, Value, pick }
 // Asks twice for each of these, in two spellings. The server has to be asked once for each
 // different one, and each requester has to get the value for its own.
 fn expect_merged(edit rng: Rng, asked: [Members], different: [Members]) {
-  catalog = Catalog(`type Query { id: ID }`)
+  catalog = Catalog(`
+    scalar Json
+    type Query { id(a: Json, A: Json, a1: Json, a_: Json, b: Json, on: Json, null: Json): ID }
+    `)
   var batch = Batch()
   twice = asked + asked
   readers = twice.map(arguments => {

@@ -3,8 +3,9 @@ import random { Rng }
 import ./values { pick }
 
 // Subtypes narrow and rewrap their interfaces' fields, `size` and `friend` differ among kinds, and
-// `name_2` looks like a made-up key.
+// `name_2` looks like a made-up key. Every field takes any `m` and `n`.
 pub const pets = `
+  scalar Json
   type Query { me:Person pet:Pet all:[Named] search:[[Found]] }
   interface Named { name:ID }
   interface Pet implements Named { name:ID friend:Pet owner:Named }
@@ -14,7 +15,7 @@ pub const pets = `
   type Dog implements Named & Pet & Worker { name:ID! friend:Dog! owner:Person job:ID size:Int }
   type Horse implements Named & Pet & Worker { name:ID friend:Pet owner:Pet! job:ID }
   type Cat implements Named & Pet { name:ID friend:Cat owner:Named size:ID }
-  `
+  `.replace(":", "(m:Json,n:Json):")
 
 pub type Schema {
   pub readonly text: Text = "",
@@ -33,6 +34,7 @@ pub fn Schema.new(text: Str) -> Schema {
   for line in text.lines() {
     words = line.trim_prefix("extend ").words().list()
     [keyword, name, ..] = words else continue
+    if keyword == "scalar" { continue }
     if keyword == "type" { schema.kinds.add(name) }
 
     edit fields = schema.fields.get_or_insert(name, Map())
@@ -72,7 +74,7 @@ pub fn random_schema(edit rng: Rng) -> Schema {
     var lines = random_hierarchy(edit rng)
     lines.append(random_fields(edit rng, Schema(lines.join("\n"))) else continue)
     rng.shuffle(edit lines)
-    return Schema(lines.join("\n"))
+    return Schema("scalar Json\n" + lines.join("\n"))
   }
 }
 
@@ -116,7 +118,7 @@ fn random_fields(edit rng: Rng, hierarchy: Schema) -> List<Text>? {
       allowed = choices.filter(narrow => promised.all(wide => hierarchy.can_narrow(wide, narrow)))
       declared[owner] = try rng.choice(allowed)
       keyword = if hierarchy.kinds.has(owner) { "type" } else { "interface" }
-      argument = if rng.below(5) == 0 { "(n:ID!)" } else { "(n:ID!=0)" }
+      argument = if rng.below(5) == 0 { "(m:Json,n:Json!)" } else { "(m:Json,n:Json!=0)" }
       lines.push("extend {keyword} {owner} \{ {field}{argument}:{declared[owner]} }")
     }
   }

@@ -52,11 +52,11 @@ test "a clash at the bottom of a deep request with long aliases has its whole pa
 
 const pets = `
   type Query { pet: Pet }
-  interface Pet { friend: Pet, name: ID, age: ID }
+  interface Pet { friend: Pet, name(n: Int): ID, age: ID }
   interface Worker { friend: Pet }
-  type Dog implements Pet & Worker { friend: Pet, name: ID, age: ID }
-  type Horse implements Pet & Worker { friend: Pet, name: ID, age: ID }
-  type Cat implements Pet { friend: Pet, name: ID, age: ID }
+  type Dog implements Pet & Worker { friend: Pet, name(n: Int): ID, age: ID }
+  type Horse implements Pet & Worker { friend: Pet, name(n: Int): ID, age: ID }
+  type Cat implements Pet { friend: Pet, name(n: Int): ID, age: ID }
   `
 
 // Returns fragments that each ask for the next one's fields of `friend`, in a branch on each type.
