@@ -1,4 +1,4 @@
-// Reads arguments into one canonical spelling, so that equal arguments are equal texts.
+// Reads arguments, and gives them one canonical spelling, so that equal arguments are equal texts.
 //
 // Arguments and the members of objects are sorted by name, and strings are quoted afresh. Numbers
 // stay as they were written, since a server may tell 1 from 1.0, or 1.0 from 1.00.
@@ -10,35 +10,48 @@ import ./tokens { max_nesting }
 const number_bytes =
   ascii_set_where(c => c is 'a'..='z' | 'A'..='Z' | '0'..='9' | '_' | '+' | '-' | '.')
 
-// Reads arguments with their parentheses. Returns an empty text if there are none.
-pub fn parse(edit input: Scanner) -> Text {
-  if not tokens.eat(edit input, "(") { return "" }
+// A word is `true`, `false` or an enum's value. A string is the text that it stands for.
+pub type Value =
+  | null
+  | word(Text)
+  | number(Text)
+  | string(Text)
+  | list(List<Value>)
+  | object(Members)
 
-  members = parse_members(edit input, ")")
-  if members.is_empty() { "" } else { "({members})" }
+// A field's arguments, or an object's members.
+pub type Members = Map<Text, Value>
+
+// Reads arguments with their parentheses, if there are any.
+pub fn parse(edit input: Scanner) -> Members {
+  if tokens.eat(edit input, "(") { parse_members(edit input, ")") } else { Map() }
 }
 
-pub fn parse_value(edit input: Scanner) -> Text {
+pub fn parse_value(edit input: Scanner) -> Value {
   max_depth max_nesting
 
-  if tokens.eat(edit input, "\{") { return "\{" + parse_members(edit input, "}") + "}" }
+  if tokens.eat(edit input, "\{") { return :object(parse_members(edit input, "}")) }
   if tokens.eat(edit input, "[") {
-    var items = List<Text>()
+    var items = List<Value>()
     while not tokens.eat(edit input, "]") { items.push(parse_value(edit input)) }
-    return "[{items.join(", ")}]"
+    return :list(items)
   }
 
-  if tokens.is_at_name(edit input) { return tokens.name(edit input) }
+  if tokens.is_at_name(edit input) {
+    word = tokens.name(edit input)
+    return if word == "null" { :null } else { :word(word) }
+  }
+
   match tokens.peek(edit input) {
-    some('"') => json.quote(tokens.string(edit input))
-    some('-' | '0'..='9') => parse_number(edit input)
+    some('"') => :string(tokens.string(edit input))
+    some('-' | '0'..='9') => :number(parse_number(edit input))
     some('$') => fail input.error("variables aren't supported")
     else => fail input.error("expected a value")
   }
 }
 
-fn parse_members(edit input: Scanner, closer: Str) -> Text {
-  var members = Map<Text, Text>()
+fn parse_members(edit input: Scanner, closer: Str) -> Members {
+  var members: Members = Map()
   while not tokens.eat(edit input, closer) {
     start = tokens.start(edit input)
     name = tokens.name(edit input)
@@ -47,7 +60,7 @@ fn parse_members(edit input: Scanner, closer: Str) -> Text {
     members[name] = parse_value(edit input)
   }
 
-  members.keys().sorted().map(name => "{name}: {members[name]}").join(", ")
+  members
 }
 
 // GraphQL's numbers are the same as JSON's.
@@ -56,4 +69,23 @@ fn parse_number(edit input: Scanner) -> Text {
   number = json.Number.of(input.eat_while(number_bytes))
     else fail input.error_at(start, "this number isn't valid")
   number.source
+}
+
+// Writes arguments with their parentheses. Returns an empty text if there are none.
+pub fn spell(given: Members) -> Text {
+  if given.is_empty() { "" } else { "({spell_members(given)})" }
+}
+
+fn spell_members(members: Members) -> Text {
+  members.keys().sorted().map(name => "{name}: {spell_value(members[name])}").join(", ")
+}
+
+fn spell_value(value: Value) -> Text {
+  match value {
+    :null => "null"
+    :word(written) | :number(written) => written
+    :string(text) => json.quote(text)
+    :list(items) => "[{items.map(item => spell_value(item)).join(", ")}]"
+    :object(members) => "\{{spell_members(members)}}"
+  }
 }

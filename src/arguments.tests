@@ -1,8 +1,20 @@
 fn canonical(text: Str) -> Text {
   var input = scan.new(text)
-  spelling = parse(edit input)
+  spelling = spell(parse(edit input))
   input.expect_end()
   spelling
+}
+
+test "each sort of value is read as what it is" {
+  var input = scan.new(`[null nullable true -1.50 "null" {a: []}]`)
+  expect parse_value(edit input) == :list([
+    :null,
+    :word("nullable"),
+    :word("true"),
+    :number("-1.50"),
+    :string("null"),
+    :object(Members.of_pairs([("a", :list([]))])),
+  ])
 }
 
 test "spacing, comments and the order of names don't matter" {

@@ -1,10 +1,11 @@
 // Reads requests and fragments as they're written, without looking at the schema.
 import scan { Scanner }
-import ./arguments
+import ./arguments { Members }
 import ./tokens { max_nesting }
 
-// `name` is the alias, or else the field's own name. A leaf has no items.
-pub data Field { name: Text, field: Text, arguments: Text, items: List<Item> }
+// `name` is the alias, or else the field's own name. `arguments` is the canonical spelling of
+// what's `given`. A leaf has no items.
+pub data Field { name: Text, field: Text, given: Members, arguments: Text, items: List<Item> }
 
 // Items that apply only to records of one type.
 pub data Fragment { on: Text, items: List<Item> }
@@ -66,7 +67,8 @@ fn parse_field(edit input: Scanner) -> Field {
   field = if tokens.eat(edit input, ":") { tokens.name(edit input) } else { name }
   given = arguments.parse(edit input)
   items = if tokens.peek(edit input) == '{' { parse_items(edit input) } else { List<Item>() }
-  Field { name, field, arguments: given, items }
+  spelling = arguments.spell(given)
+  Field { name, field, given, arguments: spelling, items }
 }
 
 // A directive can change what's fetched, so ignoring one would give a wrong view.

@@ -1,5 +1,5 @@
 fn leaf(name: Str) -> Item {
-  :field(Field { name, field: name, arguments: "", items: [] })
+  :field(Field { name, field: name, given: Map(), arguments: "", items: [] })
 }
 
 test "every sort of item is read, in order" {
@@ -13,6 +13,7 @@ test "every sort of item is read, in order" {
       :field(Field {
         name: "big",
         field: "photo",
+        given: Members.of_pairs([("w", :number("2")), ("h", :number("1"))]),
         arguments: "(h: 1, w: 2)",
         items: [leaf("url")],
       }),
