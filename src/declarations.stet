@@ -1,5 +1,5 @@
-// Reads GraphQL's schema language, keeping only what merging needs. Descriptions, directives,
-// the types of arguments and the contents of enums and inputs are skipped.
+// Reads GraphQL's schema language, keeping only what checking and merging need. Descriptions,
+// directives and the values of defaults are skipped.
 import scan { Scanner }
 import ./arguments
 import ./tokens { max_nesting }
@@ -16,8 +16,16 @@ pub FieldType is Shown {
 
 pub fn FieldType.list_depth(self) -> Size { @wrapping.count("[") }
 
-// The required arguments are those that are non-null and have no default.
-pub data DeclaredField { returns: FieldType, required: Set<Text> = Set() }
+pub fn FieldType.is_non_null(self) -> Bool { @wrapping.ends_with("!") }
+
+// A field's arguments, or an input type's members. The required ones are those that are non-null
+// and have no default. A schema that leaves out a type still loads, so that's optional.
+pub data Parameters { types: Map<Text, FieldType?> = Map(), required: Set<Text> = Set() }
+
+pub data DeclaredField { returns: FieldType, parameters: Parameters = Parameters {} }
+
+// What a leaf is, for when it's the type of an argument.
+pub type Leaf = scalar | enum(values: Set<Text>) | input(members: Parameters)
 
 pub data Declaration {
   name: Text,
@@ -26,6 +34,7 @@ pub data Declaration {
   interfaces: List<Text> = [],
   members: List<Text> = [],
   fields: List<(Text, DeclaredField)> = [],
+  leaf: Leaf? = none,
 }
 
 pub data Declarations { root: Text = "Query", types: List<Declaration> = [] }
@@ -41,7 +50,7 @@ pub fn parse(text: Str) -> Declarations {
       "directive" => skip_directive_declaration(edit input)
       keyword => {
         category = category_of(keyword) else fail input.error_at(start, "expected a declaration")
-        all.types.push(parse_type(edit input, category, is_extension))
+        all.types.push(parse_type(edit input, keyword, category, is_extension))
       }
     }
   }
@@ -72,7 +81,12 @@ fn parse_query_root(edit input: Scanner) -> Text? {
   root
 }
 
-fn parse_type(edit input: Scanner, category: Category, is_extension: Bool) -> Declaration {
+fn parse_type(
+  edit input: Scanner,
+  keyword: Str,
+  category: Category,
+  is_extension: Bool,
+) -> Declaration {
   var declared = Declaration { name: tokens.name(edit input), category, is_extension }
   if category is :kind | :interface and tokens.eat_keyword(edit input, "implements") {
     declared.interfaces = parse_names(edit input, "&")
@@ -81,13 +95,22 @@ fn parse_type(edit input: Scanner, category: Category, is_extension: Bool) -> De
   skip_directives(edit input)
   match category {
     :union => if tokens.eat(edit input, "=") { declared.members = parse_names(edit input, "|") }
-    :leaf => if tokens.eat(edit input, "\{") { _ = parse_entries(edit input, "}") }
+    :leaf => declared.leaf = parse_leaf(edit input, keyword)
     :kind | :interface => if tokens.eat(edit input, "\{") {
       while not tokens.eat(edit input, "}") { declared.fields.push(parse_field(edit input)) }
     }
   }
 
   declared
+}
+
+fn parse_leaf(edit input: Scanner, keyword: Str) -> Leaf {
+  entries = parse_entries(edit input, "\{", "}")
+  match keyword {
+    "enum" => :enum(Set.of(entries.types.keys()))
+    "input" => :input(entries)
+    else => :scalar
+  }
 }
 
 fn parse_names(edit input: Scanner, separator: Str) -> List<Text> {
@@ -100,11 +123,11 @@ fn parse_names(edit input: Scanner, separator: Str) -> List<Text> {
 fn parse_field(edit input: Scanner) -> (Text, DeclaredField) {
   skip_description(edit input)
   name = tokens.name(edit input)
-  required = if tokens.eat(edit input, "(") { parse_entries(edit input, ")") } else { Set<Text>() }
+  parameters = parse_entries(edit input, "(", ")")
   tokens.need(edit input, ":")
   returns = parse_field_type(edit input)
   skip_directives(edit input)
-  (name, DeclaredField { returns, required })
+  (name, DeclaredField { returns, parameters })
 }
 
 fn parse_field_type(edit input: Scanner) -> FieldType {
@@ -122,30 +145,37 @@ fn parse_field_type(edit input: Scanner) -> FieldType {
   parsed
 }
 
-// Reads declared arguments, an input's fields or an enum's values, and returns the required ones.
-fn parse_entries(edit input: Scanner, closer: Str) -> Set<Text> {
-  var required = Set<Text>()
+// Reads declared arguments, an input's members or an enum's values, if there are any.
+fn parse_entries(edit input: Scanner, opener: Str, closer: Str) -> Parameters {
+  var entries = Parameters {}
+  if not tokens.eat(edit input, opener) { return entries }
+
   while not tokens.eat(edit input, closer) {
     skip_description(edit input)
     name = tokens.name(edit input)
-    is_non_null =
-      tokens.eat(edit input, ":") and parse_field_type(edit input).wrapping.ends_with("!")
-    if tokens.eat(edit input, "=") {
-      _ = arguments.parse_value(edit input)
-    } else if is_non_null {
-      required.add(name)
+    expected: FieldType? = if tokens.eat(edit input, ":") {
+      parse_field_type(edit input)
+    } else {
+      none
     }
 
+    if tokens.eat(edit input, "=") {
+      _ = arguments.parse_value(edit input)
+    } else if expected?.is_non_null() == true {
+      entries.required.add(name)
+    }
+
+    entries.types[name] = expected
     skip_directives(edit input)
   }
 
-  required
+  entries
 }
 
 fn skip_directive_declaration(edit input: Scanner) {
   tokens.need(edit input, "@")
   _ = tokens.name(edit input)
-  if tokens.eat(edit input, "(") { _ = parse_entries(edit input, ")") }
+  _ = parse_entries(edit input, "(", ")")
   _ = tokens.eat_keyword(edit input, "repeatable")
   tokens.need_keyword(edit input, "on")
   _ = parse_names(edit input, "|")

@@ -13,13 +13,25 @@ const exported = `
   }
   `
 
+fn types_of(entries: [(Str, Str, Str)]) -> Map<Text, FieldType?> {
+  var types = Map<Text, FieldType?>()
+  for (entry, name, wrapping) in entries { types[entry] = FieldType { name, wrapping } }
+  types
+}
+
 test "a schema is read as a server exports it" {
   all = parse(exported)
   expect all.root == "Root"
   expect all.types == [
-    Declaration { name: "Date", category: :leaf },
-    Declaration { name: "Order", category: :leaf },
-    Declaration { name: "Filter", category: :leaf },
+    Declaration { name: "Date", category: :leaf, leaf: :scalar },
+    Declaration { name: "Order", category: :leaf, leaf: :enum(Set.of([copy "NEW", "OLD"])) },
+    Declaration {
+      name: "Filter",
+      category: :leaf,
+      leaf: :input(Parameters {
+        types: types_of([("tags", "String", "[_!]"), ("near", "Point", "_")]),
+      }),
+    },
     Declaration { name: "Found", category: :union, members: ["Dog", "Cat"] },
     Declaration {
       name: "Dog",
@@ -31,7 +43,15 @@ test "a schema is read as a server exports it" {
           "walks",
           DeclaredField {
             returns: FieldType { name: "Date", wrapping: "[[_!]]!" },
-            required: Set.of([copy "from"]),
+            parameters: Parameters {
+              types: types_of([
+                ("order", "Order", "_"),
+                ("filter", "Filter", "_"),
+                ("from", "Date", "_!"),
+                ("limit", "Int", "_!"),
+              ]),
+              required: Set.of([copy "from"]),
+            },
           },
         ),
         ("type", DeclaredField { returns: FieldType { name: "String", wrapping: "_" } }),

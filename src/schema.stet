@@ -1,6 +1,6 @@
 // Knows which fields each type of record has, and which kinds of record each type stands for.
 import scan
-import ./declarations { Category, Declaration, DeclaredField, FieldType }
+import ./declarations { Category, Declaration, DeclaredField, FieldType, Leaf }
 import ./tokens { max_nesting }
 
 // The field that every record has, whose value is the record's kind.
@@ -35,6 +35,7 @@ type NamedType {
   // The interfaces that it implements and the unions that it belongs to.
   supertypes: Set<Text> = Set(),
   kinds: Frozen<Set<Text>> = Frozen.of(Set<Text>()),
+  leaf: Leaf? = none,
 }
 
 pub type Schema { pub readonly root: Text, types: Map<Text, NamedType> }
@@ -51,11 +52,11 @@ pub fn Schema.parse(text: Str) -> Schema fails SchemaError {
   for declared in all.types {
     if declared.is_extension { continue }
     if schema.types.has(declared.name) { fail :declared_twice(declared.name) }
-    schema.types[declared.name] = NamedType { category: declared.category }
+    schema.types[declared.name] = NamedType { category: declared.category, leaf: declared.leaf }
   }
 
   for name in built_in_leaves {
-    _ = schema.types.get_or_insert(name, NamedType { category: :leaf })
+    _ = schema.types.get_or_insert(name, NamedType { category: :leaf, leaf: :scalar })
   }
 
   for declared in all.types { schema.fill_in(declared) }
@@ -87,8 +88,17 @@ pub fn Schema.field(self, type_name: Str, field: Str) -> FieldType? {
 // Whether a subtype's field requires an argument that its supertype's doesn't. GraphQL allows that
 // if only the supertype gives it a default.
 pub fn Schema.requires_more(self, subtype: Str, supertype: Str, field: Str) -> Bool {
-  field != kind_field
-    and not @named(supertype).fields[field].required.has_all(@named(subtype).fields[field].required)
+  if field == kind_field { return false }
+
+  wide = @named(supertype).fields[field].parameters
+  not wide.required.has_all(@named(subtype).fields[field].parameters.required)
+}
+
+// Returns none for a record, or for a name that isn't declared.
+pub fn Schema.leaf(self, type_name: Str) -> read Leaf? {
+  from self
+
+  (try @types.get(type_name)).leaf
 }
 
 fn Schema.named(self, type_name: Str) -> edit NamedType {
@@ -101,6 +111,11 @@ fn Schema.fill_in(edit self, declared: Declaration) fails SchemaError {
   name = declared.name
   @need(name, declared.category)
   if declared.category == :kind { @add_kind(name, to: name) }
+  if declared.is_extension
+      and declared.leaf is some(more)
+      and edit @named(name).leaf is some(leaf) {
+    extend_leaf(edit leaf, more)
+  }
 
   for interface in declared.interfaces {
     @need(interface, :interface)
@@ -118,6 +133,18 @@ fn Schema.fill_in(edit self, declared: Declaration) fails SchemaError {
     if not @types.has(details.returns.name) { fail :undeclared(details.returns.name, "a type") }
     if @field(name, field) is not none { fail :declared_twice("{name}.{field}") }
     @named(name).fields[field] = details
+  }
+}
+
+// An extension of another sort, such as `extend enum` of an input type, adds nothing.
+fn extend_leaf(edit leaf: Leaf, more: Leaf) {
+  match more {
+    :scalar => {}
+    :enum(added) => if edit leaf is :enum(values) { values.add_all(added) }
+    :input(added) => if edit leaf is :input(members) {
+      for name, expected in added.types { members.types[name] = expected }
+      members.required.add_all(added.required)
+    }
   }
 }
 

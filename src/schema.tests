@@ -20,6 +20,21 @@ test "an extension adds to its type, wherever it stands" {
   expect schema.field("Query", "b") == FieldType { name: "ID", wrapping: "[_]" }
 }
 
+test "so does an extension of an enum or an input type, if it's of the same sort" {
+  schema = Schema.parse(`
+    type Query
+    extend enum Order { OLD } enum Order { NEW } extend input Order { odd: Int }
+    extend input Page { size: Int! } input Page { from: ID } extend enum Page { ODD }
+    `)
+
+  expect schema.leaf("Order") is some(:enum(values)) and values.keys() == ["NEW", "OLD"]
+  expect schema.leaf("Page") is some(:input(members))
+    and members.types.keys() == ["from", "size"]
+    and members.required.keys() == ["size"]
+  expect schema.leaf("Int") is some(:scalar)
+  expect schema.leaf("Query") is none and schema.leaf("Place") is none
+}
+
 test "names have to be declared, and only once" {
   expect Schema.parse("") fails :undeclared("Query", _)
   expect Schema.parse(`type Query { a: Usr }`) fails :undeclared("Usr", _)
