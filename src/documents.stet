@@ -1,11 +1,13 @@
 // Checks a document as it's written, including its unused fragments and impossible branches.
 import scan
 import ./cycles
+import ./fitting { Misfit }
 import ./refusals { RequestError }
 import ./schema { Schema }
 import ./syntax { Field, Fragment, Item }
 
-// Everything that a Document names exists, and none of its fragments includes itself.
+// Everything that a Document names exists, its arguments fit, and none of its fragments includes
+// itself.
 pub type Document {
   pub readonly queries: List<List<Item>>,
   pub readonly fragments: Map<Text, Fragment>,
@@ -131,12 +133,24 @@ fn Checker.check_field(self, type_name: Str, asked: Field) -> List<Size> fails R
   claim if succeeds { are_positions(result, asked.items, @own) }
   claim never fails :cycle(_)
 
-  declared = @schema.field(type_name, asked.field) else fail :unknown_field(type_name, asked.field)
-  match (@schema.is_record(declared.name), asked.items) {
+  declared =
+    @schema.declared_field(type_name, asked.field) else fail :unknown_field(type_name, asked.field)
+  fitting.check(asked.given, declared.parameters) catch misfit {
+    fail refusal_of(misfit, type_name, asked.field)
+  }
+
+  match (@schema.is_record(declared.returns.name), asked.items) {
     (true, []) => fail :needs_subfields(type_name, asked.field)
-    (true, items) => @check(declared.name, items)
+    (true, items) => @check(declared.returns.name, items)
     (false, []) => []
     (false, _) => fail :has_no_subfields(type_name, asked.field)
+  }
+}
+
+fn refusal_of(misfit: Misfit, type_name: Str, field: Str) -> RequestError {
+  match misfit.problem {
+    :unknown => :unknown_argument(type_name, field, misfit.path)
+    :missing => :missing_argument(type_name, field, misfit.path)
   }
 }
 

@@ -7,6 +7,8 @@ pub type RequestError =
   | query_count(expected: Size, found: Size)
   | unknown_type(name: Text)
   | unknown_field(type_name: Text, field: Text)
+  | unknown_argument(type_name: Text, field: Text, path: Text)
+  | missing_argument(type_name: Text, field: Text, path: Text)
   | needs_subfields(type_name: Text, field: Text)
   | has_no_subfields(type_name: Text, field: Text)
   | unknown_fragment(name: Text)
@@ -26,6 +28,9 @@ pub RequestError is Shown {
         "expected {expected.with_noun("query", "queries")}, but found {found}"
       :unknown_type(name) => "`{name}` isn't a type of record"
       :unknown_field(type_name, field) => "`{type_name}` has no field `{field}`"
+      :unknown_argument(type_name, field, path) => "`{type_name}.{field}` has no argument `{path}`"
+      :missing_argument(type_name, field, path) =>
+        "`{type_name}.{field}` is missing the argument `{path}`"
       :needs_subfields(type_name, field) =>
         "`{type_name}.{field}` is a record, so it needs subfields"
       :has_no_subfields(type_name, field) => "`{type_name}.{field}` has no subfields"

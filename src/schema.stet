@@ -6,6 +6,7 @@ import ./tokens { max_nesting }
 // The field that every record has, whose value is the record's kind.
 pub const kind_field = "__typename"
 pub const kind_type = FieldType { name: "String", wrapping: "_!" }
+const kind_declaration = DeclaredField { returns: kind_type }
 
 const built_in_leaves = ["Int", "Float", "String", "Boolean", "ID"]
 
@@ -81,8 +82,14 @@ pub fn Schema.is_subtype(self, type_name: Str, supertype: Str) -> Bool {
 pub fn Schema.kinds(self, type_name: Str) -> Frozen<Set<Text>> { @named(type_name).kinds }
 
 pub fn Schema.field(self, type_name: Str, field: Str) -> FieldType? {
-  if field == kind_field { return kind_type }
-  @named(type_name).fields.get(field)?.returns
+  @declared_field(type_name, field)?.returns
+}
+
+pub fn Schema.declared_field(self, type_name: Str, field: Str) -> read DeclaredField? {
+  from self
+
+  if field == kind_field { return kind_declaration }
+  (try @types.get(type_name)).fields.get(field)
 }
 
 // Whether a subtype's field requires an argument that its supertype's doesn't. GraphQL allows that
