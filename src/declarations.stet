@@ -18,6 +18,12 @@ pub fn FieldType.list_depth(self) -> Size { @wrapping.count("[") }
 
 pub fn FieldType.is_non_null(self) -> Bool { @wrapping.ends_with("!") }
 
+// Returns the type of a list's items, or none if this isn't a list.
+pub fn FieldType.item_type(self) -> FieldType? {
+  rest = try @wrapping.trim_suffix("!").strip_prefix("[")
+  FieldType { name: @name, wrapping: rest.trim_suffix("]") }
+}
+
 // A field's arguments, or an input type's members. The required ones are those that are non-null
 // and have no default. A schema that leaves out a type still loads, so that's optional.
 pub data Parameters { types: Map<Text, FieldType?> = Map(), required: Set<Text> = Set() }

@@ -135,7 +135,7 @@ fn Checker.check_field(self, type_name: Str, asked: Field) -> List<Size> fails R
 
   declared =
     @schema.declared_field(type_name, asked.field) else fail :unknown_field(type_name, asked.field)
-  fitting.check(asked.given, declared.parameters) catch misfit {
+  fitting.check(@schema, asked.given, declared.parameters) catch misfit {
     fail refusal_of(misfit, type_name, asked.field)
   }
 
@@ -151,6 +151,7 @@ fn refusal_of(misfit: Misfit, type_name: Str, field: Str) -> RequestError {
   match misfit.problem {
     :unknown => :unknown_argument(type_name, field, misfit.path)
     :missing => :missing_argument(type_name, field, misfit.path)
+    :unfitting(expected) => :unfitting_argument(type_name, field, misfit.path, "{expected}")
   }
 }
 

@@ -1,17 +1,61 @@
 // Checks a field's arguments against their declaration.
-import ./arguments { Members }
-import ./declarations { Parameters }
+import ./arguments { Members, Value }
+import ./declarations { FieldType, Parameters }
+import ./schema { Schema }
 
-// The path starts at an argument.
+// The path is built as a failure passes up, and ends up as in `where.any[1].tag`.
 pub data Misfit { path: Text, problem: Problem }
-pub type Problem = unknown | missing
+pub type Problem = unknown | missing | unfitting(expected: FieldType)
 
-pub fn check(given: Members, declared: Parameters) fails Misfit {
-  for name, _ in given {
-    if not declared.types.has(name) { fail Misfit { path: name, problem: :unknown } }
+// Checks a field's arguments, or an object's members.
+pub fn check(schema: Schema, given: Members, declared: Parameters) fails Misfit {
+  for name, value in given {
+    entry = declared.types.get(name) else fail Misfit { path: name, problem: :unknown }
+    expected = entry else continue
+    check_value(schema, value, expected) catch misfit { fail misfit.under(name) }
   }
 
   for name in declared.required {
     if not given.has(name) { fail Misfit { path: name, problem: :missing } }
   }
 }
+
+// A single item can stand for any depth of lists, so only a list or a null looks at the wrapping.
+fn check_value(schema: Schema, value: Value, expected: FieldType) fails Misfit {
+  if value is :list(items) and expected.item_type() is some(item_type) {
+    for at, item in items {
+      check_value(schema, item, item_type) catch misfit { fail misfit.under("[{at}]") }
+    }
+  } else if value is :object(given) and schema.leaf(expected.name) is some(:input(members)) {
+    check(schema, given, members) catch misfit { fail misfit.under(".") }
+  } else if not is_allowed_whole(schema, value, expected) {
+    fail Misfit { path: "", problem: :unfitting(expected) }
+  }
+}
+
+// Judges a value whose type doesn't describe any items or members that it has.
+fn is_allowed_whole(schema: Schema, value: Value, expected: FieldType) -> Bool {
+  if value is :null { return not expected.is_non_null() }
+
+  match schema.leaf(expected.name) {
+    none => true
+    some(:scalar) => is_scalar(expected.name, value)
+    some(:enum(values)) => value is :word(word) and values.has(word)
+    some(:input(_)) => false
+  }
+}
+
+fn is_scalar(type_name: Str, value: Value) -> Bool {
+  match type_name {
+    "Int" => value is :number(written) and written.to_int() is some(n) and i32.of(n) is not none
+    "Float" => value is :number(_)
+    "String" => value is :string(_)
+    "Boolean" => value is :word("true" | "false")
+    "ID" => value is :string(_) or (value is :number(written) and is_whole(written))
+    else => true
+  }
+}
+
+fn is_whole(number: Str) -> Bool { number.bytes.all(byte => byte is '-' | '0'..='9') }
+
+fn Misfit.under(self, step: Str) -> Misfit { Misfit { ..self, path: step + @path } }

@@ -7,8 +7,10 @@ pub type RequestError =
   | query_count(expected: Size, found: Size)
   | unknown_type(name: Text)
   | unknown_field(type_name: Text, field: Text)
+  // A path names an argument, and then any member or item at fault, as in `where.any[1].tag`.
   | unknown_argument(type_name: Text, field: Text, path: Text)
   | missing_argument(type_name: Text, field: Text, path: Text)
+  | unfitting_argument(type_name: Text, field: Text, path: Text, expected: Text)
   | needs_subfields(type_name: Text, field: Text)
   | has_no_subfields(type_name: Text, field: Text)
   | unknown_fragment(name: Text)
@@ -31,6 +33,8 @@ pub RequestError is Shown {
       :unknown_argument(type_name, field, path) => "`{type_name}.{field}` has no argument `{path}`"
       :missing_argument(type_name, field, path) =>
         "`{type_name}.{field}` is missing the argument `{path}`"
+      :unfitting_argument(type_name, field, path, expected) =>
+        "the argument `{path}` of `{type_name}.{field}` doesn't fit `{expected}`"
       :needs_subfields(type_name, field) =>
         "`{type_name}.{field}` is a record, so it needs subfields"
       :has_no_subfields(type_name, field) => "`{type_name}.{field}` has no subfields"

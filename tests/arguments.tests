@@ -25,6 +25,8 @@ fn sent(text: Str, schema: Str = people) -> Text {
 
 fn expect_sent_as_written(text: Str, schema: Str = people) { expect sent(text, schema) == text }
 
+fn in_me(field: Str) -> Text { "\{ me \{ {field} } }" }
+
 fn refusal(text: Str) -> Text {
   sent(text) catch RequestError(error) { "{error}" }
 }
@@ -44,6 +46,130 @@ test "one part's bad argument is refused, and the others still merge" {
 
 expect sent(`{ me { __typename(a: 1) } }`) fails :unknown_argument("User", "__typename", "a")
 expect sent(`{ user { photo } }`) fails :missing_argument("Query", "user", "id")
+
+test "an ID is a string or a whole number, and the two aren't equal" {
+  id = each("null", "1.5", "1.0", "1e2", "true", "A", "[7]")
+  expect sent("\{ user(id: {id}) \{ photo } }") fails :unfitting_argument(
+    "Query",
+    "user",
+    "id",
+    "ID!",
+  )
+
+  catalog = Catalog(people)
+  var batch = Batch()
+  _ = batch.add(catalog.request(`{ user(id: 7) { photo } }`))
+  _ = batch.add(catalog.request(`{ user(id: "7") { photo } }`))
+  expect batch.query() == `{ user(id: 7) { photo } user_2: user(id: "7") { photo } }`
+}
+
+test "an Int is a whole number of 32 bits" {
+  size = each("2147483648", "-2147483649", "18446744073709551617", "1.0", "1e2", `"32"`, "[32]")
+  expect sent(in_me("photo(size: {size})")) fails :unfitting_argument(
+    "User",
+    "photo",
+    "size",
+    "Int",
+  )
+}
+
+test "arguments that fit are sent unchanged" {
+  field = each(
+    "photo(scale: 2, size: -2147483648)",
+    "photo(size: 2147483647)",
+    "photo(size: null)",
+    "photo(scale: -1.5e999, size: -0)",
+    "name(max: 1, upper: false)",
+    "posts(order: OLD)",
+    "posts(ids: [])",
+    `posts(ids: [99999999999999999999, "b"])`,
+    `posts(extra: {a: [1, X, null]})`,
+    "posts(ids: 5)",
+    `posts(where: {any: {tag: "b"}, tag: "a"})`,
+  )
+
+  expect_sent_as_written(in_me(field))
+}
+
+test "they may be given in any order" {
+  expect sent(in_me("photo(size: -2147483648, scale: 2)"))
+    == in_me("photo(scale: 2, size: -2147483648)")
+  expect sent(in_me(`posts(where: {tag: "a", any: {tag: "b"}})`))
+    == in_me(`posts(where: {any: {tag: "b"}, tag: "a"})`)
+}
+
+test "a value that doesn't fit is refused with its path and the type that's expected there" {
+  (given, path, expected) = each(
+    (`order: "OLD"`, "order", "Order"),
+    ("order: BEST", "order", "Order"),
+    ("ids: [1, null]", "ids[1]", "ID!"),
+    ("ids: [[1]]", "ids[0]", "ID!"),
+    ("ids: 1.5", "ids", "[ID!]"),
+    (`where: "a"`, "where", "Filter"),
+    (`where: [{tag: "a"}]`, "where", "Filter"),
+    (`where: {tag: "a", limit: null}`, "where.limit", "Int!"),
+    (`where: {tag: "a", any: {tag: b}}`, "where.any.tag", "String!"),
+  )
+
+  expect sent(in_me("posts({given})")) fails :unfitting_argument("User", "posts", at, type_name)
+    and at == path
+    and type_name == expected
+}
+
+test "an object's members have to be declared, and given if they're required" {
+  text = in_me(`posts(where: {tag: "a", any: [{tag: "b"}, {limit: 1}]})`)
+  expect sent(text) fails :missing_argument("User", "posts", "where.any[1].tag")
+  expect sent(in_me(`posts(where: {tag: "a", top: 1})`)) fails :unknown_argument(
+    "User",
+    "posts",
+    "where.top",
+  )
+}
+
+test "a single item can stand for a list at any level" {
+  schema = `scalar Json type Query { f(grid: [[Int!]!]!, all: [Json!]): Int }`
+  grid = each("1", "[1, 2]", "[[1], 2, []]")
+  expect_sent_as_written("\{ f(all: [[null]], grid: {grid}) }", schema)
+  expect sent(`{ f(grid: [[[1]]]) }`, schema) fails :unfitting_argument(_, _, "grid[0][0]", "Int!")
+  expect sent(`{ f(grid: [1, null]) }`, schema) fails :unfitting_argument(
+    _,
+    _,
+    "grid[1]",
+    "[Int!]!",
+  )
+  expect sent(`{ f(grid: 1, all: [null]) }`, schema) fails :unfitting_argument(
+    _,
+    _,
+    "all[0]",
+    "Json!",
+  )
+}
+
+test "a type that isn't declared, or is a record, takes any value but null" {
+  place = each("", "type Place", "interface Place", "union Place", `scalar Place { y: Int! }`)
+  schema = "type Query \{ find(at: Place!): Int } {place}"
+  expect_sent_as_written(`{ find(at: {x: 1}) }`, schema)
+  expect sent(`{ find(at: null) }`, schema) fails :unfitting_argument(
+    "Query",
+    "find",
+    "at",
+    "Place!",
+  )
+  expect sent(`{ find }`, schema) fails :missing_argument("Query", "find", "at")
+}
+
+test "a built-in scalar keeps its rule unless its name is declared as something else" {
+  schema = `scalar Int enum ID { A } type String type Query { f(n: Int, id: ID, s: String): Int }`
+  expect_sent_as_written(`{ f(id: A, n: 1, s: 1) }`, schema)
+  expect sent(`{ f(n: A) }`, schema) fails :unfitting_argument(_, _, "n", "Int")
+  expect sent(`{ f(id: 1) }`, schema) fails :unfitting_argument(_, _, "id", "ID")
+}
+
+test "a schema still loads if an argument has no type, or two" {
+  schema = `input In { bare } type Query { f(bare, in: In, twice: Int!, twice: String): Int }`
+  expect_sent_as_written(`{ f(bare: [null], in: {bare: 1}, twice: "a") }`, schema)
+  expect sent(`{ f }`, schema) fails :missing_argument("Query", "f", "twice")
+}
 
 test "a field is judged in the type that it's written on" {
   expect_sent_as_written(`{ me { ... on Named { name } } }`)
@@ -68,7 +194,13 @@ test "an unused fragment's arguments are checked" {
   expect sent(text) fails :missing_argument("User", "name", "max")
 }
 
+test "so are an impossible branch's" {
+  text = `{ me { photo ... on Robot { serial(full: 1) } } }`
+  expect sent(text) fails :unfitting_argument("Robot", "serial", "full", "Boolean")
+}
+
 test refusal {
-  `{ me { photo(sise: 64) } }` => "`User.photo` has no argument `sise`"
-  `{ user { photo } }`         => "`Query.user` is missing the argument `id`"
+  `{ user(id: 1.5) { photo } }` => "the argument `id` of `Query.user` doesn't fit `ID!`"
+  `{ me { photo(sise: 64) } }`  => "`User.photo` has no argument `sise`"
+  `{ user { photo } }`          => "`Query.user` is missing the argument `id`"
 }
