@@ -21,6 +21,24 @@ test "the deepest request goes all the way through, and a deeper one is refused"
   expect linked().request(nested(1001)) fails RequestError.too_deep
 }
 
+test "the deepest argument is checked in the deepest request, with every list's brackets left out" {
+  lists = "[".repeat(999) + "In" + "]".repeat(999)
+  catalog = Catalog("input In \{ a: {lists} } type Query \{ next: Query, id(a: {lists}): Int }")
+  text = nested(1000).replace("id", "id(a: {`{a: `.repeat(999)}LAST{"}".repeat(999)})")
+  var batch = Batch()
+  _ = batch.add(catalog.request(text.replace("LAST", "null")))
+  expect batch.query() == text.replace("LAST", "null")
+  expect catalog.request(text.replace("LAST", "1")) fails :unfitting_argument(_, "id", path, _)
+    and path == "a.".repeat(999) + "a"
+}
+
+// Going through all the declared members for each object would take minutes.
+test "many objects of a wide input type are checked in time" {
+  members = List.filled_by(100_000, n => "m{n}: Int").join(" ")
+  catalog = Catalog("input In \{ {members} } type Query \{ id(all: [In]): Int }")
+  expect catalog.request("\{ id(all: [{`{m99999: 1}`.repeat(200_000)}]) }") succeeds
+}
+
 test "thousands of requesters whose arguments all clash get their own values" {
   catalog = linked()
   var batch = Batch(), answer = json.from_members([("id", json.from_int(1))])

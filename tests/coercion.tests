@@ -1,0 +1,237 @@
+// Tries random arguments on random declarations, against a plain model that lists every mistake.
+import fieldmerge { Batch, Catalog, RequestError }
+import random { Rng }
+import ./values { Members, Value, pick }
+
+type Type = named(Text) | list(Type) | non_null(Type)
+data Entry { of: Type, has_default: Bool }
+type Entries = Map<Text, Entry>
+
+// The members of the input types `In` and `Other`.
+type Inputs = Map<Text, Entries>
+
+type Mistake = unknown(path: Text) | missing(path: Text) | unfitting(path: Text, expected: Text)
+
+// Each word is listed under all the types that take it.
+const int_words = ["0", "-0", "7", "2147483647", "-2147483648"]
+const id_words = ["2147483648", "-2147483649", "4294967296", "99999999999999999999"]
+const float_words = ["1.0", "-1.5", "1e2", "1E+2", "1e-2", "1e999"]
+
+fn words_of(type_name: Str) -> List<Str> {
+  match type_name {
+    "Int" => copy int_words[..]
+    "ID" => int_words[..] + id_words
+    "Float" => int_words[..] + id_words + float_words
+    "Boolean" => ["true", "false"]
+    "Order" => ["NEW", "OLD"]
+    else => []
+  }
+}
+
+fn is_required(entry: Entry) -> Bool { entry.of is :non_null(_) and not entry.has_default }
+
+fn member_mistakes(
+  inputs: Inputs,
+  given: Members,
+  declared: Entries,
+  prefix: Str,
+) -> List<Mistake> {
+  var all = List<Mistake>()
+  for name, _ in given {
+    if not declared.has(name) { all.push(:unknown(prefix + name)) }
+  }
+
+  for name, entry in declared {
+    if given.get(name) is some(value) {
+      all.append(mistakes(inputs, value, entry.of, prefix + name, written(entry.of)))
+    } else if is_required(entry) {
+      all.push(:missing(prefix + name))
+    }
+  }
+
+  all
+}
+
+// This takes one wrapper off at a time, as GraphQL's "Input Coercion" does. `expected` is the whole
+// type at this path.
+fn mistakes(inputs: Inputs, value: Value, of: Type, path: Str, expected: Str) -> List<Mistake> {
+  unfitting: List<Mistake> = [:unfitting(path, expected)]
+  if value == :word("null") {
+    return if of is :non_null(_) { unfitting } else { [] }
+  }
+
+  match of {
+    :non_null(inner) => mistakes(inputs, value, inner, path, expected)
+    :list(inner) => {
+      :list(items) = value else return mistakes(inputs, value, inner, path, expected)
+      List
+        .filled_by(
+          items.size,
+          n => mistakes(inputs, items[n], inner, "{path}[{n}]", written(inner)),
+        )
+        .flat_map(found => found)
+    }
+    :named("Json" | "Query" | "Undeclared") => []
+    :named(name) => match value {
+      :object(members) if inputs.has(name) =>
+        member_mistakes(inputs, members, inputs[name], "{path}.")
+      :word(word) if words_of(name).has(word) => []
+      :string(_) if name is "String" | "ID" => []
+      else => unfitting
+    }
+  }
+}
+
+fn written(of: Type) -> Text {
+  match of {
+    :named(name) => name
+    :list(inner) => "[{written(inner)}]"
+    :non_null(inner) => "{written(inner)}!"
+  }
+}
+
+fn declare(entries: Entries) -> Text {
+  entries
+    .map((name, entry) => {
+      "{name}: {written(entry.of)}{if entry.has_default { " = 0" } else { "" }} @note(a: 1)"
+    })
+    .join(" ")
+}
+
+fn random_type(edit rng: Rng) -> Type {
+  names = "Int Float String Boolean ID Order Json Query Undeclared In In In Other Other"
+  inner: Type = if rng.below(3) == 0 {
+    :list(random_type(edit rng))
+  } else {
+    :named(pick(edit rng, names.words().list()))
+  }
+
+  if rng.below(3) == 0 { :non_null(inner) } else { inner }
+}
+
+fn random_entries(edit rng: Rng) -> Entries {
+  var entries: Entries = Map()
+  for _ in 0..=rng.below(3) {
+    name = pick(edit rng, ["a", "b", "A"])
+    entries[name] = Entry { of: random_type(edit rng), has_default: rng.below(3) == 0 }
+  }
+
+  entries
+}
+
+// Values mostly follow their types, so that a deep one often has just one mistake, or none.
+fn random_members(edit rng: Rng, inputs: Inputs, declared: Entries, depth: Int) -> Members {
+  var members: Members = Map()
+  if depth < 0 { return members }
+  if rng.below(25) == 0 { members[pick(edit rng, ["a", "z"])] = :word("null") }
+  for name, entry in declared {
+    if rng.below(if is_required(entry) { 15 } else { 3 }) == 0 { continue }
+    members[name] = random_value(edit rng, inputs, entry.of, depth)
+  }
+
+  members
+}
+
+fn random_value(edit rng: Rng, inputs: Inputs, of: Type, depth: Int) -> Value {
+  match rng.below(25) {
+    0 => return :word(pick(edit rng, ["null", "null", "True", "new"]))
+    1 | 2 => return random_value(edit rng, inputs, random_type(edit rng), depth)
+    else => {}
+  }
+
+  match of {
+    :non_null(inner) => random_value(edit rng, inputs, inner, depth)
+    :list(inner) if rng.below(4) == 0 => random_value(edit rng, inputs, inner, depth)
+    :list(inner) =>
+      :list(List.filled_by(rng.below(3), _ => random_value(edit rng, inputs, inner, depth - 1)))
+    :named(name) if inputs.has(name) =>
+      :object(random_members(edit rng, inputs, inputs[name], depth - 1))
+    :named(name) if not words_of(name).is_empty() => :word(pick(edit rng, words_of(name)))
+    :named(_) => :string(pick(edit rng, ["", "7", "NEW", "true", "null"]))
+  }
+}
+
+// Query declares `f` in its own way, and some of each input type is in an extension.
+fn schema_text(edit rng: Rng, inputs: Inputs, declared: Entries) -> Text {
+  var lines: List<Text> = [
+    "scalar Json",
+    `enum Order { NEW }`,
+    `extend enum Order { OLD }`,
+    "interface I \{ f({declare(declared)}): Int, next: I }",
+    "type Query implements I \{ f({declare(random_entries(edit rng))}): Int, next: I }",
+    "type Stranger",
+  ]
+
+  for name, members in inputs {
+    first = members.filter((_, _) => rng.below(2) == 0)
+    lines.push("input {name} \{ {declare(first)} }")
+    lines.push("extend input {name} \{ {declare(members.filter((key, _) => not first.has(key)))} }")
+  }
+
+  rng.shuffle(edit lines)
+  lines.join("\n")
+}
+
+// Each has HERE where a field is written on I. The last is added as a shared fragment.
+const settings = [
+  `{ next { HERE } }`,
+  `{ ... on I { x: HERE } }`,
+  `{ next { next { __typename ... { HERE } } } }`,
+  `{ ... on Stranger { ... on I { HERE } } }`,
+  `{ __typename } fragment Unused on I { HERE }`,
+  `fragment Shared on Query { next { HERE } }`,
+]
+
+// Returns the mistake that the package reports, if any.
+fn submit(edit catalog: Catalog, text: Str) -> Mistake? {
+  {
+    if text.starts_with("fragment") {
+      catalog.add_fragments(text)
+    } else {
+      _ = catalog.request(text)
+    }
+  } catch error {
+    return match error {
+      :unknown_argument("I", "f", path) => :unknown(path)
+      :missing_argument("I", "f", path) => :missing(path)
+      :unfitting_argument("I", "f", path, expected) => :unfitting(path, expected)
+      else => panic("refused for another reason: {error}")
+    }
+  }
+
+  none
+}
+
+fn try_arguments(seed: u64) -> Mistake? {
+  var rng = random.new(seed), inputs: Inputs = Map()
+  for name in ["In", "Other"] { inputs[name] = random_entries(edit rng) }
+  declared = random_entries(edit rng)
+  given = random_members(edit rng, inputs, declared, 4)
+  var catalog = Catalog(schema_text(edit rng, inputs, declared))
+  call = "f{values.spell(edit rng, given)}"
+
+  all = member_mistakes(inputs, given, declared, "")
+  if submit(edit catalog, pick(edit rng, settings).replace("HERE", call)) is some(reported) {
+    expect all.has(reported)
+    return reported
+  }
+
+  var batch = Batch()
+  _ = batch.add(catalog.request("\{ next \{ {call} } }"))
+  var tokens = values.tokenize(batch.query().trim_prefix(`{ next { f`))
+  expect all.is_empty() and values.read_arguments(edit tokens) == given
+  none
+}
+
+test "arguments are refused for a mistake that they have, or else are sent unchanged" (seed: u64) {
+  _ = try_arguments(seed)
+}
+
+test "the same holds for fixed seeds, which often have each outcome" {
+  set_time_limit(120s)
+  outcomes = List.filled_by(20_000, seed => try_arguments(u64(seed)))
+  expect outcomes.count(outcome => outcome is none) > 5000
+  expect outcomes.count(outcome => outcome is some(:unknown(path)) and path.has('.')) > 200
+  expect outcomes.count(outcome => outcome is some(:missing(path)) and path.has('.')) > 200
+  expect outcomes.count(outcome => outcome is some(:unfitting(path, _)) and path.has('[')) > 200
+}
