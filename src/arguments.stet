@@ -73,19 +73,36 @@ fn parse_number(edit input: Scanner) -> Text {
 
 // Writes arguments with their parentheses. Returns an empty text if there are none.
 pub fn spell(given: Members) -> Text {
-  if given.is_empty() { "" } else { "({spell_members(given)})" }
+  var out = ""
+  if not given.is_empty() { write_members(edit out, "(", given, ")") }
+  out
 }
 
-fn spell_members(members: Members) -> Text {
-  members.keys().sorted().map(name => "{name}: {spell_value(members[name])}").join(", ")
+fn write_members(edit out: Text, opener: Str, members: Members, closer: Str) {
+  out.add(opener)
+  for at, name in members.keys().sorted() {
+    if at > 0 { out.add(", ") }
+    out.add("{name}: ")
+    write_value(edit out, members[name])
+  }
+
+  out.add(closer)
 }
 
-fn spell_value(value: Value) -> Text {
+fn write_value(edit out: Text, value: Value) {
   match value {
-    :null => "null"
-    :word(written) | :number(written) => written
-    :string(text) => json.quote(text)
-    :list(items) => "[{items.map(item => spell_value(item)).join(", ")}]"
-    :object(members) => "\{{spell_members(members)}}"
+    :null => out.add("null")
+    :word(written) | :number(written) => out.add(written)
+    :string(text) => out.add(json.quote(text))
+    :object(members) => write_members(edit out, "\{", members, "}")
+    :list(items) => {
+      out.add("[")
+      for at, item in items {
+        if at > 0 { out.add(", ") }
+        write_value(edit out, item)
+      }
+
+      out.add("]")
+    }
   }
 }
