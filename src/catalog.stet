@@ -26,6 +26,14 @@ pub fn Catalog.add_fragments(edit self, text: Str) fails RequestError {
     documents.is_cycle(written, chain)
   }
 
+  claim if succeeds and syntax.parse(text) returns written {
+    documents.arguments_fit(written, @schema)
+  }
+
+  claim if fails error and error.is_about_arguments() {
+    syntax.parse(text) returns written and not documents.arguments_fit(written, @schema)
+  }
+
   document = Document.parse(text, @schema, @fragments)
   if not document.queries.is_empty() { fail :query_count(0, document.queries.size) }
   for name, fragment in document.fragments { @fragments[name] = fragment }
@@ -44,6 +52,14 @@ pub fn Catalog.request(self, text: Str, max_size: Size? = none) -> Request fails
   claim if succeeds and syntax.parse(text) returns written { documents.has_no_cycle(written) }
   claim if fails :cycle(chain) and syntax.parse(text) returns written {
     documents.is_cycle(written, chain)
+  }
+
+  claim if succeeds and syntax.parse(text) returns written {
+    documents.arguments_fit(written, @schema)
+  }
+
+  claim if fails error and error.is_about_arguments() {
+    syntax.parse(text) returns written and not documents.arguments_fit(written, @schema)
   }
 
   document = Document.parse(text, @schema, @fragments)

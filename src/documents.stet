@@ -40,11 +40,39 @@ spec fn has_spread(items: [Item], name: Str) -> Bool {
   }
 }
 
+// Whether the schema allows the arguments of every field that's written, whether it's used or not.
+pub spec fn arguments_fit(written: syntax.Document, schema: Schema) -> Bool {
+  (every query in written.queries { items_fit(schema, schema.root, query) })
+    and every entry in written.fragments { items_fit(schema, entry.1.on, entry.1.items) }
+}
+
+spec fn items_fit(schema: Schema, written_on: Str, items: [Item]) -> Bool {
+  every item in items {
+    match item {
+      :field(field) => field_fits(schema, written_on, field)
+      :branch(branch) => items_fit(schema, branch.on, branch.items)
+      :group(inner) => items_fit(schema, written_on, inner)
+      :spread(_) => true
+    }
+  }
+}
+
+// A field that doesn't exist is refused for that, and not for its arguments.
+spec fn field_fits(schema: Schema, written_on: Str, asked: Field) -> Bool {
+  declared = schema.declared_field(written_on, asked.field) else return true
+  fitting.members_fit(schema, asked.given, declared.parameters)
+    and items_fit(schema, declared.returns.name, asked.items)
+}
+
 // The document may include the `shared` fragments, which come from earlier Documents.
 pub fn Document.parse(text: Str, schema: Schema, shared: Map<Text, Fragment>) -> Document
     fails RequestError {
   claim if succeeds and syntax.parse(text) returns written { has_no_cycle(written) }
   claim if fails :cycle(chain) and syntax.parse(text) returns written { is_cycle(written, chain) }
+  claim if succeeds and syntax.parse(text) returns written { arguments_fit(written, schema) }
+  claim if fails error and error.is_about_arguments() {
+    syntax.parse(text) returns written and not arguments_fit(written, schema)
+  }
 
   written = syntax.parse(text) catch error {
     match error {
@@ -63,6 +91,8 @@ fn Document.check(
 ) -> Document fails RequestError {
   claim if succeeds { has_no_cycle(old written) }
   claim if fails :cycle(chain) { is_cycle(old written, chain) }
+  claim if succeeds { arguments_fit(old written, schema) }
+  claim if fails error and error.is_about_arguments() { not arguments_fit(old written, schema) }
 
   spec original = written
   var fragments = Map<Text, Fragment>()
@@ -109,6 +139,8 @@ type Checker {
 fn Checker.check(self, type_name: Str, items: [Item]) -> List<Size> fails RequestError {
   proved require every name, _ in @own { not @shared.has(name) }
   claim if succeeds { are_positions(result, items, @own) }
+  claim if succeeds { items_fit(@schema, type_name, items) }
+  claim if fails error and error.is_about_arguments() { not items_fit(@schema, type_name, items) }
   claim never fails :cycle(_)
 
   if not @schema.is_record(type_name) { fail :unknown_type(type_name) }
@@ -131,6 +163,8 @@ fn Checker.check(self, type_name: Str, items: [Item]) -> List<Size> fails Reques
 fn Checker.check_field(self, type_name: Str, asked: Field) -> List<Size> fails RequestError {
   proved require every name, _ in @own { not @shared.has(name) }
   claim if succeeds { are_positions(result, asked.items, @own) }
+  claim if succeeds { field_fits(@schema, type_name, asked) }
+  claim if fails error and error.is_about_arguments() { not field_fits(@schema, type_name, asked) }
   claim never fails :cycle(_)
 
   declared =

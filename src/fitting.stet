@@ -1,4 +1,6 @@
 // Checks a field's arguments against their declaration.
+part fitting_rules
+
 import ./arguments { Members, Value }
 import ./declarations { FieldType, Parameters }
 import ./schema { Schema }
@@ -9,6 +11,8 @@ pub type Problem = unknown | missing | unfitting(expected: FieldType)
 
 // Checks a field's arguments, or an object's members.
 pub fn check(schema: Schema, given: Members, declared: Parameters) fails Misfit {
+  claim succeeds == members_fit(schema, given, declared)
+
   for name, value in given {
     entry = declared.types.get(name) else fail Misfit { path: name, problem: :unknown }
     expected = entry else continue
@@ -22,6 +26,8 @@ pub fn check(schema: Schema, given: Members, declared: Parameters) fails Misfit 
 
 // A single item can stand for any depth of lists, so only a list or a null looks at the wrapping.
 fn check_value(schema: Schema, value: Value, expected: FieldType) fails Misfit {
+  claim succeeds == fits(schema, value, expected)
+
   if value is :list(items) and expected.item_type() is some(item_type) {
     for at, item in items {
       check_value(schema, item, item_type) catch misfit { fail misfit.under("[{at}]") }

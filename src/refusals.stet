@@ -48,3 +48,7 @@ pub RequestError is Shown {
     }
   }
 }
+
+pub spec fn RequestError.is_about_arguments(self) -> Bool {
+  self is :unknown_argument(..) | :missing_argument(..) | :unfitting_argument(..)
+}

@@ -121,6 +121,7 @@ fn Expander.add_items(edit self, edit wants: Wants, scope: Scope, written_on: St
     fails RequestError | TooDeep {
   max_depth max_nesting
   claim never fails RequestError.cycle(_)
+  claim if fails RequestError(error) { error is :too_large(_) }
   claim @max_size == old @max_size and @size >= old @size
   claim if succeeds { grows_by_at_most(old wants, wants, @size - old @size) }
 
@@ -147,6 +148,7 @@ fn Expander.add_fragment(edit self, edit wants: Wants, scope: Scope, fragment: F
 
 fn Expander.add_field(edit self, edit wants: Wants, outer: Scope, written_on: Str, asked: Field) {
   claim never fails RequestError.cycle(_)
+  claim if fails RequestError(error) { error is :too_large(_) }
   claim @size >= old @size
 
   // `add_items` has already counted the field itself.
