@@ -57,16 +57,30 @@ A request or a shared fragment with a bad argument is refused when it's given, s
 | An input type | An object, whose members follow the same three rules as arguments. |
 | A custom scalar, a record or a type that isn't declared | Any value, apart from the rule for `null`. |
 
-Values and members that an `extend` adds count.
+Values and members that an `extend` adds count. Checking changes no value and fills in no default.
+
+| Refusal | How it prints |
+|-|-|
+| `:unknown_argument(type_name, field, path)` | `` `User.photo` has no argument `sise` `` |
+| `:missing_argument(type_name, field, path)` | `` `User.posts` is missing the argument `where.any[1].tag` `` |
+| `:unfitting_argument(type_name, field, path, expected)` | `` the argument `where.limit` of `User.posts` doesn't fit `Int!` `` |
+
+The path starts with the argument, and counts items from 0. Of several mistakes, any one may be reported.
+
+These are still left to the server, where a bad one can fail the whole batch:
+- The values of custom scalars, such as a date's format, and of types that the schema doesn't declare or declares as records.
+- Whatever the schema's directives ask for, such as `@oneOf` or a limit on length. They're ignored.
+- Whether the server can hold a `Float` such as `1e999`, and what a value means, such as whether an id exists.
+- Whether the schema's own arguments are valid, including their defaults. A field that's written on an interface may be sent on a subtype, which GraphQL requires to declare the same arguments with the same types.
 
 ## Limits
 - Schemas and requests are GraphQL text, and answers are JSON. Variables, directives, mutations, subscriptions, `__schema` and `__type` are refused in requests. Put outside text in an argument with `json.quote`, as the demo does.
-- Fields are checked against the schema, but arguments are left to the server, where a bad one fails the whole batch. Read the response's `errors` yourself: one requester's failed field can make a shared record null for everyone, and the package never asks again.
+- Read the response's `errors` yourself: one requester's failed field can make a shared record null for everyone, and the package never asks again.
 - One request can't use one name for two different fields of a record, since its view has room for only one. It's refused as a `:clash`.
 - Give a Reader only the answer to its own batch's query. Another batch may use the same key for other arguments, and the Reader can't tell.
 - The members of an object in an argument are sent sorted by name. If your server gives their order a meaning, as some do for sorting, pass a list of objects.
 - Text can nest 1,000 levels deep, counting the fragments that it includes, which protects the stack.
-- A few lines of fragments can expand to billions of fields, at about 2 KB each, and 1 KB of fragments over seven overlapping interfaces can make a query of 1.4 MB for one field. `max_size` has no default, so if the text isn't trusted, set a limit, as in `catalog.request(text, max_size: 10_000)`. The text is read whole before it's expanded, so limit its length yourself. Each time that it's expanded:
+- A few lines of fragments can expand to billions of fields, at about 2 KB each, and 1 KB of fragments over seven overlapping interfaces can make a query of 1.4 MB for one field. `max_size` has no default, so if the text isn't trusted, set a limit, as in `catalog.request(text, max_size: 10_000)`. The text is read whole before it's expanded, which can take about 70 bytes of memory for each of its bytes, so limit its length yourself. Each time that it's expanded:
   - A field, branch or fragment counts 1.
   - A field or fragment counts 1 more for each 100 bytes of its names and arguments, and for each 10 nested branches that it takes to pick out its records.
   - Such a branch counts 1 more for each 10 kinds of record that it leaves, and each of its fields counts 1 more for each 100.
@@ -79,6 +93,7 @@ A request is parsed, expanded into wanted fields and merged. Merging gives its R
 - **Gaps in an answer.** An answer is refused exactly when it lacks one of those values, lacks a known kind where a pick depends on it, or has something else where a record or a list belongs. A null will do for any record or list but `data` itself. The error's path and reason are only tested.
 - **Merging.** At one place, two fields get the same key exactly when their names and spelled arguments are equal, and they're either leaves of one type or records in the same lists and non-nulls. A key never changes. Each wanted field there gets one pick, with its name and position, and a key that stands for its field and arguments. A field that's wanted of only some kinds is picked for just those, provided that they're among the kinds of its place. That they are, spelling arguments alike just when they're equal, finding a field's place and type, counting its lists, nesting the picks and writing the query are only tested.
 - **Cycles.** Once a text is parsed, it's never accepted if its fragments include each other in a circle, and any chain of names that's reported is a real one. Parsing, that such a text is refused as a `:cycle` and not for another reason, and that no cycle can be built up over several calls, are only tested.
+- **Arguments.** Once a text is parsed, it's never accepted, as a request or as shared fragments, if any field in it has arguments that the rules above rule out. That includes unused fragments and impossible branches. If they all fit, it never gets one of the three refusals for arguments. Parsing values, reading and looking up the schema's declarations and extensions, taking a type's `[]` and `!` apart, which refusal is given and what it names, and sending the values unchanged are only tested.
 - **Branches.** A branch is given exactly the kinds of record that fit both it and what surrounds it, and it's discarded only if there are none. Reading the kinds from the schema, passing them on to the branch's fields, and writing the branch back out, are only tested.
 - **Size.** The expanded fields of an accepted request, each counted as above for its text, branches and kinds, come to no more than `max_size`. Counting branches and fragments themselves, and accepting a request that fits, are only tested. Memory was only measured by hand. Under `max_size: 10_000`, the worst request that was tried took under 40 MB, with up to 20,000 kinds in the schema. The length of the schema's own names isn't counted.
 - **The catalog.** Fragments that are refused leave it as it was. That the others are added is only tested.
@@ -86,6 +101,7 @@ A request is parsed, expanded into wanted fields and merged. Merging gives its R
 Besides examples, the tests have:
 - 2,000 random batches, half of them on random schemas, that go to a plain model of a GraphQL server. Each view has to equal, byte for byte, the answer that its requester would have got alone. The merged query has to pass GraphQL's rules for fields, branches and required arguments, and fetch no value that nobody asked for. Each Request also goes in a second batch, in another order.
 - 3,500 more, in which the model is told to get one value wrong. Just those who need that value have to be refused, with its path.
+- 20,000 random sets of arguments for random declarations, with lists, extensions and input types that refer to themselves. A plain model lists their mistakes. A refusal has to name one of those, and if there are none, the same values have to be sent.
 - Over 5,000 small lists and objects as arguments, and random deeper ones, in random spellings.
 - Every way that three fragments can include each other.
 - Requests that reach one field by tens of thousands of routes, which have to finish in time.

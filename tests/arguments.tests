@@ -200,7 +200,8 @@ test "so are an impossible branch's" {
 }
 
 test refusal {
-  `{ user(id: 1.5) { photo } }` => "the argument `id` of `Query.user` doesn't fit `ID!`"
-  `{ me { photo(sise: 64) } }`  => "`User.photo` has no argument `sise`"
-  `{ user { photo } }`          => "`Query.user` is missing the argument `id`"
+  `{ me { posts(where: {tag: "a", limit: null}) } }` => "the argument `where.limit` of `User.posts` doesn't fit `Int!`"
+  `{ user(id: 1.5) { photo } }`                      => "the argument `id` of `Query.user` doesn't fit `ID!`"
+  `{ me { photo(sise: 64) } }`                       => "`User.photo` has no argument `sise`"
+  `{ user { photo } }`                               => "`Query.user` is missing the argument `id`"
 }
