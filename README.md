@@ -80,7 +80,7 @@ These are still left to the server, where a bad one can fail the whole batch:
 - Give a Reader only the answer to its own batch's query. Another batch may use the same key for other arguments, and the Reader can't tell.
 - The members of an object in an argument are sent sorted by name. If your server gives their order a meaning, as some do for sorting, pass a list of objects.
 - Text can nest 1,000 levels deep, counting the fragments that it includes, which protects the stack.
-- A few lines of fragments can expand to billions of fields, at about 2 KB each, and 1 KB of fragments over seven overlapping interfaces can make a query of 1.4 MB for one field. `max_size` has no default, so if the text isn't trusted, set a limit, as in `catalog.request(text, max_size: 10_000)`. The text is read whole before it's expanded, which can take about 70 bytes of memory for each of its bytes, so limit its length yourself. Each time that it's expanded:
+- A few lines of fragments can expand to billions of fields, at about 2 KB each, and 1 KB of fragments over seven overlapping interfaces can make a query of 1.4 MB for one field. `max_size` has no default, so if the text isn't trusted, set a limit, as in `catalog.request(text, max_size: 10_000)`. The text is read whole before it's expanded, which can take up to about 100 bytes of memory for each of its bytes, so limit its length yourself. Each time that it's expanded:
   - A field, branch or fragment counts 1.
   - A field or fragment counts 1 more for each 100 bytes of its names and arguments, and for each 10 nested branches that it takes to pick out its records.
   - Such a branch counts 1 more for each 10 kinds of record that it leaves, and each of its fields counts 1 more for each 100.
