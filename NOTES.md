@@ -1,7 +1,7 @@
 # Notes
 
 ## Open questions
-None.
+- Should `query ($n: Int) { me { photo(sise: $n) } }` be refused when `$n` has no value? It's accepted and sent as `photo`, since a request has to work as if its values were written in. So the slip only shows once `$n` has a value. GraphQL refuses it, and so does `add_fragments`.
 
 ## Rules that must always hold
 1. I get exactly the fields that I asked for, under my names and in my order, whoever else is in the batch.
@@ -10,9 +10,11 @@ None.
 4. A fragment that includes itself is refused, with the chain that shows it.
 5. If the server would accept each request, it accepts the merged one, which asks for nothing that nobody wanted, apart from records' kinds.
 6. An answer that lacks something I asked for is refused, and never filled in.
-7. Under `max_size`, neither fragments nor branches can multiply my fields, names or arguments beyond that limit.
+7. Under `max_size`, neither fragments, branches nor variables can multiply my fields, names or arguments beyond that limit. Using a large value many times can't fill memory, even in dropped or unused parts.
 8. If the schema rules out my arguments, I'm refused before I can join a batch.
-9. If my arguments fit, I'm never refused for them, and checking changes no value and fills in no default.
+9. If my arguments fit, I'm never refused for them, and checking changes no value and fills in none of the schema's defaults.
+10. My request works as if I'd written my values in and deleted what's dropped, whoever else uses the same variables' names or fragments.
+11. No value, whatever it holds, changes the merged query's meaning outside its own places.
 
 ## Other rules
 - Arguments are equal whatever their order, spacing or string escapes. Numbers are compared as written, so `1` isn't `1.0`, and an argument that's left out isn't equal to its default.
@@ -24,10 +26,15 @@ None.
 - Where a view depends on a record's kind, a kind that the schema doesn't allow there is refused. A branch that fits every kind that's allowed there is applied without looking, so the Catalog's schema has to be the server's current one.
 - A field stays in a branch on the interface that it was written on if the subtype requires an argument for which the interface has a default. If that subtype is an interface that nothing implements, the field is left out.
 - A record to which no branch applies has the view `{}`. Nulls and the values of leaves, including lists such as `[ID]`, are passed on unchecked.
-- Unknown names, bad arguments, missing or needless subfields and cycles are refused even in unused fragments and impossible branches. A clash is refused only in what a request expands to, so `add_fragments` doesn't find one.
+- Unknown names, bad arguments, mistakes with variables, missing or needless subfields and cycles are refused even in unused fragments, impossible branches and dropped items. So is a value that would nest too deeply there, though it doesn't count against `max_size`. A clash is refused only in what a request expands to, so `add_fragments` doesn't find one.
 - A fragment can't take the name of a shared one. Two requests may each have their own of the same name.
 - A list in brackets is always read as the items of a list type, so `[null]` doesn't fit `[Json!]`, though it fits `Json!`.
 - An `ID`'s whole number is written as an `Int`'s is, so `1.0` and `1e2` don't fit it.
 - Where a single item without brackets doesn't fit, the refusal names the list's type, and its path has no index.
 - A schema that declares `scalar Int`, or another built-in scalar, keeps that scalar's rule. One that declares the name as anything else gets the rule for what it declared.
 - Slips in a schema's arguments, enums and inputs don't stop it from loading. An argument or a member with no type takes any value. One that's declared twice has its last type, counting extensions last, and is required if either declaration requires it. An `extend` of the wrong sort, such as `extend enum` of an input type, adds nothing.
+- A variable's type may be a record or a name that the schema doesn't declare, and then takes any value, as an argument of that type does.
+- It's the variable's type that makes a string an enum's value. So `"NEW"` for a `String` or a custom scalar stays a string, and doesn't fit where an enum belongs. `"null"` is never an enum's value, even if a schema lists it.
+- A default is checked even if a value is given, and a value that nests too deeply is refused even if it's unused.
+- A condition whose variable has no value is refused as a missing value, and one whose variable is anything but `true` or `false` as a bad value. Any other mistake in a directive is a syntax error.
+- A query whose fields are all dropped still needs an object as its answer's `data`.
