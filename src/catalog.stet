@@ -4,10 +4,15 @@ import ./documents { Document }
 import ./refusals { RequestError }
 import ./schema { Schema, SchemaError }
 import ./syntax { Fragment }
+import ./templates { Templates }
 import ./wants { Wants }
 
 // What requests can be made of: a schema, and the fragments that all requesters share.
-pub type Catalog { schema: Schema, fragments: Map<Text, Fragment> = Map() }
+pub type Catalog {
+  schema: Schema,
+  fragments: Map<Text, Fragment> = Map(),
+  templates: Templates = Templates(),
+}
 
 // One requester's wants. It can be kept, and added to any number of batches.
 pub type Request { internal wants: Wants }
@@ -34,9 +39,10 @@ pub fn Catalog.add_fragments(edit self, text: Str) fails RequestError {
     syntax.parse(text) returns written and not documents.arguments_fit(written, @schema)
   }
 
-  document = Document.parse(text, @schema, @fragments)
+  document = Document.parse(text, @schema, @fragments, @templates)
   if not document.queries.is_empty() { fail :query_count(0, document.queries.size) }
   for name, fragment in document.fragments { @fragments[name] = fragment }
+  @templates.add(document.fragments)
 }
 
 // Reads one query, and any fragments of its own, and expands it.
@@ -62,9 +68,9 @@ pub fn Catalog.request(self, text: Str, max_size: Size? = none) -> Request fails
     syntax.parse(text) returns written and not documents.arguments_fit(written, @schema)
   }
 
-  document = Document.parse(text, @schema, @fragments)
-  [query] = document.queries else fail :query_count(1, document.queries.size)
-  expanded = wants.expand(query, @schema, @fragments, document.fragments, max_size)
+  document = Document.parse(text, @schema, @fragments, @templates)
+  (query, own) = document.fill_in(@fragments)
+  expanded = wants.expand(query, @schema, @fragments, own, max_size)
   clashes.check(expanded)
   Request { wants: expanded }
 }

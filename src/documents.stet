@@ -1,16 +1,20 @@
 // Checks a document as it's written, including its unused fragments and impossible branches.
 import scan
 import ./cycles
+import ./filling
 import ./fitting { Misfit }
 import ./refusals { RequestError }
 import ./schema { Schema }
 import ./syntax { Field, Fragment, Item }
+import ./templates { Templates }
 
 // Everything that a Document names exists, its arguments fit, and none of its fragments includes
 // itself.
 pub type Document {
   pub readonly queries: List<List<Item>>,
   pub readonly fragments: Map<Text, Fragment>,
+  // The templates that it includes, directly or not.
+  included: List<Text>,
 }
 
 // Whether each fragment of the chain includes the next, and the last is the first again.
@@ -34,7 +38,7 @@ spec fn has_spread(items: [Item], name: Str) -> Bool {
     match item {
       :field(field) => has_spread(field.items, name)
       :branch(branch) => has_spread(branch.items, name)
-      :group(inner) => has_spread(inner, name)
+      :group(inner) | :conditional(_, inner) => has_spread(inner, name)
       :spread(other) => other == name
     }
   }
@@ -51,7 +55,7 @@ spec fn items_fit(schema: Schema, written_on: Str, items: [Item]) -> Bool {
     match item {
       :field(field) => field_fits(schema, written_on, field)
       :branch(branch) => items_fit(schema, branch.on, branch.items)
-      :group(inner) => items_fit(schema, written_on, inner)
+      :group(inner) | :conditional(_, inner) => items_fit(schema, written_on, inner)
       :spread(_) => true
     }
   }
@@ -65,8 +69,12 @@ spec fn field_fits(schema: Schema, written_on: Str, asked: Field) -> Bool {
 }
 
 // The document may include the `shared` fragments, which come from earlier Documents.
-pub fn Document.parse(text: Str, schema: Schema, shared: Map<Text, Fragment>) -> Document
-    fails RequestError {
+pub fn Document.parse(
+  text: Str,
+  schema: Schema,
+  shared: Map<Text, Fragment>,
+  templates: Templates,
+) -> Document fails RequestError {
   claim if succeeds and syntax.parse(text) returns written { has_no_cycle(written) }
   claim if fails :cycle(chain) and syntax.parse(text) returns written { is_cycle(written, chain) }
   claim if succeeds and syntax.parse(text) returns written { arguments_fit(written, schema) }
@@ -81,13 +89,30 @@ pub fn Document.parse(text: Str, schema: Schema, shared: Map<Text, Fragment>) ->
     }
   }
 
-  Document.check(written, schema, shared)
+  included = templates.included_by(written)
+  Document.check(written, schema, shared, included)
+}
+
+// Returns a request's query and its own fragments, filled in. Those then have its own copies of the
+// templates that it includes.
+pub fn Document.fill_in(take self, shared: Map<Text, Fragment>) -> (List<Item>, Map<Text, Fragment>)
+    fails RequestError {
+  claim if fails error { error is :query_count(..) }
+
+  if @queries.size != 1 { fail :query_count(1, @queries.size) }
+  var query = @queries.remove(0), fragments = take @fragments
+  for name in @included { fragments[name] = shared[name] }
+
+  filling.fill_in(edit query)
+  for _, edit fragment in fragments { filling.fill_in(edit fragment.items) }
+  (query, fragments)
 }
 
 fn Document.check(
   take written: syntax.Document,
   schema: Schema,
   shared: Map<Text, Fragment>,
+  take included: List<Text>,
 ) -> Document fails RequestError {
   claim if succeeds { has_no_cycle(old written) }
   claim if fails :cycle(chain) { is_cycle(old written, chain) }
@@ -125,7 +150,7 @@ fn Document.check(
 
   for query in written.queries { _ = checker.check(schema.root, query) }
 
-  Document { queries: written.queries, fragments }
+  Document { queries: written.queries, fragments, included }
 }
 
 type Checker {
@@ -150,7 +175,7 @@ fn Checker.check(self, type_name: Str, items: [Item]) -> List<Size> fails Reques
     match item {
       :field(field) => included.append(@check_field(type_name, field))
       :branch(branch) => included.append(@check(branch.on, branch.items))
-      :group(inner) => included.append(@check(type_name, inner))
+      :group(inner) | :conditional(_, inner) => included.append(@check(type_name, inner))
       :spread(name) => if not @shared.has(name) {
         included.push(@own.position(name) else fail :unknown_fragment(name))
       }

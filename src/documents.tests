@@ -1,6 +1,6 @@
 import ./samples { pets }
 
-fn checked(text: Str) -> Document { Document.parse(text, Schema.parse(pets), Map()) }
+fn checked(text: Str) -> Document { Document.parse(text, Schema.parse(pets), Map(), Templates()) }
 
 test "a fragment that includes itself is refused with its chain" {
   expect checked(`fragment A on Pet { ...A }`) fails :cycle(["A", "A"])

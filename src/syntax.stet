@@ -1,6 +1,6 @@
 // Reads requests and fragments as they're written, without looking at the schema.
 import scan { Scanner }
-import ./arguments { Members }
+import ./arguments { Members, Value }
 import ./tokens { max_nesting }
 
 // `name` is the alias, or else the field's own name. `arguments` is the canonical spelling of
@@ -10,8 +10,17 @@ pub data Field { name: Text, field: Text, given: Members, arguments: Text, items
 // Items that apply only to records of one type.
 pub data Fragment { on: Text, items: List<Item> }
 
-// A group is an inline fragment with no type, `... { a b }`.
-pub type Item = field(Field) | branch(Fragment) | group(List<Item>) | spread(Text)
+// A group is an inline fragment with no type, `... { a b }`. A conditional holds the one item that
+// its directive is written on.
+pub type Item =
+  | field(Field)
+  | branch(Fragment)
+  | group(List<Item>)
+  | spread(Text)
+  | conditional(Directive, List<Item>)
+
+// `@include` keeps its item if its test is true, and `@skip` if it's false.
+pub data Directive { keeps_if: Bool, test: Value }
 
 pub data Document { queries: List<List<Item>> = [], fragments: List<(Text, Fragment)> = [] }
 
@@ -27,18 +36,14 @@ pub fn parse(text: Str) -> Document {
     } else if tokens.eat_keyword(edit input, "fragment") {
       name = tokens.name(edit input)
       tokens.need_keyword(edit input, "on")
-      document.fragments.push((name, parse_fragment(edit input)))
+      on = tokens.name(edit input)
+      document.fragments.push((name, Fragment { on, items: parse_items(edit input) }))
     } else {
       fail input.error("expected a query or a fragment")
     }
   }
 
   document
-}
-
-fn parse_fragment(edit input: Scanner) -> Fragment {
-  on = tokens.name(edit input)
-  Fragment { on, items: parse_items(edit input) }
 }
 
 fn parse_items(edit input: Scanner) -> List<Item> {
@@ -56,22 +61,63 @@ fn parse_items(edit input: Scanner) -> List<Item> {
 }
 
 fn parse_item(edit input: Scanner) -> Item {
-  if not tokens.eat(edit input, "...") { return :field(parse_field(edit input)) }
-  if tokens.eat_keyword(edit input, "on") { return :branch(parse_fragment(edit input)) }
-  if tokens.is_at_name(edit input) { return :spread(tokens.name(edit input)) }
-  :group(parse_items(edit input))
+  if not tokens.eat(edit input, "...") { return parse_field(edit input) }
+
+  if tokens.eat_keyword(edit input, "on") {
+    on = tokens.name(edit input)
+    directives = parse_directives(edit input)
+    under(directives, :branch(Fragment { on, items: parse_items(edit input) }))
+  } else if tokens.is_at_name(edit input) {
+    name = tokens.name(edit input)
+    under(parse_directives(edit input), :spread(name))
+  } else {
+    directives = parse_directives(edit input)
+    under(directives, :group(parse_items(edit input)))
+  }
 }
 
-fn parse_field(edit input: Scanner) -> Field {
+fn parse_field(edit input: Scanner) -> Item {
   name = tokens.name(edit input)
   field = if tokens.eat(edit input, ":") { tokens.name(edit input) } else { name }
   given = arguments.parse(edit input)
+  directives = parse_directives(edit input)
   items = if tokens.peek(edit input) == '{' { parse_items(edit input) } else { List<Item>() }
   spelling = arguments.spell(given)
-  Field { name, field, given, arguments: spelling, items }
+  under(directives, :field(Field { name, field, given, arguments: spelling, items }))
 }
 
-// A directive can change what's fetched, so ignoring one would give a wrong view.
+fn under(take directives: List<Directive>, take item: Item) -> Item {
+  for directive in take directives { item = :conditional(directive, [item]) }
+  item
+}
+
+// Any directive can change what's fetched, so ignoring an unknown one would give a wrong view.
+fn parse_directives(edit input: Scanner) -> List<Directive> {
+  var directives = List<Directive>()
+  while tokens.peek(edit input) == '@' {
+    start = input.offset()
+    tokens.need(edit input, "@")
+    name = tokens.name(edit input)
+    if name is not "include" | "skip" { fail input.error_at(start, "`@{name}` isn't supported") }
+
+    keeps_if = name == "include"
+    if directives.any(earlier => earlier.keeps_if == keeps_if) {
+      fail input.error_at(start, "`@{name}` is given twice")
+    }
+
+    test = test_of(arguments.parse(edit input))
+      else fail input.error_at(start, "`@{name}` takes just `if`, which is a `Boolean!`")
+    directives.push(Directive { keeps_if, test })
+  }
+
+  directives
+}
+
+fn test_of(given: Members) -> Value? {
+  test = try given.get("if")
+  if given.size == 1 and test is :word("true" | "false") { test } else { none }
+}
+
 fn refuse_directive(edit input: Scanner) {
-  if tokens.peek(edit input) == '@' { fail input.error("directives aren't supported") }
+  if tokens.peek(edit input) == '@' { fail input.error("a directive isn't supported here") }
 }

@@ -28,8 +28,11 @@ test "every sort of item is read, in order" {
 
 test "what isn't supported or isn't valid is refused, with its place" {
   (text, message, column) = each(
-    (`{ a @skip(if: true) }`, "directives aren't supported", 5),
-    (`{ ... @defer { a } }`, "directives aren't supported", 7),
+    (`{ ... @defer { a } }`, "`@defer` isn't supported", 7),
+    (`{ a { b } @skip(if: true) }`, "a directive isn't supported here", 11),
+    (`query Q @skip(if: true) { a }`, "a directive isn't supported here", 9),
+    (`fragment F on A @skip(if: true) { a }`, "a directive isn't supported here", 17),
+    (`{ a @skip(if: true) @skip(if: true) }`, "`@skip` is given twice", 21),
     (`query Q($id: ID) { a }`, "variables aren't supported", 8),
     (`mutation { a }`, "expected a query or a fragment", 1),
     (`{ a { } }`, "expected a name", 7),

@@ -85,7 +85,8 @@ spec fn grows_by_at_most(before: Wants, after: Wants, amount: Int) -> Bool {
   every depth: Size { after.weight(depth) <= before.weight(depth) + amount }
 }
 
-// The query and the fragments have to come from Documents, which have checked them.
+// The query and the fragments have to come from Documents, which have checked them and filled them
+// in. One of the request's `own` fragments stands in for a shared one of the same name.
 pub fn expand(
   query: [Item],
   schema: Schema,
@@ -131,6 +132,7 @@ fn Expander.add_items(edit self, edit wants: Wants, scope: Scope, written_on: St
       :field(field) => @add_field(edit wants, scope, written_on, field)
       :branch(branch) => @add_fragment(edit wants, scope, branch)
       :group(inner) => @add_items(edit wants, scope, written_on, inner)
+      :conditional(..) => panic("filling in leaves no conditional items")
       :spread(name) => if wants.spreads.add((name, scope.conditions)) {
         @grow(scope.conditions.size / conditions_per_unit)
         fragment = @own.get(name) else @shared.get(name) else panic("a Document's fragments exist")
@@ -209,7 +211,7 @@ fn text_size(item: Item) -> Size {
   match item {
     :field(asked) => asked.name.size + asked.field.size + asked.arguments.size
     :spread(name) => name.size
-    :branch(_) | :group(_) => 0
+    :branch(_) | :group(_) | :conditional(..) => 0
   }
 }
 

@@ -1,0 +1,31 @@
+// The schema and the shared fragment that the tests of variables and conditions use.
+import fieldmerge { Batch, Catalog }
+import json
+
+pub fn catalog() -> Catalog {
+  Catalog(`
+    scalar Json
+    enum Order { NEW, OLD }
+    input Filter { tag: String!, order: Order, limit: Int! = 10, any: [Filter!] }
+    type User {
+      name: String
+      email: String
+      boss: User
+      photo(size: Int): String
+      posts(where: Filter, ids: [ID], extra: Json): [String]
+    }
+    type Query { me: User, user(id: ID!): User }
+    `)
+}
+
+// Returns the query for a request that's alone in its batch.
+pub fn sent(text: Str) -> Text {
+  var batch = Batch()
+  _ = batch.add(catalog().request(text))
+  batch.query()
+}
+
+pub fn view(text: Str, answer: Str) -> Text {
+  var batch = Batch()
+  batch.add(catalog().request(text)).view(json.parse(answer).tree()).json()
+}
