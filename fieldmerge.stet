@@ -16,5 +16,6 @@ pub type Reader = reader.Reader
 
 pub type SchemaError = schema.SchemaError
 pub type RequestError = refusals.RequestError
+pub type ValueProblem = refusals.ValueProblem
 pub type AnswerError = reader.AnswerError
 pub type AnswerProblem = reader.AnswerProblem

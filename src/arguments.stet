@@ -18,22 +18,30 @@ pub type Value =
   | string(Text)
   | list(List<Value>)
   | object(Members)
+  | variable(Text)
 
 // A field's arguments, or an object's members.
 pub type Members = Map<Text, Value>
 
+// What each of one request's variables stands for. One that has no value is bound to none.
+pub type Bindings = Map<Text, Binding?>
+pub data Binding { value: Value }
+
 // Reads arguments with their parentheses, if there are any.
-pub fn parse(edit input: Scanner) -> Members {
-  if tokens.eat(edit input, "(") { parse_members(edit input, ")") } else { Map() }
+pub fn parse(edit input: Scanner, allows_variables: Bool = false) -> Members {
+  if tokens.eat(edit input, "(") { parse_members(edit input, ")", allows_variables) } else { Map() }
 }
 
-pub fn parse_value(edit input: Scanner) -> Value {
+pub fn parse_value(edit input: Scanner, allows_variables: Bool = false) -> Value {
   max_depth max_nesting
 
-  if tokens.eat(edit input, "\{") { return :object(parse_members(edit input, "}")) }
+  if tokens.eat(edit input, "\{") {
+    return :object(parse_members(edit input, "}", allows_variables))
+  }
+
   if tokens.eat(edit input, "[") {
     var items = List<Value>()
-    while not tokens.eat(edit input, "]") { items.push(parse_value(edit input)) }
+    while not tokens.eat(edit input, "]") { items.push(parse_value(edit input, allows_variables)) }
     return :list(items)
   }
 
@@ -45,19 +53,20 @@ pub fn parse_value(edit input: Scanner) -> Value {
   match tokens.peek(edit input) {
     some('"') => :string(tokens.string(edit input))
     some('-' | '0'..='9') => :number(parse_number(edit input))
+    some('$') if allows_variables => :variable(tokens.variable(edit input))
     some('$') => fail input.error("variables aren't supported")
     else => fail input.error("expected a value")
   }
 }
 
-fn parse_members(edit input: Scanner, closer: Str) -> Members {
+fn parse_members(edit input: Scanner, closer: Str, allows_variables: Bool) -> Members {
   var members: Members = Map()
   while not tokens.eat(edit input, closer) {
     start = tokens.start(edit input)
     name = tokens.name(edit input)
     if members.has(name) { fail input.error_at(start, "`{name}` is given twice") }
     tokens.need(edit input, ":")
-    members[name] = parse_value(edit input)
+    members[name] = parse_value(edit input, allows_variables)
   }
 
   members
@@ -71,35 +80,72 @@ fn parse_number(edit input: Scanner) -> Text {
   number.source
 }
 
-// Writes arguments with their parentheses. Returns an empty text if there are none.
-pub fn spell(given: Members) -> Text {
+// Returns the path to a variable inside a value, such as `.any[1]`, if there is one.
+pub fn find_variable(value: Value) -> Text? {
+  match value {
+    :variable(_) => return ""
+    :list(items) => for at, item in items {
+      if find_variable(item) is some(path) { return "[{at}]{path}" }
+    }
+    :object(members) => for name, member in members {
+      if find_variable(member) is some(path) { return ".{name}{path}" }
+    }
+    :null | :word(_) | :number(_) | :string(_) => {}
+  }
+
+  none
+}
+
+pub fn has_variables(given: Members) -> Bool {
+  given.any((_, value) => find_variable(value) is not none)
+}
+
+// Whether an argument or a member is left out, since it's a variable that has no value.
+pub fn is_left_out(value: Value, bindings: Bindings) -> Bool {
+  value is :variable(name) and bindings.get(name) is some(none)
+}
+
+// Writes arguments with their parentheses, and with the values of their variables. Returns an empty
+// text if there are none. A variable that isn't among the bindings is written as it is.
+pub fn spell(given: Members, bindings: Bindings = Map()) -> Text {
   var out = ""
-  if not given.is_empty() { write_members(edit out, "(", given, ")") }
+  if given.any((_, value) => not is_left_out(value, bindings)) {
+    write_members(edit out, "(", given, ")", bindings)
+  }
+
   out
 }
 
-fn write_members(edit out: Text, opener: Str, members: Members, closer: Str) {
+fn write_members(edit out: Text, opener: Str, members: Members, closer: Str, bindings: Bindings) {
   out.add(opener)
-  for at, name in members.keys().sorted() {
-    if at > 0 { out.add(", ") }
+  var is_first = true
+  for name in members.keys().sorted() {
+    member = members[name]
+    if is_left_out(member, bindings) { continue }
+    if not replace(edit is_first, false) { out.add(", ") }
     out.add("{name}: ")
-    write_value(edit out, members[name])
+    write_value(edit out, member, bindings)
   }
 
   out.add(closer)
 }
 
-fn write_value(edit out: Text, value: Value) {
+fn write_value(edit out: Text, value: Value, bindings: Bindings) {
   match value {
+    :variable(name) => match bindings.get(name) {
+      some(some(binding)) => write_value(edit out, binding.value, Map())
+      some(none) => out.add("null")
+      none => out.add("${name}")
+    }
     :null => out.add("null")
     :word(written) | :number(written) => out.add(written)
     :string(text) => out.add(json.quote(text))
-    :object(members) => write_members(edit out, "\{", members, "}")
+    :object(members) => write_members(edit out, "\{", members, "}", bindings)
     :list(items) => {
       out.add("[")
       for at, item in items {
         if at > 0 { out.add(", ") }
-        write_value(edit out, item)
+        write_value(edit out, item, bindings)
       }
 
       out.add("]")

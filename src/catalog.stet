@@ -5,6 +5,7 @@ import ./refusals { RequestError }
 import ./schema { Schema, SchemaError }
 import ./syntax { Fragment }
 import ./templates { Templates }
+import ./variables
 import ./wants { Wants }
 
 // What requests can be made of: a schema, and the fragments that all requesters share.
@@ -23,7 +24,8 @@ pub fn Catalog.new(schema_text: Str) -> Catalog fails SchemaError {
 }
 
 // Adds fragments that any later request can include. They may include each other, and those that
-// were added before.
+// were added before. Their variables are taken to be given and to fit, until a request includes
+// them.
 pub fn Catalog.add_fragments(edit self, text: Str) fails RequestError {
   claim if fails { identical(self, old self) }
   claim if succeeds and syntax.parse(text) returns written { documents.has_no_cycle(written) }
@@ -32,14 +34,14 @@ pub fn Catalog.add_fragments(edit self, text: Str) fails RequestError {
   }
 
   claim if succeeds and syntax.parse(text) returns written {
-    documents.arguments_fit(written, @schema)
+    documents.arguments_fit(written, @schema, Map())
   }
 
   claim if fails error and error.is_about_arguments() {
-    syntax.parse(text) returns written and not documents.arguments_fit(written, @schema)
+    syntax.parse(text) returns written and not documents.arguments_fit(written, @schema, Map())
   }
 
-  document = Document.parse(text, @schema, @fragments, @templates)
+  document = Document.check(documents.parse(text), @schema, @fragments, [], Map())
   if not document.queries.is_empty() { fail :query_count(0, document.queries.size) }
   for name, fragment in document.fragments { @fragments[name] = fragment }
   @templates.add(document.fragments)
@@ -61,15 +63,23 @@ pub fn Catalog.request(self, text: Str, max_size: Size? = none) -> Request fails
   }
 
   claim if succeeds and syntax.parse(text) returns written {
-    documents.arguments_fit(written, @schema)
+    variables.bind(written, @schema) returns bindings
+      and documents.arguments_fit(written, @schema, bindings)
+      and documents.templates_fit(@templates.included_by(written), @fragments, @schema, bindings)
   }
 
   claim if fails error and error.is_about_arguments() {
-    syntax.parse(text) returns written and not documents.arguments_fit(written, @schema)
+    syntax.parse(text) returns written
+      and variables.bind(written, @schema) returns bindings
+      and not (documents.arguments_fit(written, @schema, bindings)
+        and documents.templates_fit(@templates.included_by(written), @fragments, @schema, bindings))
   }
 
-  document = Document.parse(text, @schema, @fragments, @templates)
-  (query, own) = document.fill_in(@fragments)
+  parsed = documents.parse(text)
+  bound = variables.bind(parsed, @schema)
+  included = @templates.included_by(parsed)
+  document = Document.check(parsed, @schema, @fragments, included, bound)
+  (query, own) = document.fill_in(@fragments, bound)
   expanded = wants.expand(query, @schema, @fragments, own, max_size)
   clashes.check(expanded)
   Request { wants: expanded }

@@ -136,7 +136,7 @@ fn parse_field(edit input: Scanner) -> (Text, DeclaredField) {
   (name, DeclaredField { returns, parameters })
 }
 
-fn parse_field_type(edit input: Scanner) -> FieldType {
+pub fn parse_field_type(edit input: Scanner) -> FieldType {
   max_depth max_nesting
 
   var parsed = if tokens.eat(edit input, "[") {

@@ -1,17 +1,17 @@
 // Checks a document as it's written, including its unused fragments and impossible branches.
 import scan
+import ./arguments { Bindings }
 import ./cycles
 import ./filling
 import ./fitting { Misfit }
 import ./refusals { RequestError }
 import ./schema { Schema }
-import ./syntax { Field, Fragment, Item }
-import ./templates { Templates }
+import ./syntax { Field, Fragment, Item, Query }
 
 // Everything that a Document names exists, its arguments fit, and none of its fragments includes
 // itself.
 pub type Document {
-  pub readonly queries: List<List<Item>>,
+  pub readonly queries: List<Query>,
   pub readonly fragments: Map<Text, Fragment>,
   // The templates that it includes, directly or not.
   included: List<Text>,
@@ -45,79 +45,67 @@ spec fn has_spread(items: [Item], name: Str) -> Bool {
 }
 
 // Whether the schema allows the arguments of every field that's written, whether it's used or not.
-pub spec fn arguments_fit(written: syntax.Document, schema: Schema) -> Bool {
-  (every query in written.queries { items_fit(schema, schema.root, query) })
-    and every entry in written.fragments { items_fit(schema, entry.1.on, entry.1.items) }
+pub spec fn arguments_fit(written: syntax.Document, schema: Schema, bindings: Bindings) -> Bool {
+  (every query in written.queries { items_fit(schema, bindings, schema.root, query.items) })
+    and every entry in written.fragments { items_fit(schema, bindings, entry.1.on, entry.1.items) }
 }
 
-spec fn items_fit(schema: Schema, written_on: Str, items: [Item]) -> Bool {
+spec fn items_fit(schema: Schema, bindings: Bindings, written_on: Str, items: [Item]) -> Bool {
   every item in items {
     match item {
-      :field(field) => field_fits(schema, written_on, field)
-      :branch(branch) => items_fit(schema, branch.on, branch.items)
-      :group(inner) | :conditional(_, inner) => items_fit(schema, written_on, inner)
+      :field(field) => field_fits(schema, bindings, written_on, field)
+      :branch(branch) => items_fit(schema, bindings, branch.on, branch.items)
+      :group(inner) | :conditional(_, inner) => items_fit(schema, bindings, written_on, inner)
       :spread(_) => true
     }
   }
 }
 
 // A field that doesn't exist is refused for that, and not for its arguments.
-spec fn field_fits(schema: Schema, written_on: Str, asked: Field) -> Bool {
+spec fn field_fits(schema: Schema, bindings: Bindings, written_on: Str, asked: Field) -> Bool {
   declared = schema.declared_field(written_on, asked.field) else return true
-  fitting.members_fit(schema, asked.given, declared.parameters)
-    and items_fit(schema, declared.returns.name, asked.items)
+  fitting.members_fit(schema, bindings, asked.given, declared.parameters)
+    and items_fit(schema, bindings, declared.returns.name, asked.items)
 }
 
-// The document may include the `shared` fragments, which come from earlier Documents.
-pub fn Document.parse(
-  text: Str,
-  schema: Schema,
+pub spec fn templates_fit(
+  included: [Text],
   shared: Map<Text, Fragment>,
-  templates: Templates,
-) -> Document fails RequestError {
-  claim if succeeds and syntax.parse(text) returns written { has_no_cycle(written) }
-  claim if fails :cycle(chain) and syntax.parse(text) returns written { is_cycle(written, chain) }
-  claim if succeeds and syntax.parse(text) returns written { arguments_fit(written, schema) }
-  claim if fails error and error.is_about_arguments() {
-    syntax.parse(text) returns written and not arguments_fit(written, schema)
+  schema: Schema,
+  bindings: Bindings,
+) -> Bool {
+  every name in included {
+    if shared.get(name) is some(template) {
+      items_fit(schema, bindings, template.on, template.items)
+    }
   }
+}
 
-  written = syntax.parse(text) catch error {
+pub fn parse(text: Str) -> syntax.Document fails RequestError {
+  syntax.parse(text) catch error {
     match error {
       scan.ParseError(cause) => fail :syntax(cause)
       TooDeep(_) => fail :too_deep
     }
   }
-
-  included = templates.included_by(written)
-  Document.check(written, schema, shared, included)
 }
 
-// Returns a request's query and its own fragments, filled in. Those then have its own copies of the
-// templates that it includes.
-pub fn Document.fill_in(take self, shared: Map<Text, Fragment>) -> (List<Item>, Map<Text, Fragment>)
-    fails RequestError {
-  claim if fails error { error is :query_count(..) }
-
-  if @queries.size != 1 { fail :query_count(1, @queries.size) }
-  var query = @queries.remove(0), fragments = take @fragments
-  for name in @included { fragments[name] = shared[name] }
-
-  filling.fill_in(edit query)
-  for _, edit fragment in fragments { filling.fill_in(edit fragment.items) }
-  (query, fragments)
-}
-
-fn Document.check(
+// The document may include the `shared` fragments, which come from earlier Documents. The templates
+// among them that are `included` are checked again, with these bindings.
+pub fn Document.check(
   take written: syntax.Document,
   schema: Schema,
   shared: Map<Text, Fragment>,
-  take included: List<Text>,
+  included: [Text],
+  bindings: Bindings,
 ) -> Document fails RequestError {
+  spec all_fit = arguments_fit(old written, schema, bindings)
+    and templates_fit(included, shared, schema, bindings)
+
   claim if succeeds { has_no_cycle(old written) }
   claim if fails :cycle(chain) { is_cycle(old written, chain) }
-  claim if succeeds { arguments_fit(old written, schema) }
-  claim if fails error and error.is_about_arguments() { not arguments_fit(old written, schema) }
+  claim if succeeds { all_fit }
+  claim if fails error and error.is_about_arguments() { not all_fit }
 
   spec original = written
   var fragments = Map<Text, Fragment>()
@@ -126,7 +114,7 @@ fn Document.check(
     fragments[name] = fragment
   }
 
-  checker = Checker { schema, shared, own: fragments }
+  checker = Checker { schema, bindings, shared, own: fragments }
   var numbered = List<List<Size>>()
   for at in 0..fragments.size {
     // This ties the numbers that `cycles.find` sees to the fragments as they're written.
@@ -148,13 +136,31 @@ fn Document.check(
     no_named_cycle(original, fragments, numbered, names)
   }
 
-  for query in written.queries { _ = checker.check(schema.root, query) }
+  for query in written.queries { _ = checker.check(schema.root, query.items) }
+  for name in included { _ = checker.check(shared[name].on, shared[name].items) }
 
   Document { queries: written.queries, fragments, included }
 }
 
+// Returns a request's query and its own fragments, filled in. Those then have its own copies of the
+// templates that it includes.
+pub fn Document.fill_in(
+  take self,
+  shared: Map<Text, Fragment>,
+  bindings: Bindings,
+) -> (List<Item>, Map<Text, Fragment>) fails RequestError {
+  if @queries.size != 1 { fail :query_count(1, @queries.size) }
+  var query = @queries.remove(0).items, fragments = take @fragments
+  for name in @included { fragments[name] = shared[name] }
+
+  filling.fill_in(edit query, bindings)
+  for _, edit fragment in fragments { filling.fill_in(edit fragment.items, bindings) }
+  (query, fragments)
+}
+
 type Checker {
   schema: read Schema,
+  bindings: read Bindings,
   shared: read Map<Text, Fragment>,
   own: read Map<Text, Fragment>,
 }
@@ -164,8 +170,11 @@ type Checker {
 fn Checker.check(self, type_name: Str, items: [Item]) -> List<Size> fails RequestError {
   proved require every name, _ in @own { not @shared.has(name) }
   claim if succeeds { are_positions(result, items, @own) }
-  claim if succeeds { items_fit(@schema, type_name, items) }
-  claim if fails error and error.is_about_arguments() { not items_fit(@schema, type_name, items) }
+  claim if succeeds { items_fit(@schema, @bindings, type_name, items) }
+  claim if fails error and error.is_about_arguments() {
+    not items_fit(@schema, @bindings, type_name, items)
+  }
+
   claim never fails :cycle(_)
 
   if not @schema.is_record(type_name) { fail :unknown_type(type_name) }
@@ -188,13 +197,16 @@ fn Checker.check(self, type_name: Str, items: [Item]) -> List<Size> fails Reques
 fn Checker.check_field(self, type_name: Str, asked: Field) -> List<Size> fails RequestError {
   proved require every name, _ in @own { not @shared.has(name) }
   claim if succeeds { are_positions(result, asked.items, @own) }
-  claim if succeeds { field_fits(@schema, type_name, asked) }
-  claim if fails error and error.is_about_arguments() { not field_fits(@schema, type_name, asked) }
+  claim if succeeds { field_fits(@schema, @bindings, type_name, asked) }
+  claim if fails error and error.is_about_arguments() {
+    not field_fits(@schema, @bindings, type_name, asked)
+  }
+
   claim never fails :cycle(_)
 
   declared =
     @schema.declared_field(type_name, asked.field) else fail :unknown_field(type_name, asked.field)
-  fitting.check(@schema, asked.given, declared.parameters) catch misfit {
+  fitting.check(@schema, @bindings, asked.given, declared.parameters) catch misfit {
     fail refusal_of(misfit, type_name, asked.field)
   }
 

@@ -1,6 +1,8 @@
 import ./samples { pets }
 
-fn checked(text: Str) -> Document { Document.parse(text, Schema.parse(pets), Map(), Templates()) }
+fn checked(text: Str) -> Document {
+  Document.check(parse(text), Schema.parse(pets), Map(), [], Map())
+}
 
 test "a fragment that includes itself is refused with its chain" {
   expect checked(`fragment A on Pet { ...A }`) fails :cycle(["A", "A"])

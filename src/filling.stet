@@ -1,20 +1,40 @@
-// Turns a request's items into what its requester could have written without directives.
+// Turns a request's items into what its requester could have written without variables and
+// directives.
 //
 // This is done once, before the items are expanded, so what's dropped costs nothing there.
+import ./arguments { Bindings, Value }
+import ./refusals { RequestError }
 import ./syntax { Directive, Item }
 
-// Deletes what's dropped, and leaves no conditional item at any depth.
-pub fn fill_in(edit items: List<Item>) {
+// Spells arguments with their variables' values, deletes what's dropped, and leaves no conditional
+// item at any depth. Mistakes with variables are refused even in what's dropped.
+pub fn fill_in(edit items: List<Item>, bindings: Bindings) fails RequestError {
   for edit item in items {
     match edit item {
-      :field(field) => fill_in(edit field.items)
-      :branch(branch) => fill_in(edit branch.items)
-      :group(inner) | :conditional(_, inner) => fill_in(edit inner)
+      :field(field) => {
+        if arguments.has_variables(field.given) {
+          for _, value in field.given { check_uses(value, bindings) }
+          field.arguments = arguments.spell(field.given, bindings)
+        }
+
+        fill_in(edit field.items, bindings)
+      }
+      :branch(branch) => fill_in(edit branch.items, bindings)
+      :group(inner) | :conditional(_, inner) => fill_in(edit inner, bindings)
       :spread(_) => {}
     }
   }
 
   if items.any(item => item is :conditional(..)) { items = kept(replace(edit items, [])) }
+}
+
+fn check_uses(value: Value, bindings: Bindings) fails RequestError {
+  match value {
+    :variable(name) => if not bindings.has(name) { fail :undeclared_variable(name) }
+    :list(items) => for item in items { check_uses(item, bindings) }
+    :object(members) => for _, member in members { check_uses(member, bindings) }
+    :null | :word(_) | :number(_) | :string(_) => {}
+  }
 }
 
 fn kept(take items: List<Item>) -> List<Item> {

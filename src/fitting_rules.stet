@@ -1,24 +1,49 @@
 // Says which arguments the schema allows, in README.md's terms.
 part of fitting
 
-pub spec fn members_fit(schema: Schema, given: Members, declared: Parameters) -> Bool {
-  (every name in declared.required { given.has(name) }) and every name, value in given {
-    declared.types.get(name) is some(entry)
-      and if entry is some(expected) { fits(schema, value, expected) }
-  }
+pub spec fn members_fit(
+  schema: Schema,
+  bindings: Bindings,
+  given: Members,
+  declared: Parameters,
+) -> Bool {
+  (every name in declared.required {
+    given.get(name) is some(value) and has_value(bindings, value)
+  })
+    and every name, value in given {
+      if has_value(bindings, value) {
+        declared.types.get(name) is some(entry)
+          and if entry is some(expected) { fits(schema, bindings, value, expected) }
+      }
+    }
 }
 
-spec fn fits(schema: Schema, value: Value, expected: FieldType) -> Bool {
+// A variable that isn't among the bindings is taken to be given and to fit.
+spec fn has_value(bindings: Bindings, value: Value) -> Bool {
+  if value is :variable(name) and bindings.has(name) { bindings[name] is not none } else { true }
+}
+
+pub spec fn fits(schema: Schema, bindings: Bindings, value: Value, expected: FieldType) -> Bool {
+  if value is :variable(name) {
+    return match bindings.get(name) {
+      none => true
+      some(some(binding)) => fits(schema, Map(), binding.value, expected)
+      // It's a list's item, which becomes null.
+      some(none) => not expected.is_non_null()
+    }
+  }
+
   if value is :null { return not expected.is_non_null() }
   if value is :list(items) and expected.item_type() is some(item_type) {
-    return every item in items { fits(schema, item, item_type) }
+    return every item in items { fits(schema, bindings, item, item_type) }
   }
 
   // Anything else is one item, whatever lists are around its type.
   match schema.leaf(expected.name) {
     none => true
     some(:enum(values)) => value is :word(word) and values.has(word)
-    some(:input(members)) => value is :object(given) and members_fit(schema, given, members)
+    some(:input(members)) =>
+      value is :object(given) and members_fit(schema, bindings, given, members)
     some(:scalar) => expected.name is not "Int" | "Float" | "String" | "Boolean" | "ID"
       or fits_built_in(value, expected.name)
   }
@@ -31,6 +56,6 @@ spec fn fits_built_in(value: Value, name: Str) -> Bool {
     :number(written) => name == "Float"
       or (name == "ID" and every byte in written.bytes { byte == '-' or byte.is_digit() })
       or (name == "Int" and written.to_int() is some(n) and -2147483648 <= n <= 2147483647)
-    :null | :list(_) | :object(_) => false
+    :null | :list(_) | :object(_) | :variable(_) => false
   }
 }

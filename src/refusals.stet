@@ -21,6 +21,14 @@ pub type RequestError =
   | clash(path: Text, first: Text, second: Text)
   | too_deep
   | too_large(max_size: Size)
+  // A variable's name has no `$`. A path starts with that name, as in `filter.any[1].tag`.
+  | undeclared_variable(name: Text)
+  | duplicate_variable(name: Text)
+  | missing_value(name: Text)
+  | bad_default(name: Text, path: Text, problem: ValueProblem)
+
+// What's wrong at one path in a variable's value or default.
+pub type ValueProblem = unknown_member | missing_member | unfitting(expected: Text) | is_variable
 
 pub RequestError is Shown {
   fn text(self) -> Text {
@@ -45,7 +53,21 @@ pub RequestError is Shown {
         "`{path}` names both `{first}` and `{second}`, so one needs another alias"
       :too_deep => "the request is nested more than {max_nesting} levels deep"
       :too_large(max_size) => "the request expands to more than max_size, which is {max_size}"
+      :undeclared_variable(name) => "the variable `${name}` isn't declared"
+      :duplicate_variable(name) => "the variable `${name}` is declared twice"
+      :missing_value(name) => "the value of `${name}` is missing"
+      :bad_default(name, path, problem) =>
+        "`${name}` has a bad default: `${path}` {describe(problem)}"
     }
+  }
+}
+
+fn describe(problem: ValueProblem) -> Text {
+  match problem {
+    :unknown_member => "isn't a member of its type"
+    :missing_member => "is missing"
+    :unfitting(expected) => "doesn't fit `{expected}`"
+    :is_variable => "can't be a variable"
   }
 }
 

@@ -1,6 +1,7 @@
 // Reads requests and fragments as they're written, without looking at the schema.
 import scan { Scanner }
 import ./arguments { Members, Value }
+import ./declarations { FieldType }
 import ./tokens { max_nesting }
 
 // `name` is the alias, or else the field's own name. `arguments` is the canonical spelling of
@@ -22,17 +23,20 @@ pub type Item =
 // `@include` keeps its item if its test is true, and `@skip` if it's false.
 pub data Directive { keeps_if: Bool, test: Value }
 
-pub data Document { queries: List<List<Item>> = [], fragments: List<(Text, Fragment)> = [] }
+pub data Variable { name: Text, expected: FieldType, default: Value? }
+pub data Query { variables: List<Variable> = [], items: List<Item> }
+
+pub data Document { queries: List<Query> = [], fragments: List<(Text, Fragment)> = [] }
 
 pub fn parse(text: Str) -> Document {
   var input = scan.new(text), document = Document {}
   while tokens.peek(edit input) is some(byte) {
     if byte == '{' {
-      document.queries.push(parse_items(edit input))
+      document.queries.push(Query { items: parse_items(edit input) })
     } else if tokens.eat_keyword(edit input, "query") {
       if tokens.is_at_name(edit input) { _ = tokens.name(edit input) }
-      if tokens.peek(edit input) == '(' { fail input.error("variables aren't supported") }
-      document.queries.push(parse_items(edit input))
+      variables = parse_variables(edit input)
+      document.queries.push(Query { variables, items: parse_items(edit input) })
     } else if tokens.eat_keyword(edit input, "fragment") {
       name = tokens.name(edit input)
       tokens.need_keyword(edit input, "on")
@@ -44,6 +48,27 @@ pub fn parse(text: Str) -> Document {
   }
 
   document
+}
+
+fn parse_variables(edit input: Scanner) -> List<Variable> {
+  var variables = List<Variable>()
+  if not tokens.eat(edit input, "(") { return variables }
+
+  loop {
+    name = tokens.variable(edit input)
+    tokens.need(edit input, ":")
+    expected = declarations.parse_field_type(edit input)
+
+    // A variable in a default is refused later, when the refusal can give its path.
+    var default: Value? = none
+    if tokens.eat(edit input, "=") {
+      default = arguments.parse_value(edit input, allows_variables: true)
+    }
+
+    variables.push(Variable { name, expected, default })
+    refuse_directive(edit input)
+    if tokens.eat(edit input, ")") { return variables }
+  }
 }
 
 fn parse_items(edit input: Scanner) -> List<Item> {
@@ -79,7 +104,7 @@ fn parse_item(edit input: Scanner) -> Item {
 fn parse_field(edit input: Scanner) -> Item {
   name = tokens.name(edit input)
   field = if tokens.eat(edit input, ":") { tokens.name(edit input) } else { name }
-  given = arguments.parse(edit input)
+  given = arguments.parse(edit input, allows_variables: true)
   directives = parse_directives(edit input)
   items = if tokens.peek(edit input) == '{' { parse_items(edit input) } else { List<Item>() }
   spelling = arguments.spell(given)

@@ -9,18 +9,20 @@ test "every sort of item is read, in order" {
     `)
 
   expect document.queries == [
-    [
-      :field(Field {
-        name: "big",
-        field: "photo",
-        given: Members.of_pairs([("w", :number("2")), ("h", :number("1"))]),
-        arguments: "(h: 1, w: 2)",
-        items: [leaf("url")],
-      }),
-      :spread("online"),
-      :branch(Fragment { on: "Dog", items: [leaf("a")] }),
-      :group([leaf("b")]),
-    ],
+    Query {
+      items: [
+        :field(Field {
+          name: "big",
+          field: "photo",
+          given: Members.of_pairs([("w", :number("2")), ("h", :number("1"))]),
+          arguments: "(h: 1, w: 2)",
+          items: [leaf("url")],
+        }),
+        :spread("online"),
+        :branch(Fragment { on: "Dog", items: [leaf("a")] }),
+        :group([leaf("b")]),
+      ],
+    },
   ]
   expect document.fragments
     == [("online", Fragment { on: "Query", items: [leaf("on"), leaf("query")] })]
@@ -33,7 +35,9 @@ test "what isn't supported or isn't valid is refused, with its place" {
     (`query Q @skip(if: true) { a }`, "a directive isn't supported here", 9),
     (`fragment F on A @skip(if: true) { a }`, "a directive isn't supported here", 17),
     (`{ a @skip(if: true) @skip(if: true) }`, "`@skip` is given twice", 21),
-    (`query Q($id: ID) { a }`, "variables aren't supported", 8),
+    (`query Q() { a }`, "expected `$`", 9),
+    (`query Q($id) { a }`, "expected `:`", 12),
+    (`query Q($id: ID @skip(if: true)) { a }`, "a directive isn't supported here", 17),
     (`mutation { a }`, "expected a query or a fragment", 1),
     (`{ a { } }`, "expected a name", 7),
     (`{ a { b }`, "expected `}`", 10),

@@ -1,7 +1,8 @@
 // Keeps track of the shared fragments that each request has to fill in for itself.
 //
-// A *template* is a shared fragment that has a directive, or includes a template. The other shared
-// fragments are the same for every request, so they're never checked again or copied.
+// A *template* is a shared fragment that has a variable or a directive, or includes a template. The
+// other shared fragments are the same for every request, so they're never checked again or copied.
+import ./arguments
 import ./syntax { Fragment, Item }
 
 // Each template, with the fragments that it names.
@@ -26,7 +27,7 @@ pub fn Templates.included_by(self, written: syntax.Document) -> List<Text> {
   if @spreads.is_empty() { return [] }
 
   var named = List<Text>()
-  for query in written.queries { named.append(spreads_in(query)) }
+  for query in written.queries { named.append(spreads_in(query.items)) }
   for (_, fragment) in written.fragments { named.append(spreads_in(fragment.items)) }
   reachable(named, @spreads).filter(name => @spreads.has(name))
 }
@@ -57,7 +58,7 @@ fn spreads_in(items: [Item]) -> List<Text> {
 
 fn has_blanks(items: [Item]) -> Bool {
   items.any(item => match item {
-    :field(field) => has_blanks(field.items)
+    :field(field) => arguments.has_variables(field.given) or has_blanks(field.items)
     :branch(branch) => has_blanks(branch.items)
     :group(inner) => has_blanks(inner)
     :conditional(..) => true

@@ -59,6 +59,12 @@ pub fn name(edit input: Scanner) -> Text {
   input.eat_while(name_bytes)
 }
 
+// Reads a `$` and a name, and returns the name.
+pub fn variable(edit input: Scanner) -> Text {
+  need(edit input, "$")
+  name(edit input)
+}
+
 // Reads a quoted string or a block string, and returns the text that it stands for.
 pub fn string(edit input: Scanner) -> Text {
   if eat(edit input, block_quote) { return block_string(edit input) }

@@ -3,7 +3,7 @@ import fieldmerge { Batch, Catalog }
 import json
 
 pub fn catalog() -> Catalog {
-  Catalog(`
+  var people = Catalog(`
     scalar Json
     enum Order { NEW, OLD }
     input Filter { tag: String!, order: Order, limit: Int! = 10, any: [Filter!] }
@@ -16,6 +16,8 @@ pub fn catalog() -> Catalog {
     }
     type Query { me: User, user(id: ID!): User }
     `)
+  people.add_fragments(`fragment Badge on User { name photo(size: $size) }`)
+  people
 }
 
 // Returns the query for a request that's alone in its batch.
