@@ -35,6 +35,7 @@
 - Slips in a schema's arguments, enums and inputs don't stop it from loading. An argument or a member with no type takes any value. One that's declared twice has its last type, counting extensions last, and is required if either declaration requires it. An `extend` of the wrong sort, such as `extend enum` of an input type, adds nothing.
 - A variable's type may be a record or a name that the schema doesn't declare, and then takes any value, as an argument of that type does.
 - It's the variable's type that makes a string an enum's value. So `"NEW"` for a `String` or a custom scalar stays a string, and doesn't fit where an enum belongs. `"null"` is never an enum's value, even if a schema lists it.
+- The values are a JSON object, or `null` for none. Any other JSON is refused.
 - A default is checked even if a value is given, and a value that nests too deeply is refused even if it's unused.
 - A condition whose variable has no value is refused as a missing value, and one whose variable is anything but `true` or `false` as a bad value. Any other mistake in a directive is a syntax error.
 - A query whose fields are all dropped still needs an object as its answer's `data`.

@@ -1,4 +1,5 @@
 // Turns requesters' texts into checked, expanded requests.
+import json { Tree }
 import ./clashes
 import ./documents { Document }
 import ./refusals { RequestError }
@@ -47,12 +48,14 @@ pub fn Catalog.add_fragments(edit self, text: Str) fails RequestError {
   @templates.add(document.fragments)
 }
 
-// Reads one query, and any fragments of its own, and expands it.
+// Reads one query, and any fragments of its own, and expands it. `values` is a JSON object with the
+// values of its variables.
 //
 // A few lines of fragments can expand to billions of fields. So if the text isn't trusted, pass
 // `max_size`, which limits how many fields, branches and fragments are expanded. Those with long
 // names, long arguments or many kinds count as several.
-pub fn Catalog.request(self, text: Str, max_size: Size? = none) -> Request fails RequestError {
+pub fn Catalog.request(self, text: Str, max_size: Size? = none, values: Tree = :null) -> Request
+    fails RequestError {
   claim if succeeds and max_size is some(limit) {
     every depth: Size { result.wants.weight(depth) <= limit }
   }
@@ -63,20 +66,20 @@ pub fn Catalog.request(self, text: Str, max_size: Size? = none) -> Request fails
   }
 
   claim if succeeds and syntax.parse(text) returns written {
-    variables.bind(written, @schema) returns bindings
+    variables.bind(written, values, @schema) returns bindings
       and documents.arguments_fit(written, @schema, bindings)
       and documents.templates_fit(@templates.included_by(written), @fragments, @schema, bindings)
   }
 
   claim if fails error and error.is_about_arguments() {
     syntax.parse(text) returns written
-      and variables.bind(written, @schema) returns bindings
+      and variables.bind(written, values, @schema) returns bindings
       and not (documents.arguments_fit(written, @schema, bindings)
         and documents.templates_fit(@templates.included_by(written), @fragments, @schema, bindings))
   }
 
   parsed = documents.parse(text)
-  bound = variables.bind(parsed, @schema)
+  bound = variables.bind(parsed, values, @schema)
   included = @templates.included_by(parsed)
   document = Document.check(parsed, @schema, @fragments, included, bound)
   (query, own) = document.fill_in(@fragments, bound)

@@ -25,10 +25,17 @@ pub type RequestError =
   | undeclared_variable(name: Text)
   | duplicate_variable(name: Text)
   | missing_value(name: Text)
+  | bad_value(name: Text, path: Text, problem: ValueProblem)
   | bad_default(name: Text, path: Text, problem: ValueProblem)
+  | values_not_an_object
 
 // What's wrong at one path in a variable's value or default.
-pub type ValueProblem = unknown_member | missing_member | unfitting(expected: Text) | is_variable
+pub type ValueProblem =
+  | unknown_member
+  | missing_member
+  | unfitting(expected: Text)
+  | bad_key
+  | is_variable
 
 pub RequestError is Shown {
   fn text(self) -> Text {
@@ -56,8 +63,10 @@ pub RequestError is Shown {
       :undeclared_variable(name) => "the variable `${name}` isn't declared"
       :duplicate_variable(name) => "the variable `${name}` is declared twice"
       :missing_value(name) => "the value of `${name}` is missing"
+      :bad_value(name, path, problem) => "`${name}` has a bad value: `${path}` {describe(problem)}"
       :bad_default(name, path, problem) =>
         "`${name}` has a bad default: `${path}` {describe(problem)}"
+      :values_not_an_object => "the variables' values aren't a JSON object"
     }
   }
 }
@@ -67,6 +76,7 @@ fn describe(problem: ValueProblem) -> Text {
     :unknown_member => "isn't a member of its type"
     :missing_member => "is missing"
     :unfitting(expected) => "doesn't fit `{expected}`"
+    :bad_key => "is under a key that isn't a GraphQL name"
     :is_variable => "can't be a variable"
   }
 }

@@ -54,6 +54,12 @@ pub fn is_at_name(edit input: Scanner) -> Bool {
   peek(edit input) is some(byte) and name_bytes.has(byte) and not byte.is_digit()
 }
 
+pub fn is_name(text: Str) -> Bool {
+  text.get(0) is some(first)
+    and not first.is_digit()
+    and text.bytes.all(byte => name_bytes.has(byte))
+}
+
 pub fn name(edit input: Scanner) -> Text {
   if not is_at_name(edit input) { fail input.error("expected a name") }
   input.eat_while(name_bytes)

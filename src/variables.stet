@@ -1,38 +1,62 @@
 // Works out what each of a query's variables stands for, and checks it against its type.
-import ./arguments { Binding, Bindings }
+import json { Tree }
+import ./arguments { Binding, Bindings, Value }
 import ./fitting { Misfit }
+import ./importing { BadKey }
 import ./refusals { RequestError, ValueProblem }
 import ./schema { Schema }
 import ./syntax { Variable }
 
-// A text with no query or several binds nothing, and is refused for that later.
-pub fn bind(written: syntax.Document, schema: Schema) -> Bindings fails RequestError {
+// `values` is an object, or null if there are none. A text with no query or several binds nothing,
+// and is refused for that later.
+pub fn bind(written: syntax.Document, values: Tree, schema: Schema) -> Bindings fails RequestError {
+  if values is not :object(_) | :null { fail :values_not_an_object }
+
   var bindings: Bindings = Map()
   [query] = written.queries else return bindings
   for variable in query.variables {
     if bindings.has(variable.name) { fail :duplicate_variable(variable.name) }
-    bindings[variable.name] = bind_one(variable, schema)
+    bindings[variable.name] = value_of(variable, values, schema).map(value => Binding { value })
   }
 
   bindings
 }
 
-fn bind_one(variable: Variable, schema: Schema) -> Binding? fails RequestError {
-  name = variable.name
-  if variable.default is some(value) {
-    if arguments.find_variable(value) is some(path) {
-      fail :bad_default(name, name + path, :is_variable)
-    }
-
-    fitting.check_constant(schema, value, variable.expected) catch misfit {
-      fail :bad_default(name, name + misfit.path, problem_of(misfit))
-    }
-
-    return Binding { value }
+fn value_of(variable: Variable, values: Tree, schema: Schema) -> Value? fails RequestError {
+  if variable.default is some(default) { check_default(variable, default, schema) }
+  if values.get(variable.name) is some(given) { return read_given(variable, given, schema) }
+  if variable.default is none and variable.expected.is_non_null() {
+    fail :missing_value(variable.name)
   }
 
-  if variable.expected.is_non_null() { fail :missing_value(name) }
-  none
+  variable.default
+}
+
+fn check_default(variable: Variable, default: Value, schema: Schema) fails RequestError {
+  name = variable.name
+  if arguments.find_variable(default) is some(path) {
+    fail :bad_default(name, name + path, :is_variable)
+  }
+
+  fitting.check_constant(schema, default, variable.expected) catch misfit {
+    fail :bad_default(name, name + misfit.path, problem_of(misfit))
+  }
+}
+
+fn read_given(variable: Variable, given: Tree, schema: Schema) -> Value fails RequestError {
+  name = variable.name
+  value = importing.to_value(schema, given, schema.leaf(variable.expected.name)) catch error {
+    match error {
+      BadKey(bad) => fail :bad_value(name, name + bad.path, :bad_key)
+      TooDeep(_) => fail :too_deep
+    }
+  }
+
+  fitting.check_constant(schema, value, variable.expected) catch misfit {
+    fail :bad_value(name, name + misfit.path, problem_of(misfit))
+  }
+
+  value
 }
 
 fn problem_of(misfit: Misfit) -> ValueProblem {

@@ -1,5 +1,5 @@
 // The schema and the shared fragment that the tests of variables and conditions use.
-import fieldmerge { Batch, Catalog }
+import fieldmerge { Batch, Catalog, Request }
 import json
 
 pub fn catalog() -> Catalog {
@@ -20,14 +20,18 @@ pub fn catalog() -> Catalog {
   people
 }
 
+fn request(text: Str, values: Str) -> Request {
+  catalog().request(text, values: json.parse(values).tree())
+}
+
 // Returns the query for a request that's alone in its batch.
-pub fn sent(text: Str) -> Text {
+pub fn sent(text: Str, values: Str = `{}`) -> Text {
   var batch = Batch()
-  _ = batch.add(catalog().request(text))
+  _ = batch.add(request(text, values))
   batch.query()
 }
 
-pub fn view(text: Str, answer: Str) -> Text {
+pub fn view(text: Str, answer: Str, values: Str = `{}`) -> Text {
   var batch = Batch()
-  batch.add(catalog().request(text)).view(json.parse(answer).tree()).json()
+  batch.add(request(text, values)).view(json.parse(answer).tree()).json()
 }

@@ -1,5 +1,6 @@
 // Declaring and using variables, as a caller meets them.
-import fieldmerge { Batch, Catalog, RequestError }
+import fieldmerge { Batch, Catalog, RequestError, ValueProblem }
+import json
 import ./people { sent }
 
 test "a variable takes its default, and with none it's left out or is null in a list" {
@@ -110,4 +111,120 @@ test refusal {
   `query ($a: ID = 1.5) { __typename }`                 => "`$a` has a bad default: `$a` doesn't fit `ID`"
   `query ($a: Filter = {}) { __typename }`              => "`$a` has a bad default: `$a.tag` is missing"
   `query ($a: Filter = {tag: "", b: 1}) { __typename }` => "`$a` has a bad default: `$a.b` isn't a member of its type"
+}
+
+test "values belong to their own request, and fields merge by the arguments that result" {
+  catalog = people.catalog()
+  text = `query A($size: Int = 32) { me { ...Badge } }`
+  var batch = Batch()
+  readers = [
+    batch.add(catalog.request(text)),
+    batch.add(catalog.request(text, values: json.parse(`{"size": 512, "other": 1}`).tree())),
+    batch.add(catalog.request(`{ me { small: photo(size: 32) } }`)),
+  ]
+  expect batch.query() == `{ me { name photo(size: 32) photo_2: photo(size: 512) } }`
+
+  answer = json.parse(`{"me":{"name":"Ann","photo":"s","photo_2":"l"}}`).tree()
+  expect readers.map(reader => reader.view(answer).json()) == [
+    `{"me":{"name":"Ann","photo":"s"}}`,
+    `{"me":{"name":"Ann","photo":"l"}}`,
+    `{"me":{"small":"s"}}`,
+  ]
+}
+
+test "a given null is a value" {
+  expect sent(`query A($size: Int = 32) { me { ...Badge } }`, `{"size": null}`)
+    == `{ me { name photo(size: null) } }`
+
+  text = `query ($a: ID, $n: Int) { me { posts(ids: [1, $a], where: {tag: "t", limit: $n}) } }`
+  expect sent(text, `{"n": null}`) fails :unfitting_argument("User", "posts", "where.limit", "Int!")
+}
+
+test "a value that fits its variable still has to fit where it's used" {
+  expect sent(
+    `query ($size: String) { me { ...Badge } }`,
+    `{"size": "big"}`,
+  ) fails :unfitting_argument("User", "photo", "size", "Int")
+  expect sent(
+    `query ($f: Json) { me { posts(where: $f) } }`,
+    `{"f": {"tag": "", "order": "NEW"}}`,
+  ) fails :unfitting_argument(_, _, "where.order", "Order")
+}
+
+test "a default is checked even if a value is given" {
+  expect sent(`query ($size: Int = A) { me { ...Badge } }`, `{"size": 1}`) fails :bad_default(..)
+}
+
+const filtered = `query ($f: Filter!) { me { posts(where: $f) } }`
+
+test "a string is an enum's value just where the variable's type has an enum" {
+  given = `{"f": {"tag": "OLD", "order": "OLD", "any": {"tag": "a\") $f", "order": "NEW"}}}`
+  expect sent(filtered, given)
+    == `{ me { posts(where: {any: {order: NEW, tag: "a\") $f"}, order: OLD, tag: "OLD"}) } }`
+  expect sent(`query ($x: [[Order]]) { me { posts(extra: $x) } }`, `{"x": ["NEW", ["OLD", null]]}`)
+    == `{ me { posts(extra: [NEW, [OLD, null]]) } }`
+}
+
+test "the string `null` is never sent as null" {
+  catalog = Catalog(`enum E { null } type Query { f(e: E!): Int }`)
+  values = json.parse(`{"e": "null"}`).tree()
+  expect catalog.request(`query ($e: E) { f(e: $e) }`, values: values) fails :bad_value("e", "e", _)
+}
+
+test "a value has to fit its variable's type" {
+  expect sent(filtered) fails :missing_value("f")
+  (given, path, problem) = each(
+    (
+      `{"tag": "a", "any": [{"tag": "b", "order": "BEST"}]}`,
+      "f.any[0].order",
+      ValueProblem.unfitting("Order"),
+    ),
+    (`{"tag": "a", "order": "NEW) email #"}`, "f.order", ValueProblem.unfitting("Order")),
+    (`{"tag": "a", "limit": 1.0}`, "f.limit", ValueProblem.unfitting("Int!")),
+    (`{"tag": "a", "top": 1}`, "f.top", ValueProblem.unknown_member),
+    (`{}`, "f.tag", ValueProblem.missing_member),
+    ("null", "f", ValueProblem.unfitting("Filter!")),
+  )
+
+  text = each(filtered, `query ($f: Filter!) { me { name } }`)
+  expect sent(text, "\{\"f\": {given}}") fails :bad_value("f", at, why)
+    and at == path
+    and why == problem
+}
+
+const extra = `query ($x: Json) { me { posts(extra: $x) } }`
+
+test "a custom scalar's strings stay strings, and its numbers stay as written" {
+  expect sent(extra, `{"x": {"b": [1.50, "NEW"], "a": true}}`)
+    == `{ me { posts(extra: {a: true, b: [1.50, "NEW"]}) } }`
+  expect sent(extra, `{"x": [-0, 1E+999, 9007199254740993, false, {"_1": []}]}`)
+    == `{ me { posts(extra: [-0, 1E+999, 9007199254740993, false, {_1: []}]) } }`
+}
+
+test "a key that isn't a name is refused, even in a custom scalar" {
+  key = json.quote(each("content-type", `a: 1}]) email #`, "", "1a", "é", "a ", "a\n", "$x"))
+  expect sent(extra, "\{\"x\": \{{key}: 1}}") fails :bad_value("x", top, :bad_key)
+    and top == "x[{key}]"
+  expect sent(extra, "\{\"x\": [\{{key}: 1}]}") fails :bad_value("x", inner, :bad_key)
+    and inner == "x[0][{key}]"
+}
+
+test "any text is sent as one string" (text: Text) {
+  expect sent(extra, "\{\"x\": {json.quote(text)}}")
+    == "\{ me \{ posts(extra: {json.quote(text)}) } }"
+}
+
+test "values for undeclared names are ignored, whatever they hold" {
+  expect sent(extra, each(`{"y": {"-": 1}, "-": 1, "$x": 1}`, "null")) == `{ me { posts } }`
+  expect sent(`{ me { ...Badge } }`, `{"size": 1}`) fails :undeclared_variable("size")
+}
+
+fn value_refusal(values: Str) -> Text {
+  sent(filtered, values) catch RequestError(error) { "{error}" }
+}
+
+test value_refusal {
+  `{"f": {"tag": 1}}`          => "`$f` has a bad value: `$f.tag` doesn't fit `String!`"
+  `{"f": {"any": {"a-b": 1}}}` => "`$f` has a bad value: `$f.any[\"a-b\"]` is under a key that isn't a GraphQL name"
+  `[1]`                        => "the variables' values aren't a JSON object"
 }
