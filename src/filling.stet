@@ -4,7 +4,7 @@
 // This is done once, before the items are expanded, so what's dropped costs nothing there.
 import ./arguments { Bindings, Value }
 import ./refusals { RequestError }
-import ./syntax { Directive, Item }
+import ./syntax { Item }
 
 // Spells arguments with their variables' values, deletes what's dropped, and leaves no conditional
 // item at any depth. Mistakes with variables are refused even in what's dropped.
@@ -25,7 +25,7 @@ pub fn fill_in(edit items: List<Item>, bindings: Bindings) fails RequestError {
     }
   }
 
-  if items.any(item => item is :conditional(..)) { items = kept(replace(edit items, [])) }
+  if items.any(item => item is :conditional(..)) { items = kept(replace(edit items, []), bindings) }
 }
 
 fn check_uses(value: Value, bindings: Bindings) fails RequestError {
@@ -37,11 +37,13 @@ fn check_uses(value: Value, bindings: Bindings) fails RequestError {
   }
 }
 
-fn kept(take items: List<Item>) -> List<Item> {
+fn kept(take items: List<Item>, bindings: Bindings) -> List<Item> fails RequestError {
   var left = List<Item>()
   for item in take items {
     match take item {
-      :conditional(directive, inner) => if keeps(directive) { left.append(inner) }
+      :conditional(directive, inner) => if is_true(directive.test, bindings) == directive.keeps_if {
+        left.append(inner)
+      }
       other => left.push(other)
     }
   }
@@ -49,4 +51,13 @@ fn kept(take items: List<Item>) -> List<Item> {
   left
 }
 
-fn keeps(directive: Directive) -> Bool { (directive.test is :word("true")) == directive.keeps_if }
+fn is_true(test: Value, bindings: Bindings) -> Bool fails RequestError {
+  :variable(name) = test else return test is :word("true")
+  entry = bindings.get(name) else fail :undeclared_variable(name)
+  binding = entry else fail :missing_value(name)
+  match binding.value {
+    :word("true") => true
+    :word("false") => false
+    else => fail :bad_value(name, name, :unfitting("Boolean!"))
+  }
+}

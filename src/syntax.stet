@@ -20,7 +20,8 @@ pub type Item =
   | spread(Text)
   | conditional(Directive, List<Item>)
 
-// `@include` keeps its item if its test is true, and `@skip` if it's false.
+// `@include` keeps its item if its test is true, and `@skip` if it's false. The test is `true`,
+// `false` or a variable.
 pub data Directive { keeps_if: Bool, test: Value }
 
 pub data Variable { name: Text, expected: FieldType, default: Value? }
@@ -130,7 +131,7 @@ fn parse_directives(edit input: Scanner) -> List<Directive> {
       fail input.error_at(start, "`@{name}` is given twice")
     }
 
-    test = test_of(arguments.parse(edit input))
+    test = test_of(arguments.parse(edit input, allows_variables: true))
       else fail input.error_at(start, "`@{name}` takes just `if`, which is a `Boolean!`")
     directives.push(Directive { keeps_if, test })
   }
@@ -140,7 +141,7 @@ fn parse_directives(edit input: Scanner) -> List<Directive> {
 
 fn test_of(given: Members) -> Value? {
   test = try given.get("if")
-  if given.size == 1 and test is :word("true" | "false") { test } else { none }
+  if given.size == 1 and test is :word("true" | "false") | :variable(_) { test } else { none }
 }
 
 fn refuse_directive(edit input: Scanner) {

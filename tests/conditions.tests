@@ -93,3 +93,48 @@ test "other directives and arguments are refused, and so are mistakes in dropped
     "A", "A",
   ])
 }
+
+test "a condition may be a variable, and the order follows what's left" {
+  text = `query ($full: Boolean!) { me { email @include(if: $full) name ... @skip(if: $full) { boss { name } } email } }`
+  answer = `{"me":{"boss":{"name":"Bo"},"email":"a","name":"Ann"}}`
+  (values, query, seen) = each(
+    (`{"full": true}`, `{ me { email name } }`, `{"me":{"email":"a","name":"Ann"}}`),
+    (
+      `{"full": false}`,
+      `{ me { name boss { name } email } }`,
+      `{"me":{"name":"Ann","boss":{"name":"Bo"},"email":"a"}}`,
+    ),
+  )
+
+  expect sent(text, values) == query and view(text, answer, values) == seen
+}
+
+test "fields clash by the arguments that result, and only if they're kept" {
+  text = `query ($a: Int, $b: Int, $two: Boolean = true) { me { photo(size: $a) photo(size: $b) @include(if: $two) } }`
+  expect sent(text, `{"a": 1, "b": 2}`) fails :clash("me.photo", "photo(size: 1)", "photo(size: 2)")
+  expect sent(text, `{"a": 1, "b": 1}`) == `{ me { photo(size: 1) } }`
+  expect sent(text, `{"a": 1, "b": 2, "two": false}`) == `{ me { photo(size: 1) } }`
+}
+
+test "a condition's variable has to be true or false, even where it decides nothing" {
+  var catalog = people.catalog()
+  catalog.add_fragments(`fragment Shared on User { name @skip(if: $on) }`)
+  body = each(
+    `{ me { name @include(if: $on) } }`,
+    `{ me { name @skip(if: true) @include(if: $on) } }`,
+    `{ me { name @include(if: $on) @skip(if: true) } }`,
+    `{ me { ...Shared @skip(if: true) } }`,
+    `{ me { name } } fragment Unused on User { ...Shared }`,
+  )
+
+  text = `query ($on: Boolean)` + body
+  expect catalog.request(body) fails :undeclared_variable("on")
+  expect catalog.request(text) fails :missing_value("on")
+  expect catalog.request(text, values: json.parse(`{"on": null}`).tree()) fails :bad_value(
+    "on",
+    "on",
+    :unfitting("Boolean!"),
+  )
+  expect catalog.request(`query ($on: String = "true")` + body) fails :bad_value("on", "on", _)
+  expect catalog.request(`query ($on: Json = true)` + body) succeeds
+}
