@@ -25,7 +25,48 @@ pub type Members = Map<Text, Value>
 
 // What each of one request's variables stands for. One that has no value is bound to none.
 pub type Bindings = Map<Text, Binding?>
-pub data Binding { value: Value }
+pub data Binding { value: Value, spelling: Frozen<Text>, depth: Size }
+
+// Arguments as text. Each piece is some text and then a variable's value, which is shared among its
+// uses. So the text's size can be counted before any memory is spent on it.
+pub data Spelling { pieces: List<(Text, Frozen<Text>)> = [], end: Text = "" }
+
+pub fn Spelling.size(self) -> Size {
+  @pieces.sum(piece => piece.0.size + piece.1.size) + @end.size
+}
+
+pub fn Spelling.joined(self) -> Text {
+  claim result.size == @size()
+
+  var text = ""
+  for (before, value) in @pieces {
+    text.add(before)
+    text.add(value.value)
+  }
+
+  text.add(@end)
+  text
+}
+
+// The value can't hold a variable.
+pub fn Binding.new(take value: Value) -> Binding {
+  var out = Spelling {}
+  write_value(edit out, value, Map())
+  depth = depth_of(value)
+  Binding { value, spelling: Frozen.of(take out.end), depth }
+}
+
+// Counts levels as `parse_value` does.
+fn depth_of(value: Value) -> Size {
+  var deepest: Size = 0
+  match value {
+    :list(items) => for item in items { deepest = max(deepest, depth_of(item)) }
+    :object(members) => for _, member in members { deepest = max(deepest, depth_of(member)) }
+    :null | :word(_) | :number(_) | :string(_) | :variable(_) => {}
+  }
+
+  deepest + 1
+}
 
 // Reads arguments with their parentheses, if there are any.
 pub fn parse(edit input: Scanner, allows_variables: Bool = false) -> Members {
@@ -107,8 +148,8 @@ pub fn is_left_out(value: Value, bindings: Bindings) -> Bool {
 
 // Writes arguments with their parentheses, and with the values of their variables. Returns an empty
 // text if there are none. A variable that isn't among the bindings is written as it is.
-pub fn spell(given: Members, bindings: Bindings = Map()) -> Text {
-  var out = ""
+pub fn spell(given: Members, bindings: Bindings = Map()) -> Spelling {
+  var out = Spelling {}
   if given.any((_, value) => not is_left_out(value, bindings)) {
     write_members(edit out, "(", given, ")", bindings)
   }
@@ -116,39 +157,45 @@ pub fn spell(given: Members, bindings: Bindings = Map()) -> Text {
   out
 }
 
-fn write_members(edit out: Text, opener: Str, members: Members, closer: Str, bindings: Bindings) {
-  out.add(opener)
+fn write_members(
+  edit out: Spelling,
+  opener: Str,
+  members: Members,
+  closer: Str,
+  bindings: Bindings,
+) {
+  out.end.add(opener)
   var is_first = true
   for name in members.keys().sorted() {
     member = members[name]
     if is_left_out(member, bindings) { continue }
-    if not replace(edit is_first, false) { out.add(", ") }
-    out.add("{name}: ")
+    if not replace(edit is_first, false) { out.end.add(", ") }
+    out.end.add("{name}: ")
     write_value(edit out, member, bindings)
   }
 
-  out.add(closer)
+  out.end.add(closer)
 }
 
-fn write_value(edit out: Text, value: Value, bindings: Bindings) {
+fn write_value(edit out: Spelling, value: Value, bindings: Bindings) {
   match value {
     :variable(name) => match bindings.get(name) {
-      some(some(binding)) => write_value(edit out, binding.value, Map())
-      some(none) => out.add("null")
-      none => out.add("${name}")
+      some(some(binding)) => out.pieces.push((replace(edit out.end, ""), binding.spelling))
+      some(none) => out.end.add("null")
+      none => out.end.add("${name}")
     }
-    :null => out.add("null")
-    :word(written) | :number(written) => out.add(written)
-    :string(text) => out.add(json.quote(text))
+    :null => out.end.add("null")
+    :word(written) | :number(written) => out.end.add(written)
+    :string(text) => out.end.add(json.quote(text))
     :object(members) => write_members(edit out, "\{", members, "}", bindings)
     :list(items) => {
-      out.add("[")
+      out.end.add("[")
       for at, item in items {
-        if at > 0 { out.add(", ") }
+        if at > 0 { out.end.add(", ") }
         write_value(edit out, item, bindings)
       }
 
-      out.add("]")
+      out.end.add("]")
     }
   }
 }

@@ -1,6 +1,6 @@
 fn canonical(text: Str) -> Text {
   var input = scan.new(text)
-  spelling = spell(parse(edit input))
+  spelling = spell(parse(edit input)).joined()
   input.expect_end()
   spelling
 }

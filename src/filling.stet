@@ -5,6 +5,7 @@
 import ./arguments { Bindings, Value }
 import ./refusals { RequestError }
 import ./syntax { Item }
+import ./tokens { max_nesting }
 
 // Spells arguments with their variables' values, deletes what's dropped, and leaves no conditional
 // item at any depth. Mistakes with variables are refused even in what's dropped.
@@ -13,7 +14,7 @@ pub fn fill_in(edit items: List<Item>, bindings: Bindings) fails RequestError {
     match edit item {
       :field(field) => {
         if arguments.has_variables(field.given) {
-          for _, value in field.given { check_uses(value, bindings) }
+          for _, value in field.given { check_uses(value, 0, bindings) }
           field.arguments = arguments.spell(field.given, bindings)
         }
 
@@ -28,11 +29,15 @@ pub fn fill_in(edit items: List<Item>, bindings: Bindings) fails RequestError {
   if items.any(item => item is :conditional(..)) { items = kept(replace(edit items, []), bindings) }
 }
 
-fn check_uses(value: Value, bindings: Bindings) fails RequestError {
+// `around` counts the lists and objects that the value is in.
+fn check_uses(value: Value, around: Size, bindings: Bindings) fails RequestError {
   match value {
-    :variable(name) => if not bindings.has(name) { fail :undeclared_variable(name) }
-    :list(items) => for item in items { check_uses(item, bindings) }
-    :object(members) => for _, member in members { check_uses(member, bindings) }
+    :variable(name) => {
+      entry = bindings.get(name) else fail :undeclared_variable(name)
+      if entry is some(binding) and around + binding.depth > max_nesting { fail :too_deep }
+    }
+    :list(items) => for item in items { check_uses(item, around + 1, bindings) }
+    :object(members) => for _, member in members { check_uses(member, around + 1, bindings) }
     :null | :word(_) | :number(_) | :string(_) => {}
   }
 }

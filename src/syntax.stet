@@ -1,12 +1,12 @@
 // Reads requests and fragments as they're written, without looking at the schema.
 import scan { Scanner }
-import ./arguments { Members, Value }
+import ./arguments { Members, Spelling, Value }
 import ./declarations { FieldType }
 import ./tokens { max_nesting }
 
 // `name` is the alias, or else the field's own name. `arguments` is the canonical spelling of
 // what's `given`. A leaf has no items.
-pub data Field { name: Text, field: Text, given: Members, arguments: Text, items: List<Item> }
+pub data Field { name: Text, field: Text, given: Members, arguments: Spelling, items: List<Item> }
 
 // Items that apply only to records of one type.
 pub data Fragment { on: Text, items: List<Item> }

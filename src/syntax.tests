@@ -1,5 +1,5 @@
 fn leaf(name: Str) -> Item {
-  :field(Field { name, field: name, given: Map(), arguments: "", items: [] })
+  :field(Field { name, field: name, given: Map(), arguments: Spelling {}, items: [] })
 }
 
 test "every sort of item is read, in order" {
@@ -15,7 +15,7 @@ test "every sort of item is read, in order" {
           name: "big",
           field: "photo",
           given: Members.of_pairs([("w", :number("2")), ("h", :number("1"))]),
-          arguments: "(h: 1, w: 2)",
+          arguments: Spelling { end: "(h: 1, w: 2)" },
           items: [leaf("url")],
         }),
         :spread("online"),

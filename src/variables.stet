@@ -16,7 +16,7 @@ pub fn bind(written: syntax.Document, values: Tree, schema: Schema) -> Bindings 
   [query] = written.queries else return bindings
   for variable in query.variables {
     if bindings.has(variable.name) { fail :duplicate_variable(variable.name) }
-    bindings[variable.name] = value_of(variable, values, schema).map(value => Binding { value })
+    bindings[variable.name] = value_of(variable, values, schema).map(value => Binding(value))
   }
 
   bindings

@@ -68,12 +68,12 @@ pub spec fn Wants.weight(self, depth: Int) -> Int {
 spec fn Want.weight(self, depth: Int) -> Int {
   decreases (depth, 0)
 
-  own = field_weight(@name, @call.field, @call.arguments) + scope_weight(@scope)
+  own = field_weight(@name, @call.field, @call.arguments.size) + scope_weight(@scope)
   if depth > 0 and @inner is some(inner) { own + inner.weight(depth - 1) } else { own }
 }
 
-spec fn field_weight(name: Str, field: Str, arguments: Str) -> Int {
-  1 + (name.size + field.size + arguments.size) / 100
+spec fn field_weight(name: Str, field: Str, arguments_size: Int) -> Int {
+  1 + (name.size + field.size + arguments_size) / 100
 }
 
 // A field in a branch keeps the branch's conditions, and is picked once for each of its kinds.
@@ -154,7 +154,7 @@ fn Expander.add_field(edit self, edit wants: Wants, outer: Scope, written_on: St
   claim @size >= old @size
 
   // `add_items` has already counted the field itself.
-  spec counted = field_weight(asked.name, asked.field, asked.arguments)
+  spec counted = field_weight(asked.name, asked.field, asked.arguments.size())
   claim if succeeds {
     grows_by_at_most(old wants, wants, counted + @size - old @size)
   }
@@ -166,7 +166,7 @@ fn Expander.add_field(edit self, edit wants: Wants, outer: Scope, written_on: St
     @grow(scope.conditions.size / conditions_per_unit + scope.kinds.size / picks_per_unit)
   }
 
-  call = Call { field: asked.field, arguments: asked.arguments }
+  call = Call { field: asked.field, arguments: asked.arguments.joined() }
   mention = Mention { name: asked.name, call, conditions: scope.conditions }
   edit want = wants.fields.get_or_insert_by(mention, () => {
     returns = @field_type(scope.type_name(), asked.field)
@@ -206,10 +206,11 @@ fn Expander.grow(edit self, amount: Size) fails RequestError {
   @size += amount
 }
 
-// Returns how many bytes of the requester's text are copied each time that this item is expanded.
+// Returns how many bytes of the requester's text and values are copied each time that this item is
+// expanded.
 fn text_size(item: Item) -> Size {
   match item {
-    :field(asked) => asked.name.size + asked.field.size + asked.arguments.size
+    :field(asked) => asked.name.size + asked.field.size + asked.arguments.size()
     :spread(name) => name.size
     :branch(_) | :group(_) | :conditional(..) => 0
   }

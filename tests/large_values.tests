@@ -1,0 +1,103 @@
+// Values that are large or deep, or are used many times.
+import fieldmerge { Batch, Catalog, Request, RequestError }
+import json { Tree }
+import ./people
+
+fn limited(text: Str, value: Tree, max_size: Size = 10_000) -> Request {
+  people.catalog().request(text, max_size, json.from_members([("s", value)]))
+}
+
+fn in_ids(count: Size) -> Text { "posts(ids: [{"$s ".repeat(count)}])" }
+
+fn letters(count: Size) -> Tree { :text("x".repeat(count)) }
+
+test "a value counts against max_size at each use" {
+  text = `query ($s: ID) { me { HERE } }`
+  long = letters(500_000)
+  expect limited(text.replace("HERE", in_ids(1)), long) succeeds
+
+  uses = each(in_ids(2), in_ids(100_000), "a: {in_ids(1)} b: {in_ids(1)}")
+  expect limited(text.replace("HERE", uses), long) fails :too_large(10_000)
+}
+
+test "so does a default, and a value in a fragment that's expanded twice" {
+  long = json.quote("x".repeat(500_000))
+  expect limited(
+    "query ($t: ID = {long}) \{ me \{ posts(ids: [$t $t]) } }",
+    :null,
+  ) fails :too_large(10_000)
+
+  text = `query ($s: ID) { me { ...A boss { ...A } } } fragment A on User { posts(ids: $s) }`
+  expect limited(text, letters(500_000)) fails :too_large(10_000)
+}
+
+test "it counts just as if it were written there, whatever its variable is called" {
+  // With its name twice, `posts(ids: ["", null])` takes 27 bytes.
+  (length, size) = each((72, 2), (73, 3))
+  other = "$" + "long".repeat(100)
+  text = "query ($s: ID, {other}: ID) \{ me \{ posts(ids: [$s, {other}], extra: {other}) } }"
+  expect limited(text, letters(length), size) succeeds
+  expect limited(text, letters(length), size - 1) fails :too_large(_)
+}
+
+test "a large value costs nothing where it's dropped or unused" {
+  text = each(
+    `{ me { name HERE @skip(if: true) } }`,
+    `{ me { name } ... on User { HERE } }`,
+    `{ me { name } } fragment Unused on User { HERE }`,
+  )
+
+  var batch = Batch()
+  _ = batch.add(
+    limited("query ($s: ID) " + text.replace("HERE", in_ids(100_000)), letters(500_000))
+  )
+  expect batch.query() == `{ me { name } }`
+}
+
+fn in_lists(count: Size, inner: Str) -> Text { "[".repeat(count) + inner + "]".repeat(count) }
+
+fn deep_tree(text: Str) -> Tree {
+  json.parse_with(text, json.Options { max_depth: 10_000 }).tree()
+}
+
+test "a value nests as deeply as if it were written at each use" {
+  (around, inside, last) =
+    each((0, 999, "1"), (400, 599, "[]"), (998, 0, `{"a": 1}`), (999, 0, "1"))
+  setting = each(`posts(extra: HERE)`, `posts(extra: {}) posts(extra: HERE) @skip(if: true)`)
+  text = `query ($s: Json) { me { FIELD } }`.replace("FIELD", setting)
+  for (more_around, more_inside) in [(0, 0), (1, 0), (0, 1)] {
+    value = in_lists(inside + more_inside, last)
+    use = in_lists(around + more_around, "$s")
+    given = text.replace("HERE", use)
+    written = text.replace("HERE", use.replace("$s", value.replace(`"`, "")))
+    for form in [given, written] {
+      tree: Tree = if form == given { deep_tree(value) } else { :null }
+      if more_around + more_inside == 0 {
+        expect limited(form, tree) succeeds
+      } else {
+        expect limited(form, tree) fails RequestError.too_deep
+      }
+    }
+  }
+}
+
+test "a value that's too deep is refused even if it's unused, but not if it's undeclared" {
+  deep = deep_tree(in_lists(9000, "1"))
+  expect limited(`query ($s: Json) { me { name } }`, deep) fails RequestError.too_deep
+  expect limited(`{ me { name } }`, deep) succeeds
+}
+
+test "the deepest value goes in the deepest request, with directives at every level" {
+  catalog = Catalog(`input In { a: [In] } type Query { next: Query, id(a: In): Int }`)
+  both = "@skip(if: false) @include(if: true)"
+  outer = "\{ next {both} ".repeat(999) + `{ id(a: HERE) }` + " }".repeat(999)
+  value = `{"a": `.repeat(999) + "null" + "}".repeat(999)
+  values = json.from_members([("s", deep_tree(value))])
+
+  var batch = Batch()
+  _ = batch.add(catalog.request("query ($s: In) " + outer.replace("HERE", "$s"), values: values))
+  expect batch.query() == outer.replace(both + " ", "").replace("HERE", value.replace(`"`, ""))
+
+  deeper = outer.replace("HERE", value.replace(`"`, "").replace("null", "$s"))
+  expect catalog.request("query ($s: In) " + deeper, values: values) fails RequestError.too_deep
+}
