@@ -19,9 +19,12 @@ pub fn FieldType.list_depth(self) -> Size { @wrapping.count("[") }
 pub fn FieldType.is_non_null(self) -> Bool { @wrapping.ends_with("!") }
 
 // Returns the type of a list's items, or none if this isn't a list.
-pub fn FieldType.item_type(self) -> FieldType? {
-  rest = try @wrapping.trim_suffix("!").strip_prefix("[")
-  FieldType { name: @name, wrapping: rest.trim_suffix("]") }
+pub spec fn FieldType.item_type(self) -> FieldType? {
+  FieldType { name: @name, wrapping: try item_wrapping(@wrapping) }
+}
+
+pub fn item_wrapping(wrapping: Str) -> Str? {
+  (try wrapping.trim_suffix("!").strip_prefix("[")).trim_suffix("]")
 }
 
 // A field's arguments, or an input type's members. The required ones are those that are non-null

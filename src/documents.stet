@@ -3,7 +3,7 @@ import scan
 import ./arguments { Bindings }
 import ./cycles
 import ./filling
-import ./fitting { Misfit }
+import ./fitting { Fitter, Misfit }
 import ./refusals { RequestError }
 import ./schema { Schema }
 import ./syntax { Field, Fragment, Item, Query }
@@ -114,7 +114,7 @@ pub fn Document.check(
     fragments[name] = fragment
   }
 
-  checker = Checker { schema, bindings, shared, own: fragments }
+  var checker = Checker { fitter: Fitter(schema, bindings), shared, own: fragments }
   var numbered = List<List<Size>>()
   for at in 0..fragments.size {
     // This ties the numbers that `cycles.find` sees to the fragments as they're written.
@@ -158,26 +158,24 @@ pub fn Document.fill_in(
   (query, fragments)
 }
 
-type Checker {
-  schema: read Schema,
-  bindings: read Bindings,
-  shared: read Map<Text, Fragment>,
-  own: read Map<Text, Fragment>,
-}
+type Checker { fitter: Fitter, shared: read Map<Text, Fragment>, own: read Map<Text, Fragment> }
 
 // Returns the positions of the document's own fragments that the items include, at any depth. A
 // shared fragment can't lead back to those, so it can't be part of a cycle.
-fn Checker.check(self, type_name: Str, items: [Item]) -> List<Size> fails RequestError {
+fn Checker.check(edit self, type_name: Str, items: [Item]) -> List<Size> fails RequestError {
   proved require every name, _ in @own { not @shared.has(name) }
   claim if succeeds { are_positions(result, items, @own) }
-  claim if succeeds { items_fit(@schema, @bindings, type_name, items) }
+  claim if succeeds {
+    items_fit(@fitter.schema, @fitter.bindings, type_name, items)
+  }
+
   claim if fails error and error.is_about_arguments() {
-    not items_fit(@schema, @bindings, type_name, items)
+    not items_fit(@fitter.schema, @fitter.bindings, type_name, items)
   }
 
   claim never fails :cycle(_)
 
-  if not @schema.is_record(type_name) { fail :unknown_type(type_name) }
+  if not @fitter.schema.is_record(type_name) { fail :unknown_type(type_name) }
 
   var included = List<Size>()
   for item in items {
@@ -194,23 +192,26 @@ fn Checker.check(self, type_name: Str, items: [Item]) -> List<Size> fails Reques
   included
 }
 
-fn Checker.check_field(self, type_name: Str, asked: Field) -> List<Size> fails RequestError {
+fn Checker.check_field(edit self, type_name: Str, asked: Field) -> List<Size> fails RequestError {
   proved require every name, _ in @own { not @shared.has(name) }
   claim if succeeds { are_positions(result, asked.items, @own) }
-  claim if succeeds { field_fits(@schema, @bindings, type_name, asked) }
+  claim if succeeds {
+    field_fits(@fitter.schema, @fitter.bindings, type_name, asked)
+  }
+
   claim if fails error and error.is_about_arguments() {
-    not field_fits(@schema, @bindings, type_name, asked)
+    not field_fits(@fitter.schema, @fitter.bindings, type_name, asked)
   }
 
   claim never fails :cycle(_)
 
-  declared =
-    @schema.declared_field(type_name, asked.field) else fail :unknown_field(type_name, asked.field)
-  fitting.check(@schema, @bindings, asked.given, declared.parameters) catch misfit {
+  declared = @fitter.schema.declared_field(type_name, asked.field)
+    else fail :unknown_field(type_name, asked.field)
+  @fitter.check(asked.given, declared.parameters) catch misfit {
     fail refusal_of(misfit, type_name, asked.field)
   }
 
-  match (@schema.is_record(declared.returns.name), asked.items) {
+  match (@fitter.schema.is_record(declared.returns.name), asked.items) {
     (true, []) => fail :needs_subfields(type_name, asked.field)
     (true, items) => @check(declared.returns.name, items)
     (false, []) => []

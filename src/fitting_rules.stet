@@ -24,15 +24,7 @@ spec fn has_value(bindings: Bindings, value: Value) -> Bool {
 }
 
 pub spec fn fits(schema: Schema, bindings: Bindings, value: Value, expected: FieldType) -> Bool {
-  if value is :variable(name) {
-    return match bindings.get(name) {
-      none => true
-      some(some(binding)) => fits(schema, Map(), binding.value, expected)
-      // It's a list's item, which becomes null.
-      some(none) => not expected.is_non_null()
-    }
-  }
-
+  if value is :variable(name) { return variable_fits(schema, bindings, name, expected) }
   if value is :null { return not expected.is_non_null() }
   if value is :list(items) and expected.item_type() is some(item_type) {
     return every item in items { fits(schema, bindings, item, item_type) }
@@ -46,6 +38,15 @@ pub spec fn fits(schema: Schema, bindings: Bindings, value: Value, expected: Fie
       value is :object(given) and members_fit(schema, bindings, given, members)
     some(:scalar) => expected.name is not "Int" | "Float" | "String" | "Boolean" | "ID"
       or fits_built_in(value, expected.name)
+  }
+}
+
+spec fn variable_fits(schema: Schema, bindings: Bindings, name: Str, expected: FieldType) -> Bool {
+  match bindings.get(name) {
+    none => true
+    some(some(binding)) => fits(schema, Map(), binding.value, expected)
+    // It's a list's item, which becomes null.
+    some(none) => not expected.is_non_null()
   }
 }
 

@@ -101,3 +101,39 @@ test "the deepest value goes in the deepest request, with directives at every le
   deeper = outer.replace("HERE", value.replace(`"`, "").replace("null", "$s"))
   expect catalog.request("query ($s: In) " + deeper, values: values) fails RequestError.too_deep
 }
+
+// Going through the value at each use would take minutes.
+test "a value with many parts is checked in time, however often it's used" {
+  numbers = json.parse("[{"1,".repeat(100_000)}1]").tree()
+  uses = "posts(ids: $s) ".repeat(100_000)
+  text = "query ($s: [ID]) \{ me \{ name } } fragment Unused on User \{ {uses} }"
+  expect limited(text, numbers) succeeds
+}
+
+test "a value that fits one place is still checked at another" {
+  other = each(`photo(size: $s)`, `posts(where: {tag: $s})`, `posts(ids: [$s])`)
+  text = "query ($s: Json) \{ me \{ a: posts(ids: $s) b: {other} } }"
+  expect limited(text, json.parse("[1]").tree()) fails :unfitting_argument(..)
+}
+
+// Copying the name or looking it up for each item would take minutes.
+test "a value is checked in time if its variable's type has a long name" {
+  lists = json.parse("[{"[1],".repeat(500_000)}[]]").tree()
+  expect limited("query ($s: [[{"T".repeat(2_000_000)}]]) \{ me \{ name } }", lists) succeeds
+}
+
+test "many variables get their values in time" {
+  names = List.filled_by(200_000, n => "v{n}")
+  values = json.parse("\{{names.map(name => "\"{name}\": 1").join(",")}}").tree()
+  text = "query ({names.map(name => "${name}: Int!").join(" ")}) \{ me \{ name } }"
+  expect people.catalog().request(text, values: values) succeeds
+}
+
+// Passing over them at each expansion would take minutes.
+test "what's dropped or left out isn't gone through each time that its fragment is expanded" {
+  dropped = "name @skip(if: true) ".repeat(100_000)
+  left_out = List.filled_by(100_000, n => "m{n}: $s").join(" ")
+  uses = List.filled_by(30_000, n => "a{n}: me \{ ...A }").join(" ")
+  text = "query ($s: ID) \{ {uses} } fragment A on User \{ {dropped} posts(extra: \{{left_out}}) }"
+  expect people.catalog().request(text, max_size: 90_000) succeeds
+}
