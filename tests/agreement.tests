@@ -4,7 +4,7 @@ import json
 import random { Rng }
 import ./model { Node, Run }
 import ./schemas { Schema, record_type }
-import ./values { pick }
+import ./values { Members, Value, pick }
 
 // These are all different, and most are a small slip away from another.
 const argument_lists = [
@@ -18,29 +18,50 @@ const argument_lists = [
   `(n: {a: ["} x"], b: 1})`,
 ]
 
+// These often come to one of those. `$x` always has a value, since `n` may be required.
+const with_variables = ["(n: $x)", "(n: $x, m: $y)", "(n: [0, $y])", `(n: {a: ["} x"], b: $y})`]
+
+const variable_choices = [
+  ("x", "Json!", `0 1 "1" [0,1]`),
+  ("y", "Json", "0 1 null"),
+  ("p", "Boolean!", "true false"),
+  ("q", "Boolean!", "true false"),
+]
+
+// What a random text may use. Directives come with variables.
+data Usable { fragment_count: Size, has_variables: Bool }
+
 // Writes random braces for a type. There are few aliases and arguments, so that fields often meet.
-fn braces(schema: Schema, edit rng: Rng, type_name: Str, depth: Int, fragment_count: Size) -> Text {
+fn braces(schema: Schema, edit rng: Rng, type_name: Str, depth: Int, usable: Usable) -> Text {
   var items = List<Text>()
   for _ in 0..=rng.below(3) {
     // Most branches are impossible at the root, so it has more fields.
     is_field = depth <= 0 or (type_name == "Query" and rng.below(4) > 0)
     roll = if is_field { 9 } else { rng.below(11) }
+    marks = random_directives(edit rng, usable)
     if roll < 3 {
       on = random_type(schema, edit rng)
-      items.push("... on {on} {braces(schema, edit rng, on, depth - 1, fragment_count)}")
-    } else if roll < 5 and fragment_count > 0 {
-      items.push("...F{rng.below(fragment_count)}")
+      items.push("... on {on}{marks} {braces(schema, edit rng, on, depth - 1, usable)}")
+    } else if roll < 5 and usable.fragment_count > 0 {
+      items.push("...F{rng.below(usable.fragment_count)}{marks}")
     } else if roll == 5 {
-      items.push("... {braces(schema, edit rng, type_name, depth - 1, fragment_count)}")
+      items.push("... {marks} {braces(schema, edit rng, type_name, depth - 1, usable)}")
     } else {
-      items.push(field(schema, edit rng, type_name, depth, fragment_count))
+      items.push(field(schema, edit rng, type_name, depth, usable, marks))
     }
   }
 
   "\{ {items.join(" ")} }"
 }
 
-fn field(schema: Schema, edit rng: Rng, type_name: Str, depth: Int, fragment_count: Size) -> Text {
+fn field(
+  schema: Schema,
+  edit rng: Rng,
+  type_name: Str,
+  depth: Int,
+  usable: Usable,
+  marks: Str,
+) -> Text {
   fields =
     schema.fields[type_name].filter((_, returns) => depth > 0 or record_type(returns) is none)
   name = fields.key_at(rng.below(fields.size))
@@ -51,16 +72,16 @@ fn field(schema: Schema, edit rng: Rng, type_name: Str, depth: Int, fragment_cou
   }
 
   arguments = if name != "__typename" and rng.below(5) == 0 {
-    random_arguments(edit rng)
+    random_arguments(edit rng, usable)
   } else if schema.needs_argument.has((type_name, name)) {
     argument_lists[0]
   } else {
     ""
   }
 
-  head = "{alias}{name}{arguments}"
+  head = "{alias}{name}{arguments}{marks}"
   below = record_type(fields[name]) else return head
-  "{head} {braces(schema, edit rng, below, depth - 1, fragment_count)}"
+  "{head} {braces(schema, edit rng, below, depth - 1, usable)}"
 }
 
 fn random_type(schema: Schema, edit rng: Rng) -> Text {
@@ -68,44 +89,107 @@ fn random_type(schema: Schema, edit rng: Rng) -> Text {
 }
 
 // Half are one of the first two, so that fields with arguments often merge too.
-fn random_arguments(edit rng: Rng) -> Text {
+fn random_arguments(edit rng: Rng, usable: Usable) -> Text {
+  if usable.has_variables and rng.below(2) == 0 { return pick(edit rng, with_variables) }
+
   count = if rng.below(2) == 0 { 2 } else { argument_lists.size }
   var tokens = values.tokenize(argument_lists[rng.below(count)])
   values.spell(edit rng, values.read_arguments(edit tokens))
 }
 
-// Writes fragments that may include those before them, and adds the model's reading of each.
-fn more_fragments(
-  schema: Schema,
-  edit rng: Rng,
-  count: Size,
-  edit fragments: Map<Text, Node>,
-) -> List<Text> {
-  List.filled_by(count, _ => {
-    name = "F{fragments.size}"
+fn random_directives(edit rng: Rng, usable: Usable) -> Text {
+  if not usable.has_variables { return "" }
+
+  var directives = ["skip", "include"].filter(_ => rng.below(6) == 0).map(name => {
+    " @{name}(if: {pick(edit rng, ["true", "false", "$p", "$q"])})"
+  })
+
+  rng.shuffle(edit directives)
+  directives.join("")
+}
+
+// A request's declarations, the JSON that it's given, and what its variables come to.
+data Variables { declarations: Text = "", given: Text = "null", results: Members = Map() }
+
+fn random_variables(edit rng: Rng) -> Variables {
+  var declarations = List<Text>(), given: Members = Map(), results: Members = Map()
+  for (name, type_name, choices) in variable_choices {
+    var declaration = "${name}: {type_name}"
+    has_default = rng.below(2) == 0
+    if has_default {
+      results[name] = random_choice(edit rng, choices)
+      declaration.add(" = {values.spell_value(edit rng, results[name])}")
+    }
+
+    if rng.below(2) == 0 or (not has_default and type_name.ends_with("!")) {
+      given[name] = random_choice(edit rng, choices)
+      results[name] = given[name]
+    }
+
+    declarations.push(declaration)
+  }
+
+  Variables {
+    declarations: "({declarations.join(" ")})",
+    given: values.to_json(:object(given)),
+    results,
+  }
+}
+
+fn random_choice(edit rng: Rng, choices: Str) -> Value {
+  var tokens = values.tokenize("(it: {pick(edit rng, choices.words().list())})")
+  values.read_arguments(edit tokens)["it"]
+}
+
+data Fragment { name: Text, on: Text, body: Text }
+
+fn Fragment.written(self) -> Text { "fragment {@name} on {@on} {@body}" }
+
+// Writes fragments that may include those before them.
+fn more_fragments(schema: Schema, edit rng: Rng, count: Size, earlier: Usable) -> List<Fragment> {
+  List.filled_by(count, n => {
+    usable = Usable { ..earlier, fragment_count: earlier.fragment_count + n }
     on = random_type(schema, edit rng)
-    body = braces(schema, edit rng, on, 2, fragments.size)
-    fragments[name] = :branch(on, model.parse(schema, body, on, fragments))
-    "fragment {name} on {on} {body}"
+    Fragment { name: "F{usable.fragment_count}", on, body: braces(schema, edit rng, on, 2, usable) }
   })
 }
 
-// Writes five requests, and returns those that are accepted. Their own fragments have the same
-// names as each other's.
-pub fn random_requests(schema: Schema, edit rng: Rng) -> List<(List<Node>, Request)> {
-  var catalog = Catalog(schema.text), shared = Map<Text, Node>()
-  for text in more_fragments(schema, edit rng, 3, edit shared) { catalog.add_fragments(text) }
+// Writes five requests, and returns those that are accepted. Their own fragments and variables have
+// the same names as each other's.
+pub fn random_requests(
+  schema: Schema,
+  edit rng: Rng,
+  has_variables: Bool = false,
+) -> List<(List<Node>, Request)> {
+  var catalog = Catalog(schema.text)
+  shared = more_fragments(schema, edit rng, 3, Usable { fragment_count: 0, has_variables })
+  for fragment in shared { catalog.add_fragments(fragment.written()) }
 
   var accepted = List<(List<Node>, Request)>()
   for _ in 0..5 {
-    var fragments = copy shared
-    var parts = more_fragments(schema, edit rng, rng.below(3), edit fragments)
-    query = braces(schema, edit rng, "Query", 2 + rng.below(4), fragments.size)
-    parts.push(pick(edit rng, ["", "query ", "query Page "]) + query)
+    own = more_fragments(schema, edit rng, rng.below(3), Usable {
+      fragment_count: 3,
+      has_variables,
+    })
+
+    usable = Usable { fragment_count: 3 + own.size, has_variables }
+    query = braces(schema, edit rng, "Query", 2 + rng.below(4), usable)
+    variables = if has_variables { random_variables(edit rng) } else { Variables {} }
+    var head = pick(edit rng, ["", "query ", "query Page "])
+    if has_variables and head.is_empty() { head = "query" }
+    var parts = own.map(fragment => fragment.written())
+    parts.push(head + variables.declarations + query)
     rng.shuffle(edit parts)
 
-    nodes = model.parse(schema, query, "Query", fragments)
-    request = catalog.request(parts.join("\n")) catch :clash(..) {
+    var fragments = Map<Text, Node>()
+    for it in shared + own {
+      fragments[it.name] =
+        :branch(it.on, model.parse(schema, it.body, it.on, fragments, variables.results))
+    }
+
+    nodes = model.parse(schema, query, "Query", fragments, variables.results)
+    given = json.parse(variables.given).tree()
+    request = catalog.request(parts.join("\n"), values: given) catch :clash(..) {
       expect not model.can_merge(schema, nodes, nodes)
       continue
     }
@@ -118,9 +202,9 @@ pub fn random_requests(schema: Schema, edit rng: Rng) -> List<(List<Node>, Reque
 }
 
 // Returns how many of the batch's five requests were accepted.
-fn try_batch(schema: Schema, seed: u64) -> Size {
+fn try_batch(schema: Schema, seed: u64, has_variables: Bool = false) -> Size {
   var rng = random.new(seed)
-  var requests = random_requests(schema, edit rng), batch = Batch()
+  var requests = random_requests(schema, edit rng, has_variables), batch = Batch()
   requesters = requests.map(((nodes, request)) => (copy nodes, batch.add(request)))
   check_query(schema, batch.query(), requesters, seed, 4)
 
@@ -142,6 +226,7 @@ fn check_query(
   seed: u64,
   world_count: Size,
 ) {
+  expect not query.has('$') and not query.has('@')
   merged = model.parse(schema, query, "Query", Map())
   expect model.can_merge(schema, merged, merged)
     and model.are_branches_possible(schema, merged, ["Query"])
@@ -179,6 +264,23 @@ test "the same holds for a thousand random schemas" {
   var rng = random.new(0), accepted = 0
   for seed in 0..1000 {
     accepted += try_batch(schemas.random_schema(edit rng), u64(seed))
+  }
+
+  expect 2500 < accepted < 4750
+}
+
+test "with variables and directives, it's the answer to what would have been written" (seed: u64) {
+  var rng = random.new(seed)
+  _ = try_batch(Schema(schemas.pets), seed, has_variables: true)
+  _ = try_batch(schemas.random_schema(edit rng), seed, has_variables: true)
+}
+
+test "that holds for a thousand fixed seeds, half of them on random schemas" {
+  set_time_limit(120s)
+  var rng = random.new(1), accepted = 0
+  for seed in 0..1000 {
+    schema = if seed % 2 == 0 { Schema(schemas.pets) } else { schemas.random_schema(edit rng) }
+    accepted += try_batch(schema, u64(seed), has_variables: true)
   }
 
   expect 2500 < accepted < 4750

@@ -3,15 +3,22 @@
 import json
 import xxh
 import ./schemas { Schema, record_type }
-import ./values { eat, next }
+import ./values { Members, eat, next }
 
 pub type Node = field(Asked) | branch(Text, List<Node>)
 pub data Asked { key: Text, call: Text, parent: Text, returns: Text, inner: List<Node> }
 
 // Reads a pair of braces. It panics at a field that its type lacks, or that lacks an argument.
-pub fn parse(schema: Schema, text: Str, type_name: Str, fragments: Map<Text, Node>) -> List<Node> {
+// Variables get these values, and what's dropped is deleted.
+pub fn parse(
+  schema: Schema,
+  text: Str,
+  type_name: Str,
+  fragments: Map<Text, Node>,
+  variables: Members = Map(),
+) -> List<Node> {
   var tokens = values.tokenize(text)
-  nodes = parse_braces(schema, edit tokens, type_name, fragments)
+  nodes = parse_braces(schema, edit tokens, type_name, fragments, variables)
   if not tokens.is_empty() { panic("the query goes on after its end") }
   nodes
 }
@@ -21,6 +28,7 @@ fn parse_braces(
   edit tokens: List<Text>,
   parent: Str,
   fragments: Map<Text, Node>,
+  variables: Members,
 ) -> List<Node> {
   if next(edit tokens) != "\{" or tokens.last() == "}" { panic("expected some fields") }
 
@@ -28,16 +36,23 @@ fn parse_braces(
   loop {
     token = next(edit tokens)
     if token == "}" { return nodes }
+
+    count = nodes.size
+    var is_kept = true
     if token == "..." and eat(edit tokens, "on") {
       on = next(edit tokens)
-      nodes.push(:branch(on, parse_braces(schema, edit tokens, on, fragments)))
+      is_kept = read_directives(edit tokens, variables)
+      nodes.push(:branch(on, parse_braces(schema, edit tokens, on, fragments, variables)))
     } else if token == "..." {
-      nodes.append(parse_braces(schema, edit tokens, parent, fragments))
+      is_kept = read_directives(edit tokens, variables)
+      nodes.append(parse_braces(schema, edit tokens, parent, fragments, variables))
     } else if token.strip_prefix("...") is some(name) {
+      is_kept = read_directives(edit tokens, variables)
       nodes.push(fragments[name])
     } else {
       field = if eat(edit tokens, ":") { next(edit tokens) } else { token }
-      arguments = values.read_arguments(edit tokens)
+      arguments = values.put_in(values.read_arguments(edit tokens), variables)
+      is_kept = read_directives(edit tokens, variables)
       if schema.needs_argument.has((parent, field)) and not arguments.has("n") {
         panic("a required argument is left out")
       }
@@ -50,14 +65,29 @@ fn parse_braces(
 
       returns = schema.fields[parent][field]
       inner = if record_type(returns) is some(below) {
-        parse_braces(schema, edit tokens, below, fragments)
+        parse_braces(schema, edit tokens, below, fragments, variables)
       } else {
         List<Node>()
       }
 
       nodes.push(:field(Asked { key: token, call, parent, returns, inner }))
     }
+
+    if not is_kept { nodes.truncate(count) }
   }
+}
+
+// Returns whether their item is kept.
+fn read_directives(edit tokens: List<Text>, variables: Members) -> Bool {
+  var is_kept = true
+  while tokens.last() is some("@skip" | "@include") {
+    directive = next(edit tokens)
+    is_true = values.put_in(values.read_arguments(edit tokens), variables)["if"] == :word("true")
+    if directive == "@skip" and is_true { is_kept = false }
+    if directive == "@include" and not is_true { is_kept = false }
+  }
+
+  is_kept
 }
 
 // Returns the fields that apply to a kind, or all of them if there's none.

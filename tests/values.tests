@@ -22,7 +22,7 @@ fn spell_members(edit rng: Rng, members: Members) -> Text {
   parts.join(gap(edit rng))
 }
 
-fn spell_value(edit rng: Rng, value: Value) -> Text {
+pub fn spell_value(edit rng: Rng, value: Value) -> Text {
   match value {
     :word(word) => word
     :string(text) => "\"{text.char_list().map(char => spell_char(edit rng, char)).join("")}\""
@@ -110,5 +110,35 @@ pub fn identity(value: Value) -> Text {
     :list(items) => "l{items.size}:" + items.map(identity).join("")
     :object(members) => "o{members.size}:"
       + members.map((name, member) => identity(:word(name)) + identity(member)).sorted().join("")
+  }
+}
+
+// Writes the variables' values in. A word that starts with `$` is a variable.
+pub fn put_in(members: Members, variables: Members) -> Members {
+  var written: Members = Map()
+  for name, member in members {
+    if put_in_value(member, variables) is some(value) { written[name] = value }
+  }
+
+  written
+}
+
+fn put_in_value(value: Value, variables: Members) -> Value? {
+  match value {
+    :word(word) if word.starts_with("$") => variables.get(word[1..])
+    :list(items) => :list(items.map(item => put_in_value(item, variables) else :word("null")))
+    :object(members) => :object(put_in(members, variables))
+    :word(_) | :string(_) => value
+  }
+}
+
+// Writes a value as JSON, which has an enum's value as a string.
+pub fn to_json(value: Value) -> Text {
+  match value {
+    :word(word) => if word[0] is 'A'..='Z' or word == "new" { json.quote(word) } else { word }
+    :string(text) => json.quote(text)
+    :list(items) => "[{items.map(to_json).join(",")}]"
+    :object(members) =>
+      "\{{members.map((name, member) => "{json.quote(name)}:{to_json(member)}").join(",")}}"
   }
 }
