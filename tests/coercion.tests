@@ -1,5 +1,6 @@
 // Tries random arguments on random declarations, against a plain model that lists every mistake.
 import fieldmerge { Batch, Catalog, RequestError }
+import json { Tree }
 import random { Rng }
 import ./values { Members, Value, pick }
 
@@ -10,6 +11,7 @@ type Entries = Map<Text, Entry>
 // The members of the input types `In` and `Other`.
 type Inputs = Map<Text, Entries>
 
+// The path starts with an argument, or with a `$` and a variable.
 type Mistake = unknown(path: Text) | missing(path: Text) | unfitting(path: Text, expected: Text)
 
 // Each word is listed under all the types that take it.
@@ -183,18 +185,28 @@ const settings = [
 ]
 
 // Returns the mistake that the package reports, if any.
-fn submit(edit catalog: Catalog, text: Str) -> Mistake? {
+fn submit(edit catalog: Catalog, text: Str, given: Tree = :null) -> Mistake? {
   {
     if text.starts_with("fragment") {
       catalog.add_fragments(text)
     } else {
-      _ = catalog.request(text)
+      _ = catalog.request(text, values: given)
     }
   } catch error {
     return match error {
       :unknown_argument("I", "f", path) => :unknown(path)
       :missing_argument("I", "f", path) => :missing(path)
       :unfitting_argument("I", "f", path, expected) => :unfitting(path, expected)
+      :missing_value(name) => :missing("${name}")
+      :bad_value(name, path, problem) | :bad_default(name, path, problem) => {
+        expect path.starts_with(name)
+        match problem {
+          :unknown_member => :unknown("${path}")
+          :missing_member => :missing("${path}")
+          :unfitting(expected) => :unfitting("${path}", expected)
+          :bad_key | :is_variable => panic("refused for another reason: {error}")
+        }
+      }
       else => panic("refused for another reason: {error}")
     }
   }
@@ -234,4 +246,159 @@ test "the same holds for fixed seeds, which often have each outcome" {
   expect outcomes.count(outcome => outcome is some(:unknown(path)) and path.has('.')) > 200
   expect outcomes.count(outcome => outcome is some(:missing(path)) and path.has('.')) > 200
   expect outcomes.count(outcome => outcome is some(:unfitting(path, _)) and path.has('[')) > 200
+}
+
+// A request's variables: what's sent, what each comes to, and the mistakes in them.
+data Variables {
+  declarations: List<Text> = [],
+  given: Members = Map(),
+  results: Members = Map(),
+  mistakes: List<Mistake> = [],
+}
+
+fn name_of(of: Type) -> Text {
+  match of {
+    :named(name) => name
+    :list(inner) | :non_null(inner) => name_of(inner)
+  }
+}
+
+// Returns what a value comes to if it's sent as JSON, which can't tell a name from a string.
+fn through_json(inputs: Inputs, value: Value, type_name: Str) -> Value {
+  match value {
+    :word(text) | :string(text) if type_name == "Order" and text is "NEW" | "OLD" => :word(text)
+    :word(word) if values.to_json(value) != word => :string(word)
+    :word(_) | :string(_) => value
+    :list(items) => :list(items.map(item => through_json(inputs, item, type_name)))
+    :object(members) => :object(Members.of_pairs(members.map((name, member) => {
+      inner = inputs.get(type_name)?.get(name).map(entry => name_of(entry.of)) else "Json"
+      (copy name, through_json(inputs, member, inner))
+    })))
+  }
+}
+
+// Declares a variable that mostly has this type, and returns its use.
+fn Variables.declare(edit self, edit rng: Rng, inputs: Inputs, suggested: Type) -> Value {
+  name = "v{@declarations.size}"
+  of = if rng.below(8) == 0 { random_type(edit rng) } else { suggested }
+  var declaration = "${name}: {written(of)}"
+  if rng.below(3) == 0 {
+    @results[name] = random_value(edit rng, inputs, of, 2)
+    @mistakes.append(mistakes(inputs, @results[name], of, "${name}", written(of)))
+    declaration.add(" = {values.spell_value(edit rng, @results[name])}")
+  }
+
+  if rng.below(3) > 0 {
+    @given[name] = random_value(edit rng, inputs, of, 3)
+    @results[name] = through_json(inputs, @given[name], name_of(of))
+    @mistakes.append(mistakes(inputs, @results[name], of, "${name}", written(of)))
+  }
+
+  if of is :non_null(_) and not @results.has(name) { @mistakes.push(:missing("${name}")) }
+  @declarations.push(declaration)
+  :word("${name}")
+}
+
+// Puts variables, some of them used before, in place of some values at any depth.
+fn Variables.scatter(edit self, edit rng: Rng, inputs: Inputs, value: Value, of: Type) -> Value {
+  if rng.below(20) == 0 { return :word("$v{rng.below(@declarations.size)}") }
+  if rng.below(3) == 0 { return @declare(edit rng, inputs, of) }
+
+  match (value, if of is :non_null(inner) { inner } else { of }) {
+    (:list(items), :list(item_type)) =>
+      :list(items.map(item => @scatter(edit rng, inputs, item, item_type)))
+    (:object(members), _) if inputs.has(name_of(of)) =>
+      :object(@scatter_members(edit rng, inputs, members, inputs[name_of(of)]))
+    else => value
+  }
+}
+
+fn Variables.scatter_members(
+  edit self,
+  edit rng: Rng,
+  inputs: Inputs,
+  members: Members,
+  declared: Entries,
+) -> Members {
+  Members.of_pairs(members.map((name, member) => {
+    (copy name, @scatter(edit rng, inputs, member, declared.get(name)?.of else :named("Json")))
+  }))
+}
+
+// The last has no field of its own, and includes a shared fragment that has.
+const variable_settings = [
+  `{ next { HERE } }`,
+  `{ next { HERE @skip(if: true) } }`,
+  `{ ... on Stranger { ... on I { HERE } } }`,
+  `{ __typename } fragment Unused on I { HERE }`,
+  `{ next { ...Shared } }`,
+]
+
+fn try_variables(seed: u64) -> Mistake? {
+  var rng = random.new(seed), inputs: Inputs = Map(), variables = Variables {}
+  for name in ["In", "Other"] { inputs[name] = random_entries(edit rng) }
+  declared = random_entries(edit rng)
+  _ = variables.declare(edit rng, inputs, :named("Int"))
+  plain = random_members(edit rng, inputs, declared, 4)
+  used = variables.scatter_members(edit rng, inputs, plain, declared)
+  resulting = values.put_in(used, variables.results)
+  all = variables.mistakes + member_mistakes(inputs, resulting, declared, "")
+
+  var catalog = Catalog(schema_text(edit rng, inputs, declared))
+  call = "f{values.spell(edit rng, used)}"
+  head = "query ({variables.declarations.join(" ")})"
+  given = json.parse(values.to_json(:object(variables.given))).tree()
+
+  // The shared fragment is refused just for the mistakes that aren't at or below a variable.
+  lenient = member_mistakes(inputs, used, declared, "")
+    .filter(mistake => not (mistake is :unfitting(path, _) and is_variable_at(used, path)))
+  refusal = submit(edit catalog, "fragment Shared on I \{ {call} }")
+  expect if refusal is some(mistake) { lenient.has(mistake) } else { lenient.is_empty() }
+
+  choices = variable_settings.first_items(if refusal is none { 5 } else { 4 })
+  text = head + pick(edit rng, choices).replace("HERE", call)
+  if submit(edit catalog, text, given) is some(reported) {
+    expect all.has(reported)
+    return reported
+  }
+
+  var batch = Batch()
+  _ = batch.add(catalog.request("{head} \{ next \{ {call} } }", values: given))
+  var tokens = values.tokenize(batch.query().trim_prefix(`{ next { f`))
+  expect all.is_empty() and values.read_arguments(edit tokens) == resulting
+  none
+}
+
+fn is_variable_at(members: Members, path: Str) -> Bool {
+  var value: Value = :object(members)
+  for step in path.replace("[", ".").replace("]", "").split('.') {
+    value = match value {
+      :object(inner) => inner[step]
+      :list(items) => items[step.to_int() else panic("a list's step is an index")]
+      else => panic("the path goes on past a leaf")
+    }
+  }
+
+  value is :word(word) and word.starts_with("$")
+}
+
+test "variables are refused for a mistake that they have or cause, or else are put in" (seed: u64) {
+  _ = try_variables(seed)
+}
+
+test "that holds for fixed seeds, which often have each outcome" {
+  set_time_limit(120s)
+  outcomes = List.filled_by(20_000, seed => try_variables(u64(seed)))
+  expect outcomes.count(outcome => outcome is none) > 5000
+  for is_in_variable in [true, false] {
+    expect outcomes.count(
+      outcome => outcome is some(:unknown(path)) and path.has('$') == is_in_variable
+    ) > 100
+    expect outcomes.count(
+      outcome => outcome is some(:missing(path)) and path.has('$') == is_in_variable
+    ) > 100
+    expect outcomes.count(
+      outcome => outcome is some(:unfitting(path, _)) and path.has('$') == is_in_variable
+    ) > 100
+  }
 }
