@@ -31,15 +31,23 @@ pub data Binding { value: Value, spelling: Frozen<Text>, depth: Size }
 // uses. So the text's size can be counted before any memory is spent on it.
 pub data Spelling { pieces: List<(Text, Frozen<Text>)> = [], end: Text = "" }
 
+pub spec fn Spelling.exact_size(self) -> Int {
+  @pieces.sum(piece => piece.0.size + piece.1.size) + @end.size
+}
+
 pub fn Spelling.size(self) -> Size {
+  claim result == @exact_size()
+
   @pieces.sum(piece => piece.0.size + piece.1.size) + @end.size
 }
 
 pub fn Spelling.joined(self) -> Text {
-  claim result.size == @size()
+  claim result.size == @exact_size()
 
   var text = ""
-  for (before, value) in @pieces {
+  for at, (before, value) in @pieces {
+    invariant text.size == @pieces[..at].sum(piece => piece.0.size + piece.1.size)
+
     text.add(before)
     text.add(value.value)
   }

@@ -10,6 +10,11 @@ import ./tokens { max_nesting }
 // Spells arguments with their variables' values, deletes what's dropped, and leaves no conditional
 // item at any depth. Mistakes with variables are refused even in what's dropped.
 pub fn fill_in(edit items: List<Item>, bindings: Bindings) fails RequestError {
+  claim if fails error {
+    error is :undeclared_variable(_) | :missing_value(_) | :bad_value(..) | :too_deep
+  }
+
+  // allow(may-not-terminate): It goes down the items, whose depth `syntax.parse` has limited.
   for edit item in items {
     match edit item {
       :field(field) => {
@@ -31,6 +36,8 @@ pub fn fill_in(edit items: List<Item>, bindings: Bindings) fails RequestError {
 
 // `around` counts the lists and objects that the value is in.
 fn check_uses(value: Value, around: Size, bindings: Bindings) fails RequestError {
+  claim if fails error { error is :undeclared_variable(_) | :too_deep }
+
   match value {
     :variable(name) => {
       entry = bindings.get(name) else fail :undeclared_variable(name)

@@ -40,6 +40,7 @@ pub fn check_constant(schema: Schema, value: Value, expected: FieldType) fails M
 pub fn Fitter.check(edit self, given: Members, declared: Parameters) fails Misfit {
   claim succeeds == members_fit(@schema, @bindings, given, declared)
 
+  // allow(may-not-terminate): It goes down a value, and then at most down one variable's.
   for name, value in given {
     if arguments.is_left_out(value, @bindings) { continue }
     entry = declared.types.get(name) else fail Misfit { path: name, problem: :unknown }

@@ -7,6 +7,8 @@ pub spec fn members_fit(
   given: Members,
   declared: Parameters,
 ) -> Bool {
+  decreases (bindings.size, members_count(given), 1)
+
   (every name in declared.required {
     given.get(name) is some(value) and has_value(bindings, value)
   })
@@ -24,6 +26,8 @@ spec fn has_value(bindings: Bindings, value: Value) -> Bool {
 }
 
 pub spec fn fits(schema: Schema, bindings: Bindings, value: Value, expected: FieldType) -> Bool {
+  decreases (bindings.size, value_count(value), 0)
+
   if value is :variable(name) { return variable_fits(schema, bindings, name, expected) }
   if value is :null { return not expected.is_non_null() }
   if value is :list(items) and expected.item_type() is some(item_type) {
@@ -42,6 +46,8 @@ pub spec fn fits(schema: Schema, bindings: Bindings, value: Value, expected: Fie
 }
 
 spec fn variable_fits(schema: Schema, bindings: Bindings, name: Str, expected: FieldType) -> Bool {
+  decreases (bindings.size, 0, 0)
+
   match bindings.get(name) {
     none => true
     some(some(binding)) => fits(schema, Map(), binding.value, expected)
@@ -59,4 +65,23 @@ spec fn fits_built_in(value: Value, name: Str) -> Bool {
       or (name == "Int" and written.to_int() is some(n) and -2147483648 <= n <= 2147483647)
     :null | :list(_) | :object(_) | :variable(_) => false
   }
+}
+
+// These show that the rules come to an end, since a variable's value is judged without bindings.
+spec fn value_count(value: Value) -> Int {
+  claim result >= 1
+
+  match value {
+    :list(items) => 1 + items.sum(item => value_count(item))
+    :object(members) => 1 + members_count(members)
+    :null | :word(_) | :number(_) | :string(_) | :variable(_) => 1
+  }
+}
+
+spec fn members_count(members: Members) -> Int {
+  claim result >= 0 and every _, member in members { value_count(member) <= result }
+
+  var total = 0
+  for _, member in members { total += value_count(member) }
+  total
 }

@@ -10,14 +10,40 @@ import ./tokens { max_nesting }
 // The path is built as a failure passes up, and ends with the key, as in `[0]["content-type"]`.
 pub data BadKey { path: Text }
 
+// Whether a value has just what the JSON has, with only names and numbers to send without quotes.
+pub spec fn stands_for(value: Value, given: Tree) -> Bool {
+  match given {
+    :null => value is :null
+    :bool(truth) => value is :word(word) and word == if truth { "true" } else { "false" }
+    :number(number) => value is :number(written) and written == number.source
+    :text(text) => (value is :string(string) and string == text)
+      or (value is :word(word) and word == text and is_name(word) and word != "null")
+    :list(items) => value is :list(parts)
+      and parts.size == items.size
+      and every at, item in items { stands_for(parts[at], item) }
+    :object(fields) => value is :object(members)
+      and (every key, _ in members { is_name(key) and fields.names.has(key) })
+      and every at, field in fields.values {
+        members.get(fields.names[at]) is some(member) and stands_for(member, field)
+      }
+  }
+}
+
+spec fn is_name(text: Str) -> Bool {
+  text.size > 0
+    and not text[0].is_digit()
+    and every byte in text.bytes { byte is 'a'..='z' | 'A'..='Z' | '0'..='9' | '_' }
+}
+
 // `leaf` is the type of the value, or of its items, if that's known. A value that doesn't fit it is
 // left for `fitting` to refuse.
 pub fn to_value(schema: Schema, given: Tree, leaf: read Leaf?) -> Value fails BadKey | TooDeep {
   max_depth max_nesting
+  claim if succeeds { stands_for(result, given) }
 
   match given {
     :null => :null
-    :bool(truth) => :word("{truth}")
+    :bool(truth) => :word(if truth { "true" } else { "false" })
     :number(number) => :number(number.source)
     :text(text) => if is_enum_value(text, leaf) { :word(text) } else { :string(text) }
     :list(items) => :list(List.filled_by(items.size, at => {
@@ -41,9 +67,9 @@ pub fn to_value(schema: Schema, given: Tree, leaf: read Leaf?) -> Value fails Ba
   }
 }
 
-// A schema lists only names. It may list `null`, but without quotes that would be no value at all.
+// A schema may list `null`, but without quotes that would be no value at all.
 fn is_enum_value(text: Str, leaf: read Leaf?) -> Bool {
-  leaf is some(:enum(values)) and values.has(text) and text != "null"
+  leaf is some(:enum(values)) and values.has(text) and tokens.is_name(text) and text != "null"
 }
 
 fn member_leaf(schema: Schema, leaf: read Leaf?, key: Str) -> read Leaf? {

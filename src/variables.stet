@@ -10,6 +10,12 @@ import ./syntax { Variable }
 // `values` is an object, or null if there are none. A text with no query or several binds nothing,
 // and is refused for that later.
 pub fn bind(written: syntax.Document, values: Tree, schema: Schema) -> Bindings fails RequestError {
+  claim if succeeds and written.queries is [only] {
+    (every variable in only.variables {
+      result.get(variable.name) is some(entry) and is_bound_well(entry, variable, values, schema)
+    }) and every name, _ in result { only.variables.any(variable => variable.name == name) }
+  }
+
   if values is not :object(_) | :null { fail :values_not_an_object }
 
   var bindings: Bindings = Map()
@@ -20,6 +26,24 @@ pub fn bind(written: syntax.Document, values: Tree, schema: Schema) -> Bindings 
   }
 
   bindings
+}
+
+// What a variable stands for fits its type, and so does its default. A given value comes first.
+spec fn is_bound_well(entry: Binding?, variable: Variable, values: Tree, schema: Schema) -> Bool {
+  if variable.default is some(default)
+      and not fitting.fits(schema, Map(), default, variable.expected) {
+    return false
+  }
+
+  binding = entry
+    else return values.get(variable.name) is none
+      and variable.default is none
+      and not variable.expected.is_non_null()
+  fitting.fits(schema, Map(), binding.value, variable.expected)
+    and match values.get(variable.name) {
+      some(given) => importing.stands_for(binding.value, given)
+      none => identical(variable.default, binding.value)
+    }
 }
 
 fn value_of(variable: Variable, values: Tree, schema: Schema) -> Value? fails RequestError {

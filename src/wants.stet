@@ -154,7 +154,7 @@ fn Expander.add_field(edit self, edit wants: Wants, outer: Scope, written_on: St
   claim @size >= old @size
 
   // `add_items` has already counted the field itself.
-  spec counted = field_weight(asked.name, asked.field, asked.arguments.size())
+  spec counted = field_weight(asked.name, asked.field, asked.arguments.exact_size())
   claim if succeeds {
     grows_by_at_most(old wants, wants, counted + @size - old @size)
   }
