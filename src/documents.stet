@@ -15,6 +15,7 @@ pub type Document {
   pub readonly fragments: Map<Text, Fragment>,
   // The templates that it includes, directly or not.
   included: List<Text>,
+  is_plain: Bool,
 }
 
 // Whether each fragment of the chain includes the next, and the last is the first again.
@@ -139,7 +140,7 @@ pub fn Document.check(
   for query in written.queries { _ = checker.check(schema.root, query.items) }
   for name in included { _ = checker.check(shared[name].on, shared[name].items) }
 
-  Document { queries: written.queries, fragments, included }
+  Document { queries: written.queries, fragments, included, is_plain: written.is_plain }
 }
 
 // Returns a request's query and its own fragments, filled in. Those then have its own copies of the
@@ -151,6 +152,8 @@ pub fn Document.fill_in(
 ) -> (List<Item>, Map<Text, Fragment>) fails RequestError {
   if @queries.size != 1 { fail :query_count(1, @queries.size) }
   var query = @queries.remove(0).items, fragments = take @fragments
+  if @is_plain and @included.is_empty() { return (query, fragments) }
+
   for name in @included { fragments[name] = shared[name] }
 
   filling.fill_in(edit query, bindings)

@@ -53,11 +53,8 @@ pub fn to_value(schema: Schema, given: Tree, leaf: read Leaf?) -> Value fails Ba
       var members: Members = Map()
       for at, key in fields.names {
         if not tokens.is_name(key) { fail BadKey { path: "[{json.quote(key)}]" } }
-        members[key] = to_value(
-          schema,
-          fields.values[at],
-          member_leaf(schema, leaf, key),
-        ) catch BadKey(bad) {
+        inner = member_leaf(schema, leaf, key)
+        members[key] = to_value(schema, fields.values[at], inner) catch BadKey(bad) {
           fail bad.under(".{key}")
         }
       }

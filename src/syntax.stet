@@ -27,10 +27,16 @@ pub data Directive { keeps_if: Bool, test: Value }
 pub data Variable { name: Text, expected: FieldType, default: Value? }
 pub data Query { variables: List<Variable> = [], items: List<Item> }
 
-pub data Document { queries: List<Query> = [], fragments: List<(Text, Fragment)> = [] }
+// A plain document is known to have no variables or directives.
+pub data Document {
+  queries: List<Query> = [],
+  fragments: List<(Text, Fragment)> = [],
+  is_plain: Bool,
+}
 
 pub fn parse(text: Str) -> Document {
-  var input = scan.new(text), document = Document {}
+  var input = scan.new(text)
+  var document = Document { is_plain: not text.has('$') and not text.has('@') }
   while tokens.peek(edit input) is some(byte) {
     if byte == '{' {
       document.queries.push(Query { items: parse_items(edit input) })
@@ -106,10 +112,19 @@ fn parse_field(edit input: Scanner) -> Item {
   name = tokens.name(edit input)
   field = if tokens.eat(edit input, ":") { tokens.name(edit input) } else { name }
   given = arguments.parse(edit input, allows_variables: true)
-  directives = parse_directives(edit input)
-  items = if tokens.peek(edit input) == '{' { parse_items(edit input) } else { List<Item>() }
   spelling = arguments.spell(given)
-  under(directives, :field(Field { name, field, given, arguments: spelling, items }))
+  var asked = Field { name, field, given, arguments: spelling, items: [] }
+  match tokens.peek(edit input) {
+    some('{') => asked.items = parse_items(edit input)
+    some('@') => {
+      directives = parse_directives(edit input)
+      if tokens.peek(edit input) == '{' { asked.items = parse_items(edit input) }
+      return under(directives, :field(asked))
+    }
+    else => {}
+  }
+
+  :field(asked)
 }
 
 fn under(take directives: List<Directive>, take item: Item) -> Item {

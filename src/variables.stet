@@ -22,7 +22,7 @@ pub fn bind(written: syntax.Document, values: Tree, schema: Schema) -> Bindings 
   [query] = written.queries else return bindings
   for variable in query.variables {
     if bindings.has(variable.name) { fail :duplicate_variable(variable.name) }
-    bindings[variable.name] = value_of(variable, values, schema).map(value => Binding(value))
+    bindings[variable.name] = bind_one(variable, values, schema)
   }
 
   bindings
@@ -46,14 +46,15 @@ spec fn is_bound_well(entry: Binding?, variable: Variable, values: Tree, schema:
     }
 }
 
-fn value_of(variable: Variable, values: Tree, schema: Schema) -> Value? fails RequestError {
+fn bind_one(variable: Variable, values: Tree, schema: Schema) -> Binding? fails RequestError {
   if variable.default is some(default) { check_default(variable, default, schema) }
-  if values.get(variable.name) is some(given) { return read_given(variable, given, schema) }
-  if variable.default is none and variable.expected.is_non_null() {
-    fail :missing_value(variable.name)
+  if values.get(variable.name) is some(given) {
+    return Binding(read_given(variable, given, schema))
   }
 
-  variable.default
+  if variable.default is some(default) { return Binding(default) }
+  if variable.expected.is_non_null() { fail :missing_value(variable.name) }
+  none
 }
 
 fn check_default(variable: Variable, default: Value, schema: Schema) fails RequestError {
