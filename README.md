@@ -11,10 +11,11 @@ import local/fieldmerge { Batch, Catalog }
 
 fn main() {
   var catalog = Catalog(`type Query { me: User } type User { name: String, photo(size: Int): String }`)
-  catalog.add_fragments(`fragment Badge on User { name photo(size: 32) }`)
+  catalog.add_fragments(`fragment Badge on User { name photo(size: $size) }`)
 
   var batch = Batch()
-  header = batch.add(catalog.request(`{ me { ...Badge } }`))
+  values = json.parse(`{"size": 32}`).tree()
+  header = batch.add(catalog.request(`query ($size: Int) { me { ...Badge } }`, values: values))
   profile = batch.add(catalog.request(`{ me { photo(size: 512) title: name } }`))
   Console.print(batch.query())  // { me { name photo(size: 32) photo_2: photo(size: 512) } }
 
@@ -25,13 +26,13 @@ fn main() {
 }
 ```
 
-[demo/main.stet](demo/main.stet) also has lists, and branches for different kinds of record.
+[demo/main.stet](demo/main.stet) also has defaults, a condition, lists, and branches for different kinds of record.
 
 | Call | What it does | Fails with |
 |-|-|-|
 | `Catalog(schema)` | Reads a schema in GraphQL's schema language. | `SchemaError` |
 | `catalog.add_fragments(text)` | Adds fragments that any later request can include. | `RequestError` |
-| `catalog.request(text)` | Checks and expands one query, which may have fragments of its own. The `Request` can go in many batches. | `RequestError` |
+| `catalog.request(text, values: tree)` | Checks and expands one query, which may have fragments of its own. `values` is a JSON object for its variables, and can be left out. The `Request` can go in many batches. | `RequestError` |
 | `batch.add(request)` | Merges it in, and returns that requester's `Reader`. | |
 | `batch.query()` | Returns the merged query. | |
 | `reader.view(answer)` | Cuts the requester's view out of the response's `data`. | `AnswerError` |
@@ -73,37 +74,69 @@ These are still left to the server, where a bad one can fail the whole batch:
 - Whether the server can hold a `Float` such as `1e999`, and what a value means, such as whether an id exists.
 - Whether the schema's own arguments are valid, including their defaults. A field that's written on an interface may be sent on a subtype, which GraphQL requires to declare the same arguments with the same types.
 
+## Variables
+A query may declare variables, each with a type and perhaps a default. A variable can stand for an argument, a list's item or an object's member, in the query and in its own or shared fragments. Values belong to one request. The package puts them in, so the merged query has no variables, and fields merge or clash by the arguments that result.
+
+- A value has to fit its variable's type, by the rules for arguments, except that JSON gives an enum's value as a string, at any depth. That's sent without quotes. Other strings stay strings, and numbers stay as written.
+- A variable with no value takes its default. A given `null` is a value.
+- With neither, a non-null variable is refused. Any other leaves its argument or member out, and is `null` as a list's item.
+- The arguments that result have to fit, and get the refusals above if they don't. A variable's type isn't otherwise compared with the place where it's used.
+- A default has to fit, and can't hold a variable. An unused variable is allowed, though still checked. Values for undeclared names are ignored.
+- A shared fragment is checked when it's added, with each variable taken to be given and to fit. The rest is checked for each request whose text includes it, directly or not.
+
+| Refusal | How it prints |
+|-|-|
+| `:undeclared_variable(name)` | `` the variable `$size` isn't declared `` |
+| `:duplicate_variable(name)` | `` the variable `$size` is declared twice `` |
+| `:missing_value(name)` | `` the value of `$f` is missing `` |
+| `:bad_value(name, path, problem)` | `` `$f` has a bad value: `$f.any[0].order` doesn't fit `Order` `` |
+| `:bad_default(name, path, problem)` | `` `$f` has a bad default: `$f.tag` is missing `` |
+| `:values_not_an_object` | `the variables' values aren't a JSON object` |
+
+The name has no `$`, and the path starts with it. The problem is a `ValueProblem`: `:unfitting(expected)`, `:unknown_member`, `:missing_member`, `:bad_key` or, in a default, `:is_variable`.
+
+## Conditions
+A field, a spread or an inline fragment may have `@include(if: …)`, `@skip(if: …)` or both, once each. `if` is a required `Boolean!`, and may be a variable. If either says so, the item is dropped with all that's in it, as if it had been deleted. The merged query has no directives.
+
+- A record whose fields are all dropped has the view `{}`, or `null` if the answer has that. A query whose fields are all dropped has the view `{}`.
+- Mistakes and cycles are refused in dropped items too, including mistakes with variables.
+
 ## Limits
-- Schemas and requests are GraphQL text, and answers are JSON. Variables, directives, mutations, subscriptions, `__schema` and `__type` are refused in requests. Put outside text in an argument with `json.quote`, as the demo does.
+- Schemas and requests are GraphQL text, and values and answers are JSON. Mutations, subscriptions, `__schema` and `__type` are refused in requests. So are other directives, and `@include` and `@skip` anywhere else. Pass outside text as a variable's value, as the demo does.
+- Each key of an object in a value has to be a GraphQL name, even in a custom scalar, since it's written into the query. That's ASCII letters, digits and `_`, with no digit first. So `{"content-type": 1}` is refused as a `:bad_value`.
 - Read the response's `errors` yourself: one requester's failed field can make a shared record null for everyone, and the package never asks again.
 - One request can't use one name for two different fields of a record, since its view has room for only one. It's refused as a `:clash`.
 - Give a Reader only the answer to its own batch's query. Another batch may use the same key for other arguments, and the Reader can't tell.
 - The members of an object in an argument are sent sorted by name. If your server gives their order a meaning, as some do for sorting, pass a list of objects.
-- Text can nest 1,000 levels deep, counting the fragments that it includes, which protects the stack.
-- A few lines of fragments can expand to billions of fields, at about 2 KB each, and 1 KB of fragments over seven overlapping interfaces can make a query of 1.4 MB for one field. `max_size` has no default, so if the text isn't trusted, set a limit, as in `catalog.request(text, max_size: 10_000)`. The text is read whole before it's expanded, which can take up to about 100 bytes of memory for each of its bytes, so limit its length yourself. Each time that it's expanded:
-  - A field, branch or fragment counts 1.
-  - A field or fragment counts 1 more for each 100 bytes of its names and arguments, and for each 10 nested branches that it takes to pick out its records.
+- Text can nest 1,000 levels deep, counting the fragments that it includes, which protects the stack. A value counts as if it were written at each use.
+- A few lines of fragments can expand to billions of fields, at about 2 KB each, and 1 KB of fragments over seven overlapping interfaces can make a query of 1.4 MB for one field. `max_size` has no default, so if the text isn't trusted, set a limit, as in `catalog.request(text, max_size: 10_000)`. The text is read whole before it's expanded, which can take up to about 100 bytes of memory for each of its bytes, so limit its length yourself, and that of the values. Each time that it's expanded:
+  - A field, branch or fragment counts 1. What's dropped counts nothing.
+  - A field or fragment counts 1 more for each 100 bytes of its names and arguments, and for each 10 nested branches that it takes to pick out its records. A variable's value counts as if it were written at each use, and is only copied once it's been counted.
   - Such a branch counts 1 more for each 10 kinds of record that it leaves, and each of its fields counts 1 more for each 100.
 - Time can grow with the square of that size, mainly when one name stands for different fields in many branches, since comparing those doesn't count against `max_size`. So keep `max_size` near 10,000 for text that isn't trusted. The slowest request that was tried at that limit took 2.5 s, on a schema of 4,000 kinds. At 100,000, one took 27 s.
 
 ## What's proved, and what's tested
-A request is parsed, expanded into wanted fields and merged. Merging gives its Reader a *pick* for each field, which says what key to read and what to call it. These steps are proved separately, for calls that return, and no proof runs all the way from the text to the view.
+A request is parsed, checked, filled in with its values, expanded into wanted fields and merged. Merging gives its Reader a *pick* for each field, which says what key to read and what to call it. These steps are proved separately, for calls that return, and no proof runs all the way from the text to the view.
 
 - **Views.** Given a Reader's picks, each record of its view, at every depth, has just the names that were picked for its kind, in the order of their first positions. Each has the value under the key of its first pick, and lists keep their items and order. That positions follow the request's text, and that picks with one name are for one field, are only tested.
 - **Gaps in an answer.** An answer is refused exactly when it lacks one of those values, lacks a known kind where a pick depends on it, or has something else where a record or a list belongs. A null will do for any record or list but `data` itself. The error's path and reason are only tested.
 - **Merging.** At one place, two fields get the same key exactly when their names and spelled arguments are equal, and they're either leaves of one type or records in the same lists and non-nulls. A key never changes. Each wanted field there gets one pick, with its name and position, and a key that stands for its field and arguments. A field that's wanted of only some kinds is picked for just those, provided that they're among the kinds of its place. That they are, spelling arguments alike just when they're equal, finding a field's place and type, counting its lists, nesting the picks and writing the query are only tested.
 - **Cycles.** Once a text is parsed, it's never accepted if its fragments include each other in a circle, and any chain of names that's reported is a real one. Parsing, that such a text is refused as a `:cycle` and not for another reason, and that no cycle can be built up over several calls, are only tested.
-- **Arguments.** Once a text is parsed, it's never accepted, as a request or as shared fragments, if any field in it has arguments that the rules above rule out. That includes unused fragments and impossible branches. If they all fit, it never gets one of the three refusals for arguments. Parsing values, reading and looking up the schema's declarations and extensions, taking a type's `[]` and `!` apart, which refusal is given and what it names, and sending the values unchanged are only tested.
+- **Arguments.** Once a text is parsed, it's never accepted, as a request or as shared fragments, if any field in it has arguments that the rules above rule out. That includes unused fragments, impossible branches and dropped items. A request's arguments are judged with its variables' values in, and so are those of the shared fragments with variables that were found in it. If they all fit, it never gets one of the three refusals for arguments. Finding those shared fragments, parsing values, reading and looking up the schema's declarations and extensions, taking a type's `[]` and `!` apart, which refusal is given and what it names, and sending the values unchanged are only tested.
+- **Variables.** Once a request is parsed, each variable that it declares stands for its given value, or else its default, and has none only if it has neither and may be null. Both fit its type. A given value has just the JSON's items, members, text and numbers, and its keys and the strings that lose their quotes are GraphQL names. Which strings those are, accepting a good value, refusing an undeclared or repeated variable or one in a default, what a refusal names, the limit on nesting, and writing values into the query are only tested.
+- **Conditions** are only tested.
 - **Branches.** A branch is given exactly the kinds of record that fit both it and what surrounds it, and it's discarded only if there are none. Reading the kinds from the schema, passing them on to the branch's fields, and writing the branch back out, are only tested.
-- **Size.** The expanded fields of an accepted request, each counted as above for its text, branches and kinds, come to no more than `max_size`. Counting branches and fragments themselves, and accepting a request that fits, are only tested. Memory was only measured by hand. Under `max_size: 10_000`, the worst request that was tried took under 40 MB, with up to 20,000 kinds in the schema. The length of the schema's own names isn't counted.
+- **Size.** The expanded fields of an accepted request, each counted as above for its text with its values in, its branches and its kinds, come to no more than `max_size`. Counting branches and fragments themselves, and accepting a request that fits, are only tested. Memory was only measured by hand. Under `max_size: 10_000`, the worst request that was tried took under 40 MB, with up to 20,000 kinds in the schema. One that uses a value of 500 KB 100,000 times took 16 MB. The length of the schema's own names isn't counted.
 - **The catalog.** Fragments that are refused leave it as it was. That the others are added is only tested.
 
 Besides examples, the tests have:
 - 2,000 random batches, half of them on random schemas, that go to a plain model of a GraphQL server. Each view has to equal, byte for byte, the answer that its requester would have got alone. The merged query has to pass GraphQL's rules for fields, branches and required arguments, and fetch no value that nobody asked for. Each Request also goes in a second batch, in another order.
+- 1,000 more with variables and conditions, whose requests share fragments and variables' names. The model writes each one's values in and deletes what's dropped.
 - 3,500 more, in which the model is told to get one value wrong. Just those who need that value have to be refused, with its path.
 - 20,000 random sets of arguments for random declarations, with lists, extensions and input types that refer to themselves. A plain model lists their mistakes. A refusal has to name one of those, and if there are none, the same values have to be sent.
+- 20,000 more with random variables, defaults and JSON values, in used, unused, dropped and shared parts.
 - Over 5,000 small lists and objects as arguments, and random deeper ones, in random spellings.
 - Every way that three fragments can include each other.
-- Requests that reach one field by tens of thousands of routes, which have to finish in time.
+- Requests that reach one field by tens of thousands of routes, or use a large value 100,000 times, which have to finish in time.
 
 It hasn't been tried against a real server.

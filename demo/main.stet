@@ -11,7 +11,7 @@ const schema = `
   `
 
 const shared_fragments = `
-  fragment Badge on Person { name photo(size: 32) }
+  fragment Badge on Person { name photo(size: $size) }
   fragment Care on Pet { ... on Dog { walks } ... on Cat { indoor } }
   `
 
@@ -26,17 +26,30 @@ fn send(query: Str) -> Text {
     `
 }
 
-// Outside text goes into a request through json.quote, so that it can only ever be one string.
-fn about(login: Str, fields: Str) -> Text { "\{ person(login: {json.quote(login)}) {fields} }" }
+const header_query = `
+  query Header($login: String!, $size: Int = 32) { person(login: $login) { ...Badge } }
+  `
+
+const profile_query = `
+  query Profile($login: String!, $has_pets: Boolean = false) {
+    person(login: $login) { photo(size: 512) title: name pets @include(if: $has_pets) { name } }
+  }
+  `
+
+const chores_query = `
+  query Chores($login: String!) { person(login: $login) { pets { ...Care name } } }
+  `
 
 fn main() {
   var catalog = Catalog(schema)
   catalog.add_fragments(shared_fragments)
 
+  // Outside text goes in as a variable's value, so that it can only ever be one string.
+  values = json.from_members([("login", json.from_text("ann"))])
   var batch = Batch()
-  header = batch.add(catalog.request(about("ann", `{ ...Badge }`)))
-  profile = batch.add(catalog.request(about("ann", `{ photo(size: 512) title: name }`)))
-  chores = batch.add(catalog.request(about("ann", `{ pets { ...Care name } }`)))
+  header = batch.add(catalog.request(header_query, values: values))
+  profile = batch.add(catalog.request(profile_query, values: values))
+  chores = batch.add(catalog.request(chores_query, values: values))
 
   answer = json.parse(send(batch.query())).at("data").tree()
   Console.print("header: {header.view(answer).json()}")
