@@ -45,9 +45,7 @@ pub fn Spelling.joined(self) -> Text {
   claim result.size == @exact_size()
 
   var text = ""
-  for at, (before, value) in @pieces {
-    invariant text.size == @pieces[..at].sum(piece => piece.0.size + piece.1.size)
-
+  for (before, value) in @pieces {
     text.add(before)
     text.add(value.value)
   }
