@@ -123,7 +123,7 @@ A request is parsed, checked, filled in with its values, expanded into wanted fi
 - **Merging.** At one place, two fields get the same key exactly when their names and spelled arguments are equal, and they're either leaves of one type or records in the same lists and non-nulls. A key never changes. Each wanted field there gets one pick, with its name and position, and a key that stands for its field and arguments. A field that's wanted of only some kinds is picked for just those, provided that they're among the kinds of its place. That they are, spelling arguments alike just when they're equal, finding a field's place and type, counting its lists, nesting the picks and writing the query are only tested.
 - **Cycles.** Once a text is parsed, it's never accepted if its fragments include each other in a circle, and any chain of names that's reported is a real one. Parsing, that such a text is refused as a `:cycle` and not for another reason, and that no cycle can be built up over several calls, are only tested.
 - **Arguments.** Once a text is parsed, it's never accepted, as a request or as shared fragments, if any field in it has arguments that the rules above rule out. That includes unused fragments, impossible branches and dropped items. A request's arguments are judged with its variables' values in, and so are those of the shared fragments with variables that were found in it. If they all fit, it never gets one of the three refusals for arguments. Finding those shared fragments, parsing values, reading and looking up the schema's declarations and extensions, taking a type's `[]` and `!` apart, which refusal is given and what it names, and sending the values unchanged are only tested.
-- **Variables.** Once a request is parsed, each variable that it declares stands for its given value, or else its default, and has none only if it has neither and may be null. Both fit its type. A given value has just the JSON's items, members, text and numbers, and its keys and the strings that lose their quotes are GraphQL names. Which strings those are, accepting a good value, refusing an undeclared or repeated variable or one in a default, what a refusal names, the limit on nesting, and writing values into the query are only tested.
+- **Variables.** Once a request is parsed and its declarations are accepted, each variable stands for its given value, or else its default, and has none only if it has neither and may be null. Both fit its type. A given value has just the JSON's items, members, text and numbers, and its keys and the strings that lose their quotes are GraphQL names. Which strings those are, accepting a good value, refusing an undeclared or repeated variable or one in a default, what a refusal names, the limit on nesting, and writing values into the query are only tested.
 - **Conditions** are only tested.
 - **Branches.** A branch is given exactly the kinds of record that fit both it and what surrounds it, and it's discarded only if there are none. Reading the kinds from the schema, passing them on to the branch's fields, and writing the branch back out, are only tested.
 - **Size.** The expanded fields of an accepted request, each counted as above for its text with its values in, its branches and its kinds, come to no more than `max_size`. Counting branches and fragments themselves, and accepting a request that fits, are only tested. Memory was only measured by hand. Under `max_size: 10_000`, the worst request that was tried took under 40 MB, with up to 20,000 kinds in the schema. One that uses a value of 500 KB 100,000 times took 16 MB. The length of the schema's own names isn't counted.
