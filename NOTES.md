@@ -1,23 +1,27 @@
 # Notes
 
 ## Open questions
-- Should `query ($n: Int) { me { photo(sise: $n) } }` be refused when `$n` has no value? It's accepted and sent as `photo`, since a request has to work as if its values were written in. So the slip only shows once `$n` has a value. GraphQL refuses it, and so does `add_fragments`.
+- Which default counts when an interface and its kinds disagree? Say `Pet.photo` has `size: Int = 32` and `Dog.photo` has `size: Int = 64`. A server uses the default of the record's own kind, so sending `pet { photo(size: 32) }` as `pet { photo }` would give a dog's photo at 64. Rules 2 and 5 come first, so an argument is left out only if the type that its field is sent on, and every kind that it's asked of, give it that default. Two parts can still fetch such a field twice.
 
 ## Rules that must always hold
 1. I get exactly the fields that I asked for, under my names and in my order, whoever else is in the batch.
-2. I never get another field's value: fields at one place merge only when their names and arguments are equal.
+2. I never get another field's value: fields at one place merge only when their names and arguments are equal, apart from arguments that spell out a default.
 3. A branch applies to just the kinds of record that it names, and is discarded only if no record could match it.
 4. A fragment that includes itself is refused, with the chain that shows it.
 5. If the server would accept each request, it accepts the merged one, which asks for nothing that nobody wanted, apart from records' kinds.
 6. An answer that lacks something I asked for is refused, and never filled in.
 7. Under `max_size`, neither fragments, branches nor variables can multiply my fields, names or arguments beyond that limit. Using a large value many times can't fill memory, even in dropped or unused parts.
-8. If the schema rules out my arguments, I'm refused before I can join a batch.
+8. If the schema rules out my arguments, I'm refused before I can join a batch. That includes a misspelled argument or member whose variable has no value.
 9. If my arguments fit, I'm never refused for them, and checking changes no value and fills in none of the schema's defaults.
-10. My request works as if I'd written my values in and deleted what's dropped, whoever else uses the same variables' names or fragments.
+10. Once it's been checked, my request works as if I'd written my values in and deleted what's dropped, whoever else uses the same variables' names or fragments.
 11. No value, whatever it holds, changes the merged query's meaning outside its own places.
+12. Two parts that differ only in spelling out a default share one fetch, unless the field's types disagree about that default.
+13. If nobody in a batch spells out a default, no argument that has a value is left out of its query.
 
 ## Other rules
-- Arguments are equal whatever their order, spacing or string escapes. Numbers are compared as written, so `1` isn't `1.0`, and an argument that's left out isn't equal to its default.
+- Arguments are equal whatever their order, spacing or string escapes. Numbers are compared as written, so `1` isn't `1.0`. An argument is compared with its default in the same way, so `1` isn't the default `[1]` either.
+- A request is never refused because a default can be left out of only some of the fields that share a name, as in `pet { photo(size: 64) ... on Dog { photo(size: 64) } }`. Instead, throughout that request, a field keeps each argument that the same field at the same path of names has to send.
+- A clash is reported with the arguments that remain.
 - The merged query drops requesters' aliases. The first of some clashing fields keeps the field's name, and later ones get `_2`, `_3` and so on.
 - Fields with equal names and arguments are still kept apart if their types differ in shape, as `Int` and `String` or `Pet` and `Pet!` do, since GraphQL refuses one key for both. One request can't use one name for both such forms of a record.
 - One request may use a name for different fields in branches that no record is in together.
@@ -32,7 +36,7 @@
 - An `ID`'s whole number is written as an `Int`'s is, so `1.0` and `1e2` don't fit it.
 - Where a single item without brackets doesn't fit, the refusal names the list's type, and its path has no index.
 - A schema that declares `scalar Int`, or another built-in scalar, keeps that scalar's rule. One that declares the name as anything else gets the rule for what it declared.
-- Slips in a schema's arguments, enums and inputs don't stop it from loading. An argument or a member with no type takes any value. One that's declared twice has its last type, counting extensions last, and is required if either declaration requires it. An `extend` of the wrong sort, such as `extend enum` of an input type, adds nothing.
+- Slips in a schema's arguments, enums and inputs don't stop it from loading. An argument or a member with no type takes any value. One that's declared twice has its last type and that declaration's default, counting extensions last. It's required if either declaration requires it, and is then always sent. An `extend` of the wrong sort, such as `extend enum` of an input type, adds nothing.
 - A variable's type may be a record or a name that the schema doesn't declare, and then takes any value, as an argument of that type does.
 - It's the variable's type that makes a string an enum's value. So `"NEW"` for a `String` or a custom scalar stays a string, and doesn't fit where an enum belongs. `"null"` is never an enum's value, even if a schema lists it.
 - The values are a JSON object, or `null` for none. Any other JSON is refused.
