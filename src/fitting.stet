@@ -42,8 +42,8 @@ pub fn Fitter.check(edit self, given: Members, declared: Parameters) fails Misfi
 
   // allow(may-not-terminate): It goes down a value, and then at most down one variable's.
   for name, value in given {
-    if arguments.is_left_out(value, @bindings) { continue }
     entry = declared.types.get(name) else fail Misfit { path: name, problem: :unknown }
+    if arguments.is_left_out(value, @bindings) { continue }
     expected = entry else continue
     @check_value(value, Slot.whole(@schema, expected)) catch misfit { fail misfit.under(name) }
   }

@@ -13,10 +13,10 @@ pub spec fn members_fit(
     given.get(name) is some(value) and has_value(bindings, value)
   })
     and every name, value in given {
-      if has_value(bindings, value) {
-        declared.types.get(name) is some(entry)
-          and if entry is some(expected) { fits(schema, bindings, value, expected) }
-      }
+      declared.types.get(name) is some(entry)
+        and if has_value(bindings, value) and entry is some(expected) {
+          fits(schema, bindings, value, expected)
+        }
     }
 }
 

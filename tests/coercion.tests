@@ -342,7 +342,8 @@ fn try_variables(seed: u64) -> Mistake? {
   plain = random_members(edit rng, inputs, declared, 4)
   used = variables.scatter_members(edit rng, inputs, plain, declared)
   resulting = values.put_in(used, variables.results)
-  all = variables.mistakes + member_mistakes(inputs, resulting, declared, "")
+  misspelled = member_mistakes(inputs, used, declared, "").filter(mistake => mistake is :unknown(_))
+  all = variables.mistakes + misspelled + member_mistakes(inputs, resulting, declared, "")
 
   var catalog = Catalog(schema_text(edit rng, inputs, declared))
   call = "f{values.spell(edit rng, used)}"

@@ -28,7 +28,7 @@ test "a variable takes its default, and with none it's left out or is null in a 
 
 test "it's the arguments that result that have to fit, whatever the variables' types" {
   expect sent(`query ($size: Json = 1) { me { ...Badge } }`) == `{ me { name photo(size: 1) } }`
-  expect sent(`query ($n: String) { me { photo(size: $n, sise: $n) } }`) == `{ me { photo } }`
+  expect sent(`query ($n: String) { me { photo(size: $n) } }`) == `{ me { photo } }`
   expect sent(`query ($size: String = "big") { me { ...Badge } }`) fails :unfitting_argument(
     "User",
     "photo",
@@ -48,6 +48,27 @@ test "it's the arguments that result that have to fit, whatever the variables' t
   expect sent(
     `query ($f: Filter) { me { posts(where: {tag: "", any: [$f]}) } }`
   ) fails :unfitting_argument(_, _, "where.any[0]", "Filter!")
+}
+
+test "a misspelled argument or member is refused whether or not its variable has a value" {
+  (item, field, path) = each(
+    ("photo(sise: $n)", "photo", "sise"),
+    ("photo(size: $n, sise: $n)", "photo", "sise"),
+    ("__typename(a: $n)", "__typename", "a"),
+    (`posts(where: {limt: $n})`, "posts", "where.limt"),
+    (`posts(where: {tag: "", any: [{tag: "", limt: $n}]})`, "posts", "where.any[0].limt"),
+  )
+
+  text = each(
+    `{ me { HERE } }`,
+    `{ me { HERE @skip(if: true) } }`,
+    `{ me { name } } fragment Unused on User { HERE }`,
+  ).replace("HERE", item)
+
+  values = each(`{}`, `{"n": 1}`, `{"n": null}`)
+  expect sent("query ($n: Int) {text}", values) fails :unknown_argument("User", on, at)
+    and on == field
+    and at == path
 }
 
 test "a shared fragment is checked when it's added, with each variable taken to be given and to fit" {
