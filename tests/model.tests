@@ -6,7 +6,23 @@ import ./schemas { Schema, record_type }
 import ./values { Members, eat, next }
 
 pub type Node = field(Asked) | branch(Text, List<Node>)
-pub data Asked { key: Text, call: Text, parent: Text, returns: Text, inner: List<Node> }
+
+pub data Asked {
+  key: Text,
+  field: Text,
+  arguments: Members,
+  parent: Text,
+  returns: Text,
+  inner: List<Node>,
+}
+
+// Returns a text that stands for what a record of this kind is asked. It's the kind's defaults that
+// a server fills in, whichever type the field was written on.
+fn Asked.call_on(self, schema: Schema, kind: Str) -> Text {
+  var arguments = schema.defaults_of(kind, @field)
+  for name, value in @arguments { arguments[name] = value }
+  if arguments.is_empty() { @field } else { "{@field}({values.identity(:object(arguments))})" }
+}
 
 // Reads a pair of braces. It panics at a field that its type lacks, or that lacks an argument.
 // Variables get these values, and what's dropped is deleted.
@@ -57,12 +73,6 @@ fn parse_braces(
         panic("a required argument is left out")
       }
 
-      call = if arguments.is_empty() {
-        field
-      } else {
-        "{field}({values.identity(:object(arguments))})"
-      }
-
       returns = schema.fields[parent][field]
       inner = if record_type(returns) is some(below) {
         parse_braces(schema, edit tokens, below, fragments, variables)
@@ -70,7 +80,7 @@ fn parse_braces(
         List<Node>()
       }
 
-      nodes.push(:field(Asked { key: token, call, parent, returns, inner }))
+      nodes.push(:field(Asked { key: token, field, arguments, parent, returns, inner }))
     }
 
     if not is_kept { nodes.truncate(count) }
@@ -123,14 +133,14 @@ pub fn answer(schema: Schema, nodes: [Node], kind: Str, id: Str, edit run: Run) 
   run.records.add(id)
   var members = List<Text>()
   for key, group in collect(schema, nodes, kind).group_by(asked => asked.key) {
-    call = group[0].call
+    call = group[0].call_on(schema, kind)
     if run.damage.get("{id}/{call}") is some(damage) {
       if damage is some(wrong) { members.push("\"{key}\":{wrong}") }
     } else if call == "__typename" {
       members.push("\"{key}\":\"{kind}\"")
     } else {
       run.fetched.add("{id}/{call}")
-      returns = schema.fields[kind][call.cut('(').0]
+      returns = schema.fields[kind][group[0].field]
       inner = group.flat_map(asked => asked.inner)
       members.push("\"{key}\":{value(schema, inner, returns, "{id}/{call}", edit run)}")
     }
@@ -162,8 +172,9 @@ fn value(schema: Schema, nodes: [Node], returns: Str, id: Str, edit run: Run) ->
 pub fn is_ambiguous(schema: Schema, nodes: [Node], type_name: Str) -> Bool {
   for kind in schema.kinds_of(type_name) {
     for _, group in collect(schema, nodes, kind).group_by(asked => asked.key) {
-      if group.any(asked => asked.call != group[0].call) { return true }
-      returns = schema.fields[kind][group[0].call.cut('(').0]
+      call = group[0].call_on(schema, kind)
+      if group.any(asked => asked.call_on(schema, kind) != call) { return true }
+      returns = schema.fields[kind][group[0].field]
       below = record_type(returns) else continue
       if is_ambiguous(schema, group.flat_map(asked => asked.inner), below) { return true }
     }
@@ -180,10 +191,8 @@ pub fn can_merge(schema: Schema, left: [Node], right: [Node], are_exclusive: Boo
       if a.key != b.key { continue }
       never_meet = are_exclusive
         or (a.parent != b.parent and schema.kinds.has(a.parent) and schema.kinds.has(b.parent))
-      if shape(a.returns) != shape(b.returns) or (a.call != b.call and not never_meet) {
-        return false
-      }
-
+      are_same = a.field == b.field and a.arguments == b.arguments
+      if shape(a.returns) != shape(b.returns) or not (are_same or never_meet) { return false }
       if not can_merge(schema, a.inner, b.inner, never_meet) { return false }
     }
   }

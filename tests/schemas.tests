@@ -1,6 +1,6 @@
 // The model's schemas: one that's written by hand, and random ones.
 import random { Rng }
-import ./values { pick }
+import ./values { Members, pick }
 
 // Subtypes narrow and rewrap their interfaces' fields, `size` and `friend` differ among kinds, and
 // `name_2` looks like a made-up key. Every field takes any `m` and `n`.
@@ -24,6 +24,8 @@ pub type Schema {
   pub readonly kinds: Set<Text> = Set(),
   // Each pair is a type, and a field of it whose argument `n` can't be left out.
   pub readonly needs_argument: Set<(Text, Text)> = Set(),
+  // The defaults of each type's fields.
+  defaults: Map<(Text, Text), Members> = Map(),
   // Each pair is a type, and an interface or a union that it belongs to.
   memberships: Set<(Text, Text)> = Set(),
 }
@@ -44,6 +46,7 @@ pub fn Schema.new(text: Str) -> Schema {
         field = head.cut('(').0
         fields[field] = returns
         if head.ends_with("!)") { schema.needs_argument.add((name, field)) }
+        schema.defaults[(name, field)] = defaults_in(head)
       } else if word[0] is 'A'..='Z' {
         schema.memberships.add(if keyword == "union" { (word, name) } else { (name, word) })
       }
@@ -51,6 +54,20 @@ pub fn Schema.new(text: Str) -> Schema {
   }
 
   schema
+}
+
+// Reads the defaults in a text such as `name(m:Json,n:Json!=0)`. Each is one word.
+fn defaults_in(head: Str) -> Members {
+  var defaults: Members = Map()
+  for entry in (head.cut('(').1 else "").trim_suffix(")").split(',') {
+    if entry.cut('=').1 is some(word) { defaults[entry.cut(':').0] = :word(word) }
+  }
+
+  defaults
+}
+
+pub fn Schema.defaults_of(self, type_name: Str, field: Str) -> Members {
+  @defaults.get((type_name, field)) else Map()
 }
 
 pub fn Schema.kinds_of(self, type_name: Str) -> List<Text> {
@@ -68,7 +85,7 @@ pub fn record_type(returns: Str) -> Str? {
 
 // Its declarations are in any order, and each field is in an extension of its own. An interface may
 // have no kinds, the root may be in interfaces and unions, and an argument may have a default in
-// only some of the types that declare it.
+// only some of the types that declare it, or different ones.
 pub fn random_schema(edit rng: Rng) -> Schema {
   loop {
     var lines = random_hierarchy(edit rng)
@@ -111,6 +128,7 @@ fn random_fields(edit rng: Rng, hierarchy: Schema) -> List<Text>? {
   var lines = List<Text>()
   for field in ["name", "name_2", "a", "b"] {
     var declared = Map<Text, Text>()
+    usual = pick(edit rng, ["", "=0", "=1", "=null"])
     for owner in records.filter(name => name is not "U" | "V") {
       promised = declared.filter((other, _) => hierarchy.is_within(owner, other)).values()
       if promised.is_empty() and owner != "Query" and rng.below(2) == 0 { continue }
@@ -118,7 +136,9 @@ fn random_fields(edit rng: Rng, hierarchy: Schema) -> List<Text>? {
       allowed = choices.filter(narrow => promised.all(wide => hierarchy.can_narrow(wide, narrow)))
       declared[owner] = try rng.choice(allowed)
       keyword = if hierarchy.kinds.has(owner) { "type" } else { "interface" }
-      argument = if rng.below(5) == 0 { "(m:Json,n:Json!)" } else { "(m:Json,n:Json!=0)" }
+      m = if rng.below(10) == 0 { pick(edit rng, ["", "=1"]) } else { usual }
+      n = pick(edit rng, ["", "=1", "=0", "=0", "=0"])
+      argument = "(m:Json{m},n:Json!{n})"
       lines.push("extend {keyword} {owner} \{ {field}{argument}:{declared[owner]} }")
     }
   }
