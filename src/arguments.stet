@@ -56,10 +56,9 @@ pub fn Spelling.joined(self) -> Text {
 
 // The value can't hold a variable.
 pub fn Binding.new(take value: Value) -> Binding {
-  var out = Spelling {}
-  write_value(edit out, value, Map())
+  spelling = Frozen.of(spell_constant(value))
   depth = depth_of(value)
-  Binding { value, spelling: Frozen.of(take out.end), depth }
+  Binding { value, spelling, depth }
 }
 
 // Counts levels as `parse_value` does.
@@ -161,6 +160,13 @@ pub fn spell(given: Members, bindings: Bindings = Map()) -> Spelling {
   }
 
   out
+}
+
+// Writes a value that holds no variables.
+pub fn spell_constant(value: Value) -> Text {
+  var out = Spelling {}
+  write_value(edit out, value, Map())
+  take out.end
 }
 
 fn write_members(

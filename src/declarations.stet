@@ -1,5 +1,5 @@
 // Reads GraphQL's schema language, keeping only what checking and merging need. Descriptions,
-// directives and the values of defaults are skipped.
+// directives and the default values of inputs' members are skipped.
 import scan { Scanner }
 import ./arguments
 import ./tokens { max_nesting }
@@ -31,7 +31,14 @@ pub fn item_wrapping(wrapping: Str) -> Str? {
 // and have no default. A schema that leaves out a type still loads, so that's optional.
 pub data Parameters { types: Map<Text, FieldType?> = Map(), required: Set<Text> = Set() }
 
-pub data DeclaredField { returns: FieldType, parameters: Parameters = Parameters {} }
+// The values that a server gives to arguments that are left out, in canonical spelling.
+pub type Defaults = Map<Text, Text>
+
+pub data DeclaredField {
+  returns: FieldType,
+  parameters: Parameters = Parameters {},
+  defaults: Defaults = Map(),
+}
 
 // What a leaf is, for when it's the type of an argument.
 pub type Leaf = scalar | enum(values: Set<Text>) | input(members: Parameters)
@@ -114,7 +121,7 @@ fn parse_type(
 }
 
 fn parse_leaf(edit input: Scanner, keyword: Str) -> Leaf {
-  entries = parse_entries(edit input, "\{", "}")
+  (entries, _) = parse_entries(edit input, "\{", "}")
   match keyword {
     "enum" => :enum(Set.of(entries.types.keys()))
     "input" => :input(entries)
@@ -132,11 +139,11 @@ fn parse_names(edit input: Scanner, separator: Str) -> List<Text> {
 fn parse_field(edit input: Scanner) -> (Text, DeclaredField) {
   skip_description(edit input)
   name = tokens.name(edit input)
-  parameters = parse_entries(edit input, "(", ")")
+  (parameters, defaults) = parse_entries(edit input, "(", ")")
   tokens.need(edit input, ":")
   returns = parse_field_type(edit input)
   skip_directives(edit input)
-  (name, DeclaredField { returns, parameters })
+  (name, DeclaredField { returns, parameters, defaults })
 }
 
 pub fn parse_field_type(edit input: Scanner) -> FieldType {
@@ -155,9 +162,9 @@ pub fn parse_field_type(edit input: Scanner) -> FieldType {
 }
 
 // Reads declared arguments, an input's members or an enum's values, if there are any.
-fn parse_entries(edit input: Scanner, opener: Str, closer: Str) -> Parameters {
-  var entries = Parameters {}
-  if not tokens.eat(edit input, opener) { return entries }
+fn parse_entries(edit input: Scanner, opener: Str, closer: Str) -> (Parameters, Defaults) {
+  var entries = Parameters {}, defaults: Defaults = Map()
+  if not tokens.eat(edit input, opener) { return (entries, defaults) }
 
   while not tokens.eat(edit input, closer) {
     skip_description(edit input)
@@ -168,8 +175,11 @@ fn parse_entries(edit input: Scanner, opener: Str, closer: Str) -> Parameters {
       none
     }
 
+    // A name may be declared twice. Its last default counts, unless it's ever required.
+    _ = defaults.swap_remove(name)
     if tokens.eat(edit input, "=") {
-      _ = arguments.parse_value(edit input)
+      default = arguments.spell_constant(arguments.parse_value(edit input))
+      if not entries.required.has(name) { defaults[name] = default }
     } else if expected?.is_non_null() == true {
       entries.required.add(name)
     }
@@ -178,7 +188,7 @@ fn parse_entries(edit input: Scanner, opener: Str, closer: Str) -> Parameters {
     skip_directives(edit input)
   }
 
-  entries
+  (entries, defaults)
 }
 
 fn skip_directive_declaration(edit input: Scanner) {

@@ -52,6 +52,7 @@ test "a schema is read as a server exports it" {
               ]),
               required: Set.of([copy "from"]),
             },
+            defaults: Defaults.of_pairs([("order", "NEW"), ("limit", "9")]),
           },
         ),
         ("type", DeclaredField { returns: FieldType { name: "String", wrapping: "_" } }),

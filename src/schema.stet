@@ -92,6 +92,13 @@ pub fn Schema.declared_field(self, type_name: Str, field: Str) -> read DeclaredF
   (try @types.get(type_name)).fields.get(field)
 }
 
+// Returns the canonical spelling of an argument's default, if this type gives it one.
+pub fn Schema.default(self, type_name: Str, field: Str, argument: Str) -> Str? {
+  from self
+
+  try (try @declared_field(type_name, field)).defaults.get(argument)
+}
+
 // Whether a subtype's field requires an argument that its supertype's doesn't. GraphQL allows that
 // if only the supertype gives it a default.
 pub fn Schema.requires_more(self, subtype: Str, supertype: Str, field: Str) -> Bool {

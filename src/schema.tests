@@ -35,6 +35,20 @@ test "so does an extension of an enum or an input type, if it's of the same sort
   expect schema.leaf("Query") is none and schema.leaf("Place") is none
 }
 
+fn default_of_a(declared: Str) -> Text? {
+  Schema.parse("type Query \{ f({declared}): Int }").default("Query", "f", "a")
+}
+
+test default_of_a {
+  `a: Int = null`                        => "null"
+  `a: Json = {z: "\u0065",, b: [1.0 X]}` => `{b: [1.0, X], z: "e"}`
+  `a = 1`                                => "1"
+  `a: Int, b: Int = 1`                   => none
+  `a: Int = 1, a: Int = 2`               => "2"
+  `a: Int = 1, a: Int`                   => none
+  `a: Int!, a: Int = 1`                  => none
+}
+
 test "names have to be declared, and only once" {
   expect Schema.parse("") fails :undeclared("Query", _)
   expect Schema.parse(`type Query { a: Usr }`) fails :undeclared("Usr", _)
