@@ -169,6 +169,42 @@ pub fn spell_constant(value: Value) -> Text {
   take out.end
 }
 
+// Takes canonically spelled arguments apart, into texts such as `size: 64`.
+pub fn split(spelled: Str) -> List<Str> {
+  var each_one = List<Str>(), start: Size = 1
+  while start < spelled.size {
+    end = end_of_argument(spelled, start)
+    each_one.push(spelled[start..end])
+    start = end + ", ".size
+  }
+
+  each_one
+}
+
+// Undoes `split`.
+pub fn join(each_one: [Str]) -> Text {
+  if each_one.is_empty() { "" } else { "({each_one.join(", ")})" }
+}
+
+// Finds the comma or the parenthesis after an argument, which isn't in a string, list or object.
+fn end_of_argument(spelled: Str, start: Size) -> Size {
+  var depth = 0, is_quoted = false, is_escaped = false
+  for at in start..spelled.size {
+    match spelled[at] {
+      _ if is_escaped => is_escaped = false
+      '\\' => is_escaped = true
+      '"' => is_quoted = not is_quoted
+      _ if is_quoted => {}
+      '[' | '{' => depth += 1
+      ']' | '}' => depth -= 1
+      ',' | ')' if depth == 0 => return at
+      else => {}
+    }
+  }
+
+  panic("spelled arguments end with a parenthesis")
+}
+
 fn write_members(
   edit out: Spelling,
   opener: Str,
