@@ -6,6 +6,7 @@ import ./refusals { RequestError }
 import ./schema { Schema, SchemaError }
 import ./syntax { Fragment }
 import ./templates { Templates }
+import ./trimming { Kept }
 import ./variables
 import ./wants { Wants }
 
@@ -84,6 +85,17 @@ pub fn Catalog.request(self, text: Str, max_size: Size? = none, values: Tree = :
   document = Document.check(parsed, @schema, @fragments, included, bound)
   (query, own) = document.fill_in(@fragments, bound)
   expanded = wants.expand(query, @schema, @fragments, own, max_size)
-  clashes.check(expanded)
-  Request { wants: expanded }
+  clashes.check(expanded.wants) catch error {
+    if not expanded.is_trimmed { fail error }
+
+    // Where types disagree about a default, two fields that are written alike may have been trimmed
+    // differently. So each now keeps the arguments that any of its namesakes had to send.
+    var kept = Kept {}
+    expanded.wants.add_arguments(edit kept)
+    evened = wants.expand(query, @schema, @fragments, own, max_size, kept)
+    clashes.check(evened.wants)
+    return Request { wants: evened.wants }
+  }
+
+  Request { wants: expanded.wants }
 }

@@ -1,10 +1,12 @@
 // Expands one requester's fragments and branches into a tree that has only fields.
+import ./arguments
 import ./declarations { FieldType }
 import ./refusals { RequestError }
 import ./schema { Schema }
 import ./scopes { Scope }
 import ./syntax { Field, Fragment, Item }
 import ./tokens { max_nesting }
+import ./trimming { Kept, Trimmer, nothing_kept }
 
 // `max_size` counts a field, which takes about 2 KB by the time that it's merged, as 1. This much
 // text, or this many kinds in a branch, takes no more than that, and counts as another 1.
@@ -58,6 +60,18 @@ pub fn Wants.depends_on_kind(self, want: Want) -> Bool {
   want.scope.kinds.size < @whole.kinds.size
 }
 
+// Adds all the arguments that these wants send, each at its path of names.
+pub fn Wants.add_arguments(self, edit kept: Kept) {
+  for _, want in @fields {
+    edit named = kept.below.get_or_insert(want.name, Kept {})
+    for argument in arguments.split(want.call.arguments) {
+      named.here.add((want.call.field, argument))
+    }
+
+    if want.inner is some(inner) { inner.add_arguments(edit named) }
+  }
+}
+
 // Counts the fields down to this depth, with more for those that take more memory.
 pub spec fn Wants.weight(self, depth: Int) -> Int {
   decreases (depth, 1)
@@ -85,6 +99,9 @@ spec fn grows_by_at_most(before: Wants, after: Wants, amount: Int) -> Bool {
   every depth: Size { after.weight(depth) <= before.weight(depth) + amount }
 }
 
+// `is_trimmed` says whether any argument was left out for spelling out its default.
+pub data Expansion { wants: Wants, is_trimmed: Bool }
+
 // The query and the fragments have to come from Documents, which have checked them and filled them
 // in. One of the request's `own` fragments stands in for a shared one of the same name.
 pub fn expand(
@@ -93,24 +110,27 @@ pub fn expand(
   shared: Map<Text, Fragment>,
   own: Map<Text, Fragment>,
   max_size: Size?,
-) -> Wants fails RequestError {
+  kept: Kept = Kept {},
+) -> Expansion fails RequestError {
   claim if succeeds and max_size is some(limit) {
-    every depth: Size { result.weight(depth) <= limit }
+    every depth: Size { result.wants.weight(depth) <= limit }
   }
 
   root = Scope.whole(schema, schema.root)
-  var expander = Expander { schema, shared, own, max_size }, wants = Wants { whole: root }
-  expander.add_items(edit wants, root, schema.root, query) catch TooDeep(_) {
+  var expander = Expander { schema, shared, own, trimmer: Trimmer(schema), max_size }
+  var wants = Wants { whole: root }
+  expander.add_items(edit wants, root, schema.root, query, kept) catch TooDeep(_) {
     fail RequestError.too_deep
   }
 
-  wants
+  Expansion { wants, is_trimmed: expander.trimmer.has_trimmed }
 }
 
 type Expander {
   schema: read Schema,
   shared: read Map<Text, Fragment>,
   own: read Map<Text, Fragment>,
+  trimmer: Trimmer,
   max_size: Size?,
   size: Size = 0,
 }
@@ -118,8 +138,14 @@ type Expander {
 
 // `written_on` is the type that the items were checked against. The scope's type is a subtype of
 // it.
-fn Expander.add_items(edit self, edit wants: Wants, scope: Scope, written_on: Str, items: [Item])
-    fails RequestError | TooDeep {
+fn Expander.add_items(
+  edit self,
+  edit wants: Wants,
+  scope: Scope,
+  written_on: Str,
+  items: [Item],
+  kept: Kept,
+) fails RequestError | TooDeep {
   max_depth max_nesting
   claim never fails RequestError.cycle(_)
   claim if fails RequestError(error) { error is :too_large(_) }
@@ -129,31 +155,44 @@ fn Expander.add_items(edit self, edit wants: Wants, scope: Scope, written_on: St
   for item in items {
     @grow(1 + text_size(item) / bytes_per_unit)
     match item {
-      :field(field) => @add_field(edit wants, scope, written_on, field)
-      :branch(branch) => @add_fragment(edit wants, scope, branch)
-      :group(inner) => @add_items(edit wants, scope, written_on, inner)
+      :field(field) => @add_field(edit wants, scope, written_on, field, kept)
+      :branch(branch) => @add_fragment(edit wants, scope, branch, kept)
+      :group(inner) => @add_items(edit wants, scope, written_on, inner, kept)
       :conditional(..) => panic("filling in leaves no conditional items")
       :spread(name) => if wants.spreads.add((name, scope.conditions)) {
         @grow(scope.conditions.size / conditions_per_unit)
         fragment = @own.get(name) else @shared.get(name) else panic("a Document's fragments exist")
-        @add_fragment(edit wants, scope, fragment)
+        @add_fragment(edit wants, scope, fragment, kept)
       }
     }
   }
 }
 
-fn Expander.add_fragment(edit self, edit wants: Wants, scope: Scope, fragment: Fragment) {
+fn Expander.add_fragment(
+  edit self,
+  edit wants: Wants,
+  scope: Scope,
+  fragment: Fragment,
+  kept: Kept,
+) {
   narrowed = scope.narrow(@schema, fragment.on) else return
   if narrowed.conditions != scope.conditions { @grow(narrowed.kinds.size / kinds_per_unit) }
-  @add_items(edit wants, narrowed, fragment.on, fragment.items)
+  @add_items(edit wants, narrowed, fragment.on, fragment.items, kept)
 }
 
-fn Expander.add_field(edit self, edit wants: Wants, outer: Scope, written_on: Str, asked: Field) {
+fn Expander.add_field(
+  edit self,
+  edit wants: Wants,
+  outer: Scope,
+  written_on: Str,
+  asked: Field,
+  kept: Kept,
+) {
   claim never fails RequestError.cycle(_)
   claim if fails RequestError(error) { error is :too_large(_) }
   claim @size >= old @size
 
-  // `add_items` has already counted the field itself.
+  // `add_items` has already counted the field itself, with all the arguments that it was given.
   spec counted = field_weight(asked.name, asked.field, asked.arguments.exact_size())
   claim if succeeds {
     grows_by_at_most(old wants, wants, counted + @size - old @size)
@@ -166,7 +205,9 @@ fn Expander.add_field(edit self, edit wants: Wants, outer: Scope, written_on: St
     @grow(scope.conditions.size / conditions_per_unit + scope.kinds.size / picks_per_unit)
   }
 
-  call = Call { field: asked.field, arguments: asked.arguments.joined() }
+  named = kept.below.get(asked.name) else nothing_kept
+  remaining = @trimmer.trim(scope, asked.field, asked.arguments.joined(), named)
+  call = Call { field: asked.field, arguments: remaining }
   mention = Mention { name: asked.name, call, conditions: scope.conditions }
   edit want = wants.fields.get_or_insert_by(mention, () => {
     returns = @field_type(scope.type_name(), asked.field)
@@ -180,7 +221,7 @@ fn Expander.add_field(edit self, edit wants: Wants, outer: Scope, written_on: St
   })
 
   if edit want.inner is some(inner) {
-    @add_items(edit inner, inner.whole, written.name, asked.items)
+    @add_items(edit inner, inner.whole, written.name, asked.items, named)
   }
 }
 

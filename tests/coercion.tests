@@ -154,13 +154,13 @@ fn random_value(edit rng: Rng, inputs: Inputs, of: Type, depth: Int) -> Value {
 }
 
 // Query declares `f` in its own way, and some of each input type is in an extension.
-fn schema_text(edit rng: Rng, inputs: Inputs, declared: Entries) -> Text {
+fn schema_text(edit rng: Rng, inputs: Inputs, declared: Entries, on_query: Entries) -> Text {
   var lines: List<Text> = [
     "scalar Json",
     `enum Order { NEW }`,
     `extend enum Order { OLD }`,
     "interface I \{ f({declare(declared)}): Int, next: I }",
-    "type Query implements I \{ f({declare(random_entries(edit rng))}): Int, next: I }",
+    "type Query implements I \{ f({declare(on_query)}): Int, next: I }",
     "type Stranger",
   ]
 
@@ -172,6 +172,14 @@ fn schema_text(edit rng: Rng, inputs: Inputs, declared: Entries) -> Text {
 
   rng.shuffle(edit lines)
   lines.join("\n")
+}
+
+// Every default is 0. Query is I's only kind, so a default is left out if both of them give it.
+fn remaining(given: Members, declared: Entries, on_query: Entries) -> Members {
+  given.filter((name, value) => {
+    value != :word("0")
+      or not [declared, on_query].all(entries => entries.get(name)?.has_default == true)
+  })
 }
 
 // Each has HERE where a field is written on I. The last is added as a shared fragment.
@@ -219,7 +227,8 @@ fn try_arguments(seed: u64) -> Mistake? {
   for name in ["In", "Other"] { inputs[name] = random_entries(edit rng) }
   declared = random_entries(edit rng)
   given = random_members(edit rng, inputs, declared, 4)
-  var catalog = Catalog(schema_text(edit rng, inputs, declared))
+  on_query = random_entries(edit rng)
+  var catalog = Catalog(schema_text(edit rng, inputs, declared, on_query))
   call = "f{values.spell(edit rng, given)}"
 
   all = member_mistakes(inputs, given, declared, "")
@@ -231,11 +240,14 @@ fn try_arguments(seed: u64) -> Mistake? {
   var batch = Batch()
   _ = batch.add(catalog.request("\{ next \{ {call} } }"))
   var tokens = values.tokenize(batch.query().trim_prefix(`{ next { f`))
-  expect all.is_empty() and values.read_arguments(edit tokens) == given
+  expect all.is_empty()
+    and values.read_arguments(edit tokens) == remaining(given, declared, on_query)
   none
 }
 
-test "arguments are refused for a mistake that they have, or else are sent unchanged" (seed: u64) {
+test "arguments are refused for a mistake that they have, or else all but defaults are sent" (
+  seed: u64,
+) {
   _ = try_arguments(seed)
 }
 
@@ -345,7 +357,8 @@ fn try_variables(seed: u64) -> Mistake? {
   misspelled = member_mistakes(inputs, used, declared, "").filter(mistake => mistake is :unknown(_))
   all = variables.mistakes + misspelled + member_mistakes(inputs, resulting, declared, "")
 
-  var catalog = Catalog(schema_text(edit rng, inputs, declared))
+  on_query = random_entries(edit rng)
+  var catalog = Catalog(schema_text(edit rng, inputs, declared, on_query))
   call = "f{values.spell(edit rng, used)}"
   head = "query ({variables.declarations.join(" ")})"
   given = json.parse(values.to_json(:object(variables.given))).tree()
@@ -366,7 +379,8 @@ fn try_variables(seed: u64) -> Mistake? {
   var batch = Batch()
   _ = batch.add(catalog.request("{head} \{ next \{ {call} } }", values: given))
   var tokens = values.tokenize(batch.query().trim_prefix(`{ next { f`))
-  expect all.is_empty() and values.read_arguments(edit tokens) == resulting
+  expect all.is_empty()
+    and values.read_arguments(edit tokens) == remaining(resulting, declared, on_query)
   none
 }
 

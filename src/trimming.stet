@@ -1,0 +1,61 @@
+// Leaves out the arguments that spell out their defaults.
+//
+// A server fills in the default that a record's own kind gives, which needn't be its interface's.
+// So an argument is left out only if all the kinds that are asked agree with the type that its
+// field is sent on.
+import ./arguments
+import ./schema { Schema }
+import ./scopes { Scope }
+
+// Arguments to send even if they spell out a default. Those at one path of names are listed with
+// their fields, as in `("photo", "size: 64")`.
+pub data Kept { here: Set<(Text, Text)> = Set(), below: Map<Text, Kept> = Map() }
+
+pub const nothing_kept = Kept {}
+
+pub type Trimmer {
+  pub readonly schema: read Schema,
+  pub readonly has_trimmed: Bool = false,
+  // For a type, a field and an argument, the kinds that don't share the type's default. An
+  // interface can have thousands of kinds, so they aren't gone through at each use.
+  exceptions: Map<(Text, Text, Text), Set<Text>> = Map(),
+}
+
+pub fn Trimmer.new(schema: Schema) -> Trimmer {
+  from schema
+
+  Trimmer { schema }
+}
+
+// Returns the arguments that remain, when a field is sent in this scope. Both they and the given
+// ones are in canonical spelling.
+pub fn Trimmer.trim(edit self, scope: Scope, field: Str, take spelled: Text, kept: Kept) -> Text {
+  if spelled.is_empty() or not @schema.has_defaults(scope.type_name(), field) { return spelled }
+
+  given = arguments.split(spelled)
+  var remaining = List<Str>()
+  for argument in given {
+    if not @is_default(scope, field, argument) or kept.here.has((field, argument)) {
+      remaining.push(argument)
+    }
+  }
+
+  if remaining.size == given.size { return spelled }
+
+  @has_trimmed = true
+  arguments.join(remaining)
+}
+
+fn Trimmer.is_default(edit self, scope: Scope, field: Str, argument: Str) -> Bool {
+  (name, value) = argument.cut_text(": ")
+  type_name = scope.type_name()
+  default = @schema.default(type_name, field, name) else return false
+  if value != default { return false }
+
+  schema = @schema
+  edit others = @exceptions.get_or_insert_by((type_name, field, name), () => {
+    schema.kinds(type_name).filter(kind => schema.default(kind, field, name) != default)
+  })
+
+  not others.has_any(scope.kinds)
+}

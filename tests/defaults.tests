@@ -1,0 +1,206 @@
+// Arguments that spell out their defaults, as a caller meets them.
+import fieldmerge { Batch, Catalog, RequestError }
+import json
+
+fn blog() -> Catalog {
+  var catalog = Catalog(`
+    enum Order { NEW, OLD }
+    input Filter { tag: String, limit: Int = 10 }
+    type Post { title: String, body: String }
+    type User {
+      name: String
+      photo(size: Int = 64, round: Boolean): String
+      bio(lang: String = "en", ratio: Float = 1.0, cut: Int = null): String
+      posts(first: Int! = 10, order: Order = NEW, where: Filter = {tag: "all", limit: 10}): [Post]
+    }
+    type Query { me: User }
+    `)
+  catalog.add_fragments(`
+    fragment Badge on User { name photo(size: $size) }
+    fragment Usual on User { photo(size: 64) }
+    `)
+  catalog
+}
+
+fn sent(text: Str, values: Str = `{}`, catalog: Catalog = blog()) -> Text {
+  var batch = Batch()
+  _ = batch.add(catalog.request(text, values: json.parse(values).tree()))
+  batch.query()
+}
+
+// Returns the merged query, and then each part's view of the answer.
+fn exchange(catalog: Catalog, texts: [Str], answer: Str) -> List<Text> {
+  var batch = Batch()
+  readers = texts.map(text => batch.add(catalog.request(text)))
+  tree = json.parse(answer).tree()
+  [batch.query()] + readers.map(reader => reader.view(tree).json())
+}
+
+test "two parts that differ only in spelling out defaults share one fetch" {
+  texts = [`{ me { posts { title } } }`, `{ me { top: posts(first: 10, order: NEW) { body } } }`]
+  expect exchange(blog(), texts, `{"me":{"posts":[{"title":"T","body":"B"}]}}`) == [
+    `{ me { posts { title body } } }`,
+    `{"me":{"posts":[{"title":"T"}]}}`,
+    `{"me":{"top":[{"body":"B"}]}}`,
+  ]
+}
+
+test "fields merge or clash by the arguments that remain" {
+  texts = [
+    `{ me { photo(size: 64, round: true) } }`,
+    `{ me { photo(size: 32) } }`,
+    `{ me { photo(round: true) } }`,
+  ]
+  expect exchange(blog(), texts, `{"me":{"photo":"r","photo_2":"s"}}`) == [
+    `{ me { photo(round: true) photo_2: photo(size: 32) } }`,
+    `{"me":{"photo":"r"}}`,
+    `{"me":{"photo":"s"}}`,
+    `{"me":{"photo":"r"}}`,
+  ]
+}
+
+test "a default may come from a variable" {
+  text = `query ($size: Int = 64) { me { ...Badge } }`
+  expect sent(text, each(`{}`, `{"size": 64}`)) == `{ me { name photo } }`
+  expect sent(text, `{"size": null}`) == `{ me { name photo(size: null) } }`
+}
+
+test "so may its parts, and an enum's value" {
+  text = `
+    query ($f: Filter, $n: Int, $o: Order) {
+      me { posts(where: $f, order: $o) { title } posts(where: {tag: "all", limit: $n}) { body } }
+    }
+    `
+  expect sent(text, `{"f": {"limit": 10, "tag": "all"}, "n": 10, "o": "NEW"}`)
+    == `{ me { posts { title body } } }`
+}
+
+test "it's left out in a branch or a fragment, own or shared" {
+  text = each(
+    `{ me { ... on User { photo(size: 64) } } }`,
+    `{ me { ... @include(if: true) { photo(size: 64) } } }`,
+    `{ me { ...Own } } fragment Own on User { photo(size: 64) }`,
+    `{ me { ...Usual } }`,
+  )
+
+  expect sent(text) == `{ me { photo } }`
+}
+
+test "a whole argument is compared with its default, as it would be with another argument" {
+  expect sent(`{ me { bio(lang: "\u0065n", ratio: 1.0, cut: null) } }`) == `{ me { bio } }`
+  expect sent(`{ me { posts(where: {limit: 10, tag: "all"}) { title } } }`)
+    == `{ me { posts { title } } }`
+
+  text = each(
+    `{ me { bio(ratio: 1) photo(round: null) } }`,
+    `{ me { bio(cut: 0, lang: "x, ratio: 1.0", ratio: 1.00) photo(size: 640) } }`,
+    `{ me { posts(where: {limit: 10, tag: "a"}) { title } } }`,
+    `{ me { posts(where: {tag: "all"}) { title } } }`,
+  )
+
+  expect sent(text) == text
+}
+
+test "one request may use one name for both forms" {
+  expect exchange(
+    blog(),
+    [`{ me { photo name photo(size: 64) } }`],
+    `{"me":{"name":"Ann","photo":"p"}}`,
+  ) == [`{ me { photo name } }`, `{"me":{"photo":"p","name":"Ann"}}`]
+
+  first = each("photo", "photo(size: 64)")
+  expect sent("\{ me \{ {first} photo(size: 32) } }") fails :clash(
+    "me.photo",
+    "photo",
+    "photo(size: 32)",
+  )
+}
+
+test "a misspelling is refused though its variable has no value" {
+  expect sent(`query ($n: Int) { me { photo(sise: $n) } }`) fails :unknown_argument(
+    "User",
+    "photo",
+    "sise",
+  )
+  expect sent(
+    `query ($n: Int) { me { posts(where: {limt: $n}) { title } } }`
+  ) fails :unknown_argument("User", "posts", "where.limt")
+  expect sent(`query ($n: Int) { me { photo(size: $n) } }`) == `{ me { photo } }`
+}
+
+test "an argument that spells out its default is still checked" {
+  catalog = Catalog(`type Query { f(n: Int = "one"): Int }`)
+  expect catalog.request(`{ f(n: "one") }`) fails :unfitting_argument("Query", "f", "n", "Int")
+}
+
+test "it still counts against max_size" {
+  long = json.quote("x".repeat(1000))
+  catalog = Catalog("type Query \{ f(s: String = {long}): Int }")
+  text = each("\{ f(s: {long}) }", "query ($s: String = {long}) \{ f(s: $s) }")
+  expect sent(text, catalog: catalog) == `{ f }`
+  expect catalog.request(text, max_size: 11) succeeds
+  expect catalog.request(text, max_size: 10) fails :too_large(10)
+}
+
+// The kinds agree with Pet about `round` and `age`, but not all do about `size` and `n`.
+fn pets() -> Catalog {
+  Catalog(`
+    type Query { pet: Pet, dog: Dog, fish: Fish }
+    interface Pet {
+      photo(size: Int! = 32, round: Boolean = false): ID, friend(n: Int = 1): Pet, age(in: ID): ID
+    }
+    interface Calm { photo(size: Int! = 32, round: Boolean = false): ID }
+    type Cat implements Pet & Calm {
+      photo(size: Int! = 32, round: Boolean = false): ID, friend(n: Int = 1): Cat, age(in: ID = 1): ID
+    }
+    type Dog implements Pet {
+      photo(size: Int! = 64, round: Boolean = false): ID, friend(n: Int): Dog, age(in: ID = 1): ID
+    }
+    type Fish implements Pet {
+      photo(size: Int!, round: Boolean = false): ID, friend(n: Int = 1): Pet, age(in: ID = 1): ID
+    }
+    `)
+}
+
+fn sent_for_pets(text: Str) -> Text { sent(text, catalog: pets()) }
+
+test sent_for_pets {
+  `{ pet { photo(size: 32, round: false) } }`        => `{ pet { photo(size: 32) } }`
+  `{ pet { photo(size: 64) } }`                      => `{ pet { photo(size: 64) } }`
+  `{ pet { friend(n: 1) { age(in: 1) } } }`          => `{ pet { friend(n: 1) { age(in: 1) } } }`
+  `{ dog { ... on Pet { photo(size: 32) } } }`       => `{ dog { photo(size: 32) } }`
+  `{ dog { ... on Pet { photo(size: 64) } } }`       => `{ dog { photo } }`
+  `{ fish { ... on Pet { photo(size: 32) } } }`      => `{ fish { ... on Pet { photo(size: 32) } } }`
+  `{ pet { ... on Calm { photo(size: 32) } } }`      => `{ pet { __typename ... on Cat { photo } } }`
+  `{ pet { photo ... on Dog { photo(size: 64) } } }` => `{ pet { __typename photo } }`
+}
+
+test "branches that exclude each other each go by their own default" {
+  text = `{ pet { ... on Dog { photo(size: 64) } ... on Cat { photo(size: 64) } } }`
+  expect sent_for_pets(text)
+    == `{ pet { __typename ... on Dog { photo } ... on Cat { photo_2: photo(size: 64) } } }`
+}
+
+test "fields that are written alike don't clash when only one could lose a default" {
+  text = `
+    {
+      pet { photo(size: 64, round: false) ... on Dog { photo(size: 64) } }
+      dog { photo photo(size: 64) }
+    }
+    `
+  expect sent_for_pets(text) == `{ pet { __typename photo(size: 64) } dog { photo } }`
+  expect sent_for_pets(text.replace("dog \{", "dog \{ age: photo age")) fails :clash(
+    "dog.age",
+    _,
+    _,
+  )
+}
+
+test "nor do records, which are still fetched in one piece" {
+  text = `{ pet { friend(n: 1) { age } ... on Cat { friend(n: 1) { photo(size: 32) } } } }`
+  answer = `{"pet":{"__typename":"Cat","friend":{"age":"3","photo":"p"}}}`
+  expect exchange(pets(), [text], answer) == [
+    `{ pet { __typename friend(n: 1) { age } ... on Cat { friend(n: 1) { photo } } } }`,
+    `{"pet":{"friend":{"age":"3","photo":"p"}}}`,
+  ]
+}
