@@ -190,7 +190,9 @@ pub fn random_requests(
     nodes = model.parse(schema, query, "Query", fragments, variables.results)
     given = json.parse(variables.given).tree()
     request = catalog.request(parts.join("\n"), values: given) catch :clash(..) {
+      trimmed = model.without_defaults(schema, nodes)
       expect not model.can_merge(schema, nodes, nodes)
+      expect not model.can_merge(schema, trimmed, trimmed)
       continue
     }
 
@@ -230,6 +232,7 @@ fn check_query(
   merged = model.parse(schema, query, "Query", Map())
   expect model.can_merge(schema, merged, merged)
     and model.are_branches_possible(schema, merged, ["Query"])
+  expect model.without_defaults(schema, merged) == merged
   for world in 0..world_count {
     compare_answers(schema, merged, requesters, "{seed}.{world}")
   }
@@ -284,4 +287,47 @@ test "that holds for a thousand fixed seeds, half of them on random schemas" {
   }
 
   expect 2500 < accepted < 4750
+}
+
+// Returns each way to ask a pet for `f`, with an argument or without, in a branch or not.
+fn mentions(schema: Schema, subfield: Str) -> List<Text> {
+  var all = List<Text>()
+  for on in ["Pet", "Dog", "Cat"] {
+    for arguments in ["", "(n: 0)", "(n: 1)"] {
+      if arguments.is_empty() and schema.needs_argument.has((on, "f")) { continue }
+      all.push("... on {on} \{ f{arguments} \{ {subfield} } }")
+    }
+  }
+
+  all
+}
+
+// Random requests seldom have one name for a field in two types that disagree about its default.
+test "it holds for any two mentions of a field, whatever defaults its types give" {
+  choices = ["Json", "Json!", "Json!=0", "Json!=1"]
+  schema = Schema("""
+    scalar Json
+    type Query \{ pets:[Pet!]! a:ID b:ID }
+    interface Pet \{ f(n:{each(choices)}):Query! }
+    type Dog implements Pet \{ f(n:{each(choices)}):Query! }
+    type Cat implements Pet \{ f(n:{each(choices)}):Query! }
+    """)
+
+  catalog = Catalog(schema.text)
+  for first in mentions(schema, "a") {
+    for second in mentions(schema, "b") {
+      text = "\{ pets \{ {first} {second} } }"
+      nodes = model.parse(schema, text, "Query", Map())
+      request = catalog.request(text) catch :clash(..) {
+        trimmed = model.without_defaults(schema, nodes)
+        expect not model.can_merge(schema, trimmed, trimmed)
+        continue
+      }
+
+      var batch = Batch()
+      reader = batch.add(request)
+      expect not model.is_ambiguous(schema, nodes, "Query")
+      check_query(schema, batch.query(), [(nodes, reader)], 0, 8)
+    }
+  }
 }

@@ -204,3 +204,32 @@ test "nor do records, which are still fetched in one piece" {
     `{"pet":{"friend":{"age":"3","photo":"p"}}}`,
   ]
 }
+
+// Keeping the two forms apart would take 2^40 steps.
+test "fragments that each include the next under both forms stay cheap" {
+  catalog = Catalog(`type Query { next(n: Int = 1): Query, id: ID }`)
+  chain = List.filled_by(40, n => {
+    "fragment F{n} on Query \{ next \{ ...F{n + 1} } next(n: 1) \{ ...F{n + 1} } }"
+  })
+
+  text = `{ ...F0 } fragment F40 on Query { id } ` + chain.join(" ")
+  expect sent(text, catalog: catalog) == `{ next `.repeat(40) + `{ id }` + " }".repeat(40)
+}
+
+// Going through the kinds at each use would take minutes.
+test "a default is found in time on an interface with many kinds" {
+  kinds = List.filled_by(20_000, n => "type K{n} implements I \{ f(n: Int = 1): ID }").join(" ")
+  (last, field) = each(("1", "f"), ("2", "f(n: 1)"))
+  catalog = Catalog(
+    `type Query { it: I } interface I { f(n: Int = 1): ID } `
+      + "{kinds} type Last implements I \{ f(n: Int = {last}): ID }"
+  )
+  text = "\{ it \{ {"f(n: 1) ".repeat(100_000)}} }"
+  expect sent(text, catalog: catalog) == "\{ it \{ {field} } }"
+}
+
+test "the deepest request can be expanded a second time" {
+  outer = `{ pet ` + `{ friend `.repeat(996) + "HERE" + " }".repeat(997)
+  text = outer.replace("HERE", `{ photo(size: 64) ... on Dog { photo(size: 64) } }`)
+  expect sent_for_pets(text) == outer.replace("HERE", `{ __typename photo(size: 64) }`)
+}

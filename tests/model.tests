@@ -168,6 +168,21 @@ fn value(schema: Schema, nodes: [Node], returns: Str, id: Str, edit run: Run) ->
   answer(schema, nodes, kinds[dice % kinds.size], id, edit run)
 }
 
+// Deletes each argument whose value is the default in every type that has its field.
+pub fn without_defaults(schema: Schema, nodes: [Node]) -> List<Node> {
+  nodes.map(node => match node {
+    :branch(on, inner) => Node.branch(on, without_defaults(schema, inner))
+    :field(asked) => {
+      owners = schema.fields.filter((_, fields) => fields.has(asked.field)).keys()
+      arguments = asked.arguments.filter((name, value) => {
+        owners.any(owner => schema.defaults_of(owner, asked.field).get(name) != value)
+      })
+
+      Node.field(Asked { ..asked, arguments, inner: without_defaults(schema, asked.inner) })
+    }
+  })
+}
+
 // Whether some record could have two different fields under one name.
 pub fn is_ambiguous(schema: Schema, nodes: [Node], type_name: Str) -> Bool {
   for kind in schema.kinds_of(type_name) {
