@@ -85,17 +85,20 @@ pub fn Catalog.request(self, text: Str, max_size: Size? = none, values: Tree = :
   document = Document.check(parsed, @schema, @fragments, included, bound)
   (query, own) = document.fill_in(@fragments, bound)
   expanded = wants.expand(query, @schema, @fragments, own, max_size)
-  clashes.check(expanded.wants) catch error {
-    if not expanded.is_trimmed { fail error }
 
-    // Where types disagree about a default, two fields that are written alike may have been trimmed
-    // differently. So each now keeps the arguments that any of its namesakes had to send.
-    var kept = Kept {}
-    expanded.wants.add_arguments(edit kept)
-    evened = wants.expand(query, @schema, @fragments, own, max_size, kept)
-    clashes.check(evened.wants)
-    return Request { wants: evened.wants }
+  // Where types disagree about a default, two fields that are written alike may have been trimmed
+  // differently. So after a clash, each keeps the arguments that any of its namesakes had to send.
+  if expanded.is_trimmed {
+    clashes.check(expanded.wants) catch _ {
+      var kept = Kept {}
+      expanded.wants.add_arguments(edit kept)
+      evened = wants.expand(query, @schema, @fragments, own, max_size, kept)
+      clashes.check(evened.wants)
+      return Request { wants: evened.wants }
+    }
   }
 
+  // This stands apart so that the query has been freed by now, which lowers the peak of memory.
+  if not expanded.is_trimmed { clashes.check(expanded.wants) }
   Request { wants: expanded.wants }
 }

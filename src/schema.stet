@@ -92,10 +92,6 @@ pub fn Schema.declared_field(self, type_name: Str, field: Str) -> read DeclaredF
   (try @types.get(type_name)).fields.get(field)
 }
 
-pub fn Schema.has_defaults(self, type_name: Str, field: Str) -> Bool {
-  @declared_field(type_name, field) is some(declared) and not declared.defaults.is_empty()
-}
-
 // Returns the canonical spelling of an argument's default, if this type gives it one.
 pub fn Schema.default(self, type_name: Str, field: Str, argument: Str) -> Str? {
   from self

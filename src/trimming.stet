@@ -30,7 +30,7 @@ pub fn Trimmer.new(schema: Schema) -> Trimmer {
 // Returns the arguments that remain, when a field is sent in this scope. Both they and the given
 // ones are in canonical spelling.
 pub fn Trimmer.trim(edit self, scope: Scope, field: Str, take spelled: Text, kept: Kept) -> Text {
-  if spelled.is_empty() or not @schema.has_defaults(scope.type_name(), field) { return spelled }
+  if spelled.is_empty() or not @may_have_default(scope, field, spelled) { return spelled }
 
   given = arguments.split(spelled)
   var remaining = List<Str>()
@@ -44,6 +44,12 @@ pub fn Trimmer.trim(edit self, scope: Scope, field: Str, take spelled: Text, kep
 
   @has_trimmed = true
   arguments.join(remaining)
+}
+
+// Most fields' arguments hold none of their defaults, and this tells that without splitting them.
+fn Trimmer.may_have_default(self, scope: Scope, field: Str, spelled: Str) -> Bool {
+  @schema.declared_field(scope.type_name(), field) is some(declared)
+    and declared.defaults.any((_, default) => spelled.contains(default))
 }
 
 fn Trimmer.is_default(edit self, scope: Scope, field: Str, argument: Str) -> Bool {
