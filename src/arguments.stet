@@ -171,8 +171,12 @@ pub fn spell_constant(value: Value) -> Text {
 
 // Takes canonically spelled arguments apart, into texts such as `size: 64`.
 pub fn split(spelled: Str) -> List<Str> {
+  claim result.sum(argument => argument.size + 2) <= spelled.size
+
   var each_one = List<Str>(), start: Size = 1
   while start < spelled.size {
+    invariant each_one.sum(argument => argument.size + 2) == start - 1 and start <= spelled.size + 1
+
     end = end_of_argument(spelled, start)
     each_one.push(spelled[start..end])
     start = end + ", ".size
@@ -183,6 +187,8 @@ pub fn split(spelled: Str) -> List<Str> {
 
 // Undoes `split`.
 pub fn join(each_one: [Str]) -> Text {
+  claim result.size == each_one.sum(argument => argument.size + 2)
+
   if each_one.is_empty() { "" } else { "({each_one.join(", ")})" }
 }
 

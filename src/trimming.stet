@@ -20,6 +20,28 @@ pub type Trimmer {
   // interface can have thousands of kinds, so they aren't gone through at each use.
   exceptions: Map<(Text, Text, Text), Set<Text>> = Map(),
 }
+  claim every (type_name, field, name), others in @exceptions {
+    every kind: Text {
+      others.has(kind)
+        == (@schema.kinds(type_name).has(kind)
+          and @schema.default(kind, field, name) != @schema.default(type_name, field, name))
+    }
+  }
+
+// Whether an argument such as `size: 64` says just what a type's field would take without it.
+spec fn is_default_of(schema: Schema, type_name: Str, field: Str, argument: Str) -> Bool {
+  (name, value) = argument.cut_text(": ")
+  value is not none and schema.default(type_name, field, name) == value
+}
+
+spec fn is_needless(schema: Schema, scope: Scope, field: Str, argument: Str) -> Bool {
+  is_default_of(schema, scope.type_name(), field, argument)
+    and every kind in scope.kinds.value { is_default_of(schema, kind, field, argument) }
+}
+
+spec fn has_own_kinds(schema: Schema, scope: Scope) -> Bool {
+  schema.kinds(scope.type_name()).has_all(scope.kinds)
+}
 
 pub fn Trimmer.new(schema: Schema) -> Trimmer {
   from schema
@@ -30,9 +52,36 @@ pub fn Trimmer.new(schema: Schema) -> Trimmer {
 // Returns the arguments that remain, when a field is sent in this scope. Both they and the given
 // ones are in canonical spelling.
 pub fn Trimmer.trim(edit self, scope: Scope, field: Str, take spelled: Text, kept: Kept) -> Text {
+  claim result.size <= (old spelled).size
+
   if spelled.is_empty() or not @may_have_default(scope, field, spelled) { return spelled }
 
   given = arguments.split(spelled)
+  remaining = @needed(scope, field, given, kept)
+  if remaining.size == given.size { return spelled }
+
+  @has_trimmed = true
+  arguments.join(remaining)
+}
+
+fn Trimmer.needed(edit self, scope: Scope, field: Str, given: [Str], kept: Kept) -> List<Str> {
+  from given
+
+  claim result.sum(argument => argument.size + 2) <= given.sum(argument => argument.size + 2)
+  claim if has_own_kinds(@schema, scope) {
+    result == given.filter(argument => {
+      not is_needless(@schema, scope, field, argument) or kept.here.has((field, argument))
+    })
+  }
+
+  // No record is asked with another value than the one that was given.
+  claim if has_own_kinds(@schema, scope) {
+    every argument in given {
+      result.has(argument)
+        or every kind in scope.kinds.value { is_default_of(@schema, kind, field, argument) }
+    }
+  }
+
   var remaining = List<Str>()
   for argument in given {
     if not @is_default(scope, field, argument) or kept.here.has((field, argument)) {
@@ -40,10 +89,7 @@ pub fn Trimmer.trim(edit self, scope: Scope, field: Str, take spelled: Text, kep
     }
   }
 
-  if remaining.size == given.size { return spelled }
-
-  @has_trimmed = true
-  arguments.join(remaining)
+  remaining
 }
 
 // Most fields' arguments hold none of their defaults, and this tells that without splitting them.
@@ -53,6 +99,8 @@ fn Trimmer.may_have_default(self, scope: Scope, field: Str, spelled: Str) -> Boo
 }
 
 fn Trimmer.is_default(edit self, scope: Scope, field: Str, argument: Str) -> Bool {
+  claim if has_own_kinds(@schema, scope) { result == is_needless(@schema, scope, field, argument) }
+
   (name, value) = argument.cut_text(": ")
   type_name = scope.type_name()
   default = @schema.default(type_name, field, name) else return false
