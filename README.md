@@ -42,7 +42,7 @@ Each failure prints as a sentence, such as `a fragment includes itself: A -> B -
 ## Arguments
 A request or a shared fragment with a bad argument is refused when it's given, so it can't spoil a batch. Each field is judged by its declaration in the type that it's written on.
 
-- Each argument has to be declared. `__typename` has none.
+- Each argument has to be declared, even if it's a variable that has no value. `__typename` has none.
 - One that's non-null and has no default has to be given.
 - Its value has to fit its type, at every depth:
 
@@ -74,12 +74,23 @@ These are still left to the server, where a bad one can fail the whole batch:
 - Whether the server can hold a `Float` such as `1e999`, and what a value means, such as whether an id exists.
 - Whether the schema's own arguments are valid, including their defaults. A field that's written on an interface may be sent on a subtype, which GraphQL requires to declare the same arguments with the same types.
 
+## Defaults
+An argument whose value equals its default in the schema counts as left out. The merged query doesn't have it, and its field merges or clashes by the arguments that remain. So with `posts(first: Int! = 10)`, `posts` and `posts(first: 10)` are one fetch, and one request may use one name for both. This goes for branches, fragments and variables' values too.
+
+**This relies on the Catalog's schema being the server's current one.** If the server's default has changed to 20, a part that asks for `first: 10` gets 20 posts, and nothing can tell.
+
+- The order of members, spacing and string escapes don't matter. Numbers are compared as written, so `1` isn't the default `1.0`.
+- `null` equals only a default of `null`. An argument with no default is always sent.
+- Only whole arguments are compared. An object that's sent keeps all its members, even those that equal their own defaults.
+- Such an argument is still checked, and still counts against `max_size`.
+- A server uses the default of each record's own kind. So on an interface, an argument is left out only if the interface and every kind that's asked give it that default. A field in a branch goes by the type that the merged query asks it of. If one name would clash only because of this, its fields all keep the argument.
+
 ## Variables
 A query may declare variables, each with a type and perhaps a default. A variable can stand for an argument, a list's item or an object's member, in the query and in its own or shared fragments. Values belong to one request. The package puts them in, so the merged query has no variables, and fields merge or clash by the arguments that result.
 
 - A value has to fit its variable's type, by the rules for arguments, except that JSON gives an enum's value as a string, at any depth. That's sent without quotes. Other strings stay strings, and numbers stay as written.
 - A variable with no value takes its default. A given `null` is a value.
-- With neither, a non-null variable is refused. Any other leaves its argument or member out, and is `null` as a list's item.
+- With neither, a non-null variable is refused. Any other leaves its argument or member out, though that still has to be declared, and is `null` as a list's item.
 - The arguments that result have to fit, and get the refusals above if they don't. A variable's type isn't otherwise compared with the place where it's used.
 - A default has to fit, and can't hold a variable. An unused variable is allowed, though still checked. Values for undeclared names are ignored.
 - A shared fragment is checked when it's added, with each variable taken to be given and to fit. The rest is checked for each request whose text includes it, directly or not.
@@ -113,7 +124,7 @@ A field, a spread or an inline fragment may have `@include(if: …)`, `@skip(if:
   - A field, branch or fragment counts 1. What's dropped counts nothing.
   - A field or fragment counts 1 more for each 100 bytes of its names and arguments, and for each 10 nested branches that it takes to pick out its records. A variable's value counts as if it were written at each use, and is only copied once it's been counted.
   - Such a branch counts 1 more for each 10 kinds of record that it leaves, and each of its fields counts 1 more for each 100.
-- Time can grow with the square of that size, mainly when one name stands for different fields in many branches, since comparing those doesn't count against `max_size`. So keep `max_size` near 10,000 for text that isn't trusted. The slowest request that was tried at that limit took 2.5 s, on a schema of 4,000 kinds. At 100,000, one took 27 s.
+- Time can grow with the square of that size, mainly when one name stands for different fields in many branches, since comparing those doesn't count against `max_size`. So keep `max_size` near 10,000 for text that isn't trusted. The slowest request that was tried at that limit took 2.5 s, on a schema of 4,000 kinds. At 100,000, one took 27 s. A request that spells out a default can take twice as long, since it's expanded again after a clash.
 
 ## What's proved, and what's tested
 A request is parsed, checked, filled in with its values, expanded into wanted fields and merged. Merging gives its Reader a *pick* for each field, which says what key to read and what to call it. These steps are proved separately, for calls that return, and no proof runs all the way from the text to the view.
@@ -122,20 +133,22 @@ A request is parsed, checked, filled in with its values, expanded into wanted fi
 - **Gaps in an answer.** An answer is refused exactly when it lacks one of those values, lacks a known kind where a pick depends on it, or has something else where a record or a list belongs. A null will do for any record or list but `data` itself. The error's path and reason are only tested.
 - **Merging.** At one place, two fields get the same key exactly when their names and spelled arguments are equal, and they're either leaves of one type or records in the same lists and non-nulls. A key never changes. Each wanted field there gets one pick, with its name and position, and a key that stands for its field and arguments. A field that's wanted of only some kinds is picked for just those, provided that they're among the kinds of its place. That they are, spelling arguments alike just when they're equal, finding a field's place and type, counting its lists, nesting the picks and writing the query are only tested.
 - **Cycles.** Once a text is parsed, it's never accepted if its fragments include each other in a circle, and any chain of names that's reported is a real one. Parsing, that such a text is refused as a `:cycle` and not for another reason, and that no cycle can be built up over several calls, are only tested.
-- **Arguments.** Once a text is parsed, it's never accepted, as a request or as shared fragments, if any field in it has arguments that the rules above rule out. That includes unused fragments, impossible branches and dropped items. A request's arguments are judged with its variables' values in, and so are those of the shared fragments with variables that were found in it. If they all fit, it never gets one of the three refusals for arguments. Finding those shared fragments, parsing values, reading and looking up the schema's declarations and extensions, taking a type's `[]` and `!` apart, which refusal is given and what it names, and sending the values unchanged are only tested.
+- **Arguments.** Once a text is parsed, it's never accepted, as a request or as shared fragments, if any field in it has arguments that the rules above rule out. That includes unused fragments, impossible branches and dropped items. A request's arguments are judged with its variables' values in, and so are those of the shared fragments with variables that were found in it. An argument or a member whose variable has no value has to be declared too. If they all fit, it never gets one of the three refusals for arguments. Finding those shared fragments, parsing values, reading and looking up the schema's declarations and extensions, taking a type's `[]` and `!` apart, which refusal is given and what it names, and sending the values unchanged are only tested.
+- **Defaults.** Once a field's arguments are split up, one is left out exactly when it's spelled as the default of the type that it's sent on and of every kind that it's asked of, and isn't being kept to avoid a clash. That's provided that those kinds belong to that type. That they do, reading and looking up defaults, passing over a field whose arguments hold none, splitting arguments and joining the rest, and choosing which to keep after a clash are only tested.
 - **Variables.** Once a request is parsed and its declarations are accepted, each variable stands for its given value, or else its default, and has none only if it has neither and may be null. Both fit its type. A given value has just the JSON's items, members, text and numbers, and its keys and the strings that lose their quotes are GraphQL names. Which strings those are, accepting a good value, refusing an undeclared or repeated variable or one in a default, what a refusal names, the limit on nesting, and writing values into the query are only tested.
 - **Conditions** are only tested.
 - **Branches.** A branch is given exactly the kinds of record that fit both it and what surrounds it, and it's discarded only if there are none. Reading the kinds from the schema, passing them on to the branch's fields, and writing the branch back out, are only tested.
-- **Size.** The expanded fields of an accepted request, each counted as above for its text with its values in, its branches and its kinds, come to no more than `max_size`. Counting branches and fragments themselves, and accepting a request that fits, are only tested. Memory was only measured by hand. Under `max_size: 10_000`, the worst request that was tried took under 40 MB, with up to 20,000 kinds in the schema. One that uses a value of 500 KB 100,000 times took 16 MB. The length of the schema's own names isn't counted.
+- **Size.** The expanded fields of an accepted request, each counted as above for its text as it's sent, its branches and its kinds, come to no more than `max_size`. Counting the defaults that are left out, counting branches and fragments themselves, and accepting a request that fits, are only tested. Memory was only measured by hand. Under `max_size: 10_000`, the worst request that was tried took under 40 MB, with up to 20,000 kinds in the schema. One that uses a value of 500 KB 100,000 times took 16 MB. The length of the schema's own names isn't counted.
 - **The catalog.** Fragments that are refused leave it as it was. That the others are added is only tested.
 
 Besides examples, the tests have:
-- 2,000 random batches, half of them on random schemas, that go to a plain model of a GraphQL server. Each view has to equal, byte for byte, the answer that its requester would have got alone. The merged query has to pass GraphQL's rules for fields, branches and required arguments, and fetch no value that nobody asked for. Each Request also goes in a second batch, in another order.
+- 2,000 random batches, half of them on random schemas, that go to a plain model of a GraphQL server. Each view has to equal, byte for byte, the answer that its requester would have got alone. The merged query has to pass GraphQL's rules for fields, branches and required arguments, fetch no value that nobody asked for, and spell out no default that all of a field's types agree on. The model fills in each kind's own defaults. Each Request also goes in a second batch, in another order.
 - 1,000 more with variables and conditions, whose requests share fragments and variables' names. The model writes each one's values in and deletes what's dropped.
 - 3,500 more, in which the model is told to get one value wrong. Just those who need that value have to be refused, with its path.
-- 20,000 random sets of arguments for random declarations, with lists, extensions and input types that refer to themselves. A plain model lists their mistakes. A refusal has to name one of those, and if there are none, the same values have to be sent.
+- 20,000 random sets of arguments for random declarations, with lists, extensions and input types that refer to themselves. A plain model lists their mistakes. A refusal has to name one of those, and if there are none, the same values have to be sent, apart from defaults.
 - 20,000 more with random variables, defaults and JSON values, in used, unused, dropped and shared parts.
 - Over 5,000 small lists and objects as arguments, and random deeper ones, in random spellings.
+- Every pair of mentions of one field on an interface and its two kinds, with each of those giving one of two defaults, giving none or requiring the argument.
 - Every way that three fragments can include each other.
 - Requests that reach one field by tens of thousands of routes, or use a large value 100,000 times, which have to finish in time.
 
