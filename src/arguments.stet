@@ -171,17 +171,20 @@ pub fn spell_constant(value: Value) -> Text {
 
 // Takes canonically spelled arguments apart, into texts such as `size: 64`.
 pub fn split(spelled: Str) -> List<Str> {
+  require spelled.is_empty() or (spelled.starts_with("(") and spelled.ends_with(")"))
   claim result.sum(argument => argument.size + 2) <= spelled.size
 
-  var each_one = List<Str>(), start: Size = 1
-  while start < spelled.size {
-    invariant each_one.sum(argument => argument.size + 2) == start - 1 and start <= spelled.size + 1
+  if spelled.is_empty() { return [] }
 
-    end = end_of_argument(spelled, start)
-    each_one.push(spelled[start..end])
-    start = end + ", ".size
+  var each_one = List<Str>(), rest = spelled[1..spelled.size - 1]
+  while find_separator(rest) is some(at) {
+    invariant each_one.sum(argument => argument.size + 2) + rest.size + 2 == spelled.size
+
+    each_one.push(rest[..at])
+    rest = rest[at + ", ".size..]
   }
 
+  each_one.push(rest)
   each_one
 }
 
@@ -192,23 +195,23 @@ pub fn join(each_one: [Str]) -> Text {
   if each_one.is_empty() { "" } else { "({each_one.join(", ")})" }
 }
 
-// Finds the comma or the parenthesis after an argument, which isn't in a string, list or object.
-fn end_of_argument(spelled: Str, start: Size) -> Size {
+// Finds the first `, ` that isn't in a string, a list or an object.
+fn find_separator(spelled: Str) -> Size? {
   var depth = 0, is_quoted = false, is_escaped = false
-  for at in start..spelled.size {
-    match spelled[at] {
+  for at, byte in spelled.bytes {
+    match byte {
       _ if is_escaped => is_escaped = false
       '\\' => is_escaped = true
       '"' => is_quoted = not is_quoted
       _ if is_quoted => {}
       '[' | '{' => depth += 1
       ']' | '}' => depth -= 1
-      ',' | ')' if depth == 0 => return at
+      ',' if depth == 0 and spelled.get(at + 1) == ' ' => return at
       else => {}
     }
   }
 
-  panic("spelled arguments end with a parenthesis")
+  none
 }
 
 fn write_members(
