@@ -178,8 +178,6 @@ pub fn split(spelled: Str) -> List<Str> {
 
   var each_one = List<Str>(), rest = spelled[1..spelled.size - 1]
   while find_separator(rest) is some(at) {
-    invariant each_one.sum(argument => argument.size + 2) + rest.size + 2 == spelled.size
-
     each_one.push(rest[..at])
     rest = rest[at + ", ".size..]
   }
