@@ -127,19 +127,29 @@ A field, a spread or an inline fragment may have `@include(if: …)`, `@skip(if:
 - Time can grow with the square of that size, mainly when one name stands for different fields in many branches, since comparing those doesn't count against `max_size`. So keep `max_size` near 10,000 for text that isn't trusted. The slowest request that was tried at that limit took 2.5 s, on a schema of 4,000 kinds. At 100,000, one took 27 s. A request that spells out a default can take twice as long, since it's expanded again after a clash.
 
 ## What's proved, and what's tested
-A request is parsed, checked, filled in with its values, expanded into wanted fields and merged. Merging gives its Reader a *pick* for each field, which says what key to read and what to call it. These steps are proved separately, for calls that return, and no proof runs all the way from the text to the view.
+A request is parsed, checked, filled in with its values, expanded into a tree of fields, and merged. Merging tells its Reader which key of the answer to read for each field. Some of these steps are proved, each on its own, for calls that return. No proof runs all the way from the text to the view, so that you get exactly what you asked for is partly proved and partly tested.
 
-- **Views.** Given a Reader's picks, each record of its view, at every depth, has just the names that were picked for its kind, in the order of their first positions. Each has the value under the key of its first pick, and lists keep their items and order. That positions follow the request's text, and that picks with one name are for one field, are only tested.
-- **Gaps in an answer.** An answer is refused exactly when it lacks one of those values, lacks a known kind where a pick depends on it, or has something else where a record or a list belongs. A null will do for any record or list but `data` itself. The error's path and reason are only tested.
-- **Merging.** At one place, two fields get the same key exactly when their names and spelled arguments are equal, and they're either leaves of one type or records in the same lists and non-nulls. A key never changes. Each wanted field there gets one pick, with its name and position, and a key that stands for its field and arguments. A field that's wanted of only some kinds is picked for just those, provided that they're among the kinds of its place. That they are, spelling arguments alike just when they're equal, finding a field's place and type, counting its lists, nesting the picks and writing the query are only tested.
-- **Cycles.** Once a text is parsed, it's never accepted if its fragments include each other in a circle, and any chain of names that's reported is a real one. Parsing, that such a text is refused as a `:cycle` and not for another reason, and that no cycle can be built up over several calls, are only tested.
-- **Arguments.** Once a text is parsed, it's never accepted, as a request or as shared fragments, if any field in it has arguments that the rules above rule out. That includes unused fragments, impossible branches and dropped items. A request's arguments are judged with its variables' values in, and so are those of the shared fragments with variables that were found in it. An argument or a member whose variable has no value has to be declared too. If they all fit, it never gets one of the three refusals for arguments. Finding those shared fragments, parsing values, reading and looking up the schema's declarations and extensions, taking a type's `[]` and `!` apart, which refusal is given and what it names, and sending the values unchanged are only tested.
-- **Defaults.** Once a field's arguments are split up, one is left out exactly when it's spelled as the default of the type that it's sent on and of every kind that it's asked of, and isn't being kept to avoid a clash. That's provided that those kinds belong to that type. That they do, reading and looking up defaults, passing over a field whose arguments hold none, splitting arguments and joining the rest, and choosing which to keep after a clash are only tested.
-- **Variables.** Once a request is parsed and its declarations are accepted, each variable stands for its given value, or else its default, and has none only if it has neither and may be null. Both fit its type. A given value has just the JSON's items, members, text and numbers, and its keys and the strings that lose their quotes are GraphQL names. Which strings those are, accepting a good value, refusing an undeclared or repeated variable or one in a default, what a refusal names, the limit on nesting, and writing values into the query are only tested.
-- **Conditions** are only tested.
-- **Branches.** A branch is given exactly the kinds of record that fit both it and what surrounds it, and it's discarded only if there are none. Reading the kinds from the schema, passing them on to the branch's fields, and writing the branch back out, are only tested.
-- **Size.** The expanded fields of an accepted request, each counted as above for its text as it's sent, its branches and its kinds, come to no more than `max_size`. Counting the defaults that are left out, counting branches and fragments themselves, and accepting a request that fits, are only tested. Memory was only measured by hand. Under `max_size: 10_000`, the worst request that was tried took under 40 MB, with up to 20,000 kinds in the schema. One that uses a value of 500 KB 100,000 times took 16 MB. The length of the schema's own names isn't counted.
-- **The catalog.** Fragments that are refused leave it as it was. That the others are added is only tested.
+These are proved:
+- **Views.** At every depth, a view has just the fields that its Reader was told to read for that kind of record, in the order that it was told. Each has the answer's value, and lists keep their items and order.
+- **Gaps in an answer.** An answer is refused exactly when it lacks one of those values, lacks a known kind where the view depends on it, or has something else where a record or a list belongs. A null will do for any record or list but `data` itself.
+- **Merging.** Two fields at one place share a key exactly when they have the same name, the same arguments and the same shape. That is, they're leaves of one type, or records in the same lists and non-nulls. A key never changes. For each expanded field, the Reader is told the right key, and just the kinds that the field was asked of.
+- **Branches.** A branch is given exactly the kinds of record that fit both it and what surrounds it. It's discarded only if there are none.
+- **Cycles.** A text whose fragments include each other in a circle is never accepted, and any chain that's reported is a real one. That no cycle can be built up over several calls is only tested.
+- **Arguments.** A request or a shared fragment is never accepted if one of its fields breaks the rules under [Arguments](#arguments), even in an unused fragment, an impossible branch or a dropped item. If none does, it never gets one of those three refusals. A request is judged with its variables' values in, and so are the shared fragments that it includes. Finding those fragments is only tested.
+- **Defaults.** An argument is left out only if it equals the default of every kind that it's asked of, and of the type that it's sent on. That's proved for the step that chooses among a field's arguments, which leaves out every such argument that it isn't told to keep. Which fields reach that step, and which arguments are kept to avoid a clash, are only tested.
+- **Variables.** Each accepted variable stands for its given value, or else its default, and both fit its type. It has no value only if it has neither and may be null. A given value has just the JSON's items, members, text and numbers. Its keys, and any strings that lose their quotes, are GraphQL names. Which strings lose them is only tested.
+- **Size.** An accepted request's expanded fields, counted as under [Limits](#limits), come to no more than `max_size`. Counting branches, fragments and left-out defaults is only tested.
+- **The catalog.** Fragments that are refused leave it as it was.
+
+The proofs rely on these jobs, which are only tested:
+- **Reading.** Parsing any text, and looking up the schema's types, kinds, arguments and defaults.
+- **Expanding.** That every field you wrote comes out, in your order, at the right place, with the right type and kinds. This includes conditions, and putting variables' values in.
+- **Clashes.** Refusing a request just when it uses one name for two different fields.
+- **Comparing arguments.** They're compared as text, so they're first written in one standard way, and split up and joined again for defaults.
+- **Writing.** Nesting each Reader's fields, and writing the merged query with its branches and values.
+- **Accepting and refusing.** That good requests, values and fragments are accepted, and that the fragments are then added. Any refusal that isn't listed above, such as for an undeclared variable or for nesting too deeply. Which refusal is given, and what it names, apart from a cycle's chain.
+
+Memory was only measured by hand. Under `max_size: 10_000`, the worst request that was tried took under 40 MB, with up to 20,000 kinds in the schema. One that uses a value of 500 KB 100,000 times took 16 MB. The length of the schema's own names isn't counted.
 
 Besides examples, the tests have:
 - 2,000 random batches, half of them on random schemas, that go to a plain model of a GraphQL server. Each view has to equal, byte for byte, the answer that its requester would have got alone. The merged query has to pass GraphQL's rules for fields, branches and required arguments, fetch no value that nobody asked for, and spell out no default that all of a field's types agree on. The model fills in each kind's own defaults. Each Request also goes in a second batch, in another order.
