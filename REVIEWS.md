@@ -76,3 +76,40 @@ README.md or NOTES.md names each of these gaps. They were tried, and could hurt 
   fragment F0 on Node { next { ...F1 } ... on N { next { ...F1 } } }  # and so on, up to F8
   fragment F9 on Node { ... on P { v { x: a } } ... on Q { v { x: a } } ... on R { v: w { x: b } } }
   ```
+
+## 2027-01-08, at a0cf1cc
+A second look at the same code, where the first review didn't go. One small bug, which needs a hostile request and a JavaScript build. The two bugs above are still open.
+
+### What was tried
+All of it went through separate programs that import the package.
+- 30,000 random batches with variables, conditions, nested inputs and shared fragments. A newly written model ran each request as a server would, coercing its variables instead of writing them in. Every merged query was valid and fetched nothing extra, all 109,632 views were right, and no valid request was refused.
+- 60,000 damaged schemas and 180,000 damaged requests, and a schema with extensions, directives, descriptions and keywords as names. Nothing panicked. A build for node gave the same output on the quarter of the damaged texts that it was given.
+- The deepest requests in tasks and under node. Also 2,000 tasks that share a Catalog and a Request, each with its own copy of one Batch, and README.md's example.
+- Memory for 16 shapes of 1 MB of text. The worst took 115 bytes for each byte, which is near README.md's figure.
+- 50,000 calls of `add_fragments`, a cycle of 200,000 fragments, and 300 requesters with 10,000 ids each. Each took under a second. A branch for each of 20,000 kinds took 2 s.
+
+No browser, Wasm build or real server was tried.
+
+### Bugs
+**3. In a program that's built for node, a request of 7 KB overflows the stack and ends the program.**
+
+```stet
+catalog = Catalog(`scalar J type Query { n: Query, a(x: J): Int }`)
+value = `{k:`.repeat(999) + "1" + "}".repeat(999)
+text = `{n`.repeat(999) + `{a(x:` + value + ")}" + "}".repeat(999)
+_ = catalog.request(text, max_size: 10_000) catch e { Console.print("refused: {e}") }
+```
+
+Build it with `stet build src/main.stet --js DIR`, and run `node DIR/main.js`. This was node 22.
+
+- Right answer: it's accepted, as in a native build, or else refused as `:too_deep`. With 1,001 levels in the value, it's `:too_deep`. README.md says that the limit of 1,000 levels protects the stack, and allows text that isn't trusted under `max_size`.
+- What it did: with either value, it printed `stopped: Depth` and `The recursion is too deep, or a memory limit left too little stack.`, and exited with 101. The `catch` didn't run. It also stops with 990 levels of each, but not with 950. The deep fields alone or the deep value alone are fine.
+
+### For the owner to decide
+- **`max_size` doesn't keep a view small, and the server can't see that it's large.** With `type Query { posts: [Post] } type Post { body: String }`, the request below has 1.5 KB, is accepted under `max_size: 10_000`, and is sent as `{ posts { body } }`. From an answer of 1 MB, with 100 posts of 10 KB, `reader.view` took 2.7 GB. The view is what was asked for. But the aliases never reach a server's own limits, and README.md's advice for text that isn't trusted mentions only the request's memory, at under 40 MB.
+
+  ```graphql
+  { ...A }
+  fragment A on Query { p0: posts { ...B } p1: posts { ...B } }  # and so on, up to p49
+  fragment B on Post { b0: body b1: body }  # and so on, up to b49
+  ```
