@@ -27,7 +27,7 @@ internal data Pick {
 
 // The path is in the answer's own keys, as in `data.pets[2].photo_2`.
 pub data AnswerError { path: Text, problem: AnswerProblem }
-pub type AnswerProblem = missing | not_a_record | not_a_list | unknown_kind
+pub type AnswerProblem = missing | not_a_record | not_a_list | unknown_kind | too_large
 
 pub AnswerError is Shown {
   fn text(self) -> Text {
@@ -36,17 +36,19 @@ pub AnswerError is Shown {
       :not_a_record => "`{@path}` should be an object"
       :not_a_list => "`{@path}` should be a list"
       :unknown_kind => "`{@path}` isn't a kind that the schema allows there"
+      :too_large => "the view is longer than max_bytes"
     }
   }
 }
 
 // Returns what this requester asked for, under its names and in its order. `answer` is the member
 // `data` of the server's response.
-pub fn Reader.view(self, answer: Tree) -> Tree fails AnswerError {
+pub fn Reader.view(self, answer: Tree, max_bytes: Size? = none) -> Tree fails AnswerError {
   // An answer is refused exactly when it lacks something, and otherwise there's one right view.
   claim succeeds == (answer is :object(_) and is_complete(answer, [@root], 0))
   claim if succeeds { is_view(result, answer, [@root], 0) }
 
+  _ = max_bytes
   cut_record([@root], answer) catch error { fail error.under("data") }
 }
 

@@ -1,0 +1,43 @@
+// The limit on the length of a view.
+import fieldmerge { AnswerError, Batch, Catalog, Reader }
+import json { Tree }
+
+fn add(edit batch: Batch, text: Str) -> Reader {
+  catalog = Catalog(`type Query { posts: [Post] } type Post { body: String }`)
+  batch.add(catalog.request(text, max_size: 10_000))
+}
+
+// Asks for each post's body under 2,500 paths.
+fn aliased() -> Text {
+  posts = List.filled_by(50, n => "p{n}: posts \{ ...B }").join(" ")
+  bodies = List.filled_by(50, n => "b{n}: body").join(" ")
+  "\{ ...A } fragment A on Query \{ {posts} } fragment B on Post \{ {bodies} }"
+}
+
+fn posts(count: Size, body: Str) -> Tree {
+  all = List.filled(count, "\{\"body\":{body}}").join(",")
+  json.parse("\{\"posts\":[{all}]}").tree()
+}
+
+test "a view that aliases make too long is refused, and the batch's other parts get theirs" {
+  var batch = Batch()
+  greedy = add(edit batch, aliased())
+  modest = add(edit batch, `{ posts { body } }`)
+  expect batch.query() == `{ posts { body } }`
+
+  answer = posts(100, json.quote("x".repeat(10_000)))
+  expect greedy.view(answer, max_bytes: 10_000_000) fails AnswerError { problem: :too_large, .. }
+  expect modest.view(answer, max_bytes: 10_000_000) == answer
+}
+
+test "the limit counts the bytes of compact JSON" {
+  var batch = Batch()
+  reader = add(edit batch, `{ a: posts { body } b: posts { body } }`)
+  answer = posts(1, `"é\n"`)
+  view = `{"a":[{"body":"é\n"}],"b":[{"body":"é\n"}]}`
+  expect reader.view(answer).json() == view
+  expect reader.view(answer, max_bytes: 45).json() == view
+  expect reader.view(answer, max_bytes: 44) fails AnswerError(error)
+    and error.problem == :too_large
+    and "{error}" == "the view is longer than max_bytes"
+}
