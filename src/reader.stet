@@ -47,6 +47,7 @@ pub fn Reader.view(self, answer: Tree, max_bytes: Size? = none) -> Tree fails An
   // An answer is refused exactly when it lacks something, and otherwise there's one right view.
   claim succeeds == (answer is :object(_) and is_complete(answer, [@root], 0))
   claim if succeeds { is_view(result, answer, [@root], 0) }
+  claim if succeeds and max_bytes is some(limit) { json_size(result) <= limit }
 
   _ = max_bytes
   cut_record([@root], answer) catch error { fail error.under("data") }

@@ -99,3 +99,20 @@ spec fn named(picks: [read Pick], name: Str) -> [read Pick] {
 spec fn subfields(namesakes: [read Pick]) -> [read Picks] {
   namesakes.filter_map(pick => pick.inner)
 }
+
+// The length of a tree's compact JSON, in bytes.
+spec fn json_size(tree: Tree) -> Int {
+  decreases tree.weight()
+
+  match tree {
+    :null => "null".size
+    :bool(truth) => if truth { "true".size } else { "false".size }
+    :number(number) => number.source.size
+    :text(text) => json.quote(text).size
+    :list(items) => "[]".size + max(items.size - 1, 0) + items.sum(item => json_size(item))
+    :object(members) => "\{}".size
+      + max(members.names.size - 1, 0)
+      + members.names.sum(name => json.quote(name).size + ":".size)
+      + members.values.sum(value => json_size(value))
+  }
+}

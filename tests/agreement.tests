@@ -1,5 +1,5 @@
 // Sends random batches through the package, and compares them with asking the model one by one.
-import fieldmerge { Batch, Catalog, Reader, Request }
+import fieldmerge { AnswerError, Batch, Catalog, Reader, Request }
 import json
 import random { Rng }
 import ./model { Node, Run }
@@ -242,7 +242,13 @@ fn compare_answers(schema: Schema, merged: [Node], requesters: [(List<Node>, Rea
   var together = Run {}, alone = Run {}
   answer = json.parse(model.answer(schema, merged, "Query", world, edit together)).tree()
   for (nodes, reader) in requesters {
-    expect reader.view(answer).json() == model.answer(schema, nodes, "Query", world, edit alone)
+    own = model.answer(schema, nodes, "Query", world, edit alone)
+    expect reader.view(answer).json() == own
+    expect reader.view(answer, max_bytes: own.size).json() == own
+    expect reader.view(answer, max_bytes: own.size - 1) fails AnswerError {
+      problem: :too_large,
+      ..,
+    }
   }
 
   expect together.fetched == alone.fetched

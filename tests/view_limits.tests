@@ -41,3 +41,21 @@ test "the limit counts the bytes of compact JSON" {
     and error.problem == :too_large
     and "{error}" == "the view is longer than max_bytes"
 }
+
+fn expect_exact_limit(answer: Tree) {
+  var batch = Batch()
+  reader = add(edit batch, `{ a: posts { body again: body } b: posts { body } }`)
+  view = reader.view(answer)
+  expect reader.view(answer, max_bytes: view.json().size) == view
+  for limit in 0..view.json().size {
+    expect reader.view(answer, max_bytes: limit) fails AnswerError { problem: :too_large, .. }
+  }
+}
+
+test "a view is refused at each limit below its length, whatever JSON its leaves hold" {
+  scalar = each("null", "true", "false", "-1.50E+3", `""`, `"\u0000\u007f\/\\\u2028\ud83d\ude00"`)
+  around = each("_", "[]", `{}`, "[_]", "[_, [], [_]]", `{"": _}`, `{"é\"\t": [_], "b": {"c": _}}`)
+  expect_exact_limit(posts(each(0, 1, 2), around.replace("_", scalar)))
+}
+
+test "so it is with any text" (text: Text) { expect_exact_limit(posts(1, json.quote(text))) }
