@@ -17,6 +17,7 @@
 11. No value, whatever it holds, changes the merged query's meaning outside its own places.
 12. Two parts that differ only in spelling out a default share one fetch, unless the field's types disagree about that default.
 13. If nobody in a batch spells out a default, no argument that has a value is left out of its query.
+14. Under `max_bytes`, I never get a view whose compact JSON is longer, and cutting stops at the limit. A view that fits is the same as without it.
 
 ## Other rules
 - Arguments are equal whatever their order, spacing or string escapes. Numbers are compared as written, so `1` isn't `1.0`. An argument is compared with its default in the same way, so `1` isn't the default `[1]` either.

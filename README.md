@@ -35,7 +35,7 @@ fn main() {
 | `catalog.request(text, values: tree)` | Checks and expands one query, which may have fragments of its own. `values` is a JSON object for its variables, and can be left out. The `Request` can go in many batches. | `RequestError` |
 | `batch.add(request)` | Merges it in, and returns that requester's `Reader`. | |
 | `batch.query()` | Returns the merged query. | |
-| `reader.view(answer)` | Cuts the requester's view out of the response's `data`. | `AnswerError` |
+| `reader.view(answer, max_bytes: limit)` | Cuts the requester's view out of the response's `data`. `max_bytes` limits its length, and can be left out. | `AnswerError` |
 
 Each failure prints as a sentence, such as `a fragment includes itself: A -> B -> A`, and can be matched, as in `:cycle(chain)`.
 
@@ -125,13 +125,15 @@ A field, a spread or an inline fragment may have `@include(if: …)`, `@skip(if:
   - A field or fragment counts 1 more for each 100 bytes of its names and arguments, and for each 10 nested branches that it takes to pick out its records. A variable's value counts as if it were written at each use, and is only copied once it's been counted.
   - Such a branch counts 1 more for each 10 kinds of record that it leaves, and each of its fields counts 1 more for each 100.
 - Time can grow with the square of that size, mainly when one name stands for different fields in many branches, since comparing those doesn't count against `max_size`. So keep `max_size` near 10,000 for text that isn't trusted. The slowest request that was tried at that limit took 2.5 s, on a schema of 4,000 kinds. At 100,000, one took 27 s. A request that spells out a default can take twice as long, since it's expanded again after a clash.
+- `max_size` doesn't keep a view small. Aliases repeat an answer's values, and the server never sees them, so a request of 1.5 KB can turn an answer of 1 MB into a view of 2.5 GB. `max_bytes` has no default either, so if the text isn't trusted, set that too, as in `reader.view(answer, max_bytes: 10_000_000)`. A view whose compact JSON would be longer is refused with an `AnswerError` whose `problem` is `:too_large`, and whose path says where cutting stopped. An answer that also lacks something may get either refusal. A view, refused or not, can take about 40 bytes of memory for each byte up to the limit, if its values are tiny.
 
 ## What's proved, and what's tested
 A request is parsed, checked, filled in with its values, expanded into a tree of fields, and merged. Merging tells its Reader which key of the answer to read for each field. Some of these steps are proved, each on its own, for calls that return. No proof runs all the way from the text to the view, so that you get exactly what you asked for is partly proved and partly tested.
 
 These are proved:
 - **Views.** At every depth, a view has just the fields that its Reader was told to read for that kind of record, in the order that it was told. Each has the answer's value, and lists keep their items and order.
-- **Gaps in an answer.** An answer is refused exactly when it lacks one of those values, lacks a known kind where the view depends on it, or has something else where a record or a list belongs. A null will do for any record or list but `data` itself.
+- **A view's length.** A view is never longer than `max_bytes`, and is never refused as too large without it. That it's refused only when it's longer, and that the bytes are counted as `json()` writes them, are only tested.
+- **Gaps in an answer.** Unless its view is refused as too large, an answer is refused exactly when it lacks one of those values, lacks a known kind where the view depends on it, or has something else where a record or a list belongs. A null will do for any record or list but `data` itself.
 - **Merging.** Two fields at one place share a key exactly when they have the same name, the same arguments and the same shape. That is, they're leaves of one type, or records in the same lists and non-nulls. A key never changes. For each expanded field, the Reader is told the right key, and just the kinds that the field was asked of.
 - **Branches.** A branch is given exactly the kinds of record that fit both it and what surrounds it. It's discarded only if there are none.
 - **Cycles.** A text whose fragments include each other in a circle is never accepted, and any chain that's reported is a real one. That no cycle can be built up over several calls is only tested.
@@ -152,7 +154,7 @@ The proofs rely on these jobs, which are only tested:
 Memory was only measured by hand. Under `max_size: 10_000`, the worst request that was tried took under 40 MB, with up to 20,000 kinds in the schema. One that uses a value of 500 KB 100,000 times took 16 MB. The length of the schema's own names isn't counted.
 
 Besides examples, the tests have:
-- 2,000 random batches, half of them on random schemas, that go to a plain model of a GraphQL server. Each view has to equal, byte for byte, the answer that its requester would have got alone. The merged query has to pass GraphQL's rules for fields, branches and required arguments, fetch no value that nobody asked for, and spell out no default that all of a field's types agree on. The model fills in each kind's own defaults. Each Request also goes in a second batch, in another order.
+- 2,000 random batches, half of them on random schemas, that go to a plain model of a GraphQL server. Each view has to equal, byte for byte, the answer that its requester would have got alone, and be refused under a limit of one byte less. The merged query has to pass GraphQL's rules for fields, branches and required arguments, fetch no value that nobody asked for, and spell out no default that all of a field's types agree on. The model fills in each kind's own defaults. Each Request also goes in a second batch, in another order.
 - 1,000 more with variables and conditions, whose requests share fragments and variables' names. The model writes each one's values in and deletes what's dropped.
 - 3,500 more, in which the model is told to get one value wrong. Just those who need that value have to be refused, with its path.
 - 20,000 random sets of arguments for random declarations, with lists, extensions and input types that refer to themselves. A plain model lists their mistakes. A refusal has to name one of those, and if there are none, the same values have to be sent, apart from defaults.

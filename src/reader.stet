@@ -1,5 +1,5 @@
 // Cuts one requester's view out of the answer to a merged request.
-part view_rules
+part room, view_rules
 
 import json { Tree }
 
@@ -43,23 +43,32 @@ pub AnswerError is Shown {
 
 // Returns what this requester asked for, under its names and in its order. `answer` is the member
 // `data` of the server's response.
+//
+// Aliases can make a view thousands of times as long as the answer. So if the request isn't
+// trusted, pass `max_bytes`, which limits the length of the view's compact JSON.
 pub fn Reader.view(self, answer: Tree, max_bytes: Size? = none) -> Tree fails AnswerError {
-  // An answer is refused exactly when it lacks something, and otherwise there's one right view.
-  claim succeeds == (answer is :object(_) and is_complete(answer, [@root], 0))
-  claim if succeeds { is_view(result, answer, [@root], 0) }
+  // An answer is refused exactly when it lacks something, unless the limit is reached first, and
+  // otherwise there's one right view.
+  spec is_whole = answer is :object(_) and is_complete(answer, [@root], 0)
+
+  claim if succeeds { is_whole and is_view(result, answer, [@root], 0) }
+  claim if fails error { is_justified(error, not is_whole, max_bytes) }
   claim if succeeds and max_bytes is some(limit) { json_size(result) <= limit }
 
-  _ = max_bytes
-  cut_record([@root], answer) catch error { fail error.under("data") }
+  var room = Room { left: max_bytes }
+  cut_record([@root], answer, edit room) catch error { fail error.under("data") }
 }
 
 // There's more than one source if the requester asked for this record in several branches.
-fn cut_record(sources: [read Picks], record: Tree) -> Tree fails AnswerError {
-  claim succeeds == (record is :object(_) and is_complete(record, sources, 0))
-  claim if succeeds { is_view(result, record, sources, 0) }
+fn cut_record(sources: [read Picks], record: Tree, edit room: Room) -> Tree fails AnswerError {
+  spec is_whole = record is :object(_) and is_complete(record, sources, 0)
+
+  claim if succeeds { is_whole and is_view(result, record, sources, 0) }
+  claim if succeeds { room.has_lost(json_size(result), old room) }
+  claim if fails error { is_justified(error, not is_whole, old room.left) }
 
   if record is not :object(_) { fail AnswerError { path: "", problem: :not_a_record } }
-  cut_fields(gather(sources, record), record)
+  cut_fields(gather(sources, record), record, edit room)
 }
 
 // Returns the picks that apply to this record, in the order that they were asked for.
@@ -67,6 +76,7 @@ fn gather(sources: [read Picks], record: Tree) -> List<read Pick> fails AnswerEr
   from sources
   claim succeeds == sources.all(source => has_known_kind(record, source))
   claim if succeeds { identical(result, picks_in_order(sources, record)) }
+  claim if fails error { error.problem is not :too_large }
 
   var picks = List<read Pick>()
   for source in sources { source.add_applicable(record, edit picks) }
@@ -94,7 +104,7 @@ fn Picks.add_applicable(self, record: Tree, edit picks: List<read Pick>) fails A
   for pick in branches.picks_for(record) { picks.push(pick.value) }
 }
 
-fn cut_fields(picks: [read Pick], record: Tree) -> Tree fails AnswerError {
+fn cut_fields(picks: [read Pick], record: Tree, edit room: Room) -> Tree fails AnswerError {
   // Whatever else the record holds, the view has each name that was picked, and no other.
   claim if succeeds {
     every name: Text {
@@ -109,24 +119,34 @@ fn cut_fields(picks: [read Pick], record: Tree) -> Tree fails AnswerError {
     }
   }
 
-  claim succeeds == has_fields(record, picks)
-  claim if succeeds { is_record_view(result, record, picks) }
+  claim if succeeds {
+    has_fields(record, picks) and is_record_view(result, record, picks)
+  }
+
+  claim if succeeds { room.has_lost(json_size(result), old room) }
+  claim if fails error {
+    is_justified(error, not has_fields(record, picks), old room.left)
+  }
 
   var view = json.from_members([])
   groups = by_name(picks)
+  room.reserve(() => punctuation_size(groups.size))
   for at in 0..groups.size {
     // The view so far has the right names, and the right value under each.
     invariant view is :object(members) and members.names == groups.keys()[..at]
     invariant view is :object(members)
       and every i in 0..at { is_field_view(members.values[i], record, groups.value_at(i)) }
     invariant every i in 0..at { has_field(record, groups.value_at(i)) }
+    invariant view is :object(members)
+      and room.has_lost(punctuation_size(groups.size) + members_size(members), old room)
 
     name = groups.key_at(at)
     namesakes = groups.value_at(at)
     prove view.has_no_member(name)
+    room.reserve(() => name_size(name))
 
     // allow(may-not-terminate): It goes down the Picks, whose depth `wants.expand` has limited.
-    _ = view.put(name, cut_field(namesakes, record))
+    _ = view.put(name, cut_field(namesakes, record, edit room))
   }
 
   view
@@ -154,33 +174,62 @@ fn by_name(picks: [read Pick]) -> Map<Str, List<read Pick>> {
 }
 
 // Picks with the same name are for the same field, since a request with a clash is refused.
-fn cut_field(namesakes: [read Pick], record: Tree) -> Tree fails AnswerError {
-  claim succeeds == has_field(record, namesakes)
-  claim if succeeds { is_field_view(result, record, namesakes) }
+fn cut_field(namesakes: [read Pick], record: Tree, edit room: Room) -> Tree fails AnswerError {
+  claim if succeeds {
+    has_field(record, namesakes) and is_field_view(result, record, namesakes)
+  }
+
+  claim if succeeds { room.has_lost(json_size(result), old room) }
+  claim if fails error {
+    is_justified(error, not has_field(record, namesakes), old room.left)
+  }
 
   first = namesakes[0]
   value = member(record, first.key)
-  if first.inner is none { return value }
+  if first.inner is none { return copy_value(value, edit room) }
 
   var sources = List<read Picks>()
   for pick in namesakes {
     if pick.inner is some(inner) { sources.push(inner) }
   }
 
-  cut_value(sources, value, first.list_depth) catch error { fail error.under(".{first.key}") }
+  cut_value(sources, value, first.list_depth, edit room) catch error {
+    fail error.under(".{first.key}")
+  }
 }
 
-fn cut_value(sources: [read Picks], value: Tree, list_depth: Size) -> Tree fails AnswerError {
-  claim succeeds == is_complete(value, sources, list_depth)
-  claim if succeeds { is_view(result, value, sources, list_depth) }
+fn cut_value(sources: [read Picks], value: Tree, list_depth: Size, edit room: Room) -> Tree
+    fails AnswerError {
+  spec is_whole = is_complete(value, sources, list_depth)
 
-  if value is :null { return :null }
-  if list_depth == 0 { return cut_record(sources, value) }
+  claim if succeeds { is_whole and is_view(result, value, sources, list_depth) }
+  claim if succeeds { room.has_lost(json_size(result), old room) }
+  claim if fails error { is_justified(error, not is_whole, old room.left) }
+
+  if value is :null { return copy_value(value, edit room) }
+  if list_depth == 0 { return cut_record(sources, value, edit room) }
 
   :list(items) = value else fail AnswerError { path: "", problem: :not_a_list }
-  :list(List.filled_by(items.size, at => {
-    cut_value(sources, items[at], list_depth - 1) catch error { fail error.under("[{at}]") }
-  }))
+  room.reserve(() => punctuation_size(items.size))
+  var views = List<Tree>()
+  views.reserve(items.size)
+  for at, item in items {
+    invariant room.has_lost(
+      punctuation_size(items.size) + views.sum(view => json_size(view)),
+      old room,
+    )
+
+    views.push(cut_value(sources, item, list_depth - 1, edit room) catch error {
+      fail error.under("[{at}]")
+    })
+  }
+
+  :list(views)
+}
+
+fn copy_value(value: Tree, edit room: Room) -> Tree fails AnswerError {
+  room.reserve(() => value_size(value))
+  value
 }
 
 // An unknown kind is refused, since there's no telling which branches it belongs in.

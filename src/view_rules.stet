@@ -100,19 +100,7 @@ spec fn subfields(namesakes: [read Pick]) -> [read Picks] {
   namesakes.filter_map(pick => pick.inner)
 }
 
-// The length of a tree's compact JSON, in bytes.
-spec fn json_size(tree: Tree) -> Int {
-  decreases tree.weight()
-
-  match tree {
-    :null => "null".size
-    :bool(truth) => if truth { "true".size } else { "false".size }
-    :number(number) => number.source.size
-    :text(text) => json.quote(text).size
-    :list(items) => "[]".size + max(items.size - 1, 0) + items.sum(item => json_size(item))
-    :object(members) => "\{}".size
-      + max(members.names.size - 1, 0)
-      + members.names.sum(name => json.quote(name).size + ":".size)
-      + members.values.sum(value => json_size(value))
-  }
+// A failure is either for a gap in the answer, or for a limit that was given.
+spec fn is_justified(error: AnswerError, has_gap: Bool, limit: Size?) -> Bool {
+  if error.problem is :too_large { limit is not none } else { has_gap }
 }
