@@ -1,0 +1,18 @@
+#!/bin/sh
+# Runs the deepest requests natively and under node, which has far less stack. Neither may stop, and
+# both have to print the same.
+set -eu
+
+if ! command -v node > /dev/null; then
+  echo "node isn't installed" > "$SKIP_FILE"
+  exit 0
+fi
+
+out=$(mktemp -d)
+trap 'rm -rf "$out"' EXIT
+stet build test/deep/main.stet -o "$out/native"
+stet build test/deep/main.stet --js "$out/js"
+
+"$out/native" > "$out/native.txt"
+node "$out/js/main.js" > "$out/node.txt"
+diff "$out/native.txt" "$out/node.txt"
