@@ -14,5 +14,8 @@ stet build test/deep/main.stet -o "$out/native"
 stet build test/deep/main.stet --js "$out/js"
 
 "$out/native" > "$out/native.txt"
-node "$out/js/main.js" > "$out/node.txt"
+
+# Node has 984 KB of stack, and a caller needs some of that. Optimized code would take less than a
+# program's first request does.
+node --stack-size=850 --no-opt "$out/js/main.js" > "$out/node.txt"
 diff "$out/native.txt" "$out/node.txt"
