@@ -39,8 +39,9 @@ spec fn has_spread(items: [Item], name: Str) -> Bool {
     match item {
       :field(field) => has_spread(field.items, name)
       :branch(branch) => has_spread(branch.items, name)
-      :group(inner) | :conditional(_, inner) => has_spread(inner, name)
+      :group(inner) => has_spread(inner, name)
       :spread(other) => other == name
+      :condition(_) => false
     }
   }
 }
@@ -56,8 +57,8 @@ spec fn items_fit(schema: Schema, bindings: Bindings, written_on: Str, items: [I
     match item {
       :field(field) => field_fits(schema, bindings, written_on, field)
       :branch(branch) => items_fit(schema, bindings, branch.on, branch.items)
-      :group(inner) | :conditional(_, inner) => items_fit(schema, bindings, written_on, inner)
-      :spread(_) => true
+      :group(inner) => items_fit(schema, bindings, written_on, inner)
+      :spread(_) | :condition(_) => true
     }
   }
 }
@@ -185,10 +186,11 @@ fn Checker.check(edit self, type_name: Str, items: [Item]) -> List<Size> fails R
     match item {
       :field(field) => included.append(@check_field(type_name, field))
       :branch(branch) => included.append(@check(branch.on, branch.items))
-      :group(inner) | :conditional(_, inner) => included.append(@check(type_name, inner))
+      :group(inner) => included.append(@check(type_name, inner))
       :spread(name) => if not @shared.has(name) {
         included.push(@own.position(name) else fail :unknown_fragment(name))
       }
+      :condition(_) => {}
     }
   }
 

@@ -7,8 +7,8 @@ import ./refusals { RequestError }
 import ./syntax { Item }
 import ./tokens { max_nesting }
 
-// Spells arguments with their variables' values, deletes what's dropped, and leaves no conditional
-// item at any depth. Mistakes with variables are refused even in what's dropped.
+// Spells arguments with their variables' values, deletes what's dropped, and leaves no condition
+// at any depth. Mistakes with variables are refused even in what's dropped.
 pub fn fill_in(edit items: List<Item>, bindings: Bindings) fails RequestError {
   claim if fails error {
     error is :undeclared_variable(_) | :missing_value(_) | :bad_value(..) | :too_deep
@@ -26,12 +26,12 @@ pub fn fill_in(edit items: List<Item>, bindings: Bindings) fails RequestError {
         fill_in(edit field.items, bindings)
       }
       :branch(branch) => fill_in(edit branch.items, bindings)
-      :group(inner) | :conditional(_, inner) => fill_in(edit inner, bindings)
-      :spread(_) => {}
+      :group(inner) => fill_in(edit inner, bindings)
+      :spread(_) | :condition(_) => {}
     }
   }
 
-  if items.any(item => item is :conditional(..)) { items = kept(replace(edit items, []), bindings) }
+  if items.any(item => item is :condition(_)) { items = kept(replace(edit items, []), bindings) }
 }
 
 // `around` counts the lists and objects that the value is in.
@@ -50,13 +50,13 @@ fn check_uses(value: Value, around: Size, bindings: Bindings) fails RequestError
 }
 
 fn kept(take items: List<Item>, bindings: Bindings) -> List<Item> fails RequestError {
-  var left = List<Item>()
+  var left = List<Item>(), is_next_kept = true
   for item in take items {
     match take item {
-      :conditional(directive, inner) => if is_true(directive.test, bindings) == directive.keeps_if {
-        left.append(inner)
+      :condition(directive) => if is_true(directive.test, bindings) != directive.keeps_if {
+        is_next_kept = false
       }
-      other => left.push(other)
+      other => if replace(edit is_next_kept, true) { left.push(other) }
     }
   }
 

@@ -11,14 +11,14 @@ pub data Field { name: Text, field: Text, given: Members, arguments: Spelling, i
 // Items that apply only to records of one type.
 pub data Fragment { on: Text, items: List<Item> }
 
-// A group is an inline fragment with no type, `... { a b }`. A conditional holds the one item that
-// its directive is written on.
+// A group is an inline fragment with no type, `... { a b }`. An item's conditions come just before
+// it. If they held it instead, each would be one more level of every recursion over items.
 pub type Item =
   | field(Field)
   | branch(Fragment)
   | group(List<Item>)
   | spread(Text)
-  | conditional(Directive, List<Item>)
+  | condition(Directive)
 
 // `@include` keeps its item if its test is true, and `@skip` if it's false. The test is `true`,
 // `false` or a variable.
@@ -85,56 +85,46 @@ fn parse_items(edit input: Scanner) -> List<Item> {
   tokens.need(edit input, "\{")
   var items = List<Item>()
   loop {
-    items.push(parse_item(edit input))
+    item = parse_item(edit input, edit items)
+    items.push(item)
     refuse_directive(edit input)
     if tokens.eat(edit input, "}") { return items }
     if input.is_at_end() { fail input.error("expected `}`") }
   }
 }
 
-fn parse_item(edit input: Scanner) -> Item {
-  if not tokens.eat(edit input, "...") { return parse_field(edit input) }
+// Adds the item's conditions to the items before it.
+fn parse_item(edit input: Scanner, edit before: List<Item>) -> Item {
+  if not tokens.eat(edit input, "...") { return parse_field(edit input, edit before) }
 
   if tokens.eat_keyword(edit input, "on") {
     on = tokens.name(edit input)
-    directives = parse_directives(edit input)
-    under(directives, :branch(Fragment { on, items: parse_items(edit input) }))
+    parse_conditions(edit input, edit before)
+    :branch(Fragment { on, items: parse_items(edit input) })
   } else if tokens.is_at_name(edit input) {
     name = tokens.name(edit input)
-    under(parse_directives(edit input), :spread(name))
+    parse_conditions(edit input, edit before)
+    :spread(name)
   } else {
-    directives = parse_directives(edit input)
-    under(directives, :group(parse_items(edit input)))
+    parse_conditions(edit input, edit before)
+    :group(parse_items(edit input))
   }
 }
 
-fn parse_field(edit input: Scanner) -> Item {
+fn parse_field(edit input: Scanner, edit before: List<Item>) -> Item {
   name = tokens.name(edit input)
   field = if tokens.eat(edit input, ":") { tokens.name(edit input) } else { name }
   given = arguments.parse(edit input, allows_variables: true)
   spelling = arguments.spell(given)
   var asked = Field { name, field, given, arguments: spelling, items: [] }
-  match tokens.peek(edit input) {
-    some('{') => asked.items = parse_items(edit input)
-    some('@') => {
-      directives = parse_directives(edit input)
-      if tokens.peek(edit input) == '{' { asked.items = parse_items(edit input) }
-      return under(directives, :field(asked))
-    }
-    else => {}
-  }
-
+  parse_conditions(edit input, edit before)
+  if tokens.peek(edit input) == '{' { asked.items = parse_items(edit input) }
   :field(asked)
 }
 
-fn under(take directives: List<Directive>, take item: Item) -> Item {
-  for directive in take directives { item = :conditional(directive, [item]) }
-  item
-}
-
 // Any directive can change what's fetched, so ignoring an unknown one would give a wrong view.
-fn parse_directives(edit input: Scanner) -> List<Directive> {
-  var directives = List<Directive>()
+fn parse_conditions(edit input: Scanner, edit items: List<Item>) {
+  first = items.size
   while tokens.peek(edit input) == '@' {
     start = input.offset()
     tokens.need(edit input, "@")
@@ -142,16 +132,14 @@ fn parse_directives(edit input: Scanner) -> List<Directive> {
     if name is not "include" | "skip" { fail input.error_at(start, "`@{name}` isn't supported") }
 
     keeps_if = name == "include"
-    if directives.any(earlier => earlier.keeps_if == keeps_if) {
+    if items[first..].any(item => item is :condition(earlier) and earlier.keeps_if == keeps_if) {
       fail input.error_at(start, "`@{name}` is given twice")
     }
 
     test = test_of(arguments.parse(edit input, allows_variables: true))
       else fail input.error_at(start, "`@{name}` takes just `if`, which is a `Boolean!`")
-    directives.push(Directive { keeps_if, test })
+    items.push(:condition(Directive { keeps_if, test }))
   }
-
-  directives
 }
 
 fn test_of(given: Members) -> Value? {

@@ -48,8 +48,9 @@ fn spreads_in(items: [Item]) -> List<Text> {
     match item {
       :field(field) => names.append(spreads_in(field.items))
       :branch(branch) => names.append(spreads_in(branch.items))
-      :group(inner) | :conditional(_, inner) => names.append(spreads_in(inner))
+      :group(inner) => names.append(spreads_in(inner))
       :spread(name) => names.push(name)
+      :condition(_) => {}
     }
   }
 
@@ -61,7 +62,7 @@ fn has_blanks(items: [Item]) -> Bool {
     :field(field) => arguments.has_variables(field.given) or has_blanks(field.items)
     :branch(branch) => has_blanks(branch.items)
     :group(inner) => has_blanks(inner)
-    :conditional(..) => true
+    :condition(_) => true
     :spread(_) => false
   })
 }

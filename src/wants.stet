@@ -158,7 +158,7 @@ fn Expander.add_items(
       :field(field) => @add_field(edit wants, scope, written_on, field, kept)
       :branch(branch) => @add_fragment(edit wants, scope, branch, kept)
       :group(inner) => @add_items(edit wants, scope, written_on, inner, kept)
-      :conditional(..) => panic("filling in leaves no conditional items")
+      :condition(_) => panic("filling in leaves no conditions")
       :spread(name) => if wants.spreads.add((name, scope.conditions)) {
         @grow(scope.conditions.size / conditions_per_unit)
         fragment = @own.get(name) else @shared.get(name) else panic("a Document's fragments exist")
@@ -253,7 +253,7 @@ fn text_size(item: Item) -> Size {
   match item {
     :field(asked) => asked.name.size + asked.field.size + asked.arguments.size()
     :spread(name) => name.size
-    :branch(_) | :group(_) | :conditional(..) => 0
+    :branch(_) | :group(_) | :condition(_) => 0
   }
 }
 
