@@ -18,6 +18,7 @@
 12. Two parts that differ only in spelling out a default share one fetch, unless the field's types disagree about that default.
 13. If nobody in a batch spells out a default, no argument that has a value is left out of its query.
 14. Under `max_bytes`, I never get a view whose compact JSON is longer, and cutting stops at the limit. A view that fits is the same as without it.
+15. No request overflows the stack, natively or under node, and both give it the same result.
 
 ## Other rules
 - Arguments are equal whatever their order, spacing or string escapes. Numbers are compared as written, so `1` isn't `1.0`. An argument is compared with its default in the same way, so `1` isn't the default `[1]` either.

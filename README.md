@@ -119,7 +119,8 @@ A field, a spread or an inline fragment may have `@include(if: …)`, `@skip(if:
 - One request can't use one name for two different fields of a record, since its view has room for only one. It's refused as a `:clash`.
 - Give a Reader only the answer to its own batch's query. Another batch may use the same key for other arguments, and the Reader can't tell.
 - The members of an object in an argument are sent sorted by name. If your server gives their order a meaning, as some do for sorting, pass a list of objects.
-- Text can nest 1,000 levels deep, counting the fragments that it includes, which protects the stack. A value counts as if it were written at each use.
+- Braces can nest 1,000 levels deep, counting the fragments that they include, and so can a value, in which `[[1]]` is three levels. Within one query or fragment, a value and the braces around it can together nest 1,200 levels deep. A variable's value counts as if it were written at each use. Anything deeper is refused as `:too_deep`. That protects the stack, and under node the deepest request takes about 80% of it.
+- A view takes stack for each level of the answer. `json.parse` allows 100, and under node you can raise that to 1,000.
 - A few lines of fragments can expand to billions of fields, at about 2 KB each, and 1 KB of fragments over seven overlapping interfaces can make a query of 1.4 MB for one field. `max_size` has no default, so if the text isn't trusted, set a limit, as in `catalog.request(text, max_size: 10_000)`. The text is read whole before it's expanded, which can take up to about 100 bytes of memory for each of its bytes, so limit its length yourself, and that of the values. Each time that it's expanded:
   - A field, branch or fragment counts 1. What's dropped counts nothing.
   - A field or fragment counts 1 more for each 100 bytes of its names and arguments, and for each 10 nested branches that it takes to pick out its records. A variable's value counts as if it were written at each use, and is only copied once it's been counted.
@@ -163,5 +164,6 @@ Besides examples, the tests have:
 - Every pair of mentions of one field on an interface and its two kinds, with each of those giving one of two defaults, giving none or requiring the argument.
 - Every way that three fragments can include each other.
 - Requests that reach one field by tens of thousands of routes, or use a large value 100,000 times, which have to finish in time.
+- Over 1,400 deep requests and views, which have to give the same results natively and under node, with stack to spare.
 
 It hasn't been tried against a real server.

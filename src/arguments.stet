@@ -57,37 +57,56 @@ pub fn Spelling.joined(self) -> Text {
 // The value can't hold a variable.
 pub fn Binding.new(take value: Value) -> Binding {
   spelling = Frozen.of(spell_constant(value))
-  depth = depth_of(value)
+  depth = depth_of(value, Map())
   Binding { value, spelling, depth }
 }
 
-// Counts levels as `parse_value` does.
-fn depth_of(value: Value) -> Size {
+// Counts levels as `parse_value` would, if the variables' values were written in.
+pub fn depth_of(value: Value, bindings: Bindings) -> Size {
   var deepest: Size = 0
   match value {
-    :list(items) => for item in items { deepest = max(deepest, depth_of(item)) }
-    :object(members) => for _, member in members { deepest = max(deepest, depth_of(member)) }
-    :null | :word(_) | :number(_) | :string(_) | :variable(_) => {}
+    :list(items) => for item in items { deepest = max(deepest, depth_of(item, bindings)) }
+    :object(members) => for _, member in members {
+      deepest = max(deepest, depth_of(member, bindings))
+    }
+    :variable(name) => if bindings.get(name) is some(some(binding)) { return binding.depth }
+    :null | :word(_) | :number(_) | :string(_) => {}
   }
 
   deepest + 1
 }
 
-// Reads arguments with their parentheses, if there are any.
-pub fn parse(edit input: Scanner, allows_variables: Bool = false) -> Members {
-  if tokens.eat(edit input, "(") { parse_members(edit input, ")", allows_variables) } else { Map() }
+// Reads arguments with their parentheses, if there are any. Each can nest `levels` deep.
+pub fn parse(
+  edit input: Scanner,
+  allows_variables: Bool = false,
+  levels: Int = max_nesting,
+) -> Members {
+  if tokens.eat(edit input, "(") {
+    parse_members(edit input, ")", allows_variables, levels)
+  } else {
+    Map()
+  }
 }
 
-pub fn parse_value(edit input: Scanner, allows_variables: Bool = false) -> Value {
+pub fn parse_value(
+  edit input: Scanner,
+  allows_variables: Bool = false,
+  levels: Int = max_nesting,
+) -> Value {
   max_depth max_nesting
 
+  if levels <= 0 { fail TooDeep {} }
   if tokens.eat(edit input, "\{") {
-    return :object(parse_members(edit input, "}", allows_variables))
+    return :object(parse_members(edit input, "}", allows_variables, levels - 1))
   }
 
   if tokens.eat(edit input, "[") {
     var items = List<Value>()
-    while not tokens.eat(edit input, "]") { items.push(parse_value(edit input, allows_variables)) }
+    while not tokens.eat(edit input, "]") {
+      items.push(parse_value(edit input, allows_variables, levels - 1))
+    }
+
     return :list(items)
   }
 
@@ -105,14 +124,14 @@ pub fn parse_value(edit input: Scanner, allows_variables: Bool = false) -> Value
   }
 }
 
-fn parse_members(edit input: Scanner, closer: Str, allows_variables: Bool) -> Members {
+fn parse_members(edit input: Scanner, closer: Str, allows_variables: Bool, levels: Int) -> Members {
   var members: Members = Map()
   while not tokens.eat(edit input, closer) {
     start = tokens.start(edit input)
     name = tokens.name(edit input)
     if members.has(name) { fail input.error_at(start, "`{name}` is given twice") }
     tokens.need(edit input, ":")
-    members[name] = parse_value(edit input, allows_variables)
+    members[name] = parse_value(edit input, allows_variables, levels)
   }
 
   members

@@ -2,6 +2,7 @@
 import json { Tree }
 import ./clashes
 import ./documents { Document }
+import ./nesting
 import ./refusals { RequestError }
 import ./schema { Schema, SchemaError }
 import ./syntax { Fragment }
@@ -82,6 +83,7 @@ pub fn Catalog.request(self, text: Str, max_size: Size? = none, values: Tree = :
   parsed = documents.parse(text)
   bound = variables.bind(parsed, values, @schema)
   included = @templates.included_by(parsed)
+  nesting.check(parsed, @fragments, included, bound)
   document = Document.check(parsed, @schema, @fragments, included, bound)
   (query, own) = document.fill_in(@fragments, bound)
   expanded = wants.expand(query, @schema, @fragments, own, max_size)

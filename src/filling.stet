@@ -5,13 +5,12 @@
 import ./arguments { Bindings, Value }
 import ./refusals { RequestError }
 import ./syntax { Item }
-import ./tokens { max_nesting }
 
 // Spells arguments with their variables' values, deletes what's dropped, and leaves no condition
 // at any depth. Mistakes with variables are refused even in what's dropped.
 pub fn fill_in(edit items: List<Item>, bindings: Bindings) fails RequestError {
   claim if fails error {
-    error is :undeclared_variable(_) | :missing_value(_) | :bad_value(..) | :too_deep
+    error is :undeclared_variable(_) | :missing_value(_) | :bad_value(..)
   }
 
   // allow(may-not-terminate): It goes down the items, whose depth `syntax.parse` has limited.
@@ -19,7 +18,7 @@ pub fn fill_in(edit items: List<Item>, bindings: Bindings) fails RequestError {
     match edit item {
       :field(field) => {
         if arguments.has_variables(field.given) {
-          for _, value in field.given { check_uses(value, 0, bindings) }
+          for _, value in field.given { check_declared(value, bindings) }
           field.arguments = arguments.spell(field.given, bindings)
         }
 
@@ -34,17 +33,13 @@ pub fn fill_in(edit items: List<Item>, bindings: Bindings) fails RequestError {
   if items.any(item => item is :condition(_)) { items = kept(replace(edit items, []), bindings) }
 }
 
-// `around` counts the lists and objects that the value is in.
-fn check_uses(value: Value, around: Size, bindings: Bindings) fails RequestError {
-  claim if fails error { error is :undeclared_variable(_) | :too_deep }
+fn check_declared(value: Value, bindings: Bindings) fails RequestError {
+  claim if fails error { error is :undeclared_variable(_) }
 
   match value {
-    :variable(name) => {
-      entry = bindings.get(name) else fail :undeclared_variable(name)
-      if entry is some(binding) and around + binding.depth > max_nesting { fail :too_deep }
-    }
-    :list(items) => for item in items { check_uses(item, around + 1, bindings) }
-    :object(members) => for _, member in members { check_uses(member, around + 1, bindings) }
+    :variable(name) => if not bindings.has(name) { fail :undeclared_variable(name) }
+    :list(items) => for item in items { check_declared(item, bindings) }
+    :object(members) => for _, member in members { check_declared(member, bindings) }
     :null | :word(_) | :number(_) | :string(_) => {}
   }
 }

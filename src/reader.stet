@@ -55,20 +55,11 @@ pub fn Reader.view(self, answer: Tree, max_bytes: Size? = none) -> Tree fails An
   claim if fails error { is_justified(error, not is_whole, max_bytes) }
   claim if succeeds and max_bytes is some(limit) { json_size(result) <= limit }
 
+  // A null will do for any record but this one.
+  if answer is :null { fail AnswerError { path: "data", problem: :not_a_record } }
+
   var room = Room { left: max_bytes }
-  cut_record([@root], answer, edit room) catch error { fail error.under("data") }
-}
-
-// There's more than one source if the requester asked for this record in several branches.
-fn cut_record(sources: [read Picks], record: Tree, edit room: Room) -> Tree fails AnswerError {
-  spec is_whole = record is :object(_) and is_complete(record, sources, 0)
-
-  claim if succeeds { is_whole and is_view(result, record, sources, 0) }
-  claim if succeeds { room.has_lost(json_size(result), old room) }
-  claim if fails error { is_justified(error, not is_whole, old room.left) }
-
-  if record is not :object(_) { fail AnswerError { path: "", problem: :not_a_record } }
-  cut_fields(gather(sources, record), record, edit room)
+  cut_value([@root], answer, 0, edit room) catch error { fail error.under("data") }
 }
 
 // Returns the picks that apply to this record, in the order that they were asked for.
@@ -198,6 +189,7 @@ fn cut_field(namesakes: [read Pick], record: Tree, edit room: Room) -> Tree fail
   }
 }
 
+// There's more than one source if the requester asked for this record in several branches.
 fn cut_value(sources: [read Picks], value: Tree, list_depth: Size, edit room: Room) -> Tree
     fails AnswerError {
   spec is_whole = is_complete(value, sources, list_depth)
@@ -207,7 +199,10 @@ fn cut_value(sources: [read Picks], value: Tree, list_depth: Size, edit room: Ro
   claim if fails error { is_justified(error, not is_whole, old room.left) }
 
   if value is :null { return copy_value(value, edit room) }
-  if list_depth == 0 { return cut_record(sources, value, edit room) }
+  if list_depth == 0 {
+    if value is not :object(_) { fail AnswerError { path: "", problem: :not_a_record } }
+    return cut_fields(gather(sources, value), value, edit room)
+  }
 
   :list(items) = value else fail AnswerError { path: "", problem: :not_a_list }
   room.reserve(() => punctuation_size(items.size))

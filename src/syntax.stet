@@ -39,16 +39,16 @@ pub fn parse(text: Str) -> Document {
   var document = Document { is_plain: not text.has('$') and not text.has('@') }
   while tokens.peek(edit input) is some(byte) {
     if byte == '{' {
-      document.queries.push(Query { items: parse_items(edit input) })
+      document.queries.push(Query { items: parse_items(edit input, 1) })
     } else if tokens.eat_keyword(edit input, "query") {
       if tokens.is_at_name(edit input) { _ = tokens.name(edit input) }
       variables = parse_variables(edit input)
-      document.queries.push(Query { variables, items: parse_items(edit input) })
+      document.queries.push(Query { variables, items: parse_items(edit input, 1) })
     } else if tokens.eat_keyword(edit input, "fragment") {
       name = tokens.name(edit input)
       tokens.need_keyword(edit input, "on")
       on = tokens.name(edit input)
-      document.fragments.push((name, Fragment { on, items: parse_items(edit input) }))
+      document.fragments.push((name, Fragment { on, items: parse_items(edit input, 1) }))
     } else {
       fail input.error("expected a query or a fragment")
     }
@@ -78,14 +78,15 @@ fn parse_variables(edit input: Scanner) -> List<Variable> {
   }
 }
 
-fn parse_items(edit input: Scanner) -> List<Item> {
+// `depth` counts these braces and those around them.
+fn parse_items(edit input: Scanner, depth: Size) -> List<Item> {
   max_depth max_nesting
 
   refuse_directive(edit input)
   tokens.need(edit input, "\{")
   var items = List<Item>()
   loop {
-    item = parse_item(edit input, edit items)
+    item = parse_item(edit input, edit items, depth)
     items.push(item)
     refuse_directive(edit input)
     if tokens.eat(edit input, "}") { return items }
@@ -94,36 +95,36 @@ fn parse_items(edit input: Scanner) -> List<Item> {
 }
 
 // Adds the item's conditions to the items before it.
-fn parse_item(edit input: Scanner, edit before: List<Item>) -> Item {
-  if not tokens.eat(edit input, "...") { return parse_field(edit input, edit before) }
+fn parse_item(edit input: Scanner, edit before: List<Item>, depth: Size) -> Item {
+  if not tokens.eat(edit input, "...") { return parse_field(edit input, edit before, depth) }
 
   if tokens.eat_keyword(edit input, "on") {
     on = tokens.name(edit input)
-    parse_conditions(edit input, edit before)
-    :branch(Fragment { on, items: parse_items(edit input) })
+    parse_conditions(edit input, edit before, depth)
+    :branch(Fragment { on, items: parse_items(edit input, depth + 1) })
   } else if tokens.is_at_name(edit input) {
     name = tokens.name(edit input)
-    parse_conditions(edit input, edit before)
+    parse_conditions(edit input, edit before, depth)
     :spread(name)
   } else {
-    parse_conditions(edit input, edit before)
-    :group(parse_items(edit input))
+    parse_conditions(edit input, edit before, depth)
+    :group(parse_items(edit input, depth + 1))
   }
 }
 
-fn parse_field(edit input: Scanner, edit before: List<Item>) -> Item {
+fn parse_field(edit input: Scanner, edit before: List<Item>, depth: Size) -> Item {
   name = tokens.name(edit input)
   field = if tokens.eat(edit input, ":") { tokens.name(edit input) } else { name }
-  given = arguments.parse(edit input, allows_variables: true)
+  given = parse_arguments(edit input, depth)
   spelling = arguments.spell(given)
   var asked = Field { name, field, given, arguments: spelling, items: [] }
-  parse_conditions(edit input, edit before)
-  if tokens.peek(edit input) == '{' { asked.items = parse_items(edit input) }
+  parse_conditions(edit input, edit before, depth)
+  if tokens.peek(edit input) == '{' { asked.items = parse_items(edit input, depth + 1) }
   :field(asked)
 }
 
 // Any directive can change what's fetched, so ignoring an unknown one would give a wrong view.
-fn parse_conditions(edit input: Scanner, edit items: List<Item>) {
+fn parse_conditions(edit input: Scanner, edit items: List<Item>, depth: Size) {
   first = items.size
   while tokens.peek(edit input) == '@' {
     start = input.offset()
@@ -136,10 +137,14 @@ fn parse_conditions(edit input: Scanner, edit items: List<Item>) {
       fail input.error_at(start, "`@{name}` is given twice")
     }
 
-    test = test_of(arguments.parse(edit input, allows_variables: true))
+    test = test_of(parse_arguments(edit input, depth))
       else fail input.error_at(start, "`@{name}` takes just `if`, which is a `Boolean!`")
     items.push(:condition(Directive { keeps_if, test }))
   }
+}
+
+fn parse_arguments(edit input: Scanner, depth: Size) -> Members {
+  arguments.parse(edit input, allows_variables: true, levels: tokens.value_levels(depth))
 }
 
 fn test_of(given: Members) -> Value? {

@@ -7,12 +7,19 @@ import scan { Scanner }
 // Readers recurse, so this keeps deeply nested input from overflowing the stack.
 pub const max_nesting = 1000
 
+// A value is read on top of the braces around its field. Node's stack has no room for 1,000
+// levels of each, and this many of the two together take about 80% of it.
+pub const max_nesting_with_value = 1200
+
 const blank = ascii_set(" \t\r\n,")
 const indentation = ascii_set(" \t")
 const line_breaks = ascii_set("\r\n")
 const string_stops = ascii_set("\"\\\r\n")
 const name_bytes = ascii_set_where(c => c is 'a'..='z' | 'A'..='Z' | '0'..='9' | '_')
 const block_quote = `"""`
+
+// Returns how many levels a value can have, inside this many braces.
+pub fn value_levels(depth: Size) -> Int { min(max_nesting, max_nesting_with_value - depth) }
 
 // Skips whitespace and comments, and returns the first byte of the next token.
 pub fn peek(edit input: Scanner) -> u8? {

@@ -87,11 +87,12 @@ test "a value that's too deep is refused even if it's unused, but not if it's un
   expect limited(`{ me { name } }`, deep) succeeds
 }
 
-test "the deepest value goes in the deepest request, with directives at every level" {
+test "a deep value goes in a deep request, with directives at every level" {
+  (depth, levels) = each((199, 999), (999, 199))
   catalog = Catalog(`input In { a: [In] } type Query { next: Query, id(a: In): Int }`)
   both = "@skip(if: false) @include(if: true)"
-  outer = "\{ next {both} ".repeat(999) + `{ id(a: HERE) }` + " }".repeat(999)
-  value = `{"a": `.repeat(999) + "null" + "}".repeat(999)
+  outer = "\{ next {both} ".repeat(depth) + `{ id(a: HERE) }` + " }".repeat(depth)
+  value = `{"a": `.repeat(levels) + "null" + "}".repeat(levels)
   values = json.from_members([("s", deep_tree(value))])
 
   var batch = Batch()
@@ -100,6 +101,43 @@ test "the deepest value goes in the deepest request, with directives at every le
 
   deeper = outer.replace("HERE", value.replace(`"`, "").replace("null", "$s"))
   expect catalog.request("query ($s: In) " + deeper, values: values) fails RequestError.too_deep
+}
+
+test "a value and the braces around it nest 1,200 levels deep together" {
+  (depth, levels, is_accepted) = each(
+    (1, 1000, true),
+    (200, 1000, true),
+    (201, 1000, false),
+    (600, 600, true),
+    (600, 601, false),
+    (1000, 200, true),
+    (1000, 201, false),
+  )
+
+  value = in_lists(levels - 1, "1")
+  field = each("a(x: {value})", "a(x: [$v])", "a(x: [$v]) @skip(if: true)")
+  opener = each(`{ n `, `{ ... `, `{ ... on Query `)
+  braces = opener.repeat(depth - 1) + "\{ {field} }" + " }".repeat(depth - 1)
+
+  // A fragment that's unused or dropped is as deep as it's written.
+  (shared, text) = each(
+    ("", braces),
+    ("", "\{ a } fragment F on Query {braces}"),
+    ("fragment F on Query {braces}", `{ ...F @skip(if: true) }`),
+  )
+
+  values = json.from_members([("v", deep_tree(in_lists(levels - 2, "1")))])
+  if is_accepted {
+    expect with_shared(shared, "query ($v: J) {text}", values) succeeds
+  } else {
+    expect with_shared(shared, "query ($v: J) {text}", values) fails RequestError.too_deep
+  }
+}
+
+fn with_shared(shared: Str, text: Str, values: Tree) -> Request {
+  var catalog = Catalog(`scalar J type Query { n: Query, a(x: J): Int }`)
+  catalog.add_fragments(shared)
+  catalog.request(text, max_size: 10_000, values: values)
 }
 
 // Going through the value at each use would take minutes.

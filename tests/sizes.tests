@@ -21,15 +21,16 @@ test "the deepest request goes all the way through, and a deeper one is refused"
   expect linked().request(nested(1001)) fails RequestError.too_deep
 }
 
-test "the deepest argument is checked in the deepest request, with every list's brackets left out" {
+test "the deepest argument is checked in a deep request, with every list's brackets left out" {
+  (depth, levels) = each((200, 999), (1000, 199))
   lists = "[".repeat(999) + "In" + "]".repeat(999)
   catalog = Catalog("input In \{ a: {lists} } type Query \{ next: Query, id(a: {lists}): Int }")
-  text = nested(1000).replace("id", "id(a: {`{a: `.repeat(999)}LAST{"}".repeat(999)})")
+  text = nested(depth).replace("id", "id(a: {`{a: `.repeat(levels)}LAST{"}".repeat(levels)})")
   var batch = Batch()
   _ = batch.add(catalog.request(text.replace("LAST", "null")))
   expect batch.query() == text.replace("LAST", "null")
   expect catalog.request(text.replace("LAST", "1")) fails :unfitting_argument(_, "id", path, _)
-    and path == "a.".repeat(999) + "a"
+    and path == "a.".repeat(levels) + "a"
 }
 
 // Going through all the declared members for each object would take minutes.
