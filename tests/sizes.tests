@@ -130,3 +130,44 @@ test "a query is written in time when many routes cover one wide record" {
   query = batch.query()
   expect query.count("friend") == 30 and query.count("name(") == 60_000
 }
+
+// Going through the kinds of A and B for each two routes would take a minute.
+test "routes that end in two interfaces with many kinds and one in common are checked in time" {
+  kinds = List.filled_by(20_000, n => {
+    "type K{n} implements {if n % 2 == 0 { "A" } else { "B" }} \{ a: ID, b: ID }"
+  })
+
+  catalog = Catalog(
+    `
+      type Query { it: Node }
+      interface Node { next: Node }
+      interface P { v: A }
+      interface Q { v: B }
+      interface A { a: ID, b: ID }
+      interface B { a: ID, b: ID }
+      type N implements Node & P & Q { next: Node, v: Z }
+      type O implements Node & P & Q { next: Node, v: Z }
+      type R implements Node { next: Node, w: Z }
+      KINDS
+      type Z implements A & B { a: ID, b: ID }
+      `.replace("KINDS", kinds.join("\n"))
+  )
+
+  routes = List.filled_by(9, n => {
+    "fragment F{n} on Node \{ next \{ ...F{n + 1} } ... on N \{ next \{ ...F{n + 1} } } }"
+  })
+
+  text = `
+    { it { ...F0 } }
+    fragment F9 on Node { ... on P { v { x: a } } ... on Q { v { x: a } } ... on R { v: w { x: b } } }
+    `
+    + routes.join("\n")
+
+  var batch = Batch()
+  _ = batch.add(catalog.request(text, max_size: 10_000))
+  expect batch.query()
+    == `{ it `
+      + `{ __typename next `.repeat(9)
+      + `{ __typename ... on P { v { a } } ... on Q { v { a } } ... on R { w { b } } }`
+      + " }".repeat(10)
+}
