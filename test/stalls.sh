@@ -1,0 +1,8 @@
+#!/bin/sh
+# Times hostile requests on large schemas, in an optimized build.
+set -eu
+
+out=$(mktemp -d)
+trap 'rm -rf "$out"' EXIT
+stet build test/stalls/main.stet -o "$out/stalls"
+"$out/stalls"
