@@ -136,7 +136,7 @@ These are proved:
 - **A view's length.** A view is never longer than `max_bytes`, and is never refused as too large without it. That it's refused only when it's longer, and that the bytes are counted as `json()` writes them, are only tested.
 - **Gaps in an answer.** Unless its view is refused as too large, an answer is refused exactly when it lacks one of those values, lacks a known kind where the view depends on it, or has something else where a record or a list belongs. A null will do for any record or list but `data` itself.
 - **Merging.** Two fields at one place share a key exactly when they have the same name, the same arguments and the same shape. That is, they're leaves of one type, or records in the same lists and non-nulls. A key never changes. For each expanded field, the Reader is told the right key, and just the kinds that the field was asked of.
-- **Branches.** A branch is given exactly the kinds of record that fit both it and what surrounds it. It's discarded only if there are none.
+- **Branches.** A branch is given exactly the kinds of record that fit both it and what surrounds it. It's discarded only if there are none. A branch on a supertype of what surrounds it skips that step, and that it rules out no kind is only tested.
 - **Cycles.** A text whose fragments include each other in a circle is never accepted, and any chain that's reported is a real one. That no cycle can be built up over several calls is only tested.
 - **Arguments.** A request or a shared fragment is never accepted if one of its fields breaks the rules under [Arguments](#arguments), even in an unused fragment, an impossible branch or a dropped item. If none does, it never gets one of those three refusals. A request is judged with its variables' values in, and so are the shared fragments that it includes. Finding those fragments is only tested.
 - **Defaults.** An argument is left out only if it equals the default of every kind that it's asked of, and of the type that it's sent on. That's proved for the step that chooses among a field's arguments, which leaves out every such argument that it isn't told to keep. Which fields reach that step, and which arguments are kept to avoid a clash, are only tested.
@@ -165,5 +165,6 @@ Besides examples, the tests have:
 - Every way that three fragments can include each other.
 - Requests that reach one field by tens of thousands of routes, or use a large value 100,000 times, which have to finish in time.
 - Over 1,400 deep requests and views, which have to give the same results natively and under node, with stack to spare.
+- Over 100 hostile requests, on schemas of 200 and 20,000 kinds, each of which has to take under 2.5 s.
 
 It hasn't been tried against a real server.

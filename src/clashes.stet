@@ -3,6 +3,7 @@
 //
 // Telling whether two fields can meet means comparing them pair by pair. So that's done only for a
 // *disputed* name, which is one that stands for different fields at the same path of names.
+import ./overlaps { KindsId, Overlaps }
 import ./refusals { RequestError }
 import ./wants { Want, Wants }
 
@@ -14,11 +15,13 @@ type Clash { path: Text, first: Text, second: Text }
 type Disputes { names: Map<Text, Disputes> = Map() }
 
 // A want with such a name, and the suspects among its subfields.
-type Suspect { want: read Want, inner: Suspects }
+type Suspect { want: read Want, kinds: KindsId, inner: Suspects }
 type Suspects = Map<Text, List<Suspect>>
 
 pub fn check(tree: Wants) fails RequestError {
-  check_all(find_suspects(tree, find_disputes([tree]))) catch clash {
+  var overlaps = Overlaps()
+  suspects = find_suspects(tree, find_disputes([tree]), edit overlaps)
+  check_all(suspects, edit overlaps) catch clash {
     fail :clash(clash.path, clash.first, clash.second)
   }
 }
@@ -46,35 +49,36 @@ fn find_disputes(trees: [read Wants]) -> Disputes {
   disputes
 }
 
-fn find_suspects(tree: Wants, disputes: Disputes) -> Suspects {
+fn find_suspects(tree: Wants, disputes: Disputes, edit overlaps: Overlaps) -> Suspects {
   from tree
 
   var suspects: Suspects = Map()
   for _, want in tree.fields {
     below = disputes.names.get(want.name) else continue
     inner: Suspects = if want.inner is some(subtree) {
-      find_suspects(subtree, below)
+      find_suspects(subtree, below, edit overlaps)
     } else {
       Map()
     }
 
-    suspects.get_or_insert(want.name, []).push(Suspect { want, inner })
+    suspects.get_or_insert(want.name, [])
+      .push(Suspect { want, kinds: overlaps.id_of(want.scope), inner })
   }
 
   suspects
 }
 
-fn check_all(suspects: Suspects) fails Clash {
+fn check_all(suspects: Suspects, edit overlaps: Overlaps) fails Clash {
   for name, namesakes in suspects {
     for at, suspect in namesakes {
-      for earlier in namesakes[..at] { check_pair(earlier, suspect) }
-      check_all(suspect.inner) catch clash { fail clash.under(name) }
+      for earlier in namesakes[..at] { check_pair(earlier, suspect, edit overlaps) }
+      check_all(suspect.inner, edit overlaps) catch clash { fail clash.under(name) }
     }
   }
 }
 
-fn check_pair(first: Suspect, second: Suspect) fails Clash {
-  if not first.want.scope.overlaps(second.want.scope) { return }
+fn check_pair(first: Suspect, second: Suspect, edit overlaps: Overlaps) fails Clash {
+  if not overlaps.test(first.kinds, second.kinds) { return }
   if differ(first.want, second.want) { fail Clash.between(first.want, second.want) }
 
   // The two become one record in the view, so their subfields meet as well.
@@ -82,7 +86,7 @@ fn check_pair(first: Suspect, second: Suspect) fails Clash {
     others = second.inner.get(name) else continue
     for suspect in namesakes {
       for other in others {
-        check_pair(suspect, other) catch clash { fail clash.under(first.want.name) }
+        check_pair(suspect, other, edit overlaps) catch clash { fail clash.under(first.want.name) }
       }
     }
   }

@@ -4,7 +4,7 @@ import ./schema { Schema }
 // The records at one place in a request that some fields are asked of.
 pub type Scope {
   // The type of the field that holds these records.
-  place: Text,
+  pub readonly place: Text,
   // The types of the nested branches that pick them out, outermost first.
   pub readonly conditions: List<Text>,
   pub readonly kinds: Frozen<Set<Text>>,
@@ -17,10 +17,6 @@ pub fn Scope.whole(schema: Schema, place: Str) -> Scope {
 
 // Returns the type in which a server looks up this scope's fields.
 pub fn Scope.type_name(self) -> Str { @conditions.last() else @place }
-
-// Whether one record could be in both scopes. An interface that nothing implements has no kinds,
-// but still overlaps itself.
-pub fn Scope.overlaps(self, other: Scope) -> Bool { @kinds.has_any(other.kinds) or self == other }
 
 // Returns the scope inside a branch on this type, or none if the branch is impossible.
 pub fn Scope.narrow(self, schema: Schema, on: Str) -> Scope? {
@@ -42,7 +38,7 @@ pub fn Scope.narrow(self, schema: Schema, on: Str) -> Scope? {
   // Naming each of several kinds would be simpler, but would repeat the branch's fields for every
   // one of them, and again at every level below.
   type_name: Text = if kinds.size == 1 { kinds.key_at(0) } else { on }
-  is_enough_alone = schema.kinds(@place).intersection(schema.kinds(type_name)) == kinds
+  is_enough_alone = share_only(schema.kinds(@place), schema.kinds(type_name), kinds)
   outer = if is_enough_alone { Scope.whole(schema, @place) } else { self }
   Scope { ..outer.seen_as(type_name), kinds: Frozen.of(kinds) }
 }
@@ -51,4 +47,11 @@ pub fn Scope.narrow(self, schema: Schema, on: Str) -> Scope? {
 pub fn Scope.seen_as(self, type_name: Str) -> Scope {
   if type_name == @type_name() { return self }
   Scope { ..self, conditions: @conditions.filter(other => other != type_name) + [type_name] }
+}
+
+// Whether two sets have nothing else in common. It stops at the first that they do, since there may
+// be thousands.
+fn share_only(left: Set<Text>, right: Set<Text>, known: Set<Text>) -> Bool {
+  if left.size > right.size { return share_only(right, left, known) }
+  left.all(kind => not right.has(kind) or known.has(kind))
 }

@@ -175,6 +175,11 @@ fn Expander.add_fragment(
   fragment: Fragment,
   kept: Kept,
 ) {
+  // `narrow` would go through all the scope's kinds to find that a supertype rules out none.
+  if @schema.is_subtype(scope.type_name(), fragment.on) {
+    return @add_items(edit wants, scope, fragment.on, fragment.items, kept)
+  }
+
   narrowed = scope.narrow(@schema, fragment.on) else return
   if narrowed.conditions != scope.conditions { @grow(narrowed.kinds.size / kinds_per_unit) }
   @add_items(edit wants, narrowed, fragment.on, fragment.items, kept)
