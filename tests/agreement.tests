@@ -189,10 +189,8 @@ pub fn random_requests(
 
     nodes = model.parse(schema, query, "Query", fragments, variables.results)
     given = json.parse(variables.given).tree()
-    request = catalog.request(parts.join("\n"), values: given) catch :clash(..) {
-      trimmed = model.without_defaults(schema, nodes)
-      expect not model.can_merge(schema, nodes, nodes)
-      expect not model.can_merge(schema, trimmed, trimmed)
+    request = catalog.request(parts.join("\n"), values: given) catch :clash(path, _, _) {
+      check_clash(schema, nodes, path)
       continue
     }
 
@@ -201,6 +199,15 @@ pub fn random_requests(
   }
 
   accepted
+}
+
+// A clash in an interface that nothing implements is refused too, though no record has it.
+pub fn check_clash(schema: Schema, nodes: [Node], path: Str) {
+  trimmed = model.without_defaults(schema, nodes)
+  expect not model.can_merge(schema, nodes, nodes)
+  expect not model.can_merge(schema, trimmed, trimmed)
+  expect model.clashes_at(schema, path.split('.').list(), nodes, nodes, ["Query"])
+    or schema.has_empty_type()
 }
 
 // Returns how many of the batch's five requests were accepted.
@@ -221,7 +228,7 @@ fn try_batch(schema: Schema, seed: u64, has_variables: Bool = false) -> Size {
   requests.size
 }
 
-fn check_query(
+pub fn check_query(
   schema: Schema,
   query: Str,
   requesters: [(List<Node>, Reader)],
@@ -324,9 +331,8 @@ test "it holds for any two mentions of a field, whatever defaults its types give
     for second in mentions(schema, "b") {
       text = "\{ pets \{ {first} {second} } }"
       nodes = model.parse(schema, text, "Query", Map())
-      request = catalog.request(text) catch :clash(..) {
-        trimmed = model.without_defaults(schema, nodes)
-        expect not model.can_merge(schema, trimmed, trimmed)
+      request = catalog.request(text) catch :clash(path, _, _) {
+        check_clash(schema, nodes, path)
         continue
       }
 

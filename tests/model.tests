@@ -198,6 +198,26 @@ pub fn is_ambiguous(schema: Schema, nodes: [Node], type_name: Str) -> Bool {
   false
 }
 
+// Whether the last name of a path stands for two values of a record that both sides' types allow,
+// or for records in two shapes.
+pub fn clashes_at(schema: Schema, path: [Str], left: [Node], right: [Node], kinds: [Text]) -> Bool {
+  for kind in kinds {
+    others = collect(schema, right, kind).filter(asked => asked.key == path[0])
+    for a in collect(schema, left, kind).filter(asked => asked.key == path[0]) {
+      for b in others {
+        if path.size == 1 and a.call_on(schema, kind) != b.call_on(schema, kind) { return true }
+        (some(a_type), some(b_type)) =
+          (record_type(a.returns), record_type(b.returns)) else continue
+        shared = schema.kinds_of(a_type).filter(other => schema.kinds_of(b_type).has(other))
+        if path.size == 1 and shape(a.returns) != shape(b.returns) { return true }
+        if path.size > 1 and clashes_at(schema, path[1..], a.inner, b.inner, shared) { return true }
+      }
+    }
+  }
+
+  false
+}
+
 // GraphQL's rule "Field Selection Merging".
 pub fn can_merge(schema: Schema, left: [Node], right: [Node], are_exclusive: Bool = false) -> Bool {
   others = collect(schema, right, none)

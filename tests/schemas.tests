@@ -74,6 +74,8 @@ pub fn Schema.kinds_of(self, type_name: Str) -> List<Text> {
   @kinds.keys().filter(kind => @is_within(kind, type_name))
 }
 
+pub fn Schema.has_empty_type(self) -> Bool { @fields.any((name, _) => @kinds_of(name).is_empty()) }
+
 fn Schema.is_within(self, narrow: Str, wide: Str) -> Bool {
   narrow == wide or @memberships.has((narrow, wide))
 }

@@ -1,0 +1,111 @@
+// Random requests for a few fields whose types disagree about their defaults. The other random
+// requests have too many fields for two spellings of one to meet often.
+import fieldmerge { Batch, Catalog, Reader }
+import random { Rng }
+import ./agreement
+import ./model { Node }
+import ./schemas { Schema }
+import ./values { pick }
+
+const owners = [
+  ("interface", "Pet"),
+  ("interface", "Tame implements Pet"),
+  ("interface", "Worker"),
+  ("type", "Dog implements Pet & Tame & Worker"),
+  ("type", "Horse implements Pet & Tame & Worker"),
+  ("type", "Cat implements Pet"),
+  ("type", "Robot implements Worker"),
+]
+
+// Each type has a leaf `a` and a record `f`, which a kind may narrow or make non-null.
+fn random_schema(edit rng: Rng) -> Schema {
+  var lines: List<Text> = [
+    "scalar Json",
+    "union Any = Dog | Horse | Cat | Robot",
+    `type Query { pets:[Pet!]! workers:[Worker!]! all:[Any!]! dog:Dog! }`,
+  ]
+
+  odds = 2 + rng.below(6)
+  for (keyword, head) in owners {
+    returns = if keyword == "type" {
+      pick(edit rng, ["Pet", "Pet", "Tame", "Dog", "Cat!"])
+    } else {
+      "Pet"
+    }
+
+    declarations = [("a", "ID"), ("f", returns)].map(((field, result)) => {
+      m = if rng.below(odds * 2) == 0 { pick(edit rng, ["", "=1"]) } else { "=0" }
+      n = if rng.below(odds) == 0 { pick(edit rng, ["", "=1", "=1", "=1"]) } else { "=0" }
+      "{field}(m:Json{m},n:Json!{n}):{result}"
+    })
+
+    lines.push("{keyword} {head} \{ {declarations.join(" ")} }")
+  }
+
+  Schema(lines.join("\n"))
+}
+
+// Each mention takes one of the spellings.
+fn braces(schema: Schema, edit rng: Rng, depth: Int, spellings: [Str]) -> Text {
+  items = List.filled_by(1 + rng.below(3), _ => {
+    on = owners[rng.below(owners.size)].1.cut(' ').0
+    field = if depth > 0 and rng.below(2) == 0 { "f" } else { "a" }
+    var mention = field + pick(edit rng, spellings)
+    if schema.needs_argument.has((on, field)) and not mention.contains("n:") {
+      mention = "__typename"
+    }
+
+    if mention.starts_with("f") { mention.add(braces(schema, edit rng, depth - 1, spellings)) }
+
+    "... on {on} \{ {mention} }"
+  })
+
+  "\{ {items.join(" ")} }"
+}
+
+fn random_request(schema: Schema, edit rng: Rng, spellings: [Str]) -> Text {
+  roots = ["pets", "workers", "all", "dog"]
+    .filter(_ => rng.below(2) == 0)
+    .map(field => { field + braces(schema, edit rng, rng.below(3), spellings) })
+
+  "\{ __typename {roots.join(" ")} }"
+}
+
+// Returns the query, and how many of the four requests it has.
+fn try_batch(schema: Schema, edit rng: Rng, spellings: [Str]) -> (Text, Size) {
+  catalog = Catalog(schema.text)
+  var batch = Batch(), requesters = List<(List<Node>, Reader)>()
+  for _ in 0..4 {
+    text = random_request(schema, edit rng, spellings)
+    nodes = model.parse(schema, text, "Query", Map())
+    request = catalog.request(text) catch :clash(path, _, _) {
+      agreement.check_clash(schema, nodes, path)
+      continue
+    }
+
+    expect not model.is_ambiguous(schema, nodes, "Query")
+    requesters.push((nodes, batch.add(request)))
+  }
+
+  agreement.check_query(schema, batch.query(), requesters, 0, 4)
+  (batch.query(), requesters.size)
+}
+
+fn try_spellings(seed: u64) -> Size {
+  var rng = random.new(seed)
+  spellings = ["", "(n: 0)", "(m: 0)", "(m: 0, n: 0)", "(n: 1)"].first_items(2 + rng.below(4))
+  try_batch(random_schema(edit rng), edit rng, spellings).1
+}
+
+test "a name is refused only if it stands for two values, and otherwise has the right one" (
+  seed: u64,
+) {
+  _ = try_spellings(seed)
+}
+
+test "the same holds for fixed seeds, where many requests are accepted and many aren't" {
+  set_time_limit(120s)
+  var accepted = 0
+  for seed in 0..2000 { accepted += try_spellings(u64(seed)) }
+  expect 2000 < accepted < 6500
+}
