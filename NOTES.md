@@ -2,6 +2,7 @@
 
 ## Open questions
 - Which default counts when an interface and its kinds disagree? Say `Pet.photo` has `size: Int = 32` and `Dog.photo` has `size: Int = 64`. A server uses the default of the record's own kind, so sending `pet { photo(size: 32) }` as `pet { photo }` would give a dog's photo at 64. Rules 2 and 5 come first, so an argument is left out only if the type that its field is sent on, and every kind that it's asked of, give it that default. Two parts can still fetch such a field twice.
+- Should this be refused as a clash? With `Pet.boss(n: Int = 1): Pet`, `Plain.boss: Pet` and `Dog.boss(n: Int = 1): Dog`, a dog's two fields in `... on Pet { boss(n: 1) { id } } ... on Plain { boss { age } }` are one value. If a cat's default is 2, the first has to keep `n`. The second can't be given it, since Plain doesn't declare it and a dog's own `boss` has another type. The record would come back in two halves, so rule 1 comes first and it's still refused, as GraphQL would. It's the only such case that's known.
 
 ## Rules that must always hold
 1. I get exactly the fields that I asked for, under my names and in my order, whoever else is in the batch.
@@ -19,10 +20,12 @@
 13. If nobody in a batch spells out a default, no argument that has a value is left out of its query.
 14. Under `max_bytes`, I never get a view whose compact JSON is longer, and cutting stops at the limit. A view that fits is the same as without it.
 15. No request overflows the stack, natively or under node, and both give it the same result.
+16. I'm refused for a clash only if the name that's reported really clashes, whatever else my request has.
 
 ## Other rules
 - Arguments are equal whatever their order, spacing or string escapes. Numbers are compared as written, so `1` isn't `1.0`. An argument is compared with its default in the same way, so `1` isn't the default `[1]` either.
-- A request is never refused because a default can be left out of only some of the fields that share a name, as in `pet { photo(size: 64) ... on Dog { photo(size: 64) } }`. Instead, throughout that request, a field keeps each argument that the same field at the same path of names has to send.
+- Two spellings of a field may share a name if they come to the same arguments for each kind that's asked for both, as in `pet { photo(size: 64) ... on Dog { photo } }` when 64 is a dog's default. They're then sent alike. If no one spelling suits all of a field's kinds, it's sent in a branch for each kind. What that adds counts against `max_size`.
+- A clash goes by the kinds that the schema's types allow at that place, so it's refused even in an interface that nothing implements.
 - A clash is reported with the arguments that remain.
 - The merged query drops requesters' aliases. The first of some clashing fields keeps the field's name, and later ones get `_2`, `_3` and so on.
 - Fields with equal names and arguments are still kept apart if their types differ in shape, as `Int` and `String` or `Pet` and `Pet!` do, since GraphQL refuses one key for both. One request can't use one name for both such forms of a record.

@@ -83,7 +83,8 @@ An argument whose value equals its default in the schema counts as left out. The
 - `null` equals only a default of `null`. An argument with no default is always sent.
 - Only whole arguments are compared. An object that's sent keeps all its members, even those that equal their own defaults.
 - Such an argument is still checked, and still counts against `max_size`.
-- A server uses the default of each record's own kind. So on an interface, an argument is left out only if the interface and every kind that's asked give it that default. A field in a branch goes by the type that the merged query asks it of. If one name would clash only because of this, its fields all keep the argument.
+- A server uses the default of each record's own kind. So on an interface, an argument is left out only if the interface and every kind that's asked give it that default. A field in a branch goes by the type that the merged query asks it of.
+- One request may still use one name for both forms there, if every kind that's asked for both has that default. Those fields are sent alike, in either form, and in a branch for each kind if no one form suits them all.
 
 ## Variables
 A query may declare variables, each with a type and perhaps a default. A variable can stand for an argument, a list's item or an object's member, in the query and in its own or shared fragments. Values belong to one request. The package puts them in, so the merged query has no variables, and fields merge or clash by the arguments that result.

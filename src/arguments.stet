@@ -212,6 +212,15 @@ pub fn join(each_one: [Str]) -> Text {
   if each_one.is_empty() { "" } else { "({each_one.join(", ")})" }
 }
 
+// Joins arguments that may be out of order.
+pub fn join_sorted(take each_one: List<Str>) -> Text {
+  each_one.sort_by(argument => name_of(argument))
+  join(each_one)
+}
+
+// Returns the `size` of `size: 64`.
+pub fn name_of(argument: Str) -> Str { argument.cut(':').0 }
+
 // Finds the first `, ` that isn't in a string, a list or an object.
 fn find_separator(spelled: Str) -> Size? {
   var depth = 0, is_quoted = false, is_escaped = false

@@ -7,7 +7,6 @@ import ./refusals { RequestError }
 import ./schema { Schema, SchemaError }
 import ./syntax { Fragment }
 import ./templates { Templates }
-import ./trimming { Kept }
 import ./variables
 import ./wants { Wants }
 
@@ -87,20 +86,10 @@ pub fn Catalog.request(self, text: Str, max_size: Size? = none, values: Tree = :
   document = Document.check(parsed, @schema, @fragments, included, bound)
   (query, own) = document.fill_in(@fragments, bound)
   expanded = wants.expand(query, @schema, @fragments, own, max_size)
+  groups = clashes.check(expanded, @schema)
+  if groups.is_empty() and not expanded.has_left_out() { return Request { wants: expanded } }
 
-  // Where types disagree about a default, two fields that are written alike may have been trimmed
-  // differently. So after a clash, each keeps the arguments that any of its namesakes had to send.
-  if expanded.is_trimmed {
-    clashes.check(expanded.wants) catch _ {
-      var kept = Kept {}
-      expanded.wants.add_arguments(edit kept)
-      evened = wants.expand(query, @schema, @fragments, own, max_size, kept)
-      clashes.check(evened.wants)
-      return Request { wants: evened.wants }
-    }
-  }
-
-  // This stands apart so that the query has been freed by now, which lowers the peak of memory.
-  if not expanded.is_trimmed { clashes.check(expanded.wants) }
-  Request { wants: expanded.wants }
+  settled = wants.settle(expanded, @schema, groups, max_size)
+  if settled.may_clash { clashes.check_settled(settled.wants, @schema) }
+  Request { wants: settled.wants }
 }

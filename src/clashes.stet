@@ -1,11 +1,16 @@
 // Refuses a request that gives one name to two different fields of the same record, since its view
-// could hold only one of them. Branches that no record is in together may share a name.
+// could hold only one of them. Branches that no record is in together may share a name. So may two
+// spellings that come to the same arguments for each kind that they're both asked of.
 //
 // Telling whether two fields can meet means comparing them pair by pair. So that's done only for a
-// *disputed* name, which is one that stands for different fields at the same path of names.
+// *disputed* name, which is one that stands for different fields or spellings at the same path of
+// names.
+import graph { UnionFind }
+import ./arguments
 import ./overlaps { KindsId, Overlaps }
 import ./refusals { RequestError }
-import ./wants { Want, Wants }
+import ./schema { Schema }
+import ./wants { Groups, Want, Wants }
 
 // The path is built as a failure passes up. Carrying it down would keep a copy at every level,
 // which is gigabytes for a deep request with long aliases.
@@ -15,15 +20,55 @@ type Clash { path: Text, first: Text, second: Text }
 type Disputes { names: Map<Text, Disputes> = Map() }
 
 // A want with such a name, and the suspects among its subfields.
-type Suspect { want: read Want, kinds: KindsId, inner: Suspects }
+type Suspect {
+  want: read Want,
+  // Its place in `Checker.numbered`.
+  number: Size,
+  kinds: KindsId,
+  // Its arguments, without those that are the default of all its kinds.
+  decisive: List<Argument>,
+  inner: Suspects,
+}
+
+// `holders` are those of the suspect's kinds that have it as their default.
+type Argument { text: Str, holders: KindsId }
+
 type Suspects = Map<Text, List<Suspect>>
 
-pub fn check(tree: Wants) fails RequestError {
-  var overlaps = Overlaps()
-  suspects = find_suspects(tree, find_disputes([tree]), edit overlaps)
-  check_all(suspects, edit overlaps) catch clash {
-    fail :clash(clash.path, clash.first, clash.second)
+type Checker {
+  overlaps: Overlaps,
+  is_settled: Bool,
+  numbered: List<read Want> = [],
+  // The suspects that have met, directly or through others.
+  met: UnionFind = UnionFind(),
+}
+
+// Returns the fields that become one in the view though they're spelled differently.
+pub fn check(tree: Wants, schema: Schema) -> Groups fails RequestError {
+  var checker = Checker { overlaps: Overlaps(schema), is_settled: false }
+  checker.check(tree)
+
+  var by_root = Map<Size, List<read Want>>(), groups = Groups()
+  for number, want in checker.numbered {
+    by_root.get_or_insert(checker.met.find(number), []).push(want)
   }
+
+  for _, members in by_root {
+    if members.any(want => not are_alike(members[0], want)) { groups.add(members) }
+  }
+
+  groups
+}
+
+// Refuses a record that settling has left with two spellings, since it would come back in halves.
+pub fn check_settled(tree: Wants, schema: Schema) fails RequestError {
+  var checker = Checker { overlaps: Overlaps(schema), is_settled: true }
+  checker.check(tree)
+}
+
+fn Checker.check(edit self, take tree: read Wants) fails RequestError {
+  suspects = @find_suspects(tree, find_disputes([tree]))
+  @check_all(suspects) catch clash { fail :clash(clash.path, clash.first, clash.second) }
 }
 
 fn find_disputes(trees: [read Wants]) -> Disputes {
@@ -41,7 +86,7 @@ fn find_disputes(trees: [read Wants]) -> Disputes {
 
     // allow(may-not-terminate): It goes down a tree, whose depth `wants.expand` has limited.
     below = find_disputes(subtrees)
-    if not below.names.is_empty() or namesakes.any(want => differ(namesakes[0], want)) {
+    if not below.names.is_empty() or namesakes.any(want => not are_alike(namesakes[0], want)) {
       disputes.names[name] = below
     }
   }
@@ -49,44 +94,60 @@ fn find_disputes(trees: [read Wants]) -> Disputes {
   disputes
 }
 
-fn find_suspects(tree: Wants, disputes: Disputes, edit overlaps: Overlaps) -> Suspects {
+fn Checker.find_suspects(edit self, take tree: read Wants, disputes: Disputes) -> Suspects {
   from tree
 
   var suspects: Suspects = Map()
   for _, want in tree.fields {
     below = disputes.names.get(want.name) else continue
     inner: Suspects = if want.inner is some(subtree) {
-      find_suspects(subtree, below, edit overlaps)
+      @find_suspects(subtree, below)
     } else {
       Map()
     }
 
-    suspects.get_or_insert(want.name, [])
-      .push(Suspect { want, kinds: overlaps.id_of(want.scope), inner })
+    suspects.get_or_insert(want.name, []).push(@suspect(want, inner))
   }
 
   suspects
 }
 
-fn check_all(suspects: Suspects, edit overlaps: Overlaps) fails Clash {
+fn Checker.suspect(edit self, take want: read Want, take inner: Suspects) -> Suspect {
+  from want, inner
+
+  kinds = @overlaps.id_of(want.scope)
+  var decisive = List<Argument>()
+  for text in arguments.split(want.call.arguments) {
+    holders = @overlaps.with_default(kinds, want.call.field, text)
+    if @overlaps.size_of(holders) < want.scope.kinds.size {
+      decisive.push(Argument { text, holders })
+    }
+  }
+
+  @numbered.push(want)
+  Suspect { want, number: @numbered.size - 1, kinds, decisive, inner }
+}
+
+fn Checker.check_all(edit self, suspects: Suspects) fails Clash {
   for name, namesakes in suspects {
     for at, suspect in namesakes {
-      for earlier in namesakes[..at] { check_pair(earlier, suspect, edit overlaps) }
-      check_all(suspect.inner, edit overlaps) catch clash { fail clash.under(name) }
+      for earlier in namesakes[..at] { @check_pair(earlier, suspect) }
+      @check_all(suspect.inner) catch clash { fail clash.under(name) }
     }
   }
 }
 
-fn check_pair(first: Suspect, second: Suspect, edit overlaps: Overlaps) fails Clash {
-  if not overlaps.test(first.kinds, second.kinds) { return }
-  if differ(first.want, second.want) { fail Clash.between(first.want, second.want) }
+fn Checker.check_pair(edit self, first: Suspect, second: Suspect) fails Clash {
+  if not @overlaps.test(first.kinds, second.kinds) { return }
+  if @differ(first, second) { fail Clash.between(first.want, second.want) }
+  _ = @met.union(first.number, second.number)
 
   // The two become one record in the view, so their subfields meet as well.
   for name, namesakes in first.inner {
     others = second.inner.get(name) else continue
     for suspect in namesakes {
       for other in others {
-        check_pair(suspect, other, edit overlaps) catch clash { fail clash.under(first.want.name) }
+        @check_pair(suspect, other) catch clash { fail clash.under(first.want.name) }
       }
     }
   }
@@ -94,8 +155,32 @@ fn check_pair(first: Suspect, second: Suspect, edit overlaps: Overlaps) fails Cl
 
 // Records that are wrapped differently would be fetched apart, and the two answers needn't line up.
 // GraphQL refuses one name for those too.
-fn differ(first: Want, second: Want) -> Bool {
-  first.call != second.call or record_wrapping(first) != record_wrapping(second)
+fn Checker.differ(edit self, first: Suspect, second: Suspect) -> Bool {
+  if record_wrapping(first.want) != record_wrapping(second.want) { return true }
+  if first.want.call == second.want.call { return false }
+  if first.want.call.field != second.want.call.field { return true }
+  if first.want.scope.kinds.is_empty() or (@is_settled and first.want.inner is not none) {
+    return true
+  }
+
+  @asks_more(first, second) or @asks_more(second, first)
+}
+
+// Whether `first` has an argument that `second` lacks, and that some kind of both would notice.
+fn Checker.asks_more(edit self, first: Suspect, second: Suspect) -> Bool {
+  if first.decisive.is_empty() { return false }
+
+  shared = @overlaps.count_shared(first.kinds, second.kinds)
+  first.decisive.any(argument => {
+    @overlaps.count_shared(argument.holders, second.kinds) < shared
+      and not second.decisive.any(other => other.text == argument.text)
+  })
+}
+
+fn are_alike(first: Want, second: Want) -> Bool {
+  first.call == second.call
+    and first.left_out == second.left_out
+    and record_wrapping(first) == record_wrapping(second)
 }
 
 fn record_wrapping(want: Want) -> Str? {

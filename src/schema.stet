@@ -1,5 +1,6 @@
 // Knows which fields each type of record has, and which kinds of record each type stands for.
 import scan
+import ./arguments
 import ./declarations { Category, Declaration, DeclaredField, FieldType, Leaf }
 import ./tokens { max_nesting }
 
@@ -39,7 +40,12 @@ type NamedType {
   leaf: Leaf? = none,
 }
 
-pub type Schema { pub readonly root: Text, types: Map<Text, NamedType> }
+pub type Schema {
+  pub readonly root: Text,
+  types: Map<Text, NamedType>,
+  // The names of the fields to which some type gives other defaults than its interface does.
+  pub readonly disputed: Set<Text> = Set(),
+}
 
 pub fn Schema.parse(text: Str) -> Schema fails SchemaError {
   all = declarations.parse(text) catch error {
@@ -65,6 +71,7 @@ pub fn Schema.parse(text: Str) -> Schema fails SchemaError {
     for supertype in named.supertypes { schema.check_implements(name, supertype) }
   }
 
+  schema.disputed = schema.find_disputed()
   schema.need(schema.root, :kind)
   schema
 }
@@ -97,6 +104,17 @@ pub fn Schema.default(self, type_name: Str, field: Str, argument: Str) -> Str? {
   from self
 
   try (try @declared_field(type_name, field)).defaults.get(argument)
+}
+
+// Whether an argument such as `size: 64` says just what this type's field would take without it.
+pub fn Schema.is_default(self, type_name: Str, field: Str, argument: Str) -> Bool {
+  (name, value) = argument.cut_text(": ")
+  value is not none and @default(type_name, field, name) == value
+}
+
+// Whether this type's field has an argument with the name of one such as `size: 64`.
+pub fn Schema.declares(self, type_name: Str, field: Str, argument: Str) -> Bool {
+  @named(type_name).fields[field].parameters.types.has(arguments.name_of(argument))
 }
 
 // Whether a subtype's field requires an argument that its supertype's doesn't. GraphQL allows that
@@ -190,4 +208,17 @@ fn Schema.check_implements(self, name: Str, supertype: Str) fails SchemaError {
       and narrow.list_depth() == wide.returns.list_depth()
     if not matches { fail :breaks_interface(name, supertype, field) }
   }
+}
+
+fn Schema.find_disputed(self) -> Set<Text> {
+  var disputed = Set<Text>()
+  for _, named in @types {
+    for supertype in named.supertypes {
+      for field, wide in @named(supertype).fields {
+        if named.fields[field].defaults != wide.defaults { disputed.add(field) }
+      }
+    }
+  }
+
+  disputed
 }

@@ -52,6 +52,9 @@ pub fn Scope.seen_as(self, type_name: Str) -> Scope {
 // Whether two sets have nothing else in common. It stops at the first that they do, since there may
 // be thousands.
 fn share_only(left: Set<Text>, right: Set<Text>, known: Set<Text>) -> Bool {
-  if left.size > right.size { return share_only(right, left, known) }
-  left.all(kind => not right.has(kind) or known.has(kind))
+  if left.size <= right.size {
+    left.all(kind => not right.has(kind) or known.has(kind))
+  } else {
+    right.all(kind => not left.has(kind) or known.has(kind))
+  }
 }

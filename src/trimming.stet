@@ -7,15 +7,8 @@ import ./arguments
 import ./schema { Schema }
 import ./scopes { Scope }
 
-// Arguments to send even if they spell out a default. Those at one path of names are listed with
-// their fields, as in `("photo", "size: 64")`.
-pub data Kept { here: Set<(Text, Text)> = Set(), below: Map<Text, Kept> = Map() }
-
-pub const nothing_kept = Kept {}
-
 pub type Trimmer {
   pub readonly schema: read Schema,
-  pub readonly has_trimmed: Bool = false,
   // For a type, a field and an argument, the kinds that don't share the type's default. An
   // interface can have thousands of kinds, so they aren't gone through at each use.
   exceptions: Map<(Text, Text, Text), Set<Text>> = Map(),
@@ -51,27 +44,24 @@ pub fn Trimmer.new(schema: Schema) -> Trimmer {
 
 // Returns the arguments that remain, when a field is sent in this scope. Both they and the given
 // ones are in canonical spelling.
-pub fn Trimmer.trim(edit self, scope: Scope, field: Str, take spelled: Text, kept: Kept) -> Text {
+pub fn Trimmer.trim(edit self, scope: Scope, field: Str, take spelled: Text) -> Text {
   claim result.size <= (old spelled).size
 
   if spelled.is_empty() or not @may_have_default(scope, field, spelled) { return spelled }
 
   given = arguments.split(spelled)
-  remaining = @needed(scope, field, given, kept)
+  remaining = @needed(scope, field, given)
   if remaining.size == given.size { return spelled }
 
-  @has_trimmed = true
   arguments.join(remaining)
 }
 
-fn Trimmer.needed(edit self, scope: Scope, field: Str, given: [Str], kept: Kept) -> List<Str> {
+fn Trimmer.needed(edit self, scope: Scope, field: Str, given: [Str]) -> List<Str> {
   from given
 
   claim result.sum(argument => argument.size + 2) <= given.sum(argument => argument.size + 2)
   claim if has_own_kinds(@schema, scope) {
-    result == given.filter(argument => {
-      not is_needless(@schema, scope, field, argument) or kept.here.has((field, argument))
-    })
+    result == given.filter(argument => not is_needless(@schema, scope, field, argument))
   }
 
   // No record is asked with another value than the one that was given.
@@ -84,9 +74,7 @@ fn Trimmer.needed(edit self, scope: Scope, field: Str, given: [Str], kept: Kept)
 
   var remaining = List<Str>()
   for argument in given {
-    if not @is_default(scope, field, argument) or kept.here.has((field, argument)) {
-      remaining.push(argument)
-    }
+    if not @is_default(scope, field, argument) { remaining.push(argument) }
   }
 
   remaining

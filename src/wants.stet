@@ -1,12 +1,15 @@
 // Expands one requester's fragments and branches into a tree that has only fields.
+part settling
+
 import ./arguments
 import ./declarations { FieldType }
+import ./overlaps { Overlaps }
 import ./refusals { RequestError }
 import ./schema { Schema }
 import ./scopes { Scope }
 import ./syntax { Field, Fragment, Item }
 import ./tokens { max_nesting }
-import ./trimming { Kept, Trimmer, nothing_kept }
+import ./trimming { Trimmer }
 
 // `max_size` counts a field, which takes about 2 KB by the time that it's merged, as 1. This much
 // text, or this many kinds in a branch, takes no more than that, and counts as another 1.
@@ -28,6 +31,8 @@ pub data Want {
   // The name that the requester reads it by.
   name: Text,
   call: Call,
+  // The defaults that its first mention spelled out, if the field's types disagree about any.
+  left_out: List<Text> = [],
   returns: FieldType,
   scope: Scope,
   // Where the request first mentions it, counted through the whole request as it's expanded.
@@ -45,7 +50,8 @@ pub type Wants {
   spreads: Set<(Text, List<Text>)> = Set(),
 }
 
-pub data Mention { name: Text, call: Call, conditions: List<Text> }
+// Settling may split a mention into pieces.
+pub data Mention { name: Text, call: Call, conditions: List<Text>, piece: Size = 0 }
 
 // Whether one of these wants is for only some of the kinds that can be here.
 pub fn Wants.depends_on_kind(self, want: Want) -> Bool {
@@ -60,16 +66,10 @@ pub fn Wants.depends_on_kind(self, want: Want) -> Bool {
   want.scope.kinds.size < @whole.kinds.size
 }
 
-// Adds all the arguments that these wants send, each at its path of names.
-pub fn Wants.add_arguments(self, edit kept: Kept) {
-  for _, want in @fields {
-    edit named = kept.below.get_or_insert(want.name, Kept {})
-    for argument in arguments.split(want.call.arguments) {
-      named.here.add((want.call.field, argument))
-    }
-
-    if want.inner is some(inner) { inner.add_arguments(edit named) }
-  }
+pub fn Wants.has_left_out(self) -> Bool {
+  @fields.any((_, want) => {
+    not want.left_out.is_empty() or (want.inner is some(inner) and inner.has_left_out())
+  })
 }
 
 // Counts the fields down to this depth, with more for those that take more memory.
@@ -99,9 +99,6 @@ spec fn grows_by_at_most(before: Wants, after: Wants, amount: Int) -> Bool {
   every depth: Size { after.weight(depth) <= before.weight(depth) + amount }
 }
 
-// `is_trimmed` says whether any argument was left out for spelling out its default.
-pub data Expansion { wants: Wants, is_trimmed: Bool }
-
 // The query and the fragments have to come from Documents, which have checked them and filled them
 // in. One of the request's `own` fragments stands in for a shared one of the same name.
 pub fn expand(
@@ -110,20 +107,19 @@ pub fn expand(
   shared: Map<Text, Fragment>,
   own: Map<Text, Fragment>,
   max_size: Size?,
-  kept: Kept = Kept {},
-) -> Expansion fails RequestError {
+) -> Wants fails RequestError {
   claim if succeeds and max_size is some(limit) {
-    every depth: Size { result.wants.weight(depth) <= limit }
+    every depth: Size { result.weight(depth) <= limit }
   }
 
   root = Scope.whole(schema, schema.root)
   var expander = Expander { schema, shared, own, trimmer: Trimmer(schema), max_size }
   var wants = Wants { whole: root }
-  expander.add_items(edit wants, root, schema.root, query, kept) catch TooDeep(_) {
+  expander.add_items(edit wants, root, schema.root, query) catch TooDeep(_) {
     fail RequestError.too_deep
   }
 
-  Expansion { wants, is_trimmed: expander.trimmer.has_trimmed }
+  wants
 }
 
 type Expander {
@@ -138,14 +134,8 @@ type Expander {
 
 // `written_on` is the type that the items were checked against. The scope's type is a subtype of
 // it.
-fn Expander.add_items(
-  edit self,
-  edit wants: Wants,
-  scope: Scope,
-  written_on: Str,
-  items: [Item],
-  kept: Kept,
-) fails RequestError | TooDeep {
+fn Expander.add_items(edit self, edit wants: Wants, scope: Scope, written_on: Str, items: [Item])
+    fails RequestError | TooDeep {
   max_depth max_nesting
   claim never fails RequestError.cycle(_)
   claim if fails RequestError(error) { error is :too_large(_) }
@@ -155,44 +145,31 @@ fn Expander.add_items(
   for item in items {
     @grow(1 + text_size(item) / bytes_per_unit)
     match item {
-      :field(field) => @add_field(edit wants, scope, written_on, field, kept)
-      :branch(branch) => @add_fragment(edit wants, scope, branch, kept)
-      :group(inner) => @add_items(edit wants, scope, written_on, inner, kept)
+      :field(field) => @add_field(edit wants, scope, written_on, field)
+      :branch(branch) => @add_fragment(edit wants, scope, branch)
+      :group(inner) => @add_items(edit wants, scope, written_on, inner)
       :condition(_) => panic("filling in leaves no conditions")
       :spread(name) => if wants.spreads.add((name, scope.conditions)) {
         @grow(scope.conditions.size / conditions_per_unit)
         fragment = @own.get(name) else @shared.get(name) else panic("a Document's fragments exist")
-        @add_fragment(edit wants, scope, fragment, kept)
+        @add_fragment(edit wants, scope, fragment)
       }
     }
   }
 }
 
-fn Expander.add_fragment(
-  edit self,
-  edit wants: Wants,
-  scope: Scope,
-  fragment: Fragment,
-  kept: Kept,
-) {
+fn Expander.add_fragment(edit self, edit wants: Wants, scope: Scope, fragment: Fragment) {
   // `narrow` would go through all the scope's kinds to find that a supertype rules out none.
   if @schema.is_subtype(scope.type_name(), fragment.on) {
-    return @add_items(edit wants, scope, fragment.on, fragment.items, kept)
+    return @add_items(edit wants, scope, fragment.on, fragment.items)
   }
 
   narrowed = scope.narrow(@schema, fragment.on) else return
   if narrowed.conditions != scope.conditions { @grow(narrowed.kinds.size / kinds_per_unit) }
-  @add_items(edit wants, narrowed, fragment.on, fragment.items, kept)
+  @add_items(edit wants, narrowed, fragment.on, fragment.items)
 }
 
-fn Expander.add_field(
-  edit self,
-  edit wants: Wants,
-  outer: Scope,
-  written_on: Str,
-  asked: Field,
-  kept: Kept,
-) {
+fn Expander.add_field(edit self, edit wants: Wants, outer: Scope, written_on: Str, asked: Field) {
   claim never fails RequestError.cycle(_)
   claim if fails RequestError(error) { error is :too_large(_) }
   claim @size >= old @size
@@ -206,12 +183,9 @@ fn Expander.add_field(
   written = @field_type(written_on, asked.field)
   is_record = @schema.is_record(written.name)
   scope = @field_scope(outer, written_on, asked.field) else return
-  if not scope.conditions.is_empty() {
-    @grow(scope.conditions.size / conditions_per_unit + scope.kinds.size / picks_per_unit)
-  }
+  @grow(scope_size(scope))
 
-  named = kept.below.get(asked.name) else nothing_kept
-  remaining = @trimmer.trim(scope, asked.field, asked.arguments.joined(), named)
+  remaining = @trimmer.trim(scope, asked.field, asked.arguments.joined())
   call = Call { field: asked.field, arguments: remaining }
   mention = Mention { name: asked.name, call, conditions: scope.conditions }
   edit want = wants.fields.get_or_insert_by(mention, () => {
@@ -222,12 +196,23 @@ fn Expander.add_field(
       none
     }
 
-    Want { name: asked.name, call, returns, scope, position: @size, inner }
+    left_out = @left_out(asked, call)
+    Want { name: asked.name, call, left_out, returns, scope, position: @size, inner }
   })
 
   if edit want.inner is some(inner) {
-    @add_items(edit inner, inner.whole, written.name, asked.items, named)
+    @add_items(edit inner, inner.whole, written.name, asked.items)
   }
+}
+
+fn Expander.left_out(self, asked: Field, call: Call) -> List<Text> {
+  if call.arguments.size == asked.arguments.size() or not @schema.disputed.has(call.field) {
+    return []
+  }
+
+  spelled = asked.arguments.joined()
+  remaining = arguments.split(call.arguments)
+  arguments.split(spelled).filter(argument => not remaining.has(argument)).map(it => copy it)
 }
 
 // Returns the scope in which to ask for a field. That's `outer`, unless its type differs from the
@@ -250,6 +235,12 @@ fn Expander.field_scope(self, outer: Scope, written_on: Str, field: Str) -> Scop
 fn Expander.grow(edit self, amount: Size) fails RequestError {
   if @max_size is some(limit) and amount > limit - @size { fail :too_large(limit) }
   @size += amount
+}
+
+// Returns how much more a field counts for being in this scope.
+fn scope_size(scope: Scope) -> Size {
+  if scope.conditions.is_empty() { return 0 }
+  scope.conditions.size / conditions_per_unit + scope.kinds.size / picks_per_unit
 }
 
 // Returns how many bytes of the requester's text and values are copied each time that this item is

@@ -51,3 +51,72 @@ test "the clash that's reported is the real one" {
     "photo(size: 64)",
   )
 }
+
+test "one name may have both forms, if no kind that's asked for both can tell them apart" {
+  both = each(`... on Dog { photo }`, `... on Dog { photo photo(size: 64) }`)
+  expect exchange(
+    ["\{ pet \{ photo(size: 64) {both} } }"],
+    `{"pet":{"__typename":"Dog","photo":"p"}}`,
+  ) == [`{ pet { __typename photo(size: 64) } }`, `{"pet":{"photo":"p"}}`]
+}
+
+// A dog is in all three interfaces. Its `boss` is narrower than theirs, and Plain has no `n`.
+fn workers() -> Catalog {
+  Catalog(`
+    type Query { all: [Any] }
+    union Any = Dog | Horse | Cat | Robot
+    interface Pet { id: ID, age: ID, friend(n: Int = 1): Pet, boss(n: Int = 1): Pet }
+    interface Worker { friend(n: Int = 1): Pet, boss(n: Int = 1): Pet }
+    interface Plain { friend: Pet, boss: Pet }
+    type Dog implements Pet & Worker & Plain { id: ID, age: ID, friend(n: Int = 1): Pet, boss(n: Int = 1): Dog }
+    type Horse implements Plain { friend: Pet, boss: Pet }
+    type Cat implements Pet { id: ID, age: ID, friend(n: Int = 2): Pet, boss(n: Int = 2): Pet }
+    type Robot implements Worker { friend(n: Int = 3): Pet, boss(n: Int = 3): Pet }
+    `)
+}
+
+test "a record is fetched in one piece, kind by kind, when no one spelling suits all the kinds" {
+  (on, other) = each(("Worker", "Robot"), ("Plain", "Horse"))
+  text = "\{ all \{ ... on Pet \{ friend(n: 1) \{ id } } ... on {on} \{ friend \{ age } } } }"
+  answer = `
+    {"all": [
+      {"__typename": "Dog", "friend": {"id": 1, "age": 2}}, {"__typename": "OTHER", "friend_2": {"age": 3}}
+    ]}
+    `.replace("OTHER", other)
+
+  expect exchange([text], answer, workers()) == [
+    `{ all { __typename ... on Pet { friend(n: 1) { id } } ... on Dog { friend(n: 1) { age } } `
+      + "... on {other} \{ friend_2: friend \{ age } } } }",
+    `{"all":[{"friend":{"id":1,"age":2}},{"friend":{"age":3}}]}`,
+  ]
+}
+
+test "it's refused if it has to be asked of a type that lacks its namesake's argument" {
+  text = `{ all { ... on Pet { boss(n: 1) { id } } ... on Plain { boss { age } } } }`
+  expect workers().request(text) fails :clash("all.boss", "boss(n: 1)", "boss")
+  expect workers().request(text.replace("Plain", "Worker")) succeeds
+}
+
+test "what settling adds counts against max_size" {
+  // The second `friend` and its 20 subfields are sent for two kinds.
+  subfields = List.filled_by(20, n => "a{n}: id").join(" ")
+  split =
+    "\{ all \{ ... on Pet \{ friend(n: 1) \{ id } } ... on Worker \{ friend \{ {subfields} } } } }"
+  expect workers().request(split, max_size: 45) succeeds
+  expect workers().request(split, max_size: 44) fails :too_large(44)
+
+  // Each of the two fields is sent with 1,000 bytes of arguments, and only one is written with
+  // them.
+  long = json.quote("x".repeat(1000))
+  catalog = Catalog(
+    `
+      type Query { pet: Pet }
+      interface Pet { f(s: String): ID }
+      type Dog implements Pet { f(s: String = LONG): ID }
+      type Cat implements Pet { f(s: String): ID }
+      `.replace("LONG", long)
+  )
+  added = "\{ pet \{ f(s: {long}) ... on Dog \{ f } } }"
+  expect catalog.request(added, max_size: 23) succeeds
+  expect catalog.request(added, max_size: 22) fails :too_large(22)
+}
