@@ -120,3 +120,22 @@ test "what settling adds counts against max_size" {
   expect catalog.request(added, max_size: 23) succeeds
   expect catalog.request(added, max_size: 22) fails :too_large(22)
 }
+
+test "two parts that write the very same arguments share one fetch, in either order" {
+  for_all = (`{ pet { photo(size: 64) } }`, `{"pet":{"photo":"p"}}`)
+  (kind, branch_view) = each(("Dog", `{"pet":{"photo":"p"}}`), ("Cat", `{"pet":{}}`))
+  for_dogs = (`{ pet { ... on Dog { photo(size: 64) } } }`, branch_view)
+  (first, second, query) = each(
+    (for_all, for_dogs, `{ pet { photo(size: 64) __typename } }`),
+    (for_dogs, for_all, `{ pet { __typename photo(size: 64) } }`),
+  )
+
+  answer = "\{\"pet\":\{\"__typename\":\"{kind}\",\"photo\":\"p\"}}"
+  expect exchange([first.0, second.0], answer) == [query, first.1, second.1]
+}
+
+test "the two forms still share one fetch where only a dog can be" {
+  view = `{"dog":{"photo":"p"}}`
+  expect exchange([`{ dog { photo(size: 64) } }`, `{ dog { photo } }`], view)
+    == [`{ dog { photo } }`, view, view]
+}
