@@ -109,3 +109,20 @@ test "the same holds for fixed seeds, where many requests are accepted and many 
   for seed in 0..2000 { accepted += try_spellings(u64(seed)) }
   expect 2000 < accepted < 6500
 }
+
+fn try_one_spelling(seed: u64) {
+  var rng = random.new(seed)
+  schema = random_schema(edit rng)
+  (query, _) =
+    try_batch(schema, edit rng, [pick(edit rng, ["(n: 0)", "(m: 0, n: 0)", "(m: 1, n: 1)"])])
+  expect not model.fetches_twice(schema, model.parse(schema, query, "Query", Map()), "Query")
+}
+
+test "parts that write the same arguments never fetch a value twice in one shape" (seed: u64) {
+  try_one_spelling(seed)
+}
+
+test "nor do they for fixed seeds" {
+  set_time_limit(120s)
+  for seed in 0..1000 { try_one_spelling(u64(seed)) }
+}

@@ -198,6 +198,20 @@ pub fn is_ambiguous(schema: Schema, nodes: [Node], type_name: Str) -> Bool {
   false
 }
 
+// Whether some record could be asked for one value under two keys, in one shape.
+pub fn fetches_twice(schema: Schema, nodes: [Node], type_name: Str) -> Bool {
+  for kind in schema.kinds_of(type_name) {
+    var seen = Set<(Text, Text)>()
+    for _, group in collect(schema, nodes, kind).group_by(asked => asked.key) {
+      if not seen.add((group[0].call_on(schema, kind), shape(group[0].returns))) { return true }
+      below = record_type(schema.fields[kind][group[0].field]) else continue
+      if fetches_twice(schema, group.flat_map(asked => asked.inner), below) { return true }
+    }
+  }
+
+  false
+}
+
 // Whether the last name of a path stands for two values of a record that both sides' types allow,
 // or for records in two shapes.
 pub fn clashes_at(schema: Schema, path: [Str], left: [Node], right: [Node], kinds: [Text]) -> Bool {
