@@ -1,7 +1,6 @@
 # Notes
 
 ## Open questions
-- Which default counts when an interface and its kinds disagree? Say `Pet.photo` has `size: Int = 32` and `Dog.photo` has `size: Int = 64`. A server uses the default of the record's own kind, so sending `pet { photo(size: 32) }` as `pet { photo }` would give a dog's photo at 64. Rules 2 and 5 come first, so an argument is left out only if the type that its field is sent on, and every kind that it's asked of, give it that default. Two parts can still fetch such a field twice.
 - Should this be refused as a clash? With `Pet.boss(n: Int = 1): Pet`, `Plain.boss: Pet` and `Dog.boss(n: Int = 1): Dog`, a dog's two fields in `... on Pet { boss(n: 1) { id } } ... on Plain { boss { age } }` are one value. If a cat's default is 2, the first has to keep `n`. The second can't be given it, since Plain doesn't declare it and a dog's own `boss` has another type. The record would come back in two halves, so rule 1 comes first and it's still refused, as GraphQL would. It's the only such case that's known.
 
 ## Rules that must always hold
@@ -16,11 +15,12 @@
 9. If my arguments fit, I'm never refused for them, and checking changes no value and fills in none of the schema's defaults.
 10. Once it's been checked, my request works as if I'd written my values in and deleted what's dropped, whoever else uses the same variables' names or fragments.
 11. No value, whatever it holds, changes the merged query's meaning outside its own places.
-12. Two parts that differ only in spelling out a default share one fetch, unless the field's types disagree about that default.
+12. Two parts that differ only in spelling out a default share one fetch, unless the field's types disagree about that default. An argument is left out only if the type that it's sent on, and every kind that's asked, have that default.
 13. If nobody in a batch spells out a default, no argument that has a value is left out of its query.
 14. Under `max_bytes`, I never get a view whose compact JSON is longer, and cutting stops at the limit. A view that fits is the same as without it.
 15. No request overflows the stack, natively or under node, and both give it the same result.
 16. I'm refused for a clash only if the name that's reported really clashes, whatever else my request has.
+17. Two parts that ask for a field with the very same arguments share one fetch, unless its shapes differ or one of them uses that name for both forms.
 
 ## Other rules
 - Arguments are equal whatever their order, spacing or string escapes. Numbers are compared as written, so `1` isn't `1.0`. An argument is compared with its default in the same way, so `1` isn't the default `[1]` either.

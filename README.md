@@ -84,7 +84,11 @@ An argument whose value equals its default in the schema counts as left out. The
 - Only whole arguments are compared. An object that's sent keeps all its members, even those that equal their own defaults.
 - Such an argument is still checked, and still counts against `max_size`.
 - A server uses the default of each record's own kind. So on an interface, an argument is left out only if the interface and every kind that's asked give it that default. A field in a branch goes by the type that the merged query asks it of.
-- One request may still use one name for both forms there, if every kind that's asked for both has that default. Those fields are sent alike, in either form, and in a branch for each kind if no one form suits them all.
+
+Where a field's types disagree about a default, what comes first is that parts with the very same arguments share one fetch. Say that `size` is 64 by default for a `Pet` and a `Dog`, and 128 for a `Cat`.
+
+- `pet { ... on Dog { photo(size: 64) } }` keeps its argument, since another part may ask for `pet { photo(size: 64) }`. So parts that spell the argument differently may fetch twice there. `dog { photo(size: 64) }` still loses it, since no part could ask a cat at that place.
+- One request may use one name for both forms, if every kind that's asked for both has that default. That name may go with either form, and is sent in a branch for each kind if neither suits them all. What that adds counts against `max_size`. But `pet { photo photo(size: 64) }` is a clash, since a cat's two photos differ.
 
 ## Variables
 A query may declare variables, each with a type and perhaps a default. A variable can stand for an argument, a list's item or an object's member, in the query and in its own or shared fragments. Values belong to one request. The package puts them in, so the merged query has no variables, and fields merge or clash by the arguments that result.

@@ -80,6 +80,15 @@ pub fn Schema.is_record(self, type_name: Str) -> Bool {
   @types.get(type_name) is some(named) and named.category != :leaf
 }
 
+pub fn Schema.is_kind(self, type_name: Str) -> Bool { @named(type_name).category == :kind }
+
+// Returns the interfaces that a type implements, and the unions that it belongs to.
+pub fn Schema.supertypes(self, type_name: Str) -> read Set<Text> {
+  from self
+
+  @named(type_name).supertypes
+}
+
 // A type is a subtype of itself. A subtype has all the fields of its supertypes.
 pub fn Schema.is_subtype(self, type_name: Str, supertype: Str) -> Bool {
   type_name == supertype or @named(type_name).supertypes.has(supertype)
@@ -99,6 +108,12 @@ pub fn Schema.declared_field(self, type_name: Str, field: Str) -> read DeclaredF
   (try @types.get(type_name)).fields.get(field)
 }
 
+pub fn Schema.declaration(self, type_name: Str, field: Str) -> read DeclaredField {
+  from self
+
+  @declared_field(type_name, field) else panic("a Document's fields exist, in subtypes too")
+}
+
 // Returns the canonical spelling of an argument's default, if this type gives it one.
 pub fn Schema.default(self, type_name: Str, field: Str, argument: Str) -> Str? {
   from self
@@ -114,7 +129,7 @@ pub fn Schema.is_default(self, type_name: Str, field: Str, argument: Str) -> Boo
 
 // Whether this type's field has an argument with the name of one such as `size: 64`.
 pub fn Schema.declares(self, type_name: Str, field: Str, argument: Str) -> Bool {
-  @named(type_name).fields[field].parameters.types.has(arguments.name_of(argument))
+  @declaration(type_name, field).parameters.types.has(arguments.name_of(argument))
 }
 
 // Whether a subtype's field requires an argument that its supertype's doesn't. GraphQL allows that
@@ -124,6 +139,16 @@ pub fn Schema.requires_more(self, subtype: Str, supertype: Str, field: Str) -> B
 
   wide = @named(supertype).fields[field].parameters
   not wide.required.has_all(@named(subtype).fields[field].parameters.required)
+}
+
+// Whether a field that's written on a supertype has to be sent on it, since a server would notice
+// the difference. It won't put a `Pet` and a `Pet!` under one key, so one record could come back in
+// two halves.
+pub fn Schema.stays_on(self, supertype: Str, subtype: Str, field: Str) -> Bool {
+  written = @declaration(supertype, field).returns
+  @requires_more(subtype, supertype, field)
+    or (@is_record(written.name)
+      and @declaration(subtype, field).returns.wrapping != written.wrapping)
 }
 
 // Returns none for a record, or for a name that isn't declared.

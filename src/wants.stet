@@ -3,6 +3,7 @@ part settling
 
 import ./arguments
 import ./declarations { FieldType }
+import ./families { Families, Family, PlaceId }
 import ./overlaps { Overlaps }
 import ./refusals { RequestError }
 import ./schema { Schema }
@@ -219,17 +220,15 @@ fn Expander.left_out(self, asked: Field, call: Call) -> List<Text> {
 // one that the field was written on in a way that a server would notice. A server refuses a branch
 // in an interface that nothing implements, so a field there may have to be left out.
 fn Expander.field_scope(self, outer: Scope, written_on: Str, field: Str) -> Scope? {
-  requires_more = @schema.requires_more(outer.type_name(), written_on, field)
   if outer.kinds.is_empty() {
-    return if requires_more { none } else { outer }
+    return if @schema.requires_more(outer.type_name(), written_on, field) { none } else { outer }
   }
 
-  // A server won't put a `Pet` and a `Pet!` under one key, so one record could come back in two
-  // halves.
-  written = @field_type(written_on, field)
-  is_rewrapped = @schema.is_record(written.name)
-    and @field_type(outer.type_name(), field).wrapping != written.wrapping
-  if requires_more or is_rewrapped { outer.seen_as(written_on) } else { outer }
+  if @schema.stays_on(written_on, outer.type_name(), field) {
+    outer.seen_as(written_on)
+  } else {
+    outer
+  }
 }
 
 fn Expander.grow(edit self, amount: Size) fails RequestError {
@@ -254,5 +253,5 @@ fn text_size(item: Item) -> Size {
 }
 
 fn Expander.field_type(self, type_name: Str, field: Str) -> FieldType {
-  @schema.field(type_name, field) else panic("a Document's fields exist, in subtypes too")
+  @schema.declaration(type_name, field).returns
 }

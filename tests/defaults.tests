@@ -171,14 +171,14 @@ test sent_for_pets {
   `{ dog { ... on Pet { photo(size: 32) } } }`       => `{ dog { photo(size: 32) } }`
   `{ dog { ... on Pet { photo(size: 64) } } }`       => `{ dog { photo } }`
   `{ fish { ... on Pet { photo(size: 32) } } }`      => `{ fish { ... on Pet { photo(size: 32) } } }`
-  `{ pet { ... on Calm { photo(size: 32) } } }`      => `{ pet { __typename ... on Cat { photo } } }`
+  `{ pet { ... on Calm { photo(size: 32) } } }`      => `{ pet { __typename ... on Cat { photo(size: 32) } } }`
   `{ pet { photo ... on Dog { photo(size: 64) } } }` => `{ pet { __typename photo } }`
 }
 
-test "branches that exclude each other each go by their own default" {
-  text = `{ pet { ... on Dog { photo(size: 64) } ... on Cat { photo(size: 64) } } }`
+test "branches keep a default that a field outside them would have to send" {
+  text = `{ pet { ... on Dog { photo(size: 64, round: false) } ... on Cat { photo(size: 64) } } }`
   expect sent_for_pets(text)
-    == `{ pet { __typename ... on Dog { photo } ... on Cat { photo_2: photo(size: 64) } } }`
+    == `{ pet { __typename ... on Dog { photo(size: 64) } ... on Cat { photo(size: 64) } } }`
 }
 
 test "fields that are written alike don't clash when only one could lose a default" {
@@ -200,7 +200,7 @@ test "nor do records, which are still fetched in one piece" {
   text = `{ pet { friend(n: 1) { age } ... on Cat { friend(n: 1) { photo(size: 32) } } } }`
   answer = `{"pet":{"__typename":"Cat","friend":{"age":"3","photo":"p"}}}`
   expect exchange(pets(), [text], answer) == [
-    `{ pet { __typename friend(n: 1) { age } ... on Cat { friend(n: 1) { photo } } } }`,
+    `{ pet { __typename friend(n: 1) { age } ... on Cat { friend(n: 1) { photo(size: 32) } } } }`,
     `{"pet":{"friend":{"age":"3","photo":"p"}}}`,
   ]
 }

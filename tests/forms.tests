@@ -139,3 +139,38 @@ test "the two forms still share one fetch where only a dog can be" {
   expect exchange([`{ dog { photo(size: 64) } }`, `{ dog { photo } }`], view)
     == [`{ dog { photo } }`, view, view]
 }
+
+fn sent(text: Str) -> Text {
+  catalog = Catalog(`
+    type Query { pet: Pet, dog: Dog, tame: Tame, found: Found }
+    union Found = Dog | Post
+    interface Pet { photo(size: Int = 64): ID, friend: Pet }
+    interface Tame implements Pet { photo(size: Int = 64): ID, friend: Pet }
+    type Dog implements Pet & Tame { photo(size: Int = 64): ID, friend: Dog }
+    type Horse implements Pet & Tame { photo(size: Int = 64): ID, friend: Pet }
+    type Cat implements Pet { photo(size: Int = 128): ID, friend: Pet }
+    type Post { photo(size: Int = 512): ID }
+    `)
+
+  var batch = Batch()
+  _ = batch.add(catalog.request(text))
+  batch.query()
+}
+
+test "a default is still left out where no part could ask a kind that disagrees" {
+  (text, query) = each(
+    (`{ tame { photo(size: 64) } }`, `{ tame { photo } }`),
+    (`{ dog { friend { photo(size: 64) } } }`, `{ dog { friend { photo } } }`),
+    (
+      `{ found { ... on Pet { photo(size: 64) } ... on Post { photo(size: 512) } } }`,
+      `{ found { __typename ... on Dog { photo } ... on Post { photo } } }`,
+    ),
+  )
+
+  expect sent(text) == query
+}
+
+test "it's sent where another part could ask that of the same record, as a wider type" {
+  expect sent(`{ pet { ... on Dog { friend { photo(size: 64) } } } }`)
+    == `{ pet { __typename ... on Dog { friend { photo(size: 64) } } } }`
+}
