@@ -212,12 +212,6 @@ pub fn join(each_one: [Str]) -> Text {
   if each_one.is_empty() { "" } else { "({each_one.join(", ")})" }
 }
 
-// Joins arguments that may be out of order.
-pub fn join_sorted(take each_one: List<Str>) -> Text {
-  each_one.sort_by(argument => name_of(argument))
-  join(each_one)
-}
-
 // Returns the `size` of `size: 64`.
 pub fn name_of(argument: Str) -> Str { argument.cut(':').0 }
 

@@ -4,6 +4,7 @@
 // request doesn't know its batch, so it goes by all that the other parts could ask.
 import ./declarations { Defaults }
 import ./schema { Schema }
+import ./scopes
 
 // A place in the merged query. Its records can have several types, since `friend` may be a `Pet`
 // where it's asked of any pet, and a `Dog` where it's asked of dogs.
@@ -44,7 +45,9 @@ pub fn Families.of(edit self, at: PlaceId, sent_on: Str, field: Str) -> Frozen<F
   place = @places.value_at(at.number)
   if place.known_family(@schema, sent_on, field) is some(family) { return family }
 
-  types = place.linked_types(@schema, sent_on, field)
+  // Most fields are declared alike by all their types, so any one can stand for the rest.
+  is_alike = not @schema.disputed.has(field) and not @schema.narrowed.has(field)
+  types: List<Text> = if is_alike { [sent_on] } else { place.linked_types(@schema, sent_on, field) }
   var defaults = copy @schema.declaration(sent_on, field).defaults, returned = Set<Text>()
   for type_name in types {
     declared = @schema.declaration(type_name, field)
@@ -74,24 +77,27 @@ fn Place.known_family(self, schema: Schema, sent_on: Str, field: Str) -> Frozen<
   none
 }
 
-fn Place.linked_types(self, schema: Schema, first: Str, field: Str) -> Set<Text> {
-  var linked = Set<Text>(), pending: List<Text> = [first]
+fn Place.linked_types(self, schema: Schema, first: Str, field: Str) -> List<Text> {
+  var linked = Set<Text>(), kind_count = 0, at = 0
   linked.add(first)
-  while pending.pop() is some(type_name) {
-    next = if schema.is_kind(type_name) {
-      schema.supertypes(type_name).filter(interface => {
-        not linked.has(interface) and @can_send_on(schema, interface, type_name, field)
-      })
-    } else {
-      schema.kinds(type_name).intersection(@kinds)
-    }
-
-    for other in next {
-      if linked.add(other) { pending.push(other) }
+  if schema.is_kind(first) { kind_count += 1 }
+  while at < linked.size {
+    type_name = copy linked.key_at(at)
+    at += 1
+    if schema.is_kind(type_name) {
+      for interface in schema.supertypes(type_name) {
+        if not linked.has(interface) and @can_send_on(schema, interface, type_name, field) {
+          linked.add(interface)
+        }
+      }
+    } else if kind_count < @kinds.size {
+      for kind in schema.kinds(type_name).intersection(@kinds) {
+        if linked.add(kind) { kind_count += 1 }
+      }
     }
   }
 
-  linked
+  linked.into_list()
 }
 
 // A branch that leaves just one kind is sent on that kind, unless its field has to stay on the
@@ -100,7 +106,7 @@ fn Place.can_send_on(self, schema: Schema, interface: Str, kind: Str, field: Str
   if schema.declared_field(interface, field) is none { return false }
 
   schema.stays_on(interface, kind, field)
-    or schema.kinds(interface).intersection(@kinds).size > 1
+    or scopes.share_more_than(schema.kinds(interface), @kinds, 1)
     or @types.intersection(schema.supertypes(kind)).any(held => schema.is_subtype(held, interface))
 }
 

@@ -45,6 +45,8 @@ pub type Schema {
   types: Map<Text, NamedType>,
   // The names of the fields to which some type gives other defaults than its interface does.
   pub readonly disputed: Set<Text> = Set(),
+  // And of those to which some type gives a narrower type.
+  pub readonly narrowed: Set<Text> = Set(),
 }
 
 pub fn Schema.parse(text: Str) -> Schema fails SchemaError {
@@ -71,7 +73,7 @@ pub fn Schema.parse(text: Str) -> Schema fails SchemaError {
     for supertype in named.supertypes { schema.check_implements(name, supertype) }
   }
 
-  schema.disputed = schema.find_disputed()
+  (schema.disputed, schema.narrowed) = schema.find_differences()
   schema.need(schema.root, :kind)
   schema
 }
@@ -119,12 +121,6 @@ pub fn Schema.default(self, type_name: Str, field: Str, argument: Str) -> Str? {
   from self
 
   try (try @declared_field(type_name, field)).defaults.get(argument)
-}
-
-// Whether an argument such as `size: 64` says just what this type's field would take without it.
-pub fn Schema.is_default(self, type_name: Str, field: Str, argument: Str) -> Bool {
-  (name, value) = argument.cut_text(": ")
-  value is not none and @default(type_name, field, name) == value
 }
 
 // Whether this type's field has an argument with the name of one such as `size: 64`.
@@ -235,15 +231,18 @@ fn Schema.check_implements(self, name: Str, supertype: Str) fails SchemaError {
   }
 }
 
-fn Schema.find_disputed(self) -> Set<Text> {
-  var disputed = Set<Text>()
+// Returns the disputed fields, and the narrowed ones.
+fn Schema.find_differences(self) -> (Set<Text>, Set<Text>) {
+  var disputed = Set<Text>(), narrowed = Set<Text>()
   for _, named in @types {
     for supertype in named.supertypes {
       for field, wide in @named(supertype).fields {
-        if named.fields[field].defaults != wide.defaults { disputed.add(field) }
+        narrow = named.fields[field]
+        if narrow.defaults != wide.defaults { disputed.add(field) }
+        if narrow.returns.name != wide.returns.name { narrowed.add(field) }
       }
     }
   }
 
-  disputed
+  (disputed, narrowed)
 }

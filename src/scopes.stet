@@ -38,7 +38,7 @@ pub fn Scope.narrow(self, schema: Schema, on: Str) -> Scope? {
   // Naming each of several kinds would be simpler, but would repeat the branch's fields for every
   // one of them, and again at every level below.
   type_name: Text = if kinds.size == 1 { kinds.key_at(0) } else { on }
-  is_enough_alone = share_only(schema.kinds(@place), schema.kinds(type_name), kinds)
+  is_enough_alone = not share_more_than(schema.kinds(@place), schema.kinds(type_name), kinds.size)
   outer = if is_enough_alone { Scope.whole(schema, @place) } else { self }
   Scope { ..outer.seen_as(type_name), kinds: Frozen.of(kinds) }
 }
@@ -49,12 +49,16 @@ pub fn Scope.seen_as(self, type_name: Str) -> Scope {
   Scope { ..self, conditions: @conditions.filter(other => other != type_name) + [type_name] }
 }
 
-// Whether two sets have nothing else in common. It stops at the first that they do, since there may
-// be thousands.
-fn share_only(left: Set<Text>, right: Set<Text>, known: Set<Text>) -> Bool {
-  if left.size <= right.size {
-    left.all(kind => not right.has(kind) or known.has(kind))
-  } else {
-    right.all(kind => not left.has(kind) or known.has(kind))
+// Whether two sets have more than this many kinds in common. It stops as soon as it knows, since
+// they may have thousands.
+pub fn share_more_than(left: Set<Text>, right: Set<Text>, count: Size) -> Bool {
+  small = if left.size <= right.size { left } else { right }
+  large = if left.size <= right.size { right } else { left }
+  var shared = 0
+  for kind in small {
+    if large.has(kind) { shared += 1 }
+    if shared > count { return true }
   }
+
+  false
 }

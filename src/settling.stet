@@ -117,20 +117,20 @@ fn Chooser.pieces_of(edit self, want: Want, family: Family) -> List<Piece> {
   }
 
   if group is some(namesakes) { return @evened(want, own, namesakes.needed) }
-  [Piece { scope: want.scope, arguments: arguments.join_sorted(own) }]
+  [Piece { scope: want.scope, arguments: with_more(own, []) }]
 }
 
 // Adds what a namesake has to send, for each kind that would take it as its default.
 fn Chooser.evened(edit self, want: Want, own: [Str], needed: Set<Text>) -> List<Piece> {
   field = want.call.field
   kinds = @overlaps.id_of(want.scope)
-  var wanted = List<Str>(), is_uniform = true
+  var wanted = Set<Text>(), is_uniform = true
   for argument in needed {
     if own.any(other => arguments.name_of(other) == arguments.name_of(argument)) { continue }
 
     holders = @overlaps.size_of(@overlaps.with_default(kinds, field, argument))
     if holders == 0 { continue }
-    wanted.push(argument)
+    wanted.add(argument)
     if holders < want.scope.kinds.size
         or not @schema.declares(want.scope.type_name(), field, argument) {
       is_uniform = false
@@ -138,16 +138,24 @@ fn Chooser.evened(edit self, want: Want, own: [Str], needed: Set<Text>) -> List<
   }
 
   if is_uniform {
-    return [Piece { scope: want.scope, arguments: arguments.join_sorted(own + wanted) }]
+    return [Piece { scope: want.scope, arguments: with_more(own, wanted.keys()) }]
   }
 
   want.scope.kinds.map(kind => {
     scope = @scope_for(want, kind)
-    defaults = wanted.filter(argument => @schema.is_default(kind, field, argument))
+    defaults = @schema.declaration(kind, field).defaults
+      .map((name, value) => "{name}: {value}")
+      .filter(argument => wanted.has(argument))
     added = defaults.filter(argument => @schema.declares(scope.type_name(), field, argument))
     if added.size < defaults.size { @may_clash = true }
-    Piece { scope, arguments: arguments.join_sorted(own + added) }
+    Piece { scope, arguments: with_more(own, added) }
   })
+}
+
+fn with_more(own: [Str], added: [Text]) -> Text {
+  var all = copy own
+  for argument in added { all.push(argument) }
+  arguments.join(all.sorted_by(argument => arguments.name_of(argument)))
 }
 
 // Whether to send an argument that its own field could leave out.

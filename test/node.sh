@@ -10,8 +10,8 @@ fi
 
 out=$(mktemp -d)
 trap 'rm -rf "$out"' EXIT
-stet build test/deep/main.stet -o "$out/native"
-stet build test/deep/main.stet --js "$out/js"
+stet build tests/deep/main.stet -o "$out/native"
+stet build tests/deep/main.stet --js "$out/js"
 
 "$out/native" > "$out/native.txt"
 

@@ -4,5 +4,5 @@ set -eu
 
 out=$(mktemp -d)
 trap 'rm -rf "$out"' EXIT
-stet build test/stalls/main.stet -o "$out/stalls"
+stet build tests/stalls/main.stet -o "$out/stalls"
 "$out/stalls"

@@ -81,40 +81,81 @@ fn shapes() -> List<Shape> {
   all
 }
 
-// Returns how long a request takes to be sent or refused, or none if it's too large.
-fn time_of(catalog: Catalog, text: Str) -> Duration? {
-  start = Clock.monotonic()
+type Stall { what: Text, time: Duration }
+
+Stall is Shown {
+  fn text(self) -> Text { "{@what} took {@time}" }
+}
+
+// Returns whether the request fits, whether it's accepted or not.
+fn send(catalog: Catalog, text: Str) -> Bool {
   request = catalog.request(text, max_size: max_size) catch error {
-    return if error is :too_large(_) { none } else { Clock.monotonic() - start }
+    return error is not :too_large(_)
   }
 
   var batch = Batch()
   _ = batch.add(request)
   _ = batch.query()
-  Clock.monotonic() - start
+  true
 }
 
-fn main() -> u8 {
-  var slowest = 0s
+// A busy machine can make any one run slow, so a request gets three.
+fn send_in_time(catalog: Catalog, text: Str, what: Str) -> Bool fails Stall {
+  var runs = 0
+  loop {
+    start = Clock.monotonic()
+    fits = send(catalog, text)
+    time = Clock.monotonic() - start
+    if time <= allowed_time { return fits }
+    runs += 1
+    if runs == 3 { fail Stall { what, time } }
+  }
+}
+
+// Each subset of the arguments is a spelling of the same value, which only Pet disagrees about.
+fn many_spellings() -> (Catalog, Text) {
+  names = List.filled_by(12, n => "p{n}")
+  fields = "\{ next: Pet, a({names.map(name => "{name}: Int = 1").join(" ")}): ID }"
+  kinds = List.filled_by(4000, n => "type K{n} implements Pet {fields}").join(" ")
+  spellings = List.filled_by(4095, subset => {
+    given = List.filled_by(12, n => if (((subset + 1) >> n) & 1) == 1 { "p{n}: 1" } else { "" })
+    "a({given.join(" ")})"
+  })
+
+  catalog = Catalog("type Query \{ pet: Pet } interface Pet {fields.replace("= 1", "= 2")} {kinds}")
+  (
+    catalog,
+    `{ pet { next { ...F } ... on K0 { next { ...F } } } }`
+      + "fragment F on Pet \{ {spellings.join(" ")} }",
+  )
+}
+
+// Each interface's kinds have a default of their own, which one name spells out for each.
+fn many_defaults() -> (Catalog, Text) {
+  var schema: Text = `type Query { pet: Pet } interface Pet { a(n: Int): ID }`, branches = ""
+  for n in 0..4900 {
+    schema.add(" interface I{n} \{ a(n: Int): ID }")
+    for k in 0..4 {
+      schema.add(" type K{n}_{k} implements Pet & I{n} \{ a(n: Int = {n}): ID }")
+    }
+
+    branches.add(" ... on I{n} \{ a(n: {n}) }")
+  }
+
+  (Catalog(schema), "\{ pet \{ a {branches} } }")
+}
+
+fn main() {
   for kind_count in [196, 20_000] {
     catalog = catalog_with(kind_count)
     for shape in shapes() {
       for count in reverse 1..=14 {
-        text = shape.request(count)
-        time = time_of(catalog, text) else continue
-
-        // A busy machine can make any one run slow.
-        if time > allowed_time and time_of(catalog, text) is some(again) and again > allowed_time {
-          Console.print("{shape} took {again} on {kind_count} kinds")
-          return 1
-        }
-
-        slowest = max(slowest, time)
-        break
+        if send_in_time(catalog, shape.request(count), "{shape} on {kind_count} kinds") { break }
       }
     }
   }
 
-  Console.print("the slowest took {slowest}")
-  0
+  for at, (catalog, text) in [many_spellings(), many_defaults()] {
+    _ = send_in_time(catalog, text, "request {at} with disputed defaults")
+  }
 }
