@@ -19,3 +19,7 @@ stet build tests/deep/main.stet --js "$out/js"
 # program's first request does.
 node --stack-size=850 --no-opt "$out/js/main.js" > "$out/node.txt"
 diff "$out/native.txt" "$out/node.txt"
+
+# This takes a few seconds, or many minutes if its time grows with the square of a schema's size.
+stet build tests/loading/main.stet --js "$out/loading"
+timeout 60 node "$out/loading/main.js"
