@@ -68,7 +68,10 @@ pub fn Schema.parse(text: Str) -> Schema fails SchemaError {
     _ = schema.types.get_or_insert(name, NamedType { category: :leaf, leaf: :scalar })
   }
 
-  for declared in all.types { schema.fill_in(declared) }
+  // Each set is frozen once it's complete, since in JavaScript every change would copy it.
+  var kinds = Map<Text, Set<Text>>()
+  for declared in all.types { schema.fill_in(declared, edit kinds) }
+  for name, members in take kinds { schema.named(name).kinds = Frozen.of(members) }
   for name, named in schema.types {
     for supertype in named.supertypes { schema.check_implements(name, supertype) }
   }
@@ -160,10 +163,12 @@ fn Schema.named(self, type_name: Str) -> edit NamedType {
   @types.get(type_name) else panic("a type's name is checked before it's looked up")
 }
 
-fn Schema.fill_in(edit self, declared: Declaration) fails SchemaError {
+// `kinds` gathers the kinds that each type stands for.
+fn Schema.fill_in(edit self, declared: Declaration, edit kinds: Map<Text, Set<Text>>)
+    fails SchemaError {
   name = declared.name
   @need(name, declared.category)
-  if declared.category == :kind { @add_kind(name, to: name) }
+  if declared.category == :kind { kinds.get_or_insert(name, Set()).add(name) }
   if declared.is_extension
       and declared.leaf is some(more)
       and edit @named(name).leaf is some(leaf) {
@@ -173,13 +178,13 @@ fn Schema.fill_in(edit self, declared: Declaration) fails SchemaError {
   for interface in declared.interfaces {
     @need(interface, :interface)
     @named(name).supertypes.add(interface)
-    if declared.category == :kind { @add_kind(name, to: interface) }
+    if declared.category == :kind { kinds.get_or_insert(interface, Set()).add(name) }
   }
 
   for member in declared.members {
     @need(member, :kind)
     @named(member).supertypes.add(name)
-    @add_kind(member, to: name)
+    kinds.get_or_insert(name, Set()).add(member)
   }
 
   for (field, details) in declared.fields {
@@ -199,10 +204,6 @@ fn extend_leaf(edit leaf: Leaf, more: Leaf) {
       members.required.add_all(added.required)
     }
   }
-}
-
-fn Schema.add_kind(edit self, kind: Str, to: Str) {
-  _ = @named(to).kinds.edit_value(kinds => kinds.add(kind))
 }
 
 fn Schema.need(self, name: Str, category: Category) fails SchemaError {
