@@ -2,7 +2,6 @@
 //
 // Parts that write the same arguments share a fetch only if they leave out the same defaults. A
 // request doesn't know its batch, so it goes by all that the other parts could ask.
-import ./declarations { Defaults }
 import ./schema { Schema }
 import ./scopes
 
@@ -18,13 +17,17 @@ type Place {
 }
 
 // One field of the kinds at a place that interfaces link to each other, and of those interfaces.
-// `inner` is the place of its subfields.
-pub type Family { defaults: Defaults, pub readonly inner: PlaceId }
+pub type Family {
+  // Each argument's default, if all the types that have the argument agree on one.
+  defaults: Map<Text, Text?>,
+  // The place of its subfields.
+  pub readonly inner: PlaceId,
+}
 
-// Whether all its types have this argument, such as `size: 64`, as their default.
+// Whether an argument such as `size: 64` is the default wherever it could be sent.
 pub fn Family.agrees_on(self, argument: Str) -> Bool {
   (name, value) = argument.cut_text(": ")
-  value is not none and @defaults.get(name) == value
+  @defaults.get(name) is some(some(default)) and value == default
 }
 
 pub type Families { schema: read Schema, places: Map<List<Text>, Place> = Map() }
@@ -48,10 +51,15 @@ pub fn Families.of(edit self, at: PlaceId, sent_on: Str, field: Str) -> Frozen<F
   // Most fields are declared alike by all their types, so any one can stand for the rest.
   is_alike = not @schema.disputed.has(field) and not @schema.narrowed.has(field)
   types: List<Text> = if is_alike { [sent_on] } else { place.linked_types(@schema, sent_on, field) }
-  var defaults = copy @schema.declaration(sent_on, field).defaults, returned = Set<Text>()
+  var defaults = Map<Text, Text?>(), returned = Set<Text>()
   for type_name in types {
     declared = @schema.declaration(type_name, field)
-    defaults.retain((name, value) => declared.defaults.get(name) == value)
+    for name, _ in declared.parameters.types {
+      own = declared.defaults.get(name)
+      edit agreed = defaults.get_or_insert_by(name, () => own)
+      if agreed != own { agreed = none }
+    }
+
     returned.add(declared.returns.name)
   }
 

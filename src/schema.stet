@@ -43,7 +43,8 @@ type NamedType {
 pub type Schema {
   pub readonly root: Text,
   types: Map<Text, NamedType>,
-  // The names of the fields to which some type gives other defaults than its interface does.
+  // The names of the fields to which some type gives another default than an interface that has
+  // that argument.
   pub readonly disputed: Set<Text> = Set(),
   // And of those to which some type gives a narrower type.
   pub readonly narrowed: Set<Text> = Set(),
@@ -239,7 +240,12 @@ fn Schema.find_differences(self) -> (Set<Text>, Set<Text>) {
     for supertype in named.supertypes {
       for field, wide in @named(supertype).fields {
         narrow = named.fields[field]
-        if narrow.defaults != wide.defaults { disputed.add(field) }
+        if wide.parameters.types.any(
+          (name, _) => narrow.defaults.get(name) != wide.defaults.get(name)
+        ) {
+          disputed.add(field)
+        }
+
         if narrow.returns.name != wide.returns.name { narrowed.add(field) }
       }
     }

@@ -174,3 +174,20 @@ test "it's sent where another part could ask that of the same record, as a wider
   expect sent(`{ pet { ... on Dog { friend { photo(size: 64) } } } }`)
     == `{ pet { __typename ... on Dog { friend { photo(size: 64) } } } }`
 }
+
+test "a type that doesn't have an argument doesn't disagree about its default" {
+  // The second has a dispute about another argument, so it's looked at more closely.
+  catalog = Catalog(
+    `
+      type Query { pet: Pet }
+      interface Pet { photo(round: Int = 0): ID }
+      type Dog implements Pet { photo(round: Int = 0, size: Int = 64): ID }
+      type Cat implements Pet { photo(round: Int = ROUND): ID }
+      `.replace("ROUND", each("0", "1"))
+  )
+
+  texts = [`{ pet { ... on Dog { photo(size: 64) } } }`, `{ pet { ... on Dog { photo } } }`]
+  view = `{"pet":{"photo":"p"}}`
+  expect exchange(texts, `{"pet":{"__typename":"Dog","photo":"p"}}`, catalog)
+    == [`{ pet { __typename ... on Dog { photo } } }`, view, view]
+}
