@@ -17,7 +17,8 @@ const owners = [
   ("type", "Robot implements Worker"),
 ]
 
-// Each type has a leaf `a` and a record `f`, which a kind may narrow or make non-null.
+// Each type has a leaf `a` and a record `f`, which a kind may narrow or make non-null. In a third
+// of the schemas, Worker has no `m`. In the others, a type may require `n`.
 fn random_schema(edit rng: Rng) -> Schema {
   var lines: List<Text> = [
     "scalar Json",
@@ -26,6 +27,7 @@ fn random_schema(edit rng: Rng) -> Schema {
   ]
 
   odds = 2 + rng.below(6)
+  is_worker_plain = rng.below(3) == 0
   for (keyword, head) in owners {
     returns = if keyword == "type" {
       pick(edit rng, ["Pet", "Pet", "Tame", "Dog", "Cat!"])
@@ -34,9 +36,19 @@ fn random_schema(edit rng: Rng) -> Schema {
     }
 
     declarations = [("a", "ID"), ("f", returns)].map(((field, result)) => {
-      m = if rng.below(odds * 2) == 0 { pick(edit rng, ["", "=1"]) } else { "=0" }
+      m = if rng.below(if is_worker_plain { 4 } else { odds * 2 }) == 0 {
+        pick(edit rng, ["", "=1"])
+      } else {
+        "=0"
+      }
+
       n = if rng.below(odds) == 0 { pick(edit rng, ["", "=1", "=1", "=1"]) } else { "=0" }
-      "{field}(m:Json{m},n:Json!{n}):{result}"
+      own = "n:Json{if is_worker_plain { "" } else { "!" }}{n}"
+      if is_worker_plain and head == "Worker" {
+        "{field}({own}):{result}"
+      } else {
+        "{field}(m:Json{m},{own}):{result}"
+      }
     })
 
     lines.push("{keyword} {head} \{ {declarations.join(" ")} }")
@@ -51,7 +63,8 @@ fn braces(schema: Schema, edit rng: Rng, depth: Int, spellings: [Str]) -> Text {
     on = owners[rng.below(owners.size)].1.cut(' ').0
     field = if depth > 0 and rng.below(2) == 0 { "f" } else { "a" }
     var mention = field + pick(edit rng, spellings)
-    if schema.needs_argument.has((on, field)) and not mention.contains("n:") {
+    if (schema.needs_argument.has((on, field)) and not mention.contains("n:"))
+        or (schema.lacks_argument.has((on, field)) and mention.contains("m:")) {
       mention = "__typename"
     }
 
@@ -93,8 +106,15 @@ fn try_batch(schema: Schema, edit rng: Rng, spellings: [Str]) -> (Text, Size) {
 
 fn try_spellings(seed: u64) -> Size {
   var rng = random.new(seed)
-  spellings = ["", "(n: 0)", "(m: 0)", "(m: 0, n: 0)", "(n: 1)"].first_items(2 + rng.below(4))
-  try_batch(random_schema(edit rng), edit rng, spellings).1
+  schema = random_schema(edit rng)
+  (usual, other) = if schema.lacks_argument.has(("Worker", "f")) {
+    ("(m: 0)", "(n: 0)")
+  } else {
+    ("(n: 0)", "(m: 0)")
+  }
+
+  spellings = ["", usual, other, "(m: 0, n: 0)", "(n: 1)"].first_items(2 + rng.below(4))
+  try_batch(schema, edit rng, spellings).1
 }
 
 test "a name is refused only if it stands for two values, and otherwise has the right one" (

@@ -91,10 +91,11 @@ test "a record is fetched in one piece, kind by kind, when no one spelling suits
   ]
 }
 
-test "it's refused if it has to be asked of a type that lacks its namesake's argument" {
-  text = `{ all { ... on Pet { boss(n: 1) { id } } ... on Plain { boss { age } } } }`
-  expect workers().request(text) fails :clash("all.boss", "boss(n: 1)", "boss")
-  expect workers().request(text.replace("Plain", "Worker")) succeeds
+test "so it is when one of its types lacks the argument, and a kind narrows it" {
+  text =
+    `{ all { ... on Pet { boss(n: 1) { id } } ... on Plain { boss { age ... on Cat { id } } } } }`
+  answer = `{"all": [{"__typename": "Dog", "boss": {"id": 1, "age": 2}}]}`
+  expect exchange([text], answer, workers())[1] == `{"all":[{"boss":{"id":1,"age":2}}]}`
 }
 
 test "what settling adds counts against max_size" {

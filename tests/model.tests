@@ -24,7 +24,7 @@ fn Asked.call_on(self, schema: Schema, kind: Str) -> Text {
   if arguments.is_empty() { @field } else { "{@field}({values.identity(:object(arguments))})" }
 }
 
-// Reads a pair of braces. It panics at a field that its type lacks, or that lacks an argument.
+// Reads a pair of braces. It panics at a field that its type lacks, or whose arguments don't suit it.
 // Variables get these values, and what's dropped is deleted.
 pub fn parse(
   schema: Schema,
@@ -71,6 +71,10 @@ fn parse_braces(
       is_kept = read_directives(edit tokens, variables)
       if schema.needs_argument.has((parent, field)) and not arguments.has("n") {
         panic("a required argument is left out")
+      }
+
+      if schema.lacks_argument.has((parent, field)) and arguments.has("m") {
+        panic("an argument isn't declared")
       }
 
       returns = schema.fields[parent][field]

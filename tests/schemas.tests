@@ -24,6 +24,8 @@ pub type Schema {
   pub readonly kinds: Set<Text> = Set(),
   // Each pair is a type, and a field of it whose argument `n` can't be left out.
   pub readonly needs_argument: Set<(Text, Text)> = Set(),
+  // And those whose field has no argument `m`.
+  pub readonly lacks_argument: Set<(Text, Text)> = Set(),
   // The defaults of each type's fields.
   defaults: Map<(Text, Text), Members> = Map(),
   // Each pair is a type, and an interface or a union that it belongs to.
@@ -46,6 +48,7 @@ pub fn Schema.new(text: Str) -> Schema {
         field = head.cut('(').0
         fields[field] = returns
         if head.ends_with("!)") { schema.needs_argument.add((name, field)) }
+        if not head.contains("(m:") { schema.lacks_argument.add((name, field)) }
         schema.defaults[(name, field)] = defaults_in(head)
       } else if word[0] is 'A'..='Z' {
         schema.memberships.add(if keyword == "union" { (word, name) } else { (name, word) })
