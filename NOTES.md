@@ -1,7 +1,7 @@
 # Notes
 
 ## Open questions
-- Should this be refused as a clash? With `Pet.boss(n: Int = 1): Pet`, `Plain.boss: Pet` and `Dog.boss(n: Int = 1): Dog`, a dog's two fields in `... on Pet { boss(n: 1) { id } } ... on Plain { boss { age } }` are one value. If a cat's default is 2, the first has to keep `n`. The second can't be given it, since Plain doesn't declare it and a dog's own `boss` has another type. The record would come back in two halves, so rule 1 comes first and it's still refused, as GraphQL would. It's the only such case that's known.
+- Is this a real clash? One name is used for a record in two forms, on two interfaces, and one of those doesn't declare the other's argument. That's fetched from each kind itself. But if the fields also leave out an argument that a kind requires, and only the interfaces give a default, they can't be sent on that kind, and the record would come back in two halves. Rule 1 comes before rule 16, so it's refused, as GraphQL would. Giving the required argument mends it. tests/forms.tests has an example.
 
 ## Rules that must always hold
 1. I get exactly the fields that I asked for, under my names and in my order, whoever else is in the batch.

@@ -90,6 +90,6 @@ pub fn Catalog.request(self, text: Str, max_size: Size? = none, values: Tree = :
   if groups.is_empty() and not expanded.has_left_out() { return Request { wants: expanded } }
 
   settled = wants.settle(expanded, @schema, groups, max_size)
-  if settled.may_clash { clashes.check_settled(settled.wants, @schema) }
-  Request { wants: settled.wants }
+  if groups.has_any_by_kind { clashes.check_settled(settled, @schema) }
+  Request { wants: settled }
 }

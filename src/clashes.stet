@@ -54,13 +54,15 @@ pub fn check(tree: Wants, schema: Schema) -> Groups fails RequestError {
   }
 
   for _, members in by_root {
-    if members.any(want => not are_alike(members[0], want)) { groups.add(members) }
+    if members.any(want => not are_alike(members[0], want)) { groups.add(members, schema) }
   }
 
   groups
 }
 
-// Refuses a record that settling has left with two spellings, since it would come back in halves.
+// Refuses a record that settling has left in two forms, since it would come back in halves. That
+// takes a field that can't be sent on some kind, as it leaves out an argument that the kind
+// requires.
 pub fn check_settled(tree: Wants, schema: Schema) fails RequestError {
   var checker = Checker { overlaps: Overlaps(schema), is_settled: true }
   checker.check(tree)

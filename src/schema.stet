@@ -1,6 +1,5 @@
 // Knows which fields each type of record has, and which kinds of record each type stands for.
 import scan
-import ./arguments
 import ./declarations { Category, Declaration, DeclaredField, FieldType, Leaf }
 import ./tokens { max_nesting }
 
@@ -125,11 +124,6 @@ pub fn Schema.default(self, type_name: Str, field: Str, argument: Str) -> Str? {
   from self
 
   try (try @declared_field(type_name, field)).defaults.get(argument)
-}
-
-// Whether this type's field has an argument with the name of one such as `size: 64`.
-pub fn Schema.declares(self, type_name: Str, field: Str, argument: Str) -> Bool {
-  @declaration(type_name, field).parameters.types.has(arguments.name_of(argument))
 }
 
 // Whether a subtype's field requires an argument that its supertype's doesn't. GraphQL allows that

@@ -49,6 +49,17 @@ pub fn Scope.seen_as(self, type_name: Str) -> Scope {
   Scope { ..self, conditions: @conditions.filter(other => other != type_name) + [type_name] }
 }
 
+// Returns what's left of this scope if its place gets a narrower type. Its fields are still looked
+// up in the same type.
+pub fn Scope.moved_to(self, schema: Schema, place: Str) -> Scope? {
+  if place == @place { return self }
+
+  kinds = @kinds.intersection(schema.kinds(place))
+  if kinds.is_empty() { return none }
+  conditions: List<Text> = if @conditions.is_empty() { [@place] } else { @conditions }
+  Scope { place, conditions, kinds: Frozen.of(kinds) }
+}
+
 // Whether two sets have more than this many kinds in common. It stops as soon as it knows, since
 // they may have thousands.
 pub fn share_more_than(left: Set<Text>, right: Set<Text>, count: Size) -> Bool {

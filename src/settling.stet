@@ -6,60 +6,80 @@
 part of wants
 
 // Fields that become one in the view though they're spelled differently, by their positions.
-pub type Groups { by_position: Map<Size, Frozen<Group>> = Map() }
+pub type Groups {
+  by_position: Map<Size, Frozen<Group>> = Map(),
+  pub readonly has_any_by_kind: Bool = false,
+}
 
-// The arguments, such as `size: 64`, that any of them has to send, and those that all of them
-// spell out and could leave out.
-type Group { needed: Set<Text>, common: Set<Text> }
+type Group {
+  // The arguments, such as `size: 64`, that any of them has to send.
+  needed: Set<Text>,
+  // Those that all of them spell out, and could leave out.
+  common: Set<Text>,
+  // One of their types lacks an argument that's needed, so they're all sent on each kind itself.
+  is_by_kind: Bool,
+}
 
 pub fn Groups.new() -> Groups { Groups {} }
 
 pub fn Groups.is_empty(self) -> Bool { @by_position.is_empty() }
 
-pub fn Groups.add(edit self, members: [read Want]) {
-  var group = Group { needed: Set(), common: Set.of(members[0].left_out) }
+pub fn Groups.add(edit self, members: [read Want], schema: Schema) {
+  var needed = Set<Text>(), names = Set<Text>(), common = Set.of(members[0].left_out)
   for want in members {
-    for argument in arguments.split(want.call.arguments) { group.needed.add(argument) }
-    group.common.retain(argument => want.left_out.has(argument))
+    for argument in arguments.split(want.call.arguments) {
+      needed.add(argument)
+      names.add(arguments.name_of(argument))
+    }
+
+    common.retain(argument => want.left_out.has(argument))
   }
 
-  shared = Frozen.of(group)
-  for want in members { @by_position[want.position] = shared }
+  is_by_kind = members.any(want => {
+    declared = schema.declaration(want.scope.type_name(), want.call.field).parameters
+    names.any(name => not declared.types.has(name))
+  })
+
+  if is_by_kind { @has_any_by_kind = true }
+  group = Frozen.of(Group { needed, common, is_by_kind })
+  for want in members { @by_position[want.position] = group }
 }
 
-// `may_clash` says that some field couldn't be given a namesake's argument, since its type doesn't
-// declare it.
-pub data Settled { wants: Wants, may_clash: Bool }
-
-pub fn settle(tree: Wants, schema: Schema, groups: Groups, max_size: Size?) -> Settled
+pub fn settle(tree: Wants, schema: Schema, groups: Groups, max_size: Size?) -> Wants
     fails RequestError {
   claim if succeeds and max_size is some(limit) {
-    every depth: Size { result.wants.weight(depth) <= limit }
+    every depth: Size { result.weight(depth) <= limit }
   }
 
   chooser = Chooser { schema, groups, families: Families(schema), overlaps: Overlaps(schema) }
   var settler = Settler { chooser, max_size }
-  wants = settler.settle(tree, settler.chooser.families.place_of(Set.of([schema.root])))
-  Settled { wants, may_clash: settler.chooser.may_clash }
+  settler.settle(tree, schema.root, settler.chooser.families.place_of(Set.of([schema.root])))
 }
 
 // Copies a tree with the chosen arguments, and counts it afresh.
 type Settler { chooser: Chooser, max_size: Size?, size: Size = 0 }
   claim if @max_size is some(limit) { @size <= limit }
 
-fn Settler.settle(edit self, tree: Wants, place: PlaceId) -> Wants fails RequestError {
+// `type_name` is narrower than the tree's own type if its field has moved to a kind.
+fn Settler.settle(edit self, tree: Wants, type_name: Str, place: PlaceId) -> Wants
+    fails RequestError {
   claim if fails error { error is :too_large(_) }
   claim @max_size == old @max_size and @size >= old @size
   claim if succeeds {
     every depth: Size { result.weight(depth) <= @size - old @size }
   }
 
-  var settled = Wants { whole: tree.whole }
+  var settled = Wants { whole: Scope.whole(@chooser.schema, type_name) }
   for mention, want in tree.fields {
     invariant every depth: Size { settled.weight(depth) <= @size - old @size }
 
-    family = @chooser.families.of(place, want.scope.type_name(), want.call.field)
-    for at, piece in @chooser.pieces_of(want, family) {
+    scope = want.scope.moved_to(@chooser.schema, type_name) else {
+      @grow(1)
+      continue
+    }
+
+    family = @chooser.families.of(place, scope.type_name(), want.call.field)
+    for at, piece in @chooser.pieces_of(want, scope, family) {
       invariant every depth: Size { settled.weight(depth) <= @size - old @size }
 
       // allow(may-not-terminate): It goes down a tree, whose depth `expand` has limited.
@@ -81,75 +101,74 @@ fn Settler.settle_piece(edit self, want: Want, piece: Piece, below: PlaceId) -> 
 
   call = Call { field: want.call.field, arguments: piece.arguments }
   bytes = want.name.size + call.field.size + call.arguments.size
-  amount = 1 + bytes / bytes_per_unit + scope_size(piece.scope)
+  @grow(1 + bytes / bytes_per_unit + scope_size(piece.scope))
+
+  returns = copy @chooser.schema.declaration(piece.scope.type_name(), call.field).returns
+  var inner: Wants? = none
+  if want.inner is some(tree) { inner = @settle(tree, returns.name, below) }
+  Want { name: want.name, call, returns, scope: piece.scope, position: want.position, inner }
+}
+
+fn Settler.grow(edit self, amount: Size) fails RequestError {
   if @max_size is some(limit) and amount > limit - @size { fail :too_large(limit) }
   @size += amount
-
-  var inner: Wants? = none
-  if want.inner is some(tree) { inner = @settle(tree, below) }
-  Want {
-    name: want.name,
-    call,
-    returns: want.returns,
-    scope: piece.scope,
-    position: want.position,
-    inner,
-  }
 }
 
-type Chooser {
-  schema: read Schema,
-  groups: read Groups,
-  families: Families,
-  overlaps: Overlaps,
-  may_clash: Bool = false,
-}
+type Chooser { schema: read Schema, groups: read Groups, families: Families, overlaps: Overlaps }
 
 // The arguments to send to some of a want's records.
 type Piece { scope: Scope, arguments: Text }
 
 // A want has one piece, unless its kinds need different arguments.
-fn Chooser.pieces_of(edit self, want: Want, family: Family) -> List<Piece> {
+fn Chooser.pieces_of(edit self, want: Want, scope: Scope, family: Family) -> List<Piece> {
   group = @groups.by_position.get(want.position)
   var own = arguments.split(want.call.arguments)
   for argument in want.left_out {
     if is_sent_anyway(argument, family, group) { own.push(argument) }
   }
 
-  if group is some(namesakes) { return @evened(want, own, namesakes.needed) }
-  [Piece { scope: want.scope, arguments: with_more(own, []) }]
+  if group is some(namesakes) { return @evened(want.call.field, scope, own, namesakes) }
+  [Piece { scope, arguments: with_more(own, []) }]
 }
 
 // Adds what a namesake has to send, for each kind that would take it as its default.
-fn Chooser.evened(edit self, want: Want, own: [Str], needed: Set<Text>) -> List<Piece> {
-  field = want.call.field
-  kinds = @overlaps.id_of(want.scope)
-  var wanted = Set<Text>(), is_uniform = true
-  for argument in needed {
+fn Chooser.evened(edit self, field: Str, scope: Scope, own: [Str], group: Group) -> List<Piece> {
+  kinds = @overlaps.id_of(scope)
+  var wanted = Set<Text>(), is_uniform = not group.is_by_kind
+  for argument in group.needed {
     if own.any(other => arguments.name_of(other) == arguments.name_of(argument)) { continue }
 
     holders = @overlaps.size_of(@overlaps.with_default(kinds, field, argument))
-    if holders == 0 { continue }
-    wanted.add(argument)
-    if holders < want.scope.kinds.size
-        or not @schema.declares(want.scope.type_name(), field, argument) {
-      is_uniform = false
-    }
+    if holders > 0 { wanted.add(argument) }
+    if 0 < holders < scope.kinds.size { is_uniform = false }
   }
 
   if is_uniform {
-    return [Piece { scope: want.scope, arguments: with_more(own, wanted.keys()) }]
+    return [Piece { scope, arguments: with_more(own, wanted.keys()) }]
   }
 
-  want.scope.kinds.map(kind => {
-    scope = @scope_for(want, kind)
-    defaults = @schema.declaration(kind, field).defaults
+  scope.kinds.map(kind => {
+    narrowed = @scope_for(kind, scope, field, own, group)
+    declared = @schema.declaration(narrowed.type_name(), field).parameters
+    added = @schema.declaration(kind, field).defaults
+      .filter((name, _) => declared.types.has(name))
       .map((name, value) => "{name}: {value}")
       .filter(argument => wanted.has(argument))
-    added = defaults.filter(argument => @schema.declares(scope.type_name(), field, argument))
-    if added.size < defaults.size { @may_clash = true }
-    Piece { scope, arguments: with_more(own, added) }
+    Piece { scope: narrowed, arguments: with_more(own, added) }
   })
+}
+
+// A field is sent on the kind itself, unless it lacks an argument that the kind requires, or has to
+// keep its type to match a namesake that isn't.
+fn Chooser.scope_for(self, kind: Str, scope: Scope, field: Str, own: [Str], group: Group) -> Scope {
+  narrowed = scope.narrow(@schema, kind) else panic("a scope's own kinds are possible in it")
+  declared = @schema.declaration(kind, field)
+  can_move = declared.parameters.required.all(
+    name => own.any(given => arguments.name_of(given) == name)
+  )
+    and (group.is_by_kind
+      or declared.returns == @schema.declaration(scope.type_name(), field).returns)
+  if can_move { narrowed } else { narrowed.seen_as(scope.type_name()) }
 }
 
 fn with_more(own: [Str], added: [Text]) -> Text {
@@ -165,13 +184,4 @@ fn is_sent_anyway(argument: Str, family: Family, group: read Frozen<Group>?) -> 
   }
 
   not family.agrees_on(argument)
-}
-
-// The field is sent on the kind itself, unless that would change its type or what it requires.
-fn Chooser.scope_for(self, want: Want, kind: Str) -> Scope {
-  sent_on = want.scope.type_name()
-  scope = want.scope.narrow(@schema, kind) else panic("a scope's own kinds are possible in it")
-  is_same = @schema.field(kind, want.call.field) == want.returns
-    and not @schema.requires_more(kind, sent_on, want.call.field)
-  if is_same { scope } else { scope.seen_as(sent_on) }
 }

@@ -76,26 +76,43 @@ fn workers() -> Catalog {
 }
 
 test "a record is fetched in one piece, kind by kind, when no one spelling suits all the kinds" {
-  (on, other) = each(("Worker", "Robot"), ("Plain", "Horse"))
-  text = "\{ all \{ ... on Pet \{ friend(n: 1) \{ id } } ... on {on} \{ friend \{ age } } } }"
+  text = `{ all { ... on Pet { friend(n: 1) { id } } ... on Worker { friend { age } } } }`
   answer = `
     {"all": [
-      {"__typename": "Dog", "friend": {"id": 1, "age": 2}}, {"__typename": "OTHER", "friend_2": {"age": 3}}
+      {"__typename": "Dog", "friend": {"id": 1, "age": 2}}, {"__typename": "Robot", "friend_2": {"age": 3}}
     ]}
-    `.replace("OTHER", other)
+    `
 
   expect exchange([text], answer, workers()) == [
     `{ all { __typename ... on Pet { friend(n: 1) { id } } ... on Dog { friend(n: 1) { age } } `
-      + "... on {other} \{ friend_2: friend \{ age } } } }",
+      + `... on Robot { friend_2: friend { age } } } }`,
     `{"all":[{"friend":{"id":1,"age":2}},{"friend":{"age":3}}]}`,
   ]
 }
 
 test "so it is when one of its types lacks the argument, and a kind narrows it" {
-  text =
-    `{ all { ... on Pet { boss(n: 1) { id } } ... on Plain { boss { age ... on Cat { id } } } } }`
-  answer = `{"all": [{"__typename": "Dog", "boss": {"id": 1, "age": 2}}]}`
-  expect exchange([text], answer, workers())[1] == `{"all":[{"boss":{"id":1,"age":2}}]}`
+  text = `{ all { ... on Pet { boss(n: 1) { id } } ... on Plain { boss { ... on Cat { age } } } } }`
+  answer = `{"all": [{"__typename": "Dog", "boss": {"id": 1}}]}`
+  expect exchange([text], answer, workers()) == [
+    `{ all { __typename ... on Dog { boss(n: 1) { ... on Pet { id } } } ... on Cat { boss(n: 1) { id } } `
+      + `... on Horse { boss_2: boss { __typename ... on Cat { age } } } } }`,
+    `{"all":[{"boss":{"id":1}}]}`,
+  ]
+}
+
+test "but not if it also leaves out an argument that the kind requires, so can't be sent on it" {
+  catalog = Catalog(`
+    type Query { pet: Pet }
+    interface Pet { boss(id: ID! = 0, n: Int = 1): Pet }
+    interface Plain { boss(id: ID! = 0): Pet }
+    type Dog implements Pet & Plain { boss(id: ID!, n: Int = 1): Pet }
+    type Horse implements Pet & Plain { boss(id: ID! = 0, n: Int = 1): Pet }
+    type Cat implements Pet { boss(id: ID! = 0, n: Int = 2): Pet }
+    `)
+
+  text = `{ pet { boss(ID n: 1) { __typename } ... on Plain { boss(ID) { __typename } } } }`
+  expect catalog.request(text.replace("ID", "id: 7")) succeeds
+  expect catalog.request(text.replace("(ID)", "").replace("ID", "")) fails :clash("pet.boss", _, _)
 }
 
 test "what settling adds counts against max_size" {

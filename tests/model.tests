@@ -24,8 +24,8 @@ fn Asked.call_on(self, schema: Schema, kind: Str) -> Text {
   if arguments.is_empty() { @field } else { "{@field}({values.identity(:object(arguments))})" }
 }
 
-// Reads a pair of braces. It panics at a field that its type lacks, or whose arguments don't suit it.
-// Variables get these values, and what's dropped is deleted.
+// Reads a pair of braces. It panics at a field that its type lacks, or whose arguments don't suit
+// it. Variables get these values, and what's dropped is deleted.
 pub fn parse(
   schema: Schema,
   text: Str,
