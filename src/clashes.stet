@@ -10,7 +10,8 @@ import ./arguments
 import ./overlaps { KindsId, Overlaps }
 import ./refusals { RequestError }
 import ./schema { Schema }
-import ./wants { Groups, Want, Wants }
+import ./spellings { Groups }
+import ./wants { Want, Wants }
 
 // The path is built as a failure passes up. Carrying it down would keep a copy at every level,
 // which is gigabytes for a deep request with long aliases.

@@ -3,11 +3,11 @@ part settling
 
 import ./arguments
 import ./declarations { FieldType }
-import ./families { Families, Family, PlaceId }
-import ./overlaps { Overlaps }
+import ./families { Families, PlaceId }
 import ./refusals { RequestError }
 import ./schema { Schema }
 import ./scopes { Scope }
+import ./spellings { Chooser, Groups, Piece }
 import ./syntax { Field, Fragment, Item }
 import ./tokens { max_nesting }
 import ./trimming { Trimmer }

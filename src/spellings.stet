@@ -1,0 +1,131 @@
+// Chooses the arguments to send for the fields whose types disagree about a default.
+//
+// Expanding leaves out every default that it can, one mention at a time. But some of those go back
+// in, since parts that write the same arguments have to share a fetch, and so do a record's fields
+// that share a name.
+import ./arguments
+import ./families { Family }
+import ./overlaps { Overlaps }
+import ./schema { Schema }
+import ./scopes { Scope }
+import ./wants { Want }
+
+// Fields that become one in the view though they're spelled differently, by their positions.
+pub type Groups {
+  by_position: Map<Size, Frozen<Group>> = Map(),
+  pub readonly has_any_by_kind: Bool = false,
+}
+
+type Group {
+  // The arguments, such as `size: 64`, that any of them has to send.
+  needed: Set<Text>,
+  // Those that all of them spell out, and could leave out.
+  common: Set<Text>,
+  // One of their types lacks an argument that's needed, so they're all sent on each kind itself.
+  is_by_kind: Bool,
+}
+
+pub fn Groups.new() -> Groups { Groups {} }
+
+pub fn Groups.is_empty(self) -> Bool { @by_position.is_empty() }
+
+pub fn Groups.add(edit self, members: [read Want], schema: Schema) {
+  var needed = Set<Text>(), names = Set<Text>(), common = Set.of(members[0].left_out)
+  for want in members {
+    for argument in arguments.split(want.call.arguments) {
+      needed.add(argument)
+      names.add(arguments.name_of(argument))
+    }
+
+    common.retain(argument => want.left_out.has(argument))
+  }
+
+  is_by_kind = members.any(want => {
+    declared = schema.declaration(want.scope.type_name(), want.call.field).parameters
+    names.any(name => not declared.types.has(name))
+  })
+
+  if is_by_kind { @has_any_by_kind = true }
+  group = Frozen.of(Group { needed, common, is_by_kind })
+  for want in members { @by_position[want.position] = group }
+}
+
+pub type Chooser { schema: read Schema, groups: read Groups, overlaps: Overlaps }
+
+// The arguments to send to some of a want's records.
+pub data Piece { scope: Scope, arguments: Text }
+
+pub fn Chooser.new(schema: Schema, groups: Groups) -> Chooser {
+  from schema, groups
+
+  Chooser { schema, groups, overlaps: Overlaps(schema) }
+}
+
+// A want has one piece, unless its kinds need different arguments.
+pub fn Chooser.pieces_of(edit self, want: Want, scope: Scope, family: Family) -> List<Piece> {
+  group = @groups.by_position.get(want.position)
+  var own = arguments.split(want.call.arguments)
+  for argument in want.left_out {
+    if is_sent_anyway(argument, family, group) { own.push(argument) }
+  }
+
+  if group is some(namesakes) { return @evened(want.call.field, scope, own, namesakes) }
+  [Piece { scope, arguments: with_more(own, []) }]
+}
+
+// Adds what a namesake has to send, for each kind that would take it as its default.
+fn Chooser.evened(edit self, field: Str, scope: Scope, own: [Str], group: Group) -> List<Piece> {
+  kinds = @overlaps.id_of(scope)
+  var wanted = Set<Text>(), is_uniform = not group.is_by_kind
+  for argument in group.needed {
+    if own.any(other => arguments.name_of(other) == arguments.name_of(argument)) { continue }
+
+    holders = @overlaps.size_of(@overlaps.with_default(kinds, field, argument))
+    if holders > 0 { wanted.add(argument) }
+    if 0 < holders < scope.kinds.size { is_uniform = false }
+  }
+
+  if is_uniform {
+    return [Piece { scope, arguments: with_more(own, wanted.keys()) }]
+  }
+
+  scope.kinds.map(kind => {
+    narrowed = @scope_for(kind, scope, field, own, group)
+    declared = @schema.declaration(narrowed.type_name(), field).parameters
+    added = @schema.declaration(kind, field).defaults
+      .filter((name, _) => declared.types.has(name))
+      .map((name, value) => "{name}: {value}")
+      .filter(argument => wanted.has(argument))
+    Piece { scope: narrowed, arguments: with_more(own, added) }
+  })
+}
+
+// A field is sent on the kind itself, unless it lacks an argument that the kind requires, or has to
+// keep its type to match a namesake that isn't.
+fn Chooser.scope_for(self, kind: Str, scope: Scope, field: Str, own: [Str], group: Group) -> Scope {
+  narrowed = scope.narrow(@schema, kind) else panic("a scope's own kinds are possible in it")
+  declared = @schema.declaration(kind, field)
+  names = own.map(argument => arguments.name_of(argument))
+  keeps_type = declared.returns == @schema.declaration(scope.type_name(), field).returns
+  has_required = declared.parameters.required.all(name => names.has(name))
+  if has_required and (keeps_type or group.is_by_kind) {
+    narrowed
+  } else {
+    narrowed.seen_as(scope.type_name())
+  }
+}
+
+fn with_more(own: [Str], added: [Text]) -> Text {
+  var all = copy own
+  for argument in added { all.push(argument) }
+  arguments.join(all.sorted_by(argument => arguments.name_of(argument)))
+}
+
+// Whether to send an argument that its own field could leave out.
+fn is_sent_anyway(argument: Str, family: Family, group: read Frozen<Group>?) -> Bool {
+  if group is some(namesakes) and not namesakes.common.has(argument) {
+    return namesakes.needed.has(argument)
+  }
+
+  not family.agrees_on(argument)
+}
