@@ -65,7 +65,7 @@ fn Settler.settle_piece(edit self, want: Want, piece: Piece, below: PlaceId) -> 
     every depth: Size { result.weight(depth) <= @size - old @size }
   }
 
-  call = Call { field: want.call.field, arguments: piece.arguments }
+  call = Call { field: want.call.field, arguments: piece.arguments() }
   bytes = want.name.size + call.field.size + call.arguments.size
   @grow(1 + bytes / bytes_per_unit + scope_size(piece.scope))
 

@@ -52,8 +52,16 @@ pub fn Groups.add(edit self, members: [read Want], schema: Schema) {
 
 pub type Chooser { schema: read Schema, groups: read Groups, overlaps: Overlaps }
 
-// The arguments to send to some of a want's records.
-pub data Piece { scope: Scope, arguments: Text }
+// The arguments to send to some of a want's records. The request's own may be long, so thousands of
+// pieces share them until each is counted.
+pub type Piece { pub readonly scope: Scope, own: Frozen<List<Text>>, added: List<Text> = [] }
+
+pub fn Piece.arguments(self) -> Text {
+  var all = List<Str>()
+  for argument in @own.value { all.push(argument) }
+  for argument in @added { all.push(argument) }
+  arguments.join(all.sorted_by(argument => arguments.name_of(argument)))
+}
 
 pub fn Chooser.new(schema: Schema, groups: Groups) -> Chooser {
   from schema, groups
@@ -64,48 +72,54 @@ pub fn Chooser.new(schema: Schema, groups: Groups) -> Chooser {
 // A want has one piece, unless its kinds need different arguments.
 pub fn Chooser.pieces_of(edit self, want: Want, scope: Scope, family: Family) -> List<Piece> {
   group = @groups.by_position.get(want.position)
-  var own = arguments.split(want.call.arguments)
+  var own = arguments.split(want.call.arguments).map(argument => copy argument)
   for argument in want.left_out {
     if is_sent_anyway(argument, family, group) { own.push(argument) }
   }
 
-  if group is some(namesakes) { return @evened(want.call.field, scope, own, namesakes) }
-  [Piece { scope, arguments: with_more(own, []) }]
+  whole = Piece { scope, own: Frozen.of(own) }
+  if group is some(namesakes) { @evened(want.call.field, whole, namesakes) } else { [whole] }
 }
 
 // Adds what a namesake has to send, for each kind that would take it as its default.
-fn Chooser.evened(edit self, field: Str, scope: Scope, own: [Str], group: Group) -> List<Piece> {
+fn Chooser.evened(edit self, field: Str, whole: Piece, group: Group) -> List<Piece> {
+  scope = whole.scope
   kinds = @overlaps.id_of(scope)
+  names = whole.own.map(argument => arguments.name_of(argument))
   var wanted = Set<Text>(), is_uniform = not group.is_by_kind
   for argument in group.needed {
-    if own.any(other => arguments.name_of(other) == arguments.name_of(argument)) { continue }
+    if names.has(arguments.name_of(argument)) { continue }
 
     holders = @overlaps.size_of(@overlaps.with_default(kinds, field, argument))
     if holders > 0 { wanted.add(argument) }
     if 0 < holders < scope.kinds.size { is_uniform = false }
   }
 
-  if is_uniform {
-    return [Piece { scope, arguments: with_more(own, wanted.keys()) }]
-  }
+  if is_uniform { return [Piece { ..whole, added: wanted.keys() }] }
 
   scope.kinds.map(kind => {
-    narrowed = @scope_for(kind, scope, field, own, group)
+    narrowed = @scope_for(kind, scope, field, names, group)
     declared = @schema.declaration(narrowed.type_name(), field).parameters
     added = @schema.declaration(kind, field).defaults
       .filter((name, _) => declared.types.has(name))
       .map((name, value) => "{name}: {value}")
       .filter(argument => wanted.has(argument))
-    Piece { scope: narrowed, arguments: with_more(own, added) }
+    Piece { scope: narrowed, own: whole.own, added }
   })
 }
 
 // A field is sent on the kind itself, unless it lacks an argument that the kind requires, or has to
-// keep its type to match a namesake that isn't.
-fn Chooser.scope_for(self, kind: Str, scope: Scope, field: Str, own: [Str], group: Group) -> Scope {
+// keep its type to match a namesake that isn't. `names` are those of its arguments.
+fn Chooser.scope_for(
+  self,
+  kind: Str,
+  scope: Scope,
+  field: Str,
+  names: [Str],
+  group: Group,
+) -> Scope {
   narrowed = scope.narrow(@schema, kind) else panic("a scope's own kinds are possible in it")
   declared = @schema.declaration(kind, field)
-  names = own.map(argument => arguments.name_of(argument))
   keeps_type = declared.returns == @schema.declaration(scope.type_name(), field).returns
   has_required = declared.parameters.required.all(name => names.has(name))
   if has_required and (keeps_type or group.is_by_kind) {
@@ -113,12 +127,6 @@ fn Chooser.scope_for(self, kind: Str, scope: Scope, field: Str, own: [Str], grou
   } else {
     narrowed.seen_as(scope.type_name())
   }
-}
-
-fn with_more(own: [Str], added: [Text]) -> Text {
-  var all = copy own
-  for argument in added { all.push(argument) }
-  arguments.join(all.sorted_by(argument => arguments.name_of(argument)))
 }
 
 // Whether to send an argument that its own field could leave out.

@@ -209,3 +209,21 @@ test "a type that doesn't have an argument doesn't disagree about its default" {
   expect exchange(texts, `{"pet":{"__typename":"Dog","photo":"p"}}`, catalog)
     == [`{ pet { __typename ... on Dog { photo } } }`, view, view]
 }
+
+// A copy for each kind would take 80 GB.
+test "a long argument is counted before it's copied for each kind" {
+  fields = `{ f(n: Int = 1, s: String): ID }`
+  other = fields.replace("1", "2")
+  kinds = List.filled_by(
+    20_000,
+    n => "type K{n} implements Pet {if n < 2 { "& Few" } else { "" }} {fields}",
+  )
+  catalog = Catalog(
+    "type Query \{ pet: Pet } interface Pet {fields} interface Few {other} "
+      + "type Cat implements Pet {other} {kinds.join(" ")}"
+  )
+
+  text = `query ($s: String) { pet { f(s: $s) ... on Few { f(n: 1, s: $s) } } }`
+  values = json.from_members([("s", json.from_text("x".repeat(4_000_000)))])
+  expect catalog.request(text, max_size: 100_000, values: values) fails :too_large(100_000)
+}
