@@ -24,8 +24,8 @@
 
 ## Other rules
 - Arguments are equal whatever their order, spacing or string escapes. Numbers are compared as written, so `1` isn't `1.0`. An argument is compared with its default in the same way, so `1` isn't the default `[1]` either.
-- Two spellings of a field may share a name if they come to the same arguments for each kind that's asked for both, as in `pet { photo(size: 64) ... on Dog { photo } }` when 64 is a dog's default. They're then sent alike. If no one spelling suits all of a field's kinds, it's sent in a branch for each kind. What that adds counts against `max_size`.
 - A clash goes by the kinds that the schema's types allow at that place, so it's refused even in an interface that nothing implements.
+- Where one name has both forms, a field may be sent with a default that only its namesake spelled out. That never changes a value.
 - A clash is reported with the arguments that remain.
 - The merged query drops requesters' aliases. The first of some clashing fields keeps the field's name, and later ones get `_2`, `_3` and so on.
 - Fields with equal names and arguments are still kept apart if their types differ in shape, as `Int` and `String` or `Pet` and `Pet!` do, since GraphQL refuses one key for both. One request can't use one name for both such forms of a record.

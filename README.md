@@ -130,8 +130,8 @@ A field, a spread or an inline fragment may have `@include(if: …)`, `@skip(if:
   - A field, branch or fragment counts 1. What's dropped counts nothing.
   - A field or fragment counts 1 more for each 100 bytes of its names and arguments, and for each 10 nested branches that it takes to pick out its records. A variable's value counts as if it were written at each use, and is only copied once it's been counted.
   - Such a branch counts 1 more for each 10 kinds of record that it leaves, and each of its fields counts 1 more for each 100.
-- Time can grow with the square of that size, mainly when one name stands for different fields in many branches, since comparing those doesn't count against `max_size`. So keep `max_size` near 10,000 for text that isn't trusted. The slowest request that was tried at that limit took 2.5 s, on a schema of 4,000 kinds. At 100,000, one took 27 s. A request that spells out a default can take twice as long, since it's expanded again after a clash.
-- `max_size` doesn't keep a view small. Aliases repeat an answer's values, and the server never sees them, so a request of 1.5 KB can turn an answer of 1 MB into a view of 2.5 GB. `max_bytes` has no default either, so if the text isn't trusted, set that too, as in `reader.view(answer, max_bytes: 10_000_000)`. A view whose compact JSON would be longer is refused with an `AnswerError` whose `problem` is `:too_large`, and whose path says where cutting stopped. An answer that also lacks something may get either refusal. A view, refused or not, can take about 40 bytes of memory for each byte up to the limit, if its values are tiny.
+- Time can grow with the square of that size, mainly when one name stands for different fields in many branches, since comparing those doesn't count against `max_size`. So keep `max_size` near 10,000 for text that isn't trusted. At that limit, no request that was tried took over 2.5 s in a native build, or over 7 s under node, on schemas of up to 20,000 kinds with 20 fields each. Time also grows with the schema, so a larger one can take longer. At 100,000, a request could take 100 times as long.
+- `max_size` doesn't keep a view small. Aliases repeat an answer's values, and the server never sees them, so a request of 1.5 KB can turn an answer of 1 MB into a view of 2.5 GB. `max_bytes` has no default either, so if the text isn't trusted, set that too, as in `reader.view(answer, max_bytes: 10_000_000)`. A view whose compact JSON would be longer is refused with an `AnswerError` whose `problem` is `:too_large`, and whose path says where cutting stopped. An answer that also lacks something may get either refusal. A view, refused or not, can take about 40 bytes of memory for each byte up to the limit, if its values are tiny. Each of its records takes time for each route by which the request reaches it, so 120,000 records that were reached by 1,000 routes took 1.3 s.
 
 ## What's proved, and what's tested
 A request is parsed, checked, filled in with its values, expanded into a tree of fields, and merged. Merging tells its Reader which key of the answer to read for each field. Some of these steps are proved, each on its own, for calls that return. No proof runs all the way from the text to the view, so that you get exactly what you asked for is partly proved and partly tested.
@@ -144,7 +144,7 @@ These are proved:
 - **Branches.** A branch is given exactly the kinds of record that fit both it and what surrounds it. It's discarded only if there are none. A branch on a supertype of what surrounds it skips that step, and that it rules out no kind is only tested.
 - **Cycles.** A text whose fragments include each other in a circle is never accepted, and any chain that's reported is a real one. That no cycle can be built up over several calls is only tested.
 - **Arguments.** A request or a shared fragment is never accepted if one of its fields breaks the rules under [Arguments](#arguments), even in an unused fragment, an impossible branch or a dropped item. If none does, it never gets one of those three refusals. A request is judged with its variables' values in, and so are the shared fragments that it includes. Finding those fragments is only tested.
-- **Defaults.** An argument is left out only if it equals the default of every kind that it's asked of, and of the type that it's sent on. That's proved for the step that chooses among a field's arguments, which leaves out every such argument that it isn't told to keep. Which fields reach that step, and which arguments are kept to avoid a clash, are only tested.
+- **Defaults.** An argument is left out only if it equals the default of every kind that it's asked of, and of the type that it's sent on. That's proved for the step that chooses among a field's arguments, which leaves out every such argument. Which fields reach that step is only tested. So is the later step, where types disagree about a default, that puts arguments back or adds a namesake's, and splits a field by kind.
 - **Variables.** Each accepted variable stands for its given value, or else its default, and both fit its type. It has no value only if it has neither and may be null. A given value has just the JSON's items, members, text and numbers. Its keys, and any strings that lose their quotes, are GraphQL names. Which strings lose them is only tested.
 - **Size.** An accepted request's expanded fields, counted as under [Limits](#limits), come to no more than `max_size`. Counting branches, fragments and left-out defaults is only tested.
 - **The catalog.** Fragments that are refused leave it as it was.
@@ -152,7 +152,8 @@ These are proved:
 The proofs rely on these jobs, which are only tested:
 - **Reading.** Parsing any text, and looking up the schema's types, kinds, arguments and defaults.
 - **Expanding.** That every field you wrote comes out, in your order, at the right place, with the right type and kinds. This includes conditions, and putting variables' values in.
-- **Clashes.** Refusing a request just when it uses one name for two different fields.
+- **Clashes.** Refusing a request just when it uses one name for two different values of a record. NOTES.md has the one exception that's known.
+- **Sharing.** That parts which write the same arguments leave out the same defaults.
 - **Comparing arguments.** They're compared as text, so they're first written in one standard way, and split up and joined again for defaults.
 - **Writing.** Nesting each Reader's fields, and writing the merged query with its branches and values.
 - **Accepting and refusing.** That good requests, values and fragments are accepted, and that the fragments are then added. Any refusal that isn't listed above, such as for an undeclared variable or for nesting too deeply. Which refusal is given, and what it names, apart from a cycle's chain.
@@ -167,9 +168,10 @@ Besides examples, the tests have:
 - 20,000 more with random variables, defaults and JSON values, in used, unused, dropped and shared parts.
 - Over 5,000 small lists and objects as arguments, and random deeper ones, in random spellings.
 - Every pair of mentions of one field on an interface and its two kinds, with each of those giving one of two defaults, giving none or requiring the argument.
+- 3,000 random batches for two fields whose types disagree about defaults. In these and the other random batches, a clash has to name a path at which some record has two values or shapes, unless the schema has an interface that nothing implements. Where all the parts write the same arguments, no value may be fetched twice in one shape.
 - Every way that three fragments can include each other.
 - Requests that reach one field by tens of thousands of routes, or use a large value 100,000 times, which have to finish in time.
 - Over 1,400 deep requests and views, which have to give the same results natively and under node, with stack to spare.
-- Over 100 hostile requests, on schemas of 200 and 20,000 kinds, each of which has to take under 2.5 s.
+- Over 100 hostile requests, on schemas of up to 20,000 kinds, each of which has to take under 2.5 s.
 
 It hasn't been tried against a real server.
