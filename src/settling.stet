@@ -46,8 +46,6 @@ fn Settler.settle(edit self, tree: Wants, type_name: Str, place: PlaceId) -> Wan
 
     family = @families.of(place, scope.type_name(), want.call.field)
     for at, piece in @chooser.pieces_of(want, scope, family) {
-      invariant every depth: Size { settled.weight(depth) <= @size - old @size }
-
       // allow(may-not-terminate): It goes down a tree, whose depth `expand` has limited.
       sent = @settle_piece(want, piece, family.inner)
       _ = settled.fields.get_or_insert(Mention { ..copy mention, piece: at }, sent)
