@@ -152,7 +152,7 @@ These are proved:
 The proofs rely on these jobs, which are only tested:
 - **Reading.** Parsing any text, and looking up the schema's types, kinds, arguments and defaults.
 - **Expanding.** That every field you wrote comes out, in your order, at the right place, with the right type and kinds. This includes conditions, and putting variables' values in.
-- **Clashes.** Refusing a request just when it uses one name for two different values of a record. NOTES.md has the one exception that's known.
+- **Clashes.** Refusing a request just when it uses one name for two different values of a record. NOTES.md has the one exception.
 - **Sharing.** That parts which write the same arguments leave out the same defaults.
 - **Comparing arguments.** They're compared as text, so they're first written in one standard way, and split up and joined again for defaults.
 - **Writing.** Nesting each Reader's fields, and writing the merged query with its branches and values.
