@@ -2,7 +2,7 @@
 import fieldmerge { Batch, Catalog, RequestError }
 import json { Tree }
 import random { Rng }
-import ./values { Members, Value, pick }
+import ./support/values { Members, Value, pick }
 
 type Type = named(Text) | list(Type) | non_null(Type)
 data Entry { of: Type, has_default: Bool }

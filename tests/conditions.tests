@@ -1,7 +1,7 @@
 // `@include` and `@skip`, as a caller meets them.
 import fieldmerge { Batch, RequestError }
 import json
-import ./people { sent, view }
+import ./support/people { sent, view }
 
 test "an item is dropped if either directive says so" {
   (directives, is_kept) = each(

@@ -2,10 +2,10 @@
 import fieldmerge { AnswerProblem, Batch }
 import json { Tree }
 import random { Rng }
-import ./agreement
-import ./model { Node, Run }
-import ./schemas { Schema }
-import ./values { pick }
+import ./support/generator
+import ./support/model { Node, Run }
+import ./support/schemas { Schema }
+import ./support/values { pick }
 
 type Fault = no_field | no_kind | strange_kind | bad_record | bad_list | odd_leaf | null
 
@@ -49,7 +49,7 @@ fn has_branch(nodes: [Node]) -> Bool {
 fn try_fault(seed: u64, fault: Fault) -> Size {
   var rng = random.new(seed), batch = Batch(), whole = Run {}
   schema = if seed % 2 == 0 { Schema(schemas.pets) } else { schemas.random_schema(edit rng) }
-  requesters = agreement.random_requests(schema, edit rng)
+  requesters = generator.random_requests(schema, edit rng)
     .map(((nodes, request)) => (copy nodes, batch.add(request)))
   merged = model.parse(schema, batch.query(), "Query", Map())
   world = "{seed}"

@@ -2,10 +2,10 @@
 // requests have too many fields for two spellings of one to meet often.
 import fieldmerge { Batch, Catalog, Reader }
 import random { Rng }
-import ./agreement
-import ./model { Node }
-import ./schemas { Schema }
-import ./values { pick }
+import ./support/comparing { check_clash, check_query }
+import ./support/model { Node }
+import ./support/schemas { Schema }
+import ./support/values { pick }
 
 const owners = [
   ("interface", "Pet"),
@@ -92,7 +92,7 @@ fn try_batch(schema: Schema, edit rng: Rng, spellings: [Str]) -> (Text, Size) {
     text = random_request(schema, edit rng, spellings)
     nodes = model.parse(schema, text, "Query", Map())
     request = catalog.request(text) catch :clash(path, _, _) {
-      agreement.check_clash(schema, nodes, path)
+      check_clash(schema, nodes, path)
       continue
     }
 
@@ -100,7 +100,7 @@ fn try_batch(schema: Schema, edit rng: Rng, spellings: [Str]) -> (Text, Size) {
     requesters.push((nodes, batch.add(request)))
   }
 
-  agreement.check_query(schema, batch.query(), requesters, 0, 4)
+  check_query(schema, batch.query(), requesters, 0, 4)
   (batch.query(), requesters.size)
 }
 

@@ -2,7 +2,7 @@
 import fieldmerge { Batch, Catalog }
 import json
 import random { Rng }
-import ./values { Members, Value, pick }
+import ./support/values { Members, Value, pick }
 
 // Asks twice for each of these, in two spellings. The server has to be asked once for each
 // different one, and each requester has to get the value for its own.

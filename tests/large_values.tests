@@ -1,7 +1,7 @@
 // Values that are large or deep, or are used many times.
 import fieldmerge { Batch, Catalog, Request, RequestError }
 import json { Tree }
-import ./people
+import ./support/people
 
 fn limited(text: Str, value: Tree, max_size: Size = 10_000) -> Request {
   people.catalog().request(text, max_size, json.from_members([("s", value)]))

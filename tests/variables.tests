@@ -1,7 +1,7 @@
 // Declaring and using variables, as a caller meets them.
 import fieldmerge { Batch, Catalog, RequestError, ValueProblem }
 import json
-import ./people { sent }
+import ./support/people { sent }
 
 test "a variable takes its default, and with none it's left out or is null in a list" {
   (text, query) = each(

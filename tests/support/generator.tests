@@ -1,8 +1,9 @@
-// Sends random batches through the package, and compares them with asking the model one by one.
-import fieldmerge { AnswerError, Batch, Catalog, Reader, Request }
+// Writes random requests for a schema, with fragments, and with variables if they're asked for.
+import fieldmerge { Catalog, Request }
 import json
 import random { Rng }
-import ./model { Node, Run }
+import ./comparing { check_clash }
+import ./model { Node }
 import ./schemas { Schema, record_type }
 import ./values { Members, Value, pick }
 
@@ -199,147 +200,4 @@ pub fn random_requests(
   }
 
   accepted
-}
-
-// A clash in an interface that nothing implements is refused too, though no record has it.
-pub fn check_clash(schema: Schema, nodes: [Node], path: Str) {
-  trimmed = model.without_defaults(schema, nodes)
-  expect not model.can_merge(schema, nodes, nodes)
-  expect not model.can_merge(schema, trimmed, trimmed)
-  expect model.clashes_at(schema, path.split('.').list(), nodes, nodes, ["Query"])
-    or schema.has_empty_type()
-}
-
-// Returns how many of the batch's five requests were accepted.
-fn try_batch(schema: Schema, seed: u64, has_variables: Bool = false) -> Size {
-  var rng = random.new(seed)
-  var requests = random_requests(schema, edit rng, has_variables), batch = Batch()
-  requesters = requests.map(((nodes, request)) => (copy nodes, batch.add(request)))
-  check_query(schema, batch.query(), requesters, seed, 4)
-
-  // The same Requests get other keys in another order. This batch is also sent as it grows.
-  rng.shuffle(edit requests)
-  var second = Batch(), so_far = List<(List<Node>, Reader)>()
-  for (nodes, request) in requests {
-    so_far.push((nodes, second.add(request)))
-    check_query(schema, second.query(), so_far, seed, 1)
-  }
-
-  requests.size
-}
-
-pub fn check_query(
-  schema: Schema,
-  query: Str,
-  requesters: [(List<Node>, Reader)],
-  seed: u64,
-  world_count: Size,
-) {
-  expect not query.has('$') and not query.has('@')
-  merged = model.parse(schema, query, "Query", Map())
-  expect model.can_merge(schema, merged, merged)
-    and model.are_branches_possible(schema, merged, ["Query"])
-  expect model.without_defaults(schema, merged) == merged
-  for world in 0..world_count {
-    compare_answers(schema, merged, requesters, "{seed}.{world}")
-  }
-}
-
-fn compare_answers(schema: Schema, merged: [Node], requesters: [(List<Node>, Reader)], world: Str) {
-  var together = Run {}, alone = Run {}
-  answer = json.parse(model.answer(schema, merged, "Query", world, edit together)).tree()
-  for (nodes, reader) in requesters {
-    own = model.answer(schema, nodes, "Query", world, edit alone)
-    expect reader.view(answer).json() == own
-    expect reader.view(answer, max_bytes: own.size).json() == own
-    expect reader.view(answer, max_bytes: own.size - 1) fails AnswerError {
-      problem: :too_large,
-      ..,
-    }
-  }
-
-  expect together.fetched == alone.fetched
-}
-
-test "each view is the answer that its requester would have got alone" (seed: u64) {
-  var rng = random.new(seed)
-  _ = try_batch(Schema(schemas.pets), seed)
-  _ = try_batch(schemas.random_schema(edit rng), seed)
-}
-
-test "the same holds for fixed seeds, whose requests are mostly but not all accepted" {
-  set_time_limit(120s)
-  schema = Schema(schemas.pets)
-  var accepted = 0
-  for seed in 0..1000 { accepted += try_batch(schema, u64(seed)) }
-  expect 2500 < accepted < 4750
-}
-
-test "the same holds for a thousand random schemas" {
-  set_time_limit(120s)
-  var rng = random.new(0), accepted = 0
-  for seed in 0..1000 {
-    accepted += try_batch(schemas.random_schema(edit rng), u64(seed))
-  }
-
-  expect 2500 < accepted < 4750
-}
-
-test "with variables and directives, it's the answer to what would have been written" (seed: u64) {
-  var rng = random.new(seed)
-  _ = try_batch(Schema(schemas.pets), seed, has_variables: true)
-  _ = try_batch(schemas.random_schema(edit rng), seed, has_variables: true)
-}
-
-test "that holds for a thousand fixed seeds, half of them on random schemas" {
-  set_time_limit(120s)
-  var rng = random.new(1), accepted = 0
-  for seed in 0..1000 {
-    schema = if seed % 2 == 0 { Schema(schemas.pets) } else { schemas.random_schema(edit rng) }
-    accepted += try_batch(schema, u64(seed), has_variables: true)
-  }
-
-  expect 2500 < accepted < 4750
-}
-
-// Returns each way to ask a pet for `f`, with an argument or without, in a branch or not.
-fn mentions(schema: Schema, subfield: Str) -> List<Text> {
-  var all = List<Text>()
-  for on in ["Pet", "Dog", "Cat"] {
-    for arguments in ["", "(n: 0)", "(n: 1)"] {
-      if arguments.is_empty() and schema.needs_argument.has((on, "f")) { continue }
-      all.push("... on {on} \{ f{arguments} \{ {subfield} } }")
-    }
-  }
-
-  all
-}
-
-// Random requests seldom have one name for a field in two types that disagree about its default.
-test "it holds for any two mentions of a field, whatever defaults its types give" {
-  choices = ["Json", "Json!", "Json!=0", "Json!=1"]
-  schema = Schema("""
-    scalar Json
-    type Query \{ pets:[Pet!]! a:ID b:ID }
-    interface Pet \{ f(n:{each(choices)}):Query! }
-    type Dog implements Pet \{ f(n:{each(choices)}):Query! }
-    type Cat implements Pet \{ f(n:{each(choices)}):Query! }
-    """)
-
-  catalog = Catalog(schema.text)
-  for first in mentions(schema, "a") {
-    for second in mentions(schema, "b") {
-      text = "\{ pets \{ {first} {second} } }"
-      nodes = model.parse(schema, text, "Query", Map())
-      request = catalog.request(text) catch :clash(path, _, _) {
-        check_clash(schema, nodes, path)
-        continue
-      }
-
-      var batch = Batch()
-      reader = batch.add(request)
-      expect not model.is_ambiguous(schema, nodes, "Query")
-      check_query(schema, batch.query(), [(nodes, reader)], 0, 8)
-    }
-  }
 }

@@ -1,0 +1,108 @@
+// Sends random batches through the package, and compares them with asking the model one by one.
+import fieldmerge { Batch, Catalog, Reader }
+import random
+import ./support/comparing { check_clash, check_query }
+import ./support/generator { random_requests }
+import ./support/model { Node }
+import ./support/schemas { Schema }
+
+// Returns how many of the batch's five requests were accepted.
+fn try_batch(schema: Schema, seed: u64, has_variables: Bool = false) -> Size {
+  var rng = random.new(seed)
+  var requests = random_requests(schema, edit rng, has_variables), batch = Batch()
+  requesters = requests.map(((nodes, request)) => (copy nodes, batch.add(request)))
+  check_query(schema, batch.query(), requesters, seed, 4)
+
+  // The same Requests get other keys in another order. This batch is also sent as it grows.
+  rng.shuffle(edit requests)
+  var second = Batch(), so_far = List<(List<Node>, Reader)>()
+  for (nodes, request) in requests {
+    so_far.push((nodes, second.add(request)))
+    check_query(schema, second.query(), so_far, seed, 1)
+  }
+
+  requests.size
+}
+
+test "each view is the answer that its requester would have got alone" (seed: u64) {
+  var rng = random.new(seed)
+  _ = try_batch(Schema(schemas.pets), seed)
+  _ = try_batch(schemas.random_schema(edit rng), seed)
+}
+
+test "the same holds for fixed seeds, whose requests are mostly but not all accepted" {
+  set_time_limit(120s)
+  schema = Schema(schemas.pets)
+  var accepted = 0
+  for seed in 0..1000 { accepted += try_batch(schema, u64(seed)) }
+  expect 2500 < accepted < 4750
+}
+
+test "the same holds for a thousand random schemas" {
+  set_time_limit(120s)
+  var rng = random.new(0), accepted = 0
+  for seed in 0..1000 {
+    accepted += try_batch(schemas.random_schema(edit rng), u64(seed))
+  }
+
+  expect 2500 < accepted < 4750
+}
+
+test "with variables and directives, it's the answer to what would have been written" (seed: u64) {
+  var rng = random.new(seed)
+  _ = try_batch(Schema(schemas.pets), seed, has_variables: true)
+  _ = try_batch(schemas.random_schema(edit rng), seed, has_variables: true)
+}
+
+test "that holds for a thousand fixed seeds, half of them on random schemas" {
+  set_time_limit(120s)
+  var rng = random.new(1), accepted = 0
+  for seed in 0..1000 {
+    schema = if seed % 2 == 0 { Schema(schemas.pets) } else { schemas.random_schema(edit rng) }
+    accepted += try_batch(schema, u64(seed), has_variables: true)
+  }
+
+  expect 2500 < accepted < 4750
+}
+
+// Returns each way to ask a pet for `f`, with an argument or without, in a branch or not.
+fn mentions(schema: Schema, subfield: Str) -> List<Text> {
+  var all = List<Text>()
+  for on in ["Pet", "Dog", "Cat"] {
+    for arguments in ["", "(n: 0)", "(n: 1)"] {
+      if arguments.is_empty() and schema.needs_argument.has((on, "f")) { continue }
+      all.push("... on {on} \{ f{arguments} \{ {subfield} } }")
+    }
+  }
+
+  all
+}
+
+// Random requests seldom have one name for a field in two types that disagree about its default.
+test "it holds for any two mentions of a field, whatever defaults its types give" {
+  choices = ["Json", "Json!", "Json!=0", "Json!=1"]
+  schema = Schema("""
+    scalar Json
+    type Query \{ pets:[Pet!]! a:ID b:ID }
+    interface Pet \{ f(n:{each(choices)}):Query! }
+    type Dog implements Pet \{ f(n:{each(choices)}):Query! }
+    type Cat implements Pet \{ f(n:{each(choices)}):Query! }
+    """)
+
+  catalog = Catalog(schema.text)
+  for first in mentions(schema, "a") {
+    for second in mentions(schema, "b") {
+      text = "\{ pets \{ {first} {second} } }"
+      nodes = model.parse(schema, text, "Query", Map())
+      request = catalog.request(text) catch :clash(path, _, _) {
+        check_clash(schema, nodes, path)
+        continue
+      }
+
+      var batch = Batch()
+      reader = batch.add(request)
+      expect not model.is_ambiguous(schema, nodes, "Query")
+      check_query(schema, batch.query(), [(nodes, reader)], 0, 8)
+    }
+  }
+}
