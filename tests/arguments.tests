@@ -1,38 +1,31 @@
 // Arguments that the schema allows and rules out, as a caller meets them.
 import fieldmerge { Batch, Catalog, RequestError }
+import ./support/calling { refusal, sent }
 
-const people = `
-  scalar Json
-  enum Order { NEW }
-  extend enum Order { OLD }
-  input Filter { tag: String!, limit: Int! = 10 }
-  extend input Filter { any: [Filter!] }
-  interface Named { name(max: Int! = 20): String }
-  type User implements Named {
-    name(max: Int!, upper: Boolean): String
-    photo(size: Int, scale: Float): String
-    posts(order: Order, where: Filter, ids: [ID!], extra: Json): [String]
-  }
-  type Robot { serial(full: Boolean): String }
-  type Query { me: User, named: Named, user(id: ID!): User }
-  `
-
-fn sent(text: Str, schema: Str = people) -> Text {
-  var batch = Batch()
-  _ = batch.add(Catalog(schema).request(text))
-  batch.query()
+fn users() -> Catalog {
+  Catalog(`
+    scalar Json
+    enum Order { NEW }
+    extend enum Order { OLD }
+    input Filter { tag: String!, limit: Int! = 10 }
+    extend input Filter { any: [Filter!] }
+    interface Named { name(max: Int! = 20): String }
+    type User implements Named {
+      name(max: Int!, upper: Boolean): String
+      photo(size: Int, scale: Float): String
+      posts(order: Order, where: Filter, ids: [ID!], extra: Json): [String]
+    }
+    type Robot { serial(full: Boolean): String }
+    type Query { me: User, named: Named, user(id: ID!): User }
+    `)
 }
 
-fn expect_sent_as_written(text: Str, schema: Str = people) { expect sent(text, schema) == text }
+fn expect_sent_as_written(catalog: Catalog, text: Str) { expect sent(catalog, text) == text }
 
 fn in_me(field: Str) -> Text { "\{ me \{ {field} } }" }
 
-fn refusal(text: Str) -> Text {
-  sent(text) catch RequestError(error) { "{error}" }
-}
-
 test "one part's bad argument is refused, and the others still merge" {
-  catalog = Catalog(people)
+  catalog = users()
   var batch = Batch()
   _ = batch.add(catalog.request(`{ me { photo(size: 32) } }`))
   expect catalog.request(`{ me { photo(sise: 64) } }`) fails :unknown_argument(
@@ -44,19 +37,24 @@ test "one part's bad argument is refused, and the others still merge" {
   expect batch.query() == `{ me { photo(size: 32) photo_2: photo(size: 512) } }`
 }
 
-expect sent(`{ me { __typename(a: 1) } }`) fails :unknown_argument("User", "__typename", "a")
-expect sent(`{ user { photo } }`) fails :missing_argument("Query", "user", "id")
+expect sent(users(), `{ me { __typename(a: 1) } }`) fails :unknown_argument(
+  "User",
+  "__typename",
+  "a",
+)
+
+expect sent(users(), `{ user { photo } }`) fails :missing_argument("Query", "user", "id")
 
 test "an ID is a string or a whole number, and the two aren't equal" {
   id = each("null", "1.5", "1.0", "1e2", "true", "A", "[7]")
-  expect sent("\{ user(id: {id}) \{ photo } }") fails :unfitting_argument(
+  expect sent(users(), "\{ user(id: {id}) \{ photo } }") fails :unfitting_argument(
     "Query",
     "user",
     "id",
     "ID!",
   )
 
-  catalog = Catalog(people)
+  catalog = users()
   var batch = Batch()
   _ = batch.add(catalog.request(`{ user(id: 7) { photo } }`))
   _ = batch.add(catalog.request(`{ user(id: "7") { photo } }`))
@@ -65,7 +63,7 @@ test "an ID is a string or a whole number, and the two aren't equal" {
 
 test "an Int is a whole number of 32 bits" {
   size = each("2147483648", "-2147483649", "18446744073709551617", "1.0", "1e2", `"32"`, "[32]")
-  expect sent(in_me("photo(size: {size})")) fails :unfitting_argument(
+  expect sent(users(), in_me("photo(size: {size})")) fails :unfitting_argument(
     "User",
     "photo",
     "size",
@@ -88,13 +86,13 @@ test "arguments that fit are sent unchanged" {
     `posts(where: {any: {tag: "b"}, tag: "a"})`,
   )
 
-  expect_sent_as_written(in_me(field))
+  expect_sent_as_written(users(), in_me(field))
 }
 
 test "they may be given in any order" {
-  expect sent(in_me("photo(size: -2147483648, scale: 2)"))
+  expect sent(users(), in_me("photo(size: -2147483648, scale: 2)"))
     == in_me("photo(scale: 2, size: -2147483648)")
-  expect sent(in_me(`posts(where: {tag: "a", any: {tag: "b"}})`))
+  expect sent(users(), in_me(`posts(where: {tag: "a", any: {tag: "b"}})`))
     == in_me(`posts(where: {any: {tag: "b"}, tag: "a"})`)
 }
 
@@ -111,15 +109,20 @@ test "a value that doesn't fit is refused with its path and the type that's expe
     (`where: {tag: "a", any: {tag: b}}`, "where.any.tag", "String!"),
   )
 
-  expect sent(in_me("posts({given})")) fails :unfitting_argument("User", "posts", at, type_name)
+  expect sent(users(), in_me("posts({given})")) fails :unfitting_argument(
+    "User",
+    "posts",
+    at,
+    type_name,
+  )
     and at == path
     and type_name == expected
 }
 
 test "an object's members have to be declared, and given if they're required" {
   text = in_me(`posts(where: {tag: "a", any: [{tag: "b"}, {limit: 1}]})`)
-  expect sent(text) fails :missing_argument("User", "posts", "where.any[1].tag")
-  expect sent(in_me(`posts(where: {tag: "a", top: 1})`)) fails :unknown_argument(
+  expect sent(users(), text) fails :missing_argument("User", "posts", "where.any[1].tag")
+  expect sent(users(), in_me(`posts(where: {tag: "a", top: 1})`)) fails :unknown_argument(
     "User",
     "posts",
     "where.top",
@@ -127,17 +130,17 @@ test "an object's members have to be declared, and given if they're required" {
 }
 
 test "a single item can stand for a list at any level" {
-  schema = `scalar Json type Query { f(grid: [[Int!]!]!, all: [Json!]): Int }`
+  catalog = Catalog(`scalar Json type Query { f(grid: [[Int!]!]!, all: [Json!]): Int }`)
   grid = each("1", "[1, 2]", "[[1], 2, []]")
-  expect_sent_as_written("\{ f(all: [[null]], grid: {grid}) }", schema)
-  expect sent(`{ f(grid: [[[1]]]) }`, schema) fails :unfitting_argument(_, _, "grid[0][0]", "Int!")
-  expect sent(`{ f(grid: [1, null]) }`, schema) fails :unfitting_argument(
+  expect_sent_as_written(catalog, "\{ f(all: [[null]], grid: {grid}) }")
+  expect sent(catalog, `{ f(grid: [[[1]]]) }`) fails :unfitting_argument(_, _, "grid[0][0]", "Int!")
+  expect sent(catalog, `{ f(grid: [1, null]) }`) fails :unfitting_argument(
     _,
     _,
     "grid[1]",
     "[Int!]!",
   )
-  expect sent(`{ f(grid: 1, all: [null]) }`, schema) fails :unfitting_argument(
+  expect sent(catalog, `{ f(grid: 1, all: [null]) }`) fails :unfitting_argument(
     _,
     _,
     "all[0]",
@@ -147,35 +150,41 @@ test "a single item can stand for a list at any level" {
 
 test "a type that isn't declared, or is a record, takes any value but null" {
   place = each("", "type Place", "interface Place", "union Place", `scalar Place { y: Int! }`)
-  schema = "type Query \{ find(at: Place!): Int } {place}"
-  expect_sent_as_written(`{ find(at: {x: 1}) }`, schema)
-  expect sent(`{ find(at: null) }`, schema) fails :unfitting_argument(
+  catalog = Catalog("type Query \{ find(at: Place!): Int } {place}")
+  expect_sent_as_written(catalog, `{ find(at: {x: 1}) }`)
+  expect sent(catalog, `{ find(at: null) }`) fails :unfitting_argument(
     "Query",
     "find",
     "at",
     "Place!",
   )
-  expect sent(`{ find }`, schema) fails :missing_argument("Query", "find", "at")
+  expect sent(catalog, `{ find }`) fails :missing_argument("Query", "find", "at")
 }
 
 test "a built-in scalar keeps its rule unless its name is declared as something else" {
-  schema = `scalar Int enum ID { A } type String type Query { f(n: Int, id: ID, s: String): Int }`
-  expect_sent_as_written(`{ f(id: A, n: 1, s: 1) }`, schema)
-  expect sent(`{ f(n: A) }`, schema) fails :unfitting_argument(_, _, "n", "Int")
-  expect sent(`{ f(id: 1) }`, schema) fails :unfitting_argument(_, _, "id", "ID")
+  catalog =
+    Catalog(`scalar Int enum ID { A } type String type Query { f(n: Int, id: ID, s: String): Int }`)
+  expect_sent_as_written(catalog, `{ f(id: A, n: 1, s: 1) }`)
+  expect sent(catalog, `{ f(n: A) }`) fails :unfitting_argument(_, _, "n", "Int")
+  expect sent(catalog, `{ f(id: 1) }`) fails :unfitting_argument(_, _, "id", "ID")
 }
 
 test "a schema still loads if an argument has no type, or two" {
-  schema = `input In { bare } type Query { f(bare, in: In, twice: Int!, twice: String): Int }`
-  expect_sent_as_written(`{ f(bare: [null], in: {bare: 1}, twice: "a") }`, schema)
-  expect sent(`{ f }`, schema) fails :missing_argument("Query", "f", "twice")
+  catalog =
+    Catalog(`input In { bare } type Query { f(bare, in: In, twice: Int!, twice: String): Int }`)
+  expect_sent_as_written(catalog, `{ f(bare: [null], in: {bare: 1}, twice: "a") }`)
+  expect sent(catalog, `{ f }`) fails :missing_argument("Query", "f", "twice")
 }
 
 test "a field is judged in the type that it's written on" {
-  expect_sent_as_written(`{ me { ... on Named { name } } }`)
-  expect sent(`{ me { name } }`) fails :missing_argument("User", "name", "max")
-  expect sent(`{ named { name(upper: true) } }`) fails :unknown_argument("Named", "name", "upper")
-  expect sent(`{ me { ... on Named { n: name(upper: true) } } }`) fails :unknown_argument(
+  expect_sent_as_written(users(), `{ me { ... on Named { name } } }`)
+  expect sent(users(), `{ me { name } }`) fails :missing_argument("User", "name", "max")
+  expect sent(users(), `{ named { name(upper: true) } }`) fails :unknown_argument(
+    "Named",
+    "name",
+    "upper",
+  )
+  expect sent(users(), `{ me { ... on Named { n: name(upper: true) } } }`) fails :unknown_argument(
     "Named",
     "name",
     "upper",
@@ -183,7 +192,7 @@ test "a field is judged in the type that it's written on" {
 }
 
 test "shared fragments with a bad argument are refused together" {
-  var catalog = Catalog(people)
+  var catalog = users()
   text = `fragment A on User { photo } fragment B on User { photo(sise: 1) }`
   expect catalog.add_fragments(text) fails :unknown_argument("User", "photo", "sise")
   expect catalog.request(`{ me { ...A } }`) fails :unknown_fragment("A")
@@ -191,17 +200,17 @@ test "shared fragments with a bad argument are refused together" {
 
 test "an unused fragment's arguments are checked" {
   text = `{ me { photo } } fragment A on User { name }`
-  expect sent(text) fails :missing_argument("User", "name", "max")
+  expect sent(users(), text) fails :missing_argument("User", "name", "max")
 }
 
 test "so are an impossible branch's" {
   text = `{ me { photo ... on Robot { serial(full: 1) } } }`
-  expect sent(text) fails :unfitting_argument("Robot", "serial", "full", "Boolean")
+  expect sent(users(), text) fails :unfitting_argument("Robot", "serial", "full", "Boolean")
 }
 
 test refusal {
-  `{ me { posts(where: {tag: "a", limit: null}) } }` => "the argument `where.limit` of `User.posts` doesn't fit `Int!`"
-  `{ user(id: 1.5) { photo } }`                      => "the argument `id` of `Query.user` doesn't fit `ID!`"
-  `{ me { photo(sise: 64) } }`                       => "`User.photo` has no argument `sise`"
-  `{ user { photo } }`                               => "`Query.user` is missing the argument `id`"
+  users(), `{ me { posts(where: {tag: "a", limit: null}) } }` => "the argument `where.limit` of `User.posts` doesn't fit `Int!`"
+  users(), `{ user(id: 1.5) { photo } }`                      => "the argument `id` of `Query.user` doesn't fit `ID!`"
+  users(), `{ me { photo(sise: 64) } }`                       => "`User.photo` has no argument `sise`"
+  users(), `{ user { photo } }`                               => "`Query.user` is missing the argument `id`"
 }

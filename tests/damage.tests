@@ -48,7 +48,7 @@ fn has_branch(nodes: [Node]) -> Bool {
 // Returns how many requesters were refused.
 fn try_fault(seed: u64, fault: Fault) -> Size {
   var rng = random.new(seed), batch = Batch(), whole = Run {}
-  schema = if seed % 2 == 0 { Schema(schemas.pets) } else { schemas.random_schema(edit rng) }
+  schema = if seed % 2 == 0 { Schema(schemas.handwritten) } else { schemas.random_schema(edit rng) }
   requesters = generator.random_requests(schema, edit rng)
     .map(((nodes, request)) => (copy nodes, batch.add(request)))
   merged = model.parse(schema, batch.query(), "Query", Map())

@@ -1,6 +1,7 @@
 // Arguments that spell out their defaults, as a caller meets them.
 import fieldmerge { Batch, Catalog, RequestError }
 import json
+import ./support/calling { exchange, sent }
 
 fn blog() -> Catalog {
   var catalog = Catalog(`
@@ -20,20 +21,6 @@ fn blog() -> Catalog {
     fragment Usual on User { photo(size: 64) }
     `)
   catalog
-}
-
-fn sent(text: Str, values: Str = `{}`, catalog: Catalog = blog()) -> Text {
-  var batch = Batch()
-  _ = batch.add(catalog.request(text, values: json.parse(values).tree()))
-  batch.query()
-}
-
-// Returns the merged query, and then each part's view of the answer.
-fn exchange(catalog: Catalog, texts: [Str], answer: Str) -> List<Text> {
-  var batch = Batch()
-  readers = texts.map(text => batch.add(catalog.request(text)))
-  tree = json.parse(answer).tree()
-  [batch.query()] + readers.map(reader => reader.view(tree).json())
 }
 
 test "two parts that differ only in spelling out defaults share one fetch" {
@@ -61,8 +48,8 @@ test "fields merge or clash by the arguments that remain" {
 
 test "a default may come from a variable" {
   text = `query ($size: Int = 64) { me { ...Badge } }`
-  expect sent(text, each(`{}`, `{"size": 64}`)) == `{ me { name photo } }`
-  expect sent(text, `{"size": null}`) == `{ me { name photo(size: null) } }`
+  expect sent(blog(), text, each(`{}`, `{"size": 64}`)) == `{ me { name photo } }`
+  expect sent(blog(), text, `{"size": null}`) == `{ me { name photo(size: null) } }`
 }
 
 test "so may its parts, and an enum's value" {
@@ -71,7 +58,7 @@ test "so may its parts, and an enum's value" {
       me { posts(where: $f, order: $o) { title } posts(where: {tag: "all", limit: $n}) { body } }
     }
     `
-  expect sent(text, `{"f": {"limit": 10, "tag": "all"}, "n": 10, "o": "NEW"}`)
+  expect sent(blog(), text, `{"f": {"limit": 10, "tag": "all"}, "n": 10, "o": "NEW"}`)
     == `{ me { posts { title body } } }`
 }
 
@@ -83,12 +70,12 @@ test "it's left out in a branch or a fragment, own or shared" {
     `{ me { ...Usual } }`,
   )
 
-  expect sent(text) == `{ me { photo } }`
+  expect sent(blog(), text) == `{ me { photo } }`
 }
 
 test "a whole argument is compared with its default, as it would be with another argument" {
-  expect sent(`{ me { bio(lang: "\u0065n", ratio: 1.0, cut: null) } }`) == `{ me { bio } }`
-  expect sent(`{ me { posts(where: {limit: 10, tag: "all"}) { title } } }`)
+  expect sent(blog(), `{ me { bio(lang: "\u0065n", ratio: 1.0, cut: null) } }`) == `{ me { bio } }`
+  expect sent(blog(), `{ me { posts(where: {limit: 10, tag: "all"}) { title } } }`)
     == `{ me { posts { title } } }`
 
   text = each(
@@ -98,7 +85,7 @@ test "a whole argument is compared with its default, as it would be with another
     `{ me { posts(where: {tag: "all"}) { title } } }`,
   )
 
-  expect sent(text) == text
+  expect sent(blog(), text) == text
 }
 
 test "one request may use one name for both forms" {
@@ -109,7 +96,7 @@ test "one request may use one name for both forms" {
   ) == [`{ me { photo name } }`, `{"me":{"photo":"p","name":"Ann"}}`]
 
   first = each("photo", "photo(size: 64)")
-  expect sent("\{ me \{ {first} photo(size: 32) } }") fails :clash(
+  expect sent(blog(), "\{ me \{ {first} photo(size: 32) } }") fails :clash(
     "me.photo",
     "photo",
     "photo(size: 32)",
@@ -117,15 +104,16 @@ test "one request may use one name for both forms" {
 }
 
 test "a misspelling is refused though its variable has no value" {
-  expect sent(`query ($n: Int) { me { photo(sise: $n) } }`) fails :unknown_argument(
+  expect sent(blog(), `query ($n: Int) { me { photo(sise: $n) } }`) fails :unknown_argument(
     "User",
     "photo",
     "sise",
   )
   expect sent(
-    `query ($n: Int) { me { posts(where: {limt: $n}) { title } } }`
+    blog(),
+    `query ($n: Int) { me { posts(where: {limt: $n}) { title } } }`,
   ) fails :unknown_argument("User", "posts", "where.limt")
-  expect sent(`query ($n: Int) { me { photo(size: $n) } }`) == `{ me { photo } }`
+  expect sent(blog(), `query ($n: Int) { me { photo(size: $n) } }`) == `{ me { photo } }`
 }
 
 test "an argument that spells out its default is still checked" {
@@ -137,13 +125,13 @@ test "it still counts against max_size" {
   long = json.quote("x".repeat(1000))
   catalog = Catalog("type Query \{ f(s: String = {long}): Int }")
   text = each("\{ f(s: {long}) }", "query ($s: String = {long}) \{ f(s: $s) }")
-  expect sent(text, catalog: catalog) == `{ f }`
+  expect sent(catalog, text) == `{ f }`
   expect catalog.request(text, max_size: 11) succeeds
   expect catalog.request(text, max_size: 10) fails :too_large(10)
 }
 
 // The kinds agree with Pet about `round` and `age`, but not all do about `size` and `n`.
-fn pets() -> Catalog {
+fn mixed_defaults() -> Catalog {
   Catalog(`
     type Query { pet: Pet, dog: Dog, fish: Fish }
     interface Pet {
@@ -162,22 +150,20 @@ fn pets() -> Catalog {
     `)
 }
 
-fn sent_for_pets(text: Str) -> Text { sent(text, catalog: pets()) }
-
-test sent_for_pets {
-  `{ pet { photo(size: 32, round: false) } }`        => `{ pet { photo(size: 32) } }`
-  `{ pet { photo(size: 64) } }`                      => `{ pet { photo(size: 64) } }`
-  `{ pet { friend(n: 1) { age(in: 1) } } }`          => `{ pet { friend(n: 1) { age(in: 1) } } }`
-  `{ dog { ... on Pet { photo(size: 32) } } }`       => `{ dog { photo(size: 32) } }`
-  `{ dog { ... on Pet { photo(size: 64) } } }`       => `{ dog { photo } }`
-  `{ fish { ... on Pet { photo(size: 32) } } }`      => `{ fish { ... on Pet { photo(size: 32) } } }`
-  `{ pet { ... on Calm { photo(size: 32) } } }`      => `{ pet { __typename ... on Cat { photo(size: 32) } } }`
-  `{ pet { photo ... on Dog { photo(size: 64) } } }` => `{ pet { __typename photo } }`
+test sent {
+  mixed_defaults(), `{ pet { photo(size: 32, round: false) } }`        => `{ pet { photo(size: 32) } }`
+  mixed_defaults(), `{ pet { photo(size: 64) } }`                      => `{ pet { photo(size: 64) } }`
+  mixed_defaults(), `{ pet { friend(n: 1) { age(in: 1) } } }`          => `{ pet { friend(n: 1) { age(in: 1) } } }`
+  mixed_defaults(), `{ dog { ... on Pet { photo(size: 32) } } }`       => `{ dog { photo(size: 32) } }`
+  mixed_defaults(), `{ dog { ... on Pet { photo(size: 64) } } }`       => `{ dog { photo } }`
+  mixed_defaults(), `{ fish { ... on Pet { photo(size: 32) } } }`      => `{ fish { ... on Pet { photo(size: 32) } } }`
+  mixed_defaults(), `{ pet { ... on Calm { photo(size: 32) } } }`      => `{ pet { __typename ... on Cat { photo(size: 32) } } }`
+  mixed_defaults(), `{ pet { photo ... on Dog { photo(size: 64) } } }` => `{ pet { __typename photo } }`
 }
 
 test "branches keep a default that a field outside them would have to send" {
   text = `{ pet { ... on Dog { photo(size: 64, round: false) } ... on Cat { photo(size: 64) } } }`
-  expect sent_for_pets(text)
+  expect sent(mixed_defaults(), text)
     == `{ pet { __typename ... on Dog { photo(size: 64) } ... on Cat { photo(size: 64) } } }`
 }
 
@@ -188,8 +174,8 @@ test "fields that are written alike don't clash when only one could lose a defau
       dog { photo photo(size: 64) }
     }
     `
-  expect sent_for_pets(text) == `{ pet { __typename photo(size: 64) } dog { photo } }`
-  expect sent_for_pets(text.replace("dog \{", "dog \{ age: photo age")) fails :clash(
+  expect sent(mixed_defaults(), text) == `{ pet { __typename photo(size: 64) } dog { photo } }`
+  expect sent(mixed_defaults(), text.replace("dog \{", "dog \{ age: photo age")) fails :clash(
     "dog.age",
     _,
     _,
@@ -199,7 +185,7 @@ test "fields that are written alike don't clash when only one could lose a defau
 test "nor do records, which are still fetched in one piece" {
   text = `{ pet { friend(n: 1) { age } ... on Cat { friend(n: 1) { photo(size: 32) } } } }`
   answer = `{"pet":{"__typename":"Cat","friend":{"age":"3","photo":"p"}}}`
-  expect exchange(pets(), [text], answer) == [
+  expect exchange(mixed_defaults(), [text], answer) == [
     `{ pet { __typename friend(n: 1) { age } ... on Cat { friend(n: 1) { photo(size: 32) } } } }`,
     `{"pet":{"friend":{"age":"3","photo":"p"}}}`,
   ]
@@ -213,7 +199,7 @@ test "fragments that each include the next under both forms stay cheap" {
   })
 
   text = `{ ...F0 } fragment F40 on Query { id } ` + chain.join(" ")
-  expect sent(text, catalog: catalog) == `{ next `.repeat(40) + `{ id }` + " }".repeat(40)
+  expect sent(catalog, text) == `{ next `.repeat(40) + `{ id }` + " }".repeat(40)
 }
 
 // Going through the kinds at each use would take minutes.
@@ -225,11 +211,11 @@ test "a default is found in time on an interface with many kinds" {
       + "{kinds} type Last implements I \{ f(n: Int = {last}): ID }"
   )
   text = "\{ it \{ {"f(n: 1) ".repeat(100_000)}} }"
-  expect sent(text, catalog: catalog) == "\{ it \{ {field} } }"
+  expect sent(catalog, text) == "\{ it \{ {field} } }"
 }
 
 test "the deepest request can be expanded a second time" {
   outer = `{ pet ` + `{ friend `.repeat(996) + "HERE" + " }".repeat(997)
   text = outer.replace("HERE", `{ photo(size: 64) ... on Dog { photo(size: 64) } }`)
-  expect sent_for_pets(text) == outer.replace("HERE", `{ __typename photo(size: 64) }`)
+  expect sent(mixed_defaults(), text) == outer.replace("HERE", `{ __typename photo(size: 64) }`)
 }

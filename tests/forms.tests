@@ -1,22 +1,15 @@
 // Fields whose types disagree about a default, so that two spellings may or may not be one value.
 import fieldmerge { Batch, Catalog, RequestError }
 import json
+import ./support/calling { exchange, sent }
 
-fn pets() -> Catalog {
+fn cat_differs() -> Catalog {
   Catalog(`
     type Query { pet: Pet, pets: [Pet], dog: Dog }
     interface Pet { name: String, photo(size: Int = 64): String }
     type Dog implements Pet { name: String, photo(size: Int = 64): String }
     type Cat implements Pet { name: String, photo(size: Int = 128): String }
     `)
-}
-
-// Returns the merged query, and then each part's view of the answer.
-fn exchange(texts: [Str], answer: Str, catalog: Catalog = pets()) -> List<Text> {
-  var batch = Batch()
-  readers = texts.map(text => batch.add(catalog.request(text)))
-  tree = json.parse(answer).tree()
-  [batch.query()] + readers.map(reader => reader.view(tree).json())
 }
 
 const pet_line = `pet { photo(size: 64) ... on Dog { photo(size: 64) } }`
@@ -38,14 +31,15 @@ test "two fields that are each accepted alone are accepted together" {
     `
 
   (first, second) = each((pet, all), (all, pet))
-  expect exchange(["\{ {first.0} {second.0} }"], answer)
+  expect exchange(cat_differs(), ["\{ {first.0} {second.0} }"], answer)
     == ["\{ {first.1} {second.1} }", "\{{first.2},{second.2}}"]
 }
 
 test "the clash that's reported is the real one" {
-  expect pets().request("\{ {pets_line} dog \{ x: name x: photo } }") fails RequestError(error)
-    and "{error}" == "`dog.x` names both `name` and `photo`, so one needs another alias"
-  expect pets().request(`{ pet { photo photo(size: 64) } }`) fails :clash(
+  expect cat_differs().request("\{ {pets_line} dog \{ x: name x: photo } }") fails RequestError(
+    error
+  ) and "{error}" == "`dog.x` names both `name` and `photo`, so one needs another alias"
+  expect cat_differs().request(`{ pet { photo photo(size: 64) } }`) fails :clash(
     "pet.photo",
     "photo",
     "photo(size: 64)",
@@ -55,6 +49,7 @@ test "the clash that's reported is the real one" {
 test "one name may have both forms, if no kind that's asked for both can tell them apart" {
   both = each(`... on Dog { photo }`, `... on Dog { photo photo(size: 64) }`)
   expect exchange(
+    cat_differs(),
     ["\{ pet \{ photo(size: 64) {both} } }"],
     `{"pet":{"__typename":"Dog","photo":"p"}}`,
   ) == [`{ pet { __typename photo(size: 64) } }`, `{"pet":{"photo":"p"}}`]
@@ -83,7 +78,7 @@ test "a record is fetched in one piece, kind by kind, when no one spelling suits
     ]}
     `
 
-  expect exchange([text], answer, workers()) == [
+  expect exchange(workers(), [text], answer) == [
     `{ all { __typename ... on Pet { friend(n: 1) { id } } ... on Dog { friend(n: 1) { age } } `
       + `... on Robot { friend_2: friend { age } } } }`,
     `{"all":[{"friend":{"id":1,"age":2}},{"friend":{"age":3}}]}`,
@@ -93,7 +88,7 @@ test "a record is fetched in one piece, kind by kind, when no one spelling suits
 test "so it is when one of its types lacks the argument, and a kind narrows it" {
   text = `{ all { ... on Pet { boss(n: 1) { id } } ... on Plain { boss { ... on Cat { age } } } } }`
   answer = `{"all": [{"__typename": "Dog", "boss": {"id": 1}}]}`
-  expect exchange([text], answer, workers()) == [
+  expect exchange(workers(), [text], answer) == [
     `{ all { __typename ... on Dog { boss(n: 1) { ... on Pet { id } } } ... on Cat { boss(n: 1) { id } } `
       + `... on Horse { boss_2: boss { __typename ... on Cat { age } } } } }`,
     `{"all":[{"boss":{"id":1}}]}`,
@@ -149,17 +144,18 @@ test "two parts that write the very same arguments share one fetch, in either or
   )
 
   answer = "\{\"pet\":\{\"__typename\":\"{kind}\",\"photo\":\"p\"}}"
-  expect exchange([first.0, second.0], answer) == [query, first.1, second.1]
+  expect exchange(cat_differs(), [first.0, second.0], answer) == [query, first.1, second.1]
 }
 
 test "the two forms still share one fetch where only a dog can be" {
   view = `{"dog":{"photo":"p"}}`
-  expect exchange([`{ dog { photo(size: 64) } }`, `{ dog { photo } }`], view)
+  expect exchange(cat_differs(), [`{ dog { photo(size: 64) } }`, `{ dog { photo } }`], view)
     == [`{ dog { photo } }`, view, view]
 }
 
-fn sent(text: Str) -> Text {
-  catalog = Catalog(`
+// Only a cat disagrees with Pet, and some places have no cats.
+fn tame_and_wild() -> Catalog {
+  Catalog(`
     type Query { pet: Pet, dog: Dog, tame: Tame, found: Found }
     union Found = Dog | Post
     interface Pet { photo(size: Int = 64): ID, friend: Pet }
@@ -169,10 +165,6 @@ fn sent(text: Str) -> Text {
     type Cat implements Pet { photo(size: Int = 128): ID, friend: Pet }
     type Post { photo(size: Int = 512): ID }
     `)
-
-  var batch = Batch()
-  _ = batch.add(catalog.request(text))
-  batch.query()
 }
 
 test "a default is still left out where no part could ask a kind that disagrees" {
@@ -185,11 +177,11 @@ test "a default is still left out where no part could ask a kind that disagrees"
     ),
   )
 
-  expect sent(text) == query
+  expect sent(tame_and_wild(), text) == query
 }
 
 test "it's sent where another part could ask that of the same record, as a wider type" {
-  expect sent(`{ pet { ... on Dog { friend { photo(size: 64) } } } }`)
+  expect sent(tame_and_wild(), `{ pet { ... on Dog { friend { photo(size: 64) } } } }`)
     == `{ pet { __typename ... on Dog { friend { photo(size: 64) } } } }`
 }
 
@@ -206,7 +198,7 @@ test "a type that doesn't have an argument doesn't disagree about its default" {
 
   texts = [`{ pet { ... on Dog { photo(size: 64) } } }`, `{ pet { ... on Dog { photo } } }`]
   view = `{"pet":{"photo":"p"}}`
-  expect exchange(texts, `{"pet":{"__typename":"Dog","photo":"p"}}`, catalog)
+  expect exchange(catalog, texts, `{"pet":{"__typename":"Dog","photo":"p"}}`)
     == [`{ pet { __typename ... on Dog { photo } } }`, view, view]
 }
 

@@ -1,10 +1,10 @@
 // Values that are large or deep, or are used many times.
 import fieldmerge { Batch, Catalog, Request, RequestError }
 import json { Tree }
-import ./support/people
+import ./support/catalogs { people }
 
 fn limited(text: Str, value: Tree, max_size: Size = 10_000) -> Request {
-  people.catalog().request(text, max_size, json.from_members([("s", value)]))
+  people().request(text, max_size, json.from_members([("s", value)]))
 }
 
 fn in_ids(count: Size) -> Text { "posts(ids: [{"$s ".repeat(count)}])" }
@@ -164,7 +164,7 @@ test "many variables get their values in time" {
   names = List.filled_by(200_000, n => "v{n}")
   values = json.parse("\{{names.map(name => "\"{name}\": 1").join(",")}}").tree()
   text = "query ({names.map(name => "${name}: Int!").join(" ")}) \{ me \{ name } }"
-  expect people.catalog().request(text, values: values) succeeds
+  expect people().request(text, values: values) succeeds
 }
 
 // Passing over them at each expansion would take minutes.
@@ -173,5 +173,5 @@ test "what's dropped or left out isn't gone through each time that its fragment 
   left_out = List.filled_by(100_000, n => "m{n}: $s").join(" ")
   uses = List.filled_by(30_000, n => "a{n}: me \{ ...A }").join(" ")
   text = "query ($s: ID) \{ {uses} } fragment A on User \{ {dropped} posts(extra: \{{left_out}}) }"
-  expect people.catalog().request(text, max_size: 90_000) succeeds
+  expect people().request(text, max_size: 90_000) succeeds
 }

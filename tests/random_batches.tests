@@ -26,13 +26,13 @@ fn try_batch(schema: Schema, seed: u64, has_variables: Bool = false) -> Size {
 
 test "each view is the answer that its requester would have got alone" (seed: u64) {
   var rng = random.new(seed)
-  _ = try_batch(Schema(schemas.pets), seed)
+  _ = try_batch(Schema(schemas.handwritten), seed)
   _ = try_batch(schemas.random_schema(edit rng), seed)
 }
 
 test "the same holds for fixed seeds, whose requests are mostly but not all accepted" {
   set_time_limit(120s)
-  schema = Schema(schemas.pets)
+  schema = Schema(schemas.handwritten)
   var accepted = 0
   for seed in 0..1000 { accepted += try_batch(schema, u64(seed)) }
   expect 2500 < accepted < 4750
@@ -50,7 +50,7 @@ test "the same holds for a thousand random schemas" {
 
 test "with variables and directives, it's the answer to what would have been written" (seed: u64) {
   var rng = random.new(seed)
-  _ = try_batch(Schema(schemas.pets), seed, has_variables: true)
+  _ = try_batch(Schema(schemas.handwritten), seed, has_variables: true)
   _ = try_batch(schemas.random_schema(edit rng), seed, has_variables: true)
 }
 
@@ -58,7 +58,12 @@ test "that holds for a thousand fixed seeds, half of them on random schemas" {
   set_time_limit(120s)
   var rng = random.new(1), accepted = 0
   for seed in 0..1000 {
-    schema = if seed % 2 == 0 { Schema(schemas.pets) } else { schemas.random_schema(edit rng) }
+    schema = if seed % 2 == 0 {
+      Schema(schemas.handwritten)
+    } else {
+      schemas.random_schema(edit rng)
+    }
+
     accepted += try_batch(schema, u64(seed), has_variables: true)
   }
 

@@ -69,7 +69,7 @@ test "a clash at the bottom of a deep request with long aliases has its whole pa
     and path == "{alias}.".repeat(990) + "id"
 }
 
-const pets = `
+const friends = `
   type Query { pet: Pet }
   interface Pet { friend: Pet, name(n: Int): ID, age: ID }
   interface Worker { friend: Pet }
@@ -91,7 +91,7 @@ fn multiplying(count: Size, types: Str) -> Text {
 
 // Comparing every two of them would take minutes.
 test "a field that's asked for by 30,000 routes is checked in time" {
-  expect Catalog(pets).request(`{ pet { ...F0 } }` + multiplying(15, "Pet Dog")) succeeds
+  expect Catalog(friends).request(`{ pet { ...F0 } }` + multiplying(15, "Pet Dog")) succeeds
 }
 
 const reused_name = `... on Dog { x: name } ... on Cat { x: age }`
@@ -99,13 +99,14 @@ const reused_name = `... on Dog { x: name } ... on Cat { x: age }`
 test "so are routes that overlap in other ways, whatever names are reused beside them" {
   (count, types) = each((15, "Worker Dog"), (10, "Pet Dog Cat"), (10, "Pet Worker Horse"))
   text = "\{ pet \{ ...F0 {reused_name} friend \{ {reused_name} } } }" + multiplying(count, types)
-  expect Catalog(pets).request(text) succeeds
+  expect Catalog(friends).request(text) succeeds
 }
 
 test "so are many routes that meet one wide record" {
   fields = List.filled_by(60_000, n => "a{n}: name").join(" ")
   wide = `... on Dog { friend { `.repeat(13) + reused_name + fields + " } }".repeat(13)
-  expect Catalog(pets).request("\{ pet \{ ...F0 {wide} } }" + multiplying(13, "Pet Dog")) succeeds
+  expect Catalog(friends)
+    .request("\{ pet \{ ...F0 {wide} } }" + multiplying(13, "Pet Dog")) succeeds
 }
 
 test "so are many routes within one pair of braces" {
@@ -122,7 +123,7 @@ test "so are many routes within one pair of braces" {
 test "a query is written in time when many routes cover one wide record" {
   fields = List.filled_by(60_000, n => "a{n}: name(n: {n})").join(" ")
   wide = `... on Dog { friend { `.repeat(15) + fields + " } }".repeat(15)
-  catalog = Catalog(pets)
+  catalog = Catalog(friends)
   var batch = Batch()
   _ = batch.add(catalog.request(`{ pet { ...F0 } }` + multiplying(15, "Pet Dog")))
   _ = batch.add(catalog.request("\{ pet \{ {wide} } }"))

@@ -1,7 +1,8 @@
 // Declaring and using variables, as a caller meets them.
 import fieldmerge { Batch, Catalog, RequestError, ValueProblem }
 import json
-import ./support/people { sent }
+import ./support/calling { refusal, sent }
+import ./support/catalogs { people }
 
 test "a variable takes its default, and with none it's left out or is null in a list" {
   (text, query) = each(
@@ -23,30 +24,29 @@ test "a variable takes its default, and with none it's left out or is null in a 
     ),
   )
 
-  expect sent(text) == query
+  expect sent(people(), text) == query
 }
 
 test "it's the arguments that result that have to fit, whatever the variables' types" {
-  expect sent(`query ($size: Json = 1) { me { ...Badge } }`) == `{ me { name photo(size: 1) } }`
-  expect sent(`query ($n: String) { me { photo(size: $n) } }`) == `{ me { photo } }`
-  expect sent(`query ($size: String = "big") { me { ...Badge } }`) fails :unfitting_argument(
-    "User",
-    "photo",
-    "size",
-    "Int",
-  )
-  expect sent(`query ($id: ID) { user(id: $id) { name } }`) fails :missing_argument(
+  expect sent(people(), `query ($size: Json = 1) { me { ...Badge } }`)
+    == `{ me { name photo(size: 1) } }`
+  expect sent(people(), `query ($n: String) { me { photo(size: $n) } }`) == `{ me { photo } }`
+  expect sent(
+    people(),
+    `query ($size: String = "big") { me { ...Badge } }`,
+  ) fails :unfitting_argument("User", "photo", "size", "Int")
+  expect sent(people(), `query ($id: ID) { user(id: $id) { name } }`) fails :missing_argument(
     "Query",
     "user",
     "id",
   )
-  expect sent(`query ($t: ID) { me { posts(where: {tag: $t}) } }`) fails :missing_argument(
-    _,
-    _,
-    "where.tag",
-  )
   expect sent(
-    `query ($f: Filter) { me { posts(where: {tag: "", any: [$f]}) } }`
+    people(),
+    `query ($t: ID) { me { posts(where: {tag: $t}) } }`,
+  ) fails :missing_argument(_, _, "where.tag")
+  expect sent(
+    people(),
+    `query ($f: Filter) { me { posts(where: {tag: "", any: [$f]}) } }`,
   ) fails :unfitting_argument(_, _, "where.any[0]", "Filter!")
 }
 
@@ -66,13 +66,13 @@ test "a misspelled argument or member is refused whether or not its variable has
   ).replace("HERE", item)
 
   values = each(`{}`, `{"n": 1}`, `{"n": null}`)
-  expect sent("query ($n: Int) {text}", values) fails :unknown_argument("User", on, at)
+  expect sent(people(), "query ($n: Int) {text}", values) fails :unknown_argument("User", on, at)
     and on == field
     and at == path
 }
 
 test "a shared fragment is checked when it's added, with each variable taken to be given and to fit" {
-  var catalog = people.catalog()
+  var catalog = people()
   expect catalog.add_fragments(`fragment B on User { photo(sise: $n) }`) fails :unknown_argument(
     "User",
     "photo",
@@ -88,7 +88,7 @@ test "a shared fragment is checked when it's added, with each variable taken to 
 }
 
 test "mistakes with variables are refused in whatever the text includes, used or not" {
-  var catalog = people.catalog()
+  var catalog = people()
   catalog.add_fragments(`fragment Card on User { boss { ...Badge } }`)
   item = each(`photo(size: $size)`, "...Badge", "...Card")
   text = each(
@@ -109,7 +109,7 @@ test "a schema still can't have a variable" {
   expect Catalog(schema) fails :syntax(error) and error.message == "variables aren't supported"
 }
 
-fn declaring(variables: Str) -> Text { sent("query ({variables}) \{ me \{ name } }") }
+fn declaring(variables: Str) -> Text { sent(people(), "query ({variables}) \{ me \{ name } }") }
 
 test declaring {
   `$unused: Int, $other: [Nowhere!]! = 1` => `{ me { name } }`
@@ -120,22 +120,18 @@ test declaring {
   `$a: Int, $b: Json = {x: [1, $a]}`      => fails :bad_default("b", "b.x[1]", :is_variable)
 }
 
-fn refusal(text: Str) -> Text {
-  sent(text) catch RequestError(error) { "{error}" }
-}
-
 test refusal {
-  `{ me { posts(extra: {a: [$b]}) } }`                  => "the variable `$b` isn't declared"
-  `query ($a: ID, $a: ID) { __typename }`               => "the variable `$a` is declared twice"
-  `query ($a: ID!) { __typename }`                      => "the value of `$a` is missing"
-  `query ($a: ID = $a) { __typename }`                  => "`$a` has a bad default: `$a` can't be a variable"
-  `query ($a: ID = 1.5) { __typename }`                 => "`$a` has a bad default: `$a` doesn't fit `ID`"
-  `query ($a: Filter = {}) { __typename }`              => "`$a` has a bad default: `$a.tag` is missing"
-  `query ($a: Filter = {tag: "", b: 1}) { __typename }` => "`$a` has a bad default: `$a.b` isn't a member of its type"
+  people(), `{ me { posts(extra: {a: [$b]}) } }`                  => "the variable `$b` isn't declared"
+  people(), `query ($a: ID, $a: ID) { __typename }`               => "the variable `$a` is declared twice"
+  people(), `query ($a: ID!) { __typename }`                      => "the value of `$a` is missing"
+  people(), `query ($a: ID = $a) { __typename }`                  => "`$a` has a bad default: `$a` can't be a variable"
+  people(), `query ($a: ID = 1.5) { __typename }`                 => "`$a` has a bad default: `$a` doesn't fit `ID`"
+  people(), `query ($a: Filter = {}) { __typename }`              => "`$a` has a bad default: `$a.tag` is missing"
+  people(), `query ($a: Filter = {tag: "", b: 1}) { __typename }` => "`$a` has a bad default: `$a.b` isn't a member of its type"
 }
 
 test "values belong to their own request, and fields merge by the arguments that result" {
-  catalog = people.catalog()
+  catalog = people()
   text = `query A($size: Int = 32) { me { ...Badge } }`
   var batch = Batch()
   readers = [
@@ -154,36 +150,50 @@ test "values belong to their own request, and fields merge by the arguments that
 }
 
 test "a given null is a value" {
-  expect sent(`query A($size: Int = 32) { me { ...Badge } }`, `{"size": null}`)
+  expect sent(people(), `query A($size: Int = 32) { me { ...Badge } }`, `{"size": null}`)
     == `{ me { name photo(size: null) } }`
 
   text = `query ($a: ID, $n: Int) { me { posts(ids: [1, $a], where: {tag: "t", limit: $n}) } }`
-  expect sent(text, `{"n": null}`) fails :unfitting_argument("User", "posts", "where.limit", "Int!")
+  expect sent(people(), text, `{"n": null}`) fails :unfitting_argument(
+    "User",
+    "posts",
+    "where.limit",
+    "Int!",
+  )
 }
 
 test "a value that fits its variable still has to fit where it's used" {
   expect sent(
+    people(),
     `query ($size: String) { me { ...Badge } }`,
     `{"size": "big"}`,
   ) fails :unfitting_argument("User", "photo", "size", "Int")
   expect sent(
+    people(),
     `query ($f: Json) { me { posts(where: $f) } }`,
     `{"f": {"tag": "", "order": "NEW"}}`,
   ) fails :unfitting_argument(_, _, "where.order", "Order")
 }
 
 test "a default is checked even if a value is given" {
-  expect sent(`query ($size: Int = A) { me { ...Badge } }`, `{"size": 1}`) fails :bad_default(..)
+  expect sent(
+    people(),
+    `query ($size: Int = A) { me { ...Badge } }`,
+    `{"size": 1}`,
+  ) fails :bad_default(..)
 }
 
 const filtered = `query ($f: Filter!) { me { posts(where: $f) } }`
 
 test "a string is an enum's value just where the variable's type has an enum" {
   given = `{"f": {"tag": "OLD", "order": "OLD", "any": {"tag": "a\") $f", "order": "NEW"}}}`
-  expect sent(filtered, given)
+  expect sent(people(), filtered, given)
     == `{ me { posts(where: {any: {order: NEW, tag: "a\") $f"}, order: OLD, tag: "OLD"}) } }`
-  expect sent(`query ($x: [[Order]]) { me { posts(extra: $x) } }`, `{"x": ["NEW", ["OLD", null]]}`)
-    == `{ me { posts(extra: [NEW, [OLD, null]]) } }`
+  expect sent(
+    people(),
+    `query ($x: [[Order]]) { me { posts(extra: $x) } }`,
+    `{"x": ["NEW", ["OLD", null]]}`,
+  ) == `{ me { posts(extra: [NEW, [OLD, null]]) } }`
 }
 
 test "the string `null` is never sent as null" {
@@ -193,7 +203,7 @@ test "the string `null` is never sent as null" {
 }
 
 test "a value has to fit its variable's type" {
-  expect sent(filtered) fails :missing_value("f")
+  expect sent(people(), filtered) fails :missing_value("f")
   (given, path, problem) = each(
     (
       `{"tag": "a", "any": [{"tag": "b", "order": "BEST"}]}`,
@@ -208,7 +218,7 @@ test "a value has to fit its variable's type" {
   )
 
   text = each(filtered, `query ($f: Filter!) { me { name } }`)
-  expect sent(text, "\{\"f\": {given}}") fails :bad_value("f", at, why)
+  expect sent(people(), text, "\{\"f\": {given}}") fails :bad_value("f", at, why)
     and at == path
     and why == problem
 }
@@ -216,36 +226,33 @@ test "a value has to fit its variable's type" {
 const extra = `query ($x: Json) { me { posts(extra: $x) } }`
 
 test "a custom scalar's strings stay strings, and its numbers stay as written" {
-  expect sent(extra, `{"x": {"b": [1.50, "NEW"], "a": true}}`)
+  expect sent(people(), extra, `{"x": {"b": [1.50, "NEW"], "a": true}}`)
     == `{ me { posts(extra: {a: true, b: [1.50, "NEW"]}) } }`
-  expect sent(extra, `{"x": [-0, 1E+999, 9007199254740993, false, {"_1": []}]}`)
+  expect sent(people(), extra, `{"x": [-0, 1E+999, 9007199254740993, false, {"_1": []}]}`)
     == `{ me { posts(extra: [-0, 1E+999, 9007199254740993, false, {_1: []}]) } }`
 }
 
 test "a key that isn't a name is refused, even in a custom scalar" {
   key = json.quote(each("content-type", `a: 1}]) email #`, "", "1a", "é", "a ", "a\n", "$x"))
-  expect sent(extra, "\{\"x\": \{{key}: 1}}") fails :bad_value("x", top, :bad_key)
+  expect sent(people(), extra, "\{\"x\": \{{key}: 1}}") fails :bad_value("x", top, :bad_key)
     and top == "x[{key}]"
-  expect sent(extra, "\{\"x\": [\{{key}: 1}]}") fails :bad_value("x", inner, :bad_key)
+  expect sent(people(), extra, "\{\"x\": [\{{key}: 1}]}") fails :bad_value("x", inner, :bad_key)
     and inner == "x[0][{key}]"
 }
 
 test "any text is sent as one string" (text: Text) {
-  expect sent(extra, "\{\"x\": {json.quote(text)}}")
+  expect sent(people(), extra, "\{\"x\": {json.quote(text)}}")
     == "\{ me \{ posts(extra: {json.quote(text)}) } }"
 }
 
 test "values for undeclared names are ignored, whatever they hold" {
-  expect sent(extra, each(`{"y": {"-": 1}, "-": 1, "$x": 1}`, "null")) == `{ me { posts } }`
-  expect sent(`{ me { ...Badge } }`, `{"size": 1}`) fails :undeclared_variable("size")
+  expect sent(people(), extra, each(`{"y": {"-": 1}, "-": 1, "$x": 1}`, "null"))
+    == `{ me { posts } }`
+  expect sent(people(), `{ me { ...Badge } }`, `{"size": 1}`) fails :undeclared_variable("size")
 }
 
-fn value_refusal(values: Str) -> Text {
-  sent(filtered, values) catch RequestError(error) { "{error}" }
-}
-
-test value_refusal {
-  `{"f": {"tag": 1}}`          => "`$f` has a bad value: `$f.tag` doesn't fit `String!`"
-  `{"f": {"any": {"a-b": 1}}}` => "`$f` has a bad value: `$f.any[\"a-b\"]` is under a key that isn't a GraphQL name"
-  `[1]`                        => "the variables' values aren't a JSON object"
+test refusal {
+  people(), filtered, `{"f": {"tag": 1}}`          => "`$f` has a bad value: `$f.tag` doesn't fit `String!`"
+  people(), filtered, `{"f": {"any": {"a-b": 1}}}` => "`$f` has a bad value: `$f.any[\"a-b\"]` is under a key that isn't a GraphQL name"
+  people(), filtered, `[1]`                        => "the variables' values aren't a JSON object"
 }

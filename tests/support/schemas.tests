@@ -4,7 +4,7 @@ import ./values { Members, pick }
 
 // Subtypes narrow and rewrap their interfaces' fields, `size` and `friend` differ among kinds, and
 // `name_2` looks like a made-up key. Every field takes any `m` and `n`.
-pub const pets = `
+pub const handwritten = `
   scalar Json
   type Query { me:Person pet:Pet all:[Named] search:[[Found]] }
   interface Named { name:ID }
