@@ -1,7 +1,7 @@
 // Sends random batches through the package, and compares them with asking the model one by one.
-import fieldmerge { Batch, Catalog, Reader }
+import fieldmerge { Batch, Reader }
 import random
-import ./support/comparing { check_clash, check_query }
+import ./support/comparing { check_query }
 import ./support/generator { random_requests }
 import ./support/model { Node }
 import ./support/schemas { Schema }
@@ -68,46 +68,4 @@ test "that holds for a thousand fixed seeds, half of them on random schemas" {
   }
 
   expect 2500 < accepted < 4750
-}
-
-// Returns each way to ask a pet for `f`, with an argument or without, in a branch or not.
-fn mentions(schema: Schema, subfield: Str) -> List<Text> {
-  var all = List<Text>()
-  for on in ["Pet", "Dog", "Cat"] {
-    for arguments in ["", "(n: 0)", "(n: 1)"] {
-      if arguments.is_empty() and schema.needs_argument.has((on, "f")) { continue }
-      all.push("... on {on} \{ f{arguments} \{ {subfield} } }")
-    }
-  }
-
-  all
-}
-
-// Random requests seldom have one name for a field in two types that disagree about its default.
-test "it holds for any two mentions of a field, whatever defaults its types give" {
-  choices = ["Json", "Json!", "Json!=0", "Json!=1"]
-  schema = Schema("""
-    scalar Json
-    type Query \{ pets:[Pet!]! a:ID b:ID }
-    interface Pet \{ f(n:{each(choices)}):Query! }
-    type Dog implements Pet \{ f(n:{each(choices)}):Query! }
-    type Cat implements Pet \{ f(n:{each(choices)}):Query! }
-    """)
-
-  catalog = Catalog(schema.text)
-  for first in mentions(schema, "a") {
-    for second in mentions(schema, "b") {
-      text = "\{ pets \{ {first} {second} } }"
-      nodes = model.parse(schema, text, "Query", Map())
-      request = catalog.request(text) catch :clash(path, _, _) {
-        check_clash(schema, nodes, path)
-        continue
-      }
-
-      var batch = Batch()
-      reader = batch.add(request)
-      expect not model.is_ambiguous(schema, nodes, "Query")
-      check_query(schema, batch.query(), [(nodes, reader)], 0, 8)
-    }
-  }
 }

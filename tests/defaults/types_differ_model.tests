@@ -1,11 +1,11 @@
-// Random requests for a few fields whose types disagree about their defaults. The other random
-// requests have too many fields for two spellings of one to meet often.
+// Compares the package with the model, on a few fields whose types disagree about their defaults.
+// The other random requests have too many fields for two spellings of one to meet often.
 import fieldmerge { Batch, Catalog, Reader }
 import random { Rng }
-import ./support/comparing { check_clash, check_query }
-import ./support/model { Node }
-import ./support/schemas { Schema }
-import ./support/values { pick }
+import ../support/comparing { check_clash, check_query }
+import ../support/model { Node }
+import ../support/schemas { Schema }
+import ../support/values { pick }
 
 const owners = [
   ("interface", "Pet"),
@@ -145,4 +145,46 @@ test "parts that write the same arguments never fetch a value twice in one shape
 test "nor do they for fixed seeds" {
   set_time_limit(120s)
   for seed in 0..1000 { try_one_spelling(u64(seed)) }
+}
+
+// Returns each way to ask a pet for `f`, with an argument or without, in a branch or not.
+fn mentions(schema: Schema, subfield: Str) -> List<Text> {
+  var all = List<Text>()
+  for on in ["Pet", "Dog", "Cat"] {
+    for arguments in ["", "(n: 0)", "(n: 1)"] {
+      if arguments.is_empty() and schema.needs_argument.has((on, "f")) { continue }
+      all.push("... on {on} \{ f{arguments} \{ {subfield} } }")
+    }
+  }
+
+  all
+}
+
+// Random requests seldom have one name for a field in two types that disagree about its default.
+test "any two mentions of a field agree with the model, whatever defaults its types give" {
+  choices = ["Json", "Json!", "Json!=0", "Json!=1"]
+  schema = Schema("""
+    scalar Json
+    type Query \{ pets:[Pet!]! a:ID b:ID }
+    interface Pet \{ f(n:{each(choices)}):Query! }
+    type Dog implements Pet \{ f(n:{each(choices)}):Query! }
+    type Cat implements Pet \{ f(n:{each(choices)}):Query! }
+    """)
+
+  catalog = Catalog(schema.text)
+  for first in mentions(schema, "a") {
+    for second in mentions(schema, "b") {
+      text = "\{ pets \{ {first} {second} } }"
+      nodes = model.parse(schema, text, "Query", Map())
+      request = catalog.request(text) catch :clash(path, _, _) {
+        check_clash(schema, nodes, path)
+        continue
+      }
+
+      var batch = Batch()
+      reader = batch.add(request)
+      expect not model.is_ambiguous(schema, nodes, "Query")
+      check_query(schema, batch.query(), [(nodes, reader)], 0, 8)
+    }
+  }
 }

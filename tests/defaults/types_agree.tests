@@ -1,7 +1,7 @@
-// Arguments that spell out their defaults, as a caller meets them.
+// Arguments that spell out their defaults, where all of a field's types give the same one.
 import fieldmerge { Batch, Catalog, RequestError }
 import json
-import ./support/calling { exchange, sent }
+import ../support/calling { exchange, sent }
 
 fn blog() -> Catalog {
   var catalog = Catalog(`
@@ -130,67 +130,6 @@ test "it still counts against max_size" {
   expect catalog.request(text, max_size: 10) fails :too_large(10)
 }
 
-// The kinds agree with Pet about `round` and `age`, but not all do about `size` and `n`.
-fn mixed_defaults() -> Catalog {
-  Catalog(`
-    type Query { pet: Pet, dog: Dog, fish: Fish }
-    interface Pet {
-      photo(size: Int! = 32, round: Boolean = false): ID, friend(n: Int = 1): Pet, age(in: ID): ID
-    }
-    interface Calm { photo(size: Int! = 32, round: Boolean = false): ID }
-    type Cat implements Pet & Calm {
-      photo(size: Int! = 32, round: Boolean = false): ID, friend(n: Int = 1): Cat, age(in: ID = 1): ID
-    }
-    type Dog implements Pet {
-      photo(size: Int! = 64, round: Boolean = false): ID, friend(n: Int): Dog, age(in: ID = 1): ID
-    }
-    type Fish implements Pet {
-      photo(size: Int!, round: Boolean = false): ID, friend(n: Int = 1): Pet, age(in: ID = 1): ID
-    }
-    `)
-}
-
-test sent {
-  mixed_defaults(), `{ pet { photo(size: 32, round: false) } }`        => `{ pet { photo(size: 32) } }`
-  mixed_defaults(), `{ pet { photo(size: 64) } }`                      => `{ pet { photo(size: 64) } }`
-  mixed_defaults(), `{ pet { friend(n: 1) { age(in: 1) } } }`          => `{ pet { friend(n: 1) { age(in: 1) } } }`
-  mixed_defaults(), `{ dog { ... on Pet { photo(size: 32) } } }`       => `{ dog { photo(size: 32) } }`
-  mixed_defaults(), `{ dog { ... on Pet { photo(size: 64) } } }`       => `{ dog { photo } }`
-  mixed_defaults(), `{ fish { ... on Pet { photo(size: 32) } } }`      => `{ fish { ... on Pet { photo(size: 32) } } }`
-  mixed_defaults(), `{ pet { ... on Calm { photo(size: 32) } } }`      => `{ pet { __typename ... on Cat { photo(size: 32) } } }`
-  mixed_defaults(), `{ pet { photo ... on Dog { photo(size: 64) } } }` => `{ pet { __typename photo } }`
-}
-
-test "branches keep a default that a field outside them would have to send" {
-  text = `{ pet { ... on Dog { photo(size: 64, round: false) } ... on Cat { photo(size: 64) } } }`
-  expect sent(mixed_defaults(), text)
-    == `{ pet { __typename ... on Dog { photo(size: 64) } ... on Cat { photo(size: 64) } } }`
-}
-
-test "fields that are written alike don't clash when only one could lose a default" {
-  text = `
-    {
-      pet { photo(size: 64, round: false) ... on Dog { photo(size: 64) } }
-      dog { photo photo(size: 64) }
-    }
-    `
-  expect sent(mixed_defaults(), text) == `{ pet { __typename photo(size: 64) } dog { photo } }`
-  expect sent(mixed_defaults(), text.replace("dog \{", "dog \{ age: photo age")) fails :clash(
-    "dog.age",
-    _,
-    _,
-  )
-}
-
-test "nor do records, which are still fetched in one piece" {
-  text = `{ pet { friend(n: 1) { age } ... on Cat { friend(n: 1) { photo(size: 32) } } } }`
-  answer = `{"pet":{"__typename":"Cat","friend":{"age":"3","photo":"p"}}}`
-  expect exchange(mixed_defaults(), [text], answer) == [
-    `{ pet { __typename friend(n: 1) { age } ... on Cat { friend(n: 1) { photo(size: 32) } } } }`,
-    `{"pet":{"friend":{"age":"3","photo":"p"}}}`,
-  ]
-}
-
 // Keeping the two forms apart would take 2^40 steps.
 test "fragments that each include the next under both forms stay cheap" {
   catalog = Catalog(`type Query { next(n: Int = 1): Query, id: ID }`)
@@ -200,22 +139,4 @@ test "fragments that each include the next under both forms stay cheap" {
 
   text = `{ ...F0 } fragment F40 on Query { id } ` + chain.join(" ")
   expect sent(catalog, text) == `{ next `.repeat(40) + `{ id }` + " }".repeat(40)
-}
-
-// Going through the kinds at each use would take minutes.
-test "a default is found in time on an interface with many kinds" {
-  kinds = List.filled_by(20_000, n => "type K{n} implements I \{ f(n: Int = 1): ID }").join(" ")
-  (last, field) = each(("1", "f"), ("2", "f(n: 1)"))
-  catalog = Catalog(
-    `type Query { it: I } interface I { f(n: Int = 1): ID } `
-      + "{kinds} type Last implements I \{ f(n: Int = {last}): ID }"
-  )
-  text = "\{ it \{ {"f(n: 1) ".repeat(100_000)}} }"
-  expect sent(catalog, text) == "\{ it \{ {field} } }"
-}
-
-test "the deepest request can be expanded a second time" {
-  outer = `{ pet ` + `{ friend `.repeat(996) + "HERE" + " }".repeat(997)
-  text = outer.replace("HERE", `{ photo(size: 64) ... on Dog { photo(size: 64) } }`)
-  expect sent(mixed_defaults(), text) == outer.replace("HERE", `{ __typename photo(size: 64) }`)
 }

@@ -1,15 +1,32 @@
-// Fields whose types disagree about a default, so that two spellings may or may not be one value.
+// One request that uses one name for two mentions of a field whose types disagree about a default.
+// Their spellings may or may not come to one value.
 import fieldmerge { Batch, Catalog, RequestError }
 import json
-import ./support/calling { exchange, sent }
+import ../support/calling { exchange, sent }
+import ../support/catalogs { cat_differs, mixed_defaults }
 
-fn cat_differs() -> Catalog {
-  Catalog(`
-    type Query { pet: Pet, pets: [Pet], dog: Dog }
-    interface Pet { name: String, photo(size: Int = 64): String }
-    type Dog implements Pet { name: String, photo(size: Int = 64): String }
-    type Cat implements Pet { name: String, photo(size: Int = 128): String }
-    `)
+test "fields that are written alike don't clash when only one could lose a default" {
+  text = `
+    {
+      pet { photo(size: 64, round: false) ... on Dog { photo(size: 64) } }
+      dog { photo photo(size: 64) }
+    }
+    `
+  expect sent(mixed_defaults(), text) == `{ pet { __typename photo(size: 64) } dog { photo } }`
+  expect sent(mixed_defaults(), text.replace("dog \{", "dog \{ age: photo age")) fails :clash(
+    "dog.age",
+    _,
+    _,
+  )
+}
+
+test "nor do records, which are still fetched in one piece" {
+  text = `{ pet { friend(n: 1) { age } ... on Cat { friend(n: 1) { photo(size: 32) } } } }`
+  answer = `{"pet":{"__typename":"Cat","friend":{"age":"3","photo":"p"}}}`
+  expect exchange(mixed_defaults(), [text], answer) == [
+    `{ pet { __typename friend(n: 1) { age } ... on Cat { friend(n: 1) { photo(size: 32) } } } }`,
+    `{"pet":{"friend":{"age":"3","photo":"p"}}}`,
+  ]
 }
 
 const pet_line = `pet { photo(size: 64) ... on Dog { photo(size: 64) } }`
@@ -134,74 +151,6 @@ test "what settling adds counts against max_size" {
   expect catalog.request(added, max_size: 22) fails :too_large(22)
 }
 
-test "two parts that write the very same arguments share one fetch, in either order" {
-  for_all = (`{ pet { photo(size: 64) } }`, `{"pet":{"photo":"p"}}`)
-  (kind, branch_view) = each(("Dog", `{"pet":{"photo":"p"}}`), ("Cat", `{"pet":{}}`))
-  for_dogs = (`{ pet { ... on Dog { photo(size: 64) } } }`, branch_view)
-  (first, second, query) = each(
-    (for_all, for_dogs, `{ pet { photo(size: 64) __typename } }`),
-    (for_dogs, for_all, `{ pet { __typename photo(size: 64) } }`),
-  )
-
-  answer = "\{\"pet\":\{\"__typename\":\"{kind}\",\"photo\":\"p\"}}"
-  expect exchange(cat_differs(), [first.0, second.0], answer) == [query, first.1, second.1]
-}
-
-test "the two forms still share one fetch where only a dog can be" {
-  view = `{"dog":{"photo":"p"}}`
-  expect exchange(cat_differs(), [`{ dog { photo(size: 64) } }`, `{ dog { photo } }`], view)
-    == [`{ dog { photo } }`, view, view]
-}
-
-// Only a cat disagrees with Pet, and some places have no cats.
-fn tame_and_wild() -> Catalog {
-  Catalog(`
-    type Query { pet: Pet, dog: Dog, tame: Tame, found: Found }
-    union Found = Dog | Post
-    interface Pet { photo(size: Int = 64): ID, friend: Pet }
-    interface Tame implements Pet { photo(size: Int = 64): ID, friend: Pet }
-    type Dog implements Pet & Tame { photo(size: Int = 64): ID, friend: Dog }
-    type Horse implements Pet & Tame { photo(size: Int = 64): ID, friend: Pet }
-    type Cat implements Pet { photo(size: Int = 128): ID, friend: Pet }
-    type Post { photo(size: Int = 512): ID }
-    `)
-}
-
-test "a default is still left out where no part could ask a kind that disagrees" {
-  (text, query) = each(
-    (`{ tame { photo(size: 64) } }`, `{ tame { photo } }`),
-    (`{ dog { friend { photo(size: 64) } } }`, `{ dog { friend { photo } } }`),
-    (
-      `{ found { ... on Pet { photo(size: 64) } ... on Post { photo(size: 512) } } }`,
-      `{ found { __typename ... on Dog { photo } ... on Post { photo } } }`,
-    ),
-  )
-
-  expect sent(tame_and_wild(), text) == query
-}
-
-test "it's sent where another part could ask that of the same record, as a wider type" {
-  expect sent(tame_and_wild(), `{ pet { ... on Dog { friend { photo(size: 64) } } } }`)
-    == `{ pet { __typename ... on Dog { friend { photo(size: 64) } } } }`
-}
-
-test "a type that doesn't have an argument doesn't disagree about its default" {
-  // The second has a dispute about another argument, so it's looked at more closely.
-  catalog = Catalog(
-    `
-      type Query { pet: Pet }
-      interface Pet { photo(round: Int = 0): ID }
-      type Dog implements Pet { photo(round: Int = 0, size: Int = 64): ID }
-      type Cat implements Pet { photo(round: Int = ROUND): ID }
-      `.replace("ROUND", each("0", "1"))
-  )
-
-  texts = [`{ pet { ... on Dog { photo(size: 64) } } }`, `{ pet { ... on Dog { photo } } }`]
-  view = `{"pet":{"photo":"p"}}`
-  expect exchange(catalog, texts, `{"pet":{"__typename":"Dog","photo":"p"}}`)
-    == [`{ pet { __typename ... on Dog { photo } } }`, view, view]
-}
-
 // A copy for each kind would take 80 GB.
 test "a long argument is counted before it's copied for each kind" {
   fields = `{ f(n: Int = 1, s: String): ID }`
@@ -218,4 +167,10 @@ test "a long argument is counted before it's copied for each kind" {
   text = `query ($s: String) { pet { f(s: $s) ... on Few { f(n: 1, s: $s) } } }`
   values = json.from_members([("s", json.from_text("x".repeat(4_000_000)))])
   expect catalog.request(text, max_size: 100_000, values: values) fails :too_large(100_000)
+}
+
+test "a default is put back at the bottom of the deepest request" {
+  outer = `{ pet ` + `{ friend `.repeat(996) + "HERE" + " }".repeat(997)
+  text = outer.replace("HERE", `{ photo(size: 64) ... on Dog { photo(size: 64) } }`)
+  expect sent(mixed_defaults(), text) == outer.replace("HERE", `{ __typename photo(size: 64) }`)
 }
