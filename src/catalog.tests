@@ -50,6 +50,14 @@ test "fragments that are refused aren't added" {
 expect expanded("") fails :query_count(1, 0)
 expect expanded(`{ me { age } } { me { job } }`) fails :query_count(1, 2)
 
+test "a text with no query or several is refused for its other mistakes first" {
+  catalog = Catalog(pets)
+  queries = each("", `query ($id: ID!) { me(id: $id) { age } } { me(id: $other) { job } }`)
+  expect catalog.request(queries) fails :query_count(1, _)
+  expect catalog.request(queries, values: :list([])) fails :values_not_an_object
+  expect catalog.request(queries + `fragment A on Pet { age }`) fails :unknown_field("Pet", "age")
+}
+
 // Returns a request whose fragments each have this body, in which NEXT is the following fragment.
 fn chain_of(count: Size, body: Str) -> Text {
   var text: Text = `{ me { ...F0 } }`

@@ -48,6 +48,15 @@ test "a record with no branch that applies is empty" {
   expect view(`{ me { ... on Cat { lives } } }`, `{"me":{"__typename":"Person"}}`) == `{"me":{}}`
 }
 
+test "the root may be a type of any name" {
+  catalog = Catalog(`schema { query: Root } type Root { a: Int }`)
+  var batch = Batch()
+  reader = batch.add(catalog.request(`{ ... on Root { a __typename } }`))
+  expect batch.query() == `{ a __typename }`
+  expect reader.view(json.parse(`{"__typename":"Root","a":1}`).tree()).json()
+    == `{"a":1,"__typename":"Root"}`
+}
+
 test "an answer that doesn't fit is refused, with the path" {
   (answer, path, problem) = each(
     ("null", "data", AnswerProblem.not_a_record),

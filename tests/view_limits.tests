@@ -1,6 +1,7 @@
 // The limit on the length of a view.
 import fieldmerge { AnswerError, Batch, Catalog, Reader }
 import json { Tree }
+import ./support/catalogs { cat_differs }
 
 fn add(edit batch: Batch, text: Str) -> Reader {
   catalog = Catalog(`type Query { posts: [Post] } type Post { body: String }`)
@@ -40,6 +41,15 @@ test "the limit counts the bytes of compact JSON" {
   expect reader.view(answer, max_bytes: 44) fails AnswerError(error)
     and error.problem == :too_large
     and "{error}" == "the view is longer than max_bytes"
+}
+
+test "a kind that's read only to choose a branch doesn't count" {
+  var batch = Batch()
+  reader = batch.add(cat_differs().request(`{ pets { ... on Dog { n: name } } }`))
+  answer =
+    json.parse(`{"pets":[{"__typename":"Dog","name":"Rex"},{"__typename":"Cat"},null]}`).tree()
+  expect reader.view(answer, max_bytes: 30).json() == `{"pets":[{"n":"Rex"},{},null]}`
+  expect reader.view(answer, max_bytes: 29) fails AnswerError { problem: :too_large, .. }
 }
 
 fn expect_exact_limit(answer: Tree) {

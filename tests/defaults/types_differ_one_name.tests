@@ -2,7 +2,7 @@
 // Their spellings may or may not come to one value.
 import fieldmerge { Batch, Catalog, RequestError }
 import json
-import ../support/calling { exchange, sent }
+import ../support/calling { exchange, refusal, sent }
 import ../support/catalogs { cat_differs, mixed_defaults }
 
 test "fields that are written alike don't clash when only one could lose a default" {
@@ -61,6 +61,13 @@ test "the clash that's reported is the real one" {
     "photo",
     "photo(size: 64)",
   )
+}
+
+test "two forms clash only if both are kept" {
+  text = `query ($on: Boolean!) { pet { photo photo(size: 64) @include(if: $on) } }`
+  expect sent(cat_differs(), text, `{"on": false}`) == `{ pet { photo } }`
+  expect refusal(cat_differs(), text, `{"on": true}`)
+    == "`pet.photo` names both `photo` and `photo(size: 64)`, so one needs another alias"
 }
 
 test "one name may have both forms, if no kind that's asked for both can tell them apart" {
@@ -149,6 +156,17 @@ test "what settling adds counts against max_size" {
   added = "\{ pet \{ f(s: {long}) ... on Dog \{ f } } }"
   expect catalog.request(added, max_size: 23) succeeds
   expect catalog.request(added, max_size: 22) fails :too_large(22)
+}
+
+test "a subfield that a kind's narrower type rules out still counts against max_size" {
+  // The 20 subfields are sent for a horse, and passed over for a dog, whose boss is a dog.
+  subfields = List.filled_by(20, n => "a{n}: id").join(" ")
+  text = `{ all { ... on Pet { boss(n: 1) { id } } ... on Plain { boss { ... on Cat { HERE } } } } }`.replace(
+    "HERE",
+    subfields,
+  )
+  expect workers().request(text, max_size: 47) succeeds
+  expect workers().request(text, max_size: 46) fails :too_large(46)
 }
 
 // A copy for each kind would take 80 GB.

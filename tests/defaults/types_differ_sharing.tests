@@ -1,6 +1,7 @@
 // Which defaults are sent where a field's types disagree about one, so that parts that write the
 // same arguments share a fetch.
-import fieldmerge { Catalog }
+import fieldmerge { Batch, Catalog }
+import json
 import ../support/calling { exchange, sent }
 import ../support/catalogs { cat_differs, mixed_defaults }
 
@@ -32,6 +33,16 @@ test "two parts that write the very same arguments share one fetch, in either or
 
   answer = "\{\"pet\":\{\"__typename\":\"{kind}\",\"photo\":\"p\"}}"
   expect exchange(cat_differs(), [first.0, second.0], answer) == [query, first.1, second.1]
+}
+
+test "a default that comes from a variable in a shared fragment is kept or left out by its place" {
+  var catalog = cat_differs(), batch = Batch()
+  catalog.add_fragments(`fragment Pic on Dog { photo(size: $s) }`)
+  values = json.parse(`{"s": 64}`).tree()
+  _ = batch.add(catalog.request(`query ($s: Int = 64) { pet { ...Pic } }`))
+  _ = batch.add(catalog.request(`{ pet { photo(size: 64) } }`))
+  _ = batch.add(catalog.request(`query ($s: Int) { dog { ...Pic } }`, values: values))
+  expect batch.query() == `{ pet { __typename photo(size: 64) } dog { photo } }`
 }
 
 test "the two forms still share one fetch where only a dog can be" {
