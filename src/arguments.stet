@@ -27,25 +27,25 @@ pub type Members = Map<Text, Value>
 pub type Bindings = Map<Text, Binding?>
 pub data Binding { value: Value, spelling: Frozen<Text>, depth: Size }
 
-// Arguments as text. Each piece is some text and then a variable's value, which is shared among its
-// uses. So the text's size can be counted before any memory is spent on it.
-pub data Spelling { pieces: List<(Text, Frozen<Text>)> = [], end: Text = "" }
+// Arguments as text. Each segment is some text and then a variable's value, which is shared among
+// its uses. So the text's size can be counted before any memory is spent on it.
+pub data Spelling { segments: List<(Text, Frozen<Text>)> = [], end: Text = "" }
 
 pub spec fn Spelling.exact_size(self) -> Int {
-  @pieces.sum(piece => piece.0.size + piece.1.size) + @end.size
+  @segments.sum(segment => segment.0.size + segment.1.size) + @end.size
 }
 
 pub fn Spelling.size(self) -> Size {
   claim result == @exact_size()
 
-  @pieces.sum(piece => piece.0.size + piece.1.size) + @end.size
+  @segments.sum(segment => segment.0.size + segment.1.size) + @end.size
 }
 
 pub fn Spelling.joined(self) -> Text {
   claim result.size == @exact_size()
 
   var text = ""
-  for (before, value) in @pieces {
+  for (before, value) in @segments {
     text.add(before)
     text.add(value.value)
   }
@@ -165,8 +165,8 @@ pub fn has_variables(given: Members) -> Bool {
   given.any((_, value) => find_variable(value) is not none)
 }
 
-// Whether an argument or a member is left out, since it's a variable that has no value.
-pub fn is_left_out(value: Value, bindings: Bindings) -> Bool {
+// Whether this is a variable that has no value. Its argument or member counts as not given.
+pub fn is_unset(value: Value, bindings: Bindings) -> Bool {
   value is :variable(name) and bindings.get(name) is some(none)
 }
 
@@ -174,7 +174,7 @@ pub fn is_left_out(value: Value, bindings: Bindings) -> Bool {
 // text if there are none. A variable that isn't among the bindings is written as it is.
 pub fn spell(given: Members, bindings: Bindings = Map()) -> Spelling {
   var out = Spelling {}
-  if given.any((_, value) => not is_left_out(value, bindings)) {
+  if given.any((_, value) => not is_unset(value, bindings)) {
     write_members(edit out, "(", given, ")", bindings)
   }
 
@@ -245,7 +245,7 @@ fn write_members(
   var is_first = true
   for name in members.keys().sorted() {
     member = members[name]
-    if is_left_out(member, bindings) { continue }
+    if is_unset(member, bindings) { continue }
     if not replace(edit is_first, false) { out.end.add(", ") }
     out.end.add("{name}: ")
     write_value(edit out, member, bindings)
@@ -257,7 +257,7 @@ fn write_members(
 fn write_value(edit out: Spelling, value: Value, bindings: Bindings) {
   match value {
     :variable(name) => match bindings.get(name) {
-      some(some(binding)) => out.pieces.push((replace(edit out.end, ""), binding.spelling))
+      some(some(binding)) => out.segments.push((replace(edit out.end, ""), binding.spelling))
       some(none) => out.end.add("null")
       none => out.end.add("${name}")
     }

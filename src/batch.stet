@@ -14,13 +14,13 @@ const kind_signature = Signature {
 }
 
 // Requests that go to a server together. They should all come from Catalogs of its schema.
-pub type Batch { merged: Selection, root: Place }
+pub type Batch { merged: Selection, root: KeyTree }
 
-// The records at one path of keys. A server pools the fields of all the branches that lead there,
-// so one Place chooses the keys for what may be many Selections.
-type Place { keys: Keys = Keys(), inner: Map<Text, Place> = Map() }
+// The keys for the records at one path of keys, and below it. A server pools the fields of all the
+// branches that lead there, so one KeyTree chooses the keys for what may be many Selections.
+type KeyTree { keys: Keys = Keys(), inner: Map<Text, KeyTree> = Map() }
 
-pub fn Batch.new() -> Batch { Batch { merged: Selection(), root: Place {} } }
+pub fn Batch.new() -> Batch { Batch { merged: Selection(), root: KeyTree {} } }
 
 // Merges a request in, and returns the Reader for its part of the answer. The Reader works on the
 // answer to any query that this batch gives from now on, whatever else is added.
@@ -31,24 +31,24 @@ pub fn Batch.add(edit self, request: Request) -> Reader {
 // Returns the merged request, as a GraphQL query on one line.
 pub fn Batch.query(self) -> Text { @merged.query() }
 
-fn merge(tree: Wants, edit selection: Selection, edit place: Place) -> Picks {
-  claim keeps_keys(old place.keys, place.keys)
-  claim reads_kind(result, tree, place.keys)
+fn merge(tree: Wants, edit selection: Selection, edit key_tree: KeyTree) -> Picks {
+  claim keeps_keys(old key_tree.keys, key_tree.keys)
+  claim reads_kind(result, tree, key_tree.keys)
 
   // Each want becomes one pick, for every record or for just its own kinds, and there are no
   // others.
-  claim are_picks_of(result.common, common_wants(tree, tree.fields.values()), place.keys)
+  claim are_picks_of(result.common, common_wants(tree, tree.fields.values()), key_tree.keys)
   claim every kind: Text {
     are_picks_of(
       picks_of_kind(result, kind),
       wants_of_kind(tree, tree.fields.values(), kind),
-      place.keys,
+      key_tree.keys,
     )
   }
 
   var picks = Picks {}
   if tree.fields.any((_, want) => tree.depends_on_kind(want)) {
-    kind_key = place.keys.assign(kind_signature)
+    kind_key = key_tree.keys.assign(kind_signature)
     selection.add_leaf([], kind_key, kind_signature.call)
     picks.branches = Branches { kind_key, possible: tree.whole.kinds }
   }
@@ -60,13 +60,13 @@ fn merge(tree: Wants, edit selection: Selection, edit place: Place) -> Picks {
     invariant has_branches == (picks.branches is not none)
 
     // The picks so far match the wants so far.
-    invariant are_picks_of(picks.common, common_wants(tree, all[..at]), place.keys)
+    invariant are_picks_of(picks.common, common_wants(tree, all[..at]), key_tree.keys)
     invariant every kind: Text {
-      are_picks_of(picks_of_kind(picks, kind), wants_of_kind(tree, all[..at], kind), place.keys)
+      are_picks_of(picks_of_kind(picks, kind), wants_of_kind(tree, all[..at], kind), key_tree.keys)
     }
 
     want = tree.fields.value_at(at)
-    pick = merge_field(want, edit selection, edit place)
+    pick = merge_field(want, edit selection, edit key_tree)
     if tree.depends_on_kind(want) and edit picks.branches is some(branches) {
       add_for_kinds(edit branches.by_kind, want.scope.kinds.value, Frozen.of(pick))
     } else {
@@ -77,23 +77,23 @@ fn merge(tree: Wants, edit selection: Selection, edit place: Place) -> Picks {
   picks
 }
 
-fn merge_field(want: Want, edit selection: Selection, edit place: Place) -> Pick {
-  claim is_pick_of(result, want, place.keys)
-  claim keeps_keys(old place.keys, place.keys)
+fn merge_field(want: Want, edit selection: Selection, edit key_tree: KeyTree) -> Pick {
+  claim is_pick_of(result, want, key_tree.keys)
+  claim keeps_keys(old key_tree.keys, key_tree.keys)
 
   // It shares its key with just those fields that it can be merged with, earlier or later.
-  claim place.keys.key_of(signature_of(want)) == result.key
+  claim key_tree.keys.key_of(signature_of(want)) == result.key
   claim every other: Want {
-    if (old place).keys.key_of(signature_of(other)) is some(taken) {
+    if (old key_tree).keys.key_of(signature_of(other)) is some(taken) {
       (taken == result.key) == can_merge(want, other)
     }
   }
 
-  key = place.keys.assign(signature_of(want))
+  key = key_tree.keys.assign(signature_of(want))
   var inner: Picks? = none
   if want.inner is some(below) {
     edit subfields = selection.add_record(want.scope.conditions, key, want.call)
-    inner = merge(below, edit subfields, edit place.inner.get_or_insert(key, Place {}))
+    inner = merge(below, edit subfields, edit key_tree.inner.get_or_insert(key, KeyTree {}))
   } else {
     selection.add_leaf(want.scope.conditions, key, want.call)
   }

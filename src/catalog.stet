@@ -1,7 +1,7 @@
 // Turns requesters' texts into checked, expanded requests.
 import json { Tree }
 import ./clashes
-import ./documents { Document }
+import ./documents { CheckedDocument }
 import ./nesting
 import ./refusals { RequestError }
 import ./schema { Schema, SchemaError }
@@ -43,7 +43,7 @@ pub fn Catalog.add_fragments(edit self, text: Str) fails RequestError {
     syntax.parse(text) returns written and not documents.arguments_fit(written, @schema, Map())
   }
 
-  document = Document.check(documents.parse(text), @schema, @fragments, [], Map())
+  document = CheckedDocument.check(documents.parse(text), @schema, @fragments, [], Map())
   if not document.queries.is_empty() { fail :query_count(0, document.queries.size) }
   for name, fragment in document.fragments { @fragments[name] = fragment }
   @templates.add(document.fragments)
@@ -83,13 +83,13 @@ pub fn Catalog.request(self, text: Str, max_size: Size? = none, values: Tree = :
   bound = variables.bind(parsed, values, @schema)
   included = @templates.included_by(parsed)
   nesting.check(parsed, @fragments, included, bound)
-  document = Document.check(parsed, @schema, @fragments, included, bound)
+  document = CheckedDocument.check(parsed, @schema, @fragments, included, bound)
   (query, own) = document.fill_in(@fragments, bound)
   expanded = wants.expand(query, @schema, @fragments, own, max_size)
-  groups = clashes.check(expanded, @schema)
-  if groups.is_empty() and not expanded.has_left_out() { return Request { wants: expanded } }
+  index = clashes.check(expanded, @schema)
+  if index.is_empty() and not expanded.has_trimmed() { return Request { wants: expanded } }
 
-  settled = wants.settle(expanded, @schema, groups, max_size)
-  if groups.has_any_by_kind { clashes.check_settled(settled, @schema) }
+  settled = wants.settle(expanded, @schema, index, max_size)
+  if index.has_any_by_kind { clashes.check_settled(settled, @schema) }
   Request { wants: settled }
 }

@@ -3,27 +3,27 @@
 // spellings that come to the same arguments for each kind that they're both asked of.
 //
 // Telling whether two fields can meet means comparing them pair by pair. So that's done only for a
-// *disputed* name, which is one that stands for different fields or spellings at the same path of
+// *reused* name, which is one that stands for different fields or spellings at the same path of
 // names.
 import graph { UnionFind }
 import ./arguments
 import ./overlaps { KindsId, Overlaps }
 import ./refusals { RequestError }
 import ./schema { Schema }
-import ./spellings { Groups }
+import ./choosing { NamesakeIndex }
 import ./wants { Want, Wants }
 
 // The path is built as a failure passes up. Carrying it down would keep a copy at every level,
 // which is gigabytes for a deep request with long aliases.
 type Clash { path: Text, first: Text, second: Text }
 
-// The names at one path that are disputed, or have a disputed name below them.
-type Disputes { names: Map<Text, Disputes> = Map() }
+// The names at one path that are reused, or have a reused name below them.
+type ReusedNames { names: Map<Text, ReusedNames> = Map() }
 
 // A want with such a name, and the suspects among its subfields.
 type Suspect {
   want: read Want,
-  // Its place in `Checker.numbered`.
+  // Its index in `Checker.numbered`.
   number: Size,
   kinds: KindsId,
   // Its arguments, without those that are the default of all its kinds.
@@ -45,20 +45,20 @@ type Checker {
 }
 
 // Returns the fields that become one in the view though they're spelled differently.
-pub fn check(tree: Wants, schema: Schema) -> Groups fails RequestError {
+pub fn check(tree: Wants, schema: Schema) -> NamesakeIndex fails RequestError {
   var checker = Checker { overlaps: Overlaps(schema), is_settled: false }
   checker.check(tree)
 
-  var by_root = Map<Size, List<read Want>>(), groups = Groups()
+  var by_root = Map<Size, List<read Want>>(), index = NamesakeIndex()
   for number, want in checker.numbered {
     by_root.get_or_insert(checker.met.find(number), []).push(want)
   }
 
   for _, members in by_root {
-    if members.any(want => not are_alike(members[0], want)) { groups.add(members, schema) }
+    if members.any(want => not are_alike(members[0], want)) { index.add(members, schema) }
   }
 
-  groups
+  index
 }
 
 // Refuses a record that settling has left in two forms, since it would come back in halves. That
@@ -70,17 +70,17 @@ pub fn check_settled(tree: Wants, schema: Schema) fails RequestError {
 }
 
 fn Checker.check(edit self, take tree: read Wants) fails RequestError {
-  suspects = @find_suspects(tree, find_disputes([tree]))
+  suspects = @find_suspects(tree, find_reused([tree]))
   @check_all(suspects) catch clash { fail :clash(clash.path, clash.first, clash.second) }
 }
 
-fn find_disputes(trees: [read Wants]) -> Disputes {
+fn find_reused(trees: [read Wants]) -> ReusedNames {
   var by_name = Map<Text, List<read Want>>()
   for tree in trees {
     for _, want in tree.fields { by_name.get_or_insert(want.name, []).push(want) }
   }
 
-  var disputes = Disputes {}
+  var reused = ReusedNames {}
   for name, namesakes in by_name {
     var subtrees = List<read Wants>()
     for want in namesakes {
@@ -88,21 +88,21 @@ fn find_disputes(trees: [read Wants]) -> Disputes {
     }
 
     // allow(may-not-terminate): It goes down a tree, whose depth `wants.expand` has limited.
-    below = find_disputes(subtrees)
+    below = find_reused(subtrees)
     if not below.names.is_empty() or namesakes.any(want => not are_alike(namesakes[0], want)) {
-      disputes.names[name] = below
+      reused.names[name] = below
     }
   }
 
-  disputes
+  reused
 }
 
-fn Checker.find_suspects(edit self, take tree: read Wants, disputes: Disputes) -> Suspects {
+fn Checker.find_suspects(edit self, take tree: read Wants, reused: ReusedNames) -> Suspects {
   from tree
 
   var suspects: Suspects = Map()
   for _, want in tree.fields {
-    below = disputes.names.get(want.name) else continue
+    below = reused.names.get(want.name) else continue
     inner: Suspects = if want.inner is some(subtree) {
       @find_suspects(subtree, below)
     } else {
@@ -182,7 +182,7 @@ fn Checker.asks_more(edit self, first: Suspect, second: Suspect) -> Bool {
 
 fn are_alike(first: Want, second: Want) -> Bool {
   first.call == second.call
-    and first.left_out == second.left_out
+    and first.trimmed == second.trimmed
     and record_wrapping(first) == record_wrapping(second)
 }
 

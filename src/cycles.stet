@@ -70,7 +70,7 @@ spec fn is_chain(includes: [List<Size>], chain: [Size]) -> Bool {
   }
 }
 
-// The open fragments are exactly those on the path, and each knows its place there.
+// The open fragments are exactly those on the path, and each knows its index there.
 spec fn is_open_along(marks: [Mark], path: [Size]) -> Bool {
   (every i, n in path { n < marks.size and marks[n] is :open(depth) and depth == i })
     and every n, mark in marks {

@@ -6,11 +6,11 @@ import ./filling
 import ./fitting { Fitter, Misfit }
 import ./refusals { RequestError }
 import ./schema { Schema }
-import ./syntax { Field, Fragment, Item, Query }
+import ./syntax { Document, Field, Fragment, Item, Query }
 
-// Everything that a Document names exists, its arguments fit, and none of its fragments includes
+// A document in which everything that's named exists, the arguments fit, and no fragment includes
 // itself.
-pub type Document {
+pub type CheckedDocument {
   pub readonly queries: List<Query>,
   pub readonly fragments: Map<Text, Fragment>,
   // The templates that it includes, directly or not.
@@ -19,17 +19,17 @@ pub type Document {
 }
 
 // Whether each fragment of the chain includes the next, and the last is the first again.
-pub spec fn is_cycle(written: syntax.Document, chain: [Text]) -> Bool {
+pub spec fn is_cycle(written: Document, chain: [Text]) -> Bool {
   chain.size >= 2
     and chain[0] == chain[chain.size - 1]
     and every i in 1..chain.size { includes(written, chain[i - 1], chain[i]) }
 }
 
-pub spec fn has_no_cycle(written: syntax.Document) -> Bool {
+pub spec fn has_no_cycle(written: Document) -> Bool {
   every chain: List<Text> { not is_cycle(written, chain) }
 }
 
-spec fn includes(written: syntax.Document, outer: Str, inner: Str) -> Bool {
+spec fn includes(written: Document, outer: Str, inner: Str) -> Bool {
   any entry in written.fragments { entry.0 == outer and has_spread(entry.1.items, inner) }
 }
 
@@ -47,7 +47,7 @@ spec fn has_spread(items: [Item], name: Str) -> Bool {
 }
 
 // Whether the schema allows the arguments of every field that's written, whether it's used or not.
-pub spec fn arguments_fit(written: syntax.Document, schema: Schema, bindings: Bindings) -> Bool {
+pub spec fn arguments_fit(written: Document, schema: Schema, bindings: Bindings) -> Bool {
   (every query in written.queries { items_fit(schema, bindings, schema.root, query.items) })
     and every entry in written.fragments { items_fit(schema, bindings, entry.1.on, entry.1.items) }
 }
@@ -65,7 +65,7 @@ spec fn items_fit(schema: Schema, bindings: Bindings, written_on: Str, items: [I
 
 // A field that doesn't exist is refused for that, and not for its arguments.
 spec fn field_fits(schema: Schema, bindings: Bindings, written_on: Str, asked: Field) -> Bool {
-  declared = schema.declared_field(written_on, asked.field) else return true
+  declared = schema.find_field(written_on, asked.field) else return true
   fitting.members_fit(schema, bindings, asked.given, declared.parameters)
     and items_fit(schema, bindings, declared.returns.name, asked.items)
 }
@@ -83,7 +83,7 @@ pub spec fn templates_fit(
   }
 }
 
-pub fn parse(text: Str) -> syntax.Document fails RequestError {
+pub fn parse(text: Str) -> Document fails RequestError {
   syntax.parse(text) catch error {
     match error {
       scan.ParseError(cause) => fail :syntax(cause)
@@ -92,15 +92,15 @@ pub fn parse(text: Str) -> syntax.Document fails RequestError {
   }
 }
 
-// The document may include the `shared` fragments, which come from earlier Documents. The templates
-// among them that are `included` are checked again, with these bindings.
-pub fn Document.check(
-  take written: syntax.Document,
+// The document may include the `shared` fragments, which were checked earlier. The templates among
+// them that are `included` are checked again, with these bindings.
+pub fn CheckedDocument.check(
+  take written: Document,
   schema: Schema,
   shared: Map<Text, Fragment>,
   included: [Text],
   bindings: Bindings,
-) -> Document fails RequestError {
+) -> CheckedDocument fails RequestError {
   spec all_fit = arguments_fit(old written, schema, bindings)
     and templates_fit(included, shared, schema, bindings)
 
@@ -141,12 +141,12 @@ pub fn Document.check(
   for query in written.queries { _ = checker.check(schema.root, query.items) }
   for name in included { _ = checker.check(shared[name].on, shared[name].items) }
 
-  Document { queries: written.queries, fragments, included, is_plain: written.is_plain }
+  CheckedDocument { queries: written.queries, fragments, included, is_plain: written.is_plain }
 }
 
 // Returns a request's query and its own fragments, filled in. Those then have its own copies of the
 // templates that it includes.
-pub fn Document.fill_in(
+pub fn CheckedDocument.fill_in(
   take self,
   shared: Map<Text, Fragment>,
   bindings: Bindings,
@@ -210,7 +210,7 @@ fn Checker.check_field(edit self, type_name: Str, asked: Field) -> List<Size> fa
 
   claim never fails :cycle(_)
 
-  declared = @fitter.schema.declared_field(type_name, asked.field)
+  declared = @fitter.schema.find_field(type_name, asked.field)
     else fail :unknown_field(type_name, asked.field)
   @fitter.check(asked.given, declared.parameters) catch misfit {
     fail refusal_of(misfit, type_name, asked.field)
@@ -246,7 +246,7 @@ spec fn are_positions(positions: [Size], items: [Item], own: Map<Text, Fragment>
 
 // A chain of positions is a cycle exactly when the chain of their names is.
 proof fn same_cycles(
-  written: syntax.Document,
+  written: Document,
   own: Map<Text, Fragment>,
   numbered: [List<Size>],
   chain: [Size],
@@ -266,7 +266,7 @@ proof fn same_cycles(
 }
 
 proof fn no_named_cycle(
-  written: syntax.Document,
+  written: Document,
   own: Map<Text, Fragment>,
   numbered: [List<Size>],
   names: [Text],

@@ -1,7 +1,7 @@
 import ./samples { pets }
 
-fn checked(text: Str) -> Document {
-  Document.check(parse(text), Schema.parse(pets), Map(), [], Map())
+fn checked(text: Str) -> CheckedDocument {
+  CheckedDocument.check(parse(text), Schema.parse(pets), Map(), [], Map())
 }
 
 test "a fragment that includes itself is refused with its chain" {

@@ -49,11 +49,12 @@ pub fn Families.of(edit self, at: PlaceId, sent_on: Str, field: Str) -> Frozen<F
   if place.known_family(@schema, sent_on, field) is some(family) { return family }
 
   // Most fields are declared alike by all their types, so any one can stand for the rest.
-  is_alike = not @schema.disputed.has(field) and not @schema.narrowed.has(field)
+  is_alike =
+    not @schema.fields_with_differing_defaults.has(field) and not @schema.narrowed_fields.has(field)
   types: List<Text> = if is_alike { [sent_on] } else { place.linked_types(@schema, sent_on, field) }
   var defaults = Map<Text, Text?>(), returned = Set<Text>()
   for type_name in types {
-    declared = @schema.declaration(type_name, field)
+    declared = @schema.known_field(type_name, field)
     for name, _ in declared.parameters.types {
       own = declared.defaults.get(name)
       edit agreed = defaults.get_or_insert_by(name, () => own)
@@ -111,7 +112,7 @@ fn Place.linked_types(self, schema: Schema, first: Str, field: Str) -> List<Text
 // A branch that leaves just one kind is sent on that kind, unless its field has to stay on the
 // interface, or the place itself has an interface's type.
 fn Place.can_send_on(self, schema: Schema, interface: Str, kind: Str, field: Str) -> Bool {
-  if schema.declared_field(interface, field) is none { return false }
+  if schema.find_field(interface, field) is none { return false }
 
   schema.stays_on(interface, kind, field)
     or scopes.share_more_than(schema.kinds(interface), @kinds, 1)

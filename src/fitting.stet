@@ -43,13 +43,13 @@ pub fn Fitter.check(edit self, given: Members, declared: Parameters) fails Misfi
   // allow(may-not-terminate): It goes down a value, and then at most down one variable's.
   for name, value in given {
     entry = declared.types.get(name) else fail Misfit { path: name, problem: :unknown }
-    if arguments.is_left_out(value, @bindings) { continue }
+    if arguments.is_unset(value, @bindings) { continue }
     expected = entry else continue
     @check_value(value, Slot.whole(@schema, expected)) catch misfit { fail misfit.under(name) }
   }
 
   for name in declared.required {
-    is_given = given.get(name) is some(value) and not arguments.is_left_out(value, @bindings)
+    is_given = given.get(name) is some(value) and not arguments.is_unset(value, @bindings)
     if not is_given { fail Misfit { path: name, problem: :missing } }
   }
 }

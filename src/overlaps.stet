@@ -33,7 +33,10 @@ pub fn Overlaps.new(schema: Schema) -> Overlaps {
 }
 
 pub fn Overlaps.id_of(edit self, scope: Scope) -> KindsId {
-  @scopes.get_or_insert_by((scope.place, scope.conditions), () => number(edit @sets, scope.kinds))
+  @scopes.get_or_insert_by(
+    (scope.base_type, scope.conditions),
+    () => number(edit @sets, scope.kinds),
+  )
 }
 
 // Returns those of the kinds whose field has this argument, such as `size: 64`, as its default.

@@ -44,9 +44,9 @@ pub type Schema {
   types: Map<Text, NamedType>,
   // The names of the fields to which some type gives another default than an interface that has
   // that argument.
-  pub readonly disputed: Set<Text> = Set(),
+  pub readonly fields_with_differing_defaults: Set<Text> = Set(),
   // And of those to which some type gives a narrower type.
-  pub readonly narrowed: Set<Text> = Set(),
+  pub readonly narrowed_fields: Set<Text> = Set(),
 }
 
 pub fn Schema.parse(text: Str) -> Schema fails SchemaError {
@@ -76,7 +76,7 @@ pub fn Schema.parse(text: Str) -> Schema fails SchemaError {
     for supertype in named.supertypes { schema.check_implements(name, supertype) }
   }
 
-  (schema.disputed, schema.narrowed) = schema.find_differences()
+  (schema.fields_with_differing_defaults, schema.narrowed_fields) = schema.find_differences()
   schema.need(schema.root, :kind)
   schema
 }
@@ -102,28 +102,26 @@ pub fn Schema.is_subtype(self, type_name: Str, supertype: Str) -> Bool {
 // Returns the kinds that a record of this type can have.
 pub fn Schema.kinds(self, type_name: Str) -> Frozen<Set<Text>> { @named(type_name).kinds }
 
-pub fn Schema.field(self, type_name: Str, field: Str) -> FieldType? {
-  @declared_field(type_name, field)?.returns
-}
-
-pub fn Schema.declared_field(self, type_name: Str, field: Str) -> read DeclaredField? {
+// Returns none if the type or its field doesn't exist.
+pub fn Schema.find_field(self, type_name: Str, field: Str) -> read DeclaredField? {
   from self
 
   if field == kind_field { return kind_declaration }
   (try @types.get(type_name)).fields.get(field)
 }
 
-pub fn Schema.declaration(self, type_name: Str, field: Str) -> read DeclaredField {
+// This is for a field of a checked document, which is known to exist, in subtypes too.
+pub fn Schema.known_field(self, type_name: Str, field: Str) -> read DeclaredField {
   from self
 
-  @declared_field(type_name, field) else panic("a Document's fields exist, in subtypes too")
+  @find_field(type_name, field) else panic("a checked document's fields exist")
 }
 
 // Returns the canonical spelling of an argument's default, if this type gives it one.
 pub fn Schema.default(self, type_name: Str, field: Str, argument: Str) -> Str? {
   from self
 
-  try (try @declared_field(type_name, field)).defaults.get(argument)
+  try (try @find_field(type_name, field)).defaults.get(argument)
 }
 
 // Whether a subtype's field requires an argument that its supertype's doesn't. GraphQL allows that
@@ -139,10 +137,10 @@ pub fn Schema.requires_more(self, subtype: Str, supertype: Str, field: Str) -> B
 // the difference. It won't put a `Pet` and a `Pet!` under one key, so one record could come back in
 // two halves.
 pub fn Schema.stays_on(self, supertype: Str, subtype: Str, field: Str) -> Bool {
-  written = @declaration(supertype, field).returns
+  written = @known_field(supertype, field).returns
   @requires_more(subtype, supertype, field)
     or (@is_record(written.name)
-      and @declaration(subtype, field).returns.wrapping != written.wrapping)
+      and @known_field(subtype, field).returns.wrapping != written.wrapping)
 }
 
 // Returns none for a record, or for a name that isn't declared.
@@ -184,7 +182,7 @@ fn Schema.fill_in(edit self, declared: Declaration, edit kinds: Map<Text, Set<Te
 
   for (field, details) in declared.fields {
     if not @types.has(details.returns.name) { fail :undeclared(details.returns.name, "a type") }
-    if @field(name, field) is not none { fail :declared_twice("{name}.{field}") }
+    if @find_field(name, field) is not none { fail :declared_twice("{name}.{field}") }
     @named(name).fields[field] = details
   }
 }
@@ -220,16 +218,16 @@ fn Schema.check_implements(self, name: Str, supertype: Str) fails SchemaError {
   }
 
   for field, wide in promised.fields {
-    matches = @field(name, field) is some(narrow)
-      and @is_subtype(narrow.name, wide.returns.name)
-      and narrow.list_depth() == wide.returns.list_depth()
+    matches = @find_field(name, field) is some(narrow)
+      and @is_subtype(narrow.returns.name, wide.returns.name)
+      and narrow.returns.list_depth() == wide.returns.list_depth()
     if not matches { fail :breaks_interface(name, supertype, field) }
   }
 }
 
-// Returns the disputed fields, and the narrowed ones.
+// Returns the fields with differing defaults, and the narrowed ones.
 fn Schema.find_differences(self) -> (Set<Text>, Set<Text>) {
-  var disputed = Set<Text>(), narrowed = Set<Text>()
+  var differing = Set<Text>(), narrowed = Set<Text>()
   for _, named in @types {
     for supertype in named.supertypes {
       for field, wide in @named(supertype).fields {
@@ -237,7 +235,7 @@ fn Schema.find_differences(self) -> (Set<Text>, Set<Text>) {
         if wide.parameters.types.any(
           (name, _) => narrow.defaults.get(name) != wide.defaults.get(name)
         ) {
-          disputed.add(field)
+          differing.add(field)
         }
 
         if narrow.returns.name != wide.returns.name { narrowed.add(field) }
@@ -245,5 +243,5 @@ fn Schema.find_differences(self) -> (Set<Text>, Set<Text>) {
     }
   }
 
-  (disputed, narrowed)
+  (differing, narrowed)
 }

@@ -11,13 +11,14 @@ test "a type stands for the kinds that implement it or belong to it" {
 
 test "a union has no field but its kind" {
   schema = Schema.parse(pets)
-  expect schema.field("Found", "__typename") is not none and schema.field("Found", "name") is none
+  expect schema.find_field("Found", "__typename") is not none
+    and schema.find_field("Found", "name") is none
 }
 
 test "an extension adds to its type, wherever it stands" {
   schema = Schema.parse(`extend type Query { b: [ID] } type Query { a: Int }`)
-  expect schema.field("Query", "a") == FieldType { name: "Int", wrapping: "_" }
-  expect schema.field("Query", "b") == FieldType { name: "ID", wrapping: "[_]" }
+  expect schema.known_field("Query", "a").returns == FieldType { name: "Int", wrapping: "_" }
+  expect schema.known_field("Query", "b").returns == FieldType { name: "ID", wrapping: "[_]" }
 }
 
 test "so does an extension of an enum or an input type, if it's of the same sort" {

@@ -4,19 +4,19 @@ import ./schema { Schema }
 // The records at one place in a request that some fields are asked of.
 pub type Scope {
   // The type of the field that holds these records.
-  pub readonly place: Text,
+  pub readonly base_type: Text,
   // The types of the nested branches that pick them out, outermost first.
   pub readonly conditions: List<Text>,
   pub readonly kinds: Frozen<Set<Text>>,
 }
 
-// Returns the scope of every record at a place.
-pub fn Scope.whole(schema: Schema, place: Str) -> Scope {
-  Scope { place, conditions: [], kinds: schema.kinds(place) }
+// Returns the scope of every record in a field of this type.
+pub fn Scope.whole(schema: Schema, base_type: Str) -> Scope {
+  Scope { base_type, conditions: [], kinds: schema.kinds(base_type) }
 }
 
 // Returns the type in which a server looks up this scope's fields.
-pub fn Scope.type_name(self) -> Str { @conditions.last() else @place }
+pub fn Scope.type_name(self) -> Str { @conditions.last() else @base_type }
 
 // Returns the scope inside a branch on this type, or none if the branch is impossible.
 pub fn Scope.narrow(self, schema: Schema, on: Str) -> Scope? {
@@ -38,8 +38,9 @@ pub fn Scope.narrow(self, schema: Schema, on: Str) -> Scope? {
   // Naming each of several kinds would be simpler, but would repeat the branch's fields for every
   // one of them, and again at every level below.
   type_name: Text = if kinds.size == 1 { kinds.key_at(0) } else { on }
-  is_enough_alone = not share_more_than(schema.kinds(@place), schema.kinds(type_name), kinds.size)
-  outer = if is_enough_alone { Scope.whole(schema, @place) } else { self }
+  is_enough_alone =
+    not share_more_than(schema.kinds(@base_type), schema.kinds(type_name), kinds.size)
+  outer = if is_enough_alone { Scope.whole(schema, @base_type) } else { self }
   Scope { ..outer.seen_as(type_name), kinds: Frozen.of(kinds) }
 }
 
@@ -49,15 +50,15 @@ pub fn Scope.seen_as(self, type_name: Str) -> Scope {
   Scope { ..self, conditions: @conditions.filter(other => other != type_name) + [type_name] }
 }
 
-// Returns what's left of this scope if its place gets a narrower type. Its fields are still looked
-// up in the same type.
-pub fn Scope.moved_to(self, schema: Schema, place: Str) -> Scope? {
-  if place == @place { return self }
+// Returns what's left of this scope if its base type gets narrower. Its fields are still looked up
+// in the same type.
+pub fn Scope.moved_to(self, schema: Schema, base_type: Str) -> Scope? {
+  if base_type == @base_type { return self }
 
-  kinds = @kinds.intersection(schema.kinds(place))
+  kinds = @kinds.intersection(schema.kinds(base_type))
   if kinds.is_empty() { return none }
-  conditions: List<Text> = if @conditions.is_empty() { [@place] } else { @conditions }
-  Scope { place, conditions, kinds: Frozen.of(kinds) }
+  conditions: List<Text> = if @conditions.is_empty() { [@base_type] } else { @conditions }
+  Scope { base_type, conditions, kinds: Frozen.of(kinds) }
 }
 
 // Whether two sets have more than this many kinds in common. It stops as soon as it knows, since

@@ -1,9 +1,9 @@
 import ./samples { pets }
 
-// Enters nested branches at a place, and returns the conditions that are left.
-fn conditions(place: Str, branches: Str) -> Text? {
+// Enters nested branches in a field of this type, and returns the conditions that are left.
+fn conditions(base_type: Str, branches: Str) -> Text? {
   schema = Schema.parse(pets)
-  var scope = Scope.whole(schema, place)
+  var scope = Scope.whole(schema, base_type)
   for on in branches.words() { scope = try scope.narrow(schema, on) }
   scope.conditions.join(" ")
 }

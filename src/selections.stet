@@ -39,7 +39,7 @@ fn Selection.without_repeats(self, wider: [read Selection]) -> Selection {
   var rest = Selection()
   for conditions, fields in @branches {
     if conditions.is_empty() {
-      rest.branches[[]] = Map()  // This keeps the common fields' place in the order.
+      rest.branches[[]] = Map()  // This keeps the common fields' turn in the order.
     } else {
       var covers = branches_under(conditions, wider)
       covers.extend(outside)

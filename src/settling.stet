@@ -1,7 +1,7 @@
-// Copies a tree of wants with the arguments that `spellings` chooses, and counts it afresh.
+// Copies a tree of wants with the arguments that `choosing` chooses, and counts it afresh.
 part of wants
 
-pub fn settle(tree: Wants, schema: Schema, groups: Groups, max_size: Size?) -> Wants
+pub fn settle(tree: Wants, schema: Schema, index: NamesakeIndex, max_size: Size?) -> Wants
     fails RequestError {
   claim if succeeds and max_size is some(limit) {
     every depth: Size { result.weight(depth) <= limit }
@@ -9,7 +9,7 @@ pub fn settle(tree: Wants, schema: Schema, groups: Groups, max_size: Size?) -> W
 
   var settler = Settler {
     schema,
-    chooser: Chooser(schema, groups),
+    chooser: Chooser(schema, index),
     families: Families(schema),
     max_size,
   }
@@ -67,7 +67,7 @@ fn Settler.settle_piece(edit self, want: Want, piece: Piece, below: PlaceId) -> 
   bytes = want.name.size + call.field.size + call.arguments.size
   @grow(1 + bytes / bytes_per_unit + scope_size(piece.scope))
 
-  returns = copy @schema.declaration(piece.scope.type_name(), call.field).returns
+  returns = copy @schema.known_field(piece.scope.type_name(), call.field).returns
   var inner: Wants? = none
   if want.inner is some(tree) { inner = @settle(tree, returns.name, below) }
   Want { name: want.name, call, returns, scope: piece.scope, position: want.position, inner }

@@ -82,7 +82,7 @@ fn Trimmer.needed(edit self, scope: Scope, field: Str, given: [Str]) -> List<Str
 
 // Most fields' arguments hold none of their defaults, and this tells that without splitting them.
 fn Trimmer.may_have_default(self, scope: Scope, field: Str, spelled: Str) -> Bool {
-  @schema.declared_field(scope.type_name(), field) is some(declared)
+  @schema.find_field(scope.type_name(), field) is some(declared)
     and declared.defaults.any((_, default) => spelled.contains(default))
 }
 

@@ -7,7 +7,7 @@ import ./families { Families, PlaceId }
 import ./refusals { RequestError }
 import ./schema { Schema }
 import ./scopes { Scope }
-import ./spellings { Chooser, Groups, Piece }
+import ./choosing { Chooser, NamesakeIndex, Piece }
 import ./syntax { Field, Fragment, Item }
 import ./tokens { max_nesting }
 import ./trimming { Trimmer }
@@ -33,7 +33,7 @@ pub data Want {
   name: Text,
   call: Call,
   // The defaults that its first mention spelled out, if the field's types disagree about any.
-  left_out: List<Text> = [],
+  trimmed: List<Text> = [],
   returns: FieldType,
   scope: Scope,
   // Where the request first mentions it, counted through the whole request as it's expanded.
@@ -67,9 +67,9 @@ pub fn Wants.depends_on_kind(self, want: Want) -> Bool {
   want.scope.kinds.size < @whole.kinds.size
 }
 
-pub fn Wants.has_left_out(self) -> Bool {
+pub fn Wants.has_trimmed(self) -> Bool {
   @fields.any((_, want) => {
-    not want.left_out.is_empty() or (want.inner is some(inner) and inner.has_left_out())
+    not want.trimmed.is_empty() or (want.inner is some(inner) and inner.has_trimmed())
   })
 }
 
@@ -100,8 +100,8 @@ spec fn grows_by_at_most(before: Wants, after: Wants, amount: Int) -> Bool {
   every depth: Size { after.weight(depth) <= before.weight(depth) + amount }
 }
 
-// The query and the fragments have to come from Documents, which have checked them and filled them
-// in. One of the request's `own` fragments stands in for a shared one of the same name.
+// The query and the fragments have to be checked and filled in.
+// One of the request's `own` fragments stands in for a shared one of the same name.
 pub fn expand(
   query: [Item],
   schema: Schema,
@@ -152,7 +152,8 @@ fn Expander.add_items(edit self, edit wants: Wants, scope: Scope, written_on: St
       :condition(_) => panic("filling in leaves no conditions")
       :spread(name) => if wants.spreads.add((name, scope.conditions)) {
         @grow(scope.conditions.size / conditions_per_unit)
-        fragment = @own.get(name) else @shared.get(name) else panic("a Document's fragments exist")
+        fragment =
+          @own.get(name) else @shared.get(name) else panic("a checked document's fragments exist")
         @add_fragment(edit wants, scope, fragment)
       }
     }
@@ -197,8 +198,8 @@ fn Expander.add_field(edit self, edit wants: Wants, outer: Scope, written_on: St
       none
     }
 
-    left_out = @left_out(asked, call)
-    Want { name: asked.name, call, left_out, returns, scope, position: @size, inner }
+    trimmed = @trimmed(asked, call)
+    Want { name: asked.name, call, trimmed, returns, scope, position: @size, inner }
   })
 
   if edit want.inner is some(inner) {
@@ -206,8 +207,9 @@ fn Expander.add_field(edit self, edit wants: Wants, outer: Scope, written_on: St
   }
 }
 
-fn Expander.left_out(self, asked: Field, call: Call) -> List<Text> {
-  if call.arguments.size == asked.arguments.size() or not @schema.disputed.has(call.field) {
+fn Expander.trimmed(self, asked: Field, call: Call) -> List<Text> {
+  if call.arguments.size == asked.arguments.size()
+      or not @schema.fields_with_differing_defaults.has(call.field) {
     return []
   }
 
@@ -218,7 +220,7 @@ fn Expander.left_out(self, asked: Field, call: Call) -> List<Text> {
 
 // Returns the scope in which to ask for a field. That's `outer`, unless its type differs from the
 // one that the field was written on in a way that a server would notice. A server refuses a branch
-// in an interface that nothing implements, so a field there may have to be left out.
+// in an interface that nothing implements, so a field there may not be sent at all.
 fn Expander.field_scope(self, outer: Scope, written_on: Str, field: Str) -> Scope? {
   if outer.kinds.is_empty() {
     return if @schema.requires_more(outer.type_name(), written_on, field) { none } else { outer }
@@ -253,5 +255,5 @@ fn text_size(item: Item) -> Size {
 }
 
 fn Expander.field_type(self, type_name: Str, field: Str) -> FieldType {
-  @schema.declaration(type_name, field).returns
+  @schema.known_field(type_name, field).returns
 }

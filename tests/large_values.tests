@@ -170,8 +170,8 @@ test "many variables get their values in time" {
 // Passing over them at each expansion would take minutes.
 test "what's dropped or left out isn't gone through each time that its fragment is expanded" {
   dropped = "name @skip(if: true) ".repeat(100_000)
-  left_out = List.filled_by(100_000, n => "m{n}: $s").join(" ")
+  unset = List.filled_by(100_000, n => "m{n}: $s").join(" ")
   uses = List.filled_by(30_000, n => "a{n}: me \{ ...A }").join(" ")
-  text = "query ($s: ID) \{ {uses} } fragment A on User \{ {dropped} posts(extra: \{{left_out}}) }"
+  text = "query ($s: ID) \{ {uses} } fragment A on User \{ {dropped} posts(extra: \{{unset}}) }"
   expect people().request(text, max_size: 90_000) succeeds
 }

@@ -84,7 +84,7 @@ test "it's sent where another part could ask that of the same record, as a wider
 }
 
 test "a type that doesn't have an argument doesn't disagree about its default" {
-  // The second has a dispute about another argument, so it's looked at more closely.
+  // The second disagrees about another argument, so it's looked at more closely.
   catalog = Catalog(
     `
       type Query { pet: Pet }

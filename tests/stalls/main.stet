@@ -156,6 +156,6 @@ fn main() {
   }
 
   for at, (catalog, text) in [many_spellings(), many_defaults()] {
-    _ = send_in_time(catalog, text, "request {at} with disputed defaults")
+    _ = send_in_time(catalog, text, "request {at} with differing defaults")
   }
 }

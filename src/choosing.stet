@@ -11,12 +11,12 @@ import ./scopes { Scope }
 import ./wants { Want }
 
 // Fields that become one in the view though they're spelled differently, by their positions.
-pub type Groups {
-  by_position: Map<Size, Frozen<Group>> = Map(),
+pub type NamesakeIndex {
+  by_position: Map<Size, Frozen<Namesakes>> = Map(),
   pub readonly has_any_by_kind: Bool = false,
 }
 
-type Group {
+type Namesakes {
   // The arguments, such as `size: 64`, that any of them has to send.
   needed: Set<Text>,
   // Those that all of them spell out, and could leave out.
@@ -25,32 +25,32 @@ type Group {
   is_by_kind: Bool,
 }
 
-pub fn Groups.new() -> Groups { Groups {} }
+pub fn NamesakeIndex.new() -> NamesakeIndex { NamesakeIndex {} }
 
-pub fn Groups.is_empty(self) -> Bool { @by_position.is_empty() }
+pub fn NamesakeIndex.is_empty(self) -> Bool { @by_position.is_empty() }
 
-pub fn Groups.add(edit self, members: [read Want], schema: Schema) {
-  var needed = Set<Text>(), names = Set<Text>(), common = Set.of(members[0].left_out)
+pub fn NamesakeIndex.add(edit self, members: [read Want], schema: Schema) {
+  var needed = Set<Text>(), names = Set<Text>(), common = Set.of(members[0].trimmed)
   for want in members {
     for argument in arguments.split(want.call.arguments) {
       needed.add(argument)
       names.add(arguments.name_of(argument))
     }
 
-    common.retain(argument => want.left_out.has(argument))
+    common.retain(argument => want.trimmed.has(argument))
   }
 
   is_by_kind = members.any(want => {
-    declared = schema.declaration(want.scope.type_name(), want.call.field).parameters
+    declared = schema.known_field(want.scope.type_name(), want.call.field).parameters
     names.any(name => not declared.types.has(name))
   })
 
   if is_by_kind { @has_any_by_kind = true }
-  group = Frozen.of(Group { needed, common, is_by_kind })
-  for want in members { @by_position[want.position] = group }
+  namesakes = Frozen.of(Namesakes { needed, common, is_by_kind })
+  for want in members { @by_position[want.position] = namesakes }
 }
 
-pub type Chooser { schema: read Schema, groups: read Groups, overlaps: Overlaps }
+pub type Chooser { schema: read Schema, index: read NamesakeIndex, overlaps: Overlaps }
 
 // The arguments to send to some of a want's records. The request's own may be long, so thousands of
 // pieces share them until each is counted.
@@ -63,31 +63,31 @@ pub fn Piece.arguments(self) -> Text {
   arguments.join(all.sorted_by(argument => arguments.name_of(argument)))
 }
 
-pub fn Chooser.new(schema: Schema, groups: Groups) -> Chooser {
-  from schema, groups
+pub fn Chooser.new(schema: Schema, index: NamesakeIndex) -> Chooser {
+  from schema, index
 
-  Chooser { schema, groups, overlaps: Overlaps(schema) }
+  Chooser { schema, index, overlaps: Overlaps(schema) }
 }
 
 // A want has one piece, unless its kinds need different arguments.
 pub fn Chooser.pieces_of(edit self, want: Want, scope: Scope, family: Family) -> List<Piece> {
-  group = @groups.by_position.get(want.position)
+  namesakes = @index.by_position.get(want.position)
   var own = arguments.split(want.call.arguments).map(argument => copy argument)
-  for argument in want.left_out {
-    if is_sent_anyway(argument, family, group) { own.push(argument) }
+  for argument in want.trimmed {
+    if is_sent_anyway(argument, family, namesakes) { own.push(argument) }
   }
 
   whole = Piece { scope, own: Frozen.of(own) }
-  if group is some(namesakes) { @evened(want.call.field, whole, namesakes) } else { [whole] }
+  if namesakes is some(others) { @evened(want.call.field, whole, others) } else { [whole] }
 }
 
 // Adds what a namesake has to send, for each kind that would take it as its default.
-fn Chooser.evened(edit self, field: Str, whole: Piece, group: Group) -> List<Piece> {
+fn Chooser.evened(edit self, field: Str, whole: Piece, namesakes: Namesakes) -> List<Piece> {
   scope = whole.scope
   kinds = @overlaps.id_of(scope)
   names = whole.own.map(argument => arguments.name_of(argument))
-  var wanted = Set<Text>(), is_uniform = not group.is_by_kind
-  for argument in group.needed {
+  var wanted = Set<Text>(), is_uniform = not namesakes.is_by_kind
+  for argument in namesakes.needed {
     if names.has(arguments.name_of(argument)) { continue }
 
     holders = @overlaps.size_of(@overlaps.with_default(kinds, field, argument))
@@ -98,9 +98,9 @@ fn Chooser.evened(edit self, field: Str, whole: Piece, group: Group) -> List<Pie
   if is_uniform { return [Piece { ..whole, added: wanted.keys() }] }
 
   scope.kinds.map(kind => {
-    narrowed = @scope_for(kind, scope, field, names, group)
-    declared = @schema.declaration(narrowed.type_name(), field).parameters
-    added = @schema.declaration(kind, field).defaults
+    narrowed = @scope_for(kind, scope, field, names, namesakes)
+    declared = @schema.known_field(narrowed.type_name(), field).parameters
+    added = @schema.known_field(kind, field).defaults
       .filter((name, _) => declared.types.has(name))
       .map((name, value) => "{name}: {value}")
       .filter(argument => wanted.has(argument))
@@ -116,13 +116,13 @@ fn Chooser.scope_for(
   scope: Scope,
   field: Str,
   names: [Str],
-  group: Group,
+  namesakes: Namesakes,
 ) -> Scope {
   narrowed = scope.narrow(@schema, kind) else panic("a scope's own kinds are possible in it")
-  declared = @schema.declaration(kind, field)
-  keeps_type = declared.returns == @schema.declaration(scope.type_name(), field).returns
+  declared = @schema.known_field(kind, field)
+  keeps_type = declared.returns == @schema.known_field(scope.type_name(), field).returns
   has_required = declared.parameters.required.all(name => names.has(name))
-  if has_required and (keeps_type or group.is_by_kind) {
+  if has_required and (keeps_type or namesakes.is_by_kind) {
     narrowed
   } else {
     narrowed.seen_as(scope.type_name())
@@ -130,9 +130,9 @@ fn Chooser.scope_for(
 }
 
 // Whether to send an argument that its own field could leave out.
-fn is_sent_anyway(argument: Str, family: Family, group: read Frozen<Group>?) -> Bool {
-  if group is some(namesakes) and not namesakes.common.has(argument) {
-    return namesakes.needed.has(argument)
+fn is_sent_anyway(argument: Str, family: Family, namesakes: read Frozen<Namesakes>?) -> Bool {
+  if namesakes is some(others) and not others.common.has(argument) {
+    return others.needed.has(argument)
   }
 
   not family.agrees_on(argument)
