@@ -10,6 +10,9 @@ import ./tokens { max_nesting }
 const number_bytes =
   ascii_set_where(c => c is 'a'..='z' | 'A'..='Z' | '0'..='9' | '_' | '+' | '-' | '.')
 
+// What comes between a name and its value, in canonical spelling.
+const name_end = ": "
+
 // A word is `true`, `false` or an enum's value. A string is the text that it stands for.
 pub type Value =
   | null
@@ -26,6 +29,9 @@ pub type Members = Map<Text, Value>
 // What each of one request's variables stands for. One that has no value is bound to none.
 pub type Bindings = Map<Text, Binding?>
 pub data Binding { value: Value, spelling: Frozen<Text>, depth: Size }
+
+// One argument in canonical spelling. Only this module knows that it's written as in `size: 64`.
+pub data Argument { name: Str, value: Str }
 
 // Arguments as text. Each segment is some text and then a variable's value, which is shared among
 // its uses. So the text's size can be counted before any memory is spent on it.
@@ -188,32 +194,53 @@ pub fn spell_constant(value: Value) -> Text {
   take out.end
 }
 
-// Takes canonically spelled arguments apart, into texts such as `size: 64`.
-pub fn split(spelled: Str) -> List<Str> {
+// Takes canonically spelled arguments apart.
+pub fn split(spelled: Str) -> List<Argument> {
   require spelled.is_empty() or (spelled.starts_with("(") and spelled.ends_with(")"))
-  claim result.sum(argument => argument.size + 2) <= spelled.size
+  claim joined_size(result) <= spelled.size
 
   if spelled.is_empty() { return [] }
 
-  var each_one = List<Str>(), rest = spelled[1..spelled.size - 1]
+  var each_one = List<Argument>(), rest = spelled[1..spelled.size - 1]
   while find_separator(rest) is some(at) {
-    each_one.push(rest[..at])
+    each_one.push(Argument.read(rest[..at]))
     rest = rest[at + ", ".size..]
   }
 
-  each_one.push(rest)
+  each_one.push(Argument.read(rest))
   each_one
 }
 
 // Undoes `split`.
-pub fn join(each_one: [Str]) -> Text {
-  claim result.size == each_one.sum(argument => argument.size + 2)
+pub fn join(each_one: [Argument]) -> Text {
+  claim result.size == joined_size(each_one)
 
-  if each_one.is_empty() { "" } else { "({each_one.join(", ")})" }
+  if each_one.is_empty() { return "" }
+
+  var text = ""
+  text.reserve(each_one.sum(argument => argument.name.size + argument.value.size + 4))
+  for at, argument in each_one {
+    text.add(if at == 0 { "(" } else { ", " })
+    text.add(argument.name)
+    text.add(name_end)
+    text.add(argument.value)
+  }
+
+  text.add(")")
+  text
 }
 
-// Returns the `size` of `size: 64`.
-pub fn name_of(argument: Str) -> Str { argument.cut(':').0 }
+// Each argument comes with a `: `, and with a `, ` or the parentheses.
+pub spec fn joined_size(each_one: [Argument]) -> Int {
+  each_one.sum(argument => argument.name.size + argument.value.size + 4)
+}
+
+fn Argument.read(spelled: Str) -> Argument {
+  claim spelled.cut_text(": ") is (name, some(value)) and result == Argument { name, value }
+
+  (name, some(value)) = spelled.cut_text(name_end) else panic("a spelled argument has a value")
+  Argument { name, value }
+}
 
 // Finds the first `, ` that isn't in a string, a list or an object.
 fn find_separator(spelled: Str) -> Size? {
@@ -247,7 +274,7 @@ fn write_members(
     member = members[name]
     if is_unset(member, bindings) { continue }
     if not replace(edit is_first, false) { out.end.add(", ") }
-    out.end.add("{name}: ")
+    out.end.add("{name}{name_end}")
     write_value(edit out, member, bindings)
   }
 

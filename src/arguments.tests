@@ -81,15 +81,20 @@ test "any text is the same when it's written as code points" (text: Text) {
 test "spelled arguments are taken apart, and put together again" {
   value = each("1", `[1, [2, {a: 3, b: []}], 4]`, `"é, b: 2)"`, `"\\"`, `["]", "\", {"]`)
   spelled = canonical("(c: {value}, b: null, a: {value})")
-  expect split(spelled) == ["a: {value}", "b: null", "c: {value}"]
+  expect split(spelled) == [
+    Argument { name: "a", value },
+    Argument { name: "b", value: "null" },
+    Argument { name: "c", value },
+  ]
   expect join(split(spelled)) == spelled
 }
 
 expect split("").is_empty() and join([]) == ""
 
 test "no text in a string moves the place where its argument ends" (first: Text, second: Text) {
-  (a, b) = ("a: {json.quote(first)}", "b: [{json.quote(second)}]")
-  expect split(canonical("({a} {b})")) == [a, b]
+  (a, b) = (json.quote(first), "[{json.quote(second)}]")
+  expect split(canonical("(a: {a} b: {b})"))
+    == [Argument { name: "a", value: a }, Argument { name: "b", value: b }]
 }
 
 test "bad arguments are refused" {

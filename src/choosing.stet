@@ -3,7 +3,7 @@
 // Expanding leaves out every default that it can, one mention at a time. But some of those go back
 // in, since parts that write the same arguments have to share a fetch, and so do a record's fields
 // that share a name.
-import ./arguments
+import ./arguments { Argument }
 import ./families { Family }
 import ./overlaps { Overlaps }
 import ./schema { Schema }
@@ -12,15 +12,16 @@ import ./wants { Want }
 
 // Fields that become one in the view though they're spelled differently, by their positions.
 pub type NamesakeIndex {
-  by_position: Map<Size, Frozen<Namesakes>> = Map(),
+  all: List<Namesakes> = [],
+  by_position: Map<Size, Size> = Map(),
   pub readonly has_any_by_kind: Bool = false,
 }
 
 type Namesakes {
-  // The arguments, such as `size: 64`, that any of them has to send.
-  needed: Set<Text>,
+  // The arguments that any of them has to send.
+  needed: Set<Argument>,
   // Those that all of them spell out, and could leave out.
-  common: Set<Text>,
+  common: Set<Argument>,
   // One of their types lacks an argument that's needed, so they're all sent on each kind itself.
   is_by_kind: Bool,
 }
@@ -30,14 +31,21 @@ pub fn NamesakeIndex.new() -> NamesakeIndex { NamesakeIndex {} }
 pub fn NamesakeIndex.is_empty(self) -> Bool { @by_position.is_empty() }
 
 pub fn NamesakeIndex.add(edit self, members: [read Want], schema: Schema) {
-  var needed = Set<Text>(), names = Set<Text>(), common = Set.of(members[0].trimmed)
+  from members
+
+  var needed = Set<Argument>()
+  var names = Set<Str>()
+  var common = Set.of(arguments.split(members[0].trimmed))
   for want in members {
     for argument in arguments.split(want.call.arguments) {
       needed.add(argument)
-      names.add(arguments.name_of(argument))
+      names.add(argument.name)
     }
 
-    common.retain(argument => want.trimmed.has(argument))
+    if not common.is_empty() {
+      trimmed = arguments.split(want.trimmed)
+      common.retain(argument => trimmed.has(argument))
+    }
   }
 
   is_by_kind = members.any(want => {
@@ -46,21 +54,26 @@ pub fn NamesakeIndex.add(edit self, members: [read Want], schema: Schema) {
   })
 
   if is_by_kind { @has_any_by_kind = true }
-  namesakes = Frozen.of(Namesakes { needed, common, is_by_kind })
-  for want in members { @by_position[want.position] = namesakes }
+  for want in members { @by_position[want.position] = @all.size }
+  @all.push(Namesakes { needed, common, is_by_kind })
+}
+
+fn NamesakeIndex.of(self, want: Want) -> read Namesakes? {
+  @all[try @by_position.get(want.position)]
 }
 
 pub type Chooser { schema: read Schema, index: read NamesakeIndex, overlaps: Overlaps }
 
-// The arguments to send to some of a want's records. The request's own may be long, so thousands of
-// pieces share them until each is counted.
-pub type Piece { pub readonly scope: Scope, own: Frozen<List<Text>>, added: List<Text> = [] }
+// The arguments to send to some of a want's records. They may be long, and there may be thousands
+// of pieces, so they're only borrowed until each piece is counted.
+pub type Piece { pub readonly scope: Scope, given: List<Argument> }
 
-pub fn Piece.arguments(self) -> Text {
-  var all = List<Str>()
-  for argument in @own.value { all.push(argument) }
-  for argument in @added { all.push(argument) }
-  arguments.join(all.sorted_by(argument => arguments.name_of(argument)))
+pub fn Piece.arguments(self) -> Text { arguments.join(@given.sorted_by(argument => argument.name)) }
+
+fn Piece.has(self, name: Str) -> Bool { @given.any(argument => argument.name == name) }
+
+fn Piece.plus(take self, added: [Argument]) -> Piece {
+  Piece { scope: @scope, given: @given + added }
 }
 
 pub fn Chooser.new(schema: Schema, index: NamesakeIndex) -> Chooser {
@@ -71,57 +84,82 @@ pub fn Chooser.new(schema: Schema, index: NamesakeIndex) -> Chooser {
 
 // A want has one piece, unless its kinds need different arguments.
 pub fn Chooser.pieces_of(edit self, want: Want, scope: Scope, family: Family) -> List<Piece> {
-  namesakes = @index.by_position.get(want.position)
-  var own = arguments.split(want.call.arguments).map(argument => copy argument)
-  for argument in want.trimmed {
-    if is_sent_anyway(argument, family, namesakes) { own.push(argument) }
+  namesakes = @index.of(want)
+  whole = Piece { scope, given: restore(want, family, namesakes) }
+  others = namesakes else return [whole]
+
+  additions = find_additions(edit @overlaps, want.call.field, whole, others)
+  if additions.suit_all_kinds and not others.is_by_kind {
+    return [whole.plus(additions.all.keys())]
   }
 
-  whole = Piece { scope, own: Frozen.of(own) }
-  if namesakes is some(others) { @evened(want.call.field, whole, others) } else { [whole] }
+  split_by_kind(@schema, want.call.field, whole, additions, others)
 }
 
-// Adds what a namesake has to send, for each kind that would take it as its default.
-fn Chooser.evened(edit self, field: Str, whole: Piece, namesakes: Namesakes) -> List<Piece> {
-  scope = whole.scope
-  kinds = @overlaps.id_of(scope)
-  names = whole.own.map(argument => arguments.name_of(argument))
-  var wanted = Set<Text>(), is_uniform = not namesakes.is_by_kind
-  for argument in namesakes.needed {
-    if names.has(arguments.name_of(argument)) { continue }
+// Returns a want's arguments, with the trimmed ones that have to be sent after all.
+fn restore(want: Want, family: Family, namesakes: read Namesakes?) -> List<Argument> {
+  from want
 
-    holders = @overlaps.size_of(@overlaps.with_default(kinds, field, argument))
-    if holders > 0 { wanted.add(argument) }
-    if 0 < holders < scope.kinds.size { is_uniform = false }
+  var given = arguments.split(want.call.arguments)
+  for argument in arguments.split(want.trimmed) {
+    if is_sent_anyway(argument, family, namesakes) { given.push(argument) }
   }
 
-  if is_uniform { return [Piece { ..whole, added: wanted.keys() }] }
+  given
+}
 
-  scope.kinds.map(kind => {
-    narrowed = @scope_for(kind, scope, field, names, namesakes)
-    declared = @schema.known_field(narrowed.type_name(), field).parameters
-    added = @schema.known_field(kind, field).defaults
-      .filter((name, _) => declared.types.has(name))
-      .map((name, value) => "{name}: {value}")
-      .filter(argument => wanted.has(argument))
-    Piece { scope: narrowed, own: whole.own, added }
+// What a field's namesakes have to send, and some of its own kinds take as their default.
+data Additions { all: Set<Argument> = Set(), suit_all_kinds: Bool = true }
+
+fn find_additions(
+  edit overlaps: Overlaps,
+  field: Str,
+  whole: Piece,
+  namesakes: Namesakes,
+) -> Additions {
+  from namesakes
+
+  kinds = overlaps.id_of(whole.scope)
+  var additions = Additions {}
+  for argument in namesakes.needed {
+    if whole.has(argument.name) { continue }
+
+    holders = overlaps.size_of(overlaps.with_default(kinds, field, argument))
+    if holders > 0 { additions.all.add(argument) }
+    if 0 < holders < whole.scope.kinds.size { additions.suit_all_kinds = false }
+  }
+
+  additions
+}
+
+// Returns a piece for each kind, with just the additions that are that kind's defaults.
+fn split_by_kind(
+  schema: Schema,
+  field: Str,
+  take whole: Piece,
+  additions: Additions,
+  namesakes: Namesakes,
+) -> List<Piece> {
+  from schema, whole
+
+  whole.scope.kinds.map(kind => {
+    scope = scope_for(schema, kind, field, whole, namesakes)
+    declared = schema.known_field(scope.type_name(), field).parameters
+    added = schema.known_field(kind, field).defaults
+      .map((name, value) => Argument { name, value })
+      .filter(argument => declared.types.has(argument.name) and additions.all.has(argument))
+    Piece { scope, given: whole.given + added }
   })
 }
 
 // A field is sent on the kind itself, unless it lacks an argument that the kind requires, or has to
-// keep its type to match a namesake that isn't. `names` are those of its arguments.
-fn Chooser.scope_for(
-  self,
-  kind: Str,
-  scope: Scope,
-  field: Str,
-  names: [Str],
-  namesakes: Namesakes,
-) -> Scope {
-  narrowed = scope.narrow(@schema, kind) else panic("a scope's own kinds are possible in it")
-  declared = @schema.known_field(kind, field)
-  keeps_type = declared.returns == @schema.known_field(scope.type_name(), field).returns
-  has_required = declared.parameters.required.all(name => names.has(name))
+// keep its type to match a namesake that isn't.
+fn scope_for(schema: Schema, kind: Str, field: Str, whole: Piece, namesakes: Namesakes) -> Scope {
+  scope = whole.scope
+  narrowed = scope.narrow(schema, kind) else panic("a scope's own kinds are possible in it")
+  declared = schema.known_field(kind, field)
+  keeps_type = declared.returns == schema.known_field(scope.type_name(), field).returns
+  has_required = declared.parameters.required.all(name => whole.has(name))
   if has_required and (keeps_type or namesakes.is_by_kind) {
     narrowed
   } else {
@@ -130,7 +168,7 @@ fn Chooser.scope_for(
 }
 
 // Whether to send an argument that its own field could leave out.
-fn is_sent_anyway(argument: Str, family: Family, namesakes: read Frozen<Namesakes>?) -> Bool {
+fn is_sent_anyway(argument: Argument, family: Family, namesakes: read Namesakes?) -> Bool {
   if namesakes is some(others) and not others.common.has(argument) {
     return others.needed.has(argument)
   }

@@ -6,7 +6,7 @@
 // *reused* name, which is one that stands for different fields or spellings at the same path of
 // names.
 import graph { UnionFind }
-import ./arguments
+import ./arguments { Argument }
 import ./overlaps { KindsId, Overlaps }
 import ./refusals { RequestError }
 import ./schema { Schema }
@@ -27,12 +27,12 @@ type Suspect {
   number: Size,
   kinds: KindsId,
   // Its arguments, without those that are the default of all its kinds.
-  decisive: List<Argument>,
+  decisive: List<Decisive>,
   inner: Suspects,
 }
 
 // `holders` are those of the suspect's kinds that have it as their default.
-type Argument { text: Str, holders: KindsId }
+type Decisive { argument: Argument, holders: KindsId }
 
 type Suspects = Map<Text, List<Suspect>>
 
@@ -46,6 +46,8 @@ type Checker {
 
 // Returns the fields that become one in the view though they're spelled differently.
 pub fn check(tree: Wants, schema: Schema) -> NamesakeIndex fails RequestError {
+  from tree, schema
+
   var checker = Checker { overlaps: Overlaps(schema), is_settled: false }
   checker.check(tree)
 
@@ -119,11 +121,11 @@ fn Checker.suspect(edit self, take want: read Want, take inner: Suspects) -> Sus
   from want, inner
 
   kinds = @overlaps.id_of(want.scope)
-  var decisive = List<Argument>()
-  for text in arguments.split(want.call.arguments) {
-    holders = @overlaps.with_default(kinds, want.call.field, text)
+  var decisive = List<Decisive>()
+  for argument in arguments.split(want.call.arguments) {
+    holders = @overlaps.with_default(kinds, want.call.field, argument)
     if @overlaps.size_of(holders) < want.scope.kinds.size {
-      decisive.push(Argument { text, holders })
+      decisive.push(Decisive { argument, holders })
     }
   }
 
@@ -174,9 +176,9 @@ fn Checker.asks_more(edit self, first: Suspect, second: Suspect) -> Bool {
   if first.decisive.is_empty() { return false }
 
   shared = @overlaps.count_shared(first.kinds, second.kinds)
-  first.decisive.any(argument => {
-    @overlaps.count_shared(argument.holders, second.kinds) < shared
-      and not second.decisive.any(other => other.text == argument.text)
+  first.decisive.any(own => {
+    @overlaps.count_shared(own.holders, second.kinds) < shared
+      and not second.decisive.any(other => other.argument == own.argument)
   })
 }
 

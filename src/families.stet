@@ -2,6 +2,7 @@
 //
 // Parts that write the same arguments share a fetch only if they leave out the same defaults. A
 // request doesn't know its batch, so it goes by all that the other parts could ask.
+import ./arguments { Argument }
 import ./schema { Schema }
 import ./scopes
 
@@ -24,10 +25,9 @@ pub type Family {
   pub readonly inner: PlaceId,
 }
 
-// Whether an argument such as `size: 64` is the default wherever it could be sent.
-pub fn Family.agrees_on(self, argument: Str) -> Bool {
-  (name, value) = argument.cut_text(": ")
-  @defaults.get(name) is some(some(default)) and value == default
+// Whether an argument is the default wherever it could be sent.
+pub fn Family.agrees_on(self, argument: Argument) -> Bool {
+  @defaults.get(argument.name) is some(some(default)) and argument.value == default
 }
 
 pub type Families { schema: read Schema, places: Map<List<Text>, Place> = Map() }

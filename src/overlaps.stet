@@ -2,6 +2,7 @@
 //
 // A field's own type can have thousands of kinds, which `max_size` doesn't count, and a small
 // request can have a million pairs of scopes to compare.
+import ./arguments { Argument }
 import ./schema { Schema }
 import ./scopes { Scope }
 
@@ -39,9 +40,9 @@ pub fn Overlaps.id_of(edit self, scope: Scope) -> KindsId {
   )
 }
 
-// Returns those of the kinds whose field has this argument, such as `size: 64`, as its default.
-pub fn Overlaps.with_default(edit self, kinds: KindsId, field: Str, argument: Str) -> KindsId {
-  (name, value) = argument.cut_text(": ")
+// Returns those of the kinds whose field has this argument as its default.
+pub fn Overlaps.with_default(edit self, kinds: KindsId, field: Str, argument: Argument) -> KindsId {
+  Argument { name, value } = argument
   edit by_default = @defaults.get_or_insert_by((kinds, field, name), () => {
     var holders = Map<Text, Set<Text>>()
     for kind in @sets[kinds.number].value {
@@ -54,7 +55,7 @@ pub fn Overlaps.with_default(edit self, kinds: KindsId, field: Str, argument: St
     ids
   })
 
-  by_default.get(value else return no_kinds) else no_kinds
+  by_default.get(value) else no_kinds
 }
 
 pub fn Overlaps.size_of(self, kinds: KindsId) -> Size { @sets[kinds.number].size }

@@ -3,7 +3,7 @@
 // A server fills in the default that a record's own kind gives, which needn't be its interface's.
 // So an argument is left out only if all the kinds that are asked agree with the type that its
 // field is sent on.
-import ./arguments
+import ./arguments { Argument }
 import ./schema { Schema }
 import ./scopes { Scope }
 
@@ -22,12 +22,11 @@ pub type Trimmer {
   }
 
 // Whether an argument such as `size: 64` says just what a type's field would take without it.
-spec fn is_default_of(schema: Schema, type_name: Str, field: Str, argument: Str) -> Bool {
-  (name, value) = argument.cut_text(": ")
-  value is not none and schema.default(type_name, field, name) == value
+spec fn is_default_of(schema: Schema, type_name: Str, field: Str, argument: Argument) -> Bool {
+  schema.default(type_name, field, argument.name) == argument.value
 }
 
-spec fn is_needless(schema: Schema, scope: Scope, field: Str, argument: Str) -> Bool {
+spec fn is_needless(schema: Schema, scope: Scope, field: Str, argument: Argument) -> Bool {
   is_default_of(schema, scope.type_name(), field, argument)
     and every kind in scope.kinds.value { is_default_of(schema, kind, field, argument) }
 }
@@ -56,10 +55,10 @@ pub fn Trimmer.trim(edit self, scope: Scope, field: Str, take spelled: Text) -> 
   arguments.join(remaining)
 }
 
-fn Trimmer.needed(edit self, scope: Scope, field: Str, given: [Str]) -> List<Str> {
+fn Trimmer.needed(edit self, scope: Scope, field: Str, given: [Argument]) -> List<Argument> {
   from given
 
-  claim result.sum(argument => argument.size + 2) <= given.sum(argument => argument.size + 2)
+  claim arguments.joined_size(result) <= arguments.joined_size(given)
   claim if has_own_kinds(@schema, scope) {
     result == given.filter(argument => not is_needless(@schema, scope, field, argument))
   }
@@ -72,7 +71,7 @@ fn Trimmer.needed(edit self, scope: Scope, field: Str, given: [Str]) -> List<Str
     }
   }
 
-  var remaining = List<Str>()
+  var remaining = List<Argument>()
   for argument in given {
     if not @is_default(scope, field, argument) { remaining.push(argument) }
   }
@@ -86,10 +85,10 @@ fn Trimmer.may_have_default(self, scope: Scope, field: Str, spelled: Str) -> Boo
     and declared.defaults.any((_, default) => spelled.contains(default))
 }
 
-fn Trimmer.is_default(edit self, scope: Scope, field: Str, argument: Str) -> Bool {
+fn Trimmer.is_default(edit self, scope: Scope, field: Str, argument: Argument) -> Bool {
   claim if has_own_kinds(@schema, scope) { result == is_needless(@schema, scope, field, argument) }
 
-  (name, value) = argument.cut_text(": ")
+  Argument { name, value } = argument
   type_name = scope.type_name()
   default = @schema.default(type_name, field, name) else return false
   if value != default { return false }

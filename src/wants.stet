@@ -33,7 +33,7 @@ pub data Want {
   name: Text,
   call: Call,
   // The defaults that its first mention spelled out, if the field's types disagree about any.
-  trimmed: List<Text> = [],
+  trimmed: Text = "",
   returns: FieldType,
   scope: Scope,
   // Where the request first mentions it, counted through the whole request as it's expanded.
@@ -207,15 +207,15 @@ fn Expander.add_field(edit self, edit wants: Wants, outer: Scope, written_on: St
   }
 }
 
-fn Expander.trimmed(self, asked: Field, call: Call) -> List<Text> {
+fn Expander.trimmed(self, asked: Field, call: Call) -> Text {
   if call.arguments.size == asked.arguments.size()
       or not @schema.fields_with_differing_defaults.has(call.field) {
-    return []
+    return ""
   }
 
   spelled = asked.arguments.joined()
   remaining = arguments.split(call.arguments)
-  arguments.split(spelled).filter(argument => not remaining.has(argument)).map(it => copy it)
+  arguments.join(arguments.split(spelled).filter(argument => not remaining.has(argument)))
 }
 
 // Returns the scope in which to ask for a field. That's `outer`, unless its type differs from the
