@@ -11,36 +11,31 @@ pub fn settle(tree: Wants, schema: Schema, index: NamesakeIndex, max_size: Size?
     schema,
     chooser: Chooser(schema, index),
     families: Families(schema),
-    max_size,
+    budget: Budget(max_size),
   }
 
   settler.settle(tree, schema.root, settler.families.place_of(Set.of([schema.root])))
 }
 
-type Settler {
-  schema: read Schema,
-  chooser: Chooser,
-  families: Families,
-  max_size: Size?,
-  size: Size = 0,
-}
-  claim if @max_size is some(limit) { @size <= limit }
+type Settler { schema: read Schema, chooser: Chooser, families: Families, budget: Budget }
 
 // `type_name` is narrower than the tree's own type if its field has moved to a kind.
 fn Settler.settle(edit self, tree: Wants, type_name: Str, place: PlaceId) -> Wants
     fails RequestError {
   claim if fails error { error is :too_large(_) }
-  claim @max_size == old @max_size and @size >= old @size
+  claim @budget.max_size == old @budget.max_size and @budget.spent >= old @budget.spent
   claim if succeeds {
-    every depth: Size { result.weight(depth) <= @size - old @size }
+    every depth: Size { result.weight(depth) <= @budget.spent - old @budget.spent }
   }
 
   var settled = Wants { whole: Scope.whole(@schema, type_name) }
   for mention, want in tree.fields {
-    invariant every depth: Size { settled.weight(depth) <= @size - old @size }
+    invariant every depth: Size { settled.weight(depth) <= @budget.spent - old @budget.spent }
 
     scope = want.scope.moved_to(@schema, type_name) else {
-      @grow(1)
+      // The narrower type rules this want out. It's passed over again for each kind that its field
+      // is sent on, so it counts, as an impossible branch does.
+      @budget.count_step()
       continue
     }
 
@@ -58,22 +53,16 @@ fn Settler.settle(edit self, tree: Wants, type_name: Str, place: PlaceId) -> Wan
 fn Settler.settle_piece(edit self, want: Want, piece: Piece, below: PlaceId) -> Want
     fails RequestError {
   claim if fails error { error is :too_large(_) }
-  claim @max_size == old @max_size and @size >= old @size
+  claim @budget.max_size == old @budget.max_size and @budget.spent >= old @budget.spent
   claim if succeeds {
-    every depth: Size { result.weight(depth) <= @size - old @size }
+    every depth: Size { result.weight(depth) <= @budget.spent - old @budget.spent }
   }
 
   call = Call { field: want.call.field, arguments: piece.arguments() }
-  bytes = want.name.size + call.field.size + call.arguments.size
-  @grow(1 + bytes / bytes_per_unit + scope_size(piece.scope))
+  @budget.count_field(want.name, call.field, call.arguments.size, piece.scope)
 
   returns = copy @schema.known_field(piece.scope.type_name(), call.field).returns
   var inner: Wants? = none
   if want.inner is some(tree) { inner = @settle(tree, returns.name, below) }
   Want { name: want.name, call, returns, scope: piece.scope, position: want.position, inner }
-}
-
-fn Settler.grow(edit self, amount: Size) fails RequestError {
-  if @max_size is some(limit) and amount > limit - @size { fail :too_large(limit) }
-  @size += amount
 }

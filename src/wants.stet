@@ -2,24 +2,16 @@
 part settling
 
 import ./arguments
+import ./budget { Budget }
+import ./choosing { Chooser, NamesakeIndex, Piece }
 import ./declarations { FieldType }
 import ./families { Families, PlaceId }
 import ./refusals { RequestError }
 import ./schema { Schema }
 import ./scopes { Scope }
-import ./choosing { Chooser, NamesakeIndex, Piece }
 import ./syntax { Field, Fragment, Item }
 import ./tokens { max_nesting }
 import ./trimming { Trimmer }
-
-// `max_size` counts a field, which takes about 2 KB by the time that it's merged, as 1. This much
-// text, or this many kinds in a branch, takes no more than that, and counts as another 1.
-const bytes_per_unit = 100
-const kinds_per_unit = 10
-
-// So do this many copies of a branch's conditions, or this many kinds that a field is picked for.
-const conditions_per_unit = 10
-const picks_per_unit = 100
 
 // What a server is asked for, whatever name it goes under. The arguments are in canonical spelling.
 pub data Call { field: Text, arguments: Text }
@@ -114,7 +106,14 @@ pub fn expand(
   }
 
   root = Scope.whole(schema, schema.root)
-  var expander = Expander { schema, shared, own, trimmer: Trimmer(schema), max_size }
+  var expander = Expander {
+    schema,
+    shared,
+    own,
+    trimmer: Trimmer(schema),
+    budget: Budget(max_size),
+  }
+
   var wants = Wants { whole: root }
   expander.add_items(edit wants, root, schema.root, query) catch TooDeep(_) {
     fail RequestError.too_deep
@@ -128,10 +127,8 @@ type Expander {
   shared: read Map<Text, Fragment>,
   own: read Map<Text, Fragment>,
   trimmer: Trimmer,
-  max_size: Size?,
-  size: Size = 0,
+  budget: Budget,
 }
-  claim if @max_size is some(limit) { @size <= limit }
 
 // `written_on` is the type that the items were checked against. The scope's type is a subtype of
 // it.
@@ -140,18 +137,28 @@ fn Expander.add_items(edit self, edit wants: Wants, scope: Scope, written_on: St
   max_depth max_nesting
   claim never fails RequestError.cycle(_)
   claim if fails RequestError(error) { error is :too_large(_) }
-  claim @max_size == old @max_size and @size >= old @size
-  claim if succeeds { grows_by_at_most(old wants, wants, @size - old @size) }
+  claim @budget.max_size == old @budget.max_size and @budget.spent >= old @budget.spent
+  claim if succeeds {
+    grows_by_at_most(old wants, wants, @budget.spent - old @budget.spent)
+  }
 
   for item in items {
-    @grow(1 + text_size(item) / bytes_per_unit)
     match item {
       :field(field) => @add_field(edit wants, scope, written_on, field)
-      :branch(branch) => @add_fragment(edit wants, scope, branch)
-      :group(inner) => @add_items(edit wants, scope, written_on, inner)
+      :branch(branch) => {
+        @budget.count_step()
+        @add_fragment(edit wants, scope, branch)
+      }
+      :group(inner) => {
+        @budget.count_step()
+        @add_items(edit wants, scope, written_on, inner)
+      }
       :condition(_) => panic("filling in leaves no conditions")
-      :spread(name) => if wants.spreads.add((name, scope.conditions)) {
-        @grow(scope.conditions.size / conditions_per_unit)
+      :spread(name) => {
+        @budget.count_spread(name)
+        if not wants.spreads.add((name, scope.conditions)) { continue }
+
+        @budget.count_conditions(scope)
         fragment =
           @own.get(name) else @shared.get(name) else panic("a checked document's fragments exist")
         @add_fragment(edit wants, scope, fragment)
@@ -167,26 +174,25 @@ fn Expander.add_fragment(edit self, edit wants: Wants, scope: Scope, fragment: F
   }
 
   narrowed = scope.narrow(@schema, fragment.on) else return
-  if narrowed.conditions != scope.conditions { @grow(narrowed.kinds.size / kinds_per_unit) }
+  if narrowed.conditions != scope.conditions { @budget.count_kinds(narrowed) }
   @add_items(edit wants, narrowed, fragment.on, fragment.items)
 }
 
 fn Expander.add_field(edit self, edit wants: Wants, outer: Scope, written_on: Str, asked: Field) {
   claim never fails RequestError.cycle(_)
   claim if fails RequestError(error) { error is :too_large(_) }
-  claim @size >= old @size
-
-  // `add_items` has already counted the field itself, with all the arguments that it was given.
-  spec counted = field_weight(asked.name, asked.field, asked.arguments.exact_size())
+  claim @budget.max_size == old @budget.max_size and @budget.spent >= old @budget.spent
   claim if succeeds {
-    grows_by_at_most(old wants, wants, counted + @size - old @size)
+    grows_by_at_most(old wants, wants, @budget.spent - old @budget.spent)
   }
+
+  // Its defaults count too, since they're copied before they can be trimmed.
+  scope = @field_scope(outer, written_on, asked.field)
+  @budget.count_field(asked.name, asked.field, asked.arguments.size(), scope)
+  if not @can_send(scope, written_on, asked.field) { return }
 
   written = @field_type(written_on, asked.field)
   is_record = @schema.is_record(written.name)
-  scope = @field_scope(outer, written_on, asked.field) else return
-  @grow(scope_size(scope))
-
   remaining = @trimmer.trim(scope, asked.field, asked.arguments.joined())
   call = Call { field: asked.field, arguments: remaining }
   mention = Mention { name: asked.name, call, conditions: scope.conditions }
@@ -199,7 +205,7 @@ fn Expander.add_field(edit self, edit wants: Wants, outer: Scope, written_on: St
     }
 
     trimmed = @trimmed(asked, call)
-    Want { name: asked.name, call, trimmed, returns, scope, position: @size, inner }
+    Want { name: asked.name, call, trimmed, returns, scope, position: @budget.spent, inner }
   })
 
   if edit want.inner is some(inner) {
@@ -219,39 +225,19 @@ fn Expander.trimmed(self, asked: Field, call: Call) -> Text {
 }
 
 // Returns the scope in which to ask for a field. That's `outer`, unless its type differs from the
-// one that the field was written on in a way that a server would notice. A server refuses a branch
-// in an interface that nothing implements, so a field there may not be sent at all.
-fn Expander.field_scope(self, outer: Scope, written_on: Str, field: Str) -> Scope? {
-  if outer.kinds.is_empty() {
-    return if @schema.requires_more(outer.type_name(), written_on, field) { none } else { outer }
-  }
-
-  if @schema.stays_on(written_on, outer.type_name(), field) {
+// one that the field was written on in a way that a server would notice.
+fn Expander.field_scope(self, outer: Scope, written_on: Str, field: Str) -> Scope {
+  if not outer.kinds.is_empty() and @schema.stays_on(written_on, outer.type_name(), field) {
     outer.seen_as(written_on)
   } else {
     outer
   }
 }
 
-fn Expander.grow(edit self, amount: Size) fails RequestError {
-  if @max_size is some(limit) and amount > limit - @size { fail :too_large(limit) }
-  @size += amount
-}
-
-// Returns how much more a field counts for being in this scope.
-fn scope_size(scope: Scope) -> Size {
-  if scope.conditions.is_empty() { return 0 }
-  scope.conditions.size / conditions_per_unit + scope.kinds.size / picks_per_unit
-}
-
-// Returns how many bytes of the requester's text and values are copied each time that this item is
-// expanded.
-fn text_size(item: Item) -> Size {
-  match item {
-    :field(asked) => asked.name.size + asked.field.size + asked.arguments.size()
-    :spread(name) => name.size
-    :branch(_) | :group(_) | :condition(_) => 0
-  }
+// A server refuses a branch in an interface that nothing implements. So a field there can't stay on
+// the type that it was written on, even if it then lacks a required argument.
+fn Expander.can_send(self, scope: Scope, written_on: Str, field: Str) -> Bool {
+  not (scope.kinds.is_empty() and @schema.requires_more(scope.type_name(), written_on, field))
 }
 
 fn Expander.field_type(self, type_name: Str, field: Str) -> FieldType {
