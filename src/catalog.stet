@@ -2,9 +2,11 @@
 import json { Tree }
 import ./clashes
 import ./documents { CheckedDocument }
+import ./expanding
 import ./nesting
 import ./refusals { RequestError }
 import ./schema { Schema, SchemaError }
+import ./settling
 import ./syntax { Fragment }
 import ./templates { Templates }
 import ./variables
@@ -85,11 +87,11 @@ pub fn Catalog.request(self, text: Str, max_size: Size? = none, values: Tree = :
   nesting.check(parsed, @fragments, included, bound)
   document = CheckedDocument.check(parsed, @schema, @fragments, included, bound)
   (query, own) = document.fill_in(@fragments, bound)
-  expanded = wants.expand(query, @schema, @fragments, own, max_size)
+  expanded = expanding.expand(query, @schema, @fragments, own, max_size)
   index = clashes.check(expanded, @schema)
   if index.is_empty() and not expanded.has_trimmed() { return Request { wants: expanded } }
 
-  settled = wants.settle(expanded, @schema, index, max_size)
+  settled = settling.settle(expanded, @schema, index, max_size)
   if index.has_any_by_kind { clashes.check_settled(settled, @schema) }
   Request { wants: settled }
 }

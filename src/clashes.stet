@@ -89,7 +89,7 @@ fn find_reused(trees: [read Wants]) -> ReusedNames {
       if want.inner is some(inner) { subtrees.push(inner) }
     }
 
-    // allow(may-not-terminate): It goes down a tree, whose depth `wants.expand` has limited.
+    // allow(may-not-terminate): It goes down a tree, whose depth `expand` has limited.
     below = find_reused(subtrees)
     if not below.names.is_empty() or namesakes.any(want => not are_alike(namesakes[0], want)) {
       reused.names[name] = below

@@ -136,7 +136,7 @@ fn cut_fields(picks: [read Pick], record: Tree, edit room: Room) -> Tree fails A
     prove view.has_no_member(name)
     room.reserve(() => name_size(name))
 
-    // allow(may-not-terminate): It goes down the Picks, whose depth `wants.expand` has limited.
+    // allow(may-not-terminate): It goes down the Picks, whose depth `expand` has limited.
     _ = view.put(name, cut_field(namesakes, record, edit room))
   }
 

@@ -1,5 +1,11 @@
 // Copies a tree of wants with the arguments that `choosing` chooses, and counts it afresh.
-part of wants
+import ./budget { Budget }
+import ./choosing { Chooser, NamesakeIndex, Piece }
+import ./families { Families, PlaceId }
+import ./refusals { RequestError }
+import ./schema { Schema }
+import ./scopes { Scope }
+import ./wants { Call, Mention, Want, Wants }
 
 pub fn settle(tree: Wants, schema: Schema, index: NamesakeIndex, max_size: Size?) -> Wants
     fails RequestError {
@@ -28,7 +34,7 @@ fn Settler.settle(edit self, tree: Wants, type_name: Str, place: PlaceId) -> Wan
     every depth: Size { result.weight(depth) <= @budget.spent - old @budget.spent }
   }
 
-  var settled = Wants { whole: Scope.whole(@schema, type_name) }
+  var settled = Wants(Scope.whole(@schema, type_name))
   for mention, want in tree.fields {
     invariant every depth: Size { settled.weight(depth) <= @budget.spent - old @budget.spent }
 
@@ -43,7 +49,7 @@ fn Settler.settle(edit self, tree: Wants, type_name: Str, place: PlaceId) -> Wan
     for at, piece in @chooser.pieces_of(want, scope, family) {
       // allow(may-not-terminate): It goes down a tree, whose depth `expand` has limited.
       sent = @settle_piece(want, piece, family.inner)
-      _ = settled.fields.get_or_insert(Mention { ..copy mention, piece: at }, sent)
+      settled.add(Mention { ..copy mention, piece: at }, sent)
     }
   }
 

@@ -1,17 +1,8 @@
-// Expands one requester's fragments and branches into a tree that has only fields.
-part settling
+// What one requester wants, as a tree that has only fields.
+part size_rules
 
-import ./arguments
-import ./budget { Budget }
-import ./choosing { Chooser, NamesakeIndex, Piece }
 import ./declarations { FieldType }
-import ./families { Families, PlaceId }
-import ./refusals { RequestError }
-import ./schema { Schema }
 import ./scopes { Scope }
-import ./syntax { Field, Fragment, Item }
-import ./tokens { max_nesting }
-import ./trimming { Trimmer }
 
 // What a server is asked for, whatever name it goes under. The arguments are in canonical spelling.
 pub data Call { field: Text, arguments: Text }
@@ -46,6 +37,24 @@ pub type Wants {
 // Settling may split a mention into pieces.
 pub data Mention { name: Text, call: Call, conditions: List<Text>, piece: Size = 0 }
 
+pub fn Wants.new(take whole: Scope) -> Wants { Wants { whole } }
+
+// Returns a mention's want, which is made only for the first such mention.
+pub fn Wants.get_or_add(edit self, take mention: Mention, make: fn() -> Want) -> edit Want {
+  from self
+
+  @fields.get_or_insert_by(mention, make)
+}
+
+pub fn Wants.add(edit self, take mention: Mention, take want: Want) {
+  _ = @fields.get_or_insert(mention, want)
+}
+
+// Returns false if this fragment has already been expanded here for the same records.
+pub fn Wants.add_spread(edit self, name: Str, scope: Scope) -> Bool {
+  @spreads.add((name, copy scope.conditions))
+}
+
 // Whether one of these wants is for only some of the kinds that can be here.
 pub fn Wants.depends_on_kind(self, want: Want) -> Bool {
   claim if @whole.kinds.has_all(want.scope.kinds) {
@@ -63,183 +72,4 @@ pub fn Wants.has_trimmed(self) -> Bool {
   @fields.any((_, want) => {
     not want.trimmed.is_empty() or (want.inner is some(inner) and inner.has_trimmed())
   })
-}
-
-// Counts the fields down to this depth, with more for those that take more memory.
-pub spec fn Wants.weight(self, depth: Int) -> Int {
-  decreases (depth, 1)
-
-  @fields.values().sum(want => want.weight(depth))
-}
-
-spec fn Want.weight(self, depth: Int) -> Int {
-  decreases (depth, 0)
-
-  own = field_weight(@name, @call.field, @call.arguments.size) + scope_weight(@scope)
-  if depth > 0 and @inner is some(inner) { own + inner.weight(depth - 1) } else { own }
-}
-
-spec fn field_weight(name: Str, field: Str, arguments_size: Int) -> Int {
-  1 + (name.size + field.size + arguments_size) / 100
-}
-
-// A field in a branch keeps the branch's conditions, and is picked once for each of its kinds.
-spec fn scope_weight(scope: Scope) -> Int {
-  if scope.conditions.size == 0 { 0 } else { scope.conditions.size / 10 + scope.kinds.size / 100 }
-}
-
-spec fn grows_by_at_most(before: Wants, after: Wants, amount: Int) -> Bool {
-  every depth: Size { after.weight(depth) <= before.weight(depth) + amount }
-}
-
-// The query and the fragments have to be checked and filled in.
-// One of the request's `own` fragments stands in for a shared one of the same name.
-pub fn expand(
-  query: [Item],
-  schema: Schema,
-  shared: Map<Text, Fragment>,
-  own: Map<Text, Fragment>,
-  max_size: Size?,
-) -> Wants fails RequestError {
-  claim if succeeds and max_size is some(limit) {
-    every depth: Size { result.weight(depth) <= limit }
-  }
-
-  root = Scope.whole(schema, schema.root)
-  var expander = Expander {
-    schema,
-    shared,
-    own,
-    trimmer: Trimmer(schema),
-    budget: Budget(max_size),
-  }
-
-  var wants = Wants { whole: root }
-  expander.add_items(edit wants, root, schema.root, query) catch TooDeep(_) {
-    fail RequestError.too_deep
-  }
-
-  wants
-}
-
-type Expander {
-  schema: read Schema,
-  shared: read Map<Text, Fragment>,
-  own: read Map<Text, Fragment>,
-  trimmer: Trimmer,
-  budget: Budget,
-}
-
-// `written_on` is the type that the items were checked against. The scope's type is a subtype of
-// it.
-fn Expander.add_items(edit self, edit wants: Wants, scope: Scope, written_on: Str, items: [Item])
-    fails RequestError | TooDeep {
-  max_depth max_nesting
-  claim never fails RequestError.cycle(_)
-  claim if fails RequestError(error) { error is :too_large(_) }
-  claim @budget.max_size == old @budget.max_size and @budget.spent >= old @budget.spent
-  claim if succeeds {
-    grows_by_at_most(old wants, wants, @budget.spent - old @budget.spent)
-  }
-
-  for item in items {
-    match item {
-      :field(field) => @add_field(edit wants, scope, written_on, field)
-      :branch(branch) => {
-        @budget.count_step()
-        @add_fragment(edit wants, scope, branch)
-      }
-      :group(inner) => {
-        @budget.count_step()
-        @add_items(edit wants, scope, written_on, inner)
-      }
-      :condition(_) => panic("filling in leaves no conditions")
-      :spread(name) => {
-        @budget.count_spread(name)
-        if not wants.spreads.add((name, scope.conditions)) { continue }
-
-        @budget.count_conditions(scope)
-        fragment =
-          @own.get(name) else @shared.get(name) else panic("a checked document's fragments exist")
-        @add_fragment(edit wants, scope, fragment)
-      }
-    }
-  }
-}
-
-fn Expander.add_fragment(edit self, edit wants: Wants, scope: Scope, fragment: Fragment) {
-  // `narrow` would go through all the scope's kinds to find that a supertype rules out none.
-  if @schema.is_subtype(scope.type_name(), fragment.on) {
-    return @add_items(edit wants, scope, fragment.on, fragment.items)
-  }
-
-  narrowed = scope.narrow(@schema, fragment.on) else return
-  if narrowed.conditions != scope.conditions { @budget.count_kinds(narrowed) }
-  @add_items(edit wants, narrowed, fragment.on, fragment.items)
-}
-
-fn Expander.add_field(edit self, edit wants: Wants, outer: Scope, written_on: Str, asked: Field) {
-  claim never fails RequestError.cycle(_)
-  claim if fails RequestError(error) { error is :too_large(_) }
-  claim @budget.max_size == old @budget.max_size and @budget.spent >= old @budget.spent
-  claim if succeeds {
-    grows_by_at_most(old wants, wants, @budget.spent - old @budget.spent)
-  }
-
-  // Its defaults count too, since they're copied before they can be trimmed.
-  scope = @field_scope(outer, written_on, asked.field)
-  @budget.count_field(asked.name, asked.field, asked.arguments.size(), scope)
-  if not @can_send(scope, written_on, asked.field) { return }
-
-  written = @field_type(written_on, asked.field)
-  is_record = @schema.is_record(written.name)
-  remaining = @trimmer.trim(scope, asked.field, asked.arguments.joined())
-  call = Call { field: asked.field, arguments: remaining }
-  mention = Mention { name: asked.name, call, conditions: scope.conditions }
-  edit want = wants.fields.get_or_insert_by(mention, () => {
-    returns = @field_type(scope.type_name(), asked.field)
-    inner: Wants? = if is_record {
-      Wants { whole: Scope.whole(@schema, returns.name) }
-    } else {
-      none
-    }
-
-    trimmed = @trimmed(asked, call)
-    Want { name: asked.name, call, trimmed, returns, scope, position: @budget.spent, inner }
-  })
-
-  if edit want.inner is some(inner) {
-    @add_items(edit inner, inner.whole, written.name, asked.items)
-  }
-}
-
-fn Expander.trimmed(self, asked: Field, call: Call) -> Text {
-  if call.arguments.size == asked.arguments.size()
-      or not @schema.fields_with_differing_defaults.has(call.field) {
-    return ""
-  }
-
-  spelled = asked.arguments.joined()
-  remaining = arguments.split(call.arguments)
-  arguments.join(arguments.split(spelled).filter(argument => not remaining.has(argument)))
-}
-
-// Returns the scope in which to ask for a field. That's `outer`, unless its type differs from the
-// one that the field was written on in a way that a server would notice.
-fn Expander.field_scope(self, outer: Scope, written_on: Str, field: Str) -> Scope {
-  if not outer.kinds.is_empty() and @schema.stays_on(written_on, outer.type_name(), field) {
-    outer.seen_as(written_on)
-  } else {
-    outer
-  }
-}
-
-// A server refuses a branch in an interface that nothing implements. So a field there can't stay on
-// the type that it was written on, even if it then lacks a required argument.
-fn Expander.can_send(self, scope: Scope, written_on: Str, field: Str) -> Bool {
-  not (scope.kinds.is_empty() and @schema.requires_more(scope.type_name(), written_on, field))
-}
-
-fn Expander.field_type(self, type_name: Str, field: Str) -> FieldType {
-  @schema.known_field(type_name, field).returns
 }
