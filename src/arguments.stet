@@ -203,11 +203,11 @@ pub fn split(spelled: Str) -> List<Argument> {
 
   var each_one = List<Argument>(), rest = spelled[1..spelled.size - 1]
   while find_separator(rest) is some(at) {
-    each_one.push(Argument.read(rest[..at]))
+    each_one.push(Argument.parse(rest[..at]))
     rest = rest[at + ", ".size..]
   }
 
-  each_one.push(Argument.read(rest))
+  each_one.push(Argument.parse(rest))
   each_one
 }
 
@@ -220,6 +220,9 @@ pub fn join(each_one: [Argument]) -> Text {
   var text = ""
   text.reserve(each_one.sum(argument => argument.name.size + argument.value.size + 4))
   for at, argument in each_one {
+    // The closing parenthesis is still to come.
+    invariant text.size == if at == 0 { 0 } else { joined_size(each_one[..at]) - 1 }
+
     text.add(if at == 0 { "(" } else { ", " })
     text.add(argument.name)
     text.add(name_end)
@@ -235,7 +238,7 @@ pub spec fn joined_size(each_one: [Argument]) -> Int {
   each_one.sum(argument => argument.name.size + argument.value.size + 4)
 }
 
-fn Argument.read(spelled: Str) -> Argument {
+fn Argument.parse(spelled: Str) -> Argument {
   claim spelled.cut_text(": ") is (name, some(value)) and result == Argument { name, value }
 
   (name, some(value)) = spelled.cut_text(name_end) else panic("a spelled argument has a value")

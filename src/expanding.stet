@@ -1,5 +1,4 @@
 // Expands one requester's fragments and branches into a tree of wants.
-import ./arguments
 import ./budget { Budget }
 import ./declarations { FieldType }
 import ./refusals { RequestError }
@@ -7,7 +6,7 @@ import ./schema { Schema }
 import ./scopes { Scope }
 import ./syntax { Field, Fragment, Item }
 import ./tokens { max_nesting }
-import ./trimming { Trimmer }
+import ./trimming { Trimmed, Trimmer }
 import ./wants { Call, Mention, Want, Wants, grows_by_at_most }
 
 // The query and the fragments have to be checked and filled in.
@@ -111,31 +110,27 @@ fn Expander.add_field(edit self, edit tree: Wants, outer: Scope, written_on: Str
 
   written = @field_type(written_on, asked.field)
   is_record = @schema.is_record(written.name)
-  remaining = @trimmer.trim(scope, asked.field, asked.arguments.joined())
+  Trimmed { remaining, removed } = @trimmer.trim(scope, asked.field, asked.arguments.joined())
   call = Call { field: asked.field, arguments: remaining }
   mention = Mention { name: asked.name, call, conditions: scope.conditions }
   edit want = tree.get_or_add(mention, () => {
     returns = @field_type(scope.type_name(), asked.field)
     inner: Wants? = if is_record { Wants(Scope.whole(@schema, returns.name)) } else { none }
 
-    trimmed = @trimmed(asked, call)
-    Want { name: asked.name, call, trimmed, returns, scope, position: @budget.spent, inner }
+    Want {
+      name: asked.name,
+      call,
+      trimmed: removed,
+      returns,
+      scope,
+      position: @budget.spent,
+      inner,
+    }
   })
 
   if edit want.inner is some(inner) {
     @add_items(edit inner, inner.whole, written.name, asked.items)
   }
-}
-
-fn Expander.trimmed(self, asked: Field, call: Call) -> Text {
-  if call.arguments.size == asked.arguments.size()
-      or not @schema.fields_with_differing_defaults.has(call.field) {
-    return ""
-  }
-
-  spelled = asked.arguments.joined()
-  remaining = arguments.split(call.arguments)
-  arguments.join(arguments.split(spelled).filter(argument => not remaining.has(argument)))
 }
 
 // Returns the scope in which to ask for a field. That's `outer`, unless its type differs from the

@@ -41,42 +41,61 @@ pub fn Trimmer.new(schema: Schema) -> Trimmer {
   Trimmer { schema }
 }
 
-// Returns the arguments that remain, when a field is sent in this scope. Both they and the given
-// ones are in canonical spelling.
-pub fn Trimmer.trim(edit self, scope: Scope, field: Str, take spelled: Text) -> Text {
-  claim result.size <= (old spelled).size
+// A field's arguments in two parts, each in canonical spelling.
+pub data Trimmed { remaining: Text, removed: Text = "" }
 
-  if spelled.is_empty() or not @may_have_default(scope, field, spelled) { return spelled }
+// Trims arguments that are in canonical spelling, for a field that's sent in this scope. What's
+// removed is given only if the field's types disagree about a default, since no other is put back.
+pub fn Trimmer.trim(edit self, scope: Scope, field: Str, take spelled: Text) -> Trimmed {
+  claim result.remaining.size <= (old spelled).size
+
+  if spelled.is_empty() or not @may_have_default(scope, field, spelled) {
+    return Trimmed { remaining: spelled }
+  }
 
   given = arguments.split(spelled)
-  remaining = @needed(scope, field, given)
-  if remaining.size == given.size { return spelled }
+  (needed, needless) = @separate(scope, field, given)
+  if needless.is_empty() { return Trimmed { remaining: spelled } }
 
-  arguments.join(remaining)
+  remaining = arguments.join(needed)
+  if not @schema.fields_with_differing_defaults.has(field) { return Trimmed { remaining } }
+
+  Trimmed { remaining, removed: arguments.join(needless) }
 }
 
-fn Trimmer.needed(edit self, scope: Scope, field: Str, given: [Argument]) -> List<Argument> {
+// Returns the arguments that are needed, and those that aren't.
+fn Trimmer.separate(
+  edit self,
+  scope: Scope,
+  field: Str,
+  given: [Argument],
+) -> (List<Argument>, List<Argument>) {
   from given
 
-  claim arguments.joined_size(result) <= arguments.joined_size(given)
+  claim arguments.joined_size(result.0) <= arguments.joined_size(given)
   claim if has_own_kinds(@schema, scope) {
-    result == given.filter(argument => not is_needless(@schema, scope, field, argument))
+    result.0 == given.filter(argument => not is_needless(@schema, scope, field, argument))
+      and result.1 == given.filter(argument => is_needless(@schema, scope, field, argument))
   }
 
   // No record is asked with another value than the one that was given.
   claim if has_own_kinds(@schema, scope) {
     every argument in given {
-      result.has(argument)
+      result.0.has(argument)
         or every kind in scope.kinds.value { is_default_of(@schema, kind, field, argument) }
     }
   }
 
-  var remaining = List<Argument>()
+  var needed = List<Argument>(), needless = List<Argument>()
   for argument in given {
-    if not @is_default(scope, field, argument) { remaining.push(argument) }
+    if @is_default(scope, field, argument) {
+      needless.push(argument)
+    } else {
+      needed.push(argument)
+    }
   }
 
-  remaining
+  (needed, needless)
 }
 
 // Most fields' arguments hold none of their defaults, and this tells that without splitting them.

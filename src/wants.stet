@@ -15,7 +15,8 @@ pub data Want {
   // The name that the requester reads it by.
   name: Text,
   call: Call,
-  // The defaults that its first mention spelled out, if the field's types disagree about any.
+  // The defaults that were trimmed from its first mention and may be put back, in canonical
+  // spelling.
   trimmed: Text = "",
   returns: FieldType,
   scope: Scope,
