@@ -5,62 +5,11 @@
 // that share a name.
 import ./arguments { Argument }
 import ./families { Family }
+import ./namesakes { NamesakeIndex, Namesakes }
 import ./overlaps { Overlaps }
 import ./schema { Schema }
 import ./scopes { Scope }
 import ./wants { Want }
-
-// Fields that become one in the view though they're spelled differently, by their positions.
-pub type NamesakeIndex {
-  all: List<Namesakes> = [],
-  by_position: Map<Size, Size> = Map(),
-  pub readonly has_any_by_kind: Bool = false,
-}
-
-type Namesakes {
-  // The arguments that any of them has to send.
-  needed: Set<Argument>,
-  // Those that all of them spell out, and could leave out.
-  common: Set<Argument>,
-  // One of their types lacks an argument that's needed, so they're all sent on each kind itself.
-  is_by_kind: Bool,
-}
-
-pub fn NamesakeIndex.new() -> NamesakeIndex { NamesakeIndex {} }
-
-pub fn NamesakeIndex.is_empty(self) -> Bool { @by_position.is_empty() }
-
-pub fn NamesakeIndex.add(edit self, members: [read Want], schema: Schema) {
-  from members
-
-  var needed = Set<Argument>()
-  var names = Set<Str>()
-  var common = Set.of(arguments.split(members[0].trimmed))
-  for want in members {
-    for argument in arguments.split(want.call.arguments) {
-      needed.add(argument)
-      names.add(argument.name)
-    }
-
-    if not common.is_empty() {
-      trimmed = arguments.split(want.trimmed)
-      common.retain(argument => trimmed.has(argument))
-    }
-  }
-
-  is_by_kind = members.any(want => {
-    declared = schema.known_field(want.scope.type_name(), want.call.field).parameters
-    names.any(name => not declared.types.has(name))
-  })
-
-  if is_by_kind { @has_any_by_kind = true }
-  for want in members { @by_position[want.position] = @all.size }
-  @all.push(Namesakes { needed, common, is_by_kind })
-}
-
-fn NamesakeIndex.of(self, want: Want) -> read Namesakes? {
-  @all[try @by_position.get(want.position)]
-}
 
 pub type Chooser { schema: read Schema, index: read NamesakeIndex, overlaps: Overlaps }
 

@@ -1,7 +1,8 @@
 // Copies a tree of wants with the arguments that `choosing` chooses, and counts it afresh.
 import ./budget { Budget }
-import ./choosing { Chooser, NamesakeIndex, Piece }
+import ./choosing { Chooser, Piece }
 import ./families { Families, PlaceId }
+import ./namesakes { NamesakeIndex }
 import ./refusals { RequestError }
 import ./schema { Schema }
 import ./scopes { Scope }

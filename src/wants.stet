@@ -26,6 +26,18 @@ pub data Want {
   inner: Wants?,
 }
 
+// Whether two wants are for the same field in the same spelling, and can be fetched together.
+pub fn Want.is_like(self, other: Want) -> Bool {
+  @call == other.call
+    and @trimmed == other.trimmed
+    and @record_wrapping() == other.record_wrapping()
+}
+
+// Returns none for a leaf.
+pub fn Want.record_wrapping(self) -> Str? {
+  if @inner is none { none } else { @returns.wrapping }
+}
+
 // What's wanted of the records in one field. A repeated mention joins the first, and a repeated
 // fragment is skipped, so fragments that each include the next one twice stay cheap.
 pub type Wants {
