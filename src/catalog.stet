@@ -1,15 +1,10 @@
 // Turns requesters' texts into checked, expanded requests.
-import graph { UnionFind }
 import json { Tree }
-import ./clashes
+import ./defaults/plan
 import ./documents { CheckedDocument }
-import ./expanding
-import ./namesakes { NamesakeIndex }
 import ./nesting
-import ./pairs { Pairs }
 import ./refusals { RequestError }
 import ./schema { Schema, SchemaError }
-import ./settling
 import ./syntax { Fragment }
 import ./templates { Templates }
 import ./variables
@@ -90,21 +85,5 @@ pub fn Catalog.request(self, text: Str, max_size: Size? = none, values: Tree = :
   nesting.check(parsed, @fragments, included, bound)
   document = CheckedDocument.check(parsed, @schema, @fragments, included, bound)
   (query, own) = document.fill_in(@fragments, bound)
-  expanded = expanding.expand(query, @schema, @fragments, own, max_size)
-  var pairs = Pairs(@schema), met = UnionFind()
-  pairs.for_each(expanded, (edit overlaps, first, second) => {
-    clashes.check_one_value(edit overlaps, first, second)
-    _ = met.union(first.number, second.number)
-  })
-
-  index = NamesakeIndex(pairs.numbered, met, @schema)
-  if index.is_empty() and not expanded.has_trimmed() { return Request { wants: expanded } }
-
-  settled = settling.settle(expanded, @schema, index, max_size)
-  if index.has_any_by_kind() {
-    var again = Pairs(@schema)
-    again.for_each(settled, clashes.check_one_fetch)
-  }
-
-  Request { wants: settled }
+  Request { wants: plan.wants_of(query, @schema, @fragments, own, max_size) }
 }

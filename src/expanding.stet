@@ -1,12 +1,12 @@
 // Expands one requester's fragments and branches into a tree of wants.
 import ./budget { Budget }
 import ./declarations { FieldType }
+import ./defaults/trimming { Trimmed, Trimmer }
 import ./refusals { RequestError }
 import ./schema { Schema }
 import ./scopes { Scope }
 import ./syntax { Field, Fragment, Item }
 import ./tokens { max_nesting }
-import ./trimming { Trimmed, Trimmer }
 import ./wants { Call, Mention, Want, Wants, grows_by_at_most }
 
 // The query and the fragments have to be checked and filled in.

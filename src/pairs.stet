@@ -33,7 +33,7 @@ pub data Decisive { argument: Argument, holders: KindsId }
 
 pub type Suspects = Map<Text, List<Suspect>>
 
-pub type Pairs { overlaps: Overlaps, pub readonly numbered: List<read Want> = [] }
+pub type Pairs { overlaps: Overlaps, numbered: List<read Want> = [] }
 
 pub fn Pairs.new(schema: Schema) -> Pairs {
   from schema
@@ -50,6 +50,9 @@ pub fn Pairs.for_each(
   suspects = @find_suspects(tree, find_reused([tree]))
   @visit_all(suspects, visit) catch clash { fail :clash(clash.path, clash.first, clash.second) }
 }
+
+// Returns the wants that were suspects, by their numbers.
+pub fn Pairs.into_numbered(take self) -> List<read Want> { take @numbered }
 
 fn find_reused(trees: [read Wants]) -> ReusedNames {
   var by_name = Map<Text, List<read Want>>()

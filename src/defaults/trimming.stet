@@ -1,11 +1,11 @@
-// Leaves out the arguments that spell out their defaults.
+// Leaves out the arguments that spell out their defaults. This is step 1 of plan.stet.
 //
 // A server fills in the default that a record's own kind gives, which needn't be its interface's.
 // So an argument is left out only if all the kinds that are asked agree with the type that its
 // field is sent on.
-import ./arguments { Argument }
-import ./schema { Schema }
-import ./scopes { Scope }
+import ../arguments { Argument }
+import ../schema { Schema }
+import ../scopes { Scope }
 
 pub type Trimmer {
   pub readonly schema: read Schema,

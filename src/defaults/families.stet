@@ -1,10 +1,11 @@
 // Works out which types any part of a batch could send a field on, for the same records.
 //
 // Parts that write the same arguments share a fetch only if they leave out the same defaults. A
-// request doesn't know its batch, so it goes by all that the other parts could ask.
-import ./arguments { Argument }
-import ./schema { Schema }
-import ./scopes
+// request doesn't know its batch, so it goes by all that the other parts could ask. Step 4 of
+// plan.stet puts a default back unless they all agree on it.
+import ../arguments { Argument }
+import ../schema { Schema }
+import ../scopes
 
 // A place in the merged query. Its records can have several types, since `friend` may be a `Pet`
 // where it's asked of any pet, and a `Dog` where it's asked of dogs.

@@ -1,9 +1,9 @@
 // Gathers the *namesakes* in a request. Those are fields that become one in the view, though
-// they're spelled differently.
+// they're spelled differently. This is step 3 of plan.stet.
 import graph { UnionFind }
-import ./arguments { Argument }
-import ./schema { Schema }
-import ./wants { Want }
+import ../arguments { Argument }
+import ../schema { Schema }
+import ../wants { Want }
 
 pub data Namesakes {
   // The arguments that any of them has to send.

@@ -1,14 +1,7 @@
-// Copies a tree of wants with the arguments that `choosing` chooses, and counts it afresh.
-import ./budget { Budget }
-import ./choosing { Chooser, Piece }
-import ./families { Families, PlaceId }
-import ./namesakes { NamesakeIndex }
-import ./refusals { RequestError }
-import ./schema { Schema }
-import ./scopes { Scope }
-import ./wants { Call, Mention, Want, Wants }
+// Copies a tree of wants with the arguments that the plan chooses, and counts it afresh.
+part of plan
 
-pub fn settle(tree: Wants, schema: Schema, index: NamesakeIndex, max_size: Size?) -> Wants
+fn settle(tree: Wants, schema: Schema, index: NamesakeIndex, max_size: Size?) -> Wants
     fails RequestError {
   claim if succeeds and max_size is some(limit) {
     every depth: Size { result.weight(depth) <= limit }
@@ -16,7 +9,8 @@ pub fn settle(tree: Wants, schema: Schema, index: NamesakeIndex, max_size: Size?
 
   var settler = Settler {
     schema,
-    chooser: Chooser(schema, index),
+    index,
+    overlaps: Overlaps(schema),
     families: Families(schema),
     budget: Budget(max_size),
   }
@@ -24,7 +18,13 @@ pub fn settle(tree: Wants, schema: Schema, index: NamesakeIndex, max_size: Size?
   settler.settle(tree, schema.root, settler.families.place_of(Set.of([schema.root])))
 }
 
-type Settler { schema: read Schema, chooser: Chooser, families: Families, budget: Budget }
+type Settler {
+  schema: read Schema,
+  index: read NamesakeIndex,
+  overlaps: Overlaps,
+  families: Families,
+  budget: Budget,
+}
 
 // `type_name` is narrower than the tree's own type if its field has moved to a kind.
 fn Settler.settle(edit self, tree: Wants, type_name: Str, place: PlaceId) -> Wants
@@ -47,7 +47,7 @@ fn Settler.settle(edit self, tree: Wants, type_name: Str, place: PlaceId) -> Wan
     }
 
     family = @families.of(place, scope.type_name(), want.call.field)
-    for at, piece in @chooser.pieces_of(want, scope, family) {
+    for at, piece in @pieces_of(want, scope, family) {
       // allow(may-not-terminate): It goes down a tree, whose depth `expand` has limited.
       sent = @settle_piece(want, piece, family.inner)
       settled.add(Mention { ..copy mention, piece: at }, sent)

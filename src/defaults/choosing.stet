@@ -1,17 +1,12 @@
-// Chooses the arguments to send for the fields whose types disagree about a default.
-//
-// Expanding leaves out every default that it can, one mention at a time. But some of those go back
-// in, since parts that write the same arguments have to share a fetch, and so do a record's fields
-// that share a name.
-import ./arguments { Argument }
+// Chooses one field's arguments, where its types disagree about a default. These are steps 4 to 6
+// of plan.stet, which gives their order and their reasons.
+import ../arguments { Argument }
+import ../overlaps { Overlaps }
+import ../schema { Schema }
+import ../scopes { Scope }
+import ../wants { Want }
 import ./families { Family }
-import ./namesakes { NamesakeIndex, Namesakes }
-import ./overlaps { Overlaps }
-import ./schema { Schema }
-import ./scopes { Scope }
-import ./wants { Want }
-
-pub type Chooser { schema: read Schema, index: read NamesakeIndex, overlaps: Overlaps }
+import ./namesakes { Namesakes }
 
 // The arguments to send to some of a want's records. They may be long, and there may be thousands
 // of pieces, so they're only borrowed until each piece is counted.
@@ -21,32 +16,8 @@ pub fn Piece.arguments(self) -> Text { arguments.join(@given.sorted_by(argument 
 
 fn Piece.has(self, name: Str) -> Bool { @given.any(argument => argument.name == name) }
 
-fn Piece.plus(take self, added: [Argument]) -> Piece {
-  Piece { scope: @scope, given: @given + added }
-}
-
-pub fn Chooser.new(schema: Schema, index: NamesakeIndex) -> Chooser {
-  from schema, index
-
-  Chooser { schema, index, overlaps: Overlaps(schema) }
-}
-
-// A want has one piece, unless its kinds need different arguments.
-pub fn Chooser.pieces_of(edit self, want: Want, scope: Scope, family: Family) -> List<Piece> {
-  namesakes = @index.of(want)
-  whole = Piece { scope, given: restore(want, family, namesakes) }
-  others = namesakes else return [whole]
-
-  additions = find_additions(edit @overlaps, want.call.field, whole, others)
-  if additions.suit_all_kinds and not others.is_by_kind {
-    return [whole.plus(additions.all.keys())]
-  }
-
-  split_by_kind(@schema, want.call.field, whole, additions, others)
-}
-
 // Returns a want's arguments, with the trimmed ones that have to be sent after all.
-fn restore(want: Want, family: Family, namesakes: read Namesakes?) -> List<Argument> {
+pub fn restore(want: Want, take scope: Scope, family: Family, namesakes: read Namesakes?) -> Piece {
   from want
 
   var given = arguments.split(want.call.arguments)
@@ -54,13 +25,22 @@ fn restore(want: Want, family: Family, namesakes: read Namesakes?) -> List<Argum
     if is_sent_anyway(argument, family, namesakes) { given.push(argument) }
   }
 
-  given
+  Piece { scope, given }
+}
+
+// Whether to send an argument that its own field could leave out.
+fn is_sent_anyway(argument: Argument, family: Family, namesakes: read Namesakes?) -> Bool {
+  if namesakes is some(others) and not others.common.has(argument) {
+    return others.needed.has(argument)
+  }
+
+  not family.agrees_on(argument)
 }
 
 // What a field's namesakes have to send, and some of its own kinds take as their default.
-data Additions { all: Set<Argument> = Set(), suit_all_kinds: Bool = true }
+pub type Additions { all: Set<Argument> = Set(), pub readonly suit_all_kinds: Bool = true }
 
-fn find_additions(
+pub fn find_additions(
   edit overlaps: Overlaps,
   field: Str,
   whole: Piece,
@@ -81,8 +61,12 @@ fn find_additions(
   additions
 }
 
+pub fn Piece.plus(take self, take additions: Additions) -> Piece {
+  Piece { scope: @scope, given: @given + additions.all.keys() }
+}
+
 // Returns a piece for each kind, with just the additions that are that kind's defaults.
-fn split_by_kind(
+pub fn split_by_kind(
   schema: Schema,
   field: Str,
   take whole: Piece,
@@ -114,13 +98,4 @@ fn scope_for(schema: Schema, kind: Str, field: Str, whole: Piece, namesakes: Nam
   } else {
     narrowed.seen_as(scope.type_name())
   }
-}
-
-// Whether to send an argument that its own field could leave out.
-fn is_sent_anyway(argument: Argument, family: Family, namesakes: read Namesakes?) -> Bool {
-  if namesakes is some(others) and not others.common.has(argument) {
-    return others.needed.has(argument)
-  }
-
-  not family.agrees_on(argument)
 }
