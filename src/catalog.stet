@@ -5,7 +5,7 @@ import ./documents { CheckedDocument }
 import ./nesting
 import ./refusals { RequestError }
 import ./schema { Schema, SchemaError }
-import ./syntax { Fragment }
+import ./syntax { Document, Fragment, Variable }
 import ./templates { Templates }
 import ./variables
 import ./wants { Wants }
@@ -57,6 +57,7 @@ pub fn Catalog.add_fragments(edit self, text: Str) fails RequestError {
 // names, long arguments or many kinds count as several.
 pub fn Catalog.request(self, text: Str, max_size: Size? = none, values: Tree = :null) -> Request
     fails RequestError {
+  claim if succeeds and syntax.parse(text) returns written { written.queries.size == 1 }
   claim if succeeds and max_size is some(limit) {
     every depth: Size { result.wants.weight(depth) <= limit }
   }
@@ -67,23 +68,41 @@ pub fn Catalog.request(self, text: Str, max_size: Size? = none, values: Tree = :
   }
 
   claim if succeeds and syntax.parse(text) returns written {
-    variables.bind(written, values, @schema) returns bindings
+    variables.bind(variables_of(written), values, @schema) returns bindings
       and documents.arguments_fit(written, @schema, bindings)
       and documents.templates_fit(@templates.included_by(written), @fragments, @schema, bindings)
   }
 
   claim if fails error and error.is_about_arguments() {
     syntax.parse(text) returns written
-      and variables.bind(written, values, @schema) returns bindings
+      and variables.bind(variables_of(written), values, @schema) returns bindings
       and not (documents.arguments_fit(written, @schema, bindings)
         and documents.templates_fit(@templates.included_by(written), @fragments, @schema, bindings))
   }
 
   parsed = documents.parse(text)
-  bound = variables.bind(parsed, values, @schema)
+  [only] = parsed.queries else {
+    count = parsed.queries.size
+    @check_without_variables(parsed, values)
+    fail :query_count(1, count)
+  }
+
+  bound = variables.bind(only.variables, values, @schema)
   included = @templates.included_by(parsed)
   nesting.check(parsed, @fragments, included, bound)
   document = CheckedDocument.check(parsed, @schema, @fragments, included, bound)
   (query, own) = document.fill_in(@fragments, bound)
   Request { wants: plan.wants_of(query, @schema, @fragments, own, max_size) }
+}
+
+// A text with no query or several is refused for its other mistakes first. There's no telling which
+// query's variables its fragments mean, so none are bound.
+fn Catalog.check_without_variables(self, take parsed: Document, values: Tree) fails RequestError {
+  unbound = variables.bind([], values, @schema)
+  included = @templates.included_by(parsed)
+  _ = CheckedDocument.check(parsed, @schema, @fragments, included, unbound)
+}
+
+spec fn variables_of(written: Document) -> [Variable] {
+  if written.queries is [only] { only.variables } else { [] }
 }

@@ -15,7 +15,7 @@ pub type CheckedDocument {
   pub readonly fragments: Map<Text, Fragment>,
   // The templates that it includes, directly or not.
   included: List<Text>,
-  is_plain: Bool,
+  may_have_blanks: Bool,
 }
 
 // Whether each fragment of the chain includes the next, and the last is the first again.
@@ -141,7 +141,12 @@ pub fn CheckedDocument.check(
   for query in written.queries { _ = checker.check(schema.root, query.items) }
   for name in included { _ = checker.check(shared[name].on, shared[name].items) }
 
-  CheckedDocument { queries: written.queries, fragments, included, is_plain: written.is_plain }
+  CheckedDocument {
+    queries: written.queries,
+    fragments,
+    included,
+    may_have_blanks: written.may_have_blanks,
+  }
 }
 
 // Returns a request's query and its own fragments, filled in. Those then have its own copies of the
@@ -151,9 +156,12 @@ pub fn CheckedDocument.fill_in(
   shared: Map<Text, Fragment>,
   bindings: Bindings,
 ) -> (List<Item>, Map<Text, Fragment>) fails RequestError {
-  if @queries.size != 1 { fail :query_count(1, @queries.size) }
+  require @queries.size == 1
+
   var query = @queries.remove(0).items, fragments = take @fragments
-  if @is_plain and @included.is_empty() { return (query, fragments) }
+
+  // Most requests have nothing to fill in, and this saves going through their items.
+  if not @may_have_blanks and @included.is_empty() { return (query, fragments) }
 
   for name in @included { fragments[name] = shared[name] }
 

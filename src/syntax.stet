@@ -27,16 +27,19 @@ pub data Directive { keeps_if: Bool, test: Value }
 pub data Variable { name: Text, expected: FieldType, default: Value? }
 pub data Query { variables: List<Variable> = [], items: List<Item> }
 
-// A plain document is known to have no variables or directives.
 pub data Document {
   queries: List<Query> = [],
   fragments: List<(Text, Fragment)> = [],
-  is_plain: Bool,
+  // If this is false, it has no variables or directives to fill in.
+  may_have_blanks: Bool,
 }
 
 pub fn parse(text: Str) -> Document {
   var input = scan.new(text)
-  var document = Document { is_plain: not text.has('$') and not text.has('@') }
+
+  // Every variable has a `$` and every directive an `@`, and searching the text is far quicker than
+  // going through its items. One that's in a string or a comment only costs a needless pass.
+  var document = Document { may_have_blanks: text.has('$') or text.has('@') }
   while tokens.peek(edit input) is some(byte) {
     if byte == '{' {
       document.queries.push(Query { items: parse_items(edit input, 1) })

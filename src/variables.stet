@@ -7,20 +7,18 @@ import ./refusals { RequestError, ValueProblem }
 import ./schema { Schema }
 import ./syntax { Variable }
 
-// `values` is an object, or null if there are none. A text with no query or several binds nothing,
-// and is refused for that later.
-pub fn bind(written: syntax.Document, values: Tree, schema: Schema) -> Bindings fails RequestError {
-  claim if succeeds and written.queries is [only] {
-    (every variable in only.variables {
+// `values` is an object, or null if there are none.
+pub fn bind(declared: [Variable], values: Tree, schema: Schema) -> Bindings fails RequestError {
+  claim if succeeds {
+    (every variable in declared {
       result.get(variable.name) is some(entry) and is_bound_well(entry, variable, values, schema)
-    }) and every name, _ in result { only.variables.any(variable => variable.name == name) }
+    }) and every name, _ in result { declared.any(variable => variable.name == name) }
   }
 
   if values is not :object(_) | :null { fail :values_not_an_object }
 
   var bindings: Bindings = Map()
-  [query] = written.queries else return bindings
-  for variable in query.variables {
+  for variable in declared {
     if bindings.has(variable.name) { fail :duplicate_variable(variable.name) }
     bindings[variable.name] = bind_one(variable, values, schema)
   }
