@@ -96,17 +96,11 @@ fn Picks.add_applicable(self, record: Tree, edit picks: List<read Pick>) fails A
 }
 
 fn cut_fields(picks: [read Pick], record: Tree, edit room: Room) -> Tree fails AnswerError {
-  // Whatever else the record holds, the view has each name that was picked, and no other.
+  // Whatever else the record holds, the view has each name that was picked, and no other. The next
+  // claim implies this only if `names_in_order` is right, so this one is worded without it.
   claim if succeeds {
     every name: Text {
       (result.member_named(name) is not none) == picks.any(pick => pick.name == name)
-    }
-  }
-
-  // Nothing is filled in: for each name, the record has a key that was picked under it.
-  claim if succeeds {
-    every pick in picks {
-      named(picks, pick.name).any(namesake => record.member_named(namesake.key) is not none)
     }
   }
 

@@ -78,7 +78,8 @@ fn Trimmer.separate(
       and result.1 == given.filter(argument => is_needless(@schema, scope, field, argument))
   }
 
-  // No record is asked with another value than the one that was given.
+  // No record is asked with another value than the one that was given. The claim above implies this
+  // only if `is_needless` looks at every kind, so this one is worded without it.
   claim if has_own_kinds(@schema, scope) {
     every argument in given {
       result.0.has(argument)
