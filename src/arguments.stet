@@ -239,9 +239,10 @@ pub spec fn joined_size(each_one: [Argument]) -> Int {
 }
 
 fn Argument.parse(spelled: Str) -> Argument {
-  claim spelled.cut_text(": ") is (name, some(value)) and result == Argument { name, value }
+  claim spelled == result.name + ": " + result.value and not result.name.has(':')
 
-  (name, some(value)) = spelled.cut_text(name_end) else panic("a spelled argument has a value")
+  name = spelled.cut(':').0
+  value = spelled[name.size..].strip_prefix(name_end) else panic("a spelled argument has a value")
   Argument { name, value }
 }
 

@@ -5,8 +5,10 @@ import ./pairs { Clash, Suspect }
 import ./wants { Want }
 
 // Refuses two fields that could have different values. Two spellings are one value if they come to
-// the same arguments for each kind that they're both asked of.
-pub fn check_one_value(edit overlaps: Overlaps, first: Suspect, second: Suspect) fails Clash {
+// the same arguments for each kind that they're both asked of. It's inline since a request can
+// have millions of pairs.
+pub inline fn check_one_value(edit overlaps: Overlaps, first: Suspect, second: Suspect)
+    fails Clash {
   if differ(edit overlaps, first, second) { fail clash_between(first.want, second.want) }
 }
 
@@ -22,11 +24,12 @@ pub fn check_one_fetch(edit overlaps: Overlaps, first: Suspect, second: Suspect)
 
 // Records that are wrapped differently would be fetched apart, and the two answers needn't line up.
 // GraphQL refuses one name for those too.
-fn differ(edit overlaps: Overlaps, first: Suspect, second: Suspect) -> Bool {
+inline fn differ(edit overlaps: Overlaps, first: Suspect, second: Suspect) -> Bool {
   if first.want.record_wrapping() != second.want.record_wrapping() { return true }
-  if first.want.call == second.want.call { return false }
   if first.want.call.field != second.want.call.field { return true }
+  if first.want.call.arguments == second.want.call.arguments { return false }
   if first.want.scope.kinds.is_empty() { return true }
+  if first.decisive.is_empty() and second.decisive.is_empty() { return false }
 
   asks_more(edit overlaps, first, second) or asks_more(edit overlaps, second, first)
 }

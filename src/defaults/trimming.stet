@@ -60,7 +60,7 @@ pub fn Trimmer.trim(edit self, scope: Scope, field: Str, take spelled: Text) -> 
   remaining = arguments.join(needed)
   if not @schema.fields_with_differing_defaults.has(field) { return Trimmed { remaining } }
 
-  Trimmed { remaining, removed: arguments.join(needless) }
+  Trimmed { remaining, removed: if needed.is_empty() { spelled } else { arguments.join(needless) } }
 }
 
 // Returns the arguments that are needed, and those that aren't.
