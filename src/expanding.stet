@@ -9,8 +9,8 @@ import ./syntax { Field, Fragment, Item }
 import ./tokens { max_nesting }
 import ./wants { Call, Mention, Want, Wants, grows_by_at_most }
 
-// The query and the fragments have to be checked and filled in.
-// One of the request's `own` fragments stands in for a shared one of the same name.
+// The query and the fragments have to be checked and filled in. One of the request's `own`
+// fragments stands in for a shared one of the same name.
 pub fn expand(
   query: [Item],
   schema: Schema,
@@ -103,8 +103,9 @@ fn Expander.add_field(edit self, edit tree: Wants, outer: Scope, written_on: Str
     grows_by_at_most(old tree, tree, @budget.spent - old @budget.spent)
   }
 
-  // Its defaults count too, since they're copied before they can be trimmed.
   scope = @field_scope(outer, written_on, asked.field)
+
+  // Its defaults count too, since they're copied before they can be trimmed.
   @budget.count_field(asked.name, asked.field, asked.arguments.size(), scope)
   if not @can_send(scope, written_on, asked.field) { return }
 
