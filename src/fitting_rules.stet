@@ -1,4 +1,4 @@
-// Says which arguments the schema allows, in README.md's terms.
+// Says which arguments the schema allows, in NOTES.md's terms.
 part of fitting
 
 pub spec fn members_fit(
